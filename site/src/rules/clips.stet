@@ -1,0 +1,101 @@
+// A clip is one event in a story: what was done to the ground, where, and in which years.
+import ./layers { Layer }
+import ./measures { Along, Height, Point, Year, first_year, last_year, step_years }
+
+// Silt and banks deposit a layer. Channels and wear are cuts, which take soil away.
+pub type Work = silt(Layer) | bank(Layer) | channel | wear
+
+// The years from `start` up to `end`, which are a whole number of steps.
+pub data Span { start: Year, end: Year }
+  where start < end and start % step_years == 0 and end % step_years == 0
+
+// The line that a deposit builds up to, or that a cut takes the ground down to.
+pub data Line { left: Point, right: Point } where left.x <= right.x
+
+pub data Clip { work: Work, span: Span, line: Line, name: Text = "" }
+
+// Which part of a span or a line is being moved.
+pub type Grip = whole | start | end
+
+// The layer that this work deposits, or none if it's a cut.
+pub fn Work.layer(self) -> Layer? {
+  match self {
+    :silt(layer) | :bank(layer) => layer
+    :channel | :wear => none
+  }
+}
+
+pub fn Work.is_cut(self) -> Bool { self is :channel | :wear }
+
+pub fn Span.has(self, year: Int) -> Bool { @start <= year < @end }
+
+// Moves a span, or one end of it, by as many of these steps as there's room for.
+pub fn Span.moved(self, grip: Grip, steps: Int) -> Span {
+  claim if grip is :whole { result.end - result.start == @end - @start }
+  claim if grip is :start { result.end == @end }
+  claim if grip is :end { result.start == @start }
+
+  years = steps * step_years
+  match grip {
+    :whole => {
+      shift = years.clamp(first_year - @start, last_year - @end)
+      Span { start: @start + shift, end: @end + shift }
+    }
+    :start => Span { start: (@start + years).clamp(first_year, @end - step_years), end: @end }
+    :end => Span { start: @start, end: (@end + years).clamp(@start + step_years, last_year) }
+  }
+}
+
+// Moves a line, or one end of it, as far as it can go without leaving the wall or crossing itself.
+pub fn Line.moved(self, grip: Grip, right: Int, up: Int) -> Line {
+  match grip {
+    :whole => {
+      (lowest, highest) = (min(@left.height, @right.height), max(@left.height, @right.height))
+      dx = right.clamp(-@left.x, measures.wall_width - @right.x)
+      dy = up.clamp(-lowest, measures.wall_height - highest)
+      Line { left: shifted(@left, dx, dy), right: shifted(@right, dx, dy) }
+    }
+    :start => Line { left: shifted(@left, min(right, @right.x - @left.x), up), right: @right }
+    :end => Line { left: @left, right: shifted(@right, max(right, @left.x - @right.x), up) }
+  }
+}
+
+fn shifted(point: Point, right: Int, up: Int) -> Point {
+  Point.nearest(point.x + right, point.height + up)
+}
+
+// The height that this clip works toward at `x`. Past the ends of its line, a deposit falls away
+// and the sides of a cut rise.
+pub fn Clip.target(self, x: Along) -> Height {
+  Line { left, right } = @line
+  nearest = x.clamp(left.x, right.x)
+  tilt = (right.height - left.height) * (nearest - left.x) / max(right.x - left.x, 1)
+  flank = side_slope(@work) * rounded_off(F64((x - nearest).abs()))
+  height = F64(left.height + tilt) + flank + roughness(@work, F64(x))
+  height.round().to_int_clamped(0, measures.wall_height)
+}
+
+table side_slope(work: Work) -> F64 {
+  :silt(_) => -0.35
+  :bank(_) => -0.55
+  :channel => 0.9
+  :wear    => 0.22
+}
+
+// Eases a distance in from zero, so that a bank has shoulders and a channel has a rounded bed.
+fn rounded_off(distance: F64) -> F64 {
+  radius = 600.0
+  (distance * distance + radius * radius).sqrt() - radius
+}
+
+// No real surface is ruled straight. The ripple depends only on the work, so two stories that
+// draw the same line get the same surface.
+fn roughness(work: Work, x: F64) -> F64 {
+  phase = match work {
+    :silt(layer) | :bank(layer) => F64(Int(layer)) * 2.1
+    :channel => 0.7
+    :wear => 4.0
+  }
+
+  22.0 * (x / 830.0 + phase).sin() + 9.0 * (x / 270.0 + phase * 3.0).sin()
+}

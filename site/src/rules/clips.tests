@@ -1,0 +1,38 @@
+fn line(left: Along, left_height: Height, right: Along, right_height: Height) -> Line {
+  Line {
+    left: Point { x: left, height: left_height },
+    right: Point { x: right, height: right_height },
+  }
+}
+
+test "a span stops at the ends of the timeline, and is never shorter than a step" {
+  span = Span { start: 900, end: 1000 }
+  expect span.moved(:whole, 3) == Span { start: 915, end: 1015 }
+  expect span.moved(:whole, -100) == Span { start: 700, end: 800 }
+  expect span.moved(:whole, 500) == Span { start: 1600, end: 1700 }
+  expect span.moved(:start, 100) == Span { start: 995, end: 1000 }
+  expect span.moved(:end, -100) == Span { start: 900, end: 905 }
+}
+
+test "a line keeps its shape at the wall's edge, and its ends can't cross" {
+  tilted = line(1000, 500, 3000, 900)
+  expect tilted.moved(:whole, -5000, -5000) == line(0, 0, 2000, 400)
+  expect tilted.moved(:whole, 50_000, 50_000) == line(22_000, 4600, 24_000, 5000)
+  expect tilted.moved(:start, 9000, 100) == line(3000, 600, 3000, 900)
+  expect tilted.moved(:end, -9000, -100) == line(1000, 500, 1000, 800)
+}
+
+test "a target follows the line, and then falls for a deposit and rises for a cut" {
+  span = Span { start: 900, end: 1000 }
+  bank = Clip { work: :bank(:first_bank), span, line: line(10_000, 2000, 14_000, 3000) }
+  channel = Clip { ..bank, work: :channel }
+
+  // The ripple is at most 31 mm.
+  expect (bank.target(11_000) - 2250).abs() <= 31
+  expect (channel.target(13_000) - 2750).abs() <= 31
+
+  // 800 mm past the end is eased to 400 mm.
+  expect (bank.target(9200) - 1780).abs() <= 31
+  expect (channel.target(14_800) - 3360).abs() <= 31
+  expect bank.target(0) == 0 and channel.target(0) == 5000
+}
