@@ -1,0 +1,159 @@
+// Plays a story's clips through time, to build the cross section as it stood in any year.
+import ./clips { Clip }
+import ./column { Act, Column, Face }
+import ./layers { Layer }
+import ./measures { Along, Height, Year, column_count, column_spacing, first_year, step_years }
+
+// The wall that these clips have built by the start of `year`.
+pub type Section {
+  pub readonly clips: List<Clip>,
+  pub readonly year: Year,
+  pub readonly columns: List<Column>,
+}
+  claim @columns.size == column_count
+  claim every column in @columns { is_work_of(column, @clips, @year) }
+
+// All that's in the column was done before `year`, by the right kind of clip, while that ran.
+spec fn is_work_of(column: Column, clips: [Clip], year: Int) -> Bool {
+  are_patches_explained = every patch in column.patches {
+    patch.laid.year < year
+      and is_laying(patch.laid, patch.layer, clips)
+      and (if patch.sealed is some(seal) {
+        seal.year < year and is_covering(seal, patch.layer, clips)
+      })
+  }
+
+  are_losses_explained = every loss in column.losses {
+    loss.cut.year < year and is_laying(loss.laid, loss.layer, clips) and is_cutting(loss.cut, clips)
+  }
+
+  are_patches_explained and are_losses_explained
+}
+
+spec fn is_during_clip(act: Act, clips: [Clip]) -> Bool {
+  act.clip < clips.size and clips[act.clip].span.start <= act.year < clips[act.clip].span.end
+}
+
+spec fn is_laying(act: Act, layer: Layer, clips: [Clip]) -> Bool {
+  is_during_clip(act, clips)
+    and (clips[act.clip].work == :silt(layer) or clips[act.clip].work == :bank(layer))
+}
+
+spec fn is_covering(act: Act, covered: Layer, clips: [Clip]) -> Bool {
+  is_during_clip(act, clips)
+    and clips[act.clip].work is :silt(layer) | :bank(layer)
+    and layer != covered
+}
+
+spec fn is_cutting(act: Act, clips: [Clip]) -> Bool {
+  is_during_clip(act, clips) and clips[act.clip].work is :channel | :wear
+}
+
+// Between the rock and the surface, every point is in just one patch, which a depositing clip laid.
+pub proof fn soil_has_one_origin(section: Section, column: Column, height: Int) {
+  require section.columns.has(column) and column.rock <= height < column.surface()
+  claim any i, patch in column.patches {
+    patch.bottom <= height < patch.top
+      and is_laying(patch.laid, patch.layer, section.clips)
+      and every j, other in column.patches { j == i or not (other.bottom <= height < other.top) }
+  }
+}
+
+pub fn Section.new(clips: [Clip], year: Year) -> Section {
+  claim result.clips == clips and result.year == year
+
+  var columns = List<Column>()
+  for index in 0..column_count {
+    x = index * column_spacing
+    columns.push(build_column(clips, bedrock_at(x), x, year))
+  }
+
+  Section { clips: copy clips, year, columns }
+}
+
+// The section that the excavators would find, if the story were true.
+pub fn Section.finished(clips: [Clip]) -> Section { Section(clips, measures.last_year) }
+
+fn bedrock_at(x: Along) -> Height {
+  swell = 110.0 * (F64(x) / 2900.0 + 3.4).sin() + 35.0 * (F64(x) / 610.0).sin()
+  (450.0 + swell).to_int_clamped(0, measures.wall_height)
+}
+
+// Within a step, the cuts go first. So none of them can reach soil that's laid in the same years.
+fn build_column(clips: [Clip], rock: Height, x: Along, until: Year) -> Column {
+  claim is_work_of(result, clips, until)
+
+  targets = clips.map(clip => clip.target(x))
+  var column = Column(rock)
+  for year in first_year..until by step_years {
+    cut_for_a_step(edit column, clips, targets, year)
+    lay_for_a_step(edit column, clips, targets, year)
+  }
+
+  column
+}
+
+fn cut_for_a_step(edit column: Column, clips: [Clip], targets: [Height], year: Year) {
+  proved require is_work_of(column, clips, year)
+  claim is_work_of(column, clips, year + 1)
+
+  for index, clip in clips {
+    if not (clip.span.has(year) and clip.work.is_cut()) { continue }
+    excess = column.surface() - max(targets[index], column.rock)
+    if excess <= 0 { continue }
+    face: Face = if clip.work is :channel { :dug } else { :worn }
+    column.cut(column.surface() - share(excess, clip, year), face, Act { clip: index, year })
+  }
+}
+
+fn lay_for_a_step(edit column: Column, clips: [Clip], targets: [Height], year: Year) {
+  proved require is_work_of(column, clips, year + 1)
+  claim is_work_of(column, clips, year + 1)
+
+  for index, clip in clips {
+    if not clip.span.has(year) { continue }
+    layer = clip.work.layer() else continue
+    room = targets[index] - column.surface()
+    if room <= 0 { continue }
+    column.lay(layer, column.surface() + share(room, clip, year), Act { clip: index, year })
+  }
+}
+
+// A clip spreads the work that's left over the steps that it has left. Rounding up means that it
+// makes a start in its first step, however thin the layer is.
+fn share(work_left: Int, clip: Clip, year: Year) -> Int {
+  require work_left > 0 and clip.span.has(year)
+  claim 0 < result <= work_left
+
+  work_left.ceil_div((clip.span.end - year).ceil_div(step_years))
+}
+
+// The area of each layer that a cut has destroyed, in square millimeters.
+pub fn Section.destroyed_by(self, cut: Size) -> Map<Layer, Int> {
+  var areas = Map<Layer, Int>()
+  for index, column in @columns {
+    for loss in column.losses {
+      if loss.cut.clip != cut { continue }
+      areas.get_or_insert(loss.layer, 0) += (loss.top - loss.bottom) * column_width(index)
+    }
+  }
+
+  areas
+}
+
+// The area of a deposit that's still there, in square millimeters.
+pub fn Section.surviving_area(self, deposit: Size) -> Int {
+  var area = 0
+  for index, column in @columns {
+    for patch in column.patches {
+      if patch.laid.clip == deposit { area += (patch.top - patch.bottom) * column_width(index) }
+    }
+  }
+
+  area
+}
+
+// How much of the wall's width a column stands for. Those at the ends have only one side.
+pub fn column_width(index: Int) -> Int {
+  if index == 0 or index == column_count - 1 { column_spacing / 2 } else { column_spacing }
+}

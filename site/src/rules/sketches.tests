@@ -1,0 +1,35 @@
+// Short ways to write clips, for the tests of the rules.
+import ./clips { Clip, Line, Span, Work }
+import ./layers { Layer }
+import ./measures { Along, Height, Point, Year }
+
+// A clip with a level line, which crosses the whole wall unless it's given ends.
+pub fn flat(
+  work: Work,
+  start: Year,
+  end: Year,
+  height: Height,
+  left: Along = 0,
+  right: Along = 24_000,
+) -> Clip {
+  line = Line { left: Point { x: left, height }, right: Point { x: right, height } }
+  Clip { work, span: Span { start, end }, line }
+}
+
+// A clip to generate. It has few years and layers to choose from, so that clips often meet.
+pub data Sketch {
+  kind: Int where 0 <= it < 4,
+  layer: Int where 0 <= it < 3,
+  start: Int where 0 <= it < 12,
+  steps: Int where 1 <= it <= 6,
+  half_meters: Int where 0 <= it <= 10,
+  third: Int where 0 <= it <= 3,
+}
+
+pub fn Sketch.clip(self) -> Clip {
+  layer = Layer.all[@layer]
+  work = [Work.silt(layer), :bank(layer), :channel, :wear][@kind]
+  start = 700 + @start * 5
+  (left, right) = if @third == 3 { (0, 24_000) } else { (@third * 8000, @third * 8000 + 8000) }
+  flat(work, start, start + @steps * 5, @half_meters * 500, left, right)
+}
