@@ -1,0 +1,40 @@
+import ./clips { Clip }
+import ./sketches { flat }
+
+const silt_on_clay = Contact { upper: :gray_silt, lower: :marsh_clay, face: :intact }
+
+fn touches_after(clips: [Clip]) -> List<Touch> { touches_in(Section.finished(clips)) }
+
+fn clay() -> Clip { flat(:silt(:marsh_clay), 800, 900, 2000) }
+
+fn silt() -> Clip { flat(:silt(:gray_silt), 1100, 1200, 3000) }
+
+test "one layer on another makes one contact, as long as the wall" {
+  expect lengths(touches_after([clay(), silt()])).map((contact, length) => (contact, length))
+    == [(silt_on_clay, 24_000)]
+  expect touches_after([clay()]).is_empty()
+}
+
+test "a contact has the face that the latest cut left" {
+  wear = flat(:wear, 900, 950, 1500)
+  channel = flat(:channel, 950, 1000, 1000)
+  expect silt_on_clay.fit(touches_after([clay(), silt()])) == :agrees
+  expect silt_on_clay.fit(touches_after([clay(), wear, silt()])) == :other_face(:worn)
+  expect silt_on_clay.fit(touches_after([clay(), wear, channel, silt()])) == :other_face(:dug)
+}
+
+test "a cut through part of a contact leaves the rest of it agreeing" {
+  touches = touches_after([clay(), flat(:channel, 950, 1000, 1000, 4000, 6000), silt()])
+  expect silt_on_clay.fit(touches) == :agrees
+  expect Contact { ..silt_on_clay, face: :dug }.fit(touches) == :agrees
+}
+
+test "layers that are parted by a third don't touch" {
+  sand = flat(:silt(:channel_sand), 900, 1000, 2500)
+  expect silt_on_clay.fit(touches_after([clay(), sand, silt()])) == :apart
+}
+
+test "one place that's the wrong way up outweighs any that agree" {
+  more_clay = flat(:bank(:marsh_clay), 1300, 1310, 3200, 1000, 1000)
+  expect silt_on_clay.fit(touches_after([clay(), silt(), more_clay])) == :reversed
+}
