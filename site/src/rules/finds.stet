@@ -1,0 +1,60 @@
+// Dated objects, and whether a story gives each one time to get into its layer.
+import ./column { Act, Column, Patch }
+import ./layers { Layer }
+import ./measures { Point, Year }
+import ./section { Section }
+
+// An object that was dug out of `layer`. It can't have been made before the year `made`.
+pub data Find { name: Text, layer: Layer, at: Point, made: Year }
+
+// What a story makes of a find. It's adrift if the story has none of its layer at that place.
+pub type Dating = possible(host: Patch) | sealed_early(host: Patch, seal: Act) | adrift
+
+// A story may put a layer a little higher or lower than it was found. So a find is held by the
+// nearest soil of its own layer, in its own column.
+fn Find.host_in(self, column: Column) -> Patch? {
+  claim (result is none) == every patch in column.patches { patch.layer != @layer }
+  claim if result is some(host) { @is_held_by(host, column) }
+
+  column.patches.filter(patch => patch.layer == @layer).min_by(patch => gap(patch, @at.height))
+}
+
+fn gap(patch: Patch, height: Int) -> Int {
+  max(max(patch.bottom - height, height + 1 - patch.top), 0)
+}
+
+pub spec fn Find.is_held_by(self, host: Patch, column: Column) -> Bool {
+  column.patches.has(host) and host.layer == @layer and every other in column.patches {
+    other.layer != @layer or gap(host, @at.height) <= gap(other, @at.height)
+  }
+}
+
+// An object can be dropped or trodden into a layer for as long as that lies open. That includes the
+// year in which it's sealed.
+pub fn Find.dating(self, section: Section) -> Dating {
+  spec column = section.columns[@at.column()]
+  claim match result {
+    :possible(host) => @is_held_by(host, column) and not host.was_sealed_by(@made - 1)
+    :sealed_early(host, seal) =>
+      @is_held_by(host, column) and host.sealed == seal and seal.year < @made
+    :adrift => every patch in column.patches { patch.layer != @layer }
+  }
+
+  // No object is accepted when it would have had to pass through an older layer to get there.
+  claim if result is :possible(host) {
+    every above in column.patches {
+      above.bottom < host.top or above.layer == @layer or above.laid.year >= @made
+    }
+  }
+
+  // If the story has the find's own layer at its very spot, that's the soil that's judged.
+  claim every patch in column.patches {
+    if patch.layer == @layer and patch.bottom <= @at.height < patch.top {
+      (result is :sealed_early(_, _)) == patch.was_sealed_by(@made - 1)
+    }
+  }
+
+  host = @host_in(section.columns[@at.column()]) else return :adrift
+  if host.sealed is some(seal) and seal.year < @made { return :sealed_early(host, seal) }
+  :possible(host)
+}
