@@ -128,6 +128,10 @@ fn share(work_left: Int, clip: Clip, year: Year) -> Int {
   work_left.ceil_div((clip.span.end - year).ceil_div(step_years))
 }
 
+pub fn Section.has_layer(self, layer: Layer) -> Bool {
+  @columns.any(column => column.patches.any(patch => patch.layer == layer))
+}
+
 // The area of each layer that a cut has destroyed, in square millimeters.
 pub fn Section.destroyed_by(self, cut: Size) -> Map<Layer, Int> {
   var areas = Map<Layer, Int>()

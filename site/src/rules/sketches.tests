@@ -16,6 +16,16 @@ pub fn flat(
   Clip { work, span: Span { start, end }, line }
 }
 
+// Clay, and then silt, with a channel through both that's filled with sand.
+pub fn pond() -> List<Clip> {
+  [
+    flat(:silt(:marsh_clay), 800, 900, 1500),
+    flat(:silt(:gray_silt), 1000, 1100, 2500),
+    flat(:channel, 1100, 1110, 1000, 10_000, 13_000),
+    flat(:silt(:channel_sand), 1200, 1300, 2300),
+  ]
+}
+
 // A clip to generate. It has few years and layers to choose from, so that clips often meet.
 pub data Sketch {
   kind: Int where 0 <= it < 4,

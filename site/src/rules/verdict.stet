@@ -1,0 +1,144 @@
+// Holds a story's finished section against the excavators' record.
+import ./contacts { Contact, Touch }
+import ./column { Act, Face, Patch }
+import ./finds { Find }
+import ./layers { Layer }
+import ./section { Section }
+
+// The excavators could have missed a contact that's shorter than this.
+pub const least_noticed = 1000
+
+// What was found: the wall as it was drawn, the contacts in it, and the dated objects.
+pub data Record { wall: Section, touches: List<Touch>, contacts: List<Contact>, finds: List<Find> }
+
+// A way in which a story contradicts the record.
+pub type Problem =
+  | sealed_early(find: Find, host: Patch, seal: Act)
+  | adrift(Find)
+  | missing(Layer)
+  | reversed(Contact)
+  | other_face(Contact, Face)
+  | apart(Contact)
+  | unrecorded(Contact)
+
+// The contacts are listed from the top of the wall down, as they'd be met in digging.
+pub fn Record.new(take wall: Section, take finds: List<Find>) -> Record {
+  touches = contacts.touches_in(wall)
+  newest_first = touches.sorted_by(touch => (-touch.upper.laid.year, -touch.lower.laid.year))
+  var found = List<Contact>()
+  for touch in newest_first {
+    if not found.has(touch.contact()) { found.push(touch.contact()) }
+  }
+
+  Record { wall, touches, contacts: found, finds }
+}
+
+pub fn problems_with(story: Section, record: Record) -> List<Problem> {
+  // A layer that was sealed before one of its finds could have been made is always reported.
+  claim every find in record.finds {
+    if find.dating(story) is :sealed_early(host, seal) {
+      result.has(:sealed_early(find, host, seal))
+    }
+  }
+
+  // It's never reported otherwise.
+  claim every problem in result {
+    if problem is :sealed_early(find, host, seal) {
+      record.finds.has(find) and find.dating(story) == :sealed_early(host, seal)
+    }
+  }
+
+  // A story that passes has a place for every find, and has every contact the right way up.
+  claim if result.is_empty() {
+    every find in record.finds { find.dating(story) is :possible(_) }
+  }
+
+  claim if result.is_empty() {
+    every contact in record.contacts {
+      contacts.shows(story, contact) and every face: Face {
+        not contacts.shows(story, Contact { upper: contact.lower, lower: contact.upper, face })
+      }
+    }
+  }
+
+  touches = contacts.touches_in(story)
+  find_problems(story, record) + contact_problems(story, touches, record) + extras(touches, record)
+}
+
+fn find_problems(story: Section, record: Record) -> List<Problem> {
+  record.finds.filter_map(find => match find.dating(story) {
+    :possible(_) => none
+    :sealed_early(host, seal) => some(Problem.sealed_early(find, host, seal))
+    :adrift => some(Problem.adrift(find))
+  })
+}
+
+// A missing layer is reported once, however many contacts it has.
+fn contact_problems(story: Section, touches: [Touch], record: Record) -> List<Problem> {
+  claim result.is_empty() == every contact in record.contacts { contact.fit(touches) is :agrees }
+  claim every problem in result { problem is not :sealed_early(_, _, _) }
+
+  var problems = List<Problem>()
+  for contact in record.contacts {
+    problem = problem_of(contact, story, touches) else continue
+    if not problems.has(problem) { problems.push(problem) }
+  }
+
+  problems
+}
+
+// Returns what's wrong with a recorded contact in this story, or none if it agrees.
+pub fn problem_of(contact: Contact, story: Section, touches: [Touch]) -> Problem? {
+  match contact.fit(touches) {
+    :agrees => none
+    :reversed => :reversed(contact)
+    :other_face(face) => :other_face(contact, face)
+    :apart if not story.has_layer(contact.upper) => :missing(contact.upper)
+    :apart if not story.has_layer(contact.lower) => :missing(contact.lower)
+    :apart => :apart(contact)
+  }
+}
+
+// The story's contacts that nobody recorded, apart from those that another problem describes.
+fn extras(touches: [Touch], record: Record) -> List<Problem> {
+  claim every problem in result { problem is :unrecorded(_) }
+
+  var problems = List<Problem>()
+  for contact, length in contacts.lengths(touches) {
+    if length < least_noticed or record.contacts.has(contact) { continue }
+    is_described = record.contacts.any(recorded => {
+      recorded.joins(contact.lower, contact.upper)
+        or (recorded.joins(contact.upper, contact.lower) and recorded.fit(touches) is not :agrees)
+    })
+
+    if not is_described { problems.push(:unrecorded(contact)) }
+  }
+
+  problems
+}
+
+// How much of the two walls has the same layer in both, as a percentage that's rounded down.
+pub fn likeness(story: Section, wall: Section) -> Int {
+  var shared = 0, whole = 0
+  for index, column in story.columns {
+    found = wall.columns[index]
+    whole += max(column.surface(), found.surface()) - column.rock
+    shared += shared_depth(column.patches, found.patches)
+  }
+
+  if whole == 0 { 100 } else { shared * 100 / whole }
+}
+
+// Walks up two columns together.
+fn shared_depth(ours: [Patch], theirs: [Patch]) -> Int {
+  var depth = 0, i = 0, j = 0
+  while ours.get(i) is some(our) and theirs.get(j) is some(their) {
+    if our.layer == their.layer {
+      depth += min(our.top, their.top) - max(our.bottom, their.bottom)
+    }
+
+    if our.top <= their.top { i += 1 } else { j += 1 }
+  }
+
+  depth
+}
