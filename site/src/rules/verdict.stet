@@ -33,6 +33,10 @@ pub fn Record.new(take wall: Section, take finds: List<Find>) -> Record {
   Record { wall, touches, contacts: found, finds }
 }
 
+pub fn Record.touches_of(self, contact: Contact) -> List<Touch> {
+  @touches.filter(touch => touch.contact() == contact)
+}
+
 pub fn problems_with(story: Section, record: Record) -> List<Problem> {
   // A layer that was sealed before one of its finds could have been made is always reported.
   claim every find in record.finds {

@@ -1,0 +1,125 @@
+// Traces a contradiction back to the clips that brought it about.
+import ./column { Column }
+import ./contacts { Contact, Touch }
+import ./layers { Layer }
+import ./measures { column_spacing }
+import ./section { Section }
+import ./verdict { Problem, Record }
+
+// A cut that comes within this distance of a recorded face may have been meant to make it.
+const near_miss = 900
+
+// Returns the clips to look at, in the order of their starts.
+pub fn culprits(problem: Problem, story: Section, record: Record) -> List<Size> {
+  // A layer that was sealed too early points to the clip that laid it and the one that covered it.
+  claim if problem is :sealed_early(_, host, seal) {
+    result.has(host.laid.clip) and result.has(seal.clip)
+  }
+
+  clips: List<Size> = match problem {
+    :sealed_early(_, host, seal) => [host.laid.clip, seal.clip]
+    :adrift(find) =>
+      depositors(story, find.layer) + removers(story.columns[find.at.column()], find.layer)
+    :missing(layer) => losers(layer, story, record)
+    :reversed(_) | :unrecorded(_) =>
+      offending_touches(problem, story).flat_map(touch => makers(touch))
+    :other_face(contact, _) => offending_touches(problem, story).flat_map(touch => makers(touch))
+      + likely_cuts(contact, story, record)
+    :apart(contact) => parters(contact, story, record) + likely_cuts(contact, story, record)
+  }
+
+  without_repeats(clips).sorted_by(clip => story.clips[clip].span.start)
+}
+
+fn without_repeats(clips: [Size]) -> List<Size> {
+  claim every clip in clips { result.has(clip) }
+
+  var found = List<Size>()
+  for clip in clips {
+    if not found.has(clip) { found.push(clip) }
+  }
+
+  found
+}
+
+// Where the story has two layers meeting in a way that the problem is about.
+pub fn offending_touches(problem: Problem, story: Section) -> List<Touch> {
+  contacts.touches_in(story).filter(touch => match problem {
+    :reversed(contact) => touch.contact().joins(contact.lower, contact.upper)
+    :other_face(contact, face) => touch.contact() == Contact { ..contact, face }
+    :unrecorded(contact) => touch.contact() == contact
+    else => false
+  })
+}
+
+fn makers(touch: Touch) -> List<Size> {
+  var clips: List<Size> = [touch.lower.laid.clip, touch.upper.laid.clip]
+  if touch.lower.scar is some(cut) { clips.push(cut.clip) }
+  clips
+}
+
+fn depositors(story: Section, layer: Layer) -> List<Size> {
+  var clips = List<Size>()
+  for index, clip in story.clips {
+    if clip.work.layer() == layer { clips.push(index) }
+  }
+
+  clips
+}
+
+// The cuts that took a layer from this column, if none of it is left there.
+fn removers(column: Column, layer: Layer) -> List<Size> {
+  if column.patches.any(patch => patch.layer == layer) { return [] }
+  column.losses.filter(loss => loss.layer == layer).map(loss => loss.cut.clip)
+}
+
+// The clips that should have laid a layer, the cuts that destroyed it, and those that should have
+// made room for it. If the story doesn't even try to lay it, no clip is at fault.
+fn losers(layer: Layer, story: Section, record: Record) -> List<Size> {
+  own = depositors(story, layer)
+  destroyers = story.columns.flat_map(column => removers(column, layer))
+  if own.is_empty() or not destroyers.is_empty() { return own + destroyers }
+  beds = record.contacts.filter(contact => contact.upper == layer)
+  own + beds.flat_map(contact => likely_cuts(contact, story, record))
+}
+
+// The clips of the two layers, and any that keep them apart along a quarter of their contact.
+fn parters(contact: Contact, story: Section, record: Record) -> List<Size> {
+  places = record.touches_of(contact)
+  var counts = Map<Size, Int>()
+  for place in places {
+    for clip in without_repeats(parters_in(story.columns[place.column], contact)) {
+      counts.get_or_insert(clip, 0) += 1
+    }
+  }
+
+  counts.retain((_, count) => count * 4 >= places.size)
+  depositors(story, contact.lower) + depositors(story, contact.upper) + counts.keys()
+}
+
+// The cuts that removed either layer from this column, or else the deposits that lie between them.
+fn parters_in(column: Column, contact: Contact) -> List<Size> {
+  lower = column.patches.find_last_where(patch => patch.layer == contact.lower)
+  upper = column.patches.find_where(patch => patch.layer == contact.upper)
+  if lower is some(below) and upper is some(above) and below < above {
+    return column.patches[below + 1..above].map(patch => patch.laid.clip)
+  }
+
+  removers(column, contact.lower) + removers(column, contact.upper)
+}
+
+// The cuts of the right kind that come near a recorded face, and so could have made it.
+fn likely_cuts(contact: Contact, story: Section, record: Record) -> List<Size> {
+  places = record.touches_of(contact)
+  var clips = List<Size>()
+  for index, clip in story.clips {
+    if (clip.work, contact.face) is not (:channel, :dug) | (:wear, :worn) { continue }
+    if places.any(
+      touch => (clip.target(touch.column * column_spacing) - touch.lower.top).abs() <= near_miss
+    ) {
+      clips.push(index)
+    }
+  }
+
+  clips
+}

@@ -1,0 +1,57 @@
+import ./clips { Clip, Span }
+import ./finds { Find }
+import ./measures { Point }
+import ./sketches { flat, pond }
+
+// The culprits of each problem, once the true story of the pond has been changed. Its clips are the
+// clay, the silt, the channel and the sand, and the next is numbered 4.
+fn culprits_after(change: fn(edit List<Clip>)) -> List<List<Size>> {
+  coin = Find { name: "Coin", layer: :gray_silt, at: Point { x: 3000, height: 2400 }, made: 1400 }
+  record = Record(Section.finished(pond()), [coin])
+  var clips = pond()
+  change(edit clips)
+  story = Section.finished(clips)
+  verdict.problems_with(story, record).map(problem => culprits(problem, story, record))
+}
+
+test "an early sealing and an extra contact point to the cover and what it covered" {
+  expect culprits_after(clips => clips.push(flat(:bank(:first_bank), 1300, 1310, 3000, 3000, 3000)))
+    == [[1, 4], [1, 4]]
+}
+
+test "a find whose soil was dug away points to that cut, and not to the other" {
+  expect culprits_after(clips => clips.push(flat(:channel, 1500, 1510, 1000, 3000, 3000)))
+    == [[1, 4]]
+}
+
+test "a channel that's dug too late is blamed for the sand that it never held" {
+  expect culprits_after(clips => { clips[2].span = Span { start: 1400, end: 1410 } }) == [[3, 2]]
+}
+
+test "a layer that has wholly gone points to each cut that took it" {
+  expect culprits_after(clips => clips.push(flat(:wear, 1500, 1600, 800)))
+    == [[1, 4], [3, 4], [1, 2, 4]]
+}
+
+test "a layer that comes between two others is blamed with them" {
+  found = culprits_after(clips => clips.push(flat(:silt(:green_silt), 900, 950, 1800)))
+  expect found[0] == [0, 4, 1]
+}
+
+test "a channel that's dug before the silt is blamed for the face that it didn't make" {
+  found = culprits_after(clips => {
+    clips[2].span = Span { start: 900, end: 910 }
+    clips[3].line = clips[3].line.moved(:whole, 0, 400)
+  })
+
+  expect found[1] == [2, 1, 3]
+}
+
+test "a channel that's too shallow is blamed, with the silt that it left in the way" {
+  expect culprits_after(clips => clips[2].line = clips[2].line.moved(:whole, 0, 800))
+    == [[0, 1, 2, 3]]
+}
+
+test "no clip is blamed for a layer that the story leaves out" {
+  expect culprits_after(clips => _ = clips.pop()) == [[]]
+}
