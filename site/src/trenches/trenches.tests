@@ -1,0 +1,34 @@
+import ../rules/contacts
+import ../rules/verdict
+
+test "every trench has a story that fits it" {
+  for trench in Trench.all {
+    record = trench.record()
+    expect verdict.problems_with(record.wall, record) == []
+  }
+}
+
+test "every find is drawn inside its own layer" {
+  for trench in Trench.all {
+    record = trench.record()
+    for find in record.finds {
+      expect record.wall.columns[find.at.column()].patch_at(find.at.height)?.layer == find.layer
+    }
+  }
+}
+
+test "no recorded contact is too short to see" {
+  for trench in Trench.all {
+    for contact, length in contacts.lengths(trench.record().touches) {
+      expect (contact, max(length, 500)) == (contact, length)
+    }
+  }
+}
+
+test "every account that comes with a trench has something to mend" {
+  for trench in Trench.all {
+    for account in trench.dossier().accounts {
+      expect not verdict.problems_with(Section.finished(account.clips), trench.record()).is_empty()
+    }
+  }
+}
