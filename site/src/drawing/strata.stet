@@ -1,0 +1,88 @@
+// Turns a section's columns into SVG paths. The space between each two columns is tiled with slabs,
+// so the shapes meet with no gap and no overlap.
+import ./frame { corner }
+import ../rules/column { Column, Patch }
+import ../rules/layers { Layer }
+import ../rules/section { Section }
+
+// A faint line marks where the ground stood after each period of this many years.
+const lamina_years = 20
+
+// The soil of one clip. `edges` traces its top and bottom.
+pub data Bed { key clip: Size, layer: Layer, area: Text = "", edges: Text = "" }
+
+pub data Strata { beds: List<Bed>, laminae: Text }
+
+// A height in each of two neighboring columns.
+data Level { left: Int, right: Int }
+
+data Slab { clip: Size, layer: Layer, bottom: Level, top: Level, laminae: List<Level> = [] }
+
+pub fn strata_of(section: Section) -> Strata {
+  var beds = Map<Size, Bed>(), laminae = ""
+  for index in 1..section.columns.size {
+    for slab in slabs_between(section.columns[index - 1], section.columns[index]) {
+      edit bed = beds.get_or_insert(slab.clip, Bed { clip: slab.clip, layer: slab.layer })
+      (top, bottom) = (stroke(index, slab.top), stroke(index, slab.bottom))
+      bed.area.add(
+        "{top} {corner(index, slab.bottom.right)} {corner(index - 1, slab.bottom.left)}Z"
+      )
+      bed.edges.add("{top}{bottom}")
+      for lamina in slab.laminae { laminae.add(stroke(index, lamina)) }
+    }
+  }
+
+  Strata { beds: beds.values(), laminae }
+}
+
+fn stroke(right_column: Int, level: Level) -> Text {
+  "M{corner(right_column - 1, level.left)} {corner(right_column, level.right)}"
+}
+
+// Walks up both columns in the order in which their soil was laid. Soil that only one of them has
+// makes a wedge.
+fn slabs_between(left: Column, right: Column) -> List<Slab> {
+  var slabs = List<Slab>(), i = 0, j = 0, period = 0
+  var level = Level { left: left.rock, right: right.rock }
+  while older(left.patches.get(i), right.patches.get(j)) is some(patch) {
+    if slabs.last()?.clip != patch.laid.clip {
+      slabs.push(Slab { clip: patch.laid.clip, layer: patch.layer, bottom: level, top: level })
+    } else if patch.laid.year / lamina_years != period {
+      slabs[slabs.size - 1].laminae.push(level)
+    }
+
+    if left.patches.get(i)?.laid == patch.laid {
+      level.left = left.patches[i].top
+      i += 1
+    }
+
+    if right.patches.get(j)?.laid == patch.laid {
+      level.right = right.patches[j].top
+      j += 1
+    }
+
+    slabs[slabs.size - 1].top = level
+    period = patch.laid.year / lamina_years
+  }
+
+  slabs
+}
+
+fn older(left: read Patch?, right: read Patch?) -> read Patch? {
+  one = left else return right
+  other = right else return left
+  if (one.laid.year, one.laid.clip) <= (other.laid.year, other.laid.clip) { left } else { right }
+}
+
+// A line through one height in each column.
+pub fn skyline(heights: [Int]) -> Text {
+  var path = ""
+  for index, height in heights {
+    path.add("{if index == 0 { "M" } else { " " }}{corner(index, height)}")
+  }
+
+  path
+}
+
+// All that's below such a line.
+pub fn ground_under(heights: [Int]) -> Text { "{skyline(heights)}V{frame.height}H0Z" }
