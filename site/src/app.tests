@@ -1,14 +1,28 @@
 import test_tabs { css, open_tab, wait }
+import ./reading { has_bed, rows, year }
 
 with test_tabs
 
+test "the page opens on a finished wall, with its clips in the order of their starts" {
+  tab = open_tab("/")
+  expect year(tab) == "1700 CE" and tab.count(css("#wall .bed")) == 6
+  tab.click("One great king")
+  expect rows(tab)[..4] == [
+    "Marsh clay settles 720–850",
+    "First bank is raised 860–890",
+    "Second bank is raised 890–920",
+    "Gray silt settles 930–1130",
+  ]
+}
+
 test "scrubbing back takes away the layers that weren't yet laid" {
   tab = open_tab("/")
-  expect tab.count(css(".bed[data-layer=brown_silt]")) == 3
-  tab.type("Year", "800")
-  expect tab.count(css(".bed")) == 3
-  tab.type("Year", "700")
-  expect tab.count(css(".bed")) == 0
+  tab.type("Year", "1180")
+  expect has_bed(tab, "second_bank") and not has_bed(tab, "brown_silt")
+  tab.type("Year", "1185")
+  expect has_bed(tab, "brown_silt")
+  tab.click("Go to the start")
+  expect tab.count(css("#wall .bed")) == 0
 }
 
 test "playing from the end starts over, and goes at 80 years a second" {
@@ -17,5 +31,26 @@ test "playing from the end starts over, and goes at 80 years a second" {
   wait(1050ms)
   tab.click("Pause")
   wait(1s)
-  expect tab.texts(css("output")) == ["780"]
+  expect year(tab) == "780 CE"
+}
+
+test "playing stops at the end, or when someone scrubs" {
+  tab = open_tab("/")
+  tab.type("Year", "1680")
+  tab.click("Play")
+  wait(1s)
+  expect year(tab) == "1700 CE" and tab.is_visible("Play")
+
+  tab.click("Play")
+  tab.type("Year", "900")
+  wait(1s)
+  expect year(tab) == "900 CE" and tab.is_visible("Play")
+}
+
+test "the open trench and story are still open after a reload" {
+  tab = open_tab("/")
+  tab.click("The sluice")
+  tab.click("It never ran dry")
+  tab.reload()
+  expect rows(tab).size == 9 and has_bed(tab, "causeway")
 }

@@ -5,6 +5,14 @@ import ./measures { Along, Height, Point, Year, first_year, last_year, step_year
 // Silt and banks deposit a layer. Channels and wear are cuts, which take soil away.
 pub type Work = silt(Layer) | bank(Layer) | channel | wear
 
+// The kinds of work, without their layers.
+pub table Kind | label: Str {
+  silt         | "Silt"
+  bank         | "Bank"
+  channel      | "Channel"
+  wear         | "Wear"
+}
+
 // The years from `start` up to `end`, which are a whole number of steps.
 pub data Span { start: Year, end: Year }
   where start < end and start % step_years == 0 and end % step_years == 0
@@ -23,6 +31,13 @@ pub fn Work.layer(self) -> Layer? {
     :silt(layer) | :bank(layer) => layer
     :channel | :wear => none
   }
+}
+
+pub table Work.kind(self) -> Kind {
+  :silt(_) => :silt
+  :bank(_) => :bank
+  :channel => :channel
+  :wear    => :wear
 }
 
 pub fn Work.is_cut(self) -> Bool { self is :channel | :wear }

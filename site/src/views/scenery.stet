@@ -7,6 +7,10 @@ pub view Backdrop() {
       <stop class="sky-top" offset="0"/>
       <stop class="sky-low" offset="0.45"/>
     </linearGradient>
+    <linearGradient id="plain" x1="0" y1="0" x2="0" y2="1">
+      <stop class="plain-far" offset="0.02"/>
+      <stop class="plain-near" offset="0.2"/>
+    </linearGradient>
   </defs>
   <rect width={frame.width} height={frame.height} fill="url(#sky)"/>
   <path class="hills" d="M0 150q90-42 190-20t190-16q70-22 150 6t190 4q120-44 250-12t230-2V450H0Z"/>
@@ -17,7 +21,7 @@ pub view Backdrop() {
         key x.to_fixed(0) {
       <Palm x={x} scale={scale}/>
     }
-    <path d="M0 158q300-10 600-8t600 6V450H0Z"/>
+    <path d="M0 158q300-10 600-8t600 6V450H0Z" fill="url(#plain)"/>
   </g>
 }
 

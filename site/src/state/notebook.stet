@@ -1,0 +1,36 @@
+// Everything that a visitor can change, as one plain value that's saved and undone as a whole.
+import json { Json }
+import ../trenches/authoring { Account }
+import ../trenches/trenches { Trench }
+
+pub data Story { key id: Int, trench: Trench, account: Account }
+
+pub type Notebook { pub readonly stories: List<Story>, next_id: Int }
+  // There's always a story to show, whichever trench is chosen.
+  claim every trench in Trench.all { @stories.any(story => story.trench == trench) }
+
+pub Notebook is Json
+
+// A notebook with the accounts that come with each trench.
+pub fn Notebook.new() -> Notebook {
+  var stories = List<Story>()
+  for trench in Trench.all {
+    for account in trench.dossier().accounts {
+      stories.push(Story { id: stories.size, trench, account })
+    }
+  }
+
+  Notebook { next_id: stories.size, stories }
+}
+
+// Returns the trench's story that has this id, or else its first.
+pub fn Notebook.story(self, trench: Trench, id: Int) -> Story {
+  claim result.trench == trench
+
+  stories = @stories_of(trench)
+  stories.first_where(story => story.id == id) else stories[0]
+}
+
+pub fn Notebook.stories_of(self, trench: Trench) -> List<Story> {
+  @stories.filter(story => story.trench == trench)
+}

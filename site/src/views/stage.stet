@@ -1,0 +1,27 @@
+// The main picture: the trench wall, as the open story has built it by the year at the playhead.
+import ./scenery { Backdrop, Scales }
+import ./soil { Ground }
+import ../drawing/frame
+import ../drawing/strata { strata_of }
+import ../rules/section { Section }
+import ../state/desk
+import ../state/playhead
+
+pub view Stage() {
+  live section = Section(desk.clips, playhead.year)
+  live strata = strata_of(@section)
+
+  <div class="stage">
+    <svg
+      id="wall"
+      viewBox="0 0 {frame.width} {frame.height}"
+      role="img"
+      aria-label="The trench wall"
+    >
+      <Backdrop/>
+      <Ground section={@section} strata={@strata}/>
+      <Scales/>
+    </svg>
+    <div class="caption"><strong class="year">"{playhead.year}" <small>" CE"</small></strong></div>
+  </div>
+}

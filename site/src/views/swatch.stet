@@ -1,0 +1,19 @@
+// Small marks that stand for a layer or a kind of work, wherever one is named.
+import icons { Icon }
+import ../rules/clips { Kind, Work }
+
+// A deposit has its layer's color.
+pub view Swatch(work: Work) {
+  <span class="swatch" class.cut={work.is_cut()} style.background-color={work.layer()?.color}>
+    <KindIcon kind={work.kind()}/>
+  </span>
+}
+
+pub view KindIcon(kind: Kind) {
+  match kind {
+    :silt => <Icon name={icons.droplets}/>
+    :bank => <Icon name={icons.mountain}/>
+    :channel => <Icon name={icons.shovel}/>
+    :wear => <Icon name={icons.wind}/>
+  }
+}
