@@ -4,6 +4,7 @@ import ./views/masthead { Masthead, StoryTabs }
 import ./views/soil { Textures }
 import ./views/stage { Stage }
 import ./views/timeline { Timeline }
+import ./views/verdict { Verdict }
 
 view Page() {
   <main class="page">
@@ -12,6 +13,7 @@ view Page() {
     <StoryTabs/>
     <tabs.Panel id="stories" class="workspace">
       <div class="bench"><Stage/><Timeline/></div>
+      <aside class="margin"><Verdict/></aside>
     </tabs.Panel>
     <tooltips.Tooltips/>
   </main>

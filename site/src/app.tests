@@ -1,12 +1,12 @@
 import test_tabs { css, open_tab, wait }
-import ./reading { has_bed, rows, year }
+import ./reading { has_bed, open_story, rows, year }
 
 with test_tabs
 
 test "the page opens on a finished wall, with its clips in the order of their starts" {
   tab = open_tab("/")
   expect year(tab) == "1700 CE" and tab.count(css("#wall .bed")) == 6
-  tab.click("One great king")
+  open_story(tab, "One great king")
   expect rows(tab)[..4] == [
     "Marsh clay settles 720–850",
     "First bank is raised 860–890",
@@ -50,7 +50,7 @@ test "playing stops at the end, or when someone scrubs" {
 test "the open trench and story are still open after a reload" {
   tab = open_tab("/")
   tab.click("The sluice")
-  tab.click("It never ran dry")
+  open_story(tab, "It never ran dry")
   tab.reload()
   expect rows(tab).size == 9 and has_bed(tab, "causeway")
 }

@@ -1,6 +1,7 @@
 // Traces a contradiction back to the clips that brought it about.
 import ./column { Column }
-import ./contacts { Contact, Touch }
+import ./contacts { Contact, Pair, Touch }
+import ./finds { Find }
 import ./layers { Layer }
 import ./measures { column_spacing }
 import ./section { Section }
@@ -18,14 +19,13 @@ pub fn culprits(problem: Problem, story: Section, record: Record) -> List<Size> 
 
   clips: List<Size> = match problem {
     :sealed_early(_, host, seal) => [host.laid.clip, seal.clip]
-    :adrift(find) =>
-      depositors(story, find.layer) + removers(story.columns[find.at.column()], find.layer)
+    :adrift(find) => displacers(find, story)
     :missing(layer) => losers(layer, story, record)
     :reversed(_) | :unrecorded(_) =>
       offending_touches(problem, story).flat_map(touch => makers(touch))
     :other_face(contact, _) => offending_touches(problem, story).flat_map(touch => makers(touch))
       + likely_cuts(contact, story, record)
-    :apart(contact) => parters(contact, story, record) + likely_cuts(contact, story, record)
+    :apart(pair) => parters(pair, story, record)
   }
 
   without_repeats(clips).sorted_by(clip => story.clips[clip].span.start)
@@ -45,7 +45,7 @@ fn without_repeats(clips: [Size]) -> List<Size> {
 // Where the story has two layers meeting in a way that the problem is about.
 pub fn offending_touches(problem: Problem, story: Section) -> List<Touch> {
   contacts.touches_in(story).filter(touch => match problem {
-    :reversed(contact) => touch.contact().joins(contact.lower, contact.upper)
+    :reversed(pair) => touch.contact().joins(pair.lower, pair.upper)
     :other_face(contact, face) => touch.contact() == Contact { ..contact, face }
     :unrecorded(contact) => touch.contact() == contact
     else => false
@@ -73,6 +73,18 @@ fn removers(column: Column, layer: Layer) -> List<Size> {
   column.losses.filter(loss => loss.layer == layer).map(loss => loss.cut.clip)
 }
 
+// The clips of a find's layer, and the cuts that took it from the find's column. If it was never
+// laid there, the soil that's in its place is at fault.
+fn displacers(find: Find, story: Section) -> List<Size> {
+  column = story.columns[find.at.column()]
+  var clips = removers(column, find.layer)
+  if clips.is_empty() and column.patch_at(find.at.height) is some(patch) {
+    clips.push(patch.laid.clip)
+  }
+
+  depositors(story, find.layer) + clips
+}
+
 // The clips that should have laid a layer, the cuts that destroyed it, and those that should have
 // made room for it. If the story doesn't even try to lay it, no clip is at fault.
 fn losers(layer: Layer, story: Section, record: Record) -> List<Size> {
@@ -83,29 +95,32 @@ fn losers(layer: Layer, story: Section, record: Record) -> List<Size> {
   own + beds.flat_map(contact => likely_cuts(contact, story, record))
 }
 
-// The clips of the two layers, and any that keep them apart along a quarter of their contact.
-fn parters(contact: Contact, story: Section, record: Record) -> List<Size> {
-  places = record.touches_of(contact)
+// The clips of the two layers, the cuts that should have brought them together, and any clip that
+// keeps them apart along a quarter of their contact.
+fn parters(pair: Pair, story: Section, record: Record) -> List<Size> {
+  places = record.touches_between(pair)
   var counts = Map<Size, Int>()
   for place in places {
-    for clip in without_repeats(parters_in(story.columns[place.column], contact)) {
+    for clip in without_repeats(parters_in(story.columns[place.column], pair)) {
       counts.get_or_insert(clip, 0) += 1
     }
   }
 
   counts.retain((_, count) => count * 4 >= places.size)
-  depositors(story, contact.lower) + depositors(story, contact.upper) + counts.keys()
+  faces = record.contacts.filter(contact => contact.pair() == pair)
+  cuts = faces.flat_map(contact => likely_cuts(contact, story, record))
+  depositors(story, pair.lower) + depositors(story, pair.upper) + cuts + counts.keys()
 }
 
 // The cuts that removed either layer from this column, or else the deposits that lie between them.
-fn parters_in(column: Column, contact: Contact) -> List<Size> {
-  lower = column.patches.find_last_where(patch => patch.layer == contact.lower)
-  upper = column.patches.find_where(patch => patch.layer == contact.upper)
+fn parters_in(column: Column, pair: Pair) -> List<Size> {
+  lower = column.patches.find_last_where(patch => patch.layer == pair.lower)
+  upper = column.patches.find_where(patch => patch.layer == pair.upper)
   if lower is some(below) and upper is some(above) and below < above {
     return column.patches[below + 1..above].map(patch => patch.laid.clip)
   }
 
-  removers(column, contact.lower) + removers(column, contact.upper)
+  removers(column, pair.lower) + removers(column, pair.upper)
 }
 
 // The cuts of the right kind that come near a recorded face, and so could have made it.

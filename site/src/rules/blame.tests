@@ -55,3 +55,8 @@ test "a channel that's too shallow is blamed, with the silt that it left in the 
 test "no clip is blamed for a layer that the story leaves out" {
   expect culprits_after(clips => _ = clips.pop()) == [[]]
 }
+
+test "a find whose layer was never laid there points to the soil that's in its place" {
+  found = culprits_after(clips => clips.push(flat(:bank(:first_bank), 900, 910, 3000, 3000, 3000)))
+  expect found[0] == [4, 1]
+}

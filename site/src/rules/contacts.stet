@@ -6,6 +6,9 @@ import ./section { Section }
 // `upper` lies directly on `lower`, whose top has this face.
 pub data Contact { upper: Layer, lower: Layer, face: Face }
 
+// Two layers in the order of a contact, whatever the face between them.
+pub data Pair { upper: Layer, lower: Layer }
+
 // A contact as it's seen in one column.
 pub data Touch { column: Size, upper: Patch, lower: Patch }
 
@@ -15,6 +18,8 @@ pub type Fit = agrees | reversed | other_face(Face) | apart
 pub fn Touch.contact(self) -> Contact {
   Contact { upper: @upper.layer, lower: @lower.layer, face: @lower.face }
 }
+
+pub fn Contact.pair(self) -> Pair { Pair { upper: @upper, lower: @lower } }
 
 pub fn Contact.joins(self, upper: Layer, lower: Layer) -> Bool {
   @upper == upper and @lower == lower

@@ -1,5 +1,5 @@
 // Holds a story's finished section against the excavators' record.
-import ./contacts { Contact, Touch }
+import ./contacts { Contact, Pair, Touch }
 import ./column { Act, Face, Patch }
 import ./finds { Find }
 import ./layers { Layer }
@@ -16,9 +16,9 @@ pub type Problem =
   | sealed_early(find: Find, host: Patch, seal: Act)
   | adrift(Find)
   | missing(Layer)
-  | reversed(Contact)
+  | reversed(Pair)
   | other_face(Contact, Face)
-  | apart(Contact)
+  | apart(Pair)
   | unrecorded(Contact)
 
 // The contacts are listed from the top of the wall down, as they'd be met in digging.
@@ -35,6 +35,10 @@ pub fn Record.new(take wall: Section, take finds: List<Find>) -> Record {
 
 pub fn Record.touches_of(self, contact: Contact) -> List<Touch> {
   @touches.filter(touch => touch.contact() == contact)
+}
+
+pub fn Record.touches_between(self, pair: Pair) -> List<Touch> {
+  @touches.filter(touch => touch.contact().pair() == pair)
 }
 
 pub fn problems_with(story: Section, record: Record) -> List<Problem> {
@@ -77,7 +81,7 @@ fn find_problems(story: Section, record: Record) -> List<Problem> {
   })
 }
 
-// A missing layer is reported once, however many contacts it has.
+// A missing layer or a misplaced pair is reported once, however many contacts it spoils.
 fn contact_problems(story: Section, touches: [Touch], record: Record) -> List<Problem> {
   claim result.is_empty() == every contact in record.contacts { contact.fit(touches) is :agrees }
   claim every problem in result { problem is not :sealed_early(_, _, _) }
@@ -95,11 +99,11 @@ fn contact_problems(story: Section, touches: [Touch], record: Record) -> List<Pr
 pub fn problem_of(contact: Contact, story: Section, touches: [Touch]) -> Problem? {
   match contact.fit(touches) {
     :agrees => none
-    :reversed => :reversed(contact)
+    :reversed => :reversed(contact.pair())
     :other_face(face) => :other_face(contact, face)
     :apart if not story.has_layer(contact.upper) => :missing(contact.upper)
     :apart if not story.has_layer(contact.lower) => :missing(contact.lower)
-    :apart => :apart(contact)
+    :apart => :apart(contact.pair())
   }
 }
 

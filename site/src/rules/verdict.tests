@@ -42,12 +42,15 @@ test "wear where the record has digging is the wrong face, and isn't also an ext
 
 test "a channel that's too shallow parts the sand from the clay" {
   problems = problems_after(clips => clips[2].line = clips[2].line.moved(:whole, 0, 800))
-  expect problems == [:apart(sand_in_clay)]
+  expect problems == [:apart(sand_in_clay.pair())]
 }
 
 test "sand that comes before the silt is the wrong way up, and meets the clay too" {
-  expect problems_after(clips => clips[3].span = Span { start: 990, end: 1000 })
-    == [:reversed(sand_in_silt), :other_face(sand_in_clay, :intact), :apart(silt_on_clay)]
+  expect problems_after(clips => clips[3].span = Span { start: 990, end: 1000 }) == [
+    :reversed(sand_in_silt.pair()),
+    :other_face(sand_in_clay, :intact),
+    :apart(silt_on_clay.pair()),
+  ]
 }
 
 test "an extra contact counts once it's a meter long" {

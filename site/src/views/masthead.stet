@@ -1,6 +1,11 @@
 // The top of the page, where a trench and one of its stories are chosen.
+import icons { Icon }
 import widgets/tabs
+import ../rules/clips { Clip }
+import ../rules/section { Section }
+import ../rules/verdict
 import ../state/desk
+import ../state/evidence
 import ../trenches/trenches { Trench }
 
 pub view Masthead() {
@@ -31,7 +36,19 @@ pub view StoryTabs() {
       view label(id) {
         story = desk.stories.first_where(story => story.id == id) else return
         <span class="title">{story.account.title}</span>
+        <Score clips={story.account.clips}/>
       }
     </tabs.Tabs>
   </div>
+}
+
+// How many contradictions a story has, so that the rivals can be compared at a glance.
+view Score(clips: List<Clip>) {
+  live count = verdict.problems_with(Section.finished(clips), evidence.record).size
+
+  if @count == 0 {
+    <span class="score badge success"><Icon name={icons.check}/>"fits"</span>
+  } else {
+    <span class="score badge danger">"{@count}"<span class="sr-only">" against"</span></span>
+  }
 }

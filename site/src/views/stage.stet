@@ -1,8 +1,10 @@
 // The main picture: the trench wall, as the open story has built it by the year at the playhead.
+import ./marks { Finds, Flags }
 import ./scenery { Backdrop, Scales }
 import ./soil { Ground }
 import ../drawing/frame
 import ../drawing/strata { strata_of }
+import ../rules/measures { last_year }
 import ../rules/section { Section }
 import ../state/desk
 import ../state/playhead
@@ -21,6 +23,8 @@ pub view Stage() {
       <Backdrop/>
       <Ground section={@section} strata={@strata}/>
       <Scales/>
+      <Finds section={@section}/>
+      if playhead.year == last_year { <Flags/> }
     </svg>
     <div class="caption"><strong class="year">"{playhead.year}" <small>" CE"</small></strong></div>
   </div>

@@ -2,8 +2,10 @@
 import ./transport { Transport }
 import ./swatch { Swatch }
 import ../rules/clips { Clip }
+import ../rules/finds { Find }
 import ../rules/measures { first_year, last_year, step_years }
 import ../state/desk
+import ../state/evidence { Finding }
 import ../state/playhead
 import ../wording/names
 
@@ -18,7 +20,7 @@ pub view Timeline() {
       <ol class="rows">
         for index in @order {
           clip = desk.clips.get(index) else continue
-          <Row clip={clip}/>
+          <Row index={index} clip={clip}/>
         }
       </ol>
       <div class="overlay"><div class="playhead" style.left="{percent(playhead.year)}%"></div></div>
@@ -46,10 +48,25 @@ view Ruler() {
   </div>
 }
 
-view Row(clip: Clip) {
-  <li class="clip-row" class.running={clip.span.has(playhead.year)}>
-    <span class="name"><Swatch work={clip.work}/><span>{names.title(clip)}</span></span>
+view Row(index: Size, clip: Clip) {
+  live charges = evidence.marked.filter(finding => finding.culprits.has(index))
+
+  <li
+    class="clip-row"
+    class.blamed={not @charges.is_empty()}
+    class.running={clip.span.has(playhead.year)}
+  >
+    <span class="name">
+      <Swatch work={clip.work}/>
+      <span class="title">{names.title(clip)}</span>
+      <Charges findings={@charges}/>
+    </span>
     <div class="lane">
+      for finding in @charges {
+        if finding.problem is :sealed_early(find, _, seal) and seal.clip == index {
+          <TooSoon find={find} sealed={seal.year}/>
+        }
+      }
       <div
         class="clip {clip.work.kind().name}"
         style.left="{percent(clip.span.start)}%"
@@ -60,4 +77,24 @@ view Row(clip: Clip) {
       </div>
     </div>
   </li>
+}
+
+// The numbers of the findings that blame a clip. There's only room for three.
+view Charges(findings: [Finding]) {
+  shown = if findings.size > 3 { 2 } else { findings.size }
+
+  <span class="charges">
+    for finding in findings[..shown] { <span class="flag">"{finding.number}"</span> }
+    if shown < findings.size { <small>"+{findings.size - shown}"</small> }
+  </span>
+}
+
+// The years by which a clip comes too soon for a find.
+view TooSoon(find: Find, sealed: Int) {
+  <div
+    class="too-soon"
+    style.left="{percent(sealed)}%"
+    style.right="{100.0 - percent(find.made)}%"
+    data-tip="{find.name}, made in {find.made} or later"
+  ></div>
 }

@@ -1,5 +1,8 @@
 // What the page calls clips, layers and measurements.
 import ../rules/clips { Clip, Span, Work }
+import ../rules/column { Face }
+import ../rules/contacts { Contact }
+import ../rules/layers { Layer }
 
 // A clip's own name, or else one that says what it does.
 pub fn title(clip: Clip) -> Text {
@@ -16,3 +19,17 @@ pub fn plain_title(work: Work) -> Text {
 }
 
 pub fn years(span: Span) -> Text { "{span.start}–{span.end}" }
+
+pub fn meters(millimeters: Int) -> Text { "{(F64(millimeters) / 1000.0).to_fixed(1)} m" }
+
+// A layer's name, for the middle of a sentence.
+pub fn soil(layer: Layer) -> Text { "the {layer.label.lower_ascii()}" }
+
+// Says how one layer lies on another, as in "the gray silt lies on the marsh clay".
+pub fn contact(met: Contact) -> Text { "{soil(met.upper)} {lying(met.face)} {soil(met.lower)}" }
+
+pub table lying(face: Face) -> Str {
+  :intact => "lies on"
+  :dug    => "fills a cut in"
+  :worn   => "lies on a worn face of"
+}

@@ -1,0 +1,47 @@
+// Where on the wall each problem is marked.
+import ./frame
+import ../rules/blame
+import ../rules/contacts { Touch }
+import ../rules/measures { Point, column_spacing }
+import ../rules/section { Section }
+import ../rules/verdict { Problem, Record }
+
+// `wrong` is where the story has a contact that it shouldn't, and `wanted` is where the record has
+// one that the story lacks.
+pub data Places { key number: Int, wrong: List<Touch>, wanted: List<Touch>, flag: Point }
+
+pub fn places_of(problem: Problem, number: Int, story: Section, record: Record) -> Places {
+  wrong = blame.offending_touches(problem, story)
+  wanted: List<Touch> = match problem {
+    :sealed_early(find, _, _) | :adrift(find) => return Places {
+      number,
+      wrong,
+      wanted: [],
+      flag: find.at,
+    }
+    :missing(layer) =>
+      record.touches.filter(touch => touch.upper.layer == layer or touch.lower.layer == layer)
+    :reversed(pair) | :apart(pair) => record.touches_between(pair)
+    :other_face(contact, _) => record.touches_of(contact)
+    :unrecorded(_) => []
+  }
+
+  Places {
+    number,
+    flag: flag_point(if wrong.is_empty() { wanted } else { wrong }, number),
+    wrong,
+    wanted,
+  }
+}
+
+// Problems often share a stretch of wall, so their flags take turns among several spots along it.
+fn flag_point(touches: [Touch], number: Int) -> Point {
+  tenths = [3, 7, 1, 9, 5][number % 5]
+  touch = touches[touches.size * tenths / 10]
+  Point.nearest(touch.column * column_spacing, touch.lower.top)
+}
+
+// A path with a dot for each touch.
+pub fn dotted(touches: [Touch]) -> Text {
+  touches.map(touch => "M{frame.corner(touch.column, touch.lower.top)}h.1").join("")
+}

@@ -1,0 +1,60 @@
+// How the open story stands up to its trench's record.
+import ./desk
+import ./playhead
+import ../rules/blame
+import ../rules/contacts { Contact, Pair }
+import ../rules/finds { Find }
+import ../rules/layers { Layer }
+import ../rules/measures { last_year }
+import ../rules/section { Section }
+import ../rules/verdict { Problem }
+
+// A problem, with the number that marks it on the wall and on the timeline.
+pub data Finding { key number: Int, problem: Problem, culprits: List<Size> }
+
+// What a problem is about. This stays the same while an edit changes the problem's details.
+pub type Topic = find(Find) | layer(Layer) | pair(Pair) | contact(Contact)
+
+pub live record = desk.trench.record()
+pub live finished = Section.finished(desk.clips)
+pub live likeness = verdict.likeness(@finished, @record.wall)
+pub live findings = findings_in(@finished, @record)
+
+var chosen: Topic? = none
+
+// The finding that's been singled out, for as long as the story has it.
+pub live spotlight = @findings.first_where(finding => topic_of(finding.problem) == @chosen)
+
+// The findings to mark on the wall and the timeline.
+pub live marked: List<Finding> = if @spotlight is some(finding) { [finding] } else { @findings }
+
+fn findings_in(story: Section, against: verdict.Record) -> List<Finding> {
+  var found = List<Finding>()
+  for index, problem in verdict.problems_with(story, against) {
+    found.push(Finding {
+      number: index + 1,
+      problem,
+      culprits: blame.culprits(problem, story, against),
+    })
+  }
+
+  found
+}
+
+pub fn topic_of(problem: Problem) -> Topic {
+  match problem {
+    :sealed_early(find, _, _) | :adrift(find) => :find(find)
+    :missing(layer) => :layer(layer)
+    :reversed(pair) | :apart(pair) => :pair(pair)
+    :other_face(contact, _) | :unrecorded(contact) => :contact(contact)
+  }
+}
+
+// Problems are with the finished wall, so singling one out goes there.
+pub fn toggle_spotlight(finding: Finding) {
+  if @spotlight?.number == finding.number { return clear_spotlight() }
+  @chosen = topic_of(finding.problem)
+  playhead.go_to(last_year)
+}
+
+pub fn clear_spotlight() { @chosen = none }

@@ -1,0 +1,60 @@
+// The story's argument, and what the evidence has to say against it.
+import icons { Icon }
+import ./swatch { Swatch }
+import ../state/desk
+import ../state/evidence { Finding }
+import ../wording/names
+import ../wording/problems
+
+pub view Verdict() {
+  live count = evidence.findings.size
+
+  <section class="verdict" aria-label="Verdict">
+    if not desk.story.account.argument.is_blank() {
+      <blockquote>{desk.story.account.argument}</blockquote>
+    }
+    <header class.fits={@count == 0} role="status">
+      <h2>
+        if @count == 0 {
+          <Icon name={icons.badge_check}/>"This story fits the evidence"
+        } else {
+          <Icon name={icons.triangle_alert}/>{@count.with_noun("contradiction", "contradictions")}
+        }
+      </h2>
+      <p class="likeness">"Its finished section matches {evidence.likeness}% of the wall."</p>
+    </header>
+    if @count == 0 { <Agreement/> }
+    <ol class="findings">
+      for finding in evidence.findings { <Card finding={finding}/> }
+    </ol>
+  </section>
+}
+
+view Agreement() {
+  <p class="agreement">
+    "It has all {evidence.record.contacts.size} recorded contacts, and each of the {evidence.record.finds.size} finds had time to get into its layer. "
+    "That makes it possible, and other stories may be too."
+  </p>
+}
+
+view Card(finding: Finding) {
+  live is_spotlit = evidence.spotlight?.number == finding.number
+
+  <li class="finding" class.spotlit={@is_spotlit}>
+    <button
+      class="plain headline"
+      aria-pressed={@is_spotlit}
+      on.click={evidence.toggle_spotlight(finding)}
+    >
+      <span class="flag" aria-hidden="true">"{finding.number}"</span>
+      <strong>{problems.headline(finding.problem)}</strong>
+    </button>
+    <p>{problems.explanation(finding.problem, evidence.finished)}</p>
+    <div class="culprits">
+      for index in finding.culprits {
+        clip = desk.clips.get(index) else continue
+        <span class="culprit"><Swatch work={clip.work}/>{names.title(clip)}</span>
+      }
+    </div>
+  </li>
+}

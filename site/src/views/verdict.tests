@@ -1,0 +1,76 @@
+import test_tabs { css, open_tab }
+import ../reading { headlines, open_story, year }
+
+with test_tabs
+
+test "the chronicle seals three layers before their finds were made" {
+  tab = open_tab("/")
+  expect tab.texts(css(".verdict h2")) == ["3 contradictions"]
+  expect headlines(tab) == [
+    "Gray silt is sealed 40 years too soon",
+    "Channel sand is sealed 40 years too soon",
+    "Second bank is sealed 90 years too soon",
+  ]
+  expect tab.texts(css(".finding p"))[2]
+    == "Dambadeniya coin, found inside it, can’t have been made before 1270. This story covers that soil in 1180."
+  expect tab.texts(css(".finding:first-child .culprit"))
+    == ["Gray silt settles", "Channel sand settles"]
+}
+
+test "each finding's number is on the clips that it blames, and at its find on the wall" {
+  tab = open_tab("/")
+  expect tab.texts(css(".blamed .title"))
+    == ["Gray silt settles", "Channel sand settles", "Second bank is raised", "Brown silt settles"]
+  expect tab.texts(css(".blamed .flag")) == ["1", "1", "2", "3", "2", "3"]
+
+  // The Chola coin is 9.7 m along and 1.85 m up.
+  expect tab.attribute(css(".pin", text: "1"), "transform") == "translate(485 302)"
+}
+
+test "a finding can be singled out, which goes to the finished wall" {
+  tab = open_tab("/")
+  tab.type("Year", "900")
+  expect tab.count(css(".pin")) == 0
+  tab.click("Second bank is sealed 90 years too soon")
+  expect year(tab) == "1700 CE" and tab.texts(css(".pin")) == ["3"]
+  expect tab.texts(css(".blamed .title")) == ["Second bank is raised", "Brown silt settles"]
+
+  // The band runs from the sealing in 1180 to the coin in 1270.
+  expect tab.attribute(css(".too-soon"), "style") == "left: 48%; right: 43%;"
+  tab.click("Second bank is sealed 90 years too soon")
+  expect tab.texts(css(".pin")) == ["1", "2", "3"]
+}
+
+test "banks that are raised too early are caught by their contacts" {
+  tab = open_tab("/")
+  open_story(tab, "One great king")
+  expect headlines(tab)
+    == ["Second bank is under the gray silt", "Gray silt never meets the first bank"]
+}
+
+test "each story's tab has its own count of contradictions" {
+  tab = open_tab("/")
+  scores = tab.texts(css(".score"))
+  for index, title in tab.texts(css("[role=tab] .title")) {
+    open_story(tab, title)
+    expect scores[index] == "{headlines(tab).size} against"
+  }
+}
+
+test "a find appears when the ground reaches it, and is hollow until it could have been made" {
+  tab = open_tab("/")
+  tab.type("Year", "1040")
+  expect tab.texts(css("#wall .find")) == ["780", "830", "1050"]
+  expect tab.texts(css("#wall .find.unmade")) == ["1050"]
+}
+
+test "a pair that's the wrong way up is reported once, though the wall has two contacts for it" {
+  tab = open_tab("/")
+  open_story(tab, "The builders’ drain")
+  expect headlines(tab) == [
+    "Chola copper coin has no layer to lie in",
+    "Channel sand is under the gray silt",
+    "Gray silt never meets the marsh clay",
+    "Channel sand has a contact that nobody found",
+  ]
+}
