@@ -1,5 +1,6 @@
 import widgets/tabs
 import widgets/tooltips
+import ./state/editor
 import ./views/masthead { Masthead, StoryTabs }
 import ./views/soil { Textures }
 import ./views/stage { Stage }
@@ -7,7 +8,7 @@ import ./views/timeline { Timeline }
 import ./views/verdict { Verdict }
 
 view Page() {
-  <main class="page">
+  <main class="page" on.keydown.escape={editor.cancel_drag()}>
     <Textures/>
     <Masthead/>
     <StoryTabs/>

@@ -18,3 +18,23 @@ pub fn headlines(tab: BrowserTab) -> List<Text> { tab.texts(css(".finding strong
 
 // A tab's label has its score too, so a story is opened by its title alone.
 pub fn open_story(tab: BrowserTab, title: Str) { tab.click(css("[role=tab] .title", text: title)) }
+
+// One part of the timeline's row for the clip with this title.
+pub fn in_clip(title: Str, part: Str) -> Text {
+  css(".clip-row:has([aria-label^='{title},']) {part}")
+}
+
+// Presses on a part of a clip, and moves the pointer by some years without letting go.
+pub fn pull(tab: BrowserTab, title: Str, part: Str, years: Int) {
+  lane = tab.bounding_box(in_clip(title, ".lane"))
+  held = tab.bounding_box(in_clip(title, part))
+  x = held.x + held.width / 2.0 - lane.x
+  tab.point_at(in_clip(title, ".lane"), x, 10.0)
+  tab.pointer_down()
+  tab.point_at(in_clip(title, ".lane"), x + F64(years) * lane.width / 1000.0, 10.0)
+}
+
+pub fn drag(tab: BrowserTab, title: Str, part: Str, years: Int) {
+  pull(tab, title, part, years)
+  tab.pointer_up()
+}

@@ -1,6 +1,6 @@
 // Converts between the wall's millimeters and the picture's units. As in most section drawings,
 // heights are exaggerated.
-import ../rules/measures { Point, column_spacing, wall_width }
+import ../rules/measures { Point, column_spacing, first_year, last_year, wall_width }
 
 pub const width = 1200.0
 pub const height = 450.0
@@ -31,6 +31,11 @@ pub fn point_at(x: F64, y: F64, shown_width: F64) -> Point {
 }
 
 fn millimeters(length: F64) -> Int { length.round().to_int_clamped(-wall_width, wall_width) }
+
+// How far along the timeline a year is.
+pub fn percent_along(year: Int) -> F64 {
+  F64(year - first_year) * 100.0 / F64(last_year - first_year)
+}
 
 expect corner(120, 2500) == "600 250.0"
 expect point_at(300.0, 125.0, 600.0) == Point { x: 12_000, height: 2500 }

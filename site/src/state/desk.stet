@@ -1,13 +1,26 @@
-// The saved notebook, and which of its stories is open.
+// The saved notebook, which of its stories is open, and the changes that can be undone.
 import json { Json }
 import storage
+import extra/undo
 import ./notebook { Notebook }
+import ../trenches/authoring { Account }
 import ../trenches/trenches { Trench }
 
 data Bookmark { trench: Trench = :east_bank, story: Int = 0 }
 Bookmark is Json
 
-live saved = storage.slot("notebook", Notebook())
+// A version knows which story's change led to it. Undo and Redo open that story, so that they never
+// change one that's out of sight.
+data Version { notebook: Notebook, changed_in: Bookmark }
+
+var history = undo.History<Version>.new(max_steps: 200)
+var changed_in = Bookmark {}
+
+// This goes up whenever the open story is replaced, and not just edited. Whatever refers to one of
+// its clips by position is then out of date.
+pub var sitting = 0
+
+live saved = storage.slot("notebook", Notebook(), on.outside_change: forget_history())
 
 // Each tab has its own bookmark, so two stories can be open side by side.
 live bookmark = storage.slot("bookmark", Bookmark {}, area: :tab)
@@ -15,8 +28,58 @@ live bookmark = storage.slot("bookmark", Bookmark {}, area: :tab)
 pub live trench = @bookmark.value.trench
 pub live stories = @saved.value.stories_of(@trench)
 pub live story = @saved.value.story(@trench, @bookmark.value.story)
-pub live clips = @story.account.clips
+pub live can_undo = @history.can_undo()
+pub live can_redo = @history.can_redo()
 
-pub fn open_trench(wanted: Trench) { @bookmark.set(Bookmark { trench: wanted }) }
+pub fn open_trench(wanted: Trench) {
+  if wanted != @trench { open(Bookmark { trench: wanted }) }
+}
 
-pub fn open_story(id: Int) { @bookmark.set(Bookmark { trench: @trench, story: id }) }
+pub fn open_story(id: Int) { open(Bookmark { trench: @trench, story: id }) }
+
+fn open(wanted: Bookmark) {
+  @bookmark.set(wanted)
+  @sitting += 1
+}
+
+pub fn rewrite(account: Account) {
+  id = @story.id
+  change(notebook => notebook.rewrite(id, account))
+}
+
+// Makes a change as one step that can be undone, unless it changes nothing.
+fn change(make_change: pure fn(edit Notebook)) {
+  before = version()
+  place = Bookmark { trench: @trench, story: @story.id }
+  @saved.change(notebook => make_change(edit notebook))
+  if @saved.value == before.notebook { return }
+  @history.record(before)
+  @changed_in = place
+}
+
+fn version() -> Version { Version { notebook: @saved.value, changed_in: @changed_in } }
+
+pub fn undo_change() {
+  var wanted = version()
+  place = @changed_in
+  if @history.undo(edit wanted) { restore(wanted, place) }
+}
+
+pub fn redo_change() {
+  var wanted = version()
+  if @history.redo(edit wanted) { restore(wanted, wanted.changed_in) }
+}
+
+fn restore(wanted: Version, place: Bookmark) {
+  was_open = (@story.id, @story.account.clips.size)
+  @saved.set(wanted.notebook)
+  @bookmark.set(place)
+  @changed_in = wanted.changed_in
+  if (@story.id, @story.account.clips.size) != was_open { @sitting += 1 }
+}
+
+// Undoing past another tab's change would erase that tab's work.
+fn forget_history() {
+  @history.clear()
+  @sitting += 1
+}

@@ -1,5 +1,6 @@
 // How the open story stands up to its trench's record.
 import ./desk
+import ./editor
 import ./playhead
 import ../rules/blame
 import ../rules/contacts { Contact, Pair }
@@ -16,14 +17,16 @@ pub data Finding { key number: Int, problem: Problem, culprits: List<Size> }
 pub type Topic = find(Find) | layer(Layer) | pair(Pair) | contact(Contact)
 
 pub live record = desk.trench.record()
-pub live finished = Section.finished(desk.clips)
+pub live finished = Section.finished(editor.clips)
 pub live likeness = verdict.likeness(@finished, @record.wall)
 pub live findings = findings_in(@finished, @record)
 
-var chosen: Topic? = none
+// A story's id, and what was singled out in it.
+var chosen: (Int, Topic)? = none
 
 // The finding that's been singled out, for as long as the story has it.
-pub live spotlight = @findings.first_where(finding => topic_of(finding.problem) == @chosen)
+pub live spotlight =
+  @findings.first_where(finding => (desk.story.id, topic_of(finding.problem)) == @chosen)
 
 // The findings to mark on the wall and the timeline.
 pub live marked: List<Finding> = if @spotlight is some(finding) { [finding] } else { @findings }
@@ -53,7 +56,7 @@ pub fn topic_of(problem: Problem) -> Topic {
 // Problems are with the finished wall, so singling one out goes there.
 pub fn toggle_spotlight(finding: Finding) {
   if @spotlight?.number == finding.number { return clear_spotlight() }
-  @chosen = topic_of(finding.problem)
+  @chosen = (desk.story.id, topic_of(finding.problem))
   playhead.go_to(last_year)
 }
 

@@ -34,3 +34,13 @@ pub fn Notebook.story(self, trench: Trench, id: Int) -> Story {
 pub fn Notebook.stories_of(self, trench: Trench) -> List<Story> {
   @stories.filter(story => story.trench == trench)
 }
+
+// Does nothing if the story has gone, as it may have in another tab.
+pub fn Notebook.rewrite(edit self, id: Int, account: Account) {
+  claim @stories
+    == (old @stories).map(story => if story.id == id { Story { ..story, account } } else { story })
+
+  for edit story in @stories {
+    if story.id == id { story.account = account }
+  }
+}

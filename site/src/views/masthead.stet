@@ -5,6 +5,7 @@ import ../rules/clips { Clip }
 import ../rules/section { Section }
 import ../rules/verdict
 import ../state/desk
+import ../state/editor
 import ../state/evidence
 import ../trenches/trenches { Trench }
 
@@ -36,7 +37,7 @@ pub view StoryTabs() {
       view label(id) {
         story = desk.stories.first_where(story => story.id == id) else return
         <span class="title">{story.account.title}</span>
-        <Score clips={story.account.clips}/>
+        <Score clips={if id == desk.story.id { editor.clips } else { story.account.clips }}/>
       }
     </tabs.Tabs>
   </div>

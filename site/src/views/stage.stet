@@ -6,11 +6,11 @@ import ../drawing/frame
 import ../drawing/strata { strata_of }
 import ../rules/measures { last_year }
 import ../rules/section { Section }
-import ../state/desk
+import ../state/editor
 import ../state/playhead
 
 pub view Stage() {
-  live section = Section(desk.clips, playhead.year)
+  live section = Section(editor.clips, playhead.year)
   live strata = strata_of(@section)
 
   <div class="stage">

@@ -1,40 +1,66 @@
 // The story's clips, each on its own row, under a ruler of years.
+import icons { Icon }
+import ./clip_row { ClipRow }
 import ./transport { Transport }
-import ./swatch { Swatch }
+import ../drawing/frame { percent_along }
 import ../rules/clips { Clip }
-import ../rules/finds { Find }
 import ../rules/measures { first_year, last_year, step_years }
 import ../state/desk
-import ../state/evidence { Finding }
+import ../state/editor
 import ../state/playhead
-import ../wording/names
 
 pub view Timeline() {
-  live order =
-    List.filled_by(desk.clips.size, index => index).sorted_by(index => desk.clips[index].span.start)
+  // The rows follow the saved clips, so none moves away from under a drag.
+  live order = in_order_of_starts(desk.story.account.clips)
 
   <section class="timeline" aria-label="Timeline">
-    <div class="toolbar"><Transport/></div>
+    <div class="toolbar"><Transport/><UndoButtons/></div>
     <div class="tracks">
       <Ruler/>
       <ol class="rows">
         for index in @order {
-          clip = desk.clips.get(index) else continue
-          <Row index={index} clip={clip}/>
+          clip = editor.clips.get(index) else continue
+          <ClipRow index={index} clip={clip}/>
         }
       </ol>
-      <div class="overlay"><div class="playhead" style.left="{percent(playhead.year)}%"></div></div>
+      <div class="overlay">
+        <div class="playhead" style.left="{percent_along(playhead.year)}%"></div>
+      </div>
     </div>
   </section>
 }
 
-// How far along the timeline a year is.
-fn percent(year: Int) -> F64 { F64(year - first_year) * 100.0 / F64(last_year - first_year) }
+fn in_order_of_starts(clips: [Clip]) -> List<Size> {
+  List.filled_by(clips.size, index => Size(index)).sorted_by(index => clips[index].span.start)
+}
+
+view UndoButtons() {
+  <div>
+    <button
+      class="icon ghost"
+      aria-label="Undo"
+      data-tip="Undo"
+      disabled={not desk.can_undo}
+      on.click={desk.undo_change()}
+    >
+      <Icon name={icons.undo_2}/>
+    </button>
+    <button
+      class="icon ghost"
+      aria-label="Redo"
+      data-tip="Redo"
+      disabled={not desk.can_redo}
+      on.click={desk.redo_change()}
+    >
+      <Icon name={icons.redo_2}/>
+    </button>
+  </div>
+}
 
 view Ruler() {
   <div class="ruler">
     for year in first_year..=last_year by 100 {
-      <span aria-hidden="true" style.left="{percent(year)}%">"{year}"</span>
+      <span aria-hidden="true" style.left="{percent_along(year)}%">"{year}"</span>
     }
     <input
       type="range"
@@ -46,55 +72,4 @@ view Ruler() {
       on.input={playhead.go_to(value)}
     />
   </div>
-}
-
-view Row(index: Size, clip: Clip) {
-  live charges = evidence.marked.filter(finding => finding.culprits.has(index))
-
-  <li
-    class="clip-row"
-    class.blamed={not @charges.is_empty()}
-    class.running={clip.span.has(playhead.year)}
-  >
-    <span class="name">
-      <Swatch work={clip.work}/>
-      <span class="title">{names.title(clip)}</span>
-      <Charges findings={@charges}/>
-    </span>
-    <div class="lane">
-      for finding in @charges {
-        if finding.problem is :sealed_early(find, _, seal) and seal.clip == index {
-          <TooSoon find={find} sealed={seal.year}/>
-        }
-      }
-      <div
-        class="clip {clip.work.kind().name}"
-        style.left="{percent(clip.span.start)}%"
-        style.right="{100.0 - percent(clip.span.end)}%"
-        style.background-color={clip.work.layer()?.color}
-      >
-        <span class="years" class.before={clip.span.end > 1500}>{names.years(clip.span)}</span>
-      </div>
-    </div>
-  </li>
-}
-
-// The numbers of the findings that blame a clip. There's only room for three.
-view Charges(findings: [Finding]) {
-  shown = if findings.size > 3 { 2 } else { findings.size }
-
-  <span class="charges">
-    for finding in findings[..shown] { <span class="flag">"{finding.number}"</span> }
-    if shown < findings.size { <small>"+{findings.size - shown}"</small> }
-  </span>
-}
-
-// The years by which a clip comes too soon for a find.
-view TooSoon(find: Find, sealed: Int) {
-  <div
-    class="too-soon"
-    style.left="{percent(sealed)}%"
-    style.right="{100.0 - percent(find.made)}%"
-    data-tip="{find.name}, made in {find.made} or later"
-  ></div>
 }

@@ -21,6 +21,7 @@ h2 { font-family: var(--font-heading); display: flex; align-items: center; gap: 
 
 .culprits { display: flex; flex-wrap: wrap; gap: 0.25rem; margin-left: 1.65rem }
 .culprit {
-  position: relative; display: inline-flex; align-items: center; gap: 0.3rem; min-height: 0; padding: 0.12rem 0.45rem 0.12rem 0.15rem;
+  position: relative; display: inline-flex; align-items: center; gap: 0.3rem; width: auto; min-height: 0; padding: 0.12rem 0.45rem 0.12rem 0.15rem;
   border-radius: 0.4rem; background: var(--muted); font-size: 0.76rem; font-weight: 400;
 }
+.culprit:hover { outline: 1px solid var(--muted-foreground) }

@@ -2,6 +2,7 @@
 import icons { Icon }
 import ./swatch { Swatch }
 import ../state/desk
+import ../state/editor
 import ../state/evidence { Finding }
 import ../wording/names
 import ../wording/problems
@@ -52,8 +53,14 @@ view Card(finding: Finding) {
     <p>{problems.explanation(finding.problem, evidence.finished)}</p>
     <div class="culprits">
       for index in finding.culprits {
-        clip = desk.clips.get(index) else continue
-        <span class="culprit"><Swatch work={clip.work}/>{names.title(clip)}</span>
+        clip = editor.clips.get(index) else continue
+        <button
+          class="plain culprit"
+          aria-label="Select {names.title(clip)}"
+          on.click={editor.select(index)}
+        >
+          <Swatch work={clip.work}/>{names.title(clip)}
+        </button>
       }
     </div>
   </li>
