@@ -1,6 +1,7 @@
 import widgets/tabs
 import widgets/tooltips
 import ./state/editor
+import ./views/inspector { Inspector }
 import ./views/masthead { Masthead, StoryTabs }
 import ./views/soil { Textures }
 import ./views/stage { Stage }
@@ -14,7 +15,12 @@ view Page() {
     <StoryTabs/>
     <tabs.Panel id="stories" class="workspace">
       <div class="bench"><Stage/><Timeline/></div>
-      <aside class="margin"><Verdict/></aside>
+      <aside class="margin">
+        <Verdict/>
+        if editor.selected is some(index) and editor.clips.get(index) is some(clip) {
+          <Inspector key={index} index={index} clip={clip}/>
+        }
+      </aside>
     </tabs.Panel>
     <tooltips.Tooltips/>
   </main>

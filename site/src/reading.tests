@@ -1,5 +1,5 @@
 // Reads the page back, for the page tests.
-import test_tabs { BrowserTab, css }
+import test_tabs { BrowserTab, css, role }
 
 // Each clip's name and years, from the top of the timeline down.
 pub fn rows(tab: BrowserTab) -> List<Text> {
@@ -37,4 +37,17 @@ pub fn pull(tab: BrowserTab, title: Str, part: Str, years: Int) {
 pub fn drag(tab: BrowserTab, title: Str, part: Str, years: Int) {
   pull(tab, title, part, years)
   tab.pointer_up()
+}
+
+pub fn select(tab: BrowserTab, title: Str) { tab.click(in_clip(title, ".clip")) }
+
+// Types in a field, and confirms it.
+pub fn enter(tab: BrowserTab, field: Str, text: Str) {
+  tab.type(field, text)
+  tab.press("enter")
+}
+
+pub fn add_clip(tab: BrowserTab, kind: Str) {
+  tab.click("Add a clip")
+  tab.click(role(:menuitem, kind))
 }

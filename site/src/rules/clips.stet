@@ -1,16 +1,16 @@
 // A clip is one event in a story: what was done to the ground, where, and in which years.
 import ./layers { Layer }
-import ./measures { Along, Height, Point, Year, first_year, last_year, step_years }
+import ./measures { Along, Height, Point, Year, first_year, last_year, nearest_step, step_years }
 
 // Silt and banks deposit a layer. Channels and wear are cuts, which take soil away.
 pub type Work = silt(Layer) | bank(Layer) | channel | wear
 
 // The kinds of work, without their layers.
 pub table Kind | label: Str {
-  silt         | "Silt"
-  bank         | "Bank"
-  channel      | "Channel"
-  wear         | "Wear"
+  silt         | "Silt settles"
+  bank         | "A bank is raised"
+  channel      | "A channel is dug"
+  wear         | "The surface wears away"
 }
 
 // The years from `start` up to `end`, which are a whole number of steps.
@@ -42,6 +42,15 @@ pub table Work.kind(self) -> Kind {
 
 pub fn Work.is_cut(self) -> Bool { self is :channel | :wear }
 
+// The same work with another layer. A cut has none to change.
+pub fn Work.laying(self, layer: Layer) -> Work {
+  match self {
+    :silt(_) => :silt(layer)
+    :bank(_) => :bank(layer)
+    :channel | :wear => self
+  }
+}
+
 pub fn Span.has(self, year: Int) -> Bool { @start <= year < @end }
 
 // Moves a span, or one end of it, by as many of these steps as there's room for.
@@ -59,6 +68,17 @@ pub fn Span.moved(self, grip: Grip, steps: Int) -> Span {
     :start => Span { start: (@start + years).clamp(first_year, @end - step_years), end: @end }
     :end => Span { start: @start, end: (@end + years).clamp(@start + step_years, last_year) }
   }
+}
+
+// These two set one end of a span. If it would pass the other end, the whole span moves.
+pub fn Span.starting_in(self, year: Int) -> Span {
+  start = nearest_step(year)
+  @moved(if start < @end { :start } else { :whole }, (start - @start) / step_years)
+}
+
+pub fn Span.ending_in(self, year: Int) -> Span {
+  end = nearest_step(year)
+  @moved(if end > @start { :end } else { :whole }, (end - @end) / step_years)
 }
 
 // Moves a line, or one end of it, as far as it can go without leaving the wall or crossing itself.

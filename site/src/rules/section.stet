@@ -157,6 +157,18 @@ pub fn Section.surviving_area(self, deposit: Size) -> Int {
   area
 }
 
+// The area of a deposit that cuts have taken, in square millimeters.
+pub fn Section.lost_area(self, deposit: Size) -> Int {
+  var area = 0
+  for index, column in @columns {
+    for loss in column.losses {
+      if loss.laid.clip == deposit { area += (loss.top - loss.bottom) * column_width(index) }
+    }
+  }
+
+  area
+}
+
 // How much of the wall's width a column stands for. Those at the ends have only one side.
 pub fn column_width(index: Int) -> Int {
   if index == 0 or index == column_count - 1 { column_spacing / 2 } else { column_spacing }

@@ -69,7 +69,7 @@ test "likeness counts soil that's missing, extra or of the wrong layer" {
   expect likeness(Section.finished([]), wall) == 0
   expect likeness(Section.finished([flat(:silt(:gray_silt), 800, 900, 2500)]), wall) == 0
 
-  // The rock averages 420 mm, so the lower of these has 1,080 mm of the wall's 2,080.
+  // The rock averages 430 mm, so the lower of these has 1,070 mm of the wall's 2,070.
   lower = Section.finished([flat(:silt(:marsh_clay), 800, 900, 1500)])
   expect (likeness(lower, wall), likeness(wall, lower)) == (51, 51)
 }

@@ -1,41 +1,43 @@
 // Selecting, dragging and changing the open story's clips.
 import ./desk
-import ../rules/clips { Clip, Grip }
+import ./new_clips { new_clip }
+import ./playhead
+import ../rules/clips { Clip, Grip, Kind }
 import ../rules/measures { first_year, last_year, step_years }
-import ../trenches/authoring { Account }
+import ../trenches/authoring { Account, max_clips }
 
-// A clip's position only means something during the sitting in which it was selected.
-data Selection { index: Size, sitting: Int }
+// A clip's position only means something during the sitting in which it was chosen.
+data Choice { index: Size, sitting: Int }
 
-// A drag of the selected clip. It's only a preview until the pointer is let go.
-data Drag { selection: Selection, grip: Grip, pointer: Int, from: (F64, F64), preview: Clip }
+// How far a drag has gone.
+type Shift = still | in_time(steps: Int)
 
-var selection: Selection? = none
+// A drag is only a preview until the pointer is let go.
+data Drag { clip: Choice, grip: Grip, pointer: Int, from: (F64, F64), shift: Shift = :still }
+
+var selection: Choice? = none
 var drag: Drag? = none
 
-pub live selected: Size? = if @selection is some(chosen) and chosen.sitting == desk.sitting {
-  chosen.index
-} else {
-  none
-}
-
-live current_drag: Drag? = if @selected is not none and @drag?.selection == @selection {
-  @drag
-} else {
-  none
-}
-
+pub live selected = if @selection?.sitting == desk.sitting { @selection?.index } else { none }
+live current_drag: Drag? = if @drag?.clip.sitting == desk.sitting { @drag } else { none }
 pub live is_dragging = @current_drag is not none
 
 // The open story's clips, as they'd be if the pointer were let go now.
-pub live clips = with_preview(desk.story.account.clips, @current_drag)
+pub live clips = after_drag(desk.story.account.clips, @current_drag)
+pub live is_full = @clips.size >= max_clips
 
-fn with_preview(take saved: List<Clip>, dragging: Drag?) -> List<Clip> {
-  if dragging is some(held) { saved[held.selection.index] = held.preview }
+fn after_drag(take saved: List<Clip>, dragging: Drag?) -> List<Clip> {
+  held = dragging else return saved
+  edit clip = saved[held.clip.index]
+  match held.shift {
+    :still => {}
+    :in_time(steps) => clip.span = clip.span.moved(held.grip, steps)
+  }
+
   saved
 }
 
-pub fn select(index: Size) { @selection = Selection { index, sitting: desk.sitting } }
+pub fn select(index: Size) { @selection = Choice { index, sitting: desk.sitting } }
 
 pub fn deselect() { @selection = none }
 
@@ -45,22 +47,37 @@ pub fn replace_clip(index: Size, clip: Clip) {
   save(changed)
 }
 
+// The playhead moves on to the new clip's end, where its work can be seen.
+pub fn add_new(kind: Kind) {
+  clip = new_clip(kind, desk.trench, @clips, playhead.year)
+  add_clip(clip)
+  playhead.go_to(max(playhead.year, clip.span.end))
+}
+
+pub fn add_clip(clip: Clip) {
+  if @is_full { return }
+  save(desk.story.account.clips + [clip])
+  select(desk.story.account.clips.size - 1)
+}
+
+pub fn remove_selected() {
+  index = @selected else return
+  (@selection, @drag) = (none, none)
+  var changed = copy desk.story.account.clips
+  changed.remove(index)
+  save(changed)
+}
+
 fn save(changed: List<Clip>) {
-  @drag = none
   desk.rewrite(Account { ..desk.story.account, clips: changed })
 }
 
-// Only the main button drags, and a second finger doesn't take over from the first.
+// Only the main button drags, and a second finger doesn't take over from the first. The clip isn't
+// selected until it moves, which gives a half-typed field of the last one time to be saved.
 pub fn grab(index: Size, grip: Grip, press: PointerEvent) {
   if press.button != 0 or (@current_drag is some(held) and held.pointer != press.id) { return }
-  select(index)
-  @drag = Drag {
-    selection: Selection { index, sitting: desk.sitting },
-    grip,
-    pointer: press.id,
-    from: (press.client_x, press.client_y),
-    preview: desk.story.account.clips[index],
-  }
+  clip = Choice { index, sitting: desk.sitting }
+  @drag = Drag { clip, grip, pointer: press.id, from: (press.client_x, press.client_y) }
 }
 
 // `move` has to come from an element that's as wide as the whole timeline.
@@ -68,13 +85,15 @@ pub fn drag_in_time(move: PointerEvent) {
   held = drag_by(move) else return
   years = (move.client_x - held.from.0) / move.width * F64(last_year - first_year)
   steps = (years / F64(step_years)).round().to_int_clamped(-last_year, last_year)
-  original = desk.story.account.clips[held.selection.index]
-  @drag = Drag { ..held, preview: Clip { ..original, span: original.span.moved(held.grip, steps) } }
+  @selection = held.clip
+  @drag = Drag { ..held, shift: :in_time(steps) }
 }
 
 pub fn release(lift: PointerEvent) {
-  held = drag_by(lift) else return
-  replace_clip(held.selection.index, held.preview)
+  if drag_by(lift) is none { return }
+  dropped = copy @clips
+  @drag = none
+  save(dropped)
 }
 
 pub fn cancel_drag() { @drag = none }

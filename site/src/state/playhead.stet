@@ -1,12 +1,18 @@
 // The year that the page is showing, and playing through the years.
+import ../rules/clips { Span }
 import ../rules/measures { Year, first_year, last_year, nearest_step }
 
-const years_per_second = 80.0
+const usual_years_per_second = 80.0
+
+// Watching a clip takes about this long, however short the clip is.
+const seconds_to_watch = 2.5
 
 pub var year: Year = last_year
 
 // The year at which playing will stop, or none while it's paused.
 var stop: Year? = none
+
+var years_per_second = usual_years_per_second
 
 pub live is_playing = @stop is not none
 
@@ -15,15 +21,17 @@ pub fn go_to(wanted: Int) {
   @year = nearest_step(wanted)
 }
 
-pub fn play_between(from: Int, until: Int) {
-  @year = nearest_step(from)
-  @stop = nearest_step(until)
-}
-
 // Playing from the end starts over.
 pub fn play_or_pause() {
   if @is_playing { return go_to(@year) }
-  play_between(if @year == last_year { first_year } else { @year }, last_year)
+  if @year == last_year { @year = first_year }
+  (@stop, @years_per_second) = (last_year, usual_years_per_second)
+}
+
+// Plays just one clip's years.
+pub fn watch(span: Span) {
+  (@year, @stop) = (span.start, span.end)
+  @years_per_second = F64(span.end - span.start) / seconds_to_watch
 }
 
 task play {
@@ -34,7 +42,7 @@ task play {
     now = await Window.next_frame()
 
     // A hidden tab gets no frames, and shouldn't jump ahead when it's shown again.
-    years_due += min(now - last_frame, 250.0) / 1000.0 * years_per_second
+    years_due += min(now - last_frame, 250.0) / 1000.0 * @years_per_second
     last_frame = now
     while years_due >= F64(measures.step_years) and @stop is some(end) and @year < end {
       years_due -= F64(measures.step_years)

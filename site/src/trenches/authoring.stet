@@ -4,8 +4,11 @@ import ../rules/finds { Find }
 import ../rules/layers { Layer }
 import ../rules/measures { Along, Height, Point, Year }
 
+// With more clips than this, a section would take too long to rebuild while one is dragged.
+pub const max_clips = 40
+
 // One excavator's account of how the wall formed.
-pub data Account { title: Text, argument: Text, clips: List<Clip> }
+pub data Account { title: Text, argument: Text, clips: List<Clip> } where clips.size <= max_clips
 
 // The recorded wall is whatever `true_clips` build, so every trench has a story that fits.
 pub data Dossier { true_clips: List<Clip>, finds: List<Find>, accounts: List<Account> }

@@ -17,7 +17,7 @@ pub view ClipRow(index: Size, clip: Clip) {
     class.running={clip.span.has(playhead.year)}
     class.selected={editor.selected == index}
   >
-    <span class="name" on.click={editor.select(index)}>
+    <span class="name" role="presentation" on.click={editor.select(index)}>
       <Swatch work={clip.work}/>
       <span class="title">{names.title(clip)}</span>
       <Charges findings={@charges}/>

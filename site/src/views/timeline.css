@@ -1,5 +1,7 @@
 .timeline { --names: 14.5rem; padding: 0.6rem 1.5rem 0.7rem 0.8rem }
-.toolbar { display: flex; flex-wrap: wrap; align-items: center; gap: 0.4rem 1rem; justify-content: space-between }
+.toolbar { display: flex; flex-wrap: wrap; align-items: center; gap: 0.4rem }
+.undo { display: flex; margin-left: auto }
+.nothing { margin: 0; padding: 2rem 1rem; text-align: center; color: var(--muted-foreground) }
 .tracks { position: relative; margin-top: 0.4rem }
 
 /* The slider is wider than the lanes by its thumb, so that the thumb's middle is on the year. */

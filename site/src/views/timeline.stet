@@ -1,9 +1,11 @@
 // The story's clips, each on its own row, under a ruler of years.
 import icons { Icon }
+import widgets/menus
 import ./clip_row { ClipRow }
+import ./swatch { KindIcon }
 import ./transport { Transport }
 import ../drawing/frame { percent_along }
-import ../rules/clips { Clip }
+import ../rules/clips { Clip, Kind }
 import ../rules/measures { first_year, last_year, step_years }
 import ../state/desk
 import ../state/editor
@@ -14,7 +16,7 @@ pub view Timeline() {
   live order = in_order_of_starts(desk.story.account.clips)
 
   <section class="timeline" aria-label="Timeline">
-    <div class="toolbar"><Transport/><UndoButtons/></div>
+    <div class="toolbar"><Transport/><UndoButtons/><AddMenu/></div>
     <div class="tracks">
       <Ruler/>
       <ol class="rows">
@@ -23,6 +25,11 @@ pub view Timeline() {
           <ClipRow index={index} clip={clip}/>
         }
       </ol>
+      if @order.is_empty() {
+        <p class="nothing">
+          "Nothing has happened yet. Add a clip, and lay the first silt on the bare rock."
+        </p>
+      }
       <div class="overlay">
         <div class="playhead" style.left="{percent_along(playhead.year)}%"></div>
       </div>
@@ -34,8 +41,21 @@ fn in_order_of_starts(clips: [Clip]) -> List<Size> {
   List.filled_by(clips.size, index => Size(index)).sorted_by(index => clips[index].span.start)
 }
 
+view AddMenu() {
+  <menus.Menu disabled={editor.is_full}>
+    view label() {
+      <Icon name={icons.plus}/>if editor.is_full { "The story is full" } else { "Add a clip" }
+    }
+    for kind in Kind.all {
+      <menus.MenuItem on.click={editor.add_new(kind)}>
+        <KindIcon kind={kind}/>{kind.label}
+      </menus.MenuItem>
+    }
+  </menus.Menu>
+}
+
 view UndoButtons() {
-  <div>
+  <div class="undo">
     <button
       class="icon ghost"
       aria-label="Undo"

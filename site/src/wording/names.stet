@@ -13,8 +13,7 @@ pub fn plain_title(work: Work) -> Text {
   match work {
     :silt(layer) => "{layer.label} settles"
     :bank(layer) => "{layer.label} is raised"
-    :channel => "A channel is dug"
-    :wear => "The surface wears away"
+    :channel | :wear => work.kind().label
   }
 }
 

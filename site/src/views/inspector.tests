@@ -1,0 +1,109 @@
+import test_tabs { css, open_tab, wait }
+import ../reading { add_clip, enter, has_bed, headlines, rows, select, year }
+
+with test_tabs
+
+const silt = "Brown silt settles"
+const channel = "Feeder channel is dug"
+
+test "a typed year goes to the nearest step, and takes the clip with it if it passes the other end" {
+  tab = open_tab("/")
+  select(tab, silt)
+  enter(tab, "From", "1272")
+  expect rows(tab)[7] == "{silt} 1270–1500" and tab.value("From") == "1270"
+  enter(tab, "Until", "1200")
+  expect rows(tab).has("{silt} 970–1200")
+  enter(tab, "From", "99999")
+  expect rows(tab)[7] == "{silt} 1470–1700"
+}
+
+test "a year that's left blank changes nothing" {
+  tab = open_tab("/")
+  select(tab, silt)
+  tab.type("From", "")
+  select(tab, channel)
+  expect rows(tab)[7] == "{silt} 1180–1500" and tab.value("From") == "990"
+}
+
+test "a half-typed name goes to its own clip when another is selected" {
+  tab = open_tab("/")
+  select(tab, silt)
+  tab.type("Clip name", "The long neglect")
+  select(tab, channel)
+  expect rows(tab)[7] == "The long neglect 1180–1500" and tab.value("Clip name") == channel
+}
+
+test "a cut says what it removes, and a deposit how much of it is lost" {
+  tab = open_tab("/")
+  select(tab, channel)
+  enter(tab, "From", "700")
+  enter(tab, "Until", "720")
+  expect tab.texts(css(".effect"))
+    == ["It removes nothing, because no soil is above its line at the time."]
+
+  // Half a meter is taken off the whole 24 m of a layer that's about 847 mm deep.
+  tab.click("Its line, in meters")
+  for (field, text) in [
+    ("Left end", "0"), ("Right end", "99"), ("Left level", "0.7"), ("Right level", "0.85"),
+  ] {
+    enter(tab, field, text)
+  }
+
+  enter(tab, "Until", "830")
+  enter(tab, "From", "820")
+  expect tab.value("Right end") == "24.00"
+  expect tab.texts(css(".effect")) == ["It removes 12.0 m² of the marsh clay."]
+  select(tab, "Marsh clay settles")
+  expect tab.texts(css(".effect"))
+    == ["It lays 20.3 m² of the section, and later cuts take 12.0 m²."]
+}
+
+test "a clip that's given another layer leaves its own one missing" {
+  tab = open_tab("/")
+  select(tab, silt)
+  tab.type("Layer", "gray_silt")
+  expect not has_bed(tab, "brown_silt") and headlines(tab).has("Brown silt is missing")
+}
+
+test "a removed deposit comes back, traced from the wall, when silt is added" {
+  tab = open_tab("/")
+  select(tab, silt)
+  tab.click("Remove")
+  expect rows(tab).size == 7 and not tab.is_visible("Remove")
+  expect tab.is_visible("The wall has this layer, but no clip lays it.")
+
+  tab.type("Year", "1400")
+  add_clip(tab, "Silt settles")
+  expect rows(tab)[7] == "{silt} 1400–1500" and year(tab) == "1500 CE"
+  expect tab.texts(css(".selected .title")) == [silt]
+  expect tab.texts(css(".likeness")) == ["Its finished section matches 100% of the wall."]
+}
+
+test "a channel that's added at the end follows the other clips, and digs into the last of them" {
+  tab = open_tab("/")
+  add_clip(tab, "A channel is dug")
+  expect rows(tab)[8] == "A channel is dug 1500–1520"
+  expect tab.has_text(css(".effect"), "of the brown silt")
+  tab.click("Undo")
+  expect rows(tab).size == 8 and not tab.is_visible("Remove")
+}
+
+test "a story takes forty clips and no more" {
+  set_time_limit(120s)
+  tab = open_tab("/")
+  select(tab, channel)
+  for _ in 8..40 { tab.click("Duplicate") }
+  expect rows(tab).size == 40
+    and tab.is_disabled("Duplicate")
+    and tab.is_disabled("The story is full")
+}
+
+test "Watch plays just the clip's own years" {
+  tab = open_tab("/")
+  select(tab, channel)
+  tab.click("Watch")
+  wait(1400ms)
+  expect year(tab) == "1000 CE"
+  wait(2s)
+  expect year(tab) == "1010 CE" and tab.is_visible("Play")
+}
