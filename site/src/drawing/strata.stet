@@ -74,15 +74,20 @@ fn older(left: read Patch?, right: read Patch?) -> read Patch? {
   if (one.laid.year, one.laid.clip) <= (other.laid.year, other.laid.clip) { left } else { right }
 }
 
-// A line through one height in each column.
-pub fn skyline(heights: [Int]) -> Text {
-  var path = ""
+// A line through one height in each column, which breaks where a column has none.
+pub fn skyline(heights: [Int?]) -> Text {
+  var path = "", is_drawing = false
   for index, height in heights {
-    path.add("{if index == 0 { "M" } else { " " }}{corner(index, height)}")
+    if height is some(up) {
+      path.add("{if is_drawing { " " } else { "M" }}{corner(index, up)}")
+    }
+
+    is_drawing = height is not none
   }
 
   path
 }
 
-// All that's below such a line.
-pub fn ground_under(heights: [Int]) -> Text { "{skyline(heights)}V{frame.height}H0Z" }
+pub fn bedrock_of(section: Section) -> Text {
+  "{skyline(section.columns.map(column => some(Int(column.rock))))}V{frame.height}H0Z"
+}

@@ -2,15 +2,19 @@
 import ./desk
 import ./new_clips { new_clip }
 import ./playhead
+import ../drawing/frame
 import ../rules/clips { Clip, Grip, Kind }
 import ../rules/measures { first_year, last_year, step_years }
 import ../trenches/authoring { Account, max_clips }
+
+// A line is dragged in steps of this many millimeters.
+const line_step = 50
 
 // A clip's position only means something during the sitting in which it was chosen.
 data Choice { index: Size, sitting: Int }
 
 // How far a drag has gone.
-type Shift = still | in_time(steps: Int)
+type Shift = still | in_time(steps: Int) | on_wall(right: Int, up: Int)
 
 // A drag is only a preview until the pointer is let go.
 data Drag { clip: Choice, grip: Grip, pointer: Int, from: (F64, F64), shift: Shift = :still }
@@ -32,6 +36,7 @@ fn after_drag(take saved: List<Clip>, dragging: Drag?) -> List<Clip> {
   match held.shift {
     :still => {}
     :in_time(steps) => clip.span = clip.span.moved(held.grip, steps)
+    :on_wall(right, up) => clip.line = clip.line.moved(held.grip, right, up)
   }
 
   saved
@@ -39,7 +44,8 @@ fn after_drag(take saved: List<Clip>, dragging: Drag?) -> List<Clip> {
 
 pub fn select(index: Size) { @selection = Choice { index, sitting: desk.sitting } }
 
-pub fn deselect() { @selection = none }
+// Its handles go with the selection, so a drag of one would never hear that it had ended.
+pub fn deselect() { (@selection, @drag) = (none, none) }
 
 pub fn replace_clip(index: Size, clip: Clip) {
   var changed = copy desk.story.account.clips
@@ -62,7 +68,7 @@ pub fn add_clip(clip: Clip) {
 
 pub fn remove_selected() {
   index = @selected else return
-  (@selection, @drag) = (none, none)
+  deselect()
   var changed = copy desk.story.account.clips
   changed.remove(index)
   save(changed)
@@ -87,6 +93,17 @@ pub fn drag_in_time(move: PointerEvent) {
   steps = (years / F64(step_years)).round().to_int_clamped(-last_year, last_year)
   @selection = held.clip
   @drag = Drag { ..held, shift: :in_time(steps) }
+}
+
+// `move` has to come from an element that's as wide as the picture.
+pub fn drag_on_wall(move: PointerEvent) {
+  held = drag_by(move) else return
+  (right, up) = frame.distance(move.client_x - held.from.0, move.client_y - held.from.1, move.width)
+  @drag = Drag { ..held, shift: :on_wall(nearest_line_step(right), nearest_line_step(up)) }
+}
+
+fn nearest_line_step(length: Int) -> Int {
+  (length + line_step / 2).floor_div(line_step) * line_step
 }
 
 pub fn release(lift: PointerEvent) {

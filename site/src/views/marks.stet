@@ -6,26 +6,14 @@ import ../rules/measures { Point, last_year }
 import ../rules/section { Section }
 import ../state/evidence
 
-// A find shows once the ground has reached it, and is hollow until it could have been made.
-pub view Finds(section: Section) {
-  for index, find in evidence.record.finds key index {
-    is_buried = find.at.height < section.columns[find.at.column()].surface()
-    if is_buried or section.year == last_year {
-      <FindMark find={find} is_made={find.made <= section.year}/>
-    }
+// A find is hollow until it could have been made.
+pub view Finds(finds: [Find], year: Int) {
+  for index, find in finds key index {
+    <g class="find" class.unmade={year < find.made} transform={placed_at(find.at)}>
+      <path d="M0-9L9 0L0 9L-9 0Z"/>
+      <text y="24">"{find.made}"</text>
+    </g>
   }
-}
-
-view FindMark(find: Find, is_made: Bool) {
-  <g
-    class="find"
-    class.unmade={not is_made}
-    transform={placed_at(find.at)}
-    data-tip="{find.name}, made in {find.made} or later"
-  >
-    <path d="M0-9L9 0L0 9L-9 0Z"/>
-    <text y="24">"{find.made}"</text>
-  </g>
 }
 
 // The pins are drawn last, so that no line covers one.

@@ -1,0 +1,46 @@
+// Shapes that have one band of heights in each column, such as water or the soil that a cut took.
+import ./frame { corner }
+import ../rules/column { Column }
+import ../rules/layers { Layer }
+import ../rules/section { Section }
+
+pub data Band { bottom: Int, top: Int }
+
+// What a cut took from one layer.
+pub data Ghost { key layer: Layer, area: Text }
+
+// Draws each run of columns that have a band as one shape.
+pub fn ribbon(bands: [Band?]) -> Text {
+  var path = "", tops = List<Text>(), bottoms = List<Text>()
+  for index in 0..=bands.size {
+    if index < bands.size and bands[index] is some(band) {
+      tops.push(corner(index, band.top))
+      bottoms.push(corner(index, band.bottom))
+    } else if not tops.is_empty() {
+      path.add("M{tops.join(" ")} {bottoms.reversed().join(" ")}Z")
+      (tops, bottoms) = ([], [])
+    }
+  }
+
+  path
+}
+
+pub fn ghosts_of(cut: Size, section: Section) -> List<Ghost> {
+  section.destroyed_by(cut).keys().map(layer => {
+    Ghost { layer, area: ribbon(section.columns.map(column => lost_band(column, cut, layer))) }
+  })
+}
+
+fn lost_band(column: Column, cut: Size, layer: Layer) -> Band? {
+  losses = column.losses.filter(loss => loss.cut.clip == cut and loss.layer == layer)
+  Band {
+    bottom: try losses.map(loss => loss.bottom).min(),
+    top: try losses.map(loss => loss.top).max(),
+  }
+}
+
+test "a gap in the bands parts a ribbon in two" {
+  band = Band { bottom: 0, top: 1000 }
+  expect ribbon([band, band, none, band]) == "M0 370.0 5 370.0 5 450.0 0 450.0ZM15 370.0 15 450.0Z"
+  expect ribbon([none, none]) == ""
+}

@@ -1,0 +1,79 @@
+import test_tabs { BrowserTab, css, open_tab }
+import ../reading { headlines, select }
+
+with test_tabs
+
+const wall = css("#wall")
+const channel = "Feeder channel is dug"
+
+fn line_fields(tab: BrowserTab) -> List<Text> {
+  ["Left end", "Left level", "Right end", "Right level"].map(field => tab.value(field))
+}
+
+// Opens the page with the channel selected. Its line is from 275 to 350 in the picture, at 386
+// down.
+fn with_channel_selected() -> BrowserTab {
+  tab = open_tab("/")
+  select(tab, channel)
+  tab.click("Its line, in meters")
+  tab
+}
+
+fn pull(tab: BrowserTab, from: (F64, F64), to: (F64, F64)) {
+  tab.point_at(wall, from.0, from.1)
+  tab.pointer_down()
+  tab.point_at(wall, to.0, to.1)
+}
+
+test "pointing at soil says which clip laid it, and when" {
+  tab = open_tab("/")
+
+  // The first bank rises from 1.33 m to 3 m in six steps, so 2 m is in the third.
+  tab.point_at(wall, 860.0, 290.0)
+  expect tab.texts(css(".probe *"))
+    == ["First bank is raised", "This soil was laid in 840, and sealed in 1070."]
+  tab.point_at(wall, 900.0, 274.0)
+  expect tab.texts(css(".probe *"))
+    == ["Changsha bowl", "Found in the first bank. Made in 830 or later."]
+  tab.point_at(wall, 300.0, 100.0)
+  expect tab.count(css(".probe")) == 0
+}
+
+test "a click on soil selects its clip, and one on the sky selects nothing" {
+  tab = open_tab("/")
+  pull(tab, (300.0, 350.0), (300.0, 350.0))
+  tab.pointer_up()
+  expect tab.texts(css(".selected .title")) == ["Channel sand settles"]
+  pull(tab, (300.0, 100.0), (300.0, 100.0))
+  tab.pointer_up()
+  expect tab.count(css(".selected")) == 0
+}
+
+test "a cut shows the ghost of what it has taken, while it's selected or being made" {
+  tab = open_tab("/")
+  expect tab.count(css(".ghost-soil")) == 0
+  tab.type("Year", "995")
+  expect tab.attribute(css(".ghost-soil"), "data-layer") == "gray_silt"
+  tab.click("Go to the end")
+  select(tab, channel)
+  expect tab.count(css(".ghost-soil")) == 2
+    and tab.count(css(".ghost-soil[data-layer=marsh_clay]")) == 1
+}
+
+test "dragging a channel's line up takes it out of the clay" {
+  tab = with_channel_selected()
+  pull(tab, (310.0, 386.0), (330.0, 322.0))
+  tab.pointer_up()
+  expect line_fields(tab) == ["5.90", "1.60", "7.40", "1.60"]
+  expect headlines(tab).has("Channel sand never meets the marsh clay")
+  expect tab.texts(css(".selected .title")) == [channel]
+}
+
+test "a handle moves its own end of the line, and Escape takes that back" {
+  tab = with_channel_selected()
+  pull(tab, (359.0, 386.0), (459.0, 378.0))
+  expect line_fields(tab) == ["5.50", "0.80", "9.00", "0.90"]
+  tab.press("escape")
+  tab.pointer_up()
+  expect line_fields(tab) == ["5.50", "0.80", "7.00", "0.80"] and tab.is_disabled("Undo")
+}

@@ -1,0 +1,30 @@
+// Says what's at one point of the wall.
+import ./names
+import ../rules/column { Patch }
+import ../rules/finds { Find }
+import ../rules/measures { Point }
+import ../rules/section { Section }
+
+pub data Reading { title: Text, detail: Text }
+
+// Returns the find whose mark covers this point, if any does.
+pub fn find_near(point: Point, finds: [Find]) -> Find? {
+  finds.last_where(
+    find => (find.at.x - point.x).abs() <= 250 and (find.at.height - point.height).abs() <= 160
+  )
+}
+
+pub fn of_find(find: Find) -> Reading {
+  Reading {
+    title: find.name,
+    detail: "Found in {names.soil(find.layer)}. Made in {find.made} or later.",
+  }
+}
+
+pub fn of_patch(patch: Patch, section: Section) -> Reading {
+  fate = if patch.sealed is some(seal) { "sealed in {seal.year}" } else { "is still open" }
+  Reading {
+    title: names.title(section.clips[patch.laid.clip]),
+    detail: "This soil was laid in {patch.laid.year}, and {fate}.",
+  }
+}
