@@ -1,4 +1,5 @@
 // The main picture: the trench wall, as the open story has built it by the year at the playhead.
+import ./at_work { AtWork }
 import ./line_handles { Ghosts, LineHandles }
 import ./marks { Finds, Flags }
 import ./scenery { Backdrop, Scales }
@@ -6,11 +7,13 @@ import ./soil { Ground }
 import ../drawing/frame
 import ../drawing/strata { strata_of }
 import ../rules/column { Patch }
+import ../rules/finds { Find }
 import ../rules/measures { Point, last_year }
 import ../rules/section { Section }
 import ../state/editor
 import ../state/evidence
 import ../state/playhead
+import ../wording/names
 import ../wording/probe { Reading }
 
 live section = if playhead.year == last_year {
@@ -20,11 +23,12 @@ live section = if playhead.year == last_year {
 }
 
 live strata = strata_of(@section)
-live finds = evidence.record.finds.filter(find => is_reached(find.at, @section))
+live finds = evidence.record.finds.filter(find => is_reached(find, @section))
 
-// A find shows once the ground has reached it. At the end they all show, even in thin air.
-fn is_reached(point: Point, shown: Section) -> Bool {
-  shown.year == last_year or point.height < shown.columns[point.column()].surface()
+// A find shows once its own layer has reached it. At the end they all show, even in thin air.
+fn is_reached(find: Find, shown: Section) -> Bool {
+  shown.year == last_year
+    or shown.columns[find.at.column()].patch_at(find.at.height)?.layer == find.layer
 }
 
 fn patch_at(point: Point) -> Patch? { @section.columns[point.column()].patch_at(point.height) }
@@ -61,8 +65,17 @@ pub view Stage() {
     on.pointercancel={editor.cancel_drag()}
   >
     <Wall/>
-    <div class="caption"><strong class="year">"{playhead.year}" <small>" CE"</small></strong></div>
+    <Caption/>
     if not editor.is_dragging and @pointed is some(place) { <Probe place={place}/> }
+  </div>
+}
+
+view Caption() {
+  live running = editor.clips.filter(clip => clip.span.has(playhead.year))
+
+  <div class="caption">
+    <strong class="year">"{playhead.year}" <small>" CE"</small></strong>
+    <span class="happening">{@running.map(names.title).join(" · ")}</span>
   </div>
 }
 
@@ -74,6 +87,7 @@ view Wall() {
       if clip.work.is_cut() and (editor.selected == index or clip.span.has(playhead.year)) {
         <Ghosts cut={index} section={@section}/>
       }
+      if clip.span.has(playhead.year) { <AtWork clip={clip} section={@section}/> }
     }
     for bed in @strata.beds if editor.selected == bed.clip { <path class="outline" d={bed.edges}/> }
     <Scales/>

@@ -77,3 +77,18 @@ test "a handle moves its own end of the line, and Escape takes that back" {
   tab.pointer_up()
   expect line_fields(tab) == ["5.50", "0.80", "7.00", "0.80"] and tab.is_disabled("Undo")
 }
+
+test "the picture shows and names whatever is happening in its year" {
+  tab = open_tab("/")
+  for (year, happening, shown) in [
+    ("825", "", (0, 0, 0)),
+    ("835", "First bank is raised", (0, 5, 0)),
+    ("900", "Gray silt settles", (1, 0, 0)),
+    ("990", channel, (0, 3, 0)),
+    ("1150", "Waves wear the bank", (0, 0, 14)),
+  ] {
+    tab.type("Year", year)
+    expect tab.texts(css(".happening")).join("") == happening
+    expect (tab.count(css(".water")), tab.count(css(".laborer")), tab.count(css(".rain"))) == shown
+  }
+}

@@ -57,9 +57,9 @@ test "each story's tab has its own count of contradictions" {
   }
 }
 
-test "a find appears when the ground reaches it, and is hollow until it could have been made" {
+test "a find appears when its layer reaches it, and is hollow until it could have been made" {
   tab = open_tab("/")
-  tab.type("Year", "1040")
+  tab.type("Year", "990")
   expect tab.texts(css("#wall .find")) == ["780", "830", "1050"]
   expect tab.texts(css("#wall .find.unmade")) == ["1050"]
 }

@@ -1,0 +1,40 @@
+// Where to draw the water, the laborers and the rain that show a clip at work.
+import ./ribbons { Band }
+import ../rules/clips { Clip }
+import ../rules/measures { Point, column_count, column_spacing }
+import ../rules/section { Section }
+
+// Water stands this far above the line that its silt will reach.
+const freeboard = 180
+
+// The water that a silt clip settles out of. It covers the clip's line, and spreads each way until
+// it meets higher ground.
+pub fn water_for(silt: Clip, section: Section) -> List<Band?> {
+  level = max(silt.line.left.height, silt.line.right.height) + freeboard
+  var first = silt.line.left.column(), last = silt.line.right.column()
+  while first > 0 and section.columns[first].surface() < level { first -= 1 }
+  while last < column_count - 1 and section.columns[last].surface() < level { last += 1 }
+
+  List.filled_by(column_count, index => {
+    ground = section.columns[index].surface()
+    if first <= index <= last and ground < level {
+      some(Band { bottom: ground, top: level })
+    } else {
+      none
+    }
+  })
+}
+
+// Up to `count` places on the ground, spread evenly over the stretch where a clip has work left.
+pub fn work_places(clip: Clip, section: Section, count: Int) -> List<Point> {
+  var places = List<Point>()
+  for index, column in section.columns {
+    place = Point.nearest(index * column_spacing, column.surface())
+    target = max(clip.target(place.x), column.rock)
+    has_work = if clip.work.is_cut() { place.height > target } else { place.height < target }
+    if has_work { places.push(place) }
+  }
+
+  shown = min(count, places.size)
+  List.filled_by(shown, turn => places[(2 * turn + 1) * places.size / (2 * shown)])
+}
