@@ -1,6 +1,6 @@
 // Where to draw the water, the laborers and the rain that show a clip at work.
-import ./ribbons { Band }
 import ../rules/clips { Clip }
+import ../rules/likeness { Band }
 import ../rules/measures { Point, column_count, column_spacing }
 import ../rules/section { Section }
 

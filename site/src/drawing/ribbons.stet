@@ -2,9 +2,9 @@
 import ./frame { corner }
 import ../rules/column { Column }
 import ../rules/layers { Layer }
+import ../rules/likeness { Band }
+import ../rules/measures { column_spacing }
 import ../rules/section { Section }
-
-pub data Band { bottom: Int, top: Int }
 
 // What a cut took from one layer.
 pub data Ghost { key layer: Layer, area: Text }
@@ -37,6 +37,21 @@ fn lost_band(column: Column, cut: Size, layer: Layer) -> Band? {
     bottom: try losses.map(loss => loss.bottom).min(),
     top: try losses.map(loss => loss.top).max(),
   }
+}
+
+// A thin strip for each place where two sections differ.
+pub fn unlike_parts(story: Section, wall: Section) -> Text {
+  strip = frame.x_of(column_spacing)
+  var path = ""
+  for index, column in story.columns {
+    for band in likeness.differences(column, wall.columns[index]) {
+      path.add(
+        "M{corner(index, band.top)}m{-strip / 2.0} 0h{strip}V{frame.y_of(band.bottom).to_fixed(1)}h{-strip}Z"
+      )
+    }
+  }
+
+  path
 }
 
 test "a gap in the bands parts a ribbon in two" {

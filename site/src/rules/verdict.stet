@@ -124,29 +124,3 @@ fn extras(touches: [Touch], record: Record) -> List<Problem> {
 
   problems
 }
-
-// How much of the two walls has the same layer in both, as a percentage that's rounded down.
-pub fn likeness(story: Section, wall: Section) -> Int {
-  var shared = 0, whole = 0
-  for index, column in story.columns {
-    found = wall.columns[index]
-    whole += max(column.surface(), found.surface()) - column.rock
-    shared += shared_depth(column.patches, found.patches)
-  }
-
-  if whole == 0 { 100 } else { shared * 100 / whole }
-}
-
-// Walks up two columns together.
-fn shared_depth(ours: [Patch], theirs: [Patch]) -> Int {
-  var depth = 0, i = 0, j = 0
-  while ours.get(i) is some(our) and theirs.get(j) is some(their) {
-    if our.layer == their.layer {
-      depth += min(our.top, their.top) - max(our.bottom, their.bottom)
-    }
-
-    if our.top <= their.top { i += 1 } else { j += 1 }
-  }
-
-  depth
-}

@@ -63,21 +63,9 @@ test "an extra contact counts once it's a meter long" {
     == [:unrecorded(Contact { upper: :first_bank, lower: :gray_silt, face: :intact })]
 }
 
-test "likeness counts soil that's missing, extra or of the wrong layer" {
-  wall = Section.finished([flat(:silt(:marsh_clay), 800, 900, 2500)])
-  expect likeness(wall, wall) == 100
-  expect likeness(Section.finished([]), wall) == 0
-  expect likeness(Section.finished([flat(:silt(:gray_silt), 800, 900, 2500)]), wall) == 0
-
-  // The rock averages 430 mm, so the lower of these has 1,070 mm of the wall's 2,070.
-  lower = Section.finished([flat(:silt(:marsh_clay), 800, 900, 1500)])
-  expect (likeness(lower, wall), likeness(wall, lower)) == (51, 51)
-}
-
 test "a story contradicts its own wall only where two layers lie both ways up" (
   sketches: List<Sketch>,
 ) {
   story = Section.finished(sketches.map(sketch => sketch.clip()))
   expect problems_with(story, Record(story, [])).all(problem => problem is :reversed(_))
-  expect likeness(story, story) == 100
 }

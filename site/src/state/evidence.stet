@@ -1,12 +1,11 @@
 // How the open story stands up to its trench's record.
 import ./desk
 import ./editor
-import ./playhead
 import ../rules/blame
 import ../rules/contacts { Contact, Pair }
 import ../rules/finds { Find }
 import ../rules/layers { Layer }
-import ../rules/measures { last_year }
+import ../rules/likeness
 import ../rules/section { Section }
 import ../rules/verdict { Problem }
 
@@ -18,7 +17,7 @@ pub type Topic = find(Find) | layer(Layer) | pair(Pair) | contact(Contact)
 
 pub live record = desk.trench.record()
 pub live finished = Section.finished(editor.clips)
-pub live likeness = verdict.likeness(@finished, @record.wall)
+pub live percent_alike = likeness.percent_alike(@finished, @record.wall)
 pub live findings = findings_in(@finished, @record)
 
 // A story's id, and what was singled out in it.
@@ -53,11 +52,9 @@ pub fn topic_of(problem: Problem) -> Topic {
   }
 }
 
-// Problems are with the finished wall, so singling one out goes there.
 pub fn toggle_spotlight(finding: Finding) {
   if @spotlight?.number == finding.number { return clear_spotlight() }
   @chosen = (desk.story.id, topic_of(finding.problem))
-  playhead.go_to(last_year)
 }
 
 pub fn clear_spotlight() { @chosen = none }

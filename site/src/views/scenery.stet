@@ -15,9 +15,9 @@ pub view Backdrop() {
   <rect width={frame.width} height={frame.height} fill="url(#sky)"/>
   <path class="hills" d="M0 150q90-42 190-20t190-16q70-22 150 6t190 4q120-44 250-12t230-2V450H0Z"/>
   <g class="temple">
-    <Stupa x={560.0} scale={1.0}/>
-    <Stupa x={668.0} scale={0.5}/>
-    for (x, scale) in [(448.0, 0.9), (472.0, 0.65), (728.0, 0.8), (1120.0, 1.1), (1152.0, 0.8)]
+    <Stupa x={680.0} scale={1.0}/>
+    <Stupa x={788.0} scale={0.5}/>
+    for (x, scale) in [(568.0, 0.9), (592.0, 0.65), (848.0, 0.8), (1120.0, 1.1), (1152.0, 0.8)]
         key x.to_fixed(0) {
       <Palm x={x} scale={scale}/>
     }

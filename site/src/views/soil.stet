@@ -58,6 +58,16 @@ pub view Textures() {
       <pattern id="texture-rock" width="30" height="22" patternUnits="userSpaceOnUse">
         <path class="pale" d="M4 5h6M7 2v6M19 16h6M22 13v6"/>
       </pattern>
+      <pattern
+        id="texture-unlike"
+        width="9"
+        height="9"
+        patternUnits="userSpaceOnUse"
+        patternTransform="rotate(45)"
+      >
+        <path class="alarm-ground" d="M0 0h9v9H0Z"/>
+        <path class="alarm" d="M4.5 0v9"/>
+      </pattern>
     </defs>
   </svg>
 }

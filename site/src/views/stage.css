@@ -1,14 +1,12 @@
 .stage { position: relative }
-svg { display: block; width: 100%; user-select: none }
 
-.caption { position: absolute; inset: 0.55rem auto auto 1rem; display: flex; align-items: baseline; gap: 0.8rem; max-width: 60%; pointer-events: none }
+.caption { position: absolute; inset: 0.55rem auto auto 1rem; display: flex; align-items: baseline; gap: 0.8rem; max-width: 90%; pointer-events: none }
 .year { font: 600 1.9rem/1.1 var(--font-heading); font-variant-numeric: lining-nums tabular-nums; white-space: nowrap }
 .happening { overflow: hidden; font: italic 1.05rem var(--font-heading); text-overflow: ellipsis; white-space: nowrap }
 .year small { font-size: 0.8rem; color: inherit; opacity: 0.7 }
 
 /* A finger can scroll the page by the picture, unless there's a line on it to drag. */
-.editing svg { touch-action: pinch-zoom }
-.outline { fill: none; stroke: #fff; stroke-width: 2.2; stroke-linecap: round }
+.editing { touch-action: pinch-zoom }
 
 .probe {
   position: absolute; display: grid; width: max-content; max-width: 90%; margin-top: -0.9rem; padding: 0.3rem 0.55rem; border-radius: 0.4rem;

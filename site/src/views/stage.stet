@@ -1,37 +1,12 @@
-// The main picture: the trench wall, as the open story has built it by the year at the playhead.
-import ./at_work { AtWork }
-import ./line_handles { Ghosts, LineHandles }
-import ./marks { Finds, Flags }
-import ./scenery { Backdrop, Scales }
-import ./soil { Ground }
+// The main picture, with its caption, and what pointing at it does.
+import ./wall { Wall }
 import ../drawing/frame
-import ../drawing/strata { strata_of }
-import ../rules/column { Patch }
-import ../rules/finds { Find }
 import ../rules/measures { Point, last_year }
-import ../rules/section { Section }
 import ../state/editor
-import ../state/evidence
+import ../state/picture
 import ../state/playhead
 import ../wording/names
 import ../wording/probe { Reading }
-
-live section = if playhead.year == last_year {
-  evidence.finished
-} else {
-  Section(editor.clips, playhead.year)
-}
-
-live strata = strata_of(@section)
-live finds = evidence.record.finds.filter(find => is_reached(find, @section))
-
-// A find shows once its own layer has reached it. At the end they all show, even in thin air.
-fn is_reached(find: Find, shown: Section) -> Bool {
-  shown.year == last_year
-    or shown.columns[find.at.column()].patch_at(find.at.height)?.layer == find.layer
-}
-
-fn patch_at(point: Point) -> Patch? { @section.columns[point.column()].patch_at(point.height) }
 
 pub view Stage() {
   var pointed: Point? = none
@@ -41,7 +16,9 @@ pub view Stage() {
   }
 
   fn select_soil() {
-    if patch_at(@pointed else return) is some(patch) {
+    place = @pointed else return
+    if picture.look is :found { return }
+    if picture.patch_at(place) is some(patch) {
       editor.select(patch.laid.clip)
     } else {
       editor.deselect()
@@ -74,34 +51,30 @@ view Caption() {
   live running = editor.clips.filter(clip => clip.span.has(playhead.year))
 
   <div class="caption">
-    <strong class="year">"{playhead.year}" <small>" CE"</small></strong>
-    <span class="happening">{@running.map(names.title).join(" · ")}</span>
+    if picture.look is :found {
+      <strong class="year">"As found"</strong>
+    } else {
+      <strong class="year">"{playhead.year}" <small>" CE"</small></strong>
+    }
+    <span class="happening">
+      if picture.look is :both and playhead.year == last_year {
+        "White lines were found. Red hatching differs."
+      } else {
+        {@running.map(names.title).join(" · ")}
+      }
+    </span>
   </div>
 }
 
-view Wall() {
-  <svg id="wall" viewBox="0 0 {frame.width} {frame.height}" role="img" aria-label="The trench wall">
-    <Backdrop/>
-    <Ground section={@section} strata={@strata}/>
-    for index, clip in editor.clips key index {
-      if clip.work.is_cut() and (editor.selected == index or clip.span.has(playhead.year)) {
-        <Ghosts cut={index} section={@section}/>
-      }
-      if clip.span.has(playhead.year) { <AtWork clip={clip} section={@section}/> }
-    }
-    for bed in @strata.beds if editor.selected == bed.clip { <path class="outline" d={bed.edges}/> }
-    <Scales/>
-    <Finds finds={@finds} year={playhead.year}/>
-    if playhead.year == last_year { <Flags/> }
-    if editor.selected is some(index) and editor.clips.get(index) is some(clip) {
-      <LineHandles index={index} clip={clip}/>
-    }
-  </svg>
-}
-
+// The recorded wall doesn't give away when its soil was laid.
 fn reading_at(place: Point) -> Reading? {
-  if probe.find_near(place, @finds) is some(find) { return probe.of_find(find) }
-  probe.of_patch(try patch_at(place), @section)
+  if probe.find_near(place, picture.finds) is some(find) { return probe.of_find(find) }
+  patch = try picture.patch_at(place)
+  if picture.look is :found {
+    probe.of_place(place, patch.layer)
+  } else {
+    probe.of_patch(patch, picture.section)
+  }
 }
 
 // A label beside the pointer.

@@ -3,7 +3,7 @@ import ../reading { headlines, select }
 
 with test_tabs
 
-const wall = css("#wall")
+const drawing = css("#wall")
 const channel = "Feeder channel is dug"
 
 fn line_fields(tab: BrowserTab) -> List<Text> {
@@ -20,22 +20,22 @@ fn with_channel_selected() -> BrowserTab {
 }
 
 fn pull(tab: BrowserTab, from: (F64, F64), to: (F64, F64)) {
-  tab.point_at(wall, from.0, from.1)
+  tab.point_at(drawing, from.0, from.1)
   tab.pointer_down()
-  tab.point_at(wall, to.0, to.1)
+  tab.point_at(drawing, to.0, to.1)
 }
 
 test "pointing at soil says which clip laid it, and when" {
   tab = open_tab("/")
 
   // The first bank rises from 1.33 m to 3 m in six steps, so 2 m is in the third.
-  tab.point_at(wall, 860.0, 290.0)
+  tab.point_at(drawing, 860.0, 290.0)
   expect tab.texts(css(".probe *"))
     == ["First bank is raised", "This soil was laid in 840, and sealed in 1070."]
-  tab.point_at(wall, 900.0, 274.0)
+  tab.point_at(drawing, 900.0, 274.0)
   expect tab.texts(css(".probe *"))
     == ["Changsha bowl", "Found in the first bank. Made in 830 or later."]
-  tab.point_at(wall, 300.0, 100.0)
+  tab.point_at(drawing, 300.0, 100.0)
   expect tab.count(css(".probe")) == 0
 }
 

@@ -1,6 +1,7 @@
 .timeline { --names: 14.5rem; padding: 0.6rem 1.5rem 0.7rem 0.8rem }
 .toolbar { display: flex; flex-wrap: wrap; align-items: center; gap: 0.4rem }
-.undo { display: flex; margin-left: auto }
+.looks { margin-inline: auto }
+.undo { display: flex }
 .nothing { margin: 0; padding: 2rem 1rem; text-align: center; color: var(--muted-foreground) }
 .tracks { position: relative; margin-top: 0.4rem }
 

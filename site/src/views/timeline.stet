@@ -9,6 +9,7 @@ import ../rules/clips { Clip, Kind }
 import ../rules/measures { first_year, last_year, step_years }
 import ../state/desk
 import ../state/editor
+import ../state/picture { Look }
 import ../state/playhead
 
 pub view Timeline() {
@@ -16,7 +17,7 @@ pub view Timeline() {
   live order = in_order_of_starts(desk.story.account.clips)
 
   <section class="timeline" aria-label="Timeline">
-    <div class="toolbar"><Transport/><UndoButtons/><AddMenu/></div>
+    <div class="toolbar"><Transport/><Looks/><UndoButtons/><AddMenu/></div>
     <div class="tracks">
       <Ruler/>
       <ol class="rows">
@@ -39,6 +40,16 @@ pub view Timeline() {
 
 fn in_order_of_starts(clips: [Clip]) -> List<Size> {
   List.filled_by(clips.size, index => Size(index)).sorted_by(index => clips[index].span.start)
+}
+
+view Looks() {
+  <div class="segmented looks" role="group" aria-label="Show">
+    for look in Look.all {
+      <button aria-pressed={picture.look == look} on.click={picture.show(look)}>
+        {look.label}
+      </button>
+    }
+  </div>
 }
 
 view AddMenu() {

@@ -4,6 +4,7 @@ import ./swatch { Swatch }
 import ../state/desk
 import ../state/editor
 import ../state/evidence { Finding }
+import ../state/picture
 import ../wording/names
 import ../wording/problems
 
@@ -22,7 +23,7 @@ pub view Verdict() {
           <Icon name={icons.triangle_alert}/>{@count.with_noun("contradiction", "contradictions")}
         }
       </h2>
-      <p class="likeness">"Its finished section matches {evidence.likeness}% of the wall."</p>
+      <p class="likeness">"Its finished section matches {evidence.percent_alike}% of the wall."</p>
     </header>
     if @count == 0 { <Agreement/> }
     <ol class="findings">
@@ -45,7 +46,7 @@ view Card(finding: Finding) {
     <button
       class="plain headline"
       aria-pressed={@is_spotlit}
-      on.click={evidence.toggle_spotlight(finding)}
+      on.click={picture.single_out(finding)}
     >
       <span class="flag" aria-hidden="true">"{finding.number}"</span>
       <strong>{problems.headline(finding.problem)}</strong>

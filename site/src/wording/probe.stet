@@ -2,6 +2,7 @@
 import ./names
 import ../rules/column { Patch }
 import ../rules/finds { Find }
+import ../rules/layers { Layer }
 import ../rules/measures { Point }
 import ../rules/section { Section }
 
@@ -26,5 +27,12 @@ pub fn of_patch(patch: Patch, section: Section) -> Reading {
   Reading {
     title: names.title(section.clips[patch.laid.clip]),
     detail: "This soil was laid in {patch.laid.year}, and {fate}.",
+  }
+}
+
+pub fn of_place(place: Point, layer: Layer) -> Reading {
+  Reading {
+    title: layer.label,
+    detail: "{names.meters(place.x)} along, and {names.meters(place.height)} up.",
   }
 }

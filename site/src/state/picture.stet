@@ -1,0 +1,55 @@
+// What the main picture shows.
+import ./editor
+import ./evidence
+import ./playhead
+import ../rules/column { Patch }
+import ../rules/finds { Find }
+import ../rules/measures { Point, last_year }
+import ../rules/section { Section }
+
+pub table Look | label: Str {
+  story        | "This story"
+  found        | "As found"
+  both         | "Compare"
+}
+
+pub var look = Look.story
+
+pub live section = if @look is :found {
+  evidence.record.wall
+} else if playhead.year == last_year {
+  evidence.finished
+} else {
+  Section(editor.clips, playhead.year)
+}
+
+pub live finds = evidence.record.finds.filter(find => is_reached(find, @section))
+
+// A find shows once its own layer has reached it. At the end they all show, even in thin air.
+fn is_reached(find: Find, shown: Section) -> Bool {
+  shown.year == last_year
+    or shown.columns[find.at.column()].patch_at(find.at.height)?.layer == find.layer
+}
+
+pub fn patch_at(point: Point) -> Patch? { @section.columns[point.column()].patch_at(point.height) }
+
+// The wall as it was found belongs to the end of the timeline.
+pub fn show(wanted: Look) {
+  @look = wanted
+  if wanted is not :story { playhead.go_to(last_year) }
+}
+
+// The record has no past to scrub through, so leaving the end goes back to the story.
+task leave_record {
+  run while @look is :found and playhead.year != last_year
+
+  @look = :story
+}
+
+// Problems are with the story's finished wall, so singling one out goes there.
+pub fn single_out(finding: evidence.Finding) {
+  evidence.toggle_spotlight(finding)
+  if evidence.spotlight is none { return }
+  playhead.go_to(last_year)
+  if @look is :found { @look = :story }
+}

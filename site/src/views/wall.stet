@@ -1,0 +1,70 @@
+// The drawing of the wall, in each of its looks.
+import ./at_work { AtWork }
+import ./line_handles { Ghosts, LineHandles }
+import ./marks { Finds, Flags }
+import ./scenery { Backdrop, Scales }
+import ./soil { Ground }
+import ../drawing/frame
+import ../drawing/labels { label_for }
+import ../drawing/ribbons { unlike_parts }
+import ../drawing/strata { Strata, strata_of }
+import ../rules/measures { last_year }
+import ../state/desk
+import ../state/editor
+import ../state/evidence
+import ../state/picture
+import ../state/playhead
+
+pub view Wall() {
+  live strata = strata_of(picture.section)
+
+  <svg id="wall" viewBox="0 0 {frame.width} {frame.height}" role="img" aria-label="The trench wall">
+    <Backdrop/>
+    <Ground section={picture.section} strata={@strata}/>
+    if picture.look is :found { <LayerNames/> } else { <ClipMarks strata={@strata}/> }
+    if picture.look is :both { <Comparison/> }
+    <Scales/>
+    <Finds finds={picture.finds} year={playhead.year}/>
+    if picture.look is :story and playhead.year == last_year { <Flags/> }
+    if editor.selected is some(index) and editor.clips.get(index) is some(clip) {
+      <LineHandles index={index} clip={clip}/>
+    }
+  </svg>
+}
+
+// Marks the work of the selected clip, and of those that are running.
+view ClipMarks(strata: Strata) {
+  for index, clip in editor.clips key index {
+    is_running = clip.span.has(playhead.year)
+    if clip.work.is_cut() and (is_running or editor.selected == index) {
+      <Ghosts cut={index} section={picture.section}/>
+    }
+    if is_running { <AtWork clip={clip} section={picture.section}/> }
+  }
+  for bed in strata.beds if editor.selected == bed.clip { <path class="outline" d={bed.edges}/> }
+}
+
+view LayerNames() {
+  live labels = desk.trench.layers().filter_map(layer => label_for(layer, evidence.record))
+
+  for label in @labels {
+    <text class="layer-name" x={frame.x_of(label.at.x)} y={frame.y_of(label.at.height) + 5.0}>
+      {label.layer.label}
+    </text>
+  }
+}
+
+// The recorded boundaries over the story's soil. Only a finished wall can be said to differ.
+view Comparison() {
+  live recorded = strata_of(evidence.record.wall).beds.map(bed => bed.edges).join("")
+
+  if playhead.year == last_year {
+    <path
+      class="unlike"
+      d={unlike_parts(evidence.finished, evidence.record.wall)}
+      fill="url(#texture-unlike)"
+    />
+  }
+  <path class="recorded-halo" d={@recorded}/>
+  <path class="recorded" d={@recorded}/>
+}
