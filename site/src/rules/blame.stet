@@ -21,11 +21,10 @@ pub fn culprits(problem: Problem, story: Section, record: Record) -> List<Size> 
     :sealed_early(_, host, seal) => [host.laid.clip, seal.clip]
     :adrift(find) => displacers(find, story)
     :missing(layer) => losers(layer, story, record)
-    :reversed(_) | :unrecorded(_) =>
-      offending_touches(problem, story).flat_map(touch => makers(touch))
-    :other_face(contact, _) => offending_touches(problem, story).flat_map(touch => makers(touch))
-      + likely_cuts(contact, story, record)
-    :apart(pair) => parters(pair, story, record)
+    :reversed(pair) => offenders(problem, story) + cuts_between(pair, story, record)
+    :other_face(contact, _) => offenders(problem, story) + likely_cuts(contact, story, record)
+    :apart(pair) => parters(pair, story, record) + cuts_between(pair, story, record)
+    :unrecorded(_) => offenders(problem, story)
   }
 
   without_repeats(clips).sorted_by(clip => story.clips[clip].span.start)
@@ -50,6 +49,10 @@ pub fn offending_touches(problem: Problem, story: Section) -> List<Touch> {
     :unrecorded(contact) => touch.contact() == contact
     else => false
   })
+}
+
+fn offenders(problem: Problem, story: Section) -> List<Size> {
+  offending_touches(problem, story).flat_map(touch => makers(touch))
 }
 
 fn makers(touch: Touch) -> List<Size> {
@@ -95,8 +98,7 @@ fn losers(layer: Layer, story: Section, record: Record) -> List<Size> {
   own + beds.flat_map(contact => likely_cuts(contact, story, record))
 }
 
-// The clips of the two layers, the cuts that should have brought them together, and any clip that
-// keeps them apart along a quarter of their contact.
+// The clips of the two layers, and any that keeps them apart along a quarter of their contact.
 fn parters(pair: Pair, story: Section, record: Record) -> List<Size> {
   places = record.touches_between(pair)
   var counts = Map<Size, Int>()
@@ -107,9 +109,7 @@ fn parters(pair: Pair, story: Section, record: Record) -> List<Size> {
   }
 
   counts.retain((_, count) => count * 4 >= places.size)
-  faces = record.contacts.filter(contact => contact.pair() == pair)
-  cuts = faces.flat_map(contact => likely_cuts(contact, story, record))
-  depositors(story, pair.lower) + depositors(story, pair.upper) + cuts + counts.keys()
+  depositors(story, pair.lower) + depositors(story, pair.upper) + counts.keys()
 }
 
 // The cuts that removed either layer from this column, or else the deposits that lie between them.
@@ -121,6 +121,12 @@ fn parters_in(column: Column, pair: Pair) -> List<Size> {
   }
 
   removers(column, pair.lower) + removers(column, pair.upper)
+}
+
+// The cuts that should have come between the two layers.
+fn cuts_between(pair: Pair, story: Section, record: Record) -> List<Size> {
+  faces = record.contacts.filter(contact => contact.pair() == pair)
+  faces.flat_map(contact => likely_cuts(contact, story, record))
 }
 
 // The cuts of the right kind that come near a recorded face, and so could have made it.

@@ -60,3 +60,12 @@ test "a find whose layer was never laid there points to the soil that's in its p
   found = culprits_after(clips => clips.push(flat(:bank(:first_bank), 900, 910, 3000, 3000, 3000)))
   expect found[0] == [4, 1]
 }
+
+test "a fill that comes before the layer that it cuts is blamed along with its channel" {
+  found = culprits_after(clips => {
+    clips[2].span = Span { start: 900, end: 910 }
+    clips[3] = flat(:silt(:channel_sand), 910, 950, 1450, 10_000, 13_000)
+  })
+
+  expect found[0] == [2, 3, 1]
+}
