@@ -1,4 +1,5 @@
 import widgets/tabs
+import widgets/toasts
 import widgets/tooltips
 import ./state/editor
 import ./views/inspector { Inspector }
@@ -22,6 +23,7 @@ view Page() {
         }
       </aside>
     </tabs.Panel>
+    <toasts.ToastList/>
     <tooltips.Tooltips/>
   </main>
 }

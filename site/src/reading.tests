@@ -51,3 +51,14 @@ pub fn add_clip(tab: BrowserTab, kind: Str) {
   tab.click("Add a clip")
   tab.click(role(:menuitem, kind))
 }
+
+pub fn story_titles(tab: BrowserTab) -> List<Text> { tab.texts(css("[role=tab] .title")) }
+
+pub fn open_title(tab: BrowserTab) -> Text {
+  tab.texts(css("[aria-selected=true] .title")).join("")
+}
+
+pub fn use_story_menu(tab: BrowserTab, item: Str) {
+  tab.click("Story")
+  tab.click(role(:menuitem, item))
+}

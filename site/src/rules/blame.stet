@@ -3,6 +3,7 @@ import ./column { Column }
 import ./contacts { Contact, Pair, Touch }
 import ./finds { Find }
 import ./layers { Layer }
+import ./lists { without_repeats }
 import ./measures { column_spacing }
 import ./section { Section }
 import ./verdict { Problem, Record }
@@ -28,17 +29,6 @@ pub fn culprits(problem: Problem, story: Section, record: Record) -> List<Size> 
   }
 
   without_repeats(clips).sorted_by(clip => story.clips[clip].span.start)
-}
-
-fn without_repeats(clips: [Size]) -> List<Size> {
-  claim every clip in clips { result.has(clip) }
-
-  var found = List<Size>()
-  for clip in clips {
-    if not found.has(clip) { found.push(clip) }
-  }
-
-  found
 }
 
 // Where the story has two layers meeting in a way that the problem is about.

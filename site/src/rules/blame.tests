@@ -29,8 +29,7 @@ test "a channel that's dug too late is blamed for the sand that it never held" {
 }
 
 test "a layer that has wholly gone points to each cut that took it" {
-  expect culprits_after(clips => clips.push(flat(:wear, 1500, 1600, 800)))
-    == [[1, 4], [3, 4], [1, 2, 4]]
+  expect culprits_after(clips => clips.push(flat(:wear, 1500, 1600, 800))) == [[1, 2, 4], [3, 4]]
 }
 
 test "a layer that comes between two others is blamed with them" {

@@ -3,6 +3,7 @@ import ./contacts { Contact, Pair, Touch }
 import ./column { Act, Face, Patch }
 import ./finds { Find }
 import ./layers { Layer }
+import ./lists { without_repeats }
 import ./section { Section }
 
 // The excavators could have missed a contact that's shorter than this.
@@ -25,12 +26,12 @@ pub type Problem =
 pub fn Record.new(take wall: Section, take finds: List<Find>) -> Record {
   touches = contacts.touches_in(wall)
   newest_first = touches.sorted_by(touch => (-touch.upper.laid.year, -touch.lower.laid.year))
-  var found = List<Contact>()
-  for touch in newest_first {
-    if not found.has(touch.contact()) { found.push(touch.contact()) }
+  Record {
+    wall,
+    contacts: without_repeats(newest_first.map(touch => touch.contact())),
+    touches,
+    finds,
   }
-
-  Record { wall, touches, contacts: found, finds }
 }
 
 pub fn Record.touches_of(self, contact: Contact) -> List<Touch> {
@@ -70,40 +71,41 @@ pub fn problems_with(story: Section, record: Record) -> List<Problem> {
   }
 
   touches = contacts.touches_in(story)
-  find_problems(story, record) + contact_problems(story, touches, record) + extras(touches, record)
-}
-
-fn find_problems(story: Section, record: Record) -> List<Problem> {
-  record.finds.filter_map(find => match find.dating(story) {
-    :possible(_) => none
-    :sealed_early(host, seal) => some(Problem.sealed_early(find, host, seal))
-    :adrift => some(Problem.adrift(find))
-  })
-}
-
-// A missing layer or a misplaced pair is reported once, however many contacts it spoils.
-fn contact_problems(story: Section, touches: [Touch], record: Record) -> List<Problem> {
-  claim result.is_empty() == every contact in record.contacts { contact.fit(touches) is :agrees }
-  claim every problem in result { problem is not :sealed_early(_, _, _) }
-
-  var problems = List<Problem>()
-  for contact in record.contacts {
-    problem = problem_of(contact, story, touches) else continue
-    if not problems.has(problem) { problems.push(problem) }
+  of_finds = record.finds.filter_map(find => problem_with_find(find, story))
+  of_contacts = record.contacts.flat_map(contact => problems_with_contact(contact, story, touches))
+  prove if of_contacts.is_empty() {
+    every contact in record.contacts { contact.fit(touches) is :agrees }
   }
 
-  problems
+  // A missing layer or a misplaced pair is reported once, however much evidence it spoils.
+  without_repeats(of_finds + of_contacts + extras(touches, record))
 }
 
-// Returns what's wrong with a recorded contact in this story, or none if it agrees.
-pub fn problem_of(contact: Contact, story: Section, touches: [Touch]) -> Problem? {
+fn problem_with_find(find: Find, story: Section) -> Problem? {
+  match find.dating(story) {
+    :possible(_) => none
+    :sealed_early(host, seal) => :sealed_early(find, host, seal)
+    :adrift if story.has_layer(find.layer) => :adrift(find)
+    :adrift => :missing(find.layer)
+  }
+}
+
+fn problems_with_contact(contact: Contact, story: Section, touches: [Touch]) -> List<Problem> {
+  claim result.is_empty() == (contact.fit(touches) is :agrees)
+  claim every problem in result { problem is not :sealed_early(_, _, _) }
+
   match contact.fit(touches) {
-    :agrees => none
-    :reversed => :reversed(contact.pair())
-    :other_face(face) => :other_face(contact, face)
-    :apart if not story.has_layer(contact.upper) => :missing(contact.upper)
-    :apart if not story.has_layer(contact.lower) => :missing(contact.lower)
-    :apart => :apart(contact.pair())
+    :agrees => []
+    :reversed => [:reversed(contact.pair())]
+    :other_face(face) => [:other_face(contact, face)]
+    :apart => {
+      absent = [contact.lower, contact.upper].filter(layer => not story.has_layer(layer))
+      if absent.is_empty() {
+        [:apart(contact.pair())]
+      } else {
+        absent.map(layer => Problem.missing(layer))
+      }
+    }
   }
 }
 

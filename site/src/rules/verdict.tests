@@ -35,6 +35,11 @@ test "a layer that the story lacks is reported once" {
   expect problems_after(clips => _ = clips.pop()) == [:missing(:channel_sand)]
 }
 
+test "a story with no clips lacks every layer, even the lowest, and nothing else is reported" {
+  expect problems_after(clips => clips.clear())
+    == [:missing(:marsh_clay), :missing(:gray_silt), :missing(:channel_sand)]
+}
+
 test "wear where the record has digging is the wrong face, and isn't also an extra contact" {
   expect problems_after(clips => clips[2].work = :wear)
     == [:other_face(sand_in_silt, :worn), :other_face(sand_in_clay, :worn)]

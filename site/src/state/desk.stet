@@ -47,6 +47,20 @@ pub fn rewrite(account: Account) {
   change(notebook => notebook.rewrite(id, account))
 }
 
+// Adds stories to a trench as one step, and opens the last of them.
+pub fn add_stories(to: Trench, accounts: [Account]) {
+  change(notebook => for account in accounts { notebook.add(to, account) })
+  newest = @saved.value.stories_of(to).last() else panic("every trench has a story")
+  @changed_in = Bookmark { trench: to, story: newest.id }
+  open(@changed_in)
+}
+
+pub fn remove_story() {
+  id = @story.id
+  change(notebook => notebook.remove(id))
+  open(Bookmark { trench: @trench })
+}
+
 // Makes a change as one step that can be undone, unless it changes nothing.
 fn change(make_change: pure fn(edit Notebook)) {
   before = version()

@@ -44,3 +44,26 @@ pub fn Notebook.rewrite(edit self, id: Int, account: Account) {
     if story.id == id { story.account = account }
   }
 }
+
+// If the trench already has a story with this title, the new one's gets a number.
+pub fn Notebook.add(edit self, trench: Trench, account: Account) {
+  claim @stories.size == old @stories.size + 1 and @stories[..old @stories.size] == old @stories
+
+  titles = @stories_of(trench).map(story => story.account.title)
+  var title = account.title, number = 1
+  while titles.has(title) {
+    number += 1
+    title = "{account.title} {number}"
+  }
+
+  @stories.push(Story { id: @next_id, trench, account: Account { ..account, title } })
+  @next_id += 1
+}
+
+// A trench's last story can't be removed.
+pub fn Notebook.remove(edit self, id: Int) {
+  claim every story in old @stories { story.id == id or @stories.has(story) }
+
+  kept = @stories.filter(story => story.id != id)
+  if Trench.all.all(trench => kept.any(story => story.trench == trench)) { @stories = kept }
+}

@@ -1,6 +1,7 @@
 // The top of the page, where a trench and one of its stories are chosen.
 import icons { Icon }
 import widgets/tabs
+import ./story_menu { StoryMenu }
 import ../rules/clips { Clip }
 import ../rules/section { Section }
 import ../rules/verdict
@@ -40,6 +41,7 @@ pub view StoryTabs() {
         <Score clips={if id == desk.story.id { editor.clips } else { story.account.clips }}/>
       }
     </tabs.Tabs>
+    <StoryMenu/>
   </div>
 }
 

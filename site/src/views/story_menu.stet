@@ -1,0 +1,91 @@
+// Starts, renames, deletes and shares stories.
+import icons { Icon }
+import uploads
+import widgets/dialog
+import widgets/menus { Menu, MenuItem }
+import widgets/toasts
+import ../state/desk
+import ../state/story_files
+import ../trenches/authoring { Account }
+
+// The accounts that came with the trench, and have since been changed or deleted.
+live lost_originals = desk.trench.dossier().accounts.filter(original => {
+  desk.stories.all(story => story.account.clips != original.clips)
+})
+
+fn add(account: Account) { desk.add_stories(desk.trench, [account]) }
+
+fn add_solution() {
+  add(Account {
+    title: "A story that fits",
+    argument: "This is one history that builds the wall exactly. The finds would allow later dates too.",
+    clips: desk.trench.dossier().true_clips,
+  })
+}
+
+fn delete() {
+  toasts.show("“{desk.story.account.title}” is deleted. Undo brings it back.")
+  desk.remove_story()
+}
+
+pub view StoryMenu() {
+  // The story whose title and argument are being edited.
+  var renaming: Int? = none
+
+  <Menu class="ghost">
+    view label() { "Story" <Icon name={icons.chevron_down}/> }
+    <MenuItem on.click={add(Account { title: "My story", argument: "", clips: [] })}>
+      <Icon name={icons.file_plus}/>"Start from bare rock"
+    </MenuItem>
+    <MenuItem on.click={add(desk.story.account)}>
+      <Icon name={icons.copy_plus}/>"Make a copy"
+    </MenuItem>
+    <MenuItem on.click={@renaming = desk.story.id}><Icon name={icons.pencil}/>"Rename…"</MenuItem>
+    <MenuItem on.click={story_files.download()}><Icon name={icons.download}/>"Download"</MenuItem>
+    <MenuItem disabled={desk.stories.size == 1} on.click={delete()}>
+      <Icon name={icons.trash_2}/>"Delete"
+    </MenuItem>
+    <hr/>
+    <MenuItem
+      disabled={@lost_originals.is_empty()}
+      on.click={desk.add_stories(desk.trench, @lost_originals)}
+    >
+      <Icon name={icons.history}/>"Bring back the originals"
+    </MenuItem>
+    <MenuItem on.click={add_solution()}>
+      <Icon name={icons.lightbulb}/>"Show a story that fits"
+    </MenuItem>
+  </Menu>
+  <uploads.FileButton
+    class="icon ghost"
+    aria-label="Open a story file"
+    data-tip="Open a story file"
+    accept=".json,application/json"
+    on.files={for file in value { story_files.open(file) }}
+  >
+    <Icon name={icons.folder_open}/>
+  </uploads.FileButton>
+  if @renaming == desk.story.id { <RenameDialog on.close={@renaming = none}/> }
+}
+
+view RenameDialog(on.close) {
+  var title = desk.story.account.title
+  var argument = desk.story.account.argument
+
+  fn save() {
+    desk.rewrite(Account { ..desk.story.account, title: @title.trim(), argument: @argument.trim() })
+    on.close()
+  }
+
+  <dialog.Dialog aria-label="Rename the story" on.close={on.close()}>
+    <form on.submit={save()}>
+      <h2>"Rename the story"</h2>
+      <label>"Title" <input maxlength="60" value={edit @title}/></label>
+      <label>"Its argument" <textarea maxlength="240" value={edit @argument}></textarea></label>
+      <footer>
+        <button type="button" on.click={on.close()}>"Cancel"</button>
+        <button class="primary" disabled={@title.is_blank()}>"Save"</button>
+      </footer>
+    </form>
+  </dialog.Dialog>
+}

@@ -1,0 +1,105 @@
+import test_tabs { css, open_blank_tab, open_tab, role }
+import ../reading {
+  add_clip, enter, headlines, open_title, rows, select, story_titles, use_story_menu,
+}
+
+with test_tabs
+
+test "a story from bare rock lacks every layer, and gains them in order" {
+  tab = open_tab("/")
+  use_story_menu(tab, "Start from bare rock")
+  expect open_title(tab) == "My story" and tab.is_visible(css(".nothing"))
+  expect headlines(tab).count(headline => headline.ends_with("is missing")) == 6
+  expect tab.texts(css(".likeness")) == ["Its finished section matches 0% of the wall."]
+
+  for kind in ["Silt settles", "A bank is raised", "Silt settles"] { add_clip(tab, kind) }
+  expect rows(tab)
+    == ["Marsh clay settles 700–800", "First bank is raised 800–830", "Gray silt settles 830–930"]
+}
+
+test "copies are numbered, and a change to one leaves the others alone" {
+  tab = open_tab("/")
+  use_story_menu(tab, "Make a copy")
+  select(tab, "Brown silt settles")
+  enter(tab, "From", "1300")
+  expect story_titles(tab)[3] == "The temple chronicle 2"
+  expect tab.texts(css(".score")) == ["3 against", "2 against", "4 against", "1 against"]
+}
+
+test "a story needs a title, and Cancel keeps the old one" {
+  tab = open_tab("/")
+  use_story_menu(tab, "Rename…")
+  tab.type("Title", "  ")
+  expect tab.is_disabled("Save")
+  tab.click("Cancel")
+  use_story_menu(tab, "Rename…")
+  expect tab.value("Title") == "The temple chronicle"
+  tab.type("Title", " Mine ")
+  tab.type("Its argument", "It was slow.")
+  tab.click("Save")
+  expect open_title(tab) == "Mine" and tab.texts(css("blockquote")) == ["It was slow."]
+}
+
+test "a deleted story comes back with Undo, and the last one can't be deleted" {
+  tab = open_tab("/")
+  use_story_menu(tab, "Delete")
+  use_story_menu(tab, "Delete")
+  tab.click("Story")
+  expect story_titles(tab) == ["The builders’ drain"] and tab.is_disabled("Delete")
+  tab.press("escape")
+  tab.click("Undo")
+  expect open_title(tab) == "One great king"
+}
+
+test "the originals come back beside the changed stories, and only once" {
+  tab = open_tab("/")
+  select(tab, "Brown silt settles")
+  enter(tab, "From", "1300")
+  use_story_menu(tab, "Bring back the originals")
+  expect story_titles(tab)[3..] == ["The temple chronicle 2"] and headlines(tab).size == 3
+  tab.click("Story")
+  expect tab.is_disabled("Bring back the originals")
+}
+
+test "every trench can show a story that fits" {
+  tab = open_tab("/")
+  for trench in ["The east bank", "The sluice", "The breach"] {
+    tab.click(trench)
+    use_story_menu(tab, "Show a story that fits")
+    expect tab.texts(css(".verdict h2")) == ["This story fits the evidence"]
+  }
+}
+
+test "a downloaded story opens in a friend's browser, in its own trench" {
+  mine = open_tab("/")
+  mine.click("The breach")
+  select(mine, "Brown silt settles")
+  enter(mine, "From", "1650")
+  use_story_menu(mine, "Download")
+  file = mine.downloads()[0]
+
+  theirs = open_tab("/", browser: "friend")
+  theirs.add_file(file.name, "application/json", file.body)
+  theirs.type(css("input[type=file]"), file.name)
+  expect open_title(theirs) == "Mended at once 2" and rows(theirs) == rows(mine)
+}
+
+test "a file that isn't a story, or has a clip that ends before it starts, is refused" {
+  tab = open_tab("/")
+  use_story_menu(tab, "Download")
+  backward = tab.downloads()[0].text().replace(`"end":820`, `"end":700`)
+  for (name, text) in [("notes.json", "\{}"), ("backward.json", backward)] {
+    tab.add_file(name, "application/json", text.bytes)
+    tab.type(css("input[type=file]"), name)
+    expect tab.is_visible("{name} isn’t a story that this page can read.")
+  }
+
+  expect story_titles(tab).size == 3
+}
+
+test "a saved notebook that has no stories is passed over" {
+  tab = open_blank_tab()
+  tab.store(:local, "notebook", `{"stories":[],"next_id":0}`)
+  tab.visit("/")
+  expect story_titles(tab).size == 3
+}
