@@ -4,6 +4,7 @@ import widgets/tooltips
 import ./state/editor
 import ./views/inspector { Inspector }
 import ./views/masthead { Masthead, StoryTabs }
+import ./views/record { RecordTables }
 import ./views/soil { Textures }
 import ./views/stage { Stage }
 import ./views/timeline { Timeline }
@@ -23,6 +24,7 @@ view Page() {
         }
       </aside>
     </tabs.Panel>
+    <RecordTables/>
     <toasts.ToastList/>
     <tooltips.Tooltips/>
   </main>

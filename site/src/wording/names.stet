@@ -32,3 +32,9 @@ pub table lying(face: Face) -> Str {
   :dug    => "fills a cut in"
   :worn   => "lies on a worn face of"
 }
+
+pub table condition(face: Face) -> Str {
+  :intact => "undisturbed"
+  :dug    => "dug"
+  :worn   => "worn"
+}

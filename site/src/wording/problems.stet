@@ -1,6 +1,5 @@
 // Explains each problem in an excavator's words.
 import ./names { soil }
-import ../rules/column { Face }
 import ../rules/layers { Layer }
 import ../rules/section { Section }
 import ../rules/verdict { Problem }
@@ -26,17 +25,11 @@ pub fn explanation(problem: Problem, story: Section) -> Text {
     :reversed(pair) =>
       "On the wall, {soil(pair.upper)} lies on top. This story has the two the other way up."
     :other_face(contact, face) =>
-      "On the wall, {names.contact(contact)}. In this story that face is {condition(face)}."
+      "On the wall, {names.contact(contact)}. In this story that face is {names.condition(face)}."
     :apart(pair) =>
       "On the wall, it lies directly on {soil(pair.lower)}. In this story they don’t touch."
     :unrecorded(contact) => "In this story, {names.contact(contact)}. The wall shows that nowhere."
   }
-}
-
-table condition(face: Face) -> Str {
-  :intact => "undisturbed"
-  :dug    => "dug"
-  :worn   => "worn"
 }
 
 fn why_missing(layer: Layer, story: Section) -> Text {

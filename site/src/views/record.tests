@@ -1,0 +1,44 @@
+import test_tabs { css, open_tab }
+import ../reading { open_story }
+
+with test_tabs
+
+test "each find is listed with the year in which the story seals it" {
+  tab = open_tab("/")
+  expect tab.texts(css("#finds tbody tr")) == [
+    "Clay tobacco pipe Brown silt 1610 Never sealed",
+    "Dambadeniya coin Second bank 1270 Contradicted: Sealed in 1180",
+    "Celadon dish Channel sand 1220 Contradicted: Sealed in 1180",
+    "Chola copper coin Gray silt 1050 Contradicted: Sealed in 1010",
+    "Changsha bowl First bank 830 Sealed in 1070",
+    "Turquoise jar sherd Marsh clay 780 Sealed in 860",
+  ]
+}
+
+test "each recorded contact is listed with what the story makes of it" {
+  tab = open_tab("/")
+  open_story(tab, "One great king")
+  expect tab.texts(css("#contacts tbody tr")).map(row => row.replace(" Agrees", "")).sorted() == [
+    "Brown silt lies on Channel sand",
+    "Brown silt lies on Gray silt",
+    "Brown silt lies on Second bank",
+    "Brown silt lies on a worn face of Second bank",
+    "Channel sand fills a cut in Gray silt",
+    "Channel sand fills a cut in Marsh clay",
+    "Channel sand lies on Gray silt",
+    "First bank lies on Marsh clay",
+    "Gray silt lies on First bank Contradicted: Never meet",
+    "Gray silt lies on Marsh clay",
+    "Second bank lies on First bank",
+    "Second bank lies on Gray silt Contradicted: Wrong way up",
+    "Second bank lies on Marsh clay",
+  ]
+  expect tab.texts(css("#contacts hgroup p")) == ["The story has 11 of these 13."]
+}
+
+test "a story without the drought has undisturbed faces where the wall has worn ones" {
+  tab = open_tab("/")
+  tab.click("The sluice")
+  open_story(tab, "It never ran dry")
+  expect tab.texts(css("#contacts .against")) == List.filled(3, "Contradicted: Face is undisturbed")
+}

@@ -1,0 +1,62 @@
+// The record's finds and contacts as rows of a table, with what a story makes of each.
+import fields
+import ./names
+import ../rules/contacts { Contact, Touch }
+import ../rules/finds { Find }
+import ../rules/section { Section }
+import ../rules/verdict { Record }
+
+pub data FindRow { position: Size, name: Text, layer: Text, made: Int, verdict: Text, agrees: Bool }
+pub FindRow is fields.Fields
+
+pub data ContactRow { upper: Text, lying: Text, lower: Text, verdict: Text, agrees: Bool }
+pub ContactRow is fields.Fields
+
+pub fn find_rows(record: Record, story: Section) -> List<FindRow> {
+  List.filled_by(record.finds.size, position => find_row(position, record.finds[position], story))
+}
+
+fn find_row(position: Size, find: Find, story: Section) -> FindRow {
+  dating = find.dating(story)
+  verdict: Text = match dating {
+    :possible(host) => if host.sealed is some(seal) {
+      "Sealed in {seal.year}"
+    } else {
+      "Never sealed"
+    }
+    :sealed_early(_, seal) => "Sealed in {seal.year}"
+    :adrift => "No such soil there"
+  }
+
+  FindRow {
+    position,
+    name: find.name,
+    layer: find.layer.label,
+    made: find.made,
+    verdict,
+    agrees: dating is :possible(_),
+  }
+}
+
+pub fn contact_rows(record: Record, story: Section) -> List<ContactRow> {
+  touches = contacts.touches_in(story)
+  record.contacts.map(contact => contact_row(contact, touches))
+}
+
+fn contact_row(contact: Contact, touches: [Touch]) -> ContactRow {
+  fit = contact.fit(touches)
+  verdict: Text = match fit {
+    :agrees => "Agrees"
+    :reversed => "Wrong way up"
+    :other_face(face) => "Face is {names.condition(face)}"
+    :apart => "Never meet"
+  }
+
+  ContactRow {
+    upper: contact.upper.label,
+    lying: names.lying(contact.face),
+    lower: contact.lower.label,
+    verdict,
+    agrees: fit is :agrees,
+  }
+}
