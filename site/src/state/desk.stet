@@ -3,6 +3,7 @@ import json { Json }
 import storage
 import extra/undo
 import ./notebook { Notebook }
+import ../rules/finds { Find }
 import ../trenches/authoring { Account }
 import ../trenches/trenches { Trench }
 
@@ -28,6 +29,7 @@ live bookmark = storage.slot("bookmark", Bookmark {}, area: :tab)
 pub live trench = @bookmark.value.trench
 pub live stories = @saved.value.stories_of(@trench)
 pub live story = @saved.value.story(@trench, @bookmark.value.story)
+pub live own_finds = @saved.value.finds_of(@trench)
 pub live can_undo = @history.can_undo()
 pub live can_redo = @history.can_redo()
 
@@ -59,6 +61,16 @@ pub fn remove_story() {
   id = @story.id
   change(notebook => notebook.remove(id))
   open(Bookmark { trench: @trench })
+}
+
+pub fn add_find(find: Find) {
+  to = @trench
+  change(notebook => notebook.add_find(to, find))
+}
+
+pub fn remove_find(find: Find) {
+  from = @trench
+  change(notebook => notebook.remove_find(from, find))
 }
 
 // Makes a change as one step that can be undone, unless it changes nothing.

@@ -7,7 +7,7 @@ import ../rules/finds { Find }
 import ../rules/layers { Layer }
 import ../rules/likeness
 import ../rules/section { Section }
-import ../rules/verdict { Problem }
+import ../rules/verdict { Problem, Record }
 
 // A problem, with the number that marks it on the wall and on the timeline.
 pub data Finding { key number: Int, problem: Problem, culprits: List<Size> }
@@ -15,7 +15,9 @@ pub data Finding { key number: Int, problem: Problem, culprits: List<Size> }
 // What a problem is about. This stays the same while an edit changes the problem's details.
 pub type Topic = find(Find) | layer(Layer) | pair(Pair) | contact(Contact)
 
-pub live record = desk.trench.record()
+live excavated = desk.trench.record()
+
+pub live record = Record { ..@excavated, finds: @excavated.finds + desk.own_finds }
 pub live finished = Section.finished(editor.clips)
 pub live percent_alike = likeness.percent_alike(@finished, @record.wall)
 pub live findings = findings_in(@finished, @record)
@@ -30,7 +32,7 @@ pub live spotlight =
 // The findings to mark on the wall and the timeline.
 pub live marked: List<Finding> = if @spotlight is some(finding) { [finding] } else { @findings }
 
-fn findings_in(story: Section, against: verdict.Record) -> List<Finding> {
+fn findings_in(story: Section, against: Record) -> List<Finding> {
   var found = List<Finding>()
   for index, problem in verdict.problems_with(story, against) {
     found.push(Finding {

@@ -1,11 +1,15 @@
 // Everything that a visitor can change, as one plain value that's saved and undone as a whole.
 import json { Json }
+import ../rules/finds { Find }
 import ../trenches/authoring { Account }
 import ../trenches/trenches { Trench }
 
 pub data Story { key id: Int, trench: Trench, account: Account }
 
-pub type Notebook { pub readonly stories: List<Story>, next_id: Int }
+// A find that the visitor has added to a trench's record.
+data OwnFind { trench: Trench, find: Find }
+
+pub type Notebook { pub readonly stories: List<Story>, finds: List<OwnFind> = [], next_id: Int }
   // There's always a story to show, whichever trench is chosen.
   claim every trench in Trench.all { @stories.any(story => story.trench == trench) }
 
@@ -66,4 +70,16 @@ pub fn Notebook.remove(edit self, id: Int) {
 
   kept = @stories.filter(story => story.id != id)
   if Trench.all.all(trench => kept.any(story => story.trench == trench)) { @stories = kept }
+}
+
+pub fn Notebook.finds_of(self, trench: Trench) -> List<Find> {
+  @finds.filter(own => own.trench == trench).map(own => own.find)
+}
+
+pub fn Notebook.add_find(edit self, trench: Trench, find: Find) {
+  @finds.push(OwnFind { trench, find })
+}
+
+pub fn Notebook.remove_find(edit self, trench: Trench, find: Find) {
+  @finds.retain(own => own != OwnFind { trench, find })
 }

@@ -7,3 +7,5 @@ section :global(td) { height: 2.2rem; padding-block: 0.25rem; font-size: 0.9rem 
 
 .outcome { position: relative; display: flex; align-items: center; gap: 0.3rem; color: var(--right); white-space: nowrap }
 .against { color: var(--wrong); font-weight: 600 }
+.find-name { display: flex; align-items: center; gap: 0.3rem }
+header button { flex: none }

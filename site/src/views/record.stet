@@ -1,6 +1,8 @@
 // All that the excavators recorded, and how the open story fares against each item.
 import icons { Icon }
 import extra/data_table { column }
+import ./find_dialog { FindDialog }
+import ../state/desk
 import ../state/evidence
 import ../wording/record
 
@@ -12,6 +14,8 @@ pub view RecordTables() {
 }
 
 view FindTable() {
+  var is_adding = false
+
   live rows = record.find_rows(evidence.record, evidence.finished)
   live table = data_table.table(
     @rows,
@@ -29,10 +33,12 @@ view FindTable() {
         <h2>"Dated finds"</h2>
         <p>"A layer can’t have been sealed before something inside it was made."</p>
       </hgroup>
+      <button on.click={@is_adding = true}><Icon name={icons.plus}/>"Record a find"</button>
     </header>
     <data_table.Table table={@table} label="Dated finds">
       view cell(row, field) {
         match field {
+          "name" => <FindName position={row.position}/>
           "made" => "{row.made}"
           "verdict" => <Outcome agrees={row.agrees} text={row.verdict}/>
           else => "{@table.cell_text(row, field)}"
@@ -40,7 +46,27 @@ view FindTable() {
       }
     </data_table.Table>
     if @table.page_count > 1 { <data_table.Footer table={@table}/> }
+    if @is_adding { <FindDialog on.close={@is_adding = false}/> }
   </section>
+}
+
+// Only the visitor's own finds can be removed.
+view FindName(position: Size) {
+  find = evidence.record.finds.get(position) else return
+
+  <span class="find-name">
+    {find.name}
+    if desk.own_finds.has(find) {
+      <button
+        class="icon ghost small"
+        aria-label="Remove {find.name}"
+        data-tip="Remove"
+        on.click={desk.remove_find(find)}
+      >
+        <Icon name={icons.trash_2}/>
+      </button>
+    }
+  </span>
 }
 
 view ContactTable() {

@@ -1,0 +1,70 @@
+import test_tabs { BrowserTab, css, open_tab, role }
+import ../reading { headlines, use_story_menu }
+
+with test_tabs
+
+// The spot starts in the gray silt, which the true story covers there in 1500.
+fn record(tab: BrowserTab, name: Str, made: Str) {
+  tab.click("Record a find")
+  tab.type("What was found", name)
+  tab.type("Earliest year it was made", made)
+  tab.click("Add to the record")
+}
+
+test "a new find can rule out a story that fitted, until it's removed" {
+  tab = open_tab("/")
+  use_story_menu(tab, "Show a story that fits")
+  record(tab, "Ring", "1500")
+  expect headlines(tab) == []
+  record(tab, "Button", "1501")
+  expect headlines(tab) == ["Gray silt is sealed 1 year too soon"]
+  expect tab.texts(css(".score"))[0] == "5 against"
+
+  tab.reload()
+  tab.click("Remove Button")
+  expect headlines(tab) == [] and tab.count(css("#finds tbody button")) == 1
+  tab.click("Undo")
+  expect headlines(tab).size == 1
+}
+
+test "a find belongs to its own trench" {
+  tab = open_tab("/")
+  record(tab, "Ring", "1500")
+  tab.click("The sluice")
+  expect tab.count(css("#finds tbody tr")) == 7
+}
+
+test "a find needs a name and a year on the timeline, and isn't recorded twice" {
+  tab = open_tab("/")
+  record(tab, "Ring", "900")
+  for (name, made, complaint) in [
+    (" ", "900", "Say what was found."),
+    ("Ring", "", "Give a year from 700 to 1700."),
+    ("Ring", "1701", "Give a year from 700 to 1700."),
+    ("Ring", "900", "That find is already in the record."),
+  ] {
+    record(tab, name, made)
+    expect tab.texts(css("dialog [role=alert]")) == [complaint]
+    tab.click("Cancel")
+  }
+
+  expect tab.count(css("#finds tbody tr")) == 7
+}
+
+test "the spot is moved by a click or the keys, and has to be in soil" {
+  tab = open_tab("/")
+  tab.click("Record a find")
+  tab.type("What was found", "Ring")
+  tab.type("Earliest year it was made", "900")
+  tab.point_at(css("dialog svg"), 300.0, 186.0)
+  tab.pointer_down()
+  tab.pointer_up()
+  tab.click("Add to the record")
+  expect tab.is_visible("Choose a spot in the soil.")
+
+  tab.focus(css(".picker"))
+  for key in ["down", "down", "right"] { tab.press(key) }
+  expect tab.has_text(css(".spot"), "6.1 m along and 3.1 m up, in the brown silt.")
+  tab.click("Add to the record")
+  expect tab.texts(css("#finds tbody tr")).has("Ring Brown silt 900 Never sealed")
+}
