@@ -1,7 +1,9 @@
 import widgets/tabs
 import widgets/toasts
 import widgets/tooltips
+import ./state/commands
 import ./state/editor
+import ./views/help { Help }
 import ./views/inspector { Inspector }
 import ./views/masthead { Masthead, StoryTabs }
 import ./views/record { RecordTables }
@@ -11,7 +13,7 @@ import ./views/timeline { Timeline }
 import ./views/verdict { Verdict }
 
 view Page() {
-  <main class="page" on.keydown.escape={editor.cancel_drag()}>
+  <main class="page" on.keydown={commands.press(event)}>
     <Textures/>
     <Masthead/>
     <StoryTabs/>
@@ -25,6 +27,7 @@ view Page() {
       </aside>
     </tabs.Panel>
     <RecordTables/>
+    if commands.shows_help { <Help/> }
     <toasts.ToastList/>
     <tooltips.Tooltips/>
   </main>

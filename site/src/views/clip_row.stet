@@ -40,7 +40,7 @@ pub view ClipRow(index: Size, clip: Clip) {
 
 view Bar(index: Size, clip: Clip) {
   fn nudge(key: KeyEvent) {
-    if key.ctrl or key.meta or key.alt { return }
+    if key.ctrl or key.meta or key.alt or editor.is_dragging { return }
     steps = match key.key {
       "ArrowLeft" => -1
       "ArrowRight" => 1
@@ -48,7 +48,6 @@ view Bar(index: Size, clip: Clip) {
     }
 
     key.prevent_default()
-    key.stop_propagation()
     editor.select(index)
     editor.replace_clip(index, Clip {
       ..clip,

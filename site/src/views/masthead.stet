@@ -5,6 +5,7 @@ import ./story_menu { StoryMenu }
 import ../rules/clips { Clip }
 import ../rules/section { Section }
 import ../rules/verdict
+import ../state/commands
 import ../state/desk
 import ../state/editor
 import ../state/evidence
@@ -23,6 +24,14 @@ pub view Masthead() {
         </button>
       }
     </div>
+    <button
+      class="icon ghost"
+      aria-label="How it works"
+      data-tip="How it works"
+      on.click={commands.run(:help)}
+    >
+      <Icon name={icons.circle_question_mark}/>
+    </button>
   </header>
 }
 

@@ -21,3 +21,4 @@
 .playhead { position: absolute; inset-block: 0; width: 2px; margin-left: -1px; background: var(--primary) }
 
 .rows { margin: 0; padding: 0; list-style: none }
+.hint { position: absolute; top: 0.6rem; margin: 0; padding-left: 0.3rem; font-size: 0.8rem; font-weight: 600; color: var(--primary-text) }

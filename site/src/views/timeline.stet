@@ -19,6 +19,7 @@ pub view Timeline() {
   <section class="timeline" aria-label="Timeline">
     <div class="toolbar"><Transport/><Looks/><UndoButtons/><AddMenu/></div>
     <div class="tracks">
+      <p class="hint">"Drag the clips until the story fits."</p>
       <Ruler/>
       <ol class="rows">
         for index in @order {
