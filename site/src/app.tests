@@ -1,5 +1,5 @@
 import test_tabs { css, open_tab, wait }
-import ./reading { has_bed, open_story, rows, year }
+import ./reading { has_bed, open_story, rows, select, year }
 
 with test_tabs
 
@@ -53,4 +53,14 @@ test "the open trench and story are still open after a reload" {
   open_story(tab, "It never ran dry")
   tab.reload()
   expect rows(tab).size == 9 and has_bed(tab, "causeway")
+}
+
+test "nothing spills off a phone or a tablet, even with a clip selected" {
+  tab = open_tab("/")
+  tab.click("The breach")
+  select(tab, "Brown silt settles")
+  for width in [360, 700, 1000] {
+    tab.resize(width, 800)
+    expect not tab.overflows_horizontally(css("html"))
+  }
 }

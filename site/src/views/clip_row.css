@@ -32,9 +32,21 @@
   font-size: 0.72rem; color: var(--muted-foreground); font-variant-numeric: tabular-nums; white-space: nowrap;
 }
 .years.before { right: calc(100% + 0.75rem); left: auto }
+.years.inside { left: 50%; padding-inline: 0.3rem; translate: -50% -50%; border-radius: 0.2rem; background: var(--card); line-height: 1.1 }
 
 .too-soon { position: absolute; bottom: 0; height: 4px; background: #d92b1c }
 .too-soon::after {
   content: ""; position: absolute; right: -5px; bottom: -2px; z-index: 1; width: 9px; height: 9px; rotate: 45deg;
   border: 1.5px solid #33241a; background: #fff3c4;
+}
+
+@media (width < 40rem) {
+  .clip-row { grid-template: 1.5rem 1.8rem / minmax(0, 1fr); height: auto }
+  .name { padding-inline: 0 }
+  .charges { margin-left: 0 }
+}
+
+@media (pointer: coarse) {
+  .grip { width: 16px }
+  .grip::after { inset-inline: 6.5px }
 }

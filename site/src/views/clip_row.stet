@@ -1,7 +1,7 @@
 // One clip's row of the timeline, where it's moved and stretched.
 import ./swatch { Swatch }
 import ../drawing/frame { percent_along }
-import ../rules/clips { Clip, Grip }
+import ../rules/clips { Clip, Grip, Span }
 import ../rules/finds { Find }
 import ../state/editor
 import ../state/evidence { Finding }
@@ -78,8 +78,13 @@ view Bar(index: Size, clip: Clip) {
         on.pointermove={}
       ></span>
     }
-    <span class="years" class.before={clip.span.end > 1500}>{names.years(clip.span)}</span>
+    <span class="years {label_side(clip.span)}">{names.years(clip.span)}</span>
   </div>
+}
+
+// A clip's years go wherever there's room for them.
+fn label_side(span: Span) -> Literal {
+  if span.end <= 1450 { "after" } else if span.start >= 950 { "before" } else { "inside" }
 }
 
 // The numbers of the findings that blame a clip. There's only room for three.

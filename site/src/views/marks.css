@@ -12,3 +12,8 @@ text { font-weight: 700; text-anchor: middle; fill: #fff }
 .wrong { stroke: #d92b1c; stroke-width: 7 }
 .pin path { fill: #d92b1c; stroke: #fff; stroke-width: 2 }
 .pin text { font-size: 16px }
+
+/* The picture shrinks on a phone, so its marks are drawn larger. */
+@media (width < 40rem) {
+  .find > *, .pin > * { scale: 1.9 }
+}

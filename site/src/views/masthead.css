@@ -5,4 +5,12 @@ hgroup p { margin: 0; color: var(--muted-foreground) }
 
 .story-tabs { display: flex; align-items: center; gap: 0.5rem; margin-bottom: 0.7rem }
 .story-tabs :global([role="tablist"]) { flex: 1; min-width: 0; overflow-x: auto }
+.score { position: relative }
 .title { max-width: 14rem; overflow: hidden; text-overflow: ellipsis; white-space: nowrap }
+
+@media (width < 40rem) {
+  .masthead { column-gap: 0.2rem }
+  .segmented, .segmented button { flex: 1 }
+  .segmented button { padding-inline: 0.4rem }
+  .story-tabs { gap: 0 }
+}

@@ -3,9 +3,12 @@ section { --background: var(--card); display: grid; grid-template-columns: minma
 header { display: flex; align-items: center; justify-content: space-between; gap: 1rem }
 h2 { font-family: var(--font-heading); font-size: 1.25rem }
 hgroup p { margin: 0; font-size: 0.87rem; color: var(--muted-foreground) }
-section :global(td) { height: 2.2rem; padding-block: 0.25rem; font-size: 0.9rem }
 
 .outcome { position: relative; display: flex; align-items: center; gap: 0.3rem; color: var(--right); white-space: nowrap }
 .against { color: var(--wrong); font-weight: 600 }
 .find-name { display: flex; align-items: center; gap: 0.3rem }
 header button { flex: none }
+
+@media (width >= 48rem) {
+  section :global(td) { height: 2.2rem; padding-block: 0.25rem; font-size: 0.9rem }
+}

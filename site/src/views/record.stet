@@ -83,7 +83,7 @@ view ContactTable() {
         <p>"The story has {@rows.count(row => row.agrees)} of these {@rows.size}."</p>
       </hgroup>
     </header>
-    <data_table.Table table={@table} label="Recorded contacts" cards={false}>
+    <data_table.Table table={@table} label="Recorded contacts">
       view cell(row, field) {
         if field == "verdict" {
           <Outcome agrees={row.agrees} text={row.verdict}/>

@@ -12,3 +12,11 @@
   position: absolute; display: grid; width: max-content; max-width: 90%; margin-top: -0.9rem; padding: 0.3rem 0.55rem; border-radius: 0.4rem;
   background: rgb(30 22 15 / 0.9); color: #fff; font-size: 0.78rem; line-height: 1.35; pointer-events: none;
 }
+
+@media (width < 40rem) {
+  .stage { position: sticky; top: 0; z-index: 4 }
+  .caption { inset: 0.2rem auto auto 0.5rem; gap: 0.5rem }
+  .year { font-size: 1.2rem }
+  .year small { font-size: 0.6rem }
+  .happening { font-size: 0.8rem }
+}

@@ -10,7 +10,7 @@
 .ruler span { position: absolute; top: 0; translate: -50%; font-size: 0.72rem; color: var(--muted-foreground) }
 .ruler input {
   position: absolute; inset: 0 -8px; z-index: 3; width: calc(100% + 16px); max-width: none; height: 100%;
-  margin: 0; padding: 1rem 0 0; appearance: none; background: none; cursor: ew-resize;
+  margin: 0; padding: 1rem 0 0; overflow: visible; appearance: none; border-radius: 0; background: none; cursor: ew-resize;
 }
 .ruler input::-webkit-slider-runnable-track { height: 4px; border-radius: 2px; background: var(--border) }
 .ruler input::-moz-range-track { height: 4px; border-radius: 2px; background: var(--border) }
@@ -22,3 +22,14 @@
 
 .rows { margin: 0; padding: 0; list-style: none }
 .hint { position: absolute; top: 0.6rem; margin: 0; padding-left: 0.3rem; font-size: 0.8rem; font-weight: 600; color: var(--primary-text) }
+
+@media (width < 40rem) {
+  .timeline { --names: 0px; padding-inline: 1.1rem; border-radius: 0 0 0.7rem 0.7rem; background: var(--card) }
+  .toolbar { margin-inline: -0.5rem }
+  .looks { order: 1; width: 100% }
+  .looks button { flex: 1 }
+  .undo { margin-left: auto }
+  .hint { position: static; padding: 0.2rem 0 0.4rem }
+  .overlay { top: 3.4rem }
+  .ruler span:nth-child(even) { display: none }
+}

@@ -6,3 +6,7 @@ svg { display: block; width: 100%; user-select: none }
   font-size: 16px; font-weight: 700; text-anchor: middle;
   fill: #fff; stroke: #33241a; stroke-width: 3.5; stroke-linejoin: round; paint-order: stroke;
 }
+
+@media (width < 40rem) {
+  .layer-name { font-size: 27px; stroke-width: 6 }
+}
