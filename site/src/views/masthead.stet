@@ -7,7 +7,6 @@ import ../rules/section { Section }
 import ../rules/verdict
 import ../state/commands
 import ../state/desk
-import ../state/editor
 import ../state/evidence
 import ../trenches/trenches { Trench }
 
@@ -47,20 +46,24 @@ pub view StoryTabs() {
       view label(id) {
         story = desk.stories.first_where(story => story.id == id) else return
         <span class="title">{story.account.title}</span>
-        <Score clips={if id == desk.story.id { editor.clips } else { story.account.clips }}/>
+        if id == desk.story.id { <Score count={evidence.findings.size}/> } else { <RivalScore clips={story.account.clips}/> }
       }
     </tabs.Tabs>
     <StoryMenu/>
   </div>
 }
 
-// How many contradictions a story has, so that the rivals can be compared at a glance.
-view Score(clips: List<Clip>) {
+view RivalScore(clips: List<Clip>) {
   live count = verdict.problems_with(Section.finished(clips), evidence.record).size
 
-  if @count == 0 {
+  <Score count={@count}/>
+}
+
+// How many contradictions a story has, so that the rivals can be compared at a glance.
+view Score(count: Int) {
+  if count == 0 {
     <span class="score badge success"><Icon name={icons.check}/>"fits"</span>
   } else {
-    <span class="score badge danger">"{@count}"<span class="sr-only">" against"</span></span>
+    <span class="score badge danger">"{count}"<span class="sr-only">" against"</span></span>
   }
 }
