@@ -1,4 +1,4 @@
-import test_tabs { css, open_tab, wait }
+import test_tabs { css, open_tab, role, wait }
 import ./reading { has_bed, open_story, rows, select, year }
 
 with test_tabs
@@ -63,4 +63,19 @@ test "nothing spills off a phone or a tablet, even with a clip selected" {
     tab.resize(width, 800)
     expect not tab.overflows_horizontally(css("html"))
   }
+}
+
+test "editing goes on when the browser's storage is full" {
+  tab = open_tab("/")
+  tab.set_storage_full(true)
+  select(tab, "Brown silt settles")
+  tab.click("Remove")
+  expect rows(tab).size == 7 and tab.is_visible(role(:alert))
+  tab.click("Undo")
+  expect rows(tab).size == 8
+}
+
+test "random use never breaks the page" {
+  set_time_limit(120s)
+  open_tab("/").run_random_steps(80)
 }

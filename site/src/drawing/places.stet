@@ -2,6 +2,7 @@
 import ./frame
 import ../rules/blame
 import ../rules/contacts { Touch }
+import ../rules/finds { Find }
 import ../rules/measures { Point, column_spacing }
 import ../rules/section { Section }
 import ../rules/verdict { Problem, Record }
@@ -12,26 +13,31 @@ pub data Places { key number: Int, wrong: List<Touch>, wanted: List<Touch>, flag
 
 pub fn places_of(problem: Problem, number: Int, story: Section, record: Record) -> Places {
   wrong = blame.offending_touches(problem, story)
-  wanted: List<Touch> = match problem {
-    :sealed_early(find, _, _) | :adrift(find) => return Places {
-      number,
-      wrong,
-      wanted: [],
-      flag: find.at,
-    }
+  wanted = wanted_touches(problem, record)
+  flag = if wrong.is_empty() and wanted.is_empty() {
+    find_in(problem, record).at
+  } else {
+    flag_point(if wrong.is_empty() { wanted } else { wrong }, number)
+  }
+
+  Places { number, wrong, wanted, flag }
+}
+
+fn wanted_touches(problem: Problem, record: Record) -> List<Touch> {
+  match problem {
     :missing(layer) =>
       record.touches.filter(touch => touch.upper.layer == layer or touch.lower.layer == layer)
     :reversed(pair) | :apart(pair) => record.touches_between(pair)
     :other_face(contact, _) => record.touches_of(contact)
-    :unrecorded(_) => []
+    :sealed_early(_, _, _) | :adrift(_) | :unrecorded(_) => []
   }
+}
 
-  Places {
-    number,
-    flag: flag_point(if wrong.is_empty() { wanted } else { wrong }, number),
-    wrong,
-    wanted,
-  }
+// A problem that has no contact to mark is about a find.
+fn find_in(problem: Problem, record: Record) -> Find {
+  if problem is :sealed_early(find, _, _) | :adrift(find) { return find }
+  record.finds.first_where(find => problem == :missing(find.layer))
+    else panic("the problem has no place")
 }
 
 // Problems often share a stretch of wall, so their flags take turns among several spots along it.

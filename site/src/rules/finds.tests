@@ -1,6 +1,6 @@
 import ./clips { Clip }
 import ./measures { Height }
-import ./sketches { flat }
+import ./sketches { Sketch, flat }
 
 fn coin(made: Year, height: Height = 1500) -> Find {
   Find { name: "Coin", layer: :marsh_clay, at: Point { x: 5000, height }, made }
@@ -52,4 +52,29 @@ test "a find is adrift if its soil was dug away, or never laid" {
   channel = flat(:channel, 900, 950, 0, 4000, 6000)
   expect coin(800).dating(Section.finished([clay(), channel])) == :adrift
   expect coin(800).dating(Section.finished([])) == :adrift
+}
+
+// This watches the wall being built, and makes no use of the seals that the patches keep.
+test "a find is flagged just if another layer was ever seen over its soil before it was made" (
+  sketches: List<Sketch>,
+  place: u8,
+) {
+  clips = sketches.map(sketch => sketch.clip())
+  section = Section(clips, 800)
+  x = Int(place) * 90
+  column = Point.nearest(x, 0).column()
+  patches = section.columns[column].patches
+  host = patches.get(place % max(patches.size, 1)) else return
+
+  first_covered = List.filled_by(20, step => 700 + step * 5).first_where(year => {
+    seen = Section(clips, year + 5).columns[column].patches
+    year >= host.laid.year
+      and seen.any(above => above.bottom > host.bottom and above.layer != host.layer)
+  })
+
+  for made in 700..=800 {
+    find = Find { name: "Coin", layer: host.layer, at: Point.nearest(x, host.bottom), made }
+    expect (find.dating(section) is :sealed_early(_, _))
+      == (first_covered is some(year) and year < made)
+  }
 }

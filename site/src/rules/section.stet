@@ -1,6 +1,6 @@
 // Plays a story's clips through time, to build the cross section as it stood in any year.
 import ./clips { Clip }
-import ./column { Act, Column, Face }
+import ./column { Act, Column, Face, Loss }
 import ./layers { Layer }
 import ./measures { Along, Height, Year, column_count, column_spacing, first_year, step_years }
 
@@ -57,6 +57,12 @@ pub proof fn soil_has_one_origin(section: Section, column: Column, height: Int) 
       and is_laying(patch.laid, patch.layer, section.clips)
       and every j, other in column.patches { j == i or not (other.bottom <= height < other.top) }
   }
+}
+
+// No cut destroys the work of a clip that began only once the cut was over.
+pub proof fn later_soil_is_safe(section: Section, column: Column, loss: Loss) {
+  require section.columns.has(column) and column.losses.has(loss)
+  claim section.clips[loss.laid.clip].span.start < section.clips[loss.cut.clip].span.end
 }
 
 pub fn Section.new(clips: [Clip], year: Year) -> Section {

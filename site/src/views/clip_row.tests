@@ -97,3 +97,25 @@ test "another tab's edit ends a drag, which then saves nothing" {
   first.pointer_up()
   expect rows(first)[7] == "{silt} 1175–1495"
 }
+
+test "another tab may remove the very clip that's being dragged" {
+  (first, second) = (open_tab("/"), open_tab("/"))
+  pull(first, silt, ".clip", 100)
+  second.click(in_clip(silt, ".clip"))
+  second.click("Remove")
+  first.pointer_up()
+  expect rows(first).size == 7 and rows(first) == rows(second)
+}
+
+test "a second finger doesn't take over a drag" {
+  tab = open_tab("/")
+  tab.finger_down(in_clip(silt, ".clip"), 20.0, 8.0)
+  tab.finger_move(in_clip(silt, ".clip"), 50.0, 8.0)
+  dragged = rows(tab)
+  tab.finger_down(in_clip("Gray silt settles", ".clip"), 20.0, 8.0, finger: 2)
+  tab.finger_move(in_clip("Gray silt settles", ".clip"), 60.0, 8.0, finger: 2)
+  tab.finger_up(finger: 2)
+  tab.finger_up()
+  tab.reload()
+  expect rows(tab) == dragged and dragged[7] != "{silt} 1180–1500"
+}

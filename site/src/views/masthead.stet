@@ -46,7 +46,11 @@ pub view StoryTabs() {
       view label(id) {
         story = desk.stories.first_where(story => story.id == id) else return
         <span class="title">{story.account.title}</span>
-        if id == desk.story.id { <Score count={evidence.findings.size}/> } else { <RivalScore clips={story.account.clips}/> }
+        if id == desk.story.id {
+          <Score count={evidence.findings.size}/>
+        } else {
+          <RivalScore clips={story.account.clips}/>
+        }
       }
     </tabs.Tabs>
     <StoryMenu/>

@@ -1,0 +1,40 @@
+import ../rules/contacts { Pair }
+import ../rules/sketches { Sketch, flat, pond }
+import ../rules/verdict
+import ../trenches/trenches { Trench }
+
+test "a reversed pair is marked where the story has it, and where the wall does" {
+  record = Record(Section.finished(pond()[..2]), [])
+  story = Section.finished([
+    flat(:silt(:gray_silt), 800, 900, 1000), flat(:silt(:marsh_clay), 900, 950, 2000),
+  ])
+  places = places_of(:reversed(Pair { upper: :gray_silt, lower: :marsh_clay }), 1, story, record)
+
+  // Each line crosses the wall, with a ripple of up to 31 mm.
+  expect places.wrong.size == 241
+    and places.wrong.all(touch => (touch.lower.top - 1000).abs() <= 31)
+  expect places.wanted.size == 241
+    and places.wanted.all(touch => (touch.lower.top - 1500).abs() <= 31)
+  expect places.flag.x == 16_800 and (places.flag.height - 1000).abs() <= 31
+}
+
+test "a missing layer that only a find names is flagged at that find" {
+  find = Find { name: "Coin", layer: :lotus_peat, at: Point { x: 3000, height: 1400 }, made: 990 }
+  wall = Section.finished(pond())
+  expect places_of(:missing(:lotus_peat), 1, wall, Record(wall, [find])).flag == find.at
+}
+
+test "every problem has a place, and a clip to blame unless its layer was left out" (
+  trench: Trench,
+  kept: u8,
+  sketches: List<Sketch>,
+) {
+  record = trench.record()
+  clips = record.wall.clips[..kept % record.wall.clips.size] + sketches.map(sketch => sketch.clip())
+  story = Section.finished(clips)
+  for index, problem in verdict.problems_with(story, record) {
+    expect places_of(problem, index + 1, story, record).number == index + 1
+    is_left_out = problem is :missing(layer) and clips.all(clip => clip.work.layer() != layer)
+    expect blame.culprits(problem, story, record).is_empty() == is_left_out
+  }
+}
