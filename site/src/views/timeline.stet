@@ -9,6 +9,7 @@ import ../rules/clips { Clip, Kind }
 import ../rules/measures { first_year, last_year, step_years }
 import ../state/desk
 import ../state/editor
+import ../state/evidence
 import ../state/picture { Look }
 import ../state/playhead
 
@@ -19,7 +20,7 @@ pub view Timeline() {
   <section class="timeline" aria-label="Timeline">
     <div class="toolbar"><Transport/><Looks/><UndoButtons/><AddMenu/></div>
     <div class="tracks">
-      <p class="hint">"Drag the clips until the story fits."</p>
+      <p class="hint">if evidence.findings.is_empty() { "It fits. Now mend one of its rivals." } else { "Drag the clips until the story fits." }</p>
       <Ruler/>
       <ol class="rows">
         for index in @order {
