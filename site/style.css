@@ -16,16 +16,36 @@
 html, body { background: var(--paper) }
 
 .page { max-width: 96rem; margin-inline: auto; padding: 0 1.25rem 3rem }
-.workspace { display: grid; grid-template-columns: minmax(0, 1fr) clamp(18.5rem, 28vw, 22.5rem); gap: 1rem; padding: 0 }
-.bench { align-self: start; overflow: clip; border: 1px solid var(--border); border-radius: 0.7rem; background: var(--card) }
+.workspace {
+  display: grid;
+  grid-template-columns: minmax(0, 1fr) clamp(18.5rem, 28vw, 22.5rem);
+  gap: 1rem;
+  padding: 0;
+}
+.bench {
+  align-self: start;
+  overflow: clip;
+  border: 1px solid var(--border);
+  border-radius: 0.7rem;
+  background: var(--card);
+}
 
 /* The margin is as tall as the bench, and its list of findings scrolls. */
 .margin { display: flex; flex-direction: column; gap: 0.7rem; min-height: 39rem; contain: size }
 
 /* A finding's number, wherever it's shown. */
 .flag {
-  display: inline-grid; flex: none; place-items: center; min-width: 1.15rem; height: 1.15rem; border-radius: 1rem;
-  background: #d02a1c; color: #fff; font-size: 0.72rem; font-weight: 700; line-height: 1;
+  display: inline-grid;
+  flex: none;
+  place-items: center;
+  min-width: 1.15rem;
+  height: 1.15rem;
+  border-radius: 1rem;
+  background: #d02a1c;
+  color: #fff;
+  font-size: 0.72rem;
+  font-weight: 700;
+  line-height: 1;
 }
 
 /* In one column, the selected clip's fields come straight after the timeline. */

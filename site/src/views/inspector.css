@@ -1,10 +1,25 @@
 .inspector {
-  display: grid; flex: none; gap: 0.45rem; padding: 0.6rem 0.7rem 0.7rem; border: 1px solid var(--primary); border-radius: 0.6rem;
-  background: var(--card); box-shadow: 0 -0.5rem 1rem -0.5rem rgb(40 25 10 / 0.25); font-size: 0.87rem; outline: none;
+  display: grid;
+  flex: none;
+  gap: 0.45rem;
+  padding: 0.6rem 0.7rem 0.7rem;
+  border: 1px solid var(--primary);
+  border-radius: 0.6rem;
+  background: var(--card);
+  box-shadow: 0 -0.5rem 1rem -0.5rem rgb(40 25 10 / 0.25);
+  font-size: 0.87rem;
+  outline: none;
 }
 header { display: flex; align-items: center; gap: 0.3rem }
 input, select { width: 100%; min-width: 0; min-height: 2rem; height: 2rem; padding-block: 0 }
-header input { flex: 1; padding-inline: 0.35rem; border-color: transparent; background: none; box-shadow: none; font-weight: 600 }
+header input {
+  flex: 1;
+  padding-inline: 0.35rem;
+  border-color: transparent;
+  background: none;
+  box-shadow: none;
+  font-weight: 600;
+}
 header input:hover { border-color: var(--input) }
 header input::placeholder { color: var(--foreground) }
 

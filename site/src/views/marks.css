@@ -1,7 +1,13 @@
 text { font-weight: 700; text-anchor: middle; fill: #fff }
 
 .find path { fill: #fff3c4; stroke: #33241a; stroke-width: 2 }
-.find text { font-size: 14px; stroke: #33241a; stroke-width: 3.5; stroke-linejoin: round; paint-order: stroke }
+.find text {
+  font-size: 14px;
+  stroke: #33241a;
+  stroke-width: 3.5;
+  stroke-linejoin: round;
+  paint-order: stroke;
+}
 .unmade { opacity: 0.6 }
 .unmade path { fill: transparent; stroke: #fff; stroke-dasharray: 3 2 }
 

@@ -1,4 +1,10 @@
-.masthead { display: flex; flex-wrap: wrap; align-items: center; gap: 0.5rem 1rem; padding-block: 0.8rem 0.4rem }
+.masthead {
+  display: flex;
+  flex-wrap: wrap;
+  align-items: center;
+  gap: 0.5rem 1rem;
+  padding-block: 0.8rem 0.4rem;
+}
 hgroup { display: flex; flex: 1 1 20rem; flex-wrap: wrap; align-items: baseline; gap: 0 1rem }
 h1 { font-size: 1.55rem; letter-spacing: -0.01em }
 hgroup p { margin: 0; color: var(--muted-foreground) }

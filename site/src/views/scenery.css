@@ -9,8 +9,12 @@
 .rod.red { fill: #c8372d }
 .scales path { stroke: #fff }
 .scales text {
-  fill: #fff; stroke: rgb(40 28 18 / 0.75); stroke-width: 2.5; paint-order: stroke;
-  font-size: 12px; font-weight: 600;
+  fill: #fff;
+  stroke: rgb(40 28 18 / 0.75);
+  stroke-width: 2.5;
+  paint-order: stroke;
+  font-size: 12px;
+  font-weight: 600;
 }
 
 @media (width < 40rem) {

@@ -1,16 +1,43 @@
 .stage { position: relative }
 
-.caption { position: absolute; inset: 0.55rem auto auto 1rem; display: flex; align-items: baseline; gap: 0.8rem; max-width: 90%; pointer-events: none }
-.year { font: 600 1.9rem/1.1 var(--font-heading); font-variant-numeric: lining-nums tabular-nums; white-space: nowrap }
-.happening { overflow: hidden; font: italic 1.05rem var(--font-heading); text-overflow: ellipsis; white-space: nowrap }
+.caption {
+  position: absolute;
+  inset: 0.55rem auto auto 1rem;
+  display: flex;
+  align-items: baseline;
+  gap: 0.8rem;
+  max-width: 90%;
+  pointer-events: none;
+}
+.year {
+  font: 600 1.9rem/1.1 var(--font-heading);
+  font-variant-numeric: lining-nums tabular-nums;
+  white-space: nowrap;
+}
+.happening {
+  overflow: hidden;
+  font: italic 1.05rem var(--font-heading);
+  text-overflow: ellipsis;
+  white-space: nowrap;
+}
 .year small { font-size: 0.8rem; color: inherit; opacity: 0.7 }
 
 /* A finger can scroll the page by the picture, unless there's a line on it to drag. */
 .editing { touch-action: pinch-zoom }
 
 .probe {
-  position: absolute; display: grid; width: max-content; max-width: 90%; margin-top: -0.9rem; padding: 0.3rem 0.55rem; border-radius: 0.4rem;
-  background: rgb(30 22 15 / 0.9); color: #fff; font-size: 0.78rem; line-height: 1.35; pointer-events: none;
+  position: absolute;
+  display: grid;
+  width: max-content;
+  max-width: 90%;
+  margin-top: -0.9rem;
+  padding: 0.3rem 0.55rem;
+  border-radius: 0.4rem;
+  background: rgb(30 22 15 / 0.9);
+  color: #fff;
+  font-size: 0.78rem;
+  line-height: 1.35;
+  pointer-events: none;
 }
 
 @media (width < 40rem) {
