@@ -79,3 +79,12 @@ test "random use never breaks the page" {
   set_time_limit(120s)
   open_tab("/").run_random_steps(80)
 }
+
+test "a clip and the playhead are drawn at their years, and soil in its layer's color" {
+  tab = open_tab("/")
+  tab.type("Year", "950")
+  expect tab.attribute(css(".playhead"), "style") == "left: 25%;"
+  expect tab.attribute(reading.in_clip("Brown silt settles", ".extent"), "style")
+    == "left: 48%; right: 20%;"
+  expect tab.attribute(css("#wall .bed[data-layer=gray_silt]"), "fill") == "#a3a596"
+}

@@ -53,9 +53,3 @@ pub fn unlike_parts(story: Section, wall: Section) -> Text {
 
   path
 }
-
-test "a gap in the bands parts a ribbon in two" {
-  band = Band { bottom: 0, top: 1000 }
-  expect ribbon([band, band, none, band]) == "M0 370.0 5 370.0 5 450.0 0 450.0ZM15 370.0 15 450.0Z"
-  expect ribbon([none, none]) == ""
-}

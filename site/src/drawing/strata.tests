@@ -40,3 +40,16 @@ test "slabs tile the ground, and give each patch to the clip that laid it" (
     })
   }
 }
+
+test "a bed's path starts with the four corners of its first slab" {
+  section = Section.finished([flat(:silt(:marsh_clay), 800, 900, 2000)])
+  (left, right) = (section.columns[0], section.columns[1])
+  corners = [
+    corner(0, left.surface()),
+    corner(1, right.surface()),
+    corner(1, right.rock),
+    corner(0, left.rock),
+  ]
+  area = strata_of(section).beds[0].area
+  expect area.starts_with("M{corners.join(" ")}Z") and area.bytes.count(byte => byte == 'Z') == 240
+}

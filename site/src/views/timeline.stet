@@ -20,7 +20,13 @@ pub view Timeline() {
   <section class="timeline" aria-label="Timeline">
     <div class="toolbar"><Transport/><Looks/><UndoButtons/><AddMenu/></div>
     <div class="tracks">
-      <p class="hint">if evidence.findings.is_empty() { "It fits. Now mend one of its rivals." } else { "Drag the clips until the story fits." }</p>
+      <p class="hint">
+        if evidence.findings.is_empty() {
+          "It fits. Now mend one of its rivals."
+        } else {
+          "Drag the clips until the story fits."
+        }
+      </p>
       <Ruler/>
       <ol class="rows">
         for index in @order {

@@ -74,3 +74,33 @@ test "a pair that's the wrong way up is reported once, though the wall has two c
     "Channel sand has a contact that nobody found",
   ]
 }
+
+test "each kind of wrong contact is explained" {
+  tab = open_tab("/")
+  open_story(tab, "The builders’ drain")
+  expect tab.texts(css(".finding p")) == [
+    "It was found in the gray silt, 9.7 m along the wall. This story leaves none there.",
+    "On the wall, the channel sand lies on top. This story has the two the other way up.",
+    "On the wall, it lies directly on the marsh clay. In this story they don’t touch.",
+    "In this story, the channel sand lies on the marsh clay. The wall shows that nowhere.",
+  ]
+
+  tab.click("The sluice")
+  open_story(tab, "It never ran dry")
+  expect tab.texts(css(".finding p")).has(
+    "On the wall, the lotus peat lies on a worn face of the green silt. In this story that face is undisturbed."
+  )
+}
+
+test "a contact that the story lacks is dotted in white, and one that it invents is drawn in red" {
+  tab = open_tab("/")
+  open_story(tab, "The builders’ drain")
+
+  // Both begin at the wall's left end, on top of the clay, which is 1.2 m up.
+  tab.click("Gray silt never meets the marsh clay")
+  expect tab.attribute(css(".wrong"), "d") == ""
+  expect (tab.attribute(css(".wanted"), "d") else "").starts_with("M0 354.0h.1M5 ")
+  tab.click("Channel sand has a contact that nobody found")
+  expect tab.attribute(css(".wanted"), "d") == ""
+  expect (tab.attribute(css(".wrong"), "d") else "").starts_with("M0 354.0h.1M5 ")
+}
