@@ -1,5 +1,8 @@
 .verdict { display: flex; flex: 1; flex-direction: column; gap: 0.7rem; min-height: 0 }
 blockquote {
+  flex: none;
+  max-height: 9rem;
+  overflow-y: auto;
   margin: 0;
   padding: 0 0 0 0.8rem;
   border-left: 3px solid var(--primary);
