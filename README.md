@@ -10,7 +10,7 @@ against the recorded contacts and dated finds, and points to the clips that cont
 - **Click a contradiction** to single out its place and its clips. *As found* shows the recorded
   wall, and *Compare* hatches what differs.
 - **The Story menu** starts a story from bare rock, downloads one for a friend, or shows one that
-  fits. *Record a find* adds evidence of your own. The `?` key lists the rest.
+  fits. *Record a find* adds evidence of your own. The `?` key opens the help.
 
 There are three trenches, each with three rival stories. The site and its finds are invented. Your
 work is saved in the browser, and there's no server.
@@ -35,7 +35,7 @@ SPEC.md leaves these open. This is what the page does today.
 
 ## The rules, and what's proved
 
-The proofs are about site/src/rules, and hold for any clips and any year.
+The proofs hold for any clips and any year. They are about the model, and not what is drawn from it.
 
 1. **A cut removes only material that already existed.** Proved: all the soil that's lost was laid
    in an earlier year than the cut that took it, and that cut was a channel or wear clip which was

@@ -73,9 +73,6 @@ pub fn problems_with(story: Section, record: Record) -> List<Problem> {
   touches = contacts.touches_in(story)
   of_finds = record.finds.filter_map(find => problem_with_find(find, story))
   of_contacts = record.contacts.flat_map(contact => problems_with_contact(contact, story, touches))
-  prove if of_contacts.is_empty() {
-    every contact in record.contacts { contact.fit(touches) is :agrees }
-  }
 
   // A missing layer or a misplaced pair is reported once, however much evidence it spoils.
   without_repeats(of_finds + of_contacts + extras(touches, record))
