@@ -24,6 +24,12 @@ test "a find may be made in the year that its layer is sealed, and no later" {
   expect early_seal(coin(1001), clips) == (1, 1000)
 }
 
+test "a cover that's laid in the very last step still seals" {
+  clips = [clay(), flat(:silt(:gray_silt), 1695, 1700, 3000)]
+  expect early_seal(coin(1695), clips) is none
+  expect early_seal(coin(1700), clips) == (1, 1695)
+}
+
 test "a layer that's never covered can take a find of any date" {
   expect early_seal(coin(1700), [clay()]) is none
 }
@@ -59,7 +65,8 @@ test "a find is flagged just if another layer was ever seen over its soil before
   sketches: List<Sketch>,
   place: u8,
 ) {
-  clips = sketches.map(sketch => sketch.clip())
+  // Watching builds a section for each step, so the clips keep to the first century.
+  clips = sketches.map(sketch => Sketch { ..sketch, era: :early }.clip())
   section = Section(clips, 800)
   x = Int(place) * 90
   column = Point.nearest(x, 0).column()

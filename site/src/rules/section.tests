@@ -1,9 +1,11 @@
+import ./grains { Grain, LostGrain, Pile, pile_at }
 import ./sketches { Sketch, flat }
+import ../trenches/trenches { Trench }
 
 const middle = 120
 
-// Every sketch is over within this many steps.
-type Steps = Int where 0 <= it <= 20
+// How far along the timeline to stop.
+type Steps = Int where 0 <= it <= 200
 
 // Who laid the soil in the middle of the wall, from the bottom up, with each run counted once.
 fn depositors(section: Section) -> List<Size> {
@@ -56,26 +58,32 @@ test "a story with no clips leaves bare rock" {
   expect Section.finished([]).columns.all(column => column.patches.is_empty())
 }
 
-// A slow model, which keeps a clip and a year for each millimeter of soil.
-fn grains_at(clips: [Clip], x: Along, until: Year) -> List<(Int, Int)> {
-  rock = bedrock_at(x)
-  var grains = List<(Int, Int)>()
-  for year in 700..until by 5 {
-    for is_cutting_turn in [true, false] {
-      for index, clip in clips {
-        if year < clip.span.start or year >= clip.span.end { continue }
-        if (clip.work is :channel | :wear) != is_cutting_turn { continue }
-        steps_left = (clip.span.end - year) / 5
-        gap = max(clip.target(x) - rock, 0) - grains.size
-        for _ in 0..(gap.abs() + steps_left - 1) / steps_left {
-          if is_cutting_turn and gap < 0 { grains.pop() }
-          if not is_cutting_turn and gap > 0 { grains.push((index, year)) }
-        }
-      }
+test "a clip of one step does all its work, in the first step of the timeline or in the last" {
+  clay = flat(:silt(:marsh_clay), 700, 705, 2000)
+  cover = flat(:bank(:first_bank), 1695, 1700, 3000)
+  covered = Section.finished([clay, cover]).columns[middle]
+  expect covered.patches.map(patch => (patch.laid.year, patch.top, patch.sealed?.year))
+    == [(700, clay.target(12_000), 1695), (1695, cover.target(12_000), none)]
+
+  wear = flat(:wear, 1695, 1700, 1000)
+  expect Section.finished([clay, wear]).columns[middle].surface() == wear.target(12_000)
+}
+
+fn as_pile(column: Column) -> Pile {
+  var pile = Pile { rock: column.rock }
+  for patch in column.patches {
+    grain = Grain { layer: patch.layer, laid: patch.laid, sealed: patch.sealed }
+    pile.grains.grow_by(patch.top - patch.bottom - 1, grain)
+    pile.grains.push(Grain { ..grain, scar: patch.scar.map(cut => (cut, patch.face)) })
+  }
+
+  for loss in column.losses {
+    for height in reverse loss.bottom..loss.top {
+      pile.lost.push(LostGrain { height, layer: loss.layer, laid: loss.laid, cut: loss.cut })
     }
   }
 
-  grains
+  pile
 }
 
 test "a column agrees with one that's built a grain at a time" (
@@ -84,10 +92,21 @@ test "a column agrees with one that's built a grain at a time" (
   steps: Steps,
 ) {
   clips = sketches.map(sketch => sketch.clip())
-  year = 700 + steps * 5
-  grains = build_column(clips, bedrock_at(x), x, year).patches.flat_map(patch => {
-    List.filled(patch.top - patch.bottom, (Int(patch.laid.clip), Int(patch.laid.year)))
-  })
+  for year in [700 + steps * 5, 1700] {
+    expect as_pile(build_column(clips, bedrock_at(x), x, year))
+      == pile_at(clips, bedrock_at(x), x, year)
+  }
+}
 
-  expect grains == grains_at(clips, x, year)
+test "each trench's stories build the same wall a grain at a time" {
+  for trench in Trench.all {
+    dossier = trench.dossier()
+    for clips in [dossier.true_clips] + dossier.accounts.map(account => account.clips) {
+      section = Section.finished(clips)
+      for index in 0..=240 by 24 {
+        x = index * 100
+        expect as_pile(section.columns[index]) == pile_at(clips, bedrock_at(x), x, 1700)
+      }
+    }
+  }
 }

@@ -26,20 +26,35 @@ pub fn pond() -> List<Clip> {
   ]
 }
 
+// Sketches crowd the start of the timeline or its end, or are spread over all of it.
+pub type Era = early | late | spread
+
 // A clip to generate. It has few years and layers to choose from, so that clips often meet.
 pub data Sketch {
   kind: Int where 0 <= it < 4,
   layer: Int where 0 <= it < 3,
+  era: Era,
   start: Int where 0 <= it < 12,
   steps: Int where 1 <= it <= 6,
   half_meters: Int where 0 <= it <= 10,
+  tilt: Int where -2 <= it <= 2,
   third: Int where 0 <= it <= 3,
 }
 
 pub fn Sketch.clip(self) -> Clip {
   layer = Layer.all[@layer]
   work = [Work.silt(layer), :bank(layer), :channel, :wear][@kind]
-  start = 700 + @start * 5
+  (start, end) = match @era {
+    :early => (700 + @start * 5, 700 + (@start + @steps) * 5)
+    :late => (1700 - (@start + @steps) * 5, 1700 - @start * 5)
+    :spread => (700 + @start * 85, min(700 + (@start + @steps) * 85, 1700))
+  }
+
   (left, right) = if @third == 3 { (0, 24_000) } else { (@third * 8000, @third * 8000 + 8000) }
-  flat(work, start, start + @steps * 5, @half_meters * 500, left, right)
+  line = Line {
+    left: Point.nearest(left, @half_meters * 500),
+    right: Point.nearest(right, @half_meters * 500 + @tilt * 700),
+  }
+
+  Clip { work, span: Span { start, end }, line }
 }
