@@ -3,6 +3,7 @@ import ./clips { Clip }
 import ./column { Act, Column, Face, Loss }
 import ./layers { Layer }
 import ./measures { Along, Height, Year, column_count, column_spacing, first_year, step_years }
+import ./progress { built_up, cut_down, ground_by, has_reached_line, keeps_to_lines, portion }
 
 // The wall that these clips have built by the start of `year`.
 pub type Section {
@@ -12,6 +13,19 @@ pub type Section {
 }
   claim @columns.size == column_count
   claim every column in @columns { is_work_of(column, @clips, @year) }
+  claim every index, column in @columns {
+    is_up_to_date(column, @clips, index * column_spacing, @year)
+  }
+
+// Every clip has done its work at `x` in each step before `year`, and no more.
+spec fn is_up_to_date(column: Column, clips: [Clip], x: Along, year: Int) -> Bool {
+  lines = clips.map(clip => clip.target(x))
+  column.surface() == ground_by(year, column.rock, clips, lines)
+    and keeps_to_lines(column, lines)
+    and every index, clip in clips {
+      clip.span.end > year or has_reached_line(column, clip, lines[index])
+    }
+}
 
 // All that's in the column was done before `year`, by the right kind of clip, while that ran.
 spec fn is_work_of(column: Column, clips: [Clip], year: Int) -> Bool {
@@ -78,7 +92,11 @@ pub fn Section.new(clips: [Clip], year: Year) -> Section {
 }
 
 // The section that the excavators would find, if the story were true.
-pub fn Section.finished(clips: [Clip]) -> Section { Section(clips, measures.last_year) }
+pub fn Section.finished(clips: [Clip]) -> Section {
+  claim result.clips == clips and result.year == measures.last_year
+
+  Section(clips, measures.last_year)
+}
 
 fn bedrock_at(x: Along) -> Height {
   swell = 110.0 * (F64(x) / 2900.0 + 3.4).sin() + 35.0 * (F64(x) / 610.0).sin()
@@ -87,11 +105,18 @@ fn bedrock_at(x: Along) -> Height {
 
 // Within a step, the cuts go first. So none of them can reach soil that's laid in the same years.
 fn build_column(clips: [Clip], rock: Height, x: Along, until: Year) -> Column {
-  claim is_work_of(result, clips, until)
+  claim is_work_of(result, clips, until) and is_up_to_date(result, clips, x, until)
+  claim result.rock == rock
 
   targets = clips.map(clip => clip.target(x))
   var column = Column(rock)
   for year in first_year..until by step_years {
+    invariant column.surface() == ground_by(year, rock, clips, targets)
+    invariant keeps_to_lines(column, targets)
+    invariant every index, clip in clips {
+      clip.span.end > year or has_reached_line(column, clip, targets[index])
+    }
+
     cut_for_a_step(edit column, clips, targets, year)
     lay_for_a_step(edit column, clips, targets, year)
   }
@@ -100,10 +125,28 @@ fn build_column(clips: [Clip], rock: Height, x: Along, until: Year) -> Column {
 }
 
 fn cut_for_a_step(edit column: Column, clips: [Clip], targets: [Height], year: Year) {
-  proved require is_work_of(column, clips, year)
-  claim is_work_of(column, clips, year + 1)
+  proved require is_work_of(column, clips, year) and targets.size == clips.size
+  proved require keeps_to_lines(column, targets)
+  claim is_work_of(column, clips, year + 1) and keeps_to_lines(column, targets)
+  claim column.rock == old column.rock
+  claim column.surface()
+    == cut_down(old column.surface(), column.rock, clips, targets, year, clips.size)
+  claim every index, clip in clips {
+    if clip.span.end <= year and has_reached_line(old column, clip, targets[index]) {
+      has_reached_line(column, clip, targets[index])
+    }
+  }
+
+  claim every index, clip in clips {
+    if clip.work.is_cut() and clip.span.end == year + step_years {
+      has_reached_line(column, clip, targets[index])
+    }
+  }
 
   for index, clip in clips {
+    invariant column.surface()
+      == cut_down(old column.surface(), column.rock, clips, targets, year, index)
+
     if not (clip.span.has(year) and clip.work.is_cut()) { continue }
     excess = column.surface() - max(targets[index], column.rock)
     if excess <= 0 { continue }
@@ -113,10 +156,26 @@ fn cut_for_a_step(edit column: Column, clips: [Clip], targets: [Height], year: Y
 }
 
 fn lay_for_a_step(edit column: Column, clips: [Clip], targets: [Height], year: Year) {
-  proved require is_work_of(column, clips, year + 1)
-  claim is_work_of(column, clips, year + 1)
+  proved require is_work_of(column, clips, year + 1) and targets.size == clips.size
+  proved require keeps_to_lines(column, targets)
+  claim is_work_of(column, clips, year + 1) and keeps_to_lines(column, targets)
+  claim column.rock == old column.rock
+  claim column.surface() == built_up(old column.surface(), clips, targets, year, clips.size)
+  claim every index, clip in clips {
+    if clip.span.end <= year + step_years and has_reached_line(old column, clip, targets[index]) {
+      has_reached_line(column, clip, targets[index])
+    }
+  }
+
+  claim every index, clip in clips {
+    if not clip.work.is_cut() and clip.span.end == year + step_years {
+      has_reached_line(column, clip, targets[index])
+    }
+  }
 
   for index, clip in clips {
+    invariant column.surface() == built_up(old column.surface(), clips, targets, year, index)
+
     if not clip.span.has(year) { continue }
     layer = clip.work.layer() else continue
     room = targets[index] - column.surface()
@@ -129,7 +188,8 @@ fn lay_for_a_step(edit column: Column, clips: [Clip], targets: [Height], year: Y
 // makes a start in its first step, however thin the layer is.
 fn share(work_left: Int, clip: Clip, year: Year) -> Int {
   require work_left > 0 and clip.span.has(year)
-  claim 0 < result <= work_left
+  claim 0 < result <= work_left and result == portion(work_left, clip, year)
+  claim if clip.span.end == year + step_years { result == work_left }
 
   work_left.ceil_div((clip.span.end - year).ceil_div(step_years))
 }
