@@ -58,6 +58,23 @@ pub type Column {
       every i in 0..j { @patches[i].was_sealed_by(seal.year) }
     }
   }
+  claim every patch in @patches { patch.is_scar_true(@losses) }
+
+// A patch has a scar just if a cut took away the soil that lay directly on it, and that's the
+// latest cut to have done so.
+spec fn Patch.is_scar_true(self, losses: [Loss]) -> Bool {
+  opaque
+
+  is_earned = if @scar is some(cut) {
+    @laid.year < cut.year and any loss in losses { loss.cut == cut and loss.bottom == @top }
+  }
+
+  is_earned and every loss in losses {
+    loss.cut.year <= @laid.year
+      or @top < loss.bottom
+      or (@top == loss.bottom and @scar is some(cut) and cut.year >= loss.cut.year)
+  }
+}
 
 pub fn Patch.has(self, height: Int) -> Bool { @bottom <= height < @top }
 
@@ -83,6 +100,8 @@ pub fn Column.lay(edit self, layer: Layer, top: Height, act: Act) {
   proved require every patch in @patches {
     patch.laid.year <= act.year and (patch.sealed is none or patch.was_sealed_by(act.year))
   }
+
+  proved require every loss in @losses { loss.cut.year <= act.year }
 
   claim @surface() == top and @rock == old @rock and @losses == old @losses
   claim @patches.size == old @patches.size + 1
@@ -113,6 +132,7 @@ fn seal_open_soil(edit patches: List<Patch>, layer: Layer, act: Act) {
 pub fn Column.cut(edit self, floor: Height, face: Face, act: Act) {
   proved require @rock <= floor < @surface()
   proved require every patch in @patches { patch.laid.year < act.year }
+  proved require every loss in @losses { loss.cut.year <= act.year }
   claim @surface() == floor and @rock == old @rock
 
   // What survives is the same soil as before, in the same place.
@@ -122,7 +142,12 @@ pub fn Column.cut(edit self, floor: Height, face: Face, act: Act) {
     patch == Patch { ..before, top: min(before.top, floor), scar: patch.scar, face: patch.face }
   }
 
+  // Only the soil that's laid bare gets a new face.
+  claim every i in 0..@patches.size - 1 { @patches[i] == (old @patches)[i] }
+  claim if @patches.last() is some(exposed) { exposed.scar == act and exposed.face == face }
+
   // What's lost is soil that was there, and the account of it is complete.
+  claim every loss in old @losses { @losses.has(loss) }
   claim every loss in @losses {
     (old @losses).has(loss)
       or (loss.cut == act and any patch in old @patches { loss.was_part_of(patch) })
@@ -131,7 +156,20 @@ pub fn Column.cut(edit self, floor: Height, face: Face, act: Act) {
   claim @lost_depth() == old @lost_depth() + old @surface() - floor
 
   while @patches.last() is some(patch) and patch.bottom >= floor {
-    invariant @lost_depth() + @surface() == old @lost_depth() + old @surface()
+    // The column's claims don't hold partway through, so these can't call its methods.
+    invariant @losses.sum(loss => loss.top - loss.bottom) + top_of(@patches, @rock)
+      == old @lost_depth() + old @surface()
+    invariant @patches.size <= old @patches.size and @patches == (old @patches)[..@patches.size]
+    invariant top_of(@patches, @rock) >= floor
+    invariant every loss in old @losses { @losses.has(loss) }
+    invariant every loss in @losses {
+      (old @losses).has(loss) or (loss.cut == act and loss.bottom >= top_of(@patches, @rock))
+    }
+
+    invariant @patches.size == old @patches.size
+      or (@losses.last() is some(loss)
+        and loss.cut == act
+        and loss.bottom == top_of(@patches, @rock))
 
     @losses.push(patch.lost_above(patch.bottom, act))
     @patches.pop()
@@ -150,3 +188,5 @@ fn Patch.lost_above(self, floor: Height, cut: Act) -> Loss {
 spec fn Loss.was_part_of(self, patch: Patch) -> Bool {
   @layer == patch.layer and @laid == patch.laid and patch.bottom <= @bottom and @top == patch.top
 }
+
+spec fn top_of(patches: [Patch], rock: Height) -> Height { patches.last()?.top else rock }

@@ -1,6 +1,6 @@
 // Plays a story's clips through time, to build the cross section as it stood in any year.
 import ./clips { Clip }
-import ./column { Act, Column, Face, Loss }
+import ./column { Act, Column, Face, Loss, Patch }
 import ./layers { Layer }
 import ./measures { Along, Height, Year, column_count, column_spacing, first_year, step_years }
 import ./progress { built_up, cut_down, ground_by, has_reached_line, keeps_to_lines, portion }
@@ -35,6 +35,7 @@ spec fn is_work_of(column: Column, clips: [Clip], year: Int) -> Bool {
       and (if patch.sealed is some(seal) {
         seal.year < year and is_covering(seal, patch.layer, clips)
       })
+      and is_face_explained(patch, clips, year)
   }
 
   are_losses_explained = every loss in column.losses {
@@ -61,6 +62,14 @@ spec fn is_covering(act: Act, covered: Layer, clips: [Clip]) -> Bool {
 
 spec fn is_cutting(act: Act, clips: [Clip]) -> Bool {
   is_during_clip(act, clips) and clips[act.clip].work is :channel | :wear
+}
+
+// A channel leaves a dug face, and wear a worn one. Any other face is as it was laid.
+spec fn is_face_explained(patch: Patch, clips: [Clip], year: Int) -> Bool {
+  cut = patch.scar else return patch.face is :intact
+  cut.year < year
+    and is_during_clip(cut, clips)
+    and (clips[cut.clip].work, patch.face) is (:channel, :dug) | (:wear, :worn)
 }
 
 // Between the rock and the surface, every point is in just one patch, which a depositing clip laid.
