@@ -59,6 +59,29 @@ pub type Column {
     }
   }
   claim every patch in @patches { patch.is_scar_true(@losses) }
+  claim every patch in @patches { patch.is_seal_true(@patches, @losses) }
+
+// A seal is the work of another layer that lies above the patch, or did until a cut took it. A
+// cover that has since been cut away sealed the patch like any other.
+spec fn Patch.is_seal_true(self, patches: [Patch], losses: [Loss]) -> Bool {
+  opaque
+
+  is_earned = if @sealed is some(seal) {
+    (any cover in patches { cover.laid == seal and @is_under(cover) })
+      or any cover in losses { cover.laid == seal and @was_under(cover) }
+  }
+
+  is_earned and every cover in losses { not @was_under(cover) or @was_sealed_by(cover.laid.year) }
+}
+
+// These two say that soil of another layer lies over this patch, or lay over it until it was lost.
+pub spec fn Patch.is_under(self, cover: Patch) -> Bool {
+  cover.layer != @layer and cover.bottom >= @top
+}
+
+pub spec fn Patch.was_under(self, cover: Loss) -> Bool {
+  cover.layer != @layer and @laid.year < cover.cut.year
+}
 
 // A patch has a scar just if a cut took away the soil that lay directly on it, and that's the
 // latest cut to have done so.

@@ -47,6 +47,17 @@ pub fn Find.dating(self, section: Section) -> Dating {
     }
   }
 
+  // That's so even if the older layer has since been cut away.
+  claim if result is :possible(host) {
+    every cover in column.losses { not host.was_under(cover) or cover.laid.year >= @made }
+  }
+
+  // No object is refused unless another layer really did lie over its soil before it was made.
+  claim if result is :sealed_early(host, _) {
+    (any cover in column.patches { host.is_under(cover) and cover.laid.year < @made })
+      or any cover in column.losses { host.was_under(cover) and cover.laid.year < @made }
+  }
+
   // If the story has the find's own layer at its very spot, that's the soil that's judged.
   claim every patch in column.patches {
     if patch.layer == @layer and patch.bottom <= @at.height < patch.top {
