@@ -30,7 +30,8 @@ SPEC.md leaves these open. This is what the page does today.
   then an object could be trodden in, even after the layer's clip has ended. A cut that later lays
   the soil bare doesn't unseal it. An object that's made in the very year of the sealing passes.
 - **What if the story has a find's layer at another height?** The nearest soil of that layer in the
-  find's column is judged. If there's none, that's a contradiction too.
+  find's column is judged. If there's none, that's a contradiction too. Of two beds that are equally
+  near, the lower is judged. It was sealed no later, so a tie never lets a story off.
 - **What about a contact that nobody recorded?** It's a contradiction once it's a meter long.
 
 ## The rules, and what's proved

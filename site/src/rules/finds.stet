@@ -1,7 +1,7 @@
 // Dated objects, and whether a story gives each one time to get into its layer.
 import ./column { Act, Column, Patch }
 import ./layers { Layer }
-import ./measures { Point, Year }
+import ./measures { Height, Point, Year }
 import ./section { Section }
 
 // An object that was dug out of `layer`. It can't have been made before the year `made`.
@@ -11,7 +11,7 @@ pub data Find { name: Text, layer: Layer, at: Point, made: Year }
 pub type Dating = possible(host: Patch) | sealed_early(host: Patch, seal: Act) | adrift
 
 // A story may put a layer a little higher or lower than it was found. So a find is held by the
-// nearest soil of its own layer, in its own column.
+// nearest soil of its own layer, in its own column. Of two that are equally near, it's the lower.
 fn Find.host_in(self, column: Column) -> Patch? {
   claim (result is none) == every patch in column.patches { patch.layer != @layer }
   claim if result is some(host) { @is_held_by(host, column) }
@@ -19,13 +19,18 @@ fn Find.host_in(self, column: Column) -> Patch? {
   column.patches.filter(patch => patch.layer == @layer).min_by(patch => gap(patch, @at.height))
 }
 
-fn gap(patch: Patch, height: Int) -> Int {
+// How far a height is from the nearest millimeter of a patch.
+fn gap(patch: Patch, height: Height) -> Int {
+  claim result == (height - height.clamp(patch.bottom, patch.top - 1)).abs()
+
   max(max(patch.bottom - height, height + 1 - patch.top), 0)
 }
 
 pub spec fn Find.is_held_by(self, host: Patch, column: Column) -> Bool {
   column.patches.has(host) and host.layer == @layer and every other in column.patches {
-    other.layer != @layer or gap(host, @at.height) <= gap(other, @at.height)
+    other.layer != @layer
+      or gap(host, @at.height) < gap(other, @at.height)
+      or (gap(host, @at.height) == gap(other, @at.height) and host.bottom <= other.bottom)
   }
 }
 
@@ -62,6 +67,15 @@ pub fn Find.dating(self, section: Section) -> Dating {
   claim every patch in column.patches {
     if patch.layer == @layer and patch.bottom <= @at.height < patch.top {
       (result is :sealed_early(_, _)) == patch.was_sealed_by(@made - 1)
+    }
+  }
+
+  // A tie never lets a story off: no soil of the layer that's as near was sealed too early.
+  claim if result is :possible(host) {
+    every other in column.patches {
+      if other.layer == @layer and gap(other, @at.height) <= gap(host, @at.height) {
+        not other.was_sealed_by(@made - 1)
+      }
     }
   }
 

@@ -1,4 +1,5 @@
 import ./clips { Clip }
+import ./grains { pile_at }
 import ./measures { Height }
 import ./sketches { Sketch, flat }
 
@@ -54,6 +55,20 @@ test "of two beds of the same layer, the nearer one holds the find" {
   expect early_seal(coin(1200, height: 2600), clips) is none
 }
 
+test "a find that's midway between two beds of its layer is judged in the lower one" {
+  // The silt parts the beds by an odd number of millimeters, so that there's a middle one.
+  clips = [
+    clay(),
+    flat(:silt(:gray_silt), 900, 950, 3000),
+    flat(:silt(:marsh_clay), 1000, 1100, 4000),
+  ]
+  (highest_below, lowest_above) = (clips[0].target(5000) - 1, clips[1].target(5000))
+  middle = (highest_below + lowest_above) / 2
+  expect middle - highest_below == lowest_above - middle
+  expect early_seal(coin(1200, height: middle), clips) == (1, 900)
+  expect early_seal(coin(1200, height: middle + 1), clips) is none
+}
+
 test "a find is adrift if its soil was dug away, or never laid" {
   channel = flat(:channel, 900, 950, 0, 4000, 6000)
   expect coin(800).dating(Section.finished([clay(), channel])) == :adrift
@@ -83,5 +98,30 @@ test "a find is flagged just if another layer was ever seen over its soil before
     find = Find { name: "Coin", layer: host.layer, at: Point.nearest(x, host.bottom), made }
     expect (find.dating(section) is :sealed_early(_, _))
       == (first_covered is some(year) and year < made)
+  }
+}
+
+test "a find anywhere on the wall is judged by the nearest grain of its layer" (
+  sketches: List<Sketch>,
+  at: Point,
+) {
+  clips = sketches.map(sketch => sketch.clip())
+  section = Section.finished(clips)
+  index = (at.x + 50) / 100
+  pile = pile_at(clips, section.columns[index].rock, index * 100, 1700)
+  for layer in Layer.all[..3] {
+    nearest = List
+      .filled_by(pile.grains.size, depth => depth)
+      .filter(depth => pile.grains[depth].layer == layer)
+      .min_by(depth => ((pile.rock + depth - at.height).abs(), depth))
+    seal = if nearest is some(depth) { pile.grains[depth].sealed } else { none }
+    sealed_in = seal?.year else 1700
+    for made in [700, sealed_in, min(sealed_in + 1, 1700), 1700] {
+      match (Find { name: "Coin", layer, at, made }).dating(section) {
+        :adrift => expect nearest is none
+        :possible(_) => expect nearest is not none and made <= sealed_in
+        :sealed_early(_, found) => expect found == seal and made > sealed_in
+      }
+    }
   }
 }
