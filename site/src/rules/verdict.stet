@@ -10,7 +10,19 @@ import ./section { Section }
 pub const least_noticed = 1000
 
 // What was found: the wall as it was drawn, the contacts in it, and the dated objects.
-pub data Record { wall: Section, touches: List<Touch>, contacts: List<Contact>, finds: List<Find> }
+pub type Record {
+  pub readonly wall: Section,
+  pub readonly touches: List<Touch>,
+  pub readonly contacts: List<Contact>,
+  pub readonly finds: List<Find>,
+}
+  // Every contact of the wall is listed, once, and no other is.
+  claim every contact: Contact { @contacts.has(contact) == contacts.shows(@wall, contact) }
+  claim lists.has_no_repeats(@contacts)
+  // Each one has a place on the wall, where it can be marked.
+  claim every contact in @contacts {
+    any touch in @touches { touch.contact() == contact }
+  }
 
 // A way in which a story contradicts the record.
 pub type Problem =
@@ -24,6 +36,8 @@ pub type Problem =
 
 // The contacts are listed from the top of the wall down, as they'd be met in digging.
 pub fn Record.new(take wall: Section, take finds: List<Find>) -> Record {
+  claim result.wall == wall and result.finds == finds
+
   touches = contacts.touches_in(wall)
   newest_first = touches.sorted_by(touch => (-touch.upper.laid.year, -touch.lower.laid.year))
   Record {
@@ -32,6 +46,13 @@ pub fn Record.new(take wall: Section, take finds: List<Find>) -> Record {
     touches,
     finds,
   }
+}
+
+// The same record, with more finds after its own.
+pub fn Record.with_finds(self, more: [Find]) -> Record {
+  claim result.wall == @wall and result.finds == @finds + more
+
+  Record { ..self, finds: @finds + more }
 }
 
 pub fn Record.touches_of(self, contact: Contact) -> List<Touch> {
@@ -67,6 +88,13 @@ pub fn problems_with(story: Section, record: Record) -> List<Problem> {
       contacts.shows(story, contact) and every face: Face {
         not contacts.shows(story, Contact { upper: contact.lower, lower: contact.upper, face })
       }
+    }
+  }
+
+  // So whatever the wall shows, a story that passes shows too.
+  claim if result.is_empty() {
+    every contact: Contact {
+      not contacts.shows(record.wall, contact) or contacts.shows(story, contact)
     }
   }
 

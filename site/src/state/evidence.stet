@@ -17,7 +17,7 @@ pub type Topic = find(Find) | layer(Layer) | pair(Pair) | contact(Contact)
 
 live excavated = desk.trench.record()
 
-pub live record = Record { ..@excavated, finds: @excavated.finds + desk.own_finds }
+pub live record = @excavated.with_finds(desk.own_finds)
 pub live finished = Section.finished(editor.clips)
 pub live percent_alike = likeness.percent_alike(@finished, @record.wall)
 pub live findings = findings_in(@finished, @record)

@@ -6,6 +6,7 @@ import ./sluice
 import ../rules/layers { Layer }
 import ../rules/section { Section }
 import ../rules/verdict { Record }
+import ../rules/measures
 
 pub table Trench | title: Str      | question: Str {
   east_bank      | "The east bank" | "When was the bank raised, and was it raised twice?"
@@ -22,6 +23,9 @@ pub fn Trench.dossier(self) -> Dossier {
 }
 
 pub fn Trench.record(self) -> Record {
+  claim result.finds == @dossier().finds
+  claim result.wall.clips == @dossier().true_clips and result.wall.year == measures.last_year
+
   Dossier { true_clips, finds, .. } = @dossier()
   Record(Section.finished(true_clips), finds)
 }
