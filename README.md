@@ -32,7 +32,8 @@ SPEC.md leaves these open. This is what the page does today.
 - **What if the story has a find's layer at another height?** The nearest soil of that layer in the
   find's column is judged. If there's none, that's a contradiction too. Of two beds that are equally
   near, the lower is judged. It was sealed no later, so a tie never lets a story off.
-- **What about a contact that nobody recorded?** It's a contradiction once it's a meter long.
+- **What about a contact that nobody recorded?** It's a contradiction once it's a meter long. All its
+  stretches are added up, even where interleaved layers put one above another.
 
 ## The rules, and what's proved
 

@@ -1,7 +1,7 @@
 // Where one layer lies directly on another, and whether a story agrees with a recorded contact.
 import ./column { Face, Patch }
 import ./layers { Layer }
-import ./section { Section }
+import ./section { Section, column_width }
 
 // `upper` lies directly on `lower`, whose top has this face.
 pub data Contact { upper: Layer, lower: Layer, face: Face }
@@ -36,6 +36,37 @@ pub spec fn shows(section: Section, contact: Contact) -> Bool {
   }
 }
 
+// The two layers of a contact lie the other way up somewhere in the section, with any face.
+pub spec fn shows_reversed(section: Section, contact: Contact) -> Bool {
+  any face: Face {
+    shows(section, Contact { upper: contact.lower, lower: contact.upper, face })
+  }
+}
+
+// How long a contact is in a section. All its stretches count, even one that's above another.
+pub spec fn length_in(section: Section, contact: Contact) -> Int {
+  length_in_first(section.columns.size, section, contact)
+}
+
+spec fn length_in_first(columns: Int, section: Section, contact: Contact) -> Int {
+  if not (0 < columns <= section.columns.size) { return 0 }
+  patches = section.columns[columns - 1].patches
+  length_in_first(columns - 1, section, contact)
+    + length_up_to(patches.size, patches, columns - 1, contact)
+}
+
+spec fn length_up_to(count: Int, patches: [Patch], column: Size, contact: Contact) -> Int {
+  if not (1 < count <= patches.size) { return 0 }
+  (upper, lower) = (patches[count - 1], patches[count - 2])
+  is_here = upper.layer != lower.layer
+    and contact == Contact { upper: upper.layer, lower: lower.layer, face: lower.face }
+  length_up_to(count - 1, patches, column, contact) + if is_here { column_width(column) } else { 0 }
+}
+
+pub spec fn length_among(touches: [Touch], contact: Contact) -> Int {
+  touches.sum(touch => if touch.contact() == contact { column_width(touch.column) } else { 0 })
+}
+
 // Lists every meeting of two layers, from left to right and then from the bottom up.
 pub fn touches_in(section: Section) -> List<Touch> {
   claim every touch in result { shows(section, touch.contact()) }
@@ -45,9 +76,21 @@ pub fn touches_in(section: Section) -> List<Touch> {
     }
   }
 
+  claim every contact: Contact { length_among(result, contact) == length_in(section, contact) }
+
   var touches = List<Touch>()
   for index, column in section.columns {
+    invariant every contact: Contact {
+      length_among(touches, contact) == length_in_first(index, section, contact)
+    }
+
     for i in 1..column.patches.size {
+      invariant every contact: Contact {
+        length_among(touches, contact)
+          == length_in_first(index, section, contact)
+            + length_up_to(i, column.patches, index, contact)
+      }
+
       (upper, lower) = (column.patches[i], column.patches[i - 1])
       if upper.layer != lower.layer { touches.push(Touch { column: index, upper, lower }) }
     }
@@ -56,11 +99,23 @@ pub fn touches_in(section: Section) -> List<Touch> {
   touches
 }
 
-// The length of wall along which each contact can be seen.
+// The length of each contact, with all its stretches added up.
 pub fn lengths(touches: [Touch]) -> Map<Contact, Int> {
+  claim every contact: Contact {
+    (result.get(contact) else 0) == length_among(touches, contact)
+  }
+
+  claim every contact, _ in result {
+    any touch in touches { touch.contact() == contact }
+  }
+
   var found = Map<Contact, Int>()
-  for touch in touches {
-    found.get_or_insert(touch.contact(), 0) += section.column_width(touch.column)
+  for at, touch in touches {
+    invariant every contact: Contact {
+      (found.get(contact) else 0) == length_among(touches[..at], contact)
+    }
+
+    found.get_or_insert(touch.contact(), 0) += column_width(touch.column)
   }
 
   found

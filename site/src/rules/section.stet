@@ -246,5 +246,7 @@ pub fn Section.lost_area(self, deposit: Size) -> Int {
 
 // How much of the wall's width a column stands for. Those at the ends have only one side.
 pub fn column_width(index: Int) -> Int {
+  claim result == if index == 0 or index == 240 { 50 } else { 100 }
+
   if index == 0 or index == column_count - 1 { column_spacing / 2 } else { column_spacing }
 }

@@ -98,12 +98,41 @@ pub fn problems_with(story: Section, record: Record) -> List<Problem> {
     }
   }
 
+  // A contact that the wall lacks counts against a story just when it's a meter long or more.
+  claim if result.is_empty() {
+    every contact: Contact {
+      contacts.shows(record.wall, contact) or contacts.length_in(story, contact) < 1000
+    }
+  }
+
+  claim every problem in result {
+    if problem is :unrecorded(contact) {
+      not contacts.shows(record.wall, contact) and contacts.length_in(story, contact) >= 1000
+    }
+  }
+
+  // Nothing else counts against it.
+  claim if fits(story, record) { result.is_empty() }
+
   touches = contacts.touches_in(story)
   of_finds = record.finds.filter_map(find => problem_with_find(find, story))
   of_contacts = record.contacts.flat_map(contact => problems_with_contact(contact, story, touches))
 
   // A missing layer or a misplaced pair is reported once, however much evidence it spoils.
   without_repeats(of_finds + of_contacts + extras(touches, record))
+}
+
+spec fn fits(story: Section, record: Record) -> Bool {
+  are_finds_possible = every find in record.finds { find.dating(story) is :possible(_) }
+  are_contacts_right = every contact: Contact {
+    if contacts.shows(record.wall, contact) {
+      contacts.shows(story, contact) and not contacts.shows_reversed(story, contact)
+    } else {
+      contacts.length_in(story, contact) < 1000
+    }
+  }
+
+  are_finds_possible and are_contacts_right
 }
 
 fn problem_with_find(find: Find, story: Section) -> Problem? {
@@ -117,7 +146,7 @@ fn problem_with_find(find: Find, story: Section) -> Problem? {
 
 fn problems_with_contact(contact: Contact, story: Section, touches: [Touch]) -> List<Problem> {
   claim result.is_empty() == (contact.fit(touches) is :agrees)
-  claim every problem in result { problem is not :sealed_early(_, _, _) }
+  claim every problem in result { problem is not :sealed_early(_, _, _) | :unrecorded(_) }
 
   match contact.fit(touches) {
     :agrees => []
@@ -136,7 +165,19 @@ fn problems_with_contact(contact: Contact, story: Section, touches: [Touch]) -> 
 
 // The story's contacts that nobody recorded, apart from those that another problem describes.
 fn extras(touches: [Touch], record: Record) -> List<Problem> {
-  claim every problem in result { problem is :unrecorded(_) }
+  claim every problem in result {
+    problem is :unrecorded(contact)
+      and not record.contacts.has(contact)
+      and contacts.length_among(touches, contact) >= least_noticed
+  }
+
+  claim if every recorded in record.contacts { recorded.fit(touches) is :agrees } {
+    every contact: Contact {
+      record.contacts.has(contact)
+        or contacts.length_among(touches, contact) < least_noticed
+        or result.has(:unrecorded(contact))
+    }
+  }
 
   var problems = List<Problem>()
   for contact, length in contacts.lengths(touches) {

@@ -1,5 +1,5 @@
 import ./clips { Clip, Span }
-import ./measures { Point }
+import ./measures { Along, Point }
 import ./sketches { Sketch, flat, pond }
 
 const silt_on_clay = Contact { upper: :gray_silt, lower: :marsh_clay, face: :intact }
@@ -66,6 +66,41 @@ test "an extra contact counts once it's a meter long" {
   wider = flat(:bank(:first_bank), 1400, 1410, 2600, 0, 1000)
   expect problems_after(clips => clips.push(wider))
     == [:unrecorded(Contact { upper: :first_bank, lower: :gray_silt, face: :intact })]
+}
+
+// How many columns have a heap of the first bank in them, and whether that counts against the
+// story.
+fn heaped(heaps: List<Clip>) -> (Int, Bool) {
+  story = Section.finished(pond() + heaps)
+  problems = problems_with(story, pond_record())
+  expect problems.all(problem => problem is :unrecorded(_))
+  (
+    story.columns.count(column => column.patches.any(patch => patch.layer == :first_bank)),
+    not problems.is_empty(),
+  )
+}
+
+fn heap(left: Along, right: Along) -> Clip {
+  flat(:bank(:first_bank), 1400, 1410, 2560, left, right)
+}
+
+test "an extra contact of exactly a meter counts, and one that's just under doesn't" {
+  expect heaped([heap(20_000, 20_100)]) == (9, false)
+  expect heaped([heap(20_000, 20_200)]) == (10, true)
+
+  // The column at the wall's end stands for half as much as the others.
+  expect heaped([heap(0, 500)]) == (10, false)
+  expect heaped([heap(0, 600)]) == (11, true)
+}
+
+test "the stretches of an extra contact are added up, even where one is above another" {
+  expect heaped([heap(0, 100)]) == (6, false)
+  expect heaped([heap(0, 100), heap(20_000, 20_100)]) == (15, true)
+
+  touches = contacts.touches_in(Section.finished([
+    flat(:silt(:marsh_clay), 800, 810, 2500), flat(:silt(:gray_silt), 800, 810, 3000),
+  ]))
+  expect contacts.lengths(touches)[silt_on_clay] == 48_000
 }
 
 test "a story contradicts its own wall only where two layers lie both ways up" (
