@@ -131,6 +131,14 @@ pub fn Contact.fit(self, touches: [Touch]) -> Fit {
   claim (result is :agrees)
     == (not is_reversed and any touch in touches { touch.contact() == self })
 
+  claim if result is :other_face(face) {
+    face != @face and any touch in touches { touch.contact() == Contact { ..self, face } }
+  }
+
+  claim if result is :apart {
+    every touch in touches { touch.upper.layer != @upper or touch.lower.layer != @lower }
+  }
+
   if touches.any(touch => touch.contact().joins(@lower, @upper)) { return :reversed }
   if touches.any(touch => touch.contact() == self) { return :agrees }
   other = touches.first_where(touch => touch.contact().joins(@upper, @lower)) else return :apart

@@ -71,13 +71,6 @@ pub fn problems_with(story: Section, record: Record) -> List<Problem> {
     }
   }
 
-  // It's never reported otherwise.
-  claim every problem in result {
-    if problem is :sealed_early(find, host, seal) {
-      record.finds.has(find) and find.dating(story) == :sealed_early(host, seal)
-    }
-  }
-
   // A story that passes has a place for every find, and has every contact the right way up.
   claim if result.is_empty() {
     every find in record.finds { find.dating(story) is :possible(_) }
@@ -98,20 +91,15 @@ pub fn problems_with(story: Section, record: Record) -> List<Problem> {
     }
   }
 
-  // A contact that the wall lacks counts against a story just when it's a meter long or more.
+  // A contact that the wall lacks counts against a story once it's a meter long.
   claim if result.is_empty() {
     every contact: Contact {
       contacts.shows(record.wall, contact) or contacts.length_in(story, contact) < 1000
     }
   }
 
-  claim every problem in result {
-    if problem is :unrecorded(contact) {
-      not contacts.shows(record.wall, contact) and contacts.length_in(story, contact) >= 1000
-    }
-  }
-
-  // Nothing else counts against it.
+  // Whatever is reported is so, and a story that fits has nothing reported.
+  claim every problem in result { problem.is_true_of(story, record) }
   claim if fits(story, record) { result.is_empty() }
 
   touches = contacts.touches_in(story)
@@ -120,6 +108,36 @@ pub fn problems_with(story: Section, record: Record) -> List<Problem> {
 
   // A missing layer or a misplaced pair is reported once, however much evidence it spoils.
   without_repeats(of_finds + of_contacts + extras(touches, record))
+}
+
+spec fn Problem.is_true_of(self, story: Section, record: Record) -> Bool {
+  match self {
+    :sealed_early(find, host, seal) =>
+      record.finds.has(find) and find.dating(story) == :sealed_early(host, seal)
+    :adrift(find) =>
+      record.finds.has(find) and find.dating(story) is :adrift and has_soil(story, find.layer)
+    :missing(layer) => not has_soil(story, layer)
+      and ((any find in record.finds { find.layer == layer })
+        or any contact in record.contacts { contact.upper == layer or contact.lower == layer })
+    :reversed(pair) => any contact in record.contacts {
+      contact.pair() == pair and contacts.shows_reversed(story, contact)
+    }
+    :other_face(contact, face) => record.contacts.has(contact)
+      and not contacts.shows(story, contact)
+      and contacts.shows(story, Contact { ..contact, face })
+    :apart(pair) => any contact in record.contacts {
+      contact.pair() == pair
+        and every face: Face { not contacts.shows(story, Contact { ..contact, face }) }
+    }
+    :unrecorded(contact) =>
+      not contacts.shows(record.wall, contact) and contacts.length_in(story, contact) >= 1000
+  }
+}
+
+spec fn has_soil(story: Section, layer: Layer) -> Bool {
+  any column in story.columns {
+    any patch in column.patches { patch.layer == layer }
+  }
 }
 
 spec fn fits(story: Section, record: Record) -> Bool {
@@ -146,7 +164,16 @@ fn problem_with_find(find: Find, story: Section) -> Problem? {
 
 fn problems_with_contact(contact: Contact, story: Section, touches: [Touch]) -> List<Problem> {
   claim result.is_empty() == (contact.fit(touches) is :agrees)
-  claim every problem in result { problem is not :sealed_early(_, _, _) | :unrecorded(_) }
+  claim every problem in result {
+    match problem {
+      :reversed(pair) => pair == contact.pair() and contact.fit(touches) is :reversed
+      :other_face(same, face) => same == contact and contact.fit(touches) == :other_face(face)
+      :apart(pair) => pair == contact.pair() and contact.fit(touches) is :apart
+      :missing(layer) =>
+        (layer == contact.upper or layer == contact.lower) and not has_soil(story, layer)
+      :sealed_early(_, _, _) | :adrift(_) | :unrecorded(_) => false
+    }
+  }
 
   match contact.fit(touches) {
     :agrees => []
