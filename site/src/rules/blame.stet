@@ -18,6 +18,18 @@ pub fn culprits(problem: Problem, story: Section, record: Record) -> List<Size> 
     result.has(host.laid.clip) and result.has(seal.clip)
   }
 
+  // Two layers that never meet point to any clip that parts them along a quarter of their contact.
+  claim if problem is :apart(pair) {
+    every clip: Size {
+      not parts_a_quarter(clip, pair, story, record) or result.has(clip)
+    }
+  }
+
+  claim lists.has_no_repeats(result)
+  claim every i in 1..result.size {
+    story.clips[result[i - 1]].span.start <= story.clips[result[i]].span.start
+  }
+
   clips: List<Size> = match problem {
     :sealed_early(_, host, seal) => [host.laid.clip, seal.clip]
     :adrift(find) => displacers(find, story)
@@ -52,12 +64,19 @@ fn makers(touch: Touch) -> List<Size> {
 }
 
 fn depositors(story: Section, layer: Layer) -> List<Size> {
+  claim every clip: Size { result.has(clip) == deposits(clip, layer, story) }
+
   var clips = List<Size>()
   for index, clip in story.clips {
     if clip.work.layer() == layer { clips.push(index) }
   }
 
   clips
+}
+
+spec fn deposits(clip: Size, layer: Layer, story: Section) -> Bool {
+  clip < story.clips.size
+    and (story.clips[clip].work == :silt(layer) or story.clips[clip].work == :bank(layer))
 }
 
 // The cuts that took a layer from this column, if none of it is left there.
@@ -90,10 +109,30 @@ fn losers(layer: Layer, story: Section, record: Record) -> List<Size> {
 
 // The clips of the two layers, and any that keeps them apart along a quarter of their contact.
 fn parters(pair: Pair, story: Section, record: Record) -> List<Size> {
+  claim every clip: Size {
+    result.has(clip)
+      == (deposits(clip, pair.lower, story)
+        or deposits(clip, pair.upper, story)
+        or parts_a_quarter(clip, pair, story, record))
+  }
+
   places = record.touches_between(pair)
   var counts = Map<Size, Int>()
-  for place in places {
-    for clip in without_repeats(parters_in(story.columns[place.column], pair)) {
+  for at, place in places {
+    invariant every clip: Size {
+      (counts.get(clip) else 0) == times_parted(clip, pair, story, places[..at])
+    }
+
+    invariant every _, count in counts { count > 0 }
+
+    here = without_repeats(parters_in(story.columns[place.column], pair))
+    for done, clip in here {
+      invariant every other: Size {
+        (counts.get(other) else 0)
+          == times_parted(other, pair, story, places[..at])
+            + if here[..done].has(other) { 1 } else { 0 }
+      }
+
       counts.get_or_insert(clip, 0) += 1
     }
   }
@@ -102,8 +141,44 @@ fn parters(pair: Pair, story: Section, record: Record) -> List<Size> {
   depositors(story, pair.lower) + depositors(story, pair.upper) + counts.keys()
 }
 
+spec fn parts_a_quarter(clip: Size, pair: Pair, story: Section, record: Record) -> Bool {
+  places = record.touches.filter(touch => touch.contact().pair() == pair)
+  times = times_parted(clip, pair, story, places)
+  times > 0 and times * 4 >= places.size
+}
+
+spec fn times_parted(clip: Size, pair: Pair, story: Section, places: [Touch]) -> Int {
+  places.count(
+    place => place.column < story.columns.size and parts(clip, pair, story.columns[place.column])
+  )
+}
+
+// The clip has soil above all of the lower layer and below all of the upper, or else it cut one of
+// them, and none of that one is left.
+spec fn parts(clip: Size, pair: Pair, column: Column) -> Bool {
+  opaque
+
+  patches = column.patches
+  lies_between = any i, patch in patches {
+    patch.laid.clip == clip
+      and (any below in patches { below.layer == pair.lower })
+      and (any above in patches { above.layer == pair.upper })
+      and every j, other in patches {
+        (other.layer != pair.lower or j < i) and (other.layer != pair.upper or j > i)
+      }
+  }
+
+  lies_between or any loss in column.losses {
+    loss.cut.clip == clip
+      and (loss.layer == pair.lower or loss.layer == pair.upper)
+      and every patch in patches { patch.layer != loss.layer }
+  }
+}
+
 // The cuts that removed either layer from this column, or else the deposits that lie between them.
 fn parters_in(column: Column, pair: Pair) -> List<Size> {
+  claim every clip: Size { result.has(clip) == parts(clip, pair, column) }
+
   lower = column.patches.find_last_where(patch => patch.layer == pair.lower)
   upper = column.patches.find_where(patch => patch.layer == pair.upper)
   if lower is some(below) and upper is some(above) and below < above {

@@ -1,6 +1,6 @@
 import ./clips { Clip, Span }
 import ./finds { Find }
-import ./measures { Point }
+import ./measures { Along, Point }
 import ./sketches { flat, pond }
 
 // The culprits of each problem, once the true story of the pond has been changed. Its clips are the
@@ -67,4 +67,27 @@ test "a fill that comes before the layer that it cuts is blamed along with its c
   })
 
   expect found[0] == [2, 3, 1]
+}
+
+// The wall has a bank on the clay, and the story puts a strip of sand under its left end. Returns
+// in how many of the contact's columns that parts the two, out of how many, and whether it's
+// blamed.
+fn parted_by_sand(sand_right: Along) -> (Int, Int, Bool) {
+  clay = flat(:silt(:marsh_clay), 800, 900, 1500)
+  bank = flat(:bank(:first_bank), 1000, 1010, 2000, 0, 6200)
+  sand = flat(:silt(:channel_sand), 900, 910, 1560, 0, sand_right)
+  record = Record(Section.finished([clay, bank]), [])
+  story = Section.finished([clay, bank, sand])
+  parted = record.touches.count(touch => {
+    story.columns[touch.column].patches.any(patch => patch.layer == :channel_sand)
+  })
+
+  pair = Pair { upper: :first_bank, lower: :marsh_clay }
+  (parted, record.touches.size, culprits(:apart(pair), story, record).has(2))
+}
+
+test "a clip is blamed for parting two layers along a quarter of their contact, and no less" {
+  expect parted_by_sand(1300) == (18, 76, false)
+  expect parted_by_sand(1400) == (19, 76, true)
+  expect parted_by_sand(2000) == (25, 76, true)
 }
