@@ -25,6 +25,18 @@ pub fn culprits(problem: Problem, story: Section, record: Record) -> List<Size> 
     }
   }
 
+  // A layer that isn't where it should be points to every clip that lays it.
+  claim every clip: Size {
+    is_own = match problem {
+      :adrift(find) => deposits(clip, find.layer, story)
+      :missing(layer) => deposits(clip, layer, story)
+      :apart(pair) => deposits(clip, pair.upper, story) or deposits(clip, pair.lower, story)
+      else => false
+    }
+
+    not is_own or result.has(clip)
+  }
+
   claim lists.has_no_repeats(result)
   claim every i in 1..result.size {
     story.clips[result[i - 1]].span.start <= story.clips[result[i]].span.start
