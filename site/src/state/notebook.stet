@@ -15,8 +15,18 @@ pub type Notebook { pub readonly stories: List<Story>, finds: List<OwnFind> = []
 
 pub Notebook is Json
 
+// No two stories share an id, so a change to one never reaches another. As a claim on the type,
+// this would also refuse a saved notebook that broke it, and lose all its stories.
+spec fn Notebook.has_distinct_ids(self) -> Bool {
+  every j, story in @stories {
+    story.id < @next_id and every i in 0..j { @stories[i].id != story.id }
+  }
+}
+
 // A notebook with the accounts that come with each trench.
 pub fn Notebook.new() -> Notebook {
+  claim result.has_distinct_ids() and result.finds.is_empty()
+
   var stories = List<Story>()
   for trench in Trench.all {
     for account in trench.dossier().accounts {
@@ -29,7 +39,8 @@ pub fn Notebook.new() -> Notebook {
 
 // Returns the trench's story that has this id, or else its first.
 pub fn Notebook.story(self, trench: Trench, id: Int) -> Story {
-  claim result.trench == trench
+  claim result.trench == trench and @stories.has(result)
+  claim if @stories.any(story => story.trench == trench and story.id == id) { result.id == id }
 
   stories = @stories_of(trench)
   stories.first_where(story => story.id == id) else stories[0]
@@ -43,6 +54,8 @@ pub fn Notebook.stories_of(self, trench: Trench) -> List<Story> {
 pub fn Notebook.rewrite(edit self, id: Int, account: Account) {
   claim @stories
     == (old @stories).map(story => if story.id == id { Story { ..story, account } } else { story })
+  claim @finds == old @finds
+  claim if (old self).has_distinct_ids() { @has_distinct_ids() }
 
   for edit story in @stories {
     if story.id == id { story.account = account }
@@ -52,6 +65,11 @@ pub fn Notebook.rewrite(edit self, id: Int, account: Account) {
 // If the trench already has a story with this title, the new one's gets a number.
 pub fn Notebook.add(edit self, trench: Trench, account: Account) {
   claim @stories.size == old @stories.size + 1 and @stories[..old @stories.size] == old @stories
+  claim @stories.last() is some(added)
+    and added.trench == trench
+    and added.account.clips == account.clips
+  claim @finds == old @finds
+  claim if (old self).has_distinct_ids() { @has_distinct_ids() }
 
   titles = @stories_of(trench).map(story => story.account.title)
   var title = account.title, number = 1
@@ -67,19 +85,43 @@ pub fn Notebook.add(edit self, trench: Trench, account: Account) {
 // A trench's last story can't be removed.
 pub fn Notebook.remove(edit self, id: Int) {
   claim every story in old @stories { story.id == id or @stories.has(story) }
+  claim @finds == old @finds
+  claim if (old self).has_distinct_ids() { @has_distinct_ids() }
+
+  // Otherwise the story goes.
+  claim if every story in old @stories {
+    story.id != id or any other in old @stories { other.trench == story.trench and other.id != id }
+  } {
+    @stories == (old @stories).filter(story => story.id != id)
+  } else {
+    @stories == old @stories
+  }
 
   kept = @stories.filter(story => story.id != id)
   if Trench.all.all(trench => kept.any(story => story.trench == trench)) { @stories = kept }
 }
 
 pub fn Notebook.finds_of(self, trench: Trench) -> List<Find> {
+  claim every find: Find { result.has(find) == @finds.has(OwnFind { trench, find }) }
+
   @finds.filter(own => own.trench == trench).map(own => own.find)
 }
 
 pub fn Notebook.add_find(edit self, trench: Trench, find: Find) {
+  claim @finds == old @finds + [OwnFind { trench, find }]
+  claim @stories == old @stories and @next_id == old @next_id
+
   @finds.push(OwnFind { trench, find })
 }
 
 pub fn Notebook.remove_find(edit self, trench: Trench, find: Find) {
+  // That find goes. Another of the same name stays, and so does its twin in another trench.
+  claim not @finds.has(OwnFind { trench, find })
+  claim every own: OwnFind {
+    (own.trench == trench and own.find == find) or @finds.has(own) == (old @finds).has(own)
+  }
+
+  claim @stories == old @stories and @next_id == old @next_id
+
   @finds.retain(own => own != OwnFind { trench, find })
 }

@@ -11,6 +11,10 @@ fn record(tab: BrowserTab, name: Str, made: Str) {
   tab.click("Add to the record")
 }
 
+fn rings(tab: BrowserTab) -> List<Text> {
+  tab.texts(css("#finds tbody tr")).filter(row => row.starts_with("Ring"))
+}
+
 test "a new find can rule out a story that fitted, until it's removed" {
   tab = open_tab("/")
   use_story_menu(tab, "Show a story that fits")
@@ -32,6 +36,22 @@ test "a find belongs to its own trench" {
   record(tab, "Ring", "1500")
   tab.click("The sluice")
   expect tab.count(css("#finds tbody tr")) == 7
+}
+
+test "removing a find leaves another of the same name, in its own trench or any other" {
+  tab = open_tab("/")
+  for trench in ["The sluice", "The east bank"] {
+    tab.click(trench)
+    record(tab, "Ring", "900")
+  }
+
+  record(tab, "Ring", "950")
+  tab.click(css("#finds tbody tr:nth-child(5) button"))
+  expect rings(tab) == ["Ring Gray silt 900 Sealed in 1180"]
+  tab.click("Remove Ring")
+  expect rings(tab) == []
+  tab.click("The sluice")
+  expect rings(tab).size == 1
 }
 
 test "a find needs a name and a year on the timeline, and isn't recorded twice" {
