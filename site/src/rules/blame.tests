@@ -1,4 +1,5 @@
-import ./clips { Clip, Span }
+import ./clips { Clip, Span, Work }
+import ./column { Face }
 import ./finds { Find }
 import ./measures { Along, Point }
 import ./sketches { flat, pond }
@@ -90,4 +91,55 @@ test "a clip is blamed for parting two layers along a quarter of their contact, 
   expect parted_by_sand(1300) == (18, 76, false)
   expect parted_by_sand(1400) == (19, 76, true)
   expect parted_by_sand(2000) == (25, 76, true)
+}
+
+test "a wrong face points to both layers, and to the cut that left it" {
+  expect culprits_after(clips => clips[2].work = :wear) == [[1, 2, 3], [0, 2, 3]]
+}
+
+test "a find whose soil was dug away doesn't point to what filled the hole" {
+  found = culprits_after(clips => {
+    clips.push(flat(:channel, 1500, 1510, 1000, 3000, 3000))
+    clips.push(flat(:silt(:lotus_peat), 1600, 1610, 2450, 0, 6000))
+  })
+
+  expect found[0] == [1, 4]
+}
+
+test "a layer that's never laid doesn't point to a cut that should have come after it" {
+  found = culprits_after(clips => clips[1] = flat(:silt(:gray_silt), 1000, 1100, 0))
+  expect found[0] == [1]
+}
+
+// Silt lies on clay, whose face is undisturbed but for one cut.
+fn cut_clay(cut: Work) -> List<Clip> {
+  [
+    flat(:silt(:marsh_clay), 800, 900, 2000),
+    flat(cut, 900, 910, 1500, 4000, 6000),
+    flat(:silt(:gray_silt), 1000, 1100, 3000),
+  ]
+}
+
+test "a cut could have made a recorded face if it's of that kind, and comes within 900 mm of it" {
+  for (work, other_work, face) in [(Work.channel, Work.wear, Face.dug), (:wear, :channel, :worn)] {
+    record = Record(Section.finished(cut_clay(work)), [])
+    cuts = [
+      flat(work, 700, 705, 2400, 4000, 6000),
+      flat(work, 700, 705, 2401, 4000, 6000),
+      flat(other_work, 700, 705, 1500, 4000, 6000),
+      // This one is level with the undisturbed part of the contact, and far from the cut part.
+      flat(work, 700, 705, 2000, 22_000, 24_000),
+    ]
+    contact = Contact { upper: :gray_silt, lower: :marsh_clay, face }
+    expect likely_cuts(contact, Section.finished(cuts), record) == [0]
+  }
+}
+
+test "a contact is at fault only where it has the wrong face" {
+  story = Section.finished(cut_clay(:channel))
+  dug = Contact { upper: :gray_silt, lower: :marsh_clay, face: :dug }
+  for problem in [Problem.unrecorded(dug), :other_face(Contact { ..dug, face: :worn }, :dug)] {
+    touches = offending_touches(problem, story)
+    expect not touches.is_empty() and touches.all(touch => touch.lower.face is :dug)
+  }
 }
