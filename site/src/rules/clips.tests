@@ -36,3 +36,45 @@ test "a target follows the line, and then falls for a deposit and rises for a cu
   expect (channel.target(14_800) - 3360).abs() <= 31
   expect bank.target(0) == 0 and channel.target(0) == 5000
 }
+
+test "an end that's typed onto the other end moves the whole span" {
+  span = Span { start: 900, end: 1000 }
+  expect span.starting_in(995) == Span { start: 995, end: 1000 }
+  expect span.starting_in(1000) == Span { start: 1000, end: 1100 }
+  expect span.ending_in(905) == Span { start: 900, end: 905 }
+  expect span.ending_in(900) == Span { start: 800, end: 900 }
+}
+
+test "a change of layer never changes the kind of work" (work: Work, layer: Layer) {
+  expect work.laying(layer).kind() == work.kind()
+  expect work.laying(layer).layer() == if work.is_cut() { none } else { some(layer) }
+}
+
+test "a target is within the ripple of any line, and slopes away as its kind of work does" (
+  work: Work,
+  one: Point,
+  other: Point,
+  x: Along,
+) {
+  (left, right) = if one.x <= other.x { (one, other) } else { (other, one) }
+  clip = Clip { work, span: Span { start: 900, end: 1000 }, line: Line { left, right } }
+  if left.x < x < right.x {
+    part = F64(x - left.x) / F64(right.x - left.x)
+    wanted = F64(left.height) * (1.0 - part) + F64(right.height) * part
+    expect (F64(clip.target(x)) - wanted).abs() <= 32.5
+  }
+
+  // 3,550 mm past the end is eased to 3,000 mm.
+  level = if work.is_cut() { 1000 } else { 4000 }
+  short = Clip { ..clip, line: line(10_000, level, 12_000, level) }
+  wanted_past_end = match work {
+    :silt(_) => 2950
+    :bank(_) => 2350
+    :channel => 3700
+    :wear => 1660
+  }
+
+  for past_end in [6450, 15_550] {
+    expect (short.target(past_end) - wanted_past_end).abs() <= 32
+  }
+}

@@ -110,3 +110,18 @@ test "each trench's stories build the same wall a grain at a time" {
     }
   }
 }
+
+test "the areas agree with the soil in each column, and with each other" (sketches: List<Sketch>) {
+  section = Section.finished(sketches.map(sketch => sketch.clip()))
+  var left = 0, lost = 0
+  for index, column in section.columns {
+    width = if index == 0 or index == 240 { 50 } else { 100 }
+    left += (column.surface() - column.rock) * width
+    lost += column.lost_depth() * width
+  }
+
+  positions = List.filled_by(sketches.size, index => Size(index))
+  expect positions.sum(clip => section.surviving_area(clip)) == left
+  expect positions.sum(clip => section.lost_area(clip)) == lost
+  expect positions.sum(clip => section.destroyed_by(clip).values().sum()) == lost
+}
