@@ -1,5 +1,5 @@
 import test_tabs { BrowserTab, css, open_tab, role }
-import ../reading { headlines, use_story_menu }
+import ../reading { enter, headlines, open_story, select, use_story_menu }
 
 with test_tabs
 
@@ -29,6 +29,38 @@ test "a new find can rule out a story that fitted, until it's removed" {
   expect headlines(tab) == [] and tab.count(css("#finds tbody button")) == 1
   tab.click("Undo")
   expect headlines(tab).size == 1
+}
+
+test "a cover in the timeline's last step counts, in the verdict and in the story's tab" {
+  tab = open_tab("/")
+  use_story_menu(tab, "Show a story that fits")
+  select(tab, "Brown silt settles")
+  enter(tab, "Until", "1700")
+  enter(tab, "From", "1695")
+  expect headlines(tab) == []
+  record(tab, "Button", "1700")
+  expect headlines(tab) == ["Gray silt is sealed 5 years too soon"]
+  expect tab.texts(css(".finding .culprit")) == ["Gray silt settles", "Brown silt settles"]
+  open_story(tab, "One great king")
+  expect tab.texts(css(".score"))[3] == "1 against"
+  open_story(tab, "A story that fits")
+  tab.click("Remove Button")
+  open_story(tab, "One great king")
+  expect tab.texts(css(".score"))[3] == "fits"
+}
+
+test "a find's layer comes from the wall, whatever the open story has there" {
+  tab = open_tab("/")
+  use_story_menu(tab, "Start from bare rock")
+  record(tab, "Ring", "900")
+  expect rings(tab) == ["Ring Gray silt 900 Contradicted: No such soil there"]
+}
+
+test "every contradiction is listed, however many there are" {
+  set_time_limit(120s)
+  tab = open_tab("/")
+  for number in 1..=9 { record(tab, "Button {number}", "1600") }
+  expect tab.texts(css(".verdict h2")) == ["12 contradictions"] and headlines(tab).size == 12
 }
 
 test "a find belongs to its own trench" {

@@ -97,6 +97,34 @@ test "a file that isn't a story, or has a clip that ends before it starts, is re
   expect story_titles(tab).size == 3
 }
 
+test "a file is refused if its story has no title or over forty clips, or it's too large" {
+  tab = open_tab("/")
+  use_story_menu(tab, "Download")
+  good = tab.downloads()[0].text()
+  (before, after) = good.cut_text(`"clips":[`)
+  clips = (after else "").strip_suffix("]}}") else panic("the file doesn't end with its clips")
+  six_times = List.filled(6, clips).join(",")
+  for (name, text) in [
+    ("untitled.json", good.replace("The temple chronicle", " ")),
+    ("crowded.json", "{before}\"clips\":[{six_times}]}}"),
+    ("large.json", good.pad_end(100_001)),
+  ] {
+    tab.add_file(name, "application/json", text.bytes)
+    tab.type(css("input[type=file]"), name)
+    expect tab.is_visible("{name} isn’t a story that this page can read.")
+  }
+
+  expect story_titles(tab).size == 3
+  five_times = List.filled(5, clips).join(",")
+  tab.add_file(
+    "full.json",
+    "application/json",
+    "{before}\"clips\":[{five_times}]}}".pad_end(100_000).bytes,
+  )
+  tab.type(css("input[type=file]"), "full.json")
+  expect story_titles(tab).size == 4 and rows(tab).size == 40
+}
+
 test "a saved notebook that has no stories is passed over" {
   tab = open_blank_tab()
   tab.store(:local, "notebook", `{"stories":[],"next_id":0}`)
