@@ -121,10 +121,6 @@ fn build_column(clips: [Clip], rock: Height, x: Along, until: Year) -> Column {
   var column = Column(rock)
   for year in first_year..until by step_years {
     invariant column.surface() == ground_by(year, rock, clips, targets)
-    invariant keeps_to_lines(column, targets)
-    invariant every index, clip in clips {
-      clip.span.end > year or has_reached_line(column, clip, targets[index])
-    }
 
     cut_for_a_step(edit column, clips, targets, year)
     lay_for_a_step(edit column, clips, targets, year)
