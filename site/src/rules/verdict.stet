@@ -23,6 +23,10 @@ pub type Record {
   claim every contact in @contacts {
     any touch in @touches { touch.contact() == contact }
   }
+  // The touches cover each contact's whole length.
+  claim every contact: Contact {
+    contacts.length_among(@touches, contact) == contacts.length_in(@wall, contact)
+  }
 
 // A way in which a story contradicts the record.
 pub type Problem =
