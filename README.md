@@ -47,19 +47,44 @@ The proofs hold for any clips and any year. They are about the model, and not wh
    a column, from the rock up to the surface, is in exactly one patch. That patch was laid by a silt
    or bank clip of its own layer, while the clip ran, and it never lies on younger soil.
 3. **A history is flagged whenever a layer was sealed before an object inside it could have been
-   made.** Proved: laying soil seals all the open soil of another layer under it, and a cut changes
-   no seal. A find is reported as sealed too early just when its soil's seal is earlier than its
-   date, and the clips that laid and covered that soil are both blamed. No find is accepted under
-   soil of another layer that was laid before the find was made.
+   made.** Proved: a find is judged in the nearest soil of its layer, or the lower of two. It's
+   reported as sealed too early just when another layer was laid over that soil before the find's
+   date, even if that cover has since been cut away. The clips that laid and covered the soil are
+   both blamed.
 
-It's also proved that a story which passes has every recorded contact, and has none of them the
-other way up, and that each trench always keeps at least one story.
+**These are proved too:**
+
+- **Clips do their work.** In every year, the ground is as high as the running clips' even shares
+  make it. Each clip reaches its line by its last step, and none lays or cuts past its line.
+- **Faces.** A face is dug or worn just if a cut came down to it. The latest such cut was a channel
+  if it's dug, and wear if it's worn.
+- **The record** lists each contact of its wall once, and no other.
+- **The verdict.** A story passes just when every find had time to get into its layer, the story has
+  every contact of the wall and none the other way up, and any other contact is under a meter long.
+  Every contradiction that's reported is true of the story.
+- **Blame.** A missing layer, a find with no soil, and two layers that never meet all point to every
+  clip that lays those layers. The last also points to any clip that parts the two along a quarter
+  of their recorded contact.
+- **The notebook.** Each trench keeps at least one story. Adding or removing a find changes no other
+  find and no story. The page never gives two stories the same id, and changing or deleting one
+  leaves the rest alone.
+
+**Where the proofs stop.** They take the height of a clip's line in each column, and of the bedrock,
+as given. They're about calls that return, so they don't rule out a panic, though indexes and ranges
+that aren't proved safe are checked at run time. So is whatever is read from a story file or the
+browser's storage: its years, places and number of clips, and that each trench has a story. The ids
+in a saved notebook aren't checked.
 
 **These are only tested:**
 
-- How much a clip lays or cuts in each step, against a model that works a millimeter at a time.
-- That a good story passes. Each trench's own story does.
-- Unrecorded contacts, the blame for anything but an early sealing, the areas and the percentage.
+- The shape of a clip's line, with its slopes and ripple.
+- Which of several overlapping clips lays or cuts each millimeter. Columns, seals, faces and finds
+  are compared with a model that works a millimeter at a time, over the whole timeline.
+- That a story which fails gets all its contradictions listed, apart from early sealings.
+- The rest of the blame, such as the cuts that could have made a face, and that no other clip is
+  blamed.
+- That each trench's own story passes, and the areas and the percentage.
+- That the page gives the rules the open story, its finished wall and all of its trench's finds.
 - All that the page draws and says, and dragging, Undo, saving, two tabs at once and story files.
 
 ## Other things that you'd notice
@@ -80,7 +105,7 @@ other way up, and that each trench always keeps at least one story.
 
 | In site/src | |
 |-|-|
-| rules/ | The model and its claims. Start at clips, and go on to column, section, finds and verdict. |
+| rules/ | The model and its claims. Start at clips, and go on to column, section, finds and verdict. For its tests, sketches generates clips, and grains is the slow model. |
 | trenches/ | The three trenches, with their finds and stories. |
 | drawing/, wording/ | Plain functions from a section to SVG paths and to sentences. |
 | state/ | The saved notebook, the selection and its drag, the playhead and the shortcuts. |
