@@ -55,7 +55,8 @@ The proofs hold for any clips and any year. They are about the model, and not wh
 **These are proved too:**
 
 - **Clips do their work.** In every year, the ground is as high as the running clips' even shares
-  make it. Each clip reaches its line by its last step, and none lays or cuts past its line.
+  make it. By its last step, each clip has reached its line, or a cut the bedrock. None lays or cuts
+  past its line.
 - **Faces.** A face is dug or worn just if a cut came down to it. The latest such cut was a channel
   if it's dug, and wear if it's worn.
 - **The record** lists each contact of its wall once, and no other.

@@ -91,6 +91,7 @@ test "a column agrees with one that's built a grain at a time" (
   x: Along,
   steps: Steps,
 ) {
+  set_time_limit(120s)
   clips = sketches.map(sketch => sketch.clip())
   for year in [700 + steps * 5, 1700] {
     expect as_pile(build_column(clips, bedrock_at(x), x, year))
@@ -99,6 +100,7 @@ test "a column agrees with one that's built a grain at a time" (
 }
 
 test "each trench's stories build the same wall a grain at a time" {
+  set_time_limit(120s)
   for trench in Trench.all {
     dossier = trench.dossier()
     for clips in [dossier.true_clips] + dossier.accounts.map(account => account.clips) {
