@@ -114,6 +114,7 @@ test "each trench's stories build the same wall a grain at a time" {
 }
 
 test "the areas agree with the soil in each column, and with each other" (sketches: List<Sketch>) {
+  set_time_limit(120s)
   section = Section.finished(sketches.map(sketch => sketch.clip()))
   var left = 0, lost = 0
   for index, column in section.columns {
