@@ -1,4 +1,4 @@
-import ../rules/contacts { Pair }
+import ../rules/contacts { Contact, Pair }
 import ../rules/sketches { Sketch, flat, pond }
 import ../rules/verdict
 import ../trenches/trenches { Trench }
@@ -37,4 +37,14 @@ test "every problem has a place, and a clip to blame unless its layer was left o
     is_left_out = problem is :missing(layer) and clips.all(clip => clip.work.layer() != layer)
     expect blame.culprits(problem, story, record).is_empty() == is_left_out
   }
+}
+
+test "an undisturbed face is marked as wrong only where the wall doesn't have it too" {
+  record = Trench.east_bank.record()
+  var clips = copy record.wall.clips
+  clips.remove(6)
+  crest = Contact { upper: :brown_silt, lower: :second_bank, face: :worn }
+  wrong = places_of(:other_face(crest, :intact), 1, Section.finished(clips), record).wrong
+  foot = record.touches_of(Contact { ..crest, face: :intact }).map(touch => touch.column)
+  expect not wrong.is_empty() and wrong.count(touch => foot.has(touch.column)) == 0
 }

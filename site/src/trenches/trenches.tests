@@ -1,4 +1,5 @@
-import ../rules/contacts
+import ../rules/blame
+import ../rules/contacts { Contact }
 import ../rules/verdict
 
 test "every trench has a story that fits it" {
@@ -31,4 +32,17 @@ test "every account that comes with a trench has something to mend" {
       expect not verdict.problems_with(Section.finished(account.clips), trench.record()).is_empty()
     }
   }
+}
+
+// On the wall, the brown silt lies on the second bank in two ways: on its undisturbed foot, and
+// further right on its worn crest.
+test "a crest that's dug in place of worn is reported as dug, and the digging is blamed" {
+  record = Trench.east_bank.record()
+  var clips = copy record.wall.clips
+  clips[6].work = :channel
+  story = Section.finished(clips)
+  problems = verdict.problems_with(story, record)
+  crest = Contact { upper: :brown_silt, lower: :second_bank, face: :worn }
+  expect problems == [:other_face(crest, :dug)]
+  expect blame.culprits(problems[0], story, record) == [5, 6, 7]
 }
