@@ -48,3 +48,19 @@ test "an undisturbed face is marked as wrong only where the wall doesn't have it
   foot = record.touches_of(Contact { ..crest, face: :intact }).map(touch => touch.column)
   expect not wrong.is_empty() and wrong.count(touch => foot.has(touch.column)) == 0
 }
+
+test "no place is marked as wrong where the wall has the very same contact" (
+  trench: Trench,
+  dropped: u8,
+  sketches: List<Sketch>,
+) {
+  record = trench.record()
+  var clips = copy record.wall.clips
+  clips.remove(dropped % clips.size)
+  story = Section.finished(clips + sketches.map(sketch => sketch.clip()))
+  found = Set.of(record.touches.map(touch => (touch.column, touch.contact())))
+  for problem in verdict.problems_with(story, record) {
+    wrong = places_of(problem, 1, story, record).wrong
+    expect wrong.count(touch => found.has((touch.column, touch.contact()))) == 0
+  }
+}

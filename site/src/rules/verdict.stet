@@ -102,6 +102,16 @@ pub fn problems_with(story: Section, record: Record) -> List<Problem> {
     }
   }
 
+  // No other problem hides such a contact, unless it names that face or has the pair upside down.
+  claim every contact: Contact {
+    contacts.shows(record.wall, contact)
+      or contacts.length_in(story, contact) < 1000
+      or result.has(:unrecorded(contact))
+      or result.has(:reversed(contact.pair()))
+      or result.has(:reversed(Pair { upper: contact.lower, lower: contact.upper }))
+      or any face: Face { result.has(:other_face(Contact { ..contact, face }, contact.face)) }
+  }
+
   // Whatever is reported is so, and a story that fits has nothing reported.
   claim every problem in result { problem.is_true_of(story, record) }
   claim if fits(story, record) { result.is_empty() }

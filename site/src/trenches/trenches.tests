@@ -1,4 +1,6 @@
 import ../rules/blame
+import ../rules/clips { Clip }
+import ../rules/column { Face }
 import ../rules/contacts { Contact }
 import ../rules/verdict
 
@@ -45,4 +47,51 @@ test "a crest that's dug in place of worn is reported as dug, and the digging is
   crest = Contact { upper: :brown_silt, lower: :second_bank, face: :worn }
   expect problems == [:other_face(crest, :dug)]
   expect blame.culprits(problems[0], story, record) == [5, 6, 7]
+}
+
+// Ways to get one clip wrong, and leave its line alone.
+fn slips_of(clip: Clip) -> List<Clip> {
+  var slips = List<Clip>()
+  for steps in [-100, -30, -10, 10, 30, 100] {
+    slips.push(Clip { ..clip, span: clip.span.moved(:whole, steps) })
+  }
+
+  if clip.work is :channel { slips.push(Clip { ..clip, work: :wear }) }
+  if clip.work is :wear { slips.push(Clip { ..clip, work: :channel }) }
+  slips
+}
+
+// In how many columns the wall has `recorded`, and the story has its two layers with this face.
+fn times_in_place(face: Face, recorded: Contact, story: Section, record: Record) -> Int {
+  record.touches_of(recorded).count(place => {
+    patches = story.columns[place.column].patches
+    List.filled_by(patches.size, i => i).any(i => {
+      i > 0
+        and (patches[i].layer, patches[i - 1].layer) == (recorded.upper, recorded.lower)
+        and patches[i - 1].face == face
+    })
+  })
+}
+
+test "one clip in the wrong years or of the wrong kind is blamed, and its faces are told truly" {
+  set_time_limit(120s)
+  for trench in Trench.all {
+    record = trench.record()
+    for index, clip in record.wall.clips {
+      for slip in slips_of(clip) {
+        var clips = copy record.wall.clips
+        clips[index] = slip
+        story = Section.finished(clips)
+        problems = verdict.problems_with(story, record)
+        expect problems.is_empty()
+          or problems.any(problem => blame.culprits(problem, story, record).has(index))
+
+        for problem in problems {
+          :other_face(recorded, told) = problem else continue
+          times = Face.all.map(face => times_in_place(face, recorded, story, record))
+          expect times_in_place(told, recorded, story, record) == times.max()
+        }
+      }
+    }
+  }
 }
