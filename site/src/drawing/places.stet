@@ -12,7 +12,10 @@ import ../rules/verdict { Problem, Record }
 pub data Places { key number: Int, wrong: List<Touch>, wanted: List<Touch>, flag: Point }
 
 pub fn places_of(problem: Problem, number: Int, story: Section, record: Record) -> Places {
-  wrong = blame.offending_touches(problem, story)
+  // A face that's wrong in one place may be just what the wall has in another.
+  recorded = Set.of(record.touches.map(touch => (touch.column, touch.contact())))
+  offending = blame.offending_touches(problem, story)
+  wrong = offending.filter(touch => not recorded.has((touch.column, touch.contact())))
   wanted = wanted_touches(problem, record)
   flag = if wrong.is_empty() and wanted.is_empty() {
     find_in(problem, record).at

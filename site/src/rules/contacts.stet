@@ -1,6 +1,7 @@
 // Where one layer lies directly on another, and whether a story agrees with a recorded contact.
 import ./column { Face, Patch }
 import ./layers { Layer }
+import ./lists { without_repeats }
 import ./section { Section, column_width }
 
 // `upper` lies directly on `lower`, whose top has this face.
@@ -122,7 +123,8 @@ pub fn lengths(touches: [Touch]) -> Map<Contact, Int> {
 }
 
 // A contact agrees if the story has it somewhere, and nowhere has the two layers the other way up.
-pub fn Contact.fit(self, touches: [Touch]) -> Fit {
+// `touches` are the story's, and `on_wall` are the record's.
+pub fn Contact.fit(self, touches: [Touch], on_wall: [Touch]) -> Fit {
   spec is_reversed = any touch in touches {
     touch.upper.layer == @lower and touch.lower.layer == @upper
   }
@@ -141,6 +143,20 @@ pub fn Contact.fit(self, touches: [Touch]) -> Fit {
 
   if touches.any(touch => touch.contact().joins(@lower, @upper)) { return :reversed }
   if touches.any(touch => touch.contact() == self) { return :agrees }
-  other = touches.first_where(touch => touch.contact().joins(@upper, @lower)) else return :apart
-  :other_face(other.lower.face)
+
+  // The two layers may meet elsewhere too, with a face that's right for that place.
+  meetings = touches.filter(touch => touch.contact().joins(@upper, @lower))
+  columns = Set.of(on_wall.filter(touch => touch.contact() == self).map(touch => touch.column))
+  in_place = meetings.filter(touch => columns.has(touch.column))
+  :other_face(commonest_face(in_place) else commonest_face(meetings) else return :apart)
+}
+
+fn commonest_face(touches: [Touch]) -> Face? {
+  claim (result is none) == touches.is_empty()
+  claim if result is some(face) {
+    any touch in touches { touch.lower.face == face }
+  }
+
+  faces = touches.map(touch => touch.lower.face)
+  without_repeats(faces).max_by(face => faces.count(other => other == face))
 }

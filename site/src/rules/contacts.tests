@@ -18,23 +18,31 @@ test "one layer on another makes one contact, as long as the wall" {
 test "a contact has the face that the latest cut left" {
   wear = flat(:wear, 900, 950, 1500)
   channel = flat(:channel, 950, 1000, 1000)
-  expect silt_on_clay.fit(touches_after([clay(), silt()])) == :agrees
-  expect silt_on_clay.fit(touches_after([clay(), wear, silt()])) == :other_face(:worn)
-  expect silt_on_clay.fit(touches_after([clay(), wear, channel, silt()])) == :other_face(:dug)
+  expect silt_on_clay.fit(touches_after([clay(), silt()]), []) == :agrees
+  expect silt_on_clay.fit(touches_after([clay(), wear, silt()]), []) == :other_face(:worn)
+  expect silt_on_clay.fit(touches_after([clay(), wear, channel, silt()]), []) == :other_face(:dug)
 }
 
 test "a cut through part of a contact leaves the rest of it agreeing" {
   touches = touches_after([clay(), flat(:channel, 950, 1000, 1000, 4000, 6000), silt()])
-  expect silt_on_clay.fit(touches) == :agrees
-  expect Contact { ..silt_on_clay, face: :dug }.fit(touches) == :agrees
+  expect silt_on_clay.fit(touches, []) == :agrees
+  expect Contact { ..silt_on_clay, face: :dug }.fit(touches, []) == :agrees
 }
 
 test "layers that are parted by a third don't touch" {
   sand = flat(:silt(:channel_sand), 900, 1000, 2500)
-  expect silt_on_clay.fit(touches_after([clay(), sand, silt()])) == :apart
+  expect silt_on_clay.fit(touches_after([clay(), sand, silt()]), []) == :apart
 }
 
 test "one place that's the wrong way up outweighs any that agree" {
   more_clay = flat(:bank(:marsh_clay), 1300, 1310, 3200, 1000, 1000)
-  expect silt_on_clay.fit(touches_after([clay(), silt(), more_clay])) == :reversed
+  expect silt_on_clay.fit(touches_after([clay(), silt(), more_clay]), []) == :reversed
+}
+
+test "a wrong face is the one that's in the recorded place, or else the story's commonest" {
+  story = touches_after([clay(), flat(:channel, 950, 1000, 1000, 4000, 6000), silt()])
+  wall = touches_after([clay(), flat(:wear, 950, 1000, 1900, 4000, 6000), silt()])
+  worn = Contact { ..silt_on_clay, face: :worn }
+  expect worn.fit(story, wall) == :other_face(:dug)
+  expect worn.fit(story, []) == :other_face(:intact)
 }

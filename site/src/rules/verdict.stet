@@ -109,7 +109,9 @@ pub fn problems_with(story: Section, record: Record) -> List<Problem> {
       or result.has(:unrecorded(contact))
       or result.has(:reversed(contact.pair()))
       or result.has(:reversed(Pair { upper: contact.lower, lower: contact.upper }))
-      or any face: Face { result.has(:other_face(Contact { ..contact, face }, contact.face)) }
+      or any face: Face {
+        result.has(:other_face(Contact { ..contact, face }, contact.face))
+      }
   }
 
   // Whatever is reported is so, and a story that fits has nothing reported.
@@ -118,10 +120,12 @@ pub fn problems_with(story: Section, record: Record) -> List<Problem> {
 
   touches = contacts.touches_in(story)
   of_finds = record.finds.filter_map(find => problem_with_find(find, story))
-  of_contacts = record.contacts.flat_map(contact => problems_with_contact(contact, story, touches))
+  of_contacts = record.contacts.flat_map(
+    contact => problems_with_contact(contact, story, touches, record.touches)
+  )
 
   // A missing layer or a misplaced pair is reported once, however much evidence it spoils.
-  without_repeats(of_finds + of_contacts + extras(touches, record))
+  without_repeats(of_finds + of_contacts + extras(touches, record, of_contacts))
 }
 
 spec fn Problem.is_true_of(self, story: Section, record: Record) -> Bool {
@@ -176,20 +180,26 @@ fn problem_with_find(find: Find, story: Section) -> Problem? {
   }
 }
 
-fn problems_with_contact(contact: Contact, story: Section, touches: [Touch]) -> List<Problem> {
-  claim result.is_empty() == (contact.fit(touches) is :agrees)
+fn problems_with_contact(
+  contact: Contact,
+  story: Section,
+  touches: [Touch],
+  on_wall: [Touch],
+) -> List<Problem> {
+  spec fit = contact.fit(touches, on_wall)
+  claim result.is_empty() == (fit is :agrees)
   claim every problem in result {
     match problem {
-      :reversed(pair) => pair == contact.pair() and contact.fit(touches) is :reversed
-      :other_face(same, face) => same == contact and contact.fit(touches) == :other_face(face)
-      :apart(pair) => pair == contact.pair() and contact.fit(touches) is :apart
+      :reversed(pair) => pair == contact.pair() and fit is :reversed
+      :other_face(same, face) => same == contact and fit == :other_face(face)
+      :apart(pair) => pair == contact.pair() and fit is :apart
       :missing(layer) =>
         (layer == contact.upper or layer == contact.lower) and not has_soil(story, layer)
       :sealed_early(_, _, _) | :adrift(_) | :unrecorded(_) => false
     }
   }
 
-  match contact.fit(touches) {
+  match contact.fit(touches, on_wall) {
     :agrees => []
     :reversed => [:reversed(contact.pair())]
     :other_face(face) => [:other_face(contact, face)]
@@ -204,32 +214,34 @@ fn problems_with_contact(contact: Contact, story: Section, touches: [Touch]) -> 
   }
 }
 
-// The story's contacts that nobody recorded, apart from those that another problem describes.
-fn extras(touches: [Touch], record: Record) -> List<Problem> {
+// The story's contacts that nobody recorded, apart from those that a problem in `told` describes.
+fn extras(touches: [Touch], record: Record, told: [Problem]) -> List<Problem> {
   claim every problem in result {
     problem is :unrecorded(contact)
       and not record.contacts.has(contact)
       and contacts.length_among(touches, contact) >= least_noticed
   }
 
-  claim if every recorded in record.contacts { recorded.fit(touches) is :agrees } {
-    every contact: Contact {
-      record.contacts.has(contact)
-        or contacts.length_among(touches, contact) < least_noticed
-        or result.has(:unrecorded(contact))
-    }
+  claim every contact: Contact {
+    record.contacts.has(contact)
+      or contacts.length_among(touches, contact) < least_noticed
+      or result.has(:unrecorded(contact))
+      or told.any(problem => problem.describes(contact))
   }
 
   var problems = List<Problem>()
   for contact, length in contacts.lengths(touches) {
     if length < least_noticed or record.contacts.has(contact) { continue }
-    is_described = record.contacts.any(recorded => {
-      recorded.joins(contact.lower, contact.upper)
-        or (recorded.joins(contact.upper, contact.lower) and recorded.fit(touches) is not :agrees)
-    })
-
-    if not is_described { problems.push(:unrecorded(contact)) }
+    if not told.any(problem => problem.describes(contact)) { problems.push(:unrecorded(contact)) }
   }
 
   problems
+}
+
+fn Problem.describes(self, contact: Contact) -> Bool {
+  match self {
+    :reversed(pair) => contact.pair() == pair or contact.joins(pair.lower, pair.upper)
+    :other_face(recorded, face) => contact == Contact { ..recorded, face }
+    else => false
+  }
 }

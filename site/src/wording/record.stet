@@ -1,7 +1,7 @@
 // The record's finds and contacts as rows of a table, with what a story makes of each.
 import fields
 import ./names
-import ../rules/contacts { Contact, Touch }
+import ../rules/contacts { Contact, Fit }
 import ../rules/finds { Find }
 import ../rules/section { Section }
 import ../rules/verdict { Record }
@@ -40,11 +40,10 @@ fn find_row(position: Size, find: Find, story: Section) -> FindRow {
 
 pub fn contact_rows(record: Record, story: Section) -> List<ContactRow> {
   touches = contacts.touches_in(story)
-  record.contacts.map(contact => contact_row(contact, touches))
+  record.contacts.map(contact => contact_row(contact, contact.fit(touches, record.touches)))
 }
 
-fn contact_row(contact: Contact, touches: [Touch]) -> ContactRow {
-  fit = contact.fit(touches)
+fn contact_row(contact: Contact, fit: Fit) -> ContactRow {
   verdict: Text = match fit {
     :agrees => "Agrees"
     :reversed => "Wrong way up"
