@@ -48,6 +48,14 @@ test "banks that are raised too early are caught by their contacts" {
     == ["Second bank is under the gray silt", "Gray silt never meets the first bank"]
 }
 
+test "a bank that takes the silt's place is blamed for keeping it from the bank below" {
+  tab = open_tab("/")
+  open_story(tab, "One great king")
+  expect headlines(tab)[1] == "Gray silt never meets the first bank"
+  expect tab.texts(css(".finding:nth-child(2) .culprit"))
+    == ["First bank is raised", "Second bank is raised", "Gray silt settles"]
+}
+
 test "each story's tab has its own count of contradictions" {
   tab = open_tab("/")
   scores = tab.texts(css(".score"))
