@@ -165,8 +165,8 @@ spec fn times_parted(clip: Size, pair: Pair, story: Section, places: [Touch]) ->
   )
 }
 
-// The clip has soil above all of the lower layer and below all of the upper, or else it cut one of
-// them, and none of that one is left.
+// The clip has soil above all of the lower layer and below all of the upper, or soil against one of
+// them where the other was never laid. Or else it cut one of them, and none of that one is left.
 spec fn parts(clip: Size, pair: Pair, column: Column) -> Bool {
   opaque
 
@@ -180,11 +180,27 @@ spec fn parts(clip: Size, pair: Pair, column: Column) -> Bool {
       }
   }
 
-  lies_between or any loss in column.losses {
+  stands_in = any i in 1..patches.size {
+    (patches[i].laid.clip == clip
+        and patches[i - 1].layer == pair.lower
+        and (every j in i..patches.size { patches[j].layer != pair.lower })
+        and was_never_laid(pair.upper, column))
+      or (patches[i - 1].laid.clip == clip
+        and patches[i].layer == pair.upper
+        and (every j in 0..i { patches[j].layer != pair.upper })
+        and was_never_laid(pair.lower, column))
+  }
+
+  lies_between or stands_in or any loss in column.losses {
     loss.cut.clip == clip
       and (loss.layer == pair.lower or loss.layer == pair.upper)
       and every patch in patches { patch.layer != loss.layer }
   }
+}
+
+spec fn was_never_laid(layer: Layer, column: Column) -> Bool {
+  (every patch in column.patches { patch.layer != layer })
+    and every loss in column.losses { loss.layer != layer }
 }
 
 // The cuts that removed either layer from this column, or else the deposits that lie between them.
