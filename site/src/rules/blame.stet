@@ -203,7 +203,8 @@ spec fn was_never_laid(layer: Layer, column: Column) -> Bool {
     and every loss in column.losses { loss.layer != layer }
 }
 
-// The cuts that removed either layer from this column, or else the deposits that lie between them.
+// The deposits that lie between two layers in this column, or the cuts that removed either. If one
+// was never laid here, the soil that's in its place is at fault.
 fn parters_in(column: Column, pair: Pair) -> List<Size> {
   claim every clip: Size { result.has(clip) == parts(clip, pair, column) }
 
@@ -213,7 +214,13 @@ fn parters_in(column: Column, pair: Pair) -> List<Size> {
     return column.patches[below + 1..above].map(patch => patch.laid.clip)
   }
 
-  removers(column, pair.lower) + removers(column, pair.upper)
+  cuts = removers(column, pair.lower) + removers(column, pair.upper)
+  if not cuts.is_empty() { return cuts }
+  match (lower, upper) {
+    (some(below), none) if below + 1 < column.patches.size => [column.patches[below + 1].laid.clip]
+    (none, some(above)) if above > 0 => [column.patches[above - 1].laid.clip]
+    else => []
+  }
 }
 
 // The cuts that should have come between the two layers.
