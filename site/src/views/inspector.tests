@@ -17,6 +17,15 @@ test "a typed year goes to the nearest step, and takes the clip with it if it pa
   expect rows(tab)[7] == "{silt} 1470–1700"
 }
 
+test "a typed year is kept, even if the clip has no room to move with it" {
+  tab = open_tab("/")
+  select(tab, silt)
+  enter(tab, "From", "1600")
+  expect rows(tab)[7] == "{silt} 1600–1700"
+  enter(tab, "Until", "750")
+  expect rows(tab)[0] == "{silt} 700–750"
+}
+
 test "a year that's left blank changes nothing" {
   tab = open_tab("/")
   select(tab, silt)
