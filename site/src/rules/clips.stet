@@ -72,11 +72,19 @@ pub fn Span.moved(self, grip: Grip, steps: Int) -> Span {
 
 // These two set one end of a span. If it would pass the other end, the whole span moves.
 pub fn Span.starting_in(self, year: Int) -> Span {
+  claim result.start == min(nearest_step(year), last_year - step_years)
+  claim result.end
+    == if result.start < @end { @end } else { min(result.start + @end - @start, last_year) }
+
   start = nearest_step(year)
   @moved(if start < @end { :start } else { :whole }, (start - @start) / step_years)
 }
 
 pub fn Span.ending_in(self, year: Int) -> Span {
+  claim result.end == max(nearest_step(year), first_year + step_years)
+  claim result.start
+    == if result.end > @start { @start } else { max(result.end - (@end - @start), first_year) }
+
   end = nearest_step(year)
   @moved(if end > @start { :end } else { :whole }, (end - @end) / step_years)
 }
