@@ -70,14 +70,15 @@ pub fn Span.moved(self, grip: Grip, steps: Int) -> Span {
   }
 }
 
-// These two set one end of a span. If it would pass the other end, the whole span moves.
+// These two set one end of a span. If it would pass the other end, the whole span moves, and is cut
+// short where it would run off the timeline.
 pub fn Span.starting_in(self, year: Int) -> Span {
   claim result.start == min(nearest_step(year), last_year - step_years)
   claim result.end
     == if result.start < @end { @end } else { min(result.start + @end - @start, last_year) }
 
-  start = nearest_step(year)
-  @moved(if start < @end { :start } else { :whole }, (start - @start) / step_years)
+  start = min(nearest_step(year), last_year - step_years)
+  Span { start, end: if start < @end { @end } else { min(@end + start - @start, last_year) } }
 }
 
 pub fn Span.ending_in(self, year: Int) -> Span {
@@ -85,8 +86,8 @@ pub fn Span.ending_in(self, year: Int) -> Span {
   claim result.start
     == if result.end > @start { @start } else { max(result.end - (@end - @start), first_year) }
 
-  end = nearest_step(year)
-  @moved(if end > @start { :end } else { :whole }, (end - @end) / step_years)
+  end = max(nearest_step(year), first_year + step_years)
+  Span { start: if end > @start { @start } else { max(@start + end - @end, first_year) }, end }
 }
 
 // Moves a line, or one end of it, as far as it can go without leaving the wall or crossing itself.

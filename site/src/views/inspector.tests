@@ -14,7 +14,7 @@ test "a typed year goes to the nearest step, and takes the clip with it if it pa
   enter(tab, "Until", "1200")
   expect rows(tab).has("{silt} 970–1200")
   enter(tab, "From", "99999")
-  expect rows(tab)[7] == "{silt} 1470–1700"
+  expect rows(tab)[7] == "{silt} 1695–1700"
 }
 
 test "a typed year is kept, even if the clip has no room to move with it" {
