@@ -1,5 +1,5 @@
 import test_tabs { BrowserTab, open_tab }
-import ../reading { in_clip, story_titles, use_story_menu }
+import ../reading { add_clip, in_clip, select, story_titles, use_story_menu }
 
 with test_tabs
 
@@ -26,4 +26,53 @@ test "an edit in a tab that was asleep keeps what another tab has done to that s
   replace_unheard(tab, "chronicle 2", "chronicle, mended")
   tab.press_in(in_clip(silt, ".clip"), "right")
   expect story_titles(tab)[3] == "The temple chronicle, mended"
+}
+
+// Each way in which the page writes to the notebook.
+type Deed = nudge | new_clip | rename | duplicate | delete | record | forget | go_back | go_forward
+
+fn record_find(tab: BrowserTab, name: Str) {
+  tab.click("Record a find")
+  tab.type("What was found", name)
+  tab.type("Earliest year it was made", "900")
+  tab.click("Add to the record")
+}
+
+fn Deed.carry_out(self, tab: BrowserTab) {
+  match self {
+    :nudge => tab.press_in(in_clip(silt, ".clip"), "right")
+    :new_clip => add_clip(tab, "A channel is dug")
+    :rename => {
+      use_story_menu(tab, "Rename…")
+      tab.type("Title", "Mine")
+      tab.click("Save")
+      if tab.is_visible("Cancel") { tab.click("Cancel") }
+    }
+    :duplicate => use_story_menu(tab, "Make a copy")
+    :delete => use_story_menu(tab, "Delete")
+    :record => record_find(tab, "Button")
+    :forget => tab.click("Remove Ring")
+    :go_back => tab.click("Undo")
+    :go_forward => tab.click("Redo")
+  }
+}
+
+test "nothing that's done or undone in a tab that was asleep erases another tab's work" {
+  set_time_limit(120s)
+  deed = each(Deed.all)
+
+  // These words are in the open story, and in one of its rivals.
+  words = each("The monks wrote", "in a single reign")
+
+  tab = open_tab("/")
+  record_find(tab, "Ring")
+  select(tab, silt)
+  for key in ["right", "ctrl+z"] { tab.press(key) }
+  replace_unheard(tab, words, "News from elsewhere")
+  deed.carry_out(tab)
+  loop {
+    expect (tab.stored(:local, "notebook") else "").contains("News from elsewhere")
+    if tab.is_disabled("Undo") { break }
+    tab.click("Undo")
+  }
 }
