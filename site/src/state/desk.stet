@@ -2,6 +2,7 @@
 import json { Json }
 import storage
 import extra/undo
+import widgets/toasts
 import ./notebook { Notebook }
 import ../rules/finds { Find }
 import ../trenches/authoring { Account }
@@ -44,9 +45,13 @@ fn open(wanted: Bookmark) {
   @sitting += 1
 }
 
-pub fn rewrite(account: Account) {
+// Returns false, and changes nothing, if the story has been changed elsewhere since it was shown.
+pub fn rewrite(account: Account) -> ignorable Bool {
+  if account == @story.account { return true }
+  if not is_story_current() { return false }
   id = @story.id
   change(notebook => notebook.rewrite(id, account))
+  true
 }
 
 // Adds stories to a trench as one step, and opens the last of them.
@@ -58,6 +63,8 @@ pub fn add_stories(to: Trench, accounts: [Account]) {
 }
 
 pub fn remove_story() {
+  if not is_story_current() { return }
+  toasts.show("“{@story.account.title}” is deleted. Undo brings it back.")
   id = @story.id
   change(notebook => notebook.remove(id))
   open(Bookmark { trench: @trench })
@@ -75,6 +82,7 @@ pub fn remove_find(find: Find) {
 
 // Makes a change as one step that can be undone, unless it changes nothing.
 fn change(make_change: pure fn(edit Notebook)) {
+  catch_up()
   before = version()
   place = Bookmark { trench: @trench, story: @story.id }
   @saved.change(notebook => make_change(edit notebook))
@@ -86,12 +94,14 @@ fn change(make_change: pure fn(edit Notebook)) {
 fn version() -> Version { Version { notebook: @saved.value, changed_in: @changed_in } }
 
 pub fn undo_change() {
+  catch_up()
   var wanted = version()
   place = @changed_in
   if @history.undo(edit wanted) { restore(wanted, place) }
 }
 
 pub fn redo_change() {
+  catch_up()
   var wanted = version()
   if @history.redo(edit wanted) { restore(wanted, wanted.changed_in) }
 }
@@ -102,6 +112,22 @@ fn restore(wanted: Version, place: Bookmark) {
   @bookmark.set(place)
   @changed_in = wanted.changed_in
   if (@story.id, @story.account.clips.size) != was_open { @sitting += 1 }
+}
+
+// A tab that's frozen, or kept for the Back button, doesn't hear what other tabs save. So this
+// comes before every write.
+fn catch_up() {
+  known = copy @saved.value
+  @saved.read_again()
+  if @saved.value != known { forget_history() }
+}
+
+fn is_story_current() -> Bool {
+  shown = copy @story
+  catch_up()
+  if @story == shown { return true }
+  toasts.show("Another tab has changed this story. Look it over, and try again.", kind: :warning)
+  false
 }
 
 // Undoing past another tab's change would erase that tab's work.

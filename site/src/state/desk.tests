@@ -1,5 +1,5 @@
 import test_tabs { BrowserTab, open_tab }
-import ../reading { add_clip, in_clip, select, story_titles, use_story_menu }
+import ../reading { add_clip, in_clip, rows, select, story_titles, use_story_menu }
 
 with test_tabs
 
@@ -26,6 +26,33 @@ test "an edit in a tab that was asleep keeps what another tab has done to that s
   replace_unheard(tab, "chronicle 2", "chronicle, mended")
   tab.press_in(in_clip(silt, ".clip"), "right")
   expect story_titles(tab)[3] == "The temple chronicle, mended"
+  expect tab.is_visible("Another tab has changed this story. Look it over, and try again.")
+  expect rows(tab)[7] == "{silt} 1180–1500"
+  tab.press("right")
+  expect rows(tab)[7] == "{silt} 1185–1505"
+}
+
+test "an edit in a tab that was asleep is made, and can be undone, if its story is as it was" {
+  tab = open_tab("/")
+  tab.press_in(in_clip(silt, ".clip"), "right")
+  replace_unheard(tab, "One great king", "Two kings")
+  tab.press("right")
+  expect rows(tab)[7] == "{silt} 1190–1510"
+  tab.click("Undo")
+  expect rows(tab)[7] == "{silt} 1185–1505" and tab.is_disabled("Undo")
+}
+
+test "edits that couldn't be saved aren't taken for a tab that's out of date" {
+  tab = open_tab("/")
+  tab.press_in(in_clip(silt, ".clip"), "right")
+  tab.set_storage_full(true)
+  use_story_menu(tab, "Make a copy")
+  tab.press_in(in_clip(silt, ".clip"), "right")
+  tab.set_storage_full(false)
+  tab.press("right")
+  tab.reload()
+  reading.open_story(tab, "The temple chronicle 2")
+  expect rows(tab)[7] == "{silt} 1195–1515"
 }
 
 // Each way in which the page writes to the notebook.

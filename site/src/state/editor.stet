@@ -62,8 +62,7 @@ pub fn add_new(kind: Kind) {
 
 pub fn add_clip(clip: Clip) {
   if @is_full { return }
-  save(desk.story.account.clips + [clip])
-  select(desk.story.account.clips.size - 1)
+  if save(desk.story.account.clips + [clip]) { select(desk.story.account.clips.size - 1) }
 }
 
 pub fn remove_selected() {
@@ -74,7 +73,7 @@ pub fn remove_selected() {
   save(changed)
 }
 
-fn save(changed: List<Clip>) {
+fn save(changed: List<Clip>) -> ignorable Bool {
   desk.rewrite(Account { ..desk.story.account, clips: changed })
 }
 

@@ -3,7 +3,6 @@ import icons { Icon }
 import uploads
 import widgets/dialog
 import widgets/menus { Menu, MenuItem }
-import widgets/toasts
 import ../state/desk
 import ../state/story_files
 import ../trenches/authoring { Account }
@@ -23,11 +22,6 @@ fn add_solution() {
   })
 }
 
-fn delete() {
-  toasts.show("“{desk.story.account.title}” is deleted. Undo brings it back.")
-  desk.remove_story()
-}
-
 pub view StoryMenu() {
   // The story whose title and argument are being edited.
   var renaming: Int? = none
@@ -42,7 +36,7 @@ pub view StoryMenu() {
     </MenuItem>
     <MenuItem on.click={@renaming = desk.story.id}><Icon name={icons.pencil}/>"Rename…"</MenuItem>
     <MenuItem on.click={story_files.download()}><Icon name={icons.download}/>"Download"</MenuItem>
-    <MenuItem disabled={desk.stories.size == 1} on.click={delete()}>
+    <MenuItem disabled={desk.stories.size == 1} on.click={desk.remove_story()}>
       <Icon name={icons.trash_2}/>"Delete"
     </MenuItem>
     <hr/>
@@ -73,8 +67,8 @@ view RenameDialog(on.close) {
   var argument = desk.story.account.argument
 
   fn save() {
-    desk.rewrite(Account { ..desk.story.account, title: @title.trim(), argument: @argument.trim() })
-    on.close()
+    renamed = Account { ..desk.story.account, title: @title.trim(), argument: @argument.trim() }
+    if desk.rewrite(renamed) { on.close() }
   }
 
   <dialog.Dialog aria-label="Rename the story" on.close={on.close()}>
