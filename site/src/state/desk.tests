@@ -1,5 +1,5 @@
 import test_tabs { BrowserTab, open_tab }
-import ../reading { add_clip, in_clip, rows, select, story_titles, use_story_menu }
+import ../reading { add_clip, in_clip, open_title, rows, select, story_titles, use_story_menu }
 
 with test_tabs
 
@@ -102,4 +102,26 @@ test "nothing that's done or undone in a tab that was asleep erases another tab'
     if tab.is_disabled("Undo") { break }
     tab.click("Undo")
   }
+}
+
+test "a new story doesn't take the place of one that was undone, in a tab that had that open" {
+  (first, second) = (open_tab("/"), open_tab("/"))
+  use_story_menu(first, "Make a copy")
+  reading.open_story(second, "The temple chronicle 2")
+  first.click("Undo")
+  expect open_title(second) == "The temple chronicle"
+  use_story_menu(first, "Start from bare rock")
+  expect open_title(second) == "The temple chronicle"
+}
+
+test "two stories that were saved with the same id are still changed and deleted one at a time" {
+  tab = open_tab("/")
+  use_story_menu(tab, "Make a copy")
+  replace_unheard(tab, `"id":1,`, `"id":0,`)
+  tab.reload()
+  tab.click("The sluice")
+  tab.click("The east bank")
+  tab.press_in(in_clip(silt, ".clip"), "right")
+  use_story_menu(tab, "Delete")
+  expect story_titles(tab) == ["One great king", "The builders’ drain", "The temple chronicle 2"]
 }
