@@ -22,7 +22,12 @@ var changed_in = Bookmark {}
 // its clips by position is then out of date.
 pub var sitting = 0
 
-live saved = storage.slot("notebook", Notebook(), on.outside_change: forget_history())
+live saved = storage.slot(
+  "notebook",
+  Notebook(),
+  from_text: Notebook.from_saved,
+  on.outside_change: forget_history(),
+)
 
 // Each tab has its own bookmark, so two stories can be open side by side.
 live bookmark = storage.slot("bookmark", Bookmark {}, area: :tab)
@@ -108,7 +113,7 @@ pub fn redo_change() {
 
 fn restore(wanted: Version, place: Bookmark) {
   was_open = (@story.id, @story.account.clips.size)
-  @saved.set(wanted.notebook)
+  @saved.change(notebook => notebook.restore(wanted.notebook))
   @bookmark.set(place)
   @changed_in = wanted.changed_in
   if (@story.id, @story.account.clips.size) != was_open { @sitting += 1 }

@@ -37,6 +37,24 @@ pub fn Notebook.new() -> Notebook {
   Notebook { next_id: stories.size, stories }
 }
 
+// Returns none if the text isn't a notebook.
+pub fn Notebook.from_saved(text: Str) -> Notebook? {
+  claim if result is some(notebook) { notebook.has_distinct_ids() }
+
+  json.try_decode<Notebook>(text)
+}
+
+// Takes on the stories and finds of another version, for Undo or Redo.
+pub fn Notebook.restore(edit self, version: Notebook) {
+  claim @stories == version.stories and @finds == version.finds
+  claim if version.has_distinct_ids() { @has_distinct_ids() }
+
+  // An id that has been given out is never free again.
+  claim @next_id >= old @next_id
+
+  self = version
+}
+
 // Returns the trench's story that has this id, or else its first.
 pub fn Notebook.story(self, trench: Trench, id: Int) -> Story {
   claim result.trench == trench and @stories.has(result)
