@@ -1,6 +1,7 @@
 // Everything that a visitor can change, as one plain value that's saved and undone as a whole.
 import json { Json }
 import ../rules/finds { Find }
+import ../rules/lists { without_repeats }
 import ../trenches/authoring { Account }
 import ../trenches/trenches { Trench }
 
@@ -16,7 +17,7 @@ pub type Notebook { pub readonly stories: List<Story>, finds: List<OwnFind> = []
 pub Notebook is Json
 
 // No two stories share an id, so a change to one never reaches another. As a claim on the type,
-// this would also refuse a saved notebook that broke it, and lose all its stories.
+// this would refuse a saved notebook that broke it, where `from_saved` mends it.
 spec fn Notebook.has_distinct_ids(self) -> Bool {
   every j, story in @stories {
     story.id < @next_id and every i in 0..j { @stories[i].id != story.id }
@@ -41,7 +42,20 @@ pub fn Notebook.new() -> Notebook {
 pub fn Notebook.from_saved(text: Str) -> Notebook? {
   claim if result is some(notebook) { notebook.has_distinct_ids() }
 
-  json.try_decode<Notebook>(text)
+  var notebook = try json.try_decode<Notebook>(text)
+  notebook.mend_ids()
+  notebook
+}
+
+// If an id is used twice, or would be given out again, the stories are numbered afresh.
+fn Notebook.mend_ids(edit self) {
+  claim @has_distinct_ids() and @finds == old @finds and @stories.size == old @stories.size
+  claim every i, story in @stories { story == Story { ..(old @stories)[i], id: story.id } }
+
+  ids = @stories.map(story => story.id)
+  if without_repeats(ids) == ids and ids.all(id => id < @next_id) { return }
+  for index, edit story in @stories { story.id = index }
+  @next_id = @stories.size
 }
 
 // Takes on the stories and finds of another version, for Undo or Redo.
@@ -52,7 +66,7 @@ pub fn Notebook.restore(edit self, version: Notebook) {
   // An id that has been given out is never free again.
   claim @next_id >= old @next_id
 
-  self = version
+  self = Notebook { ..version, next_id: max(@next_id, version.next_id) }
 }
 
 // Returns the trench's story that has this id, or else its first.

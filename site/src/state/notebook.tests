@@ -51,7 +51,7 @@ test "a notebook agrees with plain lists, and its titles stay apart" (steps: Lis
         notebook.rewrite(story.id, Account { ..story.account, argument: "{turn}" })
         stories[place % stories.size].1 = "{turn}"
       }
-      :reload => notebook = json.decode<Notebook>(json.encode(notebook))
+      :reload => expect Notebook.from_saved(json.encode(notebook)) == notebook
     }
 
     expect notebook.stories.map(story => (story.trench, copy story.account.argument)) == stories
