@@ -1,4 +1,4 @@
-import test_tabs { BrowserTab, open_tab }
+import test_tabs { BrowserTab, open_tab, role }
 import ../reading { add_clip, in_clip, open_title, rows, select, story_titles, use_story_menu }
 
 with test_tabs
@@ -124,4 +124,14 @@ test "two stories that were saved with the same id are still changed and deleted
   tab.press_in(in_clip(silt, ".clip"), "right")
   use_story_menu(tab, "Delete")
   expect story_titles(tab) == ["One great king", "The builders’ drain", "The temple chronicle 2"]
+}
+
+test "someone whose notebook can't be read is told so" {
+  tab = open_tab("/")
+  use_story_menu(tab, "Make a copy")
+  expect tab.texts(role(:alert)) == []
+  replace_unheard(tab, `"end":1280`, `"end":1281`)
+  tab.reload()
+  expect story_titles(tab).size == 3
+  expect tab.texts(role(:alert)).any(text => text.starts_with("Your saved work couldn’t be read"))
 }
