@@ -135,3 +135,25 @@ test "someone whose notebook can't be read is told so" {
   expect story_titles(tab).size == 3
   expect tab.texts(role(:alert)).any(text => text.starts_with("Your saved work couldn’t be read"))
 }
+
+test "whatever is wrong with a saved notebook, its owner can download all of it" {
+  set_time_limit(120s)
+  (before, after) = each(
+    (`"end":1280`, `"end":1281`),
+    ("lotus_peat", "volcanic_ash"),
+    (`"trench":"breach"`, `"trench":"sluice"`),
+    (`"next_id":10}`, `"next_`),
+  )
+
+  tab = open_tab("/")
+  use_story_menu(tab, "Make a copy")
+  replace_unheard(tab, before, after)
+  damaged = tab.stored(:local, "notebook")
+  tab.reload()
+  tab.click("Download what was saved")
+  expect tab.downloads()[0].text() == damaged
+
+  // Work goes on, and the browser keeps the old text aside.
+  use_story_menu(tab, "Make a copy")
+  expect tab.texts(role(:alert)) == [] and tab.stored(:local, "notebook.unread") == damaged
+}
