@@ -10,12 +10,14 @@ import ./views/record { RecordTables }
 import ./views/soil { Textures }
 import ./views/stage { Stage }
 import ./views/timeline { Timeline }
+import ./views/unread_notice { UnreadNotice }
 import ./views/verdict { Verdict }
 
 view Page() {
   <main class="page" on.keydown={commands.press(event)}>
     <Textures/>
     <Masthead/>
+    <UnreadNotice/>
     <StoryTabs/>
     <tabs.Panel id="stories" class="workspace">
       <div class="bench"><Stage/><Timeline/></div>

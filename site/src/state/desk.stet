@@ -1,4 +1,5 @@
 // The saved notebook, which of its stories is open, and the changes that can be undone.
+import browser
 import json { Json }
 import storage
 import extra/undo
@@ -7,6 +8,8 @@ import ./notebook { Notebook }
 import ../rules/finds { Find }
 import ../trenches/authoring { Account }
 import ../trenches/trenches { Trench }
+
+const notebook_key = "notebook"
 
 data Bookmark { trench: Trench = :east_bank, story: Int = 0 }
 Bookmark is Json
@@ -23,7 +26,7 @@ var changed_in = Bookmark {}
 pub var sitting = 0
 
 live saved = storage.slot(
-  "notebook",
+  notebook_key,
   Notebook(),
   from_text: Notebook.from_saved,
   on.outside_change: forget_history(),
@@ -36,8 +39,14 @@ pub live trench = @bookmark.value.trench
 pub live stories = @saved.value.stories_of(@trench)
 pub live story = @saved.value.story(@trench, @bookmark.value.story)
 pub live own_finds = @saved.value.finds_of(@trench)
+pub live is_unreadable = @saved.is_unreadable
 pub live can_undo = @history.can_undo()
 pub live can_redo = @history.can_redo()
+
+pub fn download_saved_text() {
+  text = Storage.get(:local, notebook_key) else return
+  Files.download(File([text], "Saved notebook.json"))
+}
 
 pub fn open_trench(wanted: Trench) {
   if wanted != @trench { open(Bookmark { trench: wanted }) }

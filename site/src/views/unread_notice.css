@@ -1,0 +1,2 @@
+.unread { display: flex; flex-wrap: wrap; align-items: center; gap: 0.5rem 1rem; margin-block: 0.5rem }
+p { flex: 1 1 16rem; margin: 0 }
