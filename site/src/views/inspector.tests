@@ -1,5 +1,5 @@
 import test_tabs { css, open_tab, wait }
-import ../reading { add_clip, enter, has_bed, headlines, rows, select, year }
+import ../reading { add_clip, enter, has_bed, headlines, in_clip, rows, select, year }
 
 with test_tabs
 
@@ -40,6 +40,24 @@ test "a half-typed name goes to its own clip when another is selected" {
   tab.type("Clip name", "The long neglect")
   select(tab, channel)
   expect rows(tab)[7] == "The long neglect 1180–1500" and tab.value("Clip name") == channel
+}
+
+test "a half-typed name goes to its own clip when a finger drags another" {
+  tab = open_tab("/")
+  select(tab, silt)
+  tab.type("Clip name", "The long neglect")
+  tab.finger_down(in_clip(channel, ".clip"), 6.0, 8.0)
+  tab.finger_move(in_clip(channel, ".clip"), 36.0, 8.0)
+  tab.finger_up()
+  expect rows(tab)[7] == "The long neglect 1180–1500" and not rows(tab).has("{channel} 990–1010")
+}
+
+test "a half-typed name outlasts a reload" {
+  tab = open_tab("/")
+  select(tab, silt)
+  tab.type("Clip name", "The long neglect")
+  tab.reload()
+  expect rows(tab)[7] == "The long neglect 1180–1500"
 }
 
 test "a cut says what it removes, and a deposit how much of it is lost" {
