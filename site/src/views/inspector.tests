@@ -60,6 +60,33 @@ test "a half-typed name outlasts a reload" {
   expect rows(tab)[7] == "The long neglect 1180–1500"
 }
 
+test "what's typed in a field is kept, however a finger leaves it" {
+  set_time_limit(120s)
+  (field, text, row) = each(
+    ("Clip name", "The long neglect", "The long neglect 1180–1500"),
+    ("Until", "1600", "{silt} 1180–1600"),
+  )
+
+  (target, slide) = each(
+    (in_clip(channel, ".clip"), 0.0),
+    (in_clip(channel, ".clip"), 30.0),
+    (in_clip(channel, ".grip.start"), 30.0),
+    (in_clip(channel, ".grip.end"), 30.0),
+    (in_clip(channel, ".name"), 0.0),
+    (css("#wall"), 0.0),
+    (css(".inspector [aria-label=Close]"), 0.0),
+  )
+
+  tab = open_tab("/")
+  select(tab, silt)
+  tab.type(field, text)
+  tab.finger_down(target, 6.0, 8.0)
+  if slide > 0.0 { tab.finger_move(target, 6.0 + slide, 8.0) }
+  tab.finger_up()
+  expect rows(tab)[7] == row
+    and tab.texts(css(".selected .years")).all(years => not row.ends_with(years))
+}
+
 test "a cut says what it removes, and a deposit how much of it is lost" {
   tab = open_tab("/")
   select(tab, channel)
