@@ -16,10 +16,19 @@ type Meters = Decimal(2)
 pub view Inspector(index: Size, clip: Clip) {
   fn set_span(span: Span) { editor.replace_clip(index, Clip { ..clip, span }) }
 
+  // A field that still has the focus when the page is closed or reloaded reports no change.
+  task save_name_on_leaving {
+    loop {
+      await Window.wait_for(["pagehide"])
+      Window.report_change("clip-name")
+    }
+  }
+
   <section class="inspector" aria-label="Selected clip" tabindex="-1">
     <header>
       <Swatch work={clip.work}/>
       <input
+        id="clip-name"
         aria-label="Clip name"
         maxlength="60"
         placeholder={names.plain_title(clip.work)}
