@@ -39,6 +39,20 @@ test "pointing at soil says which clip laid it, and when" {
   expect tab.count(css(".probe")) == 0
 }
 
+test "the keys can point at soil too, and select its clip" {
+  tab = open_tab("/")
+
+  // They start 12 m along and 2 m up, and this goes to 17.2 m.
+  tab.focus(css(".stage"))
+  for key in List.filled(5, "shift+right") + ["right", "right"] { tab.press(key) }
+  expect tab.texts(css(".probe *"))
+    == ["First bank is raised", "This soil was laid in 840, and sealed in 1070."]
+  tab.press("enter")
+  expect tab.texts(css(".selected .title")) == ["First bank is raised"]
+  tab.press("tab")
+  expect tab.count(css(".probe")) == 0
+}
+
 test "a click on soil selects its clip, and one on the sky selects nothing" {
   tab = open_tab("/")
   pull(tab, (300.0, 350.0), (300.0, 350.0))
