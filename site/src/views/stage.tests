@@ -53,6 +53,24 @@ test "the keys can point at soil too, and select its clip" {
   expect tab.count(css(".probe")) == 0
 }
 
+test "the keys read whatever the pointer does, in each look and up to the wall's edges" {
+  set_time_limit(120s)
+  look = each("This story", "As found")
+  (keys, x, y) = each(
+    (["shift+left", "shift+left", "down"], 500.0, 291.6),
+    (List.filled(6, "shift+right") + ["shift+up"], 900.0, 274.0),
+    (List.filled(13, "shift+left") + ["right"] + List.filled(5, "shift+down"), 5.0, 370.0),
+  )
+
+  tab = open_tab("/")
+  tab.click(look)
+  tab.focus(css(".stage"))
+  for key in keys { tab.press(key) }
+  by_keys = tab.texts(css(".probe *"))
+  tab.point_at(drawing, x, y)
+  expect by_keys.size == 2 and by_keys == tab.texts(css(".probe *"))
+}
+
 test "a click on soil selects its clip, and one on the sky selects nothing" {
   tab = open_tab("/")
   pull(tab, (300.0, 350.0), (300.0, 350.0))
