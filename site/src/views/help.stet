@@ -21,6 +21,9 @@ pub view Help() {
     </div>
     <h3>"Keys"</h3>
     <p>"On a clip, ← and → move it, and with Shift they move its end."</p>
+    <p>
+      "On the wall, the arrow keys point at soil, faster with Shift, and Enter selects its clip."
+    </p>
     <shortcuts.Sheet commands={commands.commands}/>
     <p class="muted">
       "The site and its finds are invented. Your stories are saved in this browser only."

@@ -25,6 +25,20 @@
 /* A finger can scroll the page by the picture, unless there's a line on it to drag. */
 .editing { touch-action: pinch-zoom }
 
+.stage:focus-visible { outline-offset: -3px }
+.sight {
+  position: absolute;
+  display: none;
+  width: 0.8rem;
+  height: 0.8rem;
+  translate: -50% -50%;
+  border: 2px solid #fff;
+  border-radius: 50%;
+  box-shadow: 0 0 0 1.5px #33241a;
+  pointer-events: none;
+}
+.stage:focus-visible .sight { display: block }
+
 .probe {
   position: absolute;
   display: grid;

@@ -8,17 +8,38 @@ import ../state/playhead
 import ../wording/names
 import ../wording/probe { Reading }
 
+// Where the arrow keys start to point, and how far each press goes along the wall and up it.
+const first_spot = Point { x: 12_000, height: 2000 }
+const step_along = 100
+const step_up = 20
+
 pub view Stage() {
   var pointed: Point? = none
+
+  live spot = @pointed else first_spot
 
   fn point(pointer: PointerEvent) {
     @pointed = frame.point_at(pointer.x, pointer.y, pointer.width)
   }
 
+  fn point_by_key(key: KeyEvent) {
+    if key.ctrl or key.meta or key.alt { return }
+    (right, up) = match key.key {
+      "ArrowLeft" => (-step_along, 0)
+      "ArrowRight" => (step_along, 0)
+      "ArrowUp" => (0, step_up)
+      "ArrowDown" => (0, -step_up)
+      else => return
+    }
+
+    key.prevent_default()
+    steps = if key.shift { 10 } else { 1 }
+    @pointed = Point.nearest(@spot.x + right * steps, @spot.height + up * steps)
+  }
+
   fn select_soil() {
-    place = @pointed else return
     if picture.look is :found { return }
-    if picture.patch_at(place) is some(patch) {
+    if picture.patch_at(@spot) is some(patch) {
       editor.select(patch.laid.clip)
     } else {
       editor.deselect()
@@ -28,7 +49,12 @@ pub view Stage() {
   <div
     class="stage"
     class.editing={editor.selected is not none}
-    role="presentation"
+    role="application"
+    tabindex="0"
+    aria-label="The soil. The arrow keys point at it, and Enter selects its clip."
+    on.keydown={point_by_key(event)}
+    on.keydown.enter={select_soil()}
+    on.blur={@pointed = none}
     on.click={
       point(event)
       select_soil()
@@ -43,7 +69,10 @@ pub view Stage() {
   >
     <Wall/>
     <Caption/>
-    if not editor.is_dragging and @pointed is some(place) { <Probe place={place}/> }
+    <Sight place={@spot}/>
+    <div role="status">
+      if not editor.is_dragging and @pointed is some(place) { <Probe place={place}/> }
+    </div>
   </div>
 }
 
@@ -75,6 +104,15 @@ fn reading_at(place: Point) -> Reading? {
   } else {
     probe.of_patch(patch, picture.section)
   }
+}
+
+// This stands in for the pointer while the keys are in use.
+view Sight(place: Point) {
+  <div
+    class="sight"
+    style.left="{frame.x_of(place.x) / frame.width * 100.0}%"
+    style.top="{frame.y_of(place.height) / frame.height * 100.0}%"
+  ></div>
 }
 
 // A label beside the pointer.
