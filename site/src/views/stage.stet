@@ -55,19 +55,23 @@ pub view Stage() {
     on.keydown={point_by_key(event)}
     on.keydown.enter={select_soil()}
     on.blur={@pointed = none}
-    on.click={
-      point(event)
-      select_soil()
-    }
-    on.pointermove={
-      point(event)
-      editor.drag_on_wall(event)
-    }
-    on.pointerleave={@pointed = none}
-    on.pointerup={editor.release(event)}
-    on.pointercancel={editor.cancel_drag()}
   >
-    <Wall/>
+    <div
+      role="presentation"
+      on.click={
+        point(event)
+        select_soil()
+      }
+      on.pointermove={
+        point(event)
+        editor.drag_on_wall(event)
+      }
+      on.pointerleave={@pointed = none}
+      on.pointerup={editor.release(event)}
+      on.pointercancel={editor.cancel_drag()}
+    >
+      <Wall/>
+    </div>
     <Caption/>
     <Sight place={@spot}/>
     <div role="status">
