@@ -5,7 +5,8 @@ layers formed. Each of their stories is a timeline of clips: silt settles, a ban
 channel is dug, a surface wears away. This page builds the cross section from the clips, holds it
 against the recorded contacts and dated finds, and points to the clips that contradict them.
 
-- **Play or scrub** to watch the wall form. Point at soil to see when it was laid and sealed.
+- **Play or scrub** to watch the wall form. Point at soil, with the mouse or the arrow keys, to see
+  when it was laid and sealed.
 - **Drag a clip,** or one of its ends, until the story fits. Select it to drag its line on the wall.
 - **Click a contradiction** to single out its place and its clips. *As found* shows the recorded
   wall, and *Compare* hatches what differs.
@@ -34,6 +35,15 @@ SPEC.md leaves these open. This is what the page does today.
   near, the lower is judged. It was sealed no later, so a tie never lets a story off.
 - **What about a contact that nobody recorded?** It's a contradiction once it's a meter long. All its
   stretches are added up, even where interleaved layers put one above another.
+- **Does it matter where a contact is?** No, a story only needs it somewhere. So a story can clear a
+  find by leaving it uncovered, though the wall shows it buried. In the chronicle, start the brown
+  silt's line at 10 m, and the celadon dish passes. Yet that silt covers other sand in 1180.
+- **Is lying on the bedrock a contact?** No. The feeder channel can be dug down to the rock, where
+  the wall has clay, and the story still fits.
+- **Which clip is blamed for a line that's in the wrong place?** It may not be that line's. A cut is
+  blamed for a face that it failed to make only if it comes within 0.9 m of it, and a deposit isn't
+  blamed for a contact that it failed to prevent, or for leaving another layer no room at all.
+- **Can a find be older than the timeline?** No, its year has to be from 700 to 1700.
 
 ## The rules, and what's proved
 
@@ -62,31 +72,35 @@ The proofs hold for any clips and any year. They are about the model, and not wh
 - **The record** lists each contact of its wall once, and no other.
 - **The verdict.** A story passes just when every find had time to get into its layer, the story has
   every contact of the wall and none the other way up, and any other contact is under a meter long.
-  Every contradiction that's reported is true of the story.
+  Every contradiction that's reported is true of the story, and a longer unrecorded contact is always
+  reported: by itself, as a wrong face, or as a pair that's upside down.
 - **Blame.** A missing layer, a find with no soil, and two layers that never meet all point to every
   clip that lays those layers. The last also points to any clip that parts the two along a quarter
-  of their recorded contact.
+  of their recorded contact, by lying between them, by cutting one away, or by lying against one
+  where the other was never laid.
+- **A typed year** becomes that end of its clip, to the nearest step that the timeline allows.
 - **The notebook.** Each trench keeps at least one story. Adding or removing a find changes no other
-  find and no story. The page never gives two stories the same id, and changing or deleting one
-  leaves the rest alone.
+  find and no story. No two stories have the same id, even in a notebook that was saved that way,
+  and Undo frees no id. Changing or deleting one story leaves the rest alone.
 
 **Where the proofs stop.** They take the height of a clip's line in each column, and of the bedrock,
 as given. They're about calls that return, so they don't rule out a panic, though indexes and ranges
 that aren't proved safe are checked at run time. So is whatever is read from a story file or the
-browser's storage: its years, places and number of clips, and that each trench has a story. The ids
-in a saved notebook aren't checked.
+browser's storage: its years, places and number of clips, and that each trench has a story.
 
 **These are only tested:**
 
 - The shape of a clip's line, with its slopes and ripple.
 - Which of several overlapping clips lays or cuts each millimeter. Columns, seals, faces and finds
   are compared with a model that works a millimeter at a time, over the whole timeline.
-- That a story which fails gets all its contradictions listed, apart from early sealings.
+- That a story which fails gets all its contradictions listed, apart from early sealings and
+  unrecorded contacts. That a wrong face is the one which the story has at the recorded place.
 - The rest of the blame, such as the cuts that could have made a face, and that no other clip is
-  blamed.
+  blamed. In each trench, one clip that's moved in time or is the wrong kind of cut gets blamed.
 - That each trench's own story passes, and the areas and the percentage.
 - That the page gives the rules the open story, its finished wall and all of its trench's finds.
-- All that the page draws and says, and dragging, Undo, saving, two tabs at once and story files.
+- All that the page draws and says, and dragging, Undo, saving and reading back, two tabs at once and
+  story files.
 
 ## Other things that you'd notice
 
@@ -100,7 +114,14 @@ in a saved notebook aren't checked.
 - The percentage of the wall that a story matches is for interest, and isn't part of the verdict.
 - A story holds up to 40 clips. Its file doesn't carry your own finds, and those can rule out even
   the trench's own story.
-- A change in another tab clears this tab's Undo.
+- A change in another tab clears this tab's Undo. A tab that slept through one catches up at its next
+  edit, and refuses that edit if the same story was changed.
+- A field is saved on Enter or when it's left, and a clip's name when the page closes too. If leaving
+  a field changes the verdict, what you clicked may move away and need a second click.
+- If the saved notebook can't be read, the page says so, shows the original stories, and offers the
+  saved text as a download until the next change. It can't open that file again.
+- A browser that's killed can lose the last minute of changes.
+- Long deposits that run together are slow to redraw, at up to a second for each edit.
 
 ## The code
 
