@@ -72,8 +72,8 @@ The proofs hold for any clips and any year. They are about the model, and not wh
 - **The record** lists each contact of its wall once, and no other.
 - **The verdict.** A story passes just when every find had time to get into its layer, the story has
   every contact of the wall and none the other way up, and any other contact is under a meter long.
-  Every contradiction that's reported is true of the story, and a longer unrecorded contact is always
-  reported: by itself, as a wrong face, or as a pair that's upside down.
+  Every contradiction that's reported is true of the story, and a longer unrecorded contact is
+  always reported: by itself, as a wrong face, or as a pair that's upside down.
 - **Blame.** A missing layer, a find with no soil, and two layers that never meet all point to every
   clip that lays those layers. The last also points to any clip that parts the two along a quarter
   of their recorded contact, by lying between them, by cutting one away, or by lying against one
@@ -99,8 +99,8 @@ browser's storage: its years, places and number of clips, and that each trench h
   blamed. In each trench, one clip that's moved in time or is the wrong kind of cut gets blamed.
 - That each trench's own story passes, and the areas and the percentage.
 - That the page gives the rules the open story, its finished wall and all of its trench's finds.
-- All that the page draws and says, and dragging, Undo, saving and reading back, two tabs at once and
-  story files.
+- All that the page draws and says, and dragging, Undo, saving and reading back, two tabs at once
+  and story files.
 
 ## Other things that you'd notice
 
@@ -114,10 +114,10 @@ browser's storage: its years, places and number of clips, and that each trench h
 - The percentage of the wall that a story matches is for interest, and isn't part of the verdict.
 - A story holds up to 40 clips. Its file doesn't carry your own finds, and those can rule out even
   the trench's own story.
-- A change in another tab clears this tab's Undo. A tab that slept through one catches up at its next
-  edit, and refuses that edit if the same story was changed.
-- A field is saved on Enter or when it's left, and a clip's name when the page closes too. If leaving
-  a field changes the verdict, what you clicked may move away and need a second click.
+- A change in another tab clears this tab's Undo. A tab that slept through one catches up at its
+  next edit, and refuses that edit if the same story was changed.
+- A field is saved on Enter or when it's left, and a clip's name when the page closes too. If
+  leaving a field changes the verdict, what you clicked may move away and need a second click.
 - If the saved notebook can't be read, the page says so, shows the original stories, and offers the
   saved text as a download until the next change. It can't open that file again.
 - A browser that's killed can lose the last minute of changes.
