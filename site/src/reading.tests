@@ -62,3 +62,12 @@ pub fn use_story_menu(tab: BrowserTab, item: Str) {
   tab.click("Story")
   tab.click(role(:menuitem, item))
 }
+
+// Enters some of the selected clip's line, whose fields start out folded away.
+pub fn enter_line(tab: BrowserTab, entries: List<(Text, Text)>) {
+  tab.click("Its line, in meters")
+  for (field, text) in entries { enter(tab, field, text) }
+}
+
+// The clips that the contradictions blame, card by card.
+pub fn culprits(tab: BrowserTab) -> List<Text> { tab.texts(css(".finding .culprit")) }

@@ -1,5 +1,5 @@
 import test_tabs { BrowserTab, css, open_tab, role }
-import ../reading { enter, headlines, open_story, select, use_story_menu }
+import ../reading { enter, enter_line, headlines, open_story, select, use_story_menu }
 
 with test_tabs
 
@@ -47,6 +47,16 @@ test "a cover in the timeline's last step counts, in the verdict and in the stor
   tab.click("Remove Button")
   open_story(tab, "One great king")
   expect tab.texts(css(".score"))[3] == "fits"
+}
+
+test "a visitor's own find has to be covered too, if the wall has it buried" {
+  tab = open_tab("/")
+  use_story_menu(tab, "Show a story that fits")
+  record(tab, "Ring", "900")
+  select(tab, "Brown silt settles")
+  enter_line(tab, [("Left end", "16")])
+  expect headlines(tab).has("Ring is left uncovered")
+  expect rings(tab) == ["Ring Gray silt 900 Contradicted: Left uncovered"]
 }
 
 test "a find's layer comes from the wall, whatever the open story has there" {

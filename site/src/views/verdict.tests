@@ -1,5 +1,7 @@
-import test_tabs { css, open_tab }
-import ../reading { headlines, open_story, year }
+import test_tabs { BrowserTab, css, open_tab }
+import ../reading {
+  add_clip, culprits, enter, enter_line, headlines, open_story, rows, select, use_story_menu, year,
+}
 
 with test_tabs
 
@@ -111,4 +113,131 @@ test "a contact that the story lacks is dotted in white, and one that it invents
   tab.click("Channel sand has a contact that nobody found")
   expect tab.attribute(css(".wanted"), "d") == ""
   expect (tab.attribute(css(".wrong"), "d") else "").starts_with("M0 354.0h.1M5 ")
+}
+
+fn start_brown_silt_at_10_m(tab: BrowserTab) {
+  select(tab, "Brown silt settles")
+  enter_line(tab, [("Left end", "10")])
+}
+
+fn dig_over_the_dish(tab: BrowserTab) {
+  add_clip(tab, "A channel is dug")
+  enter(tab, "Until", "1700")
+  enter(tab, "From", "1690")
+  enter_line(tab, [
+    ("Left end", "6"), ("Right end", "6.4"), ("Left level", "2.3"), ("Right level", "2.3"),
+  ])
+  expect rows(tab)[8] == "A channel is dug 1690–1700"
+}
+
+test "the chronicle can't clear the dish by leaving it uncovered" {
+  tab = open_tab("/")
+  start_brown_silt_at_10_m(tab)
+  expect headlines(tab) == [
+    "Gray silt is sealed 40 years too soon",
+    "Celadon dish is left uncovered",
+    "Second bank is sealed 90 years too soon",
+  ]
+}
+
+test "a find that's left uncovered is explained, pinned, blamed and listed" {
+  tab = open_tab("/")
+  use_story_menu(tab, "Show a story that fits")
+  start_brown_silt_at_10_m(tab)
+  expect headlines(tab) == ["Celadon dish is left uncovered"]
+  expect tab.texts(css(".finding p")) == [
+    "On the wall, the brown silt lies above it. This story ends with no other layer over its soil.",
+  ]
+  expect culprits(tab) == ["Channel sand settles", "Brown silt settles"]
+  expect tab.texts(css("#finds tbody tr:has(.against)"))
+    == ["Celadon dish Channel sand 1220 Contradicted: Left uncovered"]
+
+  // The dish is 6.2 m along and 1.7 m up.
+  expect tab.attribute(css(".pin"), "transform") == "translate(310 314)"
+}
+
+test "a cut that takes a find's cover away is blamed too" {
+  tab = open_tab("/")
+  use_story_menu(tab, "Show a story that fits")
+  dig_over_the_dish(tab)
+  expect headlines(tab) == ["Celadon dish is left uncovered"]
+  expect culprits(tab) == ["Channel sand settles", "Brown silt settles", "A channel is dug"]
+}
+
+test "a find that's sealed too soon, and then uncovered, is only reported as sealed" {
+  tab = open_tab("/")
+  before = headlines(tab)
+  dig_over_the_dish(tab)
+  expect headlines(tab) == before and before.size == 3
+}
+
+test "a missing layer stands for the finds that it leaves uncovered" {
+  tab = open_tab("/")
+  use_story_menu(tab, "Show a story that fits")
+  select(tab, "Brown silt settles")
+  tab.click("Remove")
+  expect headlines(tab) == ["Brown silt is missing"]
+  expect tab.texts(css("#finds tbody tr"))
+    .has("Celadon dish Channel sand 1220 Contradicted: Left uncovered")
+}
+
+test "a find that the wall doesn't bury needs no cover" {
+  tab = open_tab("/")
+  tab.click("The sluice")
+  use_story_menu(tab, "Show a story that fits")
+  expect headlines(tab) == []
+  expect tab.texts(css("#finds tbody tr"))
+    .has("Queen Lilavati coin Brick causeway 1197 Never sealed")
+}
+
+test "the long decline leaves the repair clay's coin uncovered" {
+  tab = open_tab("/")
+  tab.click("The breach")
+  open_story(tab, "A long decline")
+  expect headlines(tab) == [
+    "Yuan cash coin is left uncovered",
+    "Gray silt is sealed 20 years too soon",
+    "Brown silt lies on the wrong kind of face",
+    "Brown silt lies on the wrong kind of face",
+    "Brown silt never meets the green silt",
+    "Gray silt has a contact that nobody found",
+  ]
+}
+
+test "the other rivals in the sluice and the breach have just these contradictions" {
+  set_time_limit(120s)
+  tab = open_tab("/")
+  tab.click("The sluice")
+  expect headlines(tab) == [
+    "Channel sand is sealed 190 years too soon",
+    "Brown silt never meets the channel sand",
+    "Channel sand is under the lotus peat",
+    "Channel sand is under the flood gravel",
+  ]
+  open_story(tab, "It never ran dry")
+  expect headlines(tab) == [
+    "Lotus peat lies on the wrong kind of face",
+    "Lotus peat lies on the wrong kind of face",
+    "Brick causeway lies on the wrong kind of face",
+  ]
+  open_story(tab, "A pilgrims’ shortcut")
+  expect headlines(tab)
+    == ["Flood gravel is sealed 10 years too soon", "Lotus peat is under the brick causeway"]
+
+  tab.click("The breach")
+  expect headlines(tab) == [
+    "Longquan jar has no layer to lie in",
+    "Repair clay is under the lotus peat",
+    "Lotus peat never meets the first bank",
+    "Repair clay has a contact that nobody found",
+  ]
+  open_story(tab, "It never burst")
+  expect headlines(tab) == [
+    "Qingbai box lid has no layer to lie in",
+    "Yuan cash coin has no layer to lie in",
+    "Repair clay lies on the wrong kind of face",
+    "Lotus peat lies on the wrong kind of face",
+    "Flood gravel lies on the wrong kind of face",
+    "Flood gravel lies on the wrong kind of face",
+  ]
 }
