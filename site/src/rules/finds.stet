@@ -34,6 +34,21 @@ pub spec fn Find.is_held_by(self, host: Patch, column: Column) -> Bool {
   }
 }
 
+// The recorded wall has another layer above this find, in its column.
+pub spec fn Find.is_buried_in(self, wall: Section) -> Bool {
+  any patch in wall.columns[@at.column()].patches {
+    patch.layer != @layer and patch.bottom > @at.height
+  }
+}
+
+// The story has another layer, whichever it is, above the soil that holds this find.
+pub spec fn Find.is_covered_in(self, story: Section) -> Bool {
+  column = story.columns[@at.column()]
+  any host in column.patches {
+    @is_held_by(host, column) and any cover in column.patches { host.is_under(cover) }
+  }
+}
+
 // An object can be dropped or trodden into a layer for as long as that lies open. That includes the
 // year in which it's sealed.
 pub fn Find.dating(self, section: Section) -> Dating {

@@ -95,6 +95,13 @@ pub fn problems_with(story: Section, record: Record) -> List<Problem> {
     }
   }
 
+  // No story passes while it leaves bare a find that the wall shows buried.
+  claim if result.is_empty() {
+    every find in record.finds {
+      not find.is_buried_in(record.wall) or find.is_covered_in(story)
+    }
+  }
+
   // A contact that the wall lacks counts against a story once it's a meter long.
   claim if result.is_empty() {
     every contact: Contact {
