@@ -23,27 +23,25 @@ The page is written in Stet, whose pages are experimental. It has only been trie
     stet test           # runs the tests, some of them in Chromium
     stet release        # writes the site to site/dist
 
-## Open questions
+## How the evidence is read
 
-SPEC.md leaves these open. This is what the page does today.
-
-- **When is a layer sealed?** When another layer first covers it, in the find's own column. Until
-  then an object could be trodden in, even after the layer's clip has ended. A cut that later lays
-  the soil bare doesn't unseal it. An object that's made in the very year of the sealing passes.
-- **What if the story has a find's layer at another height?** The nearest soil of that layer in the
-  find's column is judged. If there's none, that's a contradiction too. Of two beds that are equally
-  near, the lower is judged. It was sealed no later, so a tie never lets a story off.
-- **What about a contact that nobody recorded?** It's a contradiction once it's a meter long. All its
-  stretches are added up, even where interleaved layers put one above another.
-- **Does it matter where a contact is?** No, a story only needs it somewhere. So a story can clear a
-  find by leaving it uncovered, though the wall shows it buried. In the chronicle, start the brown
-  silt's line at 10 m, and the celadon dish passes. Yet that silt covers other sand in 1180.
-- **Is lying on the bedrock a contact?** No. The feeder channel can be dug down to the rock, where
-  the wall has clay, and the story still fits.
-- **Which clip is blamed for a line that's in the wrong place?** It may not be that line's. A cut is
-  blamed for a face that it failed to make only if it comes within 0.9 m of it, and a deposit isn't
-  blamed for a contact that it failed to prevent, or for leaving another layer no room at all.
-- **Can a find be older than the timeline?** No, its year has to be from 700 to 1700.
+- **Soil is sealed when another layer first covers it,** in the find's own column. Until then an
+  object could be trodden in, even after the layer's clip has ended. A cut that later lays the soil
+  bare doesn't unseal it. An object that's made in the very year of the sealing passes.
+- **The nearest soil of a find's layer is judged,** in the find's column. If there's none, that's a
+  contradiction too. Of two beds that are equally near, the lower is judged.
+- **A buried find has to end up covered.** A find, even a visitor's own, is buried if the recorded
+  wall has another layer above it in its column. The finished story then needs some other layer,
+  whichever it is, above the soil that's judged. Otherwise the find is "left uncovered", even if its
+  cover was cut away. A find that's sealed too soon, or has no soil, gets only that report. If the
+  story has none of the wall's next layer anywhere, "is missing" stands for both.
+- **A contact that nobody recorded counts from a meter.** All its stretches are added up, even where
+  interleaved layers put one above another. A recorded contact may be anywhere.
+- **Lying on the bedrock isn't a contact.**
+- **Blame may miss a misplaced line.** A cut is blamed for a face that it failed to make only if it
+  comes within 0.9 m of it, and a deposit isn't blamed for a contact that it failed to prevent, or
+  for leaving another layer no room at all.
+- **A find's year** is from 700 to 1700.
 
 ## The rules, and what's proved
 
@@ -70,10 +68,15 @@ The proofs hold for any clips and any year. They are about the model, and not wh
 - **Faces.** A face is dug or worn just if a cut came down to it. The latest such cut was a channel
   if it's dug, and wear if it's worn.
 - **The record** lists each contact of its wall once, and no other.
-- **The verdict.** A story passes just when every find had time to get into its layer, the story has
-  every contact of the wall and none the other way up, and any other contact is under a meter long.
-  Every contradiction that's reported is true of the story, and a longer unrecorded contact is
-  always reported: by itself, as a wrong face, or as a pair that's upside down.
+- **The verdict.** A story passes just when every find had time to get into its layer, every buried
+  find is covered, the story has every contact of the wall and none the other way up, and any other
+  contact is under a meter long. Every contradiction that's reported is true of the story, and a
+  longer unrecorded contact is always reported: by itself, as a wrong face, or as a pair that's
+  upside down.
+- **Uncovered finds.** A buried find that had time to get in, and is left bare, is always reported:
+  with the wall's next layer above it, or as that layer being missing. It points to the clip that
+  laid its soil, every clip that lays that next layer, any cut that took a cover off that soil, and
+  no other clip.
 - **Blame.** A missing layer, a find with no soil, and two layers that never meet all point to every
   clip that lays those layers. The last also points to any clip that parts the two along a quarter
   of their recorded contact, by lying between them, by cutting one away, or by lying against one
@@ -93,8 +96,9 @@ browser's storage: its years, places and number of clips, and that each trench h
 - The shape of a clip's line, with its slopes and ripple.
 - Which of several overlapping clips lays or cuts each millimeter. Columns, seals, faces and finds
   are compared with a model that works a millimeter at a time, over the whole timeline.
-- That a story which fails gets all its contradictions listed, apart from early sealings and
-  unrecorded contacts. That a wrong face is the one which the story has at the recorded place.
+- That a story which fails gets all its contradictions listed, apart from early sealings, uncovered
+  finds and unrecorded contacts. That a wrong face is the one which the story has at the recorded
+  place.
 - The rest of the blame, such as the cuts that could have made a face, and that no other clip is
   blamed. In each trench, one clip that's moved in time or is the wrong kind of cut gets blamed.
 - That each trench's own story passes, and the areas and the percentage.

@@ -32,13 +32,13 @@ fn wanted_touches(problem: Problem, record: Record) -> List<Touch> {
       record.touches.filter(touch => touch.upper.layer == layer or touch.lower.layer == layer)
     :reversed(pair) | :apart(pair) => record.touches_between(pair)
     :other_face(contact, _) => record.touches_of(contact)
-    :sealed_early(_, _, _) | :adrift(_) | :unrecorded(_) => []
+    :sealed_early(_, _, _) | :uncovered(_, _, _) | :adrift(_) | :unrecorded(_) => []
   }
 }
 
 // A problem that has no contact to mark is about a find.
 fn find_in(problem: Problem, record: Record) -> Find {
-  if problem is :sealed_early(find, _, _) | :adrift(find) { return find }
+  if problem is :sealed_early(find, _, _) | :uncovered(find, _, _) | :adrift(find) { return find }
   record.finds.first_where(find => problem == :missing(find.layer))
     else panic("the problem has no place")
 }

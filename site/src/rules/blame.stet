@@ -1,5 +1,5 @@
 // Traces a contradiction back to the clips that brought it about.
-import ./column { Column }
+import ./column { Column, Patch }
 import ./contacts { Contact, Pair, Touch }
 import ./finds { Find }
 import ./layers { Layer }
@@ -16,6 +16,17 @@ pub fn culprits(problem: Problem, story: Section, record: Record) -> List<Size> 
   // A layer that was sealed too early points to the clip that laid it and the one that covered it.
   claim if problem is :sealed_early(_, host, seal) {
     result.has(host.laid.clip) and result.has(seal.clip)
+  }
+
+  // A find that's left uncovered points to the clip that laid its soil, to those that lay the layer
+  // that should cover it, to any cut that took a cover off it, and to no other.
+  claim if problem is :uncovered(find, host, cover) {
+    every clip: Size {
+      result.has(clip)
+        == (clip == host.laid.clip
+          or deposits(clip, cover, story)
+          or uncovers(clip, host, story.columns[find.at.column()]))
+    }
   }
 
   // Two layers that never meet point to any clip that parts them along a quarter of their contact.
@@ -44,6 +55,9 @@ pub fn culprits(problem: Problem, story: Section, record: Record) -> List<Size> 
 
   clips: List<Size> = match problem {
     :sealed_early(_, host, seal) => [host.laid.clip, seal.clip]
+    :uncovered(find, host, cover) => [host.laid.clip]
+      + depositors(story, cover)
+      + uncoverers(story.columns[find.at.column()], host)
     :adrift(find) => displacers(find, story)
     :missing(layer) => losers(layer, story, record)
     :reversed(pair) => offenders(problem, story) + cuts_between(pair, story, record)
@@ -95,6 +109,20 @@ spec fn deposits(clip: Size, layer: Layer, story: Section) -> Bool {
 fn removers(column: Column, layer: Layer) -> List<Size> {
   if column.patches.any(patch => patch.layer == layer) { return [] }
   column.losses.filter(loss => loss.layer == layer).map(loss => loss.cut.clip)
+}
+
+// The cuts that took another layer off this soil. Whatever was cut after it was laid lay above it.
+fn uncoverers(column: Column, soil: Patch) -> List<Size> {
+  claim every clip: Size { result.has(clip) == uncovers(clip, soil, column) }
+
+  covers = column.losses.filter(loss => loss.layer != soil.layer and loss.cut.year > soil.laid.year)
+  covers.map(loss => loss.cut.clip)
+}
+
+spec fn uncovers(clip: Size, soil: Patch, column: Column) -> Bool {
+  opaque
+
+  any loss in column.losses { loss.cut.clip == clip and soil.was_under(loss) }
 }
 
 // The clips of a find's layer, and the cuts that took it from the find's column. If it was never

@@ -143,3 +143,22 @@ test "a contact is at fault only where it has the wrong face" {
     expect not touches.is_empty() and touches.all(touch => touch.lower.face is :dug)
   }
 }
+
+test "an uncovered find points to the cuts that took a cover off its soil, and to no other cut" {
+  coin = Find { name: "Coin", layer: :marsh_clay, at: Point { x: 3000, height: 1000 }, made: 800 }
+  record = Record(Section.finished(pond()), [coin])
+  story = Section.finished(
+    pond() + [
+      // The first of these cuts takes only clay, and the next two take silt off the coin's clay.
+      flat(:wear, 900, 910, 1400, 2000, 4000),
+      flat(:channel, 1400, 1410, 2000, 3000, 3000),
+      flat(:channel, 1500, 1510, 1200, 3000, 3000),
+      // This one is somewhere else, and so is this heap of the covering layer.
+      flat(:channel, 1600, 1610, 1200, 20_000, 20_000),
+      flat(:bank(:gray_silt), 1650, 1660, 2600, 24_000, 24_000),
+    ]
+  )
+  problem = verdict.problems_with(story, record)[0]
+  expect problem is :uncovered(_, _, :gray_silt)
+  expect culprits(problem, story, record) == [0, 1, 5, 6, 8]
+}

@@ -1,4 +1,4 @@
-// Dated objects, and whether a story gives each one time to get into its layer.
+// Dated objects, and whether a story gives each one time to get into its layer, and then buries it.
 import ./column { Act, Column, Patch }
 import ./layers { Layer }
 import ./measures { Height, Point, Year }
@@ -7,8 +7,13 @@ import ./section { Section }
 // An object that was dug out of `layer`. It can't have been made before the year `made`.
 pub data Find { name: Text, layer: Layer, at: Point, made: Year }
 
-// What a story makes of a find. It's adrift if the story has none of its layer at that place.
-pub type Dating = possible(host: Patch) | sealed_early(host: Patch, seal: Act) | adrift
+// What a story makes of a find. It's uncovered if the story ends with no other layer over its soil,
+// where the wall has `cover`. It's adrift if the story has none of its layer at that place.
+pub type Dating =
+  | possible(host: Patch)
+  | sealed_early(host: Patch, seal: Act)
+  | uncovered(host: Patch, cover: Layer)
+  | adrift
 
 // A story may put a layer a little higher or lower than it was found. So a find is held by the
 // nearest soil of its own layer, in its own column. Of two that are equally near, it's the lower.
@@ -41,6 +46,22 @@ pub spec fn Find.is_buried_in(self, wall: Section) -> Bool {
   }
 }
 
+// Returns the next layer above this find on the recorded wall, or none if it isn't buried.
+pub fn Find.cover_on(self, wall: Section) -> Layer? {
+  spec patches = wall.columns[@at.column()].patches
+  claim (result is not none) == @is_buried_in(wall)
+  claim if result is some(layer) {
+    layer != @layer and any next in patches {
+      next.layer == layer and next.bottom > @at.height and every other in patches {
+        other.layer == @layer or other.bottom <= @at.height or other.bottom >= next.bottom
+      }
+    }
+  }
+
+  column = wall.columns[@at.column()]
+  column.patches.first_where(patch => patch.bottom > @at.height and patch.layer != @layer)?.layer
+}
+
 // The story has another layer, whichever it is, above the soil that holds this find.
 pub spec fn Find.is_covered_in(self, story: Section) -> Bool {
   column = story.columns[@at.column()]
@@ -50,25 +71,26 @@ pub spec fn Find.is_covered_in(self, story: Section) -> Bool {
 }
 
 // An object can be dropped or trodden into a layer for as long as that lies open. That includes the
-// year in which it's sealed.
-pub fn Find.dating(self, section: Section) -> Dating {
+// year in which it's sealed. `section` is the story's, and `wall` is the record's.
+pub fn Find.dating(self, section: Section, wall: Section) -> Dating {
   spec column = section.columns[@at.column()]
   claim match result {
-    :possible(host) => @is_held_by(host, column) and not host.was_sealed_by(@made - 1)
+    :possible(host) | :uncovered(host, _) =>
+      @is_held_by(host, column) and not host.was_sealed_by(@made - 1)
     :sealed_early(host, seal) =>
       @is_held_by(host, column) and host.sealed == seal and seal.year < @made
     :adrift => every patch in column.patches { patch.layer != @layer }
   }
 
   // No object is accepted when it would have had to pass through an older layer to get there.
-  claim if result is :possible(host) {
+  claim if result is :possible(host) | :uncovered(host, _) {
     every above in column.patches {
       above.bottom < host.top or above.layer == @layer or above.laid.year >= @made
     }
   }
 
   // That's so even if the older layer has since been cut away.
-  claim if result is :possible(host) {
+  claim if result is :possible(host) | :uncovered(host, _) {
     every cover in column.losses { not host.was_under(cover) or cover.laid.year >= @made }
   }
 
@@ -86,7 +108,7 @@ pub fn Find.dating(self, section: Section) -> Dating {
   }
 
   // A tie never lets a story off: no soil of the layer that's as near was sealed too early.
-  claim if result is :possible(host) {
+  claim if result is :possible(host) | :uncovered(host, _) {
     every other in column.patches {
       if other.layer == @layer and gap(other, @at.height) <= gap(host, @at.height) {
         not other.was_sealed_by(@made - 1)
@@ -94,7 +116,18 @@ pub fn Find.dating(self, section: Section) -> Dating {
     }
   }
 
-  host = @host_in(section.columns[@at.column()]) else return :adrift
+  // A find that had time to get into its soil is refused just if it's buried, and is left bare.
+  claim if result is :possible(_) { not @is_buried_in(wall) or @is_covered_in(section) }
+  claim if result is :uncovered(_, cover) {
+    @cover_on(wall) == cover and not @is_covered_in(section)
+  }
+
+  ground = section.columns[@at.column()]
+  host = @host_in(ground) else return :adrift
   if host.sealed is some(seal) and seal.year < @made { return :sealed_early(host, seal) }
+
+  // A seal outlasts its cover, so it doesn't show that the soil is still covered.
+  is_bare = ground.patches.all(patch => patch.layer == @layer or patch.bottom < host.top)
+  if is_bare and @cover_on(wall) is some(cover) { return :uncovered(host, cover) }
   :possible(host)
 }

@@ -1,7 +1,10 @@
 import ./clips { Clip }
 import ./grains { pile_at }
-import ./measures { Height }
+import ./measures { Along, Height }
 import ./sketches { Sketch, flat }
+
+// A record that buries no find, so that only the dates count.
+const bare_wall = Section.finished([])
 
 fn coin(made: Year, height: Height = 1500) -> Find {
   Find { name: "Coin", layer: :marsh_clay, at: Point { x: 5000, height }, made }
@@ -9,10 +12,10 @@ fn coin(made: Year, height: Height = 1500) -> Find {
 
 // Returns the clip and the year that sealed the find's soil too early, if any did.
 fn early_seal(find: Find, clips: [Clip]) -> (Int, Int)? {
-  match find.dating(Section.finished(clips)) {
+  match find.dating(Section.finished(clips), bare_wall) {
     :sealed_early(_, seal) => (Int(seal.clip), Int(seal.year))
     :possible(_) => none
-    :adrift => panic("the find has no soil")
+    :uncovered(_, _) | :adrift => panic("the find has no soil, or no cover")
   }
 }
 
@@ -71,8 +74,35 @@ test "a find that's midway between two beds of its layer is judged in the lower 
 
 test "a find is adrift if its soil was dug away, or never laid" {
   channel = flat(:channel, 900, 950, 0, 4000, 6000)
-  expect coin(800).dating(Section.finished([clay(), channel])) == :adrift
-  expect coin(800).dating(Section.finished([])) == :adrift
+  expect coin(800).dating(Section.finished([clay(), channel]), bare_wall) == :adrift
+  expect coin(800).dating(bare_wall, bare_wall) == :adrift
+}
+
+// Returns the layer that the wall has over a coin in the clay, if the story leaves that uncovered.
+fn lacking_cover(story: [Clip], wall: [Clip], height: Height = 1500) -> Layer? {
+  dating = coin(800, height).dating(Section.finished(story), Section.finished(wall))
+  if dating is :uncovered(_, cover) { cover } else { none }
+}
+
+test "a buried find needs some cover at the end, and it may be any other layer" {
+  silt = flat(:silt(:gray_silt), 900, 950, 3000)
+  wall = [clay(), silt, flat(:silt(:brown_silt), 1000, 1100, 4000)]
+  expect lacking_cover([clay()], wall) == :gray_silt
+  expect lacking_cover([clay(), flat(:silt(:marsh_clay), 900, 950, 3000)], wall) == :gray_silt
+  expect lacking_cover([clay(), silt, flat(:wear, 1000, 1050, 1800)], wall) == :gray_silt
+  expect lacking_cover([clay(), silt, flat(:wear, 1000, 1050, 2100)], wall) is none
+  expect lacking_cover([clay(), flat(:silt(:lotus_peat), 900, 950, 3000)], wall) is none
+}
+
+test "a layer that's below a find doesn't bury it, or cover it" {
+  beds = [
+    clay(),
+    flat(:silt(:gray_silt), 900, 950, 3000),
+    flat(:silt(:marsh_clay), 1000, 1100, 4000),
+  ]
+  expect lacking_cover([clay()], beds, height: 3500) is none
+  expect lacking_cover(beds, beds + [flat(:silt(:brown_silt), 1200, 1300, 4500)], height: 3500)
+    == :brown_silt
 }
 
 // This watches the wall being built, and makes no use of the seals that the patches keep.
@@ -96,7 +126,7 @@ test "a find is flagged just if another layer was ever seen over its soil before
 
   for made in 700..=800 {
     find = Find { name: "Coin", layer: host.layer, at: Point.nearest(x, host.bottom), made }
-    expect (find.dating(section) is :sealed_early(_, _))
+    expect (find.dating(section, bare_wall) is :sealed_early(_, _))
       == (first_covered is some(year) and year < made)
   }
 }
@@ -117,11 +147,40 @@ test "a find anywhere on the wall is judged by the nearest grain of its layer" (
     seal = if nearest is some(depth) { pile.grains[depth].sealed } else { none }
     sealed_in = seal?.year else 1700
     for made in [700, sealed_in, min(sealed_in + 1, 1700), 1700] {
-      match (Find { name: "Coin", layer, at, made }).dating(section) {
+      match (Find { name: "Coin", layer, at, made }).dating(section, bare_wall) {
         :adrift => expect nearest is none
         :possible(_) => expect nearest is not none and made <= sealed_in
+        :uncovered(_, _) => panic("the wall buries nothing")
         :sealed_early(_, found) => expect found == seal and made > sealed_in
       }
     }
+  }
+}
+
+test "a find is left uncovered just if the wall has grains of another layer over it, and the story has none" (
+  on_wall: List<Sketch>,
+  in_story: List<Sketch>,
+  x: Along,
+) {
+  set_time_limit(120s)
+  index = x / 100
+  wall_clips = on_wall.map(sketch => sketch.clip())
+  story_clips = wall_clips[..wall_clips.size / 2] + in_story.map(sketch => sketch.clip())
+  (wall, story) = (Section.finished(wall_clips), Section.finished(story_clips))
+  rock = wall.columns[index].rock
+  found = pile_at(wall_clips, rock, index * 100, 1700).grains.map(grain => grain.layer)
+  told = pile_at(story_clips, rock, index * 100, 1700).grains.map(grain => grain.layer)
+  for depth in 0..found.size by 250 {
+    layer = found[depth]
+    judged = List
+      .filled_by(told.size, other => other)
+      .filter(other => told[other] == layer)
+      .min_by(other => ((other - depth).abs(), other))
+    is_bare = judged is some(grain) and told[grain..].all(above => above == layer)
+    wanted = if is_bare { found[depth..].first_where(above => above != layer) } else { none }
+
+    find = Find { name: "Coin", layer, at: Point.nearest(index * 100, rock + depth), made: 700 }
+    lacking = if find.dating(story, wall) is :uncovered(_, cover) { some(cover) } else { none }
+    expect lacking == wanted
   }
 }

@@ -31,6 +31,7 @@ pub type Record {
 // A way in which a story contradicts the record.
 pub type Problem =
   | sealed_early(find: Find, host: Patch, seal: Act)
+  | uncovered(find: Find, host: Patch, cover: Layer)
   | adrift(Find)
   | missing(Layer)
   | reversed(Pair)
@@ -70,14 +71,21 @@ pub fn Record.touches_between(self, pair: Pair) -> List<Touch> {
 pub fn problems_with(story: Section, record: Record) -> List<Problem> {
   // A layer that was sealed before one of its finds could have been made is always reported.
   claim every find in record.finds {
-    if find.dating(story) is :sealed_early(host, seal) {
+    if find.dating(story, record.wall) is :sealed_early(host, seal) {
       result.has(:sealed_early(find, host, seal))
+    }
+  }
+
+  // So is a buried find that's left bare, unless the whole layer that should cover it is missing.
+  claim every find in record.finds {
+    if find.dating(story, record.wall) is :uncovered(host, cover) {
+      result.has(:uncovered(find, host, cover)) or result.has(:missing(cover))
     }
   }
 
   // A story that passes has a place for every find, and has every contact the right way up.
   claim if result.is_empty() {
-    every find in record.finds { find.dating(story) is :possible(_) }
+    every find in record.finds { find.dating(story, record.wall) is :possible(_) }
   }
 
   claim if result.is_empty() {
@@ -126,23 +134,47 @@ pub fn problems_with(story: Section, record: Record) -> List<Problem> {
   claim if fits(story, record) { result.is_empty() }
 
   touches = contacts.touches_in(story)
-  of_finds = record.finds.filter_map(find => problem_with_find(find, story))
+  of_finds = problems_with_finds(story, record)
   of_contacts = record.contacts.flat_map(
     contact => problems_with_contact(contact, story, touches, record.touches)
   )
 
+  prove not fits(story, record) or of_finds.is_empty()
+  prove not fits(story, record)
+    or every contact in record.contacts { contact.fit(touches, record.touches) is :agrees }
+  prove not fits(story, record) or of_contacts.is_empty()
+
+  prove every find in record.finds {
+    if find.dating(story, record.wall) is :uncovered(host, cover) {
+      of_finds.has(:uncovered(find, host, cover)) or of_finds.has(:missing(cover))
+    }
+  }
+
+  prove every problem in of_contacts { problem.is_true_of(story, record) }
+  prove every contact in record.contacts {
+    not of_contacts.is_empty() or contact.fit(touches, record.touches) is :agrees
+  }
+
   // A missing layer or a misplaced pair is reported once, however much evidence it spoils.
-  without_repeats(of_finds + of_contacts + extras(touches, record, of_contacts))
+  spec first = of_finds
+  problems = without_repeats(of_finds + of_contacts + extras(touches, record, of_contacts))
+  prove every problem in first { problems.has(problem) }
+
+  problems
 }
 
 spec fn Problem.is_true_of(self, story: Section, record: Record) -> Bool {
   match self {
     :sealed_early(find, host, seal) =>
-      record.finds.has(find) and find.dating(story) == :sealed_early(host, seal)
-    :adrift(find) =>
-      record.finds.has(find) and find.dating(story) is :adrift and has_soil(story, find.layer)
+      record.finds.has(find) and find.dating(story, record.wall) == :sealed_early(host, seal)
+    :uncovered(find, host, cover) => record.finds.has(find)
+      and find.dating(story, record.wall) == :uncovered(host, cover)
+      and has_soil(story, cover)
+    :adrift(find) => record.finds.has(find)
+      and find.dating(story, record.wall) is :adrift
+      and has_soil(story, find.layer)
     :missing(layer) => not has_soil(story, layer)
-      and ((any find in record.finds { find.layer == layer })
+      and ((any find in record.finds { find.layer == layer or find.cover_on(record.wall) == layer })
         or any contact in record.contacts { contact.upper == layer or contact.lower == layer })
     :reversed(pair) => any contact in record.contacts {
       contact.pair() == pair and contacts.shows_reversed(story, contact)
@@ -166,7 +198,10 @@ spec fn has_soil(story: Section, layer: Layer) -> Bool {
 }
 
 spec fn fits(story: Section, record: Record) -> Bool {
-  are_finds_possible = every find in record.finds { find.dating(story) is :possible(_) }
+  are_finds_possible = every find in record.finds {
+    find.dating(story, record.wall) is :possible(_)
+  }
+
   are_contacts_right = every contact: Contact {
     if contacts.shows(record.wall, contact) {
       contacts.shows(story, contact) and not contacts.shows_reversed(story, contact)
@@ -178,10 +213,30 @@ spec fn fits(story: Section, record: Record) -> Bool {
   are_finds_possible and are_contacts_right
 }
 
-fn problem_with_find(find: Find, story: Section) -> Problem? {
-  match find.dating(story) {
+fn problems_with_finds(story: Section, record: Record) -> List<Problem> {
+  claim every problem in result { problem.is_true_of(story, record) }
+  claim every find in record.finds {
+    match find.dating(story, record.wall) {
+      :possible(_) => true
+      :sealed_early(host, seal) => result.has(:sealed_early(find, host, seal))
+      :uncovered(host, cover) =>
+        result.has(:uncovered(find, host, cover)) or result.has(:missing(cover))
+      :adrift => result.has(:adrift(find)) or result.has(:missing(find.layer))
+    }
+  }
+
+  claim result.is_empty()
+    == every find in record.finds { find.dating(story, record.wall) is :possible(_) }
+
+  record.finds.filter_map(find => problem_with_find(find, story, record.wall))
+}
+
+fn problem_with_find(find: Find, story: Section, wall: Section) -> Problem? {
+  match find.dating(story, wall) {
     :possible(_) => none
     :sealed_early(host, seal) => :sealed_early(find, host, seal)
+    :uncovered(host, cover) if story.has_layer(cover) => :uncovered(find, host, cover)
+    :uncovered(_, cover) => :missing(cover)
     :adrift if story.has_layer(find.layer) => :adrift(find)
     :adrift => :missing(find.layer)
   }
@@ -202,7 +257,7 @@ fn problems_with_contact(
       :apart(pair) => pair == contact.pair() and fit is :apart
       :missing(layer) =>
         (layer == contact.upper or layer == contact.lower) and not has_soil(story, layer)
-      :sealed_early(_, _, _) | :adrift(_) | :unrecorded(_) => false
+      :sealed_early(_, _, _) | :uncovered(_, _, _) | :adrift(_) | :unrecorded(_) => false
     }
   }
 

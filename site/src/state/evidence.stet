@@ -47,7 +47,7 @@ fn findings_in(story: Section, against: Record) -> List<Finding> {
 
 pub fn topic_of(problem: Problem) -> Topic {
   match problem {
-    :sealed_early(find, _, _) | :adrift(find) => :find(find)
+    :sealed_early(find, _, _) | :uncovered(find, _, _) | :adrift(find) => :find(find)
     :missing(layer) => :layer(layer)
     :reversed(pair) | :apart(pair) => :pair(pair)
     :other_face(contact, _) | :unrecorded(contact) => :contact(contact)

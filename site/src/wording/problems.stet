@@ -8,6 +8,7 @@ pub fn headline(problem: Problem) -> Text {
   match problem {
     :sealed_early(find, _, seal) =>
       "{find.layer.label} is sealed {(find.made - seal.year).with_noun("year", "years")} too soon"
+    :uncovered(find, _, _) => "{find.name} is left uncovered"
     :adrift(find) => "{find.name} has no layer to lie in"
     :missing(layer) => "{layer.label} is missing"
     :reversed(pair) => "{pair.upper.label} is under {soil(pair.lower)}"
@@ -20,6 +21,8 @@ pub fn headline(problem: Problem) -> Text {
 pub fn explanation(problem: Problem, story: Section) -> Text {
   match problem {
     :sealed_early(find, _, seal) => "{find.name}, found inside it, can’t have been made before {find.made}. This story covers that soil in {seal.year}."
+    :uncovered(_, _, cover) =>
+      "On the wall, {soil(cover)} lies above it. This story ends with no other layer over its soil."
     :adrift(find) => "It was found in {soil(find.layer)}, {names.meters(find.at.x)} along the wall. This story leaves none there."
     :missing(layer) => why_missing(layer, story)
     :reversed(pair) =>

@@ -2,7 +2,7 @@
 import fields
 import ./names
 import ../rules/contacts { Contact, Fit }
-import ../rules/finds { Find }
+import ../rules/finds { Dating, Find }
 import ../rules/section { Section }
 import ../rules/verdict { Record }
 
@@ -13,11 +13,13 @@ pub data ContactRow { upper: Text, lying: Text, lower: Text, verdict: Text, agre
 pub ContactRow is fields.Fields
 
 pub fn find_rows(record: Record, story: Section) -> List<FindRow> {
-  List.filled_by(record.finds.size, position => find_row(position, record.finds[position], story))
+  List.filled_by(record.finds.size, position => {
+    find = record.finds[position]
+    find_row(position, find, find.dating(story, record.wall))
+  })
 }
 
-fn find_row(position: Size, find: Find, story: Section) -> FindRow {
-  dating = find.dating(story)
+fn find_row(position: Size, find: Find, dating: Dating) -> FindRow {
   verdict: Text = match dating {
     :possible(host) => if host.sealed is some(seal) {
       "Sealed in {seal.year}"
@@ -25,6 +27,7 @@ fn find_row(position: Size, find: Find, story: Section) -> FindRow {
       "Never sealed"
     }
     :sealed_early(_, seal) => "Sealed in {seal.year}"
+    :uncovered(_, _) => "Left uncovered"
     :adrift => "No such soil there"
   }
 
