@@ -1,5 +1,5 @@
 import test_tabs { css, open_tab }
-import ../reading { open_story }
+import ../reading { open_story, use_story_menu }
 
 with test_tabs
 
@@ -41,4 +41,14 @@ test "a story without the drought has undisturbed faces where the wall has worn 
   tab.click("The sluice")
   open_story(tab, "It never ran dry")
   expect tab.texts(css("#contacts .against")) == List.filled(3, "Contradicted: Face is undisturbed")
+}
+
+test "each trench's own story has all its contacts, down to the clay on the bedrock" {
+  (trench, count) = each(("The east bank", 14), ("The sluice", 16), ("The breach", 21))
+  tab = open_tab("/")
+  tab.click(trench)
+  use_story_menu(tab, "Show a story that fits")
+  expect tab.has_text(css(".agreement"), "all {count} recorded contacts")
+  listed = tab.texts(css("#contacts tbody tr"))
+  expect listed.size == count and listed.last() == "Marsh clay lies on Bedrock Agrees"
 }

@@ -241,3 +241,27 @@ test "the other rivals in the sluice and the breach have just these contradictio
     "Flood gravel lies on the wrong kind of face",
   ]
 }
+
+fn dig_the_feeder_down_to(tab: BrowserTab, level: Str) {
+  use_story_menu(tab, "Show a story that fits")
+  select(tab, "Feeder channel is dug")
+  enter_line(tab, [("Left level", level), ("Right level", level)])
+}
+
+test "sand on the bedrock is a contact that nobody found, and is marked and blamed" {
+  tab = open_tab("/")
+  dig_the_feeder_down_to(tab, "0.30")
+  expect headlines(tab) == ["Channel sand has a contact that nobody found"]
+  expect tab.texts(css(".finding p"))
+    == ["In this story, the channel sand lies on the bedrock. The wall shows that nowhere."]
+  expect culprits(tab) == ["Feeder channel is dug", "Channel sand settles"]
+
+  // There's a dot for each 10 cm.
+  expect (tab.attribute(css(".wrong"), "d") else "").bytes.count(byte => byte == 'M') == 22
+}
+
+test "less than a meter of sand on the bedrock could have been missed" {
+  tab = open_tab("/")
+  dig_the_feeder_down_to(tab, "0.35")
+  expect tab.texts(css(".verdict h2")) == ["This story fits the evidence"]
+}
