@@ -64,6 +64,14 @@ spec fn length_up_to(count: Int, patches: [Patch], column: Size, contact: Contac
   length_up_to(count - 1, patches, column, contact) + if is_here { column_width(column) } else { 0 }
 }
 
+// How much of the bedrock has this layer directly on it, in the section's first so many columns.
+pub spec fn length_on_rock(columns: Int, section: Section, layer: Layer) -> Int {
+  if not (0 < columns <= section.columns.size) { return 0 }
+  is_lowest = section.columns[columns - 1].patches.first()?.layer == layer
+  length_on_rock(columns - 1, section, layer)
+    + if is_lowest { column_width(columns - 1) } else { 0 }
+}
+
 pub spec fn length_among(touches: [Touch], contact: Contact) -> Int {
   touches.sum(touch => if touch.contact() == contact { column_width(touch.column) } else { 0 })
 }

@@ -117,6 +117,14 @@ pub fn problems_with(story: Section, record: Record) -> List<Problem> {
     }
   }
 
+  // No story passes with a meter of a layer on the bedrock, unless the wall has that layer there.
+  claim if result.is_empty() {
+    every layer: Layer {
+      contacts.length_on_rock(story.columns.size, story, layer) < 1000
+        or any column in record.wall.columns { column.patches.first()?.layer == layer }
+    }
+  }
+
   // No other problem hides such a contact, unless it names that face or has the pair upside down.
   claim every contact: Contact {
     contacts.shows(record.wall, contact)
