@@ -37,7 +37,9 @@ The page is written in Stet, whose pages are experimental. It has only been trie
   story has none of the wall's next layer anywhere, "is missing" stands for both.
 - **A contact that nobody recorded counts from a meter.** All its stretches are added up, even where
   interleaved layers put one above another. A recorded contact may be anywhere.
-- **Lying on the bedrock isn't a contact.**
+- **Lying directly on the bedrock is a contact,** with just one kind of face. Bare rock isn't one.
+  A layer that shouldn't be on the rock points to the clips that laid that soil, and to any cut that
+  reached the rock there.
 - **Blame may miss a misplaced line.** A cut is blamed for a face that it failed to make only if it
   comes within 0.9 m of it, and a deposit isn't blamed for a contact that it failed to prevent, or
   for leaving another layer no room at all.
@@ -68,6 +70,8 @@ The proofs hold for any clips and any year. They are about the model, and not wh
 - **Faces.** A face is dug or worn just if a cut came down to it. The latest such cut was a channel
   if it's dug, and wear if it's worn.
 - **The record** lists each contact of its wall once, and no other.
+- **The bedrock.** No story passes with a meter of a layer on the rock, unless the wall has that
+  layer on the rock too.
 - **The verdict.** A story passes just when every find had time to get into its layer, every buried
   find is covered, the story has every contact of the wall and none the other way up, and any other
   contact is under a meter long. Every contradiction that's reported is true of the story, and a
@@ -80,7 +84,7 @@ The proofs hold for any clips and any year. They are about the model, and not wh
 - **Blame.** A missing layer, a find with no soil, and two layers that never meet all point to every
   clip that lays those layers. The last also points to any clip that parts the two along a quarter
   of their recorded contact, by lying between them, by cutting one away, or by lying against one
-  where the other was never laid.
+  where the other was never laid. The same goes for a layer that never meets the bedrock.
 - **A typed year** becomes that end of its clip, to the nearest step that the timeline allows.
 - **The notebook.** Each trench keeps at least one story. Adding or removing a find changes no other
   find and no story. No two stories have the same id, even in a notebook that was saved that way,
@@ -99,8 +103,9 @@ browser's storage: its years, places and number of clips, and that each trench h
 - That a story which fails gets all its contradictions listed, apart from early sealings, uncovered
   finds and unrecorded contacts. That a wrong face is the one which the story has at the recorded
   place.
-- The rest of the blame, such as the cuts that could have made a face, and that no other clip is
-  blamed. In each trench, one clip that's moved in time or is the wrong kind of cut gets blamed.
+- The rest of the blame, such as the cuts that could have made a face or that reached the rock, and
+  that no other clip is blamed. In each trench, one clip that's moved in time or is the wrong kind
+  of cut gets blamed.
 - That each trench's own story passes, and the areas and the percentage.
 - That the page gives the rules the open story, its finished wall and all of its trench's finds.
 - All that the page draws and says, and dragging, Undo, saving and reading back, two tabs at once

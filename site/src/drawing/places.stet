@@ -29,7 +29,7 @@ pub fn places_of(problem: Problem, number: Int, story: Section, record: Record) 
 fn wanted_touches(problem: Problem, record: Record) -> List<Touch> {
   match problem {
     :missing(layer) =>
-      record.touches.filter(touch => touch.upper.layer == layer or touch.lower.layer == layer)
+      record.touches.filter(touch => touch.upper.layer == layer or touch.lower?.layer == layer)
     :reversed(pair) | :apart(pair) => record.touches_between(pair)
     :other_face(contact, _) => record.touches_of(contact)
     :sealed_early(_, _, _) | :uncovered(_, _, _) | :adrift(_) | :unrecorded(_) => []
@@ -47,10 +47,10 @@ fn find_in(problem: Problem, record: Record) -> Find {
 fn flag_point(touches: [Touch], number: Int) -> Point {
   tenths = [3, 7, 1, 9, 5][number % 5]
   touch = touches[touches.size * tenths / 10]
-  Point.nearest(touch.column * column_spacing, touch.lower.top)
+  Point.nearest(touch.column * column_spacing, touch.height())
 }
 
 // A path with a dot for each touch.
 pub fn dotted(touches: [Touch]) -> Text {
-  touches.map(touch => "M{frame.corner(touch.column, touch.lower.top)}h.1").join("")
+  touches.map(touch => "M{frame.corner(touch.column, touch.height())}h.1").join("")
 }

@@ -11,10 +11,9 @@ test "a reversed pair is marked where the story has it, and where the wall does"
   places = places_of(:reversed(Pair { upper: :gray_silt, lower: :marsh_clay }), 1, story, record)
 
   // Each line crosses the wall, with a ripple of up to 31 mm.
-  expect places.wrong.size == 241
-    and places.wrong.all(touch => (touch.lower.top - 1000).abs() <= 31)
+  expect places.wrong.size == 241 and places.wrong.all(touch => (touch.height() - 1000).abs() <= 31)
   expect places.wanted.size == 241
-    and places.wanted.all(touch => (touch.lower.top - 1500).abs() <= 31)
+    and places.wanted.all(touch => (touch.height() - 1500).abs() <= 31)
   expect places.flag.x == 16_800 and (places.flag.height - 1000).abs() <= 31
 }
 

@@ -69,7 +69,7 @@ pub fn culprits(problem: Problem, story: Section, record: Record) -> List<Size> 
   without_repeats(clips).sorted_by(clip => story.clips[clip].span.start)
 }
 
-// Where the story has two layers meeting in a way that the problem is about.
+// Where the story has a contact that the problem is about.
 pub fn offending_touches(problem: Problem, story: Section) -> List<Touch> {
   contacts.touches_in(story).filter(touch => match problem {
     :reversed(pair) => touch.contact().joins(pair.lower, pair.upper)
@@ -80,33 +80,40 @@ pub fn offending_touches(problem: Problem, story: Section) -> List<Touch> {
 }
 
 fn offenders(problem: Problem, story: Section) -> List<Size> {
-  offending_touches(problem, story).flat_map(touch => makers(touch))
+  offending_touches(problem, story).flat_map(touch => makers(touch, story.columns[touch.column]))
 }
 
-fn makers(touch: Touch) -> List<Size> {
-  var clips: List<Size> = [touch.lower.laid.clip, touch.upper.laid.clip]
-  if touch.lower.scar is some(cut) { clips.push(cut.clip) }
+fn makers(touch: Touch, column: Column) -> List<Size> {
+  lower = touch.lower else return [touch.upper.laid.clip] + cuts_to_the_rock(column)
+  var clips: List<Size> = [lower.laid.clip, touch.upper.laid.clip]
+  if lower.scar is some(cut) { clips.push(cut.clip) }
   clips
 }
 
-fn depositors(story: Section, layer: Layer) -> List<Size> {
+fn cuts_to_the_rock(column: Column) -> List<Size> {
+  column.losses.filter(loss => loss.bottom == column.rock).map(loss => loss.cut.clip)
+}
+
+// As in a contact, none is the bedrock, which no clip lays.
+fn depositors(story: Section, layer: Layer?) -> List<Size> {
   claim every clip: Size { result.has(clip) == deposits(clip, layer, story) }
 
   var clips = List<Size>()
   for index, clip in story.clips {
-    if clip.work.layer() == layer { clips.push(index) }
+    if clip.work.layer() is some(laid) and laid == layer { clips.push(index) }
   }
 
   clips
 }
 
-spec fn deposits(clip: Size, layer: Layer, story: Section) -> Bool {
+spec fn deposits(clip: Size, layer: Layer?, story: Section) -> Bool {
   clip < story.clips.size
-    and (story.clips[clip].work == :silt(layer) or story.clips[clip].work == :bank(layer))
+    and layer is some(laid)
+    and (story.clips[clip].work == :silt(laid) or story.clips[clip].work == :bank(laid))
 }
 
 // The cuts that took a layer from this column, if none of it is left there.
-fn removers(column: Column, layer: Layer) -> List<Size> {
+fn removers(column: Column, layer: Layer?) -> List<Size> {
   if column.patches.any(patch => patch.layer == layer) { return [] }
   column.losses.filter(loss => loss.layer == layer).map(loss => loss.cut.clip)
 }
@@ -195,13 +202,14 @@ spec fn times_parted(clip: Size, pair: Pair, story: Section, places: [Touch]) ->
 
 // The clip has soil above all of the lower layer and below all of the upper, or soil against one of
 // them where the other was never laid. Or else it cut one of them, and none of that one is left.
+// The bedrock is in every column, below all of its soil.
 spec fn parts(clip: Size, pair: Pair, column: Column) -> Bool {
   opaque
 
   patches = column.patches
   lies_between = any i, patch in patches {
     patch.laid.clip == clip
-      and (any below in patches { below.layer == pair.lower })
+      and (pair.lower is none or any below in patches { below.layer == pair.lower })
       and (any above in patches { above.layer == pair.upper })
       and every j, other in patches {
         (other.layer != pair.lower or j < i) and (other.layer != pair.upper or j > i)
@@ -216,10 +224,14 @@ spec fn parts(clip: Size, pair: Pair, column: Column) -> Bool {
       or (patches[i - 1].laid.clip == clip
         and patches[i].layer == pair.upper
         and (every j in 0..i { patches[j].layer != pair.upper })
-        and was_never_laid(pair.lower, column))
+        and pair.lower is some(lower)
+        and was_never_laid(lower, column))
   }
 
-  lies_between or stands_in or any loss in column.losses {
+  takes_the_rock =
+    pair.lower is none and patches.first()?.laid.clip == clip and was_never_laid(pair.upper, column)
+
+  lies_between or stands_in or takes_the_rock or any loss in column.losses {
     loss.cut.clip == clip
       and (loss.layer == pair.lower or loss.layer == pair.upper)
       and every patch in patches { patch.layer != loss.layer }
@@ -236,7 +248,13 @@ spec fn was_never_laid(layer: Layer, column: Column) -> Bool {
 fn parters_in(column: Column, pair: Pair) -> List<Size> {
   claim every clip: Size { result.has(clip) == parts(clip, pair, column) }
 
-  lower = column.patches.find_last_where(patch => patch.layer == pair.lower)
+  // The bedrock comes just before the first patch.
+  lower: Int? = if pair.lower is none {
+    -1
+  } else {
+    column.patches.find_last_where(patch => patch.layer == pair.lower)
+  }
+
   upper = column.patches.find_where(patch => patch.layer == pair.upper)
   if lower is some(below) and upper is some(above) and below < above {
     return column.patches[below + 1..above].map(patch => patch.laid.clip)
@@ -264,7 +282,7 @@ fn likely_cuts(contact: Contact, story: Section, record: Record) -> List<Size> {
   for index, clip in story.clips {
     if (clip.work, contact.face) is not (:channel, :dug) | (:wear, :worn) { continue }
     if places.any(
-      touch => (clip.target(touch.column * column_spacing) - touch.lower.top).abs() <= near_miss
+      touch => (clip.target(touch.column * column_spacing) - touch.height()).abs() <= near_miss
     ) {
       clips.push(index)
     }

@@ -1,8 +1,9 @@
 import ./clips { Clip, Span, Work }
 import ./column { Face }
 import ./finds { Find }
+import ./grains { pile_at }
 import ./measures { Along, Point }
-import ./sketches { flat, pond }
+import ./sketches { Sketch, flat, pond }
 
 // The culprits of each problem, once the true story of the pond has been changed. Its clips are the
 // clay, the silt, the channel and the sand, and the next is numbered 4.
@@ -79,12 +80,13 @@ fn parted_by_sand(sand_right: Along) -> (Int, Int, Bool) {
   sand = flat(:silt(:channel_sand), 900, 910, 1560, 0, sand_right)
   record = Record(Section.finished([clay, bank]), [])
   story = Section.finished([clay, bank, sand])
-  parted = record.touches.count(touch => {
+  pair = Pair { upper: :first_bank, lower: :marsh_clay }
+  places = record.touches_between(pair)
+  parted = places.count(touch => {
     story.columns[touch.column].patches.any(patch => patch.layer == :channel_sand)
   })
 
-  pair = Pair { upper: :first_bank, lower: :marsh_clay }
-  (parted, record.touches.size, culprits(:apart(pair), story, record).has(2))
+  (parted, places.size, culprits(:apart(pair), story, record).has(2))
 }
 
 test "a clip is blamed for parting two layers along a quarter of their contact, and no less" {
@@ -140,7 +142,7 @@ test "a contact is at fault only where it has the wrong face" {
   dug = Contact { upper: :gray_silt, lower: :marsh_clay, face: :dug }
   for problem in [Problem.unrecorded(dug), :other_face(Contact { ..dug, face: :worn }, :dug)] {
     touches = offending_touches(problem, story)
-    expect not touches.is_empty() and touches.all(touch => touch.lower.face is :dug)
+    expect not touches.is_empty() and touches.all(touch => touch.contact().face is :dug)
   }
 }
 
@@ -161,4 +163,41 @@ test "an uncovered find points to the cuts that took a cover off its soil, and t
   problem = verdict.problems_with(story, record)[0]
   expect problem is :uncovered(_, _, :gray_silt)
   expect culprits(problem, story, record) == [0, 1, 5, 6, 8]
+}
+
+test "a layer that keeps the clay off the bedrock is blamed with it, and no cut is" {
+  expect culprits_after(clips => clips.push(flat(:silt(:green_silt), 700, 750, 700)))
+    == [[4, 0], [4], [4, 0]]
+}
+
+test "soil on the bedrock points to the clips that laid it, and each cut that reached the rock there" {
+  found = culprits_after(clips => {
+    // The first cut stops short. The second reaches the rock, and so does the third, after a
+    // refill.
+    clips.push(flat(:channel, 1110, 1120, 800, 10_000, 13_000))
+    clips.push(flat(:channel, 1120, 1130, 0, 10_000, 13_000))
+    clips.push(flat(:silt(:marsh_clay), 1130, 1140, 900))
+    clips.push(flat(:channel, 1140, 1150, 0, 10_000, 13_000))
+
+    // This one leaves the rock bare somewhere else.
+    clips.push(flat(:channel, 1500, 1510, 0, 20_000, 22_000))
+  })
+
+  expect found == [[5, 7, 3]]
+}
+
+test "soil on the bedrock is found, and blamed, as it is a grain at a time" (
+  sketches: List<Sketch>,
+) {
+  set_time_limit(120s)
+  clips = sketches.map(sketch => sketch.clip())
+  story = Section.finished(clips)
+  for touch in contacts.touches_in(story)
+      .filter(touch => touch.lower is none and touch.column % 60 == 0) {
+    column = story.columns[touch.column]
+    pile = pile_at(clips, column.rock, touch.column * 100, 1700)
+    cuts = pile.lost.filter(grain => grain.height == pile.rock).map(grain => grain.cut.clip)
+    expect (touch.upper.layer, touch.height()) == (pile.grains[0].layer, pile.rock)
+    expect makers(touch, column) == [pile.grains[0].laid.clip] + cuts
+  }
 }

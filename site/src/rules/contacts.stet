@@ -1,46 +1,63 @@
-// Where one layer lies directly on another, and whether a story agrees with a recorded contact.
+// Where a layer lies directly on another or on the bedrock, and whether a story agrees with a
+// recorded contact.
 import ./column { Face, Patch }
 import ./layers { Layer }
 import ./lists { without_repeats }
+import ./measures { Height }
 import ./section { Section, column_width }
 
-// `upper` lies directly on `lower`, whose top has this face.
-pub data Contact { upper: Layer, lower: Layer, face: Face }
+// `upper` lies directly on `lower`, whose top has this face. In these three types, a `lower` of
+// none is the bedrock. No cut goes into that, so its face is always intact.
+pub data Contact { upper: Layer, lower: Layer?, face: Face }
 
 // Two layers in the order of a contact, whatever the face between them.
-pub data Pair { upper: Layer, lower: Layer }
+pub data Pair { upper: Layer, lower: Layer? }
 
 // A contact as it's seen in one column.
-pub data Touch { column: Size, upper: Patch, lower: Patch }
+pub data Touch { column: Size, upper: Patch, lower: Patch? }
 
 // How a story compares with one recorded contact.
 pub type Fit = agrees | reversed | other_face(Face) | apart
 
 pub fn Touch.contact(self) -> Contact {
-  Contact { upper: @upper.layer, lower: @lower.layer, face: @lower.face }
+  Contact { upper: @upper.layer, lower: @lower?.layer, face: @lower?.face else :intact }
 }
+
+pub fn Touch.height(self) -> Height { @upper.bottom }
 
 pub fn Contact.pair(self) -> Pair { Pair { upper: @upper, lower: @lower } }
 
-pub fn Contact.joins(self, upper: Layer, lower: Layer) -> Bool {
+// The lower layer comes first. The bedrock isn't a layer.
+pub fn Pair.layers(self) -> List<Layer> {
+  if @lower is some(lower) { [lower, @upper] } else { [@upper] }
+}
+
+pub fn Contact.joins(self, upper: Layer?, lower: Layer?) -> Bool {
   @upper == upper and @lower == lower
 }
 
-// Somewhere in the section, a patch of one layer is the next above a patch of another.
+// What one of a column's patches lies on. The first is on the bedrock.
+spec fn footing(patches: [Patch], i: Int) -> Contact {
+  require 0 <= i < patches.size
+
+  if i == 0 {
+    return Contact { upper: patches[0].layer, lower: none, face: :intact }
+  }
+
+  Contact { upper: patches[i].layer, lower: patches[i - 1].layer, face: patches[i - 1].face }
+}
+
+// Somewhere in the section, a patch of one layer is the next above another layer or the bedrock.
 pub spec fn shows(section: Section, contact: Contact) -> Bool {
   contact.upper != contact.lower and any column in section.columns {
-    any i in 1..column.patches.size {
-      column.patches[i].layer == contact.upper
-        and column.patches[i - 1].layer == contact.lower
-        and column.patches[i - 1].face == contact.face
-    }
+    any i in 0..column.patches.size { footing(column.patches, i) == contact }
   }
 }
 
 // The two layers of a contact lie the other way up somewhere in the section, with any face.
 pub spec fn shows_reversed(section: Section, contact: Contact) -> Bool {
-  any face: Face {
-    shows(section, Contact { upper: contact.lower, lower: contact.upper, face })
+  contact.lower is some(lower) and any face: Face {
+    shows(section, Contact { upper: lower, lower: contact.upper, face })
   }
 }
 
@@ -57,10 +74,8 @@ spec fn length_in_first(columns: Int, section: Section, contact: Contact) -> Int
 }
 
 spec fn length_up_to(count: Int, patches: [Patch], column: Size, contact: Contact) -> Int {
-  if not (1 < count <= patches.size) { return 0 }
-  (upper, lower) = (patches[count - 1], patches[count - 2])
-  is_here = upper.layer != lower.layer
-    and contact == Contact { upper: upper.layer, lower: lower.layer, face: lower.face }
+  if not (0 < count <= patches.size) { return 0 }
+  is_here = contact.upper != contact.lower and footing(patches, count - 1) == contact
   length_up_to(count - 1, patches, column, contact) + if is_here { column_width(column) } else { 0 }
 }
 
@@ -72,11 +87,32 @@ pub spec fn length_on_rock(columns: Int, section: Section, layer: Layer) -> Int 
     + if is_lowest { column_width(columns - 1) } else { 0 }
 }
 
+// However a layer came to lie on the bedrock, all of that stretch is one contact.
+pub proof fn rock_is_a_contact(columns: Int, section: Section, layer: Layer) {
+  claim length_on_rock(columns, section, layer)
+    == length_in_first(columns, section, Contact { upper: layer, lower: none, face: :intact })
+
+  if not (0 < columns <= section.columns.size) { return }
+  rock_is_a_contact(columns - 1, section, layer)
+  patches = section.columns[columns - 1].patches
+  only_the_lowest_is_on_rock(patches.size, patches, columns - 1, layer)
+}
+
+proof fn only_the_lowest_is_on_rock(count: Int, patches: [Patch], column: Size, layer: Layer) {
+  require 0 <= count <= patches.size
+  claim length_up_to(count, patches, column, Contact { upper: layer, lower: none, face: :intact })
+    == if count > 0 and patches[0].layer == layer { column_width(column) } else { 0 }
+
+  if count > 0 {
+    only_the_lowest_is_on_rock(count - 1, patches, column, layer)
+  }
+}
+
 pub spec fn length_among(touches: [Touch], contact: Contact) -> Int {
   touches.sum(touch => if touch.contact() == contact { column_width(touch.column) } else { 0 })
 }
 
-// Lists every meeting of two layers, from left to right and then from the bottom up.
+// Lists every contact in every column, from left to right and then from the bottom up.
 pub fn touches_in(section: Section) -> List<Touch> {
   claim every touch in result { shows(section, touch.contact()) }
   claim every contact: Contact {
@@ -93,15 +129,15 @@ pub fn touches_in(section: Section) -> List<Touch> {
       length_among(touches, contact) == length_in_first(index, section, contact)
     }
 
-    for i in 1..column.patches.size {
+    for i, upper in column.patches {
       invariant every contact: Contact {
         length_among(touches, contact)
           == length_in_first(index, section, contact)
             + length_up_to(i, column.patches, index, contact)
       }
 
-      (upper, lower) = (column.patches[i], column.patches[i - 1])
-      if upper.layer != lower.layer { touches.push(Touch { column: index, upper, lower }) }
+      lower = if i > 0 { some(column.patches[i - 1]) } else { none }
+      if upper.layer != lower?.layer { touches.push(Touch { column: index, upper, lower }) }
     }
   }
 
@@ -134,7 +170,7 @@ pub fn lengths(touches: [Touch]) -> Map<Contact, Int> {
 // `touches` are the story's, and `on_wall` are the record's.
 pub fn Contact.fit(self, touches: [Touch], on_wall: [Touch]) -> Fit {
   spec is_reversed = any touch in touches {
-    touch.upper.layer == @lower and touch.lower.layer == @upper
+    touch.upper.layer == @lower and touch.lower?.layer == @upper
   }
 
   claim (result is :reversed) == is_reversed
@@ -146,7 +182,7 @@ pub fn Contact.fit(self, touches: [Touch], on_wall: [Touch]) -> Fit {
   }
 
   claim if result is :apart {
-    every touch in touches { touch.upper.layer != @upper or touch.lower.layer != @lower }
+    every touch in touches { touch.upper.layer != @upper or touch.lower?.layer != @lower }
   }
 
   if touches.any(touch => touch.contact().joins(@lower, @upper)) { return :reversed }
@@ -162,9 +198,9 @@ pub fn Contact.fit(self, touches: [Touch], on_wall: [Touch]) -> Fit {
 fn commonest_face(touches: [Touch]) -> Face? {
   claim (result is none) == touches.is_empty()
   claim if result is some(face) {
-    any touch in touches { touch.lower.face == face }
+    any touch in touches { touch.contact().face == face }
   }
 
-  faces = touches.map(touch => touch.lower.face)
+  faces = touches.map(touch => touch.contact().face)
   without_repeats(faces).max_by(face => faces.count(other => other == face))
 }

@@ -2,6 +2,7 @@ import ./clips { Clip }
 import ./sketches { flat }
 
 const silt_on_clay = Contact { upper: :gray_silt, lower: :marsh_clay, face: :intact }
+const clay_on_rock = Contact { upper: :marsh_clay, lower: none, face: :intact }
 
 fn touches_after(clips: [Clip]) -> List<Touch> { touches_in(Section.finished(clips)) }
 
@@ -9,10 +10,17 @@ fn clay() -> Clip { flat(:silt(:marsh_clay), 800, 900, 2000) }
 
 fn silt() -> Clip { flat(:silt(:gray_silt), 1100, 1200, 3000) }
 
-test "one layer on another makes one contact, as long as the wall" {
+test "a layer on the rock, or on another layer, makes one contact, as long as the wall" {
   expect lengths(touches_after([clay(), silt()])).map((contact, length) => (contact, length))
-    == [(silt_on_clay, 24_000)]
-  expect touches_after([clay()]).is_empty()
+    == [(clay_on_rock, 24_000), (silt_on_clay, 24_000)]
+  expect touches_after([clay()]).all(touch => touch.contact() == clay_on_rock)
+  expect touches_after([]).is_empty()
+}
+
+test "the bedrock has one kind of face, however it was laid bare" {
+  cuts = [flat(:channel, 950, 1000, 0, 0, 4000), flat(:wear, 950, 1000, 0, 20_000, 24_000)]
+  on_rock = lengths(touches_after([clay(), silt()] + cuts)).keys().filter(met => met.lower is none)
+  expect on_rock == [Contact { ..clay_on_rock, upper: :gray_silt }, clay_on_rock]
 }
 
 test "a contact has the face that the latest cut left" {

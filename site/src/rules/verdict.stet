@@ -44,7 +44,8 @@ pub fn Record.new(take wall: Section, take finds: List<Find>) -> Record {
   claim result.wall == wall and result.finds == finds
 
   touches = contacts.touches_in(wall)
-  newest_first = touches.sorted_by(touch => (-touch.upper.laid.year, -touch.lower.laid.year))
+  newest_first =
+    touches.sorted_by(touch => (-touch.upper.laid.year, -(touch.lower?.laid.year else 0)))
   Record {
     wall,
     contacts: without_repeats(newest_first.map(touch => touch.contact())),
@@ -90,9 +91,7 @@ pub fn problems_with(story: Section, record: Record) -> List<Problem> {
 
   claim if result.is_empty() {
     every contact in record.contacts {
-      contacts.shows(story, contact) and every face: Face {
-        not contacts.shows(story, Contact { upper: contact.lower, lower: contact.upper, face })
-      }
+      contacts.shows(story, contact) and not contacts.shows_reversed(story, contact)
     }
   }
 
@@ -131,7 +130,8 @@ pub fn problems_with(story: Section, record: Record) -> List<Problem> {
       or contacts.length_in(story, contact) < 1000
       or result.has(:unrecorded(contact))
       or result.has(:reversed(contact.pair()))
-      or result.has(:reversed(Pair { upper: contact.lower, lower: contact.upper }))
+      or (contact.lower is some(lower)
+        and result.has(:reversed(Pair { upper: lower, lower: contact.upper })))
       or any face: Face {
         result.has(:other_face(Contact { ..contact, face }, contact.face))
       }
@@ -147,6 +147,9 @@ pub fn problems_with(story: Section, record: Record) -> List<Problem> {
     contact => problems_with_contact(contact, story, touches, record.touches)
   )
 
+  of_extras = extras(touches, record, of_contacts)
+
+  prove not fits(story, record) or of_extras.is_empty()
   prove not fits(story, record) or of_finds.is_empty()
   prove not fits(story, record)
     or every contact in record.contacts { contact.fit(touches, record.touches) is :agrees }
@@ -163,9 +166,16 @@ pub fn problems_with(story: Section, record: Record) -> List<Problem> {
     not of_contacts.is_empty() or contact.fit(touches, record.touches) is :agrees
   }
 
+  prove every layer: Layer {
+    contacts.length_on_rock(story.columns.size, story, layer)
+      == contacts.length_in(story, Contact { upper: layer, lower: none, face: :intact })
+  } by {
+    contacts.rock_is_a_contact(story.columns.size, story, layer)
+  }
+
   // A missing layer or a misplaced pair is reported once, however much evidence it spoils.
   spec first = of_finds
-  problems = without_repeats(of_finds + of_contacts + extras(touches, record, of_contacts))
+  problems = without_repeats(of_finds + of_contacts + of_extras)
   prove every problem in first { problems.has(problem) }
 
   problems
@@ -274,7 +284,7 @@ fn problems_with_contact(
     :reversed => [:reversed(contact.pair())]
     :other_face(face) => [:other_face(contact, face)]
     :apart => {
-      absent = [contact.lower, contact.upper].filter(layer => not story.has_layer(layer))
+      absent = contact.pair().layers().filter(layer => not story.has_layer(layer))
       if absent.is_empty() {
         [:apart(contact.pair())]
       } else {

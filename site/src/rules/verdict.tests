@@ -5,6 +5,7 @@ import ./sketches { Sketch, flat, pond }
 const silt_on_clay = Contact { upper: :gray_silt, lower: :marsh_clay, face: :intact }
 const sand_in_silt = Contact { upper: :channel_sand, lower: :gray_silt, face: :dug }
 const sand_in_clay = Contact { upper: :channel_sand, lower: :marsh_clay, face: :dug }
+const clay_on_rock = Contact { upper: :marsh_clay, lower: none, face: :intact }
 
 fn coin() -> Find {
   Find { name: "Coin", layer: :marsh_clay, at: Point { x: 3000, height: 1400 }, made: 990 }
@@ -19,7 +20,7 @@ fn problems_after(change: fn(edit List<Clip>)) -> List<Problem> {
 }
 
 test "the record lists its contacts from the top down" {
-  expect pond_record().contacts == [sand_in_silt, sand_in_clay, silt_on_clay]
+  expect pond_record().contacts == [sand_in_silt, sand_in_clay, silt_on_clay, clay_on_rock]
 }
 
 test "a story may differ from the true one in ways that the evidence can't tell" {
@@ -56,6 +57,19 @@ test "sand that comes before the silt is the wrong way up, and meets the clay to
     :other_face(sand_in_clay, :intact),
     :apart(silt_on_clay.pair()),
   ]
+}
+
+test "a story needs the wall's layer on the bedrock, and no other" {
+  expect problems_after(clips => clips.push(flat(:silt(:green_silt), 700, 750, 700))) == [
+    :apart(clay_on_rock.pair()),
+    :unrecorded(Contact { ..clay_on_rock, upper: :green_silt }),
+    :unrecorded(Contact { ..clay_on_rock, lower: :green_silt }),
+  ]
+}
+
+test "rock that's left bare isn't a contact" {
+  expect problems_after(clips => clips.push(flat(:channel, 1500, 1510, 0, 18_000, 22_000)))
+    .is_empty()
 }
 
 test "an extra contact counts once it's a meter long" {

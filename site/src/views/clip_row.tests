@@ -14,7 +14,7 @@ test "dragging two clips later mends the chronicle" {
   drag(tab, "Channel sand settles", ".clip", 40)
   expect rows(tab)[7] == "{silt} 1270–1585"
   expect tab.texts(css(".verdict h2")) == ["This story fits the evidence"]
-  expect tab.has_text(css(".agreement"), "all 13 recorded contacts, and each of the 6 finds")
+  expect tab.has_text(css(".agreement"), "all 14 recorded contacts, and each of the 6 finds")
   expect tab.is_visible("It fits. Now mend one of its rivals.")
   expect tab.texts(css(".score"))[0] == "fits" and tab.count(css(".pin, .blamed")) == 0
 }

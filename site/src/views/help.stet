@@ -55,7 +55,7 @@ view Evidence() {
         "A ◆ is a find, with the earliest year in which it could have been made. Its soil must not have been sealed by another layer before then. If the wall has it buried, the story has to end with it covered."
       </li>
       <li>
-        "A contact is where one layer lies directly on another. The story needs every recorded one, the right way up, and no others of {names.meters(least_noticed)} or more."
+        "A contact is where one layer lies directly on another, or on the bedrock. The story needs every recorded one, the right way up, and no others of {names.meters(least_noticed)} or more."
       </li>
       <li>
         "Red lines mark a story’s wrong contacts, and white dots the recorded ones that it lacks."

@@ -29,11 +29,12 @@ test "each recorded contact is listed with what the story makes of it" {
     "First bank lies on Marsh clay",
     "Gray silt lies on First bank Contradicted: Never meet",
     "Gray silt lies on Marsh clay",
+    "Marsh clay lies on Bedrock",
     "Second bank lies on First bank",
     "Second bank lies on Gray silt Contradicted: Wrong way up",
     "Second bank lies on Marsh clay",
   ]
-  expect tab.texts(css("#contacts hgroup p")) == ["The story has 11 of these 13."]
+  expect tab.texts(css("#contacts hgroup p")) == ["The story has 12 of these 14."]
 }
 
 test "a story without the drought has undisturbed faces where the wall has worn ones" {

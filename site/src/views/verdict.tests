@@ -265,3 +265,18 @@ test "less than a meter of sand on the bedrock could have been missed" {
   dig_the_feeder_down_to(tab, "0.35")
   expect tab.texts(css(".verdict h2")) == ["This story fits the evidence"]
 }
+
+test "a story that keeps the clay off the bedrock is told so" {
+  tab = open_tab("/")
+  use_story_menu(tab, "Show a story that fits")
+  select(tab, "Brown silt settles")
+  tab.click("Duplicate")
+  enter(tab, "From", "700")
+  enter(tab, "Until", "710")
+  enter_line(tab, [("Right end", "24"), ("Left level", "0.7"), ("Right level", "0.7")])
+  expect headlines(tab)[0] == "Marsh clay never meets the bedrock"
+  expect tab.texts(css(".finding p"))[0]
+    == "On the wall, it lies directly on the bedrock. In this story they don’t touch."
+  expect tab.texts(css("#contacts tbody tr")).last()
+    == "Marsh clay lies on Bedrock Contradicted: Never meet"
+}

@@ -21,8 +21,11 @@ pub fn years(span: Span) -> Text { "{span.start}–{span.end}" }
 
 pub fn meters(millimeters: Int) -> Text { "{(F64(millimeters) / 1000.0).to_fixed(1)} m" }
 
-// A layer's name, for the middle of a sentence.
-pub fn soil(layer: Layer) -> Text { "the {layer.label.lower_ascii()}" }
+// A layer's name. As in a contact, none is the bedrock.
+pub fn label(layer: Layer?) -> Str { layer?.label else "Bedrock" }
+
+// The same, for the middle of a sentence.
+pub fn soil(layer: Layer?) -> Text { "the {label(layer).lower_ascii()}" }
 
 // Says how one layer lies on another, as in "the gray silt lies on the marsh clay".
 pub fn contact(met: Contact) -> Text { "{soil(met.upper)} {lying(met.face)} {soil(met.lower)}" }

@@ -57,7 +57,7 @@ fn contact_row(contact: Contact, fit: Fit) -> ContactRow {
   ContactRow {
     upper: contact.upper.label,
     lying: names.lying(contact.face),
-    lower: contact.lower.label,
+    lower: names.label(contact.lower),
     verdict,
     agrees: fit is :agrees,
   }
