@@ -1,5 +1,5 @@
 // Reads the page back, for the page tests.
-import test_tabs { BrowserTab, css, role }
+import test_tabs { BrowserTab, css, role, wait }
 
 // Each clip's name and years, from the top of the timeline down.
 pub fn rows(tab: BrowserTab) -> List<Text> {
@@ -71,3 +71,13 @@ pub fn enter_line(tab: BrowserTab, entries: List<(Text, Text)>) {
 
 // The clips that the contradictions blame, card by card.
 pub fn culprits(tab: BrowserTab) -> List<Text> { tab.texts(css(".finding .culprit")) }
+
+// Clicks as a hand does: the page has time to redraw between the press and the release, and the
+// mouse stays where it is.
+pub fn press_and_release(tab: BrowserTab, target: Str) {
+  size = tab.bounding_box(target)
+  tab.point_at(target, size.width / 2.0, size.height / 2.0)
+  tab.pointer_down()
+  wait(100ms)
+  tab.pointer_up()
+}
