@@ -125,8 +125,9 @@ browser's storage: its years, places and number of clips, and that each trench h
   the trench's own story.
 - A change in another tab clears this tab's Undo. A tab that slept through one catches up at its
   next edit, and refuses that edit if the same story was changed.
-- A field is saved on Enter or when it's left, and a clip's name when the page closes too. If
-  leaving a field changes the verdict, what you clicked may move away and need a second click.
+- A field is saved on Enter or when it's left, and a clip's name when the page closes too. A click
+  that leaves a field saves it, and then acts on what was pressed. If the entry removes the
+  contradiction that was pressed, none is singled out.
 - If the saved notebook can't be read, the page says so, shows the original stories, and offers the
   saved text as a download until the next change. It can't open that file again.
 - A browser that's killed can lose the last minute of changes.

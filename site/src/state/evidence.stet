@@ -9,11 +9,22 @@ import ../rules/likeness
 import ../rules/section { Section }
 import ../rules/verdict { Problem, Record }
 
-// A problem, with the number that marks it on the wall and on the timeline.
-pub data Finding { key number: Int, problem: Problem, culprits: List<Size> }
+// A problem, with the number that marks it on the wall and on the timeline. An edit can change
+// that number, so a finding is known by its kind and its topic.
+pub data Finding { key id: (Kind, Topic), number: Int, problem: Problem, culprits: List<Size> }
 
 // What a problem is about. This stays the same while an edit changes the problem's details.
 pub type Topic = find(Find) | layer(Layer) | pair(Pair) | contact(Contact)
+
+pub type Kind =
+  | sealed_early
+  | uncovered
+  | adrift
+  | missing
+  | reversed
+  | other_face
+  | apart
+  | unrecorded
 
 live excavated = desk.trench.record()
 
@@ -36,6 +47,7 @@ fn findings_in(story: Section, against: Record) -> List<Finding> {
   var found = List<Finding>()
   for index, problem in verdict.problems_with(story, against) {
     found.push(Finding {
+      id: (kind_of(problem), topic_of(problem)),
       number: index + 1,
       problem,
       culprits: blame.culprits(problem, story, against),
@@ -54,8 +66,21 @@ pub fn topic_of(problem: Problem) -> Topic {
   }
 }
 
+table kind_of(problem: Problem) -> Kind {
+  :sealed_early(_, _, _) => :sealed_early
+  :uncovered(_, _, _)    => :uncovered
+  :adrift(_)             => :adrift
+  :missing(_)            => :missing
+  :reversed(_)           => :reversed
+  :other_face(_, _)      => :other_face
+  :apart(_)              => :apart
+  :unrecorded(_)         => :unrecorded
+}
+
+// The click may have saved a field on its way here, and so taken this finding away.
 pub fn toggle_spotlight(finding: Finding) {
-  if @spotlight?.number == finding.number { return clear_spotlight() }
+  is_gone = @findings.all(other => other.id != finding.id)
+  if is_gone or @spotlight?.id == finding.id { return clear_spotlight() }
   @chosen = (desk.story.id, topic_of(finding.problem))
 }
 

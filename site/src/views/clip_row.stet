@@ -55,19 +55,12 @@ view Bar(index: Size, clip: Clip) {
     })
   }
 
-  // A finger doesn't move the focus, and a field that's being typed in is only saved as it's left.
-  fn grab(grip: Grip, press: PointerEvent) {
-    Window.focus("clip-{index}")
-    editor.grab(index, grip, press)
-  }
-
   <div
     class="extent"
     style.left="{percent_along(clip.span.start)}%"
     style.right="{100.0 - percent_along(clip.span.end)}%"
   >
     <button
-      id="clip-{index}"
       class="plain clip"
       class.cut={clip.work.is_cut()}
       style.background-color={clip.work.layer()?.color}
@@ -75,11 +68,15 @@ view Bar(index: Size, clip: Clip) {
       aria-pressed={editor.selected == index}
       on.click={editor.select(index)}
       on.keydown={nudge(event)}
-      on.pointerdown={grab(:whole, event)}
+      on.pointerdown={editor.grab(index, :whole, event)}
       on.pointermove={}
     ></button>
     for grip in [Grip.start, Grip.end] {
-      <span class="grip {grip.name}" on.pointerdown={grab(grip, event)} on.pointermove={}></span>
+      <span
+        class="grip {grip.name}"
+        on.pointerdown={editor.grab(index, grip, event)}
+        on.pointermove={}
+      ></span>
     }
     <span class="years {label_side(clip.span)}">{names.years(clip.span)}</span>
   </div>

@@ -1,5 +1,6 @@
 // The selected clip's details, as fields.
 import icons { Icon }
+import ./clicks { HoldFocus }
 import ./swatch { Swatch }
 import ../rules/clips { Clip, Grip, Span }
 import ../rules/layers { Layer }
@@ -14,6 +15,8 @@ import ../wording/names
 type Meters = Decimal(2)
 
 pub view Inspector(index: Size, clip: Clip) {
+  var has_entry = false
+
   fn set_span(span: Span) { editor.replace_clip(index, Clip { ..clip, span }) }
 
   // A field that still has the focus when the page is closed or reloaded reports no change.
@@ -24,7 +27,14 @@ pub view Inspector(index: Size, clip: Clip) {
     }
   }
 
-  <section class="inspector" aria-label="Selected clip" tabindex="-1">
+  <section
+    class="inspector"
+    aria-label="Selected clip"
+    tabindex="-1"
+    on.input={@has_entry = true}
+    on.focusout={@has_entry = false}
+  >
+    if @has_entry { <HoldFocus/> }
     <header>
       <Swatch work={clip.work}/>
       <input

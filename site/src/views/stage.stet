@@ -16,6 +16,9 @@ const step_up = 20
 pub view Stage() {
   var pointed: Point? = none
 
+  // The clip whose soil was pressed. By the time of the click, a saved field may have replaced it.
+  var pressed: Size? = none
+
   live spot = @pointed else first_spot
 
   fn point(pointer: PointerEvent) {
@@ -37,13 +40,11 @@ pub view Stage() {
     @pointed = Point.nearest(@spot.x + right * steps, @spot.height + up * steps)
   }
 
-  fn select_soil() {
+  fn clip_at_spot() -> Size? { picture.patch_at(@spot)?.laid.clip }
+
+  fn select_soil(clip: Size?) {
     if picture.look is :found { return }
-    if picture.patch_at(@spot) is some(patch) {
-      editor.select(patch.laid.clip)
-    } else {
-      editor.deselect()
-    }
+    if clip is some(index) { editor.select(index) } else { editor.deselect() }
   }
 
   <div
@@ -53,15 +54,16 @@ pub view Stage() {
     tabindex="0"
     aria-label="The soil. The arrow keys point at it, and Enter selects its clip."
     on.keydown={point_by_key(event)}
-    on.keydown.enter={select_soil()}
+    on.keydown.enter={select_soil(clip_at_spot())}
     on.blur={@pointed = none}
   >
     <div
       role="presentation"
-      on.click={
+      on.mousedown={
         point(event)
-        select_soil()
+        @pressed = clip_at_spot()
       }
+      on.click={select_soil(@pressed)}
       on.pointermove={
         point(event)
         editor.drag_on_wall(event)
