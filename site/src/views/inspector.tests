@@ -34,6 +34,14 @@ test "a year that's left blank changes nothing" {
   expect rows(tab)[7] == "{silt} 1180–1500" and tab.value("From") == "990"
 }
 
+test "an entry that isn't a year gives way to the clip's own" {
+  text = each("850.5", "")
+  tab = open_tab("/")
+  select(tab, silt)
+  enter(tab, "From", text)
+  expect tab.value("From") == "1180" and tab.is_disabled("Undo")
+}
+
 test "a half-typed name goes to its own clip when another is selected" {
   tab = open_tab("/")
   select(tab, silt)
