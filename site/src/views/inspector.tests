@@ -42,6 +42,26 @@ test "an entry that isn't a year gives way to the clip's own" {
   expect tab.value("From") == "1180" and tab.is_disabled("Undo")
 }
 
+test "once a field is confirmed or left, it shows what the clip has, whatever was typed" {
+  set_time_limit(120s)
+  field = each("From", "Until", "Left end", "Left level", "Right end", "Right level")
+  key = each("enter", "tab")
+  tab = open_tab("/")
+  select(tab, silt)
+  tab.click("Its line, in meters")
+  kept = tab.value(field)
+  for text in ["", "-", "1.234", "1e3", "99999999999999999999"] {
+    tab.type(field, text)
+    tab.press(key)
+    expect (text, tab.value(field)) == (text, kept) and tab.is_disabled("Undo")
+  }
+
+  // The field still takes a good entry.
+  tab.type(field, "3")
+  tab.press(key)
+  expect tab.value(field) != kept and not tab.is_disabled("Undo")
+}
+
 test "a half-typed name goes to its own clip when another is selected" {
   tab = open_tab("/")
   select(tab, silt)
