@@ -128,6 +128,7 @@ browser's storage: its years, places and number of clips, and that each trench h
 - A field is saved on Enter or when it's left, and a clip's name when the page closes too. A click
   that leaves a field saves it, and then acts on what was pressed. If the entry removes the
   contradiction that was pressed, none is singled out.
+- A year or a length that can't be read changes nothing, and its field shows the clip's own again.
 - If the saved notebook can't be read, the page says so, shows the original stories, and offers the
   saved text as a download until the next change. It can't open that file again.
 - A browser that's killed can lose the last minute of changes.

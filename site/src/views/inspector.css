@@ -25,7 +25,6 @@ header input::placeholder { color: var(--foreground) }
 
 .effect { margin: 0; font-size: 0.83rem; line-height: 1.35; color: var(--muted-foreground) }
 .fields { display: grid; grid-template-columns: repeat(4, 1fr); gap: 0.4rem }
-.fields input { padding-inline: 0.45rem 0.2rem }
 label { gap: 0.1rem; font-size: 0.78rem }
 .layer { grid-column: span 2 }
 details { margin: 0; padding: 0; border: 0 }

@@ -1,18 +1,17 @@
 // The selected clip's details, as fields.
 import icons { Icon }
 import ./clicks { HoldFocus }
+import ./number_fields { LengthField, YearField }
 import ./swatch { Swatch }
 import ../rules/clips { Clip, Grip, Span }
 import ../rules/layers { Layer }
-import ../rules/measures { Point, step_years }
+import ../rules/measures { Point }
 import ../state/desk
 import ../state/editor
 import ../state/evidence
 import ../state/playhead
 import ../wording/effects
 import ../wording/names
-
-type Meters = Decimal(2)
 
 pub view Inspector(index: Size, clip: Clip) {
   var has_entry = false
@@ -51,24 +50,16 @@ pub view Inspector(index: Size, clip: Clip) {
     </header>
     <p class="effect">{effects.effect_of(index, evidence.finished)}</p>
     <div class="fields">
-      <label>
-        "From"
-        <input
-          type="number"
-          step={step_years}
-          value={Int(clip.span.start)}
-          on.change={set_span(clip.span.starting_in(value))}
-        />
-      </label>
-      <label>
-        "Until"
-        <input
-          type="number"
-          step={step_years}
-          value={Int(clip.span.end)}
-          on.change={set_span(clip.span.ending_in(value))}
-        />
-      </label>
+      <YearField
+        label="From"
+        year={clip.span.start}
+        on.enter={set_span(clip.span.starting_in(value))}
+      />
+      <YearField
+        label="Until"
+        year={clip.span.end}
+        on.enter={set_span(clip.span.ending_in(value))}
+      />
       if clip.work.layer() is some(layer) {
         <LayerField
           layer={layer}
@@ -115,25 +106,10 @@ view EndFields(index: Size, clip: Clip, grip: Grip, side: Str, point: Point) {
     editor.replace_clip(index, Clip { ..clip, line: clip.line.moved(grip, right, up) })
   }
 
-  <label>
-    "{side} end"
-    <input
-      inputmode="decimal"
-      value={in_meters(point.x)}
-      on.change={move_by(millimeters(value) - point.x, 0)}
-    />
-  </label>
-  <label>
-    "{side} level"
-    <input
-      inputmode="decimal"
-      value={in_meters(point.height)}
-      on.change={move_by(0, millimeters(value) - point.height)}
-    />
-  </label>
+  <LengthField label="{side} end" length={point.x} on.enter={move_by(value - point.x, 0)}/>
+  <LengthField
+    label="{side} level"
+    length={point.height}
+    on.enter={move_by(0, value - point.height)}
+  />
 }
-
-fn in_meters(length: Int) -> Meters { Meters.units(length / 10) }
-
-// Anything longer than the wall would only be stopped at its edge.
-fn millimeters(length: Meters) -> Int { length.units.clamp(0, measures.wall_width / 10) * 10 }

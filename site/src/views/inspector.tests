@@ -50,7 +50,7 @@ test "once a field is confirmed or left, it shows what the clip has, whatever wa
   select(tab, silt)
   tab.click("Its line, in meters")
   kept = tab.value(field)
-  for text in ["", "-", "1.234", "1e3", "99999999999999999999"] {
+  for text in ["", "-", "1.234", "1-2", "99999999999999999999"] {
     tab.type(field, text)
     tab.press(key)
     expect (text, tab.value(field)) == (text, kept) and tab.is_disabled("Undo")
