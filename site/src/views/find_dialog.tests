@@ -59,6 +59,19 @@ test "a visitor's own find has to be covered too, if the wall has it buried" {
   expect rings(tab) == ["Ring Gray silt 900 Contradicted: Left uncovered"]
 }
 
+test "a find may be older than the timeline" {
+  tab = open_tab("/")
+  use_story_menu(tab, "Show a story that fits")
+  record(tab, "Roman coin", "350")
+  for _ in 0..2 {
+    expect tab.texts(css("#finds tbody tr")).last() == "Roman coin Gray silt 350 Sealed in 1500"
+    expect tab.texts(css(".verdict h2")) == ["This story fits the evidence"]
+    tab.reload()
+  }
+
+  expect tab.attribute("Year", "min") == "700"
+}
+
 test "a find's layer comes from the wall, whatever the open story has there" {
   tab = open_tab("/")
   use_story_menu(tab, "Start from bare rock")
