@@ -72,6 +72,25 @@ test "a find may be older than the timeline" {
   expect tab.attribute("Year", "min") == "700"
 }
 
+test "just the years from 1 to 1700 are taken, and each is kept and shown as it was given" {
+  set_time_limit(120s)
+  made = each(-350, 0, 1, 2, 99, 699, 700, 1699, 1700, 1701)
+  tab = open_tab("/")
+  record(tab, "Ring", "{made}")
+  if not (1 <= made <= 1700) {
+    expect tab.texts(css("dialog [role=alert]")) == ["Give a year from 1 to 1700."]
+    expect rings(tab) == []
+    return
+  }
+
+  tab.reload()
+  expect rings(tab).size == 1 and rings(tab)[0].starts_with("Ring Gray silt {made} ")
+  expect tab.texts(css("#wall .find")).last() == "{made}"
+
+  // The chronicle covers this soil in 1180.
+  expect headlines(tab).size == if made > 1180 { 4 } else { 3 }
+}
+
 test "a find's layer comes from the wall, whatever the open story has there" {
   tab = open_tab("/")
   use_story_menu(tab, "Start from bare rock")
