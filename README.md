@@ -43,7 +43,7 @@ The page is written in Stet, whose pages are experimental. It has only been trie
 - **Blame may miss a misplaced line.** A cut is blamed for a face that it failed to make only if it
   comes within 0.9 m of it, and a deposit isn't blamed for a contact that it failed to prevent, or
   for leaving another layer no room at all.
-- **A find's year** is from 700 to 1700.
+- **A find may be older than the timeline.** Its year is from 1 to 1700.
 
 ## The rules, and what's proved
 

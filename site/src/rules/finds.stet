@@ -1,11 +1,15 @@
 // Dated objects, and whether a story gives each one time to get into its layer, and then buries it.
 import ./column { Act, Column, Patch }
 import ./layers { Layer }
-import ./measures { Height, Point, Year }
+import ./measures { Height, Point, last_year }
 import ./section { Section }
 
+// An object may be far older than the timeline, and than the soil that it ends up in.
+pub const first_find_year = 1
+pub type FindYear = Int where first_find_year <= it <= last_year
+
 // An object that was dug out of `layer`. It can't have been made before the year `made`.
-pub data Find { name: Text, layer: Layer, at: Point, made: Year }
+pub data Find { name: Text, layer: Layer, at: Point, made: FindYear }
 
 // What a story makes of a find. It's uncovered if the story ends with no other layer over its soil,
 // where the wall has `cover`. It's adrift if the story has none of its layer at that place.

@@ -6,7 +6,7 @@ import ./sketches { Sketch, flat }
 // A record that buries no find, so that only the dates count.
 const bare_wall = Section.finished([])
 
-fn coin(made: Year, height: Height = 1500) -> Find {
+fn coin(made: FindYear, height: Height = 1500) -> Find {
   Find { name: "Coin", layer: :marsh_clay, at: Point { x: 5000, height }, made }
 }
 
@@ -146,7 +146,7 @@ test "a find anywhere on the wall is judged by the nearest grain of its layer" (
       .min_by(depth => ((pile.rock + depth - at.height).abs(), depth))
     seal = if nearest is some(depth) { pile.grains[depth].sealed } else { none }
     sealed_in = seal?.year else 1700
-    for made in [700, sealed_in, min(sealed_in + 1, 1700), 1700] {
+    for made in [1, 700, sealed_in, min(sealed_in + 1, 1700), 1700] {
       match (Find { name: "Coin", layer, at, made }).dating(section, bare_wall) {
         :adrift => expect nearest is none
         :possible(_) => expect nearest is not none and made <= sealed_in

@@ -63,3 +63,16 @@ test "a notebook agrees with plain lists, and its titles stay apart" (steps: Lis
     }
   }
 }
+
+test "a notebook that was saved before finds could be older than the timeline loses nothing" {
+  saved = [
+    `{"stories":[{"id":0,"trench":"east_bank","account":{"title":"Mine","argument":"","clips":[`,
+    `{"work":{"silt":"marsh_clay"},"span":{"start":720,"end":820},`,
+    `"line":{"left":{"x":0,"height":1200},"right":{"x":24000,"height":1350}},"name":""}]}},`,
+    `{"id":3,"trench":"sluice","account":{"title":"Mine","argument":"","clips":[]}},`,
+    `{"id":6,"trench":"breach","account":{"title":"Mine","argument":"","clips":[]}}],`,
+    `"finds":[{"trench":"east_bank","find":{"name":"Ring","layer":"gray_silt",`,
+    `"at":{"x":12000,"height":2000},"made":700}}],"next_id":9}`,
+  ].join("")
+  expect Notebook.from_saved(saved).map(notebook => json.encode(notebook)) == saved
+}

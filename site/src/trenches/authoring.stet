@@ -1,6 +1,6 @@
 // What a trench is made of, and short ways to write one down.
 import ../rules/clips { Clip, Line, Span, Work }
-import ../rules/finds { Find }
+import ../rules/finds { Find, FindYear }
 import ../rules/layers { Layer }
 import ../rules/measures { Along, Height, Point, Year }
 
@@ -28,7 +28,7 @@ pub fn clip(
   Clip { work, span: Span { start: years.0, end: years.1 }, line, name }
 }
 
-pub fn find(name: Str, made: Year, layer: Layer, at: (Along, Height)) -> Find {
+pub fn find(name: Str, made: FindYear, layer: Layer, at: (Along, Height)) -> Find {
   Find { name, layer, at: Point { x: at.0, height: at.1 }, made }
 }
 

@@ -5,8 +5,8 @@ import ./scenery { Backdrop }
 import ./soil { Ground }
 import ../drawing/frame
 import ../drawing/strata { strata_of }
-import ../rules/finds { Find }
-import ../rules/measures { Point, Year, first_year, last_year }
+import ../rules/finds { Find, FindYear, first_find_year }
+import ../rules/measures { Point, last_year }
 import ../state/desk
 import ../state/evidence
 import ../wording/names
@@ -24,8 +24,8 @@ pub view FindDialog(on.close) {
 
   fn submit() {
     if @name.is_blank() { return complain("Say what was found.") }
-    year =
-      Year.of(@made else 0) else return complain("Give a year from {first_year} to {last_year}.")
+    year = FindYear.of(@made else 0)
+      else return complain("Give a year from {first_find_year} to {last_year}.")
     soil = @layer else return complain("Choose a spot in the soil.")
     find = Find { name: @name.trim(), layer: soil, at: @spot, made: year }
     if evidence.record.finds.has(find) { return complain("That find is already in the record.") }

@@ -128,13 +128,13 @@ test "removing a find leaves another of the same name, in its own trench or any 
   expect rings(tab).size == 1
 }
 
-test "a find needs a name and a year on the timeline, and isn't recorded twice" {
+test "a find needs a name and a year, and isn't recorded twice" {
   tab = open_tab("/")
   record(tab, "Ring", "900")
   for (name, made, complaint) in [
     (" ", "900", "Say what was found."),
-    ("Ring", "", "Give a year from 700 to 1700."),
-    ("Ring", "1701", "Give a year from 700 to 1700."),
+    ("Ring", "", "Give a year from 1 to 1700."),
+    ("Ring", "1701", "Give a year from 1 to 1700."),
     ("Ring", "900", "That find is already in the record."),
   ] {
     record(tab, name, made)

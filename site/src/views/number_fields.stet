@@ -18,7 +18,9 @@ pub view YearField(label: Str, year: Int, on.enter: Int) {
     @typed = year
   }
 
-  <label>{label}<input type="number" step={step_years} value={edit @typed} on.change={confirm()}/></label>
+  <label>
+    {label}<input type="number" step={step_years} value={edit @typed} on.change={confirm()}/>
+  </label>
 }
 
 // Its length is in millimeters, and is shown and typed in meters.
