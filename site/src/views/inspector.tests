@@ -1,5 +1,7 @@
 import test_tabs { css, open_tab, wait }
-import ../reading { add_clip, enter, has_bed, headlines, in_clip, rows, select, year }
+import ../reading {
+  add_clip, enter, has_bed, headlines, in_clip, press_and_release, pull, rows, select, year,
+}
 
 with test_tabs
 
@@ -60,6 +62,28 @@ test "once a field is confirmed or left, it shows what the clip has, whatever wa
   tab.type(field, "3")
   tab.press(key)
   expect tab.value(field) != kept and not tab.is_disabled("Undo")
+}
+
+test "the fields follow their clip, whatever moves it" {
+  tab = open_tab("/")
+  select(tab, silt)
+  tab.type("From", "1600")
+  tab.press("tab")
+  expect (tab.value("From"), tab.value("Until")) == ("1600", "1700")
+  for _ in 0..2 { tab.press("down") }
+  expect tab.value("Until") == "1690" and rows(tab)[7] == "{silt} 1600–1690"
+  tab.click("Undo")
+  expect tab.value("Until") == "1695"
+  pull(tab, silt, ".clip", -100)
+  expect (tab.value("From"), tab.value("Until")) == ("1500", "1595")
+}
+
+test "an entry that can't be read doesn't stop the click that leaves it" {
+  tab = open_tab("/")
+  select(tab, silt)
+  tab.type("From", "850.5")
+  press_and_release(tab, "Gray silt is sealed 40 years too soon")
+  expect tab.value("From") == "1180" and tab.count(css(".spotlit")) == 1 and tab.is_disabled("Undo")
 }
 
 test "a half-typed name goes to its own clip when another is selected" {
