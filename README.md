@@ -45,6 +45,34 @@ The page is written in Stet, whose pages are experimental. It has only been trie
   for leaving another layer no room at all.
 - **A find may be older than the timeline.** Its year is from 1 to 1700.
 
+## A trench of your own
+
+*New trench* opens a sheet for a title, the bedrock's line, and 1 to 20 layers, oldest first. Each
+layer has a name, a color, a texture and the line of its top.
+
+- **A line is 2 to 250 rows:** meters along (0 to 24, always rising), height (0 to 5) and, for a
+  layer, "dug" or "worn" if its face is. Commas, tabs or spaces separate them. Numbers are rounded
+  to the millimeter. A blank row is skipped, but counts when a message numbers the rows.
+- **The bedrock starts at 0, and its last row ends the wall,** at 2 m or more. The wall's last
+  column is the last whole 10 cm. Lines may run past it, but no soil there is drawn, counted or
+  judged. Stories are built on this rock.
+- **A layer fills from the ground up to its line,** in each column that the line reaches, unless
+  that's less than 2 cm. A line runs straight between its rows, and a column takes the face of the
+  last row at or before it.
+- **A contact is doubtful** if it's marked so, or is unmarked and under 0.3 m in all. A story may
+  have it at any length, and is otherwise judged as if it weren't recorded. A find under it is still
+  buried. A mark is dropped when the sheet is saved without its contact.
+- **Saving is refused** for a bad row, a layer with no soil, a name or title that's blank or over 40
+  characters, or a layer's name that repeats another's or "Bedrock", ignoring case. A title that's
+  taken gets a number, and is shortened if the number needs the room.
+- **A new deposit** takes the oldest layer that no clip lays, or else the newest. Its line joins
+  that layer's first and last rows.
+- **An edit is refused** if it leaves a find outside its layer, or removes a layer that a clip lays,
+  or if another tab has changed the trench since the sheet was opened. A renamed or reordered layer
+  keeps its clips, finds and marks. Creating, editing and deleting are each one Undo.
+- **Download saves the whole trench,** with its marks, finds and stories. Opening that file adds a
+  new trench. A file that breaks any of these rules is refused whole.
+
 ## The rules, and what's proved
 
 The proofs hold for any clips and any year. They are about the model, and not what is drawn from it.
