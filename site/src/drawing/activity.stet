@@ -1,7 +1,7 @@
 // Where to draw the water, the laborers and the rain that show a clip at work.
 import ../rules/clips { Clip }
 import ../rules/likeness { Band }
-import ../rules/measures { Point, column_count, column_spacing }
+import ../rules/measures { Point, column_spacing }
 import ../rules/section { Section }
 
 // Water stands this far above the line that its silt will reach.
@@ -11,11 +11,12 @@ const freeboard = 180
 // it meets higher ground.
 pub fn water_for(silt: Clip, section: Section) -> List<Band?> {
   level = max(silt.line.left.height, silt.line.right.height) + freeboard
-  var first = silt.line.left.column(), last = silt.line.right.column()
+  end = section.columns.size - 1
+  var first = min(silt.line.left.column(), end), last = min(silt.line.right.column(), end)
   while first > 0 and section.columns[first].surface() < level { first -= 1 }
-  while last < column_count - 1 and section.columns[last].surface() < level { last += 1 }
+  while last < end and section.columns[last].surface() < level { last += 1 }
 
-  List.filled_by(column_count, index => {
+  List.filled_by(section.columns.size, index => {
     ground = section.columns[index].surface()
     if first <= index <= last and ground < level {
       some(Band { bottom: ground, top: level })

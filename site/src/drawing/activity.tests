@@ -1,8 +1,8 @@
-import ../rules/sketches { flat }
+import ../rules/sketches { built, flat }
 
 test "water spreads past its line until a bank holds it back" {
   silt = flat(:silt(:gray_silt), 900, 1000, 1500, 4000, 6000)
-  section = Section([flat(:bank(:first_bank), 800, 850, 3000, 12_000, 13_000), silt], 900)
+  section = built([flat(:bank(:first_bank), 800, 850, 3000, 12_000, 13_000), silt], until: 900)
   water = water_for(silt, section)
   expect water[0]?.top == 1680 and water[80]?.top == 1680
   expect water[100..].all(band => band is none)
@@ -10,7 +10,8 @@ test "water spreads past its line until a bank holds it back" {
 
 test "laborers stand where there's soil left to dig, and stay away if there's none" {
   channel = flat(:channel, 900, 950, 1000, 4000, 6000)
-  places = work_places(channel, Section([flat(:silt(:gray_silt), 800, 850, 1500), channel], 900), 3)
+  places =
+    work_places(channel, built([flat(:silt(:gray_silt), 800, 850, 1500), channel], until: 900), 3)
   expect places.size == 3 and places.all(place => 3000 < place.x < 7000 and place.height > 1450)
-  expect work_places(channel, Section([channel], 900), 3).is_empty()
+  expect work_places(channel, built([channel], until: 900), 3).is_empty()
 }

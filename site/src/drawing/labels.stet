@@ -3,7 +3,7 @@ import ../rules/column { Column }
 import ../rules/finds { Find }
 import ../rules/layers { Layer }
 import ../rules/likeness { Band }
-import ../rules/measures { Point, column_count, column_spacing }
+import ../rules/measures { Point, column_spacing }
 import ../rules/verdict { Record }
 
 // A name reaches this many columns to each side of its middle.
@@ -20,10 +20,10 @@ pub data Label { key layer: Layer, at: Point }
 // Takes the roomiest place, and of those that have enough room, the one that's nearest the layer's
 // finds without covering any.
 pub fn label_for(layer: Layer, record: Record) -> Label? {
-  bands = record.wall.columns.map(column => band_of(layer, column))
+  bands = record.wall.map(column => band_of(layer, column))
   finds = record.finds.filter(find => find.layer == layer)
   var best: Label? = none, best_score = (0, 0)
-  for middle in 2 * reach..column_count - reach {
+  for middle in 2 * reach..bands.size - reach {
     var room = shared_band(bands[middle - reach..=middle + reach]) else continue
     for find in finds {
       if distance(find, middle) < reach + 6 {

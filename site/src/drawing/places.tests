@@ -1,13 +1,11 @@
 import ../rules/contacts { Contact, Pair }
-import ../rules/sketches { Sketch, flat, pond }
+import ../rules/sketches { Sketch, built, flat, pond }
 import ../rules/verdict
 import ../trenches/trenches { Trench }
 
 test "a reversed pair is marked where the story has it, and where the wall does" {
-  record = Record(Section.finished(pond()[..2]), [])
-  story = Section.finished([
-    flat(:silt(:gray_silt), 800, 900, 1000), flat(:silt(:marsh_clay), 900, 950, 2000),
-  ])
+  record = Record(built(pond()[..2]).columns, [])
+  story = built([flat(:silt(:gray_silt), 800, 900, 1000), flat(:silt(:marsh_clay), 900, 950, 2000)])
   places = places_of(:reversed(Pair { upper: :gray_silt, lower: :marsh_clay }), 1, story, record)
 
   // Each line crosses the wall, with a ripple of up to 31 mm.
@@ -19,8 +17,8 @@ test "a reversed pair is marked where the story has it, and where the wall does"
 
 test "a missing layer that only a find names is flagged at that find" {
   find = Find { name: "Coin", layer: :lotus_peat, at: Point { x: 3000, height: 1400 }, made: 990 }
-  wall = Section.finished(pond())
-  expect places_of(:missing(:lotus_peat), 1, wall, Record(wall, [find])).flag == find.at
+  wall = built(pond())
+  expect places_of(:missing(:lotus_peat), 1, wall, Record(wall.columns, [find])).flag == find.at
 }
 
 test "every problem has a place, and a clip to blame unless its layer was left out" (
@@ -29,8 +27,9 @@ test "every problem has a place, and a clip to blame unless its layer was left o
   sketches: List<Sketch>,
 ) {
   record = trench.record()
-  clips = record.wall.clips[..kept % record.wall.clips.size] + sketches.map(sketch => sketch.clip())
-  story = Section.finished(clips)
+  clips = trench.dossier().true_clips[..kept % trench.dossier().true_clips.size]
+    + sketches.map(sketch => sketch.clip())
+  story = built(clips)
   for index, problem in verdict.problems_with(story, record) {
     expect places_of(problem, index + 1, story, record).number == index + 1
     is_left_out = problem is :missing(layer) and clips.all(clip => clip.work.layer() != layer)
@@ -39,11 +38,12 @@ test "every problem has a place, and a clip to blame unless its layer was left o
 }
 
 test "an undisturbed face is marked as wrong only where the wall doesn't have it too" {
-  record = Trench.east_bank.record()
-  var clips = copy record.wall.clips
+  trench = Trench.east_bank
+  record = trench.record()
+  var clips = copy trench.dossier().true_clips
   clips.remove(6)
   crest = Contact { upper: :brown_silt, lower: :second_bank, face: :worn }
-  wrong = places_of(:other_face(crest, :intact), 1, Section.finished(clips), record).wrong
+  wrong = places_of(:other_face(crest, :intact), 1, built(clips), record).wrong
   foot = record.touches_of(Contact { ..crest, face: :intact }).map(touch => touch.column)
   expect not wrong.is_empty() and wrong.count(touch => foot.has(touch.column)) == 0
 }
@@ -54,9 +54,9 @@ test "no place is marked as wrong where the wall has the very same contact" (
   sketches: List<Sketch>,
 ) {
   record = trench.record()
-  var clips = copy record.wall.clips
+  var clips = copy trench.dossier().true_clips
   clips.remove(dropped % clips.size)
-  story = Section.finished(clips + sketches.map(sketch => sketch.clip()))
+  story = built(clips + sketches.map(sketch => sketch.clip()))
   found = Set.of(record.touches.map(touch => (touch.column, touch.contact())))
   for problem in verdict.problems_with(story, record) {
     wrong = places_of(problem, 1, story, record).wrong

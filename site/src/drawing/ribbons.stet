@@ -39,12 +39,12 @@ fn lost_band(column: Column, cut: Size, layer: Layer) -> Band? {
   }
 }
 
-// A thin strip for each place where two sections differ.
-pub fn unlike_parts(story: Section, wall: Section) -> Text {
+// A thin strip for each place where two walls differ.
+pub fn unlike_parts(story: [Column], wall: [Column]) -> Text {
   strip = frame.x_of(column_spacing)
   var path = ""
-  for index, column in story.columns {
-    for band in likeness.differences(column, wall.columns[index]) {
+  for index, column in story {
+    for band in likeness.differences(column, wall[index]) {
       path.add(
         "M{corner(index, band.top)}m{-strip / 2.0} 0h{strip}V{frame.y_of(band.bottom).to_fixed(1)}h{-strip}Z"
       )

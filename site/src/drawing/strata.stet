@@ -1,9 +1,8 @@
-// Turns a section's columns into SVG paths. The space between each two columns is tiled with slabs,
+// Turns a wall's columns into SVG paths. The space between each two columns is tiled with slabs,
 // so the shapes meet with no gap and no overlap.
 import ./frame { corner }
 import ../rules/column { Column, Patch }
 import ../rules/layers { Layer }
-import ../rules/section { Section }
 
 // A faint line marks where the ground stood after each period of this many years.
 const lamina_years = 20
@@ -18,10 +17,10 @@ data Level { left: Int, right: Int }
 
 data Slab { clip: Size, layer: Layer, bottom: Level, top: Level, laminae: List<Level> = [] }
 
-pub fn strata_of(section: Section) -> Strata {
+pub fn strata_of(wall: [Column]) -> Strata {
   var beds = Map<Size, Bed>(), laminae = ""
-  for index in 1..section.columns.size {
-    for slab in slabs_between(section.columns[index - 1], section.columns[index]) {
+  for index in 1..wall.size {
+    for slab in slabs_between(wall[index - 1], wall[index]) {
       edit bed = beds.get_or_insert(slab.clip, Bed { clip: slab.clip, layer: slab.layer })
       (top, bottom) = (stroke(index, slab.top), stroke(index, slab.bottom))
       bed.area.add(
@@ -88,6 +87,6 @@ pub fn skyline(heights: [Int?]) -> Text {
   path
 }
 
-pub fn bedrock_of(section: Section) -> Text {
-  "{skyline(section.columns.map(column => some(Int(column.rock))))}V{frame.height}H0Z"
+pub fn bedrock_of(wall: [Column]) -> Text {
+  "{skyline(wall.map(column => some(Int(column.rock))))}V{frame.height}H0Z"
 }

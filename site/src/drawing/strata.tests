@@ -1,5 +1,5 @@
 import ../rules/column { Act }
-import ../rules/sketches { Sketch, flat }
+import ../rules/sketches { Sketch, built, flat }
 
 test "soil that's in only one of two columns is drawn as a wedge between its neighbors" {
   var left = Column(100), right = Column(200)
@@ -13,7 +13,7 @@ test "soil that's in only one of two columns is drawn as a wedge between its nei
 }
 
 test "a century of silt has four laminae inside it" {
-  section = Section.finished([flat(:silt(:marsh_clay), 800, 900, 2000)])
+  section = built([flat(:silt(:marsh_clay), 800, 900, 2000)])
   expect slabs_between(section.columns[0], section.columns[1]).map(slab => slab.laminae.size) == [4]
 }
 
@@ -21,7 +21,7 @@ test "slabs tile the ground, and give each patch to the clip that laid it" (
   sketches: List<Sketch>,
   at: u8,
 ) {
-  section = Section.finished(sketches.map(sketch => sketch.clip()))
+  section = built(sketches.map(sketch => sketch.clip()))
   (left, right) = (section.columns[at % 240], section.columns[at % 240 + 1])
   slabs = slabs_between(left, right)
 
@@ -42,7 +42,7 @@ test "slabs tile the ground, and give each patch to the clip that laid it" (
 }
 
 test "a bed's path starts with the four corners of its first slab" {
-  section = Section.finished([flat(:silt(:marsh_clay), 800, 900, 2000)])
+  section = built([flat(:silt(:marsh_clay), 800, 900, 2000)])
   (left, right) = (section.columns[0], section.columns[1])
   corners = [
     corner(0, left.surface()),
@@ -50,6 +50,6 @@ test "a bed's path starts with the four corners of its first slab" {
     corner(1, right.rock),
     corner(0, left.rock),
   ]
-  area = strata_of(section).beds[0].area
+  area = strata_of(section.columns).beds[0].area
   expect area.starts_with("M{corners.join(" ")}Z") and area.bytes.count(byte => byte == 'Z') == 240
 }

@@ -71,7 +71,7 @@ pub fn culprits(problem: Problem, story: Section, record: Record) -> List<Size> 
 
 // Where the story has a contact that the problem is about.
 pub fn offending_touches(problem: Problem, story: Section) -> List<Touch> {
-  contacts.touches_in(story).filter(touch => match problem {
+  contacts.touches_in(story.columns).filter(touch => match problem {
     :reversed(pair) => touch.contact().joins(pair.lower, pair.upper)
     :other_face(contact, face) => touch.contact() == Contact { ..contact, face }
     :unrecorded(contact) => touch.contact() == contact

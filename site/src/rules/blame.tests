@@ -3,16 +3,16 @@ import ./column { Face }
 import ./finds { Find }
 import ./grains { pile_at }
 import ./measures { Along, Point }
-import ./sketches { Sketch, flat, pond }
+import ./sketches { Sketch, built, flat, pond }
 
 // The culprits of each problem, once the true story of the pond has been changed. Its clips are the
 // clay, the silt, the channel and the sand, and the next is numbered 4.
 fn culprits_after(change: fn(edit List<Clip>)) -> List<List<Size>> {
   coin = Find { name: "Coin", layer: :gray_silt, at: Point { x: 3000, height: 2400 }, made: 1400 }
-  record = Record(Section.finished(pond()), [coin])
+  record = Record(built(pond()).columns, [coin])
   var clips = pond()
   change(edit clips)
-  story = Section.finished(clips)
+  story = built(clips)
   verdict.problems_with(story, record).map(problem => culprits(problem, story, record))
 }
 
@@ -78,8 +78,8 @@ fn parted_by_sand(sand_right: Along) -> (Int, Int, Bool) {
   clay = flat(:silt(:marsh_clay), 800, 900, 1500)
   bank = flat(:bank(:first_bank), 1000, 1010, 2000, 0, 6200)
   sand = flat(:silt(:channel_sand), 900, 910, 1560, 0, sand_right)
-  record = Record(Section.finished([clay, bank]), [])
-  story = Section.finished([clay, bank, sand])
+  record = Record(built([clay, bank]).columns, [])
+  story = built([clay, bank, sand])
   pair = Pair { upper: :first_bank, lower: :marsh_clay }
   places = record.touches_between(pair)
   parted = places.count(touch => {
@@ -124,7 +124,7 @@ fn cut_clay(cut: Work) -> List<Clip> {
 
 test "a cut could have made a recorded face if it's of that kind, and comes within 900 mm of it" {
   for (work, other_work, face) in [(Work.channel, Work.wear, Face.dug), (:wear, :channel, :worn)] {
-    record = Record(Section.finished(cut_clay(work)), [])
+    record = Record(built(cut_clay(work)).columns, [])
     cuts = [
       flat(work, 700, 705, 2400, 4000, 6000),
       flat(work, 700, 705, 2401, 4000, 6000),
@@ -133,12 +133,12 @@ test "a cut could have made a recorded face if it's of that kind, and comes with
       flat(work, 700, 705, 2000, 22_000, 24_000),
     ]
     contact = Contact { upper: :gray_silt, lower: :marsh_clay, face }
-    expect likely_cuts(contact, Section.finished(cuts), record) == [0]
+    expect likely_cuts(contact, built(cuts), record) == [0]
   }
 }
 
 test "a contact is at fault only where it has the wrong face" {
-  story = Section.finished(cut_clay(:channel))
+  story = built(cut_clay(:channel))
   dug = Contact { upper: :gray_silt, lower: :marsh_clay, face: :dug }
   for problem in [Problem.unrecorded(dug), :other_face(Contact { ..dug, face: :worn }, :dug)] {
     touches = offending_touches(problem, story)
@@ -148,8 +148,8 @@ test "a contact is at fault only where it has the wrong face" {
 
 test "an uncovered find points to the cuts that took a cover off its soil, and to no other cut" {
   coin = Find { name: "Coin", layer: :marsh_clay, at: Point { x: 3000, height: 1000 }, made: 800 }
-  record = Record(Section.finished(pond()), [coin])
-  story = Section.finished(
+  record = Record(built(pond()).columns, [coin])
+  story = built(
     pond() + [
       // The first of these cuts takes only clay, and the next two take silt off the coin's clay.
       flat(:wear, 900, 910, 1400, 2000, 4000),
@@ -191,8 +191,8 @@ test "soil on the bedrock is found, and blamed, as it is a grain at a time" (
 ) {
   set_time_limit(120s)
   clips = sketches.map(sketch => sketch.clip())
-  story = Section.finished(clips)
-  for touch in contacts.touches_in(story)
+  story = built(clips)
+  for touch in contacts.touches_in(story.columns)
       .filter(touch => touch.lower is none and touch.column % 60 == 0) {
     column = story.columns[touch.column]
     pile = pile_at(clips, column.rock, touch.column * 100, 1700)

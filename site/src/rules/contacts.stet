@@ -1,10 +1,10 @@
 // Where a layer lies directly on another or on the bedrock, and whether a story agrees with a
 // recorded contact.
-import ./column { Face, Patch }
+import ./column { Column, Face, Patch }
 import ./layers { Layer }
 import ./lists { without_repeats }
 import ./measures { Height }
-import ./section { Section, column_width }
+import ./walls { column_width }
 
 // `upper` lies directly on `lower`, whose top has this face. In these three types, a `lower` of
 // none is the bedrock. No cut goes into that, so its face is always intact.
@@ -13,8 +13,8 @@ pub data Contact { upper: Layer, lower: Layer?, face: Face }
 // Two layers in the order of a contact, whatever the face between them.
 pub data Pair { upper: Layer, lower: Layer? }
 
-// A contact as it's seen in one column.
-pub data Touch { column: Size, upper: Patch, lower: Patch? }
+// A contact as it's seen in one column, which stands for `width` of the wall.
+pub data Touch { column: Size, width: Int, upper: Patch, lower: Patch? }
 
 // How a story compares with one recorded contact.
 pub type Fit = agrees | reversed | other_face(Face) | apart
@@ -47,97 +47,97 @@ spec fn footing(patches: [Patch], i: Int) -> Contact {
   Contact { upper: patches[i].layer, lower: patches[i - 1].layer, face: patches[i - 1].face }
 }
 
-// Somewhere in the section, a patch of one layer is the next above another layer or the bedrock.
-pub spec fn shows(section: Section, contact: Contact) -> Bool {
-  contact.upper != contact.lower and any column in section.columns {
+// Somewhere in the wall, a patch of one layer is the next above another layer or the bedrock.
+pub spec fn shows(wall: [Column], contact: Contact) -> Bool {
+  contact.upper != contact.lower and any column in wall {
     any i in 0..column.patches.size { footing(column.patches, i) == contact }
   }
 }
 
-// The two layers of a contact lie the other way up somewhere in the section, with any face.
-pub spec fn shows_reversed(section: Section, contact: Contact) -> Bool {
+// The two layers of a contact lie the other way up somewhere in the wall, with any face.
+pub spec fn shows_reversed(wall: [Column], contact: Contact) -> Bool {
   contact.lower is some(lower) and any face: Face {
-    shows(section, Contact { upper: lower, lower: contact.upper, face })
+    shows(wall, Contact { upper: lower, lower: contact.upper, face })
   }
 }
 
-// How long a contact is in a section. All its stretches count, even one that's above another.
-pub spec fn length_in(section: Section, contact: Contact) -> Int {
-  length_in_first(section.columns.size, section, contact)
+// How long a contact is in a wall. All its stretches count, even one that's above another.
+pub spec fn length_in(wall: [Column], contact: Contact) -> Int {
+  length_in_first(wall.size, wall, contact)
 }
 
-spec fn length_in_first(columns: Int, section: Section, contact: Contact) -> Int {
-  if not (0 < columns <= section.columns.size) { return 0 }
-  patches = section.columns[columns - 1].patches
-  length_in_first(columns - 1, section, contact)
-    + length_up_to(patches.size, patches, columns - 1, contact)
+spec fn length_in_first(columns: Int, wall: [Column], contact: Contact) -> Int {
+  if not (0 < columns <= wall.size) { return 0 }
+  patches = wall[columns - 1].patches
+  length_in_first(columns - 1, wall, contact)
+    + length_up_to(patches.size, patches, column_width(columns - 1, wall), contact)
 }
 
-spec fn length_up_to(count: Int, patches: [Patch], column: Size, contact: Contact) -> Int {
+spec fn length_up_to(count: Int, patches: [Patch], width: Int, contact: Contact) -> Int {
   if not (0 < count <= patches.size) { return 0 }
   is_here = contact.upper != contact.lower and footing(patches, count - 1) == contact
-  length_up_to(count - 1, patches, column, contact) + if is_here { column_width(column) } else { 0 }
+  length_up_to(count - 1, patches, width, contact) + if is_here { width } else { 0 }
 }
 
-// How much of the bedrock has this layer directly on it, in the section's first so many columns.
-pub spec fn length_on_rock(columns: Int, section: Section, layer: Layer) -> Int {
-  if not (0 < columns <= section.columns.size) { return 0 }
-  is_lowest = section.columns[columns - 1].patches.first()?.layer == layer
-  length_on_rock(columns - 1, section, layer)
-    + if is_lowest { column_width(columns - 1) } else { 0 }
+// How much of the bedrock has this layer directly on it, in the wall's first so many columns.
+pub spec fn length_on_rock(columns: Int, wall: [Column], layer: Layer) -> Int {
+  if not (0 < columns <= wall.size) { return 0 }
+  is_lowest = wall[columns - 1].patches.first()?.layer == layer
+  length_on_rock(columns - 1, wall, layer)
+    + if is_lowest { column_width(columns - 1, wall) } else { 0 }
 }
 
 // However a layer came to lie on the bedrock, all of that stretch is one contact.
-pub proof fn rock_is_a_contact(columns: Int, section: Section, layer: Layer) {
-  claim length_on_rock(columns, section, layer)
-    == length_in_first(columns, section, Contact { upper: layer, lower: none, face: :intact })
+pub proof fn rock_is_a_contact(columns: Int, wall: [Column], layer: Layer) {
+  claim length_on_rock(columns, wall, layer)
+    == length_in_first(columns, wall, Contact { upper: layer, lower: none, face: :intact })
 
-  if not (0 < columns <= section.columns.size) { return }
-  rock_is_a_contact(columns - 1, section, layer)
-  patches = section.columns[columns - 1].patches
-  only_the_lowest_is_on_rock(patches.size, patches, columns - 1, layer)
+  if not (0 < columns <= wall.size) { return }
+  rock_is_a_contact(columns - 1, wall, layer)
+  patches = wall[columns - 1].patches
+  only_the_lowest_is_on_rock(patches.size, patches, column_width(columns - 1, wall), layer)
 }
 
-proof fn only_the_lowest_is_on_rock(count: Int, patches: [Patch], column: Size, layer: Layer) {
+proof fn only_the_lowest_is_on_rock(count: Int, patches: [Patch], width: Int, layer: Layer) {
   require 0 <= count <= patches.size
-  claim length_up_to(count, patches, column, Contact { upper: layer, lower: none, face: :intact })
-    == if count > 0 and patches[0].layer == layer { column_width(column) } else { 0 }
+  claim length_up_to(count, patches, width, Contact { upper: layer, lower: none, face: :intact })
+    == if count > 0 and patches[0].layer == layer { width } else { 0 }
 
-  if count > 0 {
-    only_the_lowest_is_on_rock(count - 1, patches, column, layer)
-  }
+  if count > 0 { only_the_lowest_is_on_rock(count - 1, patches, width, layer) }
 }
 
 pub spec fn length_among(touches: [Touch], contact: Contact) -> Int {
-  touches.sum(touch => if touch.contact() == contact { column_width(touch.column) } else { 0 })
+  touches.sum(touch => if touch.contact() == contact { touch.width } else { 0 })
 }
 
 // Lists every contact in every column, from left to right and then from the bottom up.
-pub fn touches_in(section: Section) -> List<Touch> {
-  claim every touch in result { shows(section, touch.contact()) }
+pub fn touches_in(wall: [Column]) -> List<Touch> {
+  claim every touch in result { shows(wall, touch.contact()) }
   claim every contact: Contact {
-    if shows(section, contact) {
+    if shows(wall, contact) {
       any touch in result { touch.contact() == contact }
     }
   }
 
-  claim every contact: Contact { length_among(result, contact) == length_in(section, contact) }
+  claim every contact: Contact { length_among(result, contact) == length_in(wall, contact) }
 
   var touches = List<Touch>()
-  for index, column in section.columns {
+  for index, column in wall {
     invariant every contact: Contact {
-      length_among(touches, contact) == length_in_first(index, section, contact)
+      length_among(touches, contact) == length_in_first(index, wall, contact)
     }
 
     for i, upper in column.patches {
       invariant every contact: Contact {
         length_among(touches, contact)
-          == length_in_first(index, section, contact)
-            + length_up_to(i, column.patches, index, contact)
+          == length_in_first(index, wall, contact)
+            + length_up_to(i, column.patches, column_width(index, wall), contact)
       }
 
       lower = if i > 0 { some(column.patches[i - 1]) } else { none }
-      if upper.layer != lower?.layer { touches.push(Touch { column: index, upper, lower }) }
+      if upper.layer != lower?.layer {
+        touches.push(Touch { column: index, width: column_width(index, wall), upper, lower })
+      }
     }
   }
 
@@ -160,7 +160,7 @@ pub fn lengths(touches: [Touch]) -> Map<Contact, Int> {
       (found.get(contact) else 0) == length_among(touches[..at], contact)
     }
 
-    found.get_or_insert(touch.contact(), 0) += column_width(touch.column)
+    found.get_or_insert(touch.contact(), 0) += touch.width
   }
 
   found

@@ -1,10 +1,11 @@
 import ./clips { Clip }
-import ./sketches { flat }
+import ./sketches { built, flat }
+import ./section { Section }
 
 const silt_on_clay = Contact { upper: :gray_silt, lower: :marsh_clay, face: :intact }
 const clay_on_rock = Contact { upper: :marsh_clay, lower: none, face: :intact }
 
-fn touches_after(clips: [Clip]) -> List<Touch> { touches_in(Section.finished(clips)) }
+fn touches_after(clips: [Clip]) -> List<Touch> { touches_in(built(clips).columns) }
 
 fn clay() -> Clip { flat(:silt(:marsh_clay), 800, 900, 2000) }
 
@@ -53,4 +54,9 @@ test "a wrong face is the one that's in the recorded place, or else the story's 
   worn = Contact { ..silt_on_clay, face: :worn }
   expect worn.fit(story, wall) == :other_face(:dug)
   expect worn.fit(story, []) == :other_face(:intact)
+}
+
+test "a contact is no longer than a short wall" {
+  wall = Section.finished(List.filled(21, 500), [clay()]).columns
+  expect lengths(touches_in(wall))[clay_on_rock] == 2000
 }

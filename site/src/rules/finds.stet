@@ -44,15 +44,16 @@ pub spec fn Find.is_held_by(self, host: Patch, column: Column) -> Bool {
 }
 
 // The recorded wall has another layer above this find, in its column.
-pub spec fn Find.is_buried_in(self, wall: Section) -> Bool {
-  any patch in wall.columns[@at.column()].patches {
+pub spec fn Find.is_buried_in(self, wall: [Column]) -> Bool {
+  @at.column() < wall.size and any patch in wall[@at.column()].patches {
     patch.layer != @layer and patch.bottom > @at.height
   }
 }
 
 // Returns the next layer above this find on the recorded wall, or none if it isn't buried.
-pub fn Find.cover_on(self, wall: Section) -> Layer? {
-  spec patches = wall.columns[@at.column()].patches
+pub fn Find.cover_on(self, wall: [Column]) -> Layer? {
+  require @at.column() < wall.size
+  spec patches = wall[@at.column()].patches
   claim (result is not none) == @is_buried_in(wall)
   claim if result is some(layer) {
     layer != @layer and any next in patches {
@@ -62,13 +63,13 @@ pub fn Find.cover_on(self, wall: Section) -> Layer? {
     }
   }
 
-  column = wall.columns[@at.column()]
+  column = wall[@at.column()]
   column.patches.first_where(patch => patch.bottom > @at.height and patch.layer != @layer)?.layer
 }
 
 // The story has another layer, whichever it is, above the soil that holds this find.
 pub spec fn Find.is_covered_in(self, story: Section) -> Bool {
-  column = story.columns[@at.column()]
+  column = story.columns.get(@at.column()) else return false
   any host in column.patches {
     @is_held_by(host, column) and any cover in column.patches { host.is_under(cover) }
   }
@@ -76,7 +77,8 @@ pub spec fn Find.is_covered_in(self, story: Section) -> Bool {
 
 // An object can be dropped or trodden into a layer for as long as that lies open. That includes the
 // year in which it's sealed. `section` is the story's, and `wall` is the record's.
-pub fn Find.dating(self, section: Section, wall: Section) -> Dating {
+pub fn Find.dating(self, section: Section, wall: [Column]) -> Dating {
+  require @at.column() < wall.size and section.columns.size == wall.size
   spec column = section.columns[@at.column()]
   claim match result {
     :possible(host) | :uncovered(host, _) =>

@@ -1,10 +1,10 @@
 import ./clips { Clip }
 import ./grains { pile_at }
 import ./measures { Along, Height }
-import ./sketches { Sketch, flat }
+import ./sketches { Sketch, built, flat }
 
 // A record that buries no find, so that only the dates count.
-const bare_wall = Section.finished([])
+const bare_wall = built([]).columns
 
 fn coin(made: FindYear, height: Height = 1500) -> Find {
   Find { name: "Coin", layer: :marsh_clay, at: Point { x: 5000, height }, made }
@@ -12,7 +12,7 @@ fn coin(made: FindYear, height: Height = 1500) -> Find {
 
 // Returns the clip and the year that sealed the find's soil too early, if any did.
 fn early_seal(find: Find, clips: [Clip]) -> (Int, Int)? {
-  match find.dating(Section.finished(clips), bare_wall) {
+  match find.dating(built(clips), bare_wall) {
     :sealed_early(_, seal) => (Int(seal.clip), Int(seal.year))
     :possible(_) => none
     :uncovered(_, _) | :adrift => panic("the find has no soil, or no cover")
@@ -74,13 +74,13 @@ test "a find that's midway between two beds of its layer is judged in the lower 
 
 test "a find is adrift if its soil was dug away, or never laid" {
   channel = flat(:channel, 900, 950, 0, 4000, 6000)
-  expect coin(800).dating(Section.finished([clay(), channel]), bare_wall) == :adrift
-  expect coin(800).dating(bare_wall, bare_wall) == :adrift
+  expect coin(800).dating(built([clay(), channel]), bare_wall) == :adrift
+  expect coin(800).dating(built([]), bare_wall) == :adrift
 }
 
 // Returns the layer that the wall has over a coin in the clay, if the story leaves that uncovered.
 fn lacking_cover(story: [Clip], wall: [Clip], height: Height = 1500) -> Layer? {
-  dating = coin(800, height).dating(Section.finished(story), Section.finished(wall))
+  dating = coin(800, height).dating(built(story), built(wall).columns)
   if dating is :uncovered(_, cover) { cover } else { none }
 }
 
@@ -112,14 +112,14 @@ test "a find is flagged just if another layer was ever seen over its soil before
 ) {
   // Watching builds a section for each step, so the clips keep to the first century.
   clips = sketches.map(sketch => Sketch { ..sketch, era: :early }.clip())
-  section = Section(clips, 800)
+  section = built(clips, until: 800)
   x = Int(place) * 90
   column = Point.nearest(x, 0).column()
   patches = section.columns[column].patches
   host = patches.get(place % max(patches.size, 1)) else return
 
   first_covered = List.filled_by(20, step => 700 + step * 5).first_where(year => {
-    seen = Section(clips, year + 5).columns[column].patches
+    seen = built(clips, until: year + 5).columns[column].patches
     year >= host.laid.year
       and seen.any(above => above.bottom > host.bottom and above.layer != host.layer)
   })
@@ -136,7 +136,7 @@ test "a find anywhere on the wall is judged by the nearest grain of its layer" (
   at: Point,
 ) {
   clips = sketches.map(sketch => sketch.clip())
-  section = Section.finished(clips)
+  section = built(clips)
   index = (at.x + 50) / 100
   pile = pile_at(clips, section.columns[index].rock, index * 100, 1700)
   for layer in Layer.all[..3] {
@@ -166,8 +166,8 @@ test "a find is left uncovered just if the wall has grains of another layer over
   index = x / 100
   wall_clips = on_wall.map(sketch => sketch.clip())
   story_clips = wall_clips[..wall_clips.size / 2] + in_story.map(sketch => sketch.clip())
-  (wall, story) = (Section.finished(wall_clips), Section.finished(story_clips))
-  rock = wall.columns[index].rock
+  (wall, story) = (built(wall_clips).columns, built(story_clips))
+  rock = wall[index].rock
   found = pile_at(wall_clips, rock, index * 100, 1700).grains.map(grain => grain.layer)
   told = pile_at(story_clips, rock, index * 100, 1700).grains.map(grain => grain.layer)
   for depth in 0..found.size by 250 {

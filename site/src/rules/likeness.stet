@@ -1,6 +1,5 @@
 // Compares a story's section with the recorded wall, soil for soil.
 import ./column { Column, Patch }
-import ./section { Section }
 
 // The heights from `bottom` up to `top`, in one column.
 pub data Band { bottom: Int, top: Int }
@@ -34,10 +33,10 @@ fn add_band(edit bands: List<Band>, band: Band) {
 }
 
 // How much of the two walls has the same layer in both, as a percentage that's rounded down.
-pub fn percent_alike(story: Section, wall: Section) -> Int {
+pub fn percent_alike(story: [Column], wall: [Column]) -> Int {
   var different = 0, whole = 0
-  for index, column in story.columns {
-    found = wall.columns[index]
+  for index, column in story {
+    found = wall[index]
     whole += max(column.surface(), found.surface()) - column.rock
     different += differences(column, found).sum(band => band.top - band.bottom)
   }

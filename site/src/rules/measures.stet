@@ -6,6 +6,7 @@ pub const last_year = 1700
 // Time moves in steps of this many years, and a step is named by the year in which it begins.
 pub const step_years = 5
 
+// No wall is longer or higher than this.
 pub const wall_width = 24_000
 pub const wall_height = 5_000
 

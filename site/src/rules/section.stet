@@ -4,6 +4,7 @@ import ./column { Act, Column, Face, Loss, Patch }
 import ./layers { Layer }
 import ./measures { Along, Height, Year, column_count, column_spacing, first_year, step_years }
 import ./progress { built_up, cut_down, ground_by, has_reached_line, keeps_to_lines, portion }
+import ./walls { Bedrock, column_width }
 
 // The wall that these clips have built by the start of `year`.
 pub type Section {
@@ -11,7 +12,7 @@ pub type Section {
   pub readonly year: Year,
   pub readonly columns: List<Column>,
 }
-  claim @columns.size == column_count
+  claim 2 <= @columns.size <= column_count
   claim every column in @columns { is_work_of(column, @clips, @year) }
   claim every index, column in @columns {
     is_up_to_date(column, @clips, index * column_spacing, @year)
@@ -88,28 +89,25 @@ pub proof fn later_soil_is_safe(section: Section, column: Column, loss: Loss) {
   claim section.clips[loss.laid.clip].span.start < section.clips[loss.cut.clip].span.end
 }
 
-pub fn Section.new(clips: [Clip], year: Year) -> Section {
-  claim result.clips == clips and result.year == year
+pub fn Section.new(rock: Bedrock, clips: [Clip], year: Year) -> Section {
+  claim result.clips == clips and result.year == year and result.columns.size == rock.size
+  claim every index, column in result.columns { column.rock == rock[index] }
 
   var columns = List<Column>()
-  for index in 0..column_count {
-    x = index * column_spacing
-    columns.push(build_column(clips, bedrock_at(x), x, year))
+  for index, height in rock {
+    columns.push(build_column(clips, height, index * column_spacing, year))
   }
 
   Section { clips: copy clips, year, columns }
 }
 
 // The section that the excavators would find, if the story were true.
-pub fn Section.finished(clips: [Clip]) -> Section {
+pub fn Section.finished(rock: Bedrock, clips: [Clip]) -> Section {
   claim result.clips == clips and result.year == measures.last_year
+  claim result.columns.size == rock.size
+  claim every index, column in result.columns { column.rock == rock[index] }
 
-  Section(clips, measures.last_year)
-}
-
-fn bedrock_at(x: Along) -> Height {
-  swell = 110.0 * (F64(x) / 2900.0 + 3.4).sin() + 35.0 * (F64(x) / 610.0).sin()
-  (450.0 + swell).to_int_clamped(0, measures.wall_height)
+  Section(rock, clips, measures.last_year)
 }
 
 // Within a step, the cuts go first. So none of them can reach soil that's laid in the same years.
@@ -209,7 +207,7 @@ pub fn Section.destroyed_by(self, cut: Size) -> Map<Layer, Int> {
   for index, column in @columns {
     for loss in column.losses {
       if loss.cut.clip != cut { continue }
-      areas.get_or_insert(loss.layer, 0) += (loss.top - loss.bottom) * column_width(index)
+      areas.get_or_insert(loss.layer, 0) += (loss.top - loss.bottom) * column_width(index, @columns)
     }
   }
 
@@ -221,7 +219,9 @@ pub fn Section.surviving_area(self, deposit: Size) -> Int {
   var area = 0
   for index, column in @columns {
     for patch in column.patches {
-      if patch.laid.clip == deposit { area += (patch.top - patch.bottom) * column_width(index) }
+      if patch.laid.clip == deposit {
+        area += (patch.top - patch.bottom) * column_width(index, @columns)
+      }
     }
   }
 
@@ -233,16 +233,11 @@ pub fn Section.lost_area(self, deposit: Size) -> Int {
   var area = 0
   for index, column in @columns {
     for loss in column.losses {
-      if loss.laid.clip == deposit { area += (loss.top - loss.bottom) * column_width(index) }
+      if loss.laid.clip == deposit {
+        area += (loss.top - loss.bottom) * column_width(index, @columns)
+      }
     }
   }
 
   area
-}
-
-// How much of the wall's width a column stands for. Those at the ends have only one side.
-pub fn column_width(index: Int) -> Int {
-  claim result == if index == 0 or index == 240 { 50 } else { 100 }
-
-  if index == 0 or index == column_count - 1 { column_spacing / 2 } else { column_spacing }
 }

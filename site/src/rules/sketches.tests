@@ -2,6 +2,8 @@
 import ./clips { Clip, Line, Span, Work }
 import ./layers { Layer }
 import ./measures { Along, Height, Point, Year }
+import ./section { Section }
+import ../trenches/trenches { bedrock }
 
 // A clip with a level line, which crosses the whole wall unless it's given ends.
 pub fn flat(
@@ -15,6 +17,9 @@ pub fn flat(
   line = Line { left: Point { x: left, height }, right: Point { x: right, height } }
   Clip { work, span: Span { start, end }, line }
 }
+
+// What these clips build on the invented trenches' rock.
+pub fn built(clips: [Clip], until: Year = 1700) -> Section { Section(bedrock(), clips, until) }
 
 // Clay, and then silt, with a channel through both that's filled with sand.
 pub fn pond() -> List<Clip> {

@@ -1,6 +1,6 @@
 // Holds a story's finished section against the excavators' record.
 import ./contacts { Contact, Pair, Touch }
-import ./column { Act, Face, Patch }
+import ./column { Act, Column, Face, Patch }
 import ./finds { Find }
 import ./layers { Layer }
 import ./lists { without_repeats }
@@ -11,7 +11,7 @@ pub const least_noticed = 1000
 
 // What was found: the wall as it was drawn, the contacts in it, and the dated objects.
 pub type Record {
-  pub readonly wall: Section,
+  pub readonly wall: List<Column>,
   pub readonly touches: List<Touch>,
   pub readonly contacts: List<Contact>,
   pub readonly finds: List<Find>,
@@ -27,6 +27,8 @@ pub type Record {
   claim every contact: Contact {
     contacts.length_among(@touches, contact) == contacts.length_in(@wall, contact)
   }
+  // No find is past the wall's end.
+  claim every find in @finds { find.at.column() < @wall.size }
 
 // A way in which a story contradicts the record.
 pub type Problem =
@@ -40,7 +42,8 @@ pub type Problem =
   | unrecorded(Contact)
 
 // The contacts are listed from the top of the wall down, as they'd be met in digging.
-pub fn Record.new(take wall: Section, take finds: List<Find>) -> Record {
+pub fn Record.new(take wall: List<Column>, take finds: List<Find>) -> Record {
+  require finds.all(find => find.at.column() < wall.size)
   claim result.wall == wall and result.finds == finds
 
   touches = contacts.touches_in(wall)
@@ -56,6 +59,7 @@ pub fn Record.new(take wall: Section, take finds: List<Find>) -> Record {
 
 // The same record, with more finds after its own.
 pub fn Record.with_finds(self, more: [Find]) -> Record {
+  require more.all(find => find.at.column() < @wall.size)
   claim result.wall == @wall and result.finds == @finds + more
 
   Record { ..self, finds: @finds + more }
@@ -70,6 +74,8 @@ pub fn Record.touches_between(self, pair: Pair) -> List<Touch> {
 }
 
 pub fn problems_with(story: Section, record: Record) -> List<Problem> {
+  require story.columns.size == record.wall.size
+
   // A layer that was sealed before one of its finds could have been made is always reported.
   claim every find in record.finds {
     if find.dating(story, record.wall) is :sealed_early(host, seal) {
@@ -91,14 +97,14 @@ pub fn problems_with(story: Section, record: Record) -> List<Problem> {
 
   claim if result.is_empty() {
     every contact in record.contacts {
-      contacts.shows(story, contact) and not contacts.shows_reversed(story, contact)
+      contacts.shows(story.columns, contact) and not contacts.shows_reversed(story.columns, contact)
     }
   }
 
   // So whatever the wall shows, a story that passes shows too.
   claim if result.is_empty() {
     every contact: Contact {
-      not contacts.shows(record.wall, contact) or contacts.shows(story, contact)
+      not contacts.shows(record.wall, contact) or contacts.shows(story.columns, contact)
     }
   }
 
@@ -112,22 +118,22 @@ pub fn problems_with(story: Section, record: Record) -> List<Problem> {
   // A contact that the wall lacks counts against a story once it's a meter long.
   claim if result.is_empty() {
     every contact: Contact {
-      contacts.shows(record.wall, contact) or contacts.length_in(story, contact) < 1000
+      contacts.shows(record.wall, contact) or contacts.length_in(story.columns, contact) < 1000
     }
   }
 
   // No story passes with a meter of a layer on the bedrock, unless the wall has that layer there.
   claim if result.is_empty() {
     every layer: Layer {
-      contacts.length_on_rock(story.columns.size, story, layer) < 1000
-        or any column in record.wall.columns { column.patches.first()?.layer == layer }
+      contacts.length_on_rock(story.columns.size, story.columns, layer) < 1000
+        or any column in record.wall { column.patches.first()?.layer == layer }
     }
   }
 
   // No other problem hides such a contact, unless it names that face or has the pair upside down.
   claim every contact: Contact {
     contacts.shows(record.wall, contact)
-      or contacts.length_in(story, contact) < 1000
+      or contacts.length_in(story.columns, contact) < 1000
       or result.has(:unrecorded(contact))
       or result.has(:reversed(contact.pair()))
       or (contact.lower is some(lower)
@@ -141,7 +147,7 @@ pub fn problems_with(story: Section, record: Record) -> List<Problem> {
   claim every problem in result { problem.is_true_of(story, record) }
   claim if fits(story, record) { result.is_empty() }
 
-  touches = contacts.touches_in(story)
+  touches = contacts.touches_in(story.columns)
   of_finds = problems_with_finds(story, record)
   of_contacts = record.contacts.flat_map(
     contact => problems_with_contact(contact, story, touches, record.touches)
@@ -167,10 +173,10 @@ pub fn problems_with(story: Section, record: Record) -> List<Problem> {
   }
 
   prove every layer: Layer {
-    contacts.length_on_rock(story.columns.size, story, layer)
-      == contacts.length_in(story, Contact { upper: layer, lower: none, face: :intact })
+    contacts.length_on_rock(story.columns.size, story.columns, layer)
+      == contacts.length_in(story.columns, Contact { upper: layer, lower: none, face: :intact })
   } by {
-    contacts.rock_is_a_contact(story.columns.size, story, layer)
+    contacts.rock_is_a_contact(story.columns.size, story.columns, layer)
   }
 
   // A missing layer or a misplaced pair is reported once, however much evidence it spoils.
@@ -195,17 +201,18 @@ spec fn Problem.is_true_of(self, story: Section, record: Record) -> Bool {
       and ((any find in record.finds { find.layer == layer or find.cover_on(record.wall) == layer })
         or any contact in record.contacts { contact.upper == layer or contact.lower == layer })
     :reversed(pair) => any contact in record.contacts {
-      contact.pair() == pair and contacts.shows_reversed(story, contact)
+      contact.pair() == pair and contacts.shows_reversed(story.columns, contact)
     }
     :other_face(contact, face) => record.contacts.has(contact)
-      and not contacts.shows(story, contact)
-      and contacts.shows(story, Contact { ..contact, face })
+      and not contacts.shows(story.columns, contact)
+      and contacts.shows(story.columns, Contact { ..contact, face })
     :apart(pair) => any contact in record.contacts {
-      contact.pair() == pair
-        and every face: Face { not contacts.shows(story, Contact { ..contact, face }) }
+      contact.pair() == pair and every face: Face {
+        not contacts.shows(story.columns, Contact { ..contact, face })
+      }
     }
-    :unrecorded(contact) =>
-      not contacts.shows(record.wall, contact) and contacts.length_in(story, contact) >= 1000
+    :unrecorded(contact) => not contacts.shows(record.wall, contact)
+      and contacts.length_in(story.columns, contact) >= 1000
   }
 }
 
@@ -222,9 +229,9 @@ spec fn fits(story: Section, record: Record) -> Bool {
 
   are_contacts_right = every contact: Contact {
     if contacts.shows(record.wall, contact) {
-      contacts.shows(story, contact) and not contacts.shows_reversed(story, contact)
+      contacts.shows(story.columns, contact) and not contacts.shows_reversed(story.columns, contact)
     } else {
-      contacts.length_in(story, contact) < 1000
+      contacts.length_in(story.columns, contact) < 1000
     }
   }
 
@@ -232,6 +239,7 @@ spec fn fits(story: Section, record: Record) -> Bool {
 }
 
 fn problems_with_finds(story: Section, record: Record) -> List<Problem> {
+  require story.columns.size == record.wall.size
   claim every problem in result { problem.is_true_of(story, record) }
   claim every find in record.finds {
     match find.dating(story, record.wall) {
@@ -249,7 +257,7 @@ fn problems_with_finds(story: Section, record: Record) -> List<Problem> {
   record.finds.filter_map(find => problem_with_find(find, story, record.wall))
 }
 
-fn problem_with_find(find: Find, story: Section, wall: Section) -> Problem? {
+fn problem_with_find(find: Find, story: Section, wall: [Column]) -> Problem? {
   match find.dating(story, wall) {
     :possible(_) => none
     :sealed_early(host, seal) => :sealed_early(find, host, seal)

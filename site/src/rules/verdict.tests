@@ -1,6 +1,6 @@
 import ./clips { Clip, Span }
 import ./measures { Along, Point }
-import ./sketches { Sketch, flat, pond }
+import ./sketches { Sketch, built, flat, pond }
 
 const silt_on_clay = Contact { upper: :gray_silt, lower: :marsh_clay, face: :intact }
 const sand_in_silt = Contact { upper: :channel_sand, lower: :gray_silt, face: :dug }
@@ -11,12 +11,12 @@ fn coin() -> Find {
   Find { name: "Coin", layer: :marsh_clay, at: Point { x: 3000, height: 1400 }, made: 990 }
 }
 
-fn pond_record() -> Record { Record(Section.finished(pond()), [coin()]) }
+fn pond_record() -> Record { Record(built(pond()).columns, [coin()]) }
 
 fn problems_after(change: fn(edit List<Clip>)) -> List<Problem> {
   var clips = pond()
   change(edit clips)
-  problems_with(Section.finished(clips), pond_record())
+  problems_with(built(clips), pond_record())
 }
 
 test "the record lists its contacts from the top down" {
@@ -85,7 +85,7 @@ test "an extra contact counts once it's a meter long" {
 // How many columns have a heap of the first bank in them, and whether that counts against the
 // story.
 fn heaped(heaps: List<Clip>) -> (Int, Bool) {
-  story = Section.finished(pond() + heaps)
+  story = built(pond() + heaps)
   problems = problems_with(story, pond_record())
   expect problems.all(problem => problem is :unrecorded(_))
   (
@@ -111,15 +111,17 @@ test "the stretches of an extra contact are added up, even where one is above an
   expect heaped([heap(0, 100)]) == (6, false)
   expect heaped([heap(0, 100), heap(20_000, 20_100)]) == (15, true)
 
-  touches = contacts.touches_in(Section.finished([
-    flat(:silt(:marsh_clay), 800, 810, 2500), flat(:silt(:gray_silt), 800, 810, 3000),
-  ]))
+  touches = contacts.touches_in(
+    built([
+      flat(:silt(:marsh_clay), 800, 810, 2500), flat(:silt(:gray_silt), 800, 810, 3000),
+    ]).columns
+  )
   expect contacts.lengths(touches)[silt_on_clay] == 48_000
 }
 
 test "a story contradicts its own wall only where two layers lie both ways up" (
   sketches: List<Sketch>,
 ) {
-  story = Section.finished(sketches.map(sketch => sketch.clip()))
-  expect problems_with(story, Record(story, [])).all(problem => problem is :reversed(_))
+  story = built(sketches.map(sketch => sketch.clip()))
+  expect problems_with(story, Record(story.columns, [])).all(problem => problem is :reversed(_))
 }

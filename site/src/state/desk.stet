@@ -36,6 +36,7 @@ live saved = storage.slot(
 live bookmark = storage.slot("bookmark", Bookmark {}, area: :tab)
 
 pub live trench = @bookmark.value.trench
+pub live bedrock = trenches.bedrock()
 pub live stories = @saved.value.stories_of(@trench)
 pub live story = @saved.value.story(@trench, @bookmark.value.story)
 pub live own_finds = @saved.value.finds_of(@trench)

@@ -29,8 +29,8 @@ pub type Kind =
 live excavated = desk.trench.record()
 
 pub live record = @excavated.with_finds(desk.own_finds)
-pub live finished = Section.finished(editor.clips)
-pub live percent_alike = likeness.percent_alike(@finished, @record.wall)
+pub live finished = Section.finished(desk.bedrock, editor.clips)
+pub live percent_alike = likeness.percent_alike(@finished.columns, @record.wall)
 pub live findings = findings_in(@finished, @record)
 
 // A story's id, and what was singled out in it.

@@ -17,7 +17,7 @@ pub fn new_clip(kind: Kind, trench: Trench, story: [Clip], playhead: Year) -> Cl
 
   work: Work = alike.last()?.work else panic("every trench has each kind of work")
   middle = Point.nearest(wall_width / 2, 0).column()
-  ground = Section(story, span.start).columns[middle].surface()
+  ground = Section(trenches.bedrock(), story, span.start).columns[middle].surface()
   Clip { work, span, line: starting_line(kind, ground) }
 }
 

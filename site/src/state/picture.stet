@@ -1,4 +1,5 @@
 // What the main picture shows.
+import ./desk
 import ./editor
 import ./evidence
 import ./playhead
@@ -6,6 +7,7 @@ import ../rules/column { Patch }
 import ../rules/finds { Find }
 import ../rules/measures { Point, last_year }
 import ../rules/section { Section }
+import ../rules/walls
 
 pub table Look | label: Str {
   story        | "This story"
@@ -15,23 +17,22 @@ pub table Look | label: Str {
 
 pub var look = Look.story
 
-pub live section = if @look is :found {
-  evidence.record.wall
-} else if playhead.year == last_year {
+// The story's section, in the playhead's year.
+pub live section = if playhead.year == last_year {
   evidence.finished
 } else {
-  Section(editor.clips, playhead.year)
+  Section(desk.bedrock, editor.clips, playhead.year)
 }
 
-pub live finds = evidence.record.finds.filter(find => is_reached(find, @section))
+pub live wall = if @look is :found { evidence.record.wall } else { @section.columns }
+pub live finds = evidence.record.finds.filter(find => is_reached(find))
 
 // A find shows once its own layer has reached it. At the end they all show, even in thin air.
-fn is_reached(find: Find, shown: Section) -> Bool {
-  shown.year == last_year
-    or shown.columns[find.at.column()].patch_at(find.at.height)?.layer == find.layer
+fn is_reached(find: Find) -> Bool {
+  playhead.year == last_year or patch_at(find.at)?.layer == find.layer
 }
 
-pub fn patch_at(point: Point) -> Patch? { @section.columns[point.column()].patch_at(point.height) }
+pub fn patch_at(point: Point) -> Patch? { walls.soil_at(point, @wall) }
 
 // The wall as it was found belongs to the end of the timeline.
 pub fn show(wanted: Look) {

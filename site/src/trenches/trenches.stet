@@ -6,12 +6,23 @@ import ./sluice
 import ../rules/layers { Layer }
 import ../rules/section { Section }
 import ../rules/verdict { Record }
-import ../rules/measures
+import ../rules/measures { Along, Height, column_count, column_spacing }
+import ../rules/walls { Bedrock }
 
 pub table Trench | title: Str      | question: Str {
   east_bank      | "The east bank" | "When was the bank raised, and was it raised twice?"
   sluice         | "The sluice"    | "Two channels cross here. Which was dug first?"
   breach         | "The breach"    | "Did the bank burst, and how long did it lie open?"
+}
+
+// All three are on the same rock.
+pub fn bedrock() -> Bedrock {
+  List.filled_by(column_count, index => bedrock_at(index * column_spacing))
+}
+
+pub fn bedrock_at(x: Along) -> Height {
+  swell = 110.0 * (F64(x) / 2900.0 + 3.4).sin() + 35.0 * (F64(x) / 610.0).sin()
+  (450.0 + swell).to_int_clamped(0, measures.wall_height)
 }
 
 pub fn Trench.dossier(self) -> Dossier {
@@ -24,10 +35,10 @@ pub fn Trench.dossier(self) -> Dossier {
 
 pub fn Trench.record(self) -> Record {
   claim result.finds == @dossier().finds
-  claim result.wall.clips == @dossier().true_clips and result.wall.year == measures.last_year
+  claim result.wall == Section.finished(bedrock(), @dossier().true_clips).columns
 
   Dossier { true_clips, finds, .. } = @dossier()
-  Record(Section.finished(true_clips), finds)
+  Record(Section.finished(bedrock(), true_clips).columns, finds)
 }
 
 // The layers in this trench's wall, from the oldest to the newest.

@@ -2,12 +2,13 @@ import ../rules/blame
 import ../rules/clips { Clip }
 import ../rules/column { Face }
 import ../rules/contacts { Contact }
+import ../rules/sketches { built }
 import ../rules/verdict
 
 test "every trench has a story that fits it" {
   for trench in Trench.all {
     record = trench.record()
-    expect verdict.problems_with(record.wall, record) == []
+    expect verdict.problems_with(built(trench.dossier().true_clips), record) == []
   }
 }
 
@@ -15,7 +16,7 @@ test "every find is drawn inside its own layer" {
   for trench in Trench.all {
     record = trench.record()
     for find in record.finds {
-      expect record.wall.columns[find.at.column()].patch_at(find.at.height)?.layer == find.layer
+      expect record.wall[find.at.column()].patch_at(find.at.height)?.layer == find.layer
     }
   }
 }
@@ -31,7 +32,7 @@ test "no recorded contact is too short to see" {
 test "every account that comes with a trench has something to mend" {
   for trench in Trench.all {
     for account in trench.dossier().accounts {
-      expect not verdict.problems_with(Section.finished(account.clips), trench.record()).is_empty()
+      expect not verdict.problems_with(built(account.clips), trench.record()).is_empty()
     }
   }
 }
@@ -39,10 +40,11 @@ test "every account that comes with a trench has something to mend" {
 // On the wall, the brown silt lies on the second bank in two ways: on its undisturbed foot, and
 // further right on its worn crest.
 test "a crest that's dug in place of worn is reported as dug, and the digging is blamed" {
-  record = Trench.east_bank.record()
-  var clips = copy record.wall.clips
+  trench = Trench.east_bank
+  record = trench.record()
+  var clips = copy trench.dossier().true_clips
   clips[6].work = :channel
-  story = Section.finished(clips)
+  story = built(clips)
   problems = verdict.problems_with(story, record)
   crest = Contact { upper: :brown_silt, lower: :second_bank, face: :worn }
   expect problems == [:other_face(crest, :dug)]
@@ -77,11 +79,11 @@ test "one clip in the wrong years or of the wrong kind is blamed, and its faces 
   set_time_limit(120s)
   for trench in Trench.all {
     record = trench.record()
-    for index, clip in record.wall.clips {
+    for index, clip in trench.dossier().true_clips {
       for slip in slips_of(clip) {
-        var clips = copy record.wall.clips
+        var clips = copy trench.dossier().true_clips
         clips[index] = slip
-        story = Section.finished(clips)
+        story = built(clips)
         problems = verdict.problems_with(story, record)
         expect problems.is_empty()
           or problems.any(problem => blame.culprits(problem, story, record).has(index))

@@ -7,6 +7,7 @@ import ../drawing/frame
 import ../drawing/strata { strata_of }
 import ../rules/finds { Find, FindYear, first_find_year }
 import ../rules/measures { Point, last_year }
+import ../rules/walls
 import ../state/desk
 import ../state/evidence
 import ../wording/names
@@ -20,7 +21,7 @@ pub view FindDialog(on.close) {
   var spot = Point { x: 12_000, height: 2000 }
   var complaint = ""
 
-  live layer = evidence.record.wall.columns[@spot.column()].patch_at(@spot.height)?.layer
+  live layer = walls.soil_at(@spot, evidence.record.wall)?.layer
 
   fn submit() {
     if @name.is_blank() { return complain("Say what was found.") }
@@ -77,7 +78,7 @@ view SpotPicker(edit spot: Point) {
   >
     <svg viewBox="0 0 {frame.width} {frame.height}" aria-hidden="true">
       <Backdrop/>
-      <Ground section={evidence.record.wall} strata={@strata}/>
+      <Ground wall={evidence.record.wall} strata={@strata}/>
       <Finds finds={evidence.record.finds} year={last_year}/>
       <circle cx={frame.x_of(@spot.x)} cy={frame.y_of(@spot.height)} r="13"/>
     </svg>

@@ -58,7 +58,7 @@ pub view StoryTabs() {
 }
 
 view RivalScore(clips: List<Clip>) {
-  live count = verdict.problems_with(Section.finished(clips), evidence.record).size
+  live count = verdict.problems_with(Section.finished(desk.bedrock, clips), evidence.record).size
 
   <Score count={@count}/>
 }

@@ -1,11 +1,11 @@
 // Draws soil, in the colors and hatchings of a section drawing.
 import ../drawing/strata { Strata, bedrock_of }
+import ../rules/column { Column }
 import ../rules/layers { Texture }
-import ../rules/section { Section }
 
 // The rock, and every bed on it. This goes inside an <svg> that has the picture's frame.
-pub view Ground(section: Section, strata: Strata) {
-  live rock = bedrock_of(section)
+pub view Ground(wall: [Column], strata: Strata) {
+  live rock = bedrock_of(wall)
 
   <path class="rock" d={@rock}/>
   <path d={@rock} fill="url(#texture-rock)"/>

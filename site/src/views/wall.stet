@@ -16,11 +16,11 @@ import ../state/picture
 import ../state/playhead
 
 pub view Wall() {
-  live strata = strata_of(picture.section)
+  live strata = strata_of(picture.wall)
 
   <svg id="wall" viewBox="0 0 {frame.width} {frame.height}" role="img" aria-label="The trench wall">
     <Backdrop/>
-    <Ground section={picture.section} strata={@strata}/>
+    <Ground wall={picture.wall} strata={@strata}/>
     if picture.look is :found { <LayerNames/> } else { <ClipMarks strata={@strata}/> }
     if picture.look is :both { <Comparison/> }
     <Scales/>
@@ -61,7 +61,7 @@ view Comparison() {
   if playhead.year == last_year {
     <path
       class="unlike"
-      d={unlike_parts(evidence.finished, evidence.record.wall)}
+      d={unlike_parts(evidence.finished.columns, evidence.record.wall)}
       fill="url(#texture-unlike)"
     />
   }

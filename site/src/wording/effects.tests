@@ -1,7 +1,7 @@
-import ../rules/sketches { flat }
+import ../rules/sketches { built, flat }
 
 test "a deposit that has all been cut away isn't taken for one that was never laid" {
-  story = Section.finished([
+  story = built([
     flat(:silt(:marsh_clay), 800, 900, 1500),
     flat(:silt(:gray_silt), 900, 950, 1000),
     flat(:wear, 1000, 1100, 0),

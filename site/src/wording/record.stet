@@ -42,7 +42,7 @@ fn find_row(position: Size, find: Find, dating: Dating) -> FindRow {
 }
 
 pub fn contact_rows(record: Record, story: Section) -> List<ContactRow> {
-  touches = contacts.touches_in(story)
+  touches = contacts.touches_in(story.columns)
   record.contacts.map(contact => contact_row(contact, contact.fit(touches, record.touches)))
 }
 
