@@ -1,5 +1,5 @@
 // Where on the wall each problem is marked.
-import ./frame
+import ./frame { Scale }
 import ../rules/blame
 import ../rules/contacts { Touch }
 import ../rules/finds { Find }
@@ -51,6 +51,6 @@ fn flag_point(touches: [Touch], number: Int) -> Point {
 }
 
 // A path with a dot for each touch.
-pub fn dotted(touches: [Touch]) -> Text {
-  touches.map(touch => "M{frame.corner(touch.column, touch.height())}h.1").join("")
+pub fn dotted(touches: [Touch], scale: Scale) -> Text {
+  touches.map(touch => "M{scale.corner(touch.column, touch.height())}h.1").join("")
 }

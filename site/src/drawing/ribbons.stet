@@ -1,5 +1,5 @@
 // Shapes that have one band of heights in each column, such as water or the soil that a cut took.
-import ./frame { corner }
+import ./frame { Scale }
 import ../rules/column { Column }
 import ../rules/layers { Layer }
 import ../rules/likeness { Band }
@@ -10,12 +10,12 @@ import ../rules/section { Section }
 pub data Ghost { key layer: Layer, area: Text }
 
 // Draws each run of columns that have a band as one shape.
-pub fn ribbon(bands: [Band?]) -> Text {
+pub fn ribbon(bands: [Band?], scale: Scale) -> Text {
   var path = "", tops = List<Text>(), bottoms = List<Text>()
   for index in 0..=bands.size {
     if index < bands.size and bands[index] is some(band) {
-      tops.push(corner(index, band.top))
-      bottoms.push(corner(index, band.bottom))
+      tops.push(scale.corner(index, band.top))
+      bottoms.push(scale.corner(index, band.bottom))
     } else if not tops.is_empty() {
       path.add("M{tops.join(" ")} {bottoms.reversed().join(" ")}Z")
       (tops, bottoms) = ([], [])
@@ -27,7 +27,8 @@ pub fn ribbon(bands: [Band?]) -> Text {
 
 pub fn ghosts_of(cut: Size, section: Section) -> List<Ghost> {
   section.destroyed_by(cut).keys().map(layer => {
-    Ghost { layer, area: ribbon(section.columns.map(column => lost_band(column, cut, layer))) }
+    bands = section.columns.map(column => lost_band(column, cut, layer))
+    Ghost { layer, area: ribbon(bands, frame.scale_for(section.columns)) }
   })
 }
 
@@ -41,12 +42,13 @@ fn lost_band(column: Column, cut: Size, layer: Layer) -> Band? {
 
 // A thin strip for each place where two walls differ.
 pub fn unlike_parts(story: [Column], wall: [Column]) -> Text {
-  strip = frame.x_of(column_spacing)
+  scale = frame.scale_for(wall)
+  strip = scale.x_of(column_spacing)
   var path = ""
   for index, column in story {
     for band in likeness.differences(column, wall[index]) {
       path.add(
-        "M{corner(index, band.top)}m{-strip / 2.0} 0h{strip}V{frame.y_of(band.bottom).to_fixed(1)}h{-strip}Z"
+        "M{scale.corner(index, band.top)}m{-strip / 2.0} 0h{strip}V{frame.y_of(band.bottom).to_fixed(1)}h{-strip}Z"
       )
     }
   }

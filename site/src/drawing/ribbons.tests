@@ -2,8 +2,10 @@ import ../rules/column { Act }
 
 test "a gap in the bands parts a ribbon in two" {
   band = Band { bottom: 0, top: 1000 }
-  expect ribbon([band, band, none, band]) == "M0 370.0 5 370.0 5 450.0 0 450.0ZM15 370.0 15 450.0Z"
-  expect ribbon([none, none]) == ""
+  scale = Scale { length: 24_000 }
+  expect ribbon([band, band, none, band], scale)
+    == "M0 370.0 5 370.0 5 450.0 0 450.0ZM15 370.0 15 450.0Z"
+  expect ribbon([none, none], scale) == ""
 }
 
 test "a ghost has just what its own cut took from its own layer" {

@@ -1,6 +1,6 @@
 // Turns a wall's columns into SVG paths. The space between each two columns is tiled with slabs,
 // so the shapes meet with no gap and no overlap.
-import ./frame { corner }
+import ./frame { Scale }
 import ../rules/column { Column, Patch }
 import ../rules/layers { Layer }
 
@@ -18,24 +18,25 @@ data Level { left: Int, right: Int }
 data Slab { clip: Size, layer: Layer, bottom: Level, top: Level, laminae: List<Level> = [] }
 
 pub fn strata_of(wall: [Column]) -> Strata {
+  scale = frame.scale_for(wall)
   var beds = Map<Size, Bed>(), laminae = ""
   for index in 1..wall.size {
     for slab in slabs_between(wall[index - 1], wall[index]) {
       edit bed = beds.get_or_insert(slab.clip, Bed { clip: slab.clip, layer: slab.layer })
-      (top, bottom) = (stroke(index, slab.top), stroke(index, slab.bottom))
+      (top, bottom) = (stroke(index, slab.top, scale), stroke(index, slab.bottom, scale))
       bed.area.add(
-        "{top} {corner(index, slab.bottom.right)} {corner(index - 1, slab.bottom.left)}Z"
+        "{top} {scale.corner(index, slab.bottom.right)} {scale.corner(index - 1, slab.bottom.left)}Z"
       )
       bed.edges.add("{top}{bottom}")
-      for lamina in slab.laminae { laminae.add(stroke(index, lamina)) }
+      for lamina in slab.laminae { laminae.add(stroke(index, lamina, scale)) }
     }
   }
 
   Strata { beds: beds.values(), laminae }
 }
 
-fn stroke(right_column: Int, level: Level) -> Text {
-  "M{corner(right_column - 1, level.left)} {corner(right_column, level.right)}"
+fn stroke(right_column: Int, level: Level, scale: Scale) -> Text {
+  "M{scale.corner(right_column - 1, level.left)} {scale.corner(right_column, level.right)}"
 }
 
 // Walks up both columns in the order in which their soil was laid. Soil that only one of them has
@@ -74,11 +75,11 @@ fn older(left: read Patch?, right: read Patch?) -> read Patch? {
 }
 
 // A line through one height in each column, which breaks where a column has none.
-pub fn skyline(heights: [Int?]) -> Text {
+pub fn skyline(heights: [Int?], scale: Scale) -> Text {
   var path = "", is_drawing = false
   for index, height in heights {
     if height is some(up) {
-      path.add("{if is_drawing { " " } else { "M" }}{corner(index, up)}")
+      path.add("{if is_drawing { " " } else { "M" }}{scale.corner(index, up)}")
     }
 
     is_drawing = height is not none
@@ -88,5 +89,5 @@ pub fn skyline(heights: [Int?]) -> Text {
 }
 
 pub fn bedrock_of(wall: [Column]) -> Text {
-  "{skyline(wall.map(column => some(Int(column.rock))))}V{frame.height}H0Z"
+  "{skyline(wall.map(column => some(Int(column.rock))), frame.scale_for(wall))}V{frame.height}H0Z"
 }

@@ -44,11 +44,12 @@ test "slabs tile the ground, and give each patch to the clip that laid it" (
 test "a bed's path starts with the four corners of its first slab" {
   section = built([flat(:silt(:marsh_clay), 800, 900, 2000)])
   (left, right) = (section.columns[0], section.columns[1])
+  scale = frame.scale_for(section.columns)
   corners = [
-    corner(0, left.surface()),
-    corner(1, right.surface()),
-    corner(1, right.rock),
-    corner(0, left.rock),
+    scale.corner(0, left.surface()),
+    scale.corner(1, right.surface()),
+    scale.corner(1, right.rock),
+    scale.corner(0, left.rock),
   ]
   area = strata_of(section.columns).beds[0].area
   expect area.starts_with("M{corners.join(" ")}Z") and area.bytes.count(byte => byte == 'Z') == 240

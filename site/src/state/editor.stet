@@ -2,7 +2,7 @@
 import ./desk
 import ./new_clips { new_clip }
 import ./playhead
-import ../drawing/frame
+import ../drawing/frame { Scale }
 import ../rules/clips { Clip, Grip, Kind }
 import ../rules/measures { first_year, last_year, step_years }
 import ../trenches/authoring { Account, max_clips }
@@ -95,9 +95,9 @@ pub fn drag_in_time(move: PointerEvent) {
 }
 
 // `move` has to come from an element that's as wide as the picture.
-pub fn drag_on_wall(move: PointerEvent) {
+pub fn drag_on_wall(move: PointerEvent, scale: Scale) {
   held = drag_by(move) else return
-  (right, up) = frame.distance(move.client_x - held.from.0, move.client_y - held.from.1, move.width)
+  (right, up) = scale.distance(move.client_x - held.from.0, move.client_y - held.from.1, move.width)
   @drag = Drag { ..held, shift: :on_wall(nearest_line_step(right), nearest_line_step(up)) }
 }
 

@@ -3,6 +3,7 @@ import ./desk
 import ./editor
 import ./evidence
 import ./playhead
+import ../drawing/frame
 import ../rules/column { Patch }
 import ../rules/finds { Find }
 import ../rules/measures { Point, last_year }
@@ -25,6 +26,7 @@ pub live section = if playhead.year == last_year {
 }
 
 pub live wall = if @look is :found { evidence.record.wall } else { @section.columns }
+pub live scale = frame.scale_for(evidence.record.wall)
 pub live finds = evidence.record.finds.filter(find => is_reached(find))
 
 // A find shows once its own layer has reached it. At the end they all show, even in thin air.

@@ -7,6 +7,7 @@ import ../drawing/strata { skyline }
 import ../rules/clips { Clip }
 import ../rules/measures { Point }
 import ../rules/section { Section }
+import ../state/picture
 import ../state/playhead
 
 pub view AtWork(clip: Clip, section: Section) {
@@ -31,8 +32,8 @@ pub view AtWork(clip: Clip, section: Section) {
 view Water(silt: Clip, section: Section) {
   live bands = water_for(silt, section)
 
-  <path class="water" d={ribbon(@bands)}/>
-  <path class="ripple" d={skyline(@bands.map(band => band?.top))}/>
+  <path class="water" d={ribbon(@bands, picture.scale)}/>
+  <path class="ripple" d={skyline(@bands.map(band => band?.top), picture.scale)}/>
 }
 
 // A digger swings a hoe, and a builder carries a basket of earth.
@@ -53,5 +54,5 @@ view Laborer(place: Point, is_digging: Bool) {
 }
 
 fn standing_on(place: Point) -> Text {
-  "translate({frame.x_of(place.x).to_fixed(0)} {frame.y_of(place.height).to_fixed(0)})"
+  "translate({picture.scale.x_of(place.x).to_fixed(0)} {frame.y_of(place.height).to_fixed(0)})"
 }

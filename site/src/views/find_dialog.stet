@@ -10,6 +10,7 @@ import ../rules/measures { Point, last_year }
 import ../rules/walls
 import ../state/desk
 import ../state/evidence
+import ../state/picture
 import ../wording/names
 
 // How far an arrow key moves the spot.
@@ -18,7 +19,7 @@ const key_step = 100
 pub view FindDialog(on.close) {
   var name = ""
   var made: Int? = none
-  var spot = Point { x: 12_000, height: 2000 }
+  var spot = picture.scale.middle()
   var complaint = ""
 
   live layer = walls.soil_at(@spot, evidence.record.wall)?.layer
@@ -62,7 +63,7 @@ view SpotPicker(edit spot: Point) {
   live strata = strata_of(evidence.record.wall)
 
   fn move(right: Int, up: Int) {
-    @spot = Point.nearest(@spot.x + right * key_step, @spot.height + up * key_step)
+    @spot = picture.scale.nearest(@spot.x + right * key_step, @spot.height + up * key_step)
   }
 
   <div
@@ -70,7 +71,7 @@ view SpotPicker(edit spot: Point) {
     role="application"
     tabindex="0"
     aria-label="Where it was found. The arrow keys move the spot."
-    on.pointerdown={@spot = frame.point_at(event.x, event.y, event.width)}
+    on.pointerdown={@spot = picture.scale.point_at(event.x, event.y, event.width)}
     on.keydown.left.prevent={move(-1, 0)}
     on.keydown.right.prevent={move(1, 0)}
     on.keydown.up.prevent={move(0, 1)}
@@ -80,7 +81,7 @@ view SpotPicker(edit spot: Point) {
       <Backdrop/>
       <Ground wall={evidence.record.wall} strata={@strata}/>
       <Finds finds={evidence.record.finds} year={last_year}/>
-      <circle cx={frame.x_of(@spot.x)} cy={frame.y_of(@spot.height)} r="13"/>
+      <circle cx={picture.scale.x_of(@spot.x)} cy={frame.y_of(@spot.height)} r="13"/>
     </svg>
   </div>
 }

@@ -3,22 +3,24 @@ import ../drawing/frame
 import ../drawing/ribbons { ghosts_of }
 import ../drawing/strata { skyline }
 import ../rules/clips { Clip, Grip }
-import ../rules/measures { Point, column_count, column_spacing, wall_height }
+import ../rules/measures { Point, column_spacing, wall_height }
 import ../rules/section { Section }
+import ../state/desk
 import ../state/editor
+import ../state/picture
 
 const handle_radius = 9.0
 
 pub view LineHandles(index: Size, clip: Clip) {
   live targets =
-    List.filled_by(column_count, column => on_wall(clip.target(column * column_spacing)))
+    List.filled_by(desk.bedrock.size, column => on_wall(clip.target(column * column_spacing)))
   live left = handle_at(clip.line.left, -1.0)
   live right = handle_at(clip.line.right, 1.0)
   live bar = "M{@left.0} {@left.1}L{@right.0} {@right.1}"
 
   // A click that ends a drag mustn't select the soil that's behind the handle.
   <g class="line" role="presentation" on.click={event.stop_propagation()}>
-    <path class="reach" d={skyline(@targets)}/>
+    <path class="reach" d={skyline(@targets, picture.scale)}/>
     <path class="bar" d={@bar}/>
     <path
       class="grab"
@@ -48,9 +50,9 @@ view Handle(index: Size, grip: Grip, at: (F64, F64)) {
 }
 
 // Each handle is just outside its end of the line, and inside the picture. So the two never hide
-// each other.
+// each other, and an end that's past the wall's can still be pulled back.
 fn handle_at(end: Point, outward: F64) -> (F64, F64) {
-  middle = frame.x_of(end.x).clamp(handle_radius * 2.5, frame.width - handle_radius * 2.5)
+  middle = picture.scale.x_of(end.x).clamp(handle_radius * 2.5, frame.width - handle_radius * 2.5)
   (middle + outward * handle_radius, min(frame.y_of(end.height), frame.height - handle_radius))
 }
 

@@ -5,6 +5,7 @@ import ../rules/finds { Find }
 import ../rules/measures { Point, last_year }
 import ../rules/section { Section }
 import ../state/evidence
+import ../state/picture
 
 // A find is hollow until it could have been made.
 pub view Finds(finds: [Find], year: Int) {
@@ -24,10 +25,10 @@ pub view Flags() {
 
   <g class="problems">
     for mark in @marks {
-      <path class="halo" d={dotted(mark.wrong)}/>
-      <path class="wanted" d={dotted(mark.wanted)}/>
+      <path class="halo" d={dotted(mark.wrong, picture.scale)}/>
+      <path class="wanted" d={dotted(mark.wanted, picture.scale)}/>
     }
-    for mark in @marks { <path class="wrong" d={dotted(mark.wrong)}/> }
+    for mark in @marks { <path class="wrong" d={dotted(mark.wrong, picture.scale)}/> }
     for mark in @marks {
       <g class="pin" transform={placed_at(mark.flag)}>
         <path d="M0 0C-4-8-13-13-13-24a13 13 0 0 1 26 0C13-13 4-8 0 0Z"/>
@@ -39,6 +40,6 @@ pub view Flags() {
 
 // Marks are kept a little inside the picture, so that none is cut off.
 fn placed_at(point: Point) -> Text {
-  x = frame.x_of(point.x).clamp(14.0, frame.width - 14.0)
+  x = picture.scale.x_of(point.x).clamp(14.0, frame.width - 14.0)
   "translate({x.to_fixed(0)} {frame.y_of(point.height).to_fixed(0)})"
 }

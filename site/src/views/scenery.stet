@@ -1,5 +1,5 @@
 // What's around the soil in the picture: the temple behind it, and the surveyor's scales.
-import ../drawing/frame
+import ../drawing/frame { Scale }
 
 pub view Backdrop() {
   <defs>
@@ -40,7 +40,9 @@ view Palm(x: F64, scale: F64) {
 }
 
 // A ranging rod marks the heights, and a tape the distance along the wall.
-pub view Scales() {
+pub view Scales(scale: Scale) {
+  step = if scale.length > 12_000 { 4 } else if scale.length > 6000 { 2 } else { 1 }
+
   <g class="scales" aria-hidden="true">
     for half in 0..8 {
       <rect
@@ -55,9 +57,9 @@ pub view Scales() {
     for meters in 1..=4 {
       <text x="18" y={frame.y_of(meters * 1000) + 4.0}>"{meters} m"</text>
     }
-    for meters in 4..24 by 4 {
-      <path d="M{frame.x_of(meters * 1000)} {frame.height}v-7"/>
-      <text x={frame.x_of(meters * 1000) + 5.0} y={frame.height - 4.0}>"{meters} m"</text>
+    for meters in step..24 by step if scale.x_of(meters * 1000) < frame.width - 40.0 {
+      <path d="M{scale.x_of(meters * 1000)} {frame.height}v-7"/>
+      <text x={scale.x_of(meters * 1000) + 5.0} y={frame.height - 4.0}>"{meters} m"</text>
     }
   </g>
 }

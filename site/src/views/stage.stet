@@ -8,8 +8,7 @@ import ../state/playhead
 import ../wording/names
 import ../wording/probe { Reading }
 
-// Where the arrow keys start to point, and how far each press goes along the wall and up it.
-const first_spot = Point { x: 12_000, height: 2000 }
+// How far each press of an arrow key goes along the wall and up it.
 const step_along = 100
 const step_up = 20
 
@@ -19,10 +18,10 @@ pub view Stage() {
   // The clip whose soil was pressed. By the time of the click, a saved field may have replaced it.
   var pressed: Size? = none
 
-  live spot = @pointed else first_spot
+  live spot = @pointed else picture.scale.middle()
 
   fn point(pointer: PointerEvent) {
-    @pointed = frame.point_at(pointer.x, pointer.y, pointer.width)
+    @pointed = picture.scale.point_at(pointer.x, pointer.y, pointer.width)
   }
 
   fn point_by_key(key: KeyEvent) {
@@ -37,7 +36,7 @@ pub view Stage() {
 
     key.prevent_default()
     steps = if key.shift { 10 } else { 1 }
-    @pointed = Point.nearest(@spot.x + right * steps, @spot.height + up * steps)
+    @pointed = picture.scale.nearest(@spot.x + right * steps, @spot.height + up * steps)
   }
 
   fn clip_at_spot() -> Size? { picture.patch_at(@spot)?.laid.clip }
@@ -66,7 +65,7 @@ pub view Stage() {
       on.click={select_soil(@pressed)}
       on.pointermove={
         point(event)
-        editor.drag_on_wall(event)
+        editor.drag_on_wall(event, picture.scale)
       }
       on.pointerleave={@pointed = none}
       on.pointerup={editor.release(event)}
@@ -103,7 +102,10 @@ view Caption() {
 
 // The recorded wall doesn't give away when its soil was laid.
 fn reading_at(place: Point) -> Reading? {
-  if probe.find_near(place, picture.finds) is some(find) { return probe.of_find(find) }
+  if probe.find_near(place, picture.finds, picture.scale) is some(find) {
+    return probe.of_find(find)
+  }
+
   patch = try picture.patch_at(place)
   if picture.look is :found {
     probe.of_place(place, patch.layer)
@@ -116,7 +118,7 @@ fn reading_at(place: Point) -> Reading? {
 view Sight(place: Point) {
   <div
     class="sight"
-    style.left="{frame.x_of(place.x) / frame.width * 100.0}%"
+    style.left="{picture.scale.x_of(place.x) / frame.width * 100.0}%"
     style.top="{frame.y_of(place.height) / frame.height * 100.0}%"
   ></div>
 }
@@ -124,7 +126,7 @@ view Sight(place: Point) {
 // A label beside the pointer.
 view Probe(place: Point) {
   reading = reading_at(place) else return
-  across = frame.x_of(place.x) / frame.width * 100.0
+  across = picture.scale.x_of(place.x) / frame.width * 100.0
 
   <div
     class="probe"

@@ -23,7 +23,7 @@ pub view Wall() {
     <Ground wall={picture.wall} strata={@strata}/>
     if picture.look is :found { <LayerNames/> } else { <ClipMarks strata={@strata}/> }
     if picture.look is :both { <Comparison/> }
-    <Scales/>
+    <Scales scale={picture.scale}/>
     <Finds finds={picture.finds} year={playhead.year}/>
     if picture.look is :story and playhead.year == last_year { <Flags/> }
     if editor.selected is some(index) and editor.clips.get(index) is some(clip) {
@@ -48,7 +48,11 @@ view LayerNames() {
   live labels = desk.trench.layers().filter_map(layer => label_for(layer, evidence.record))
 
   for label in @labels {
-    <text class="layer-name" x={frame.x_of(label.at.x)} y={frame.y_of(label.at.height) + 5.0}>
+    <text
+      class="layer-name"
+      x={picture.scale.x_of(label.at.x)}
+      y={frame.y_of(label.at.height) + 5.0}
+    >
       {label.layer.label}
     </text>
   }

@@ -1,5 +1,6 @@
 // Says what's at one point of the wall.
 import ./names
+import ../drawing/frame { Scale }
 import ../rules/column { Patch }
 import ../rules/finds { Find }
 import ../rules/layers { Layer }
@@ -9,9 +10,10 @@ import ../rules/section { Section }
 pub data Reading { title: Text, detail: Text }
 
 // Returns the find whose mark covers this point, if any does.
-pub fn find_near(point: Point, finds: [Find]) -> Find? {
+pub fn find_near(point: Point, finds: [Find], scale: Scale) -> Find? {
+  reach = scale.along(12.5)
   finds.last_where(
-    find => (find.at.x - point.x).abs() <= 250 and (find.at.height - point.height).abs() <= 160
+    find => (find.at.x - point.x).abs() <= reach and (find.at.height - point.height).abs() <= 160
   )
 }
 
