@@ -86,5 +86,5 @@ test "a clip and the playhead are drawn at their years, and soil in its layer's 
   expect tab.attribute(css(".playhead"), "style") == "left: 25%;"
   expect tab.attribute(reading.in_clip("Brown silt settles", ".extent"), "style")
     == "left: 48%; right: 20%;"
-  expect tab.attribute(css("#wall .bed[data-layer=gray_silt]"), "fill") == "#a3a596"
+  expect tab.attribute(css("#wall .bed[data-layer=gray_silt]"), "fill") == "#a3a596ff"
 }

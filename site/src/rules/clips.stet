@@ -136,7 +136,7 @@ fn rounded_off(distance: F64) -> F64 {
 // draw the same line get the same surface.
 fn roughness(work: Work, x: F64) -> F64 {
   phase = match work {
-    :silt(layer) | :bank(layer) => F64(Int(layer)) * 2.1
+    :silt(layer) | :bank(layer) => F64(layer.number()) * 2.1
     :channel => 0.7
     :wear => 4.0
   }

@@ -1,7 +1,7 @@
 import ./clips { Clip }
 import ./grains { pile_at }
 import ./measures { Along, Height }
-import ./sketches { Sketch, built, flat }
+import ./sketches { Sketch, built, few_layers, flat }
 
 // A record that buries no find, so that only the dates count.
 const bare_wall = built([]).columns
@@ -139,7 +139,7 @@ test "a find anywhere on the wall is judged by the nearest grain of its layer" (
   section = built(clips)
   index = (at.x + 50) / 100
   pile = pile_at(clips, section.columns[index].rock, index * 100, 1700)
-  for layer in Layer.all[..3] {
+  for layer in few_layers {
     nearest = List
       .filled_by(pile.grains.size, depth => depth)
       .filter(depth => pile.grains[depth].layer == layer)

@@ -1,17 +1,38 @@
 // The layers that the excavators have told apart, in any of the trenches.
 
-pub type Texture = clay | silt | sand | gravel | rubble | rammed | peat
+// The rules only have to tell layers apart. A trench's legend says what each is called.
+pub type Layer =
+  | marsh_clay
+  | first_bank
+  | gray_silt
+  | channel_sand
+  | second_bank
+  | brown_silt
+  | green_silt
+  | flood_gravel
+  | lotus_peat
+  | causeway
+  | repair_clay
+  // A layer of a visitor's own trench, which keeps its id when it's renamed or moved.
+  | own(id: Size)
 
-pub table Layer | label: Str       | texture: Texture | color: Literal {
-  marsh_clay    | "Marsh clay"     | :clay            | "#5f7078"
-  first_bank    | "First bank"     | :rammed          | "#b9683f"
-  gray_silt     | "Gray silt"      | :silt            | "#a3a596"
-  channel_sand  | "Channel sand"   | :sand            | "#e8c873"
-  second_bank   | "Second bank"    | :rammed          | "#d99a55"
-  brown_silt    | "Brown silt"     | :silt            | "#8a6a4b"
-  green_silt    | "Green silt"     | :silt            | "#8c9a6c"
-  flood_gravel  | "Flood gravel"   | :gravel          | "#cdbda3"
-  lotus_peat    | "Lotus peat"     | :peat            | "#4a3b33"
-  causeway      | "Brick causeway" | :rubble          | "#b5503c"
-  repair_clay   | "Repair clay"    | :clay            | "#a98598"
+// This sets the ripple of a layer's clips, so changing it could change a saved story's verdict.
+pub table Layer.number(self) -> Int {
+  :marsh_clay   => 0
+  :first_bank   => 1
+  :gray_silt    => 2
+  :channel_sand => 3
+  :second_bank  => 4
+  :brown_silt   => 5
+  :green_silt   => 6
+  :flood_gravel => 7
+  :lotus_peat   => 8
+  :causeway     => 9
+  :repair_clay  => 10
+  :own(id)      => id
+}
+
+// A word for the markup, which no other layer has.
+pub fn Layer.code(self) -> Text {
+  if self is :own(id) { "own_{id}" } else { "{@name}" }
 }

@@ -34,6 +34,8 @@ pub fn pond() -> List<Clip> {
 // Sketches crowd the start of the timeline or its end, or are spread over all of it.
 pub type Era = early | late | spread
 
+pub const few_layers = [Layer.marsh_clay, :first_bank, :gray_silt]
+
 // A clip to generate. It has few years and layers to choose from, so that clips often meet.
 pub data Sketch {
   kind: Int where 0 <= it < 4,
@@ -47,7 +49,7 @@ pub data Sketch {
 }
 
 pub fn Sketch.clip(self) -> Clip {
-  layer = Layer.all[@layer]
+  layer = few_layers[@layer]
   work = [Work.silt(layer), :bank(layer), :channel, :wear][@kind]
   (start, end) = match @era {
     :early => (700 + @start * 5, 700 + (@start + @steps) * 5)

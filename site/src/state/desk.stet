@@ -6,6 +6,7 @@ import extra/undo
 import widgets/toasts
 import ./notebook { Notebook }
 import ../rules/finds { Find }
+import ../rules/legends
 import ../trenches/authoring { Account }
 import ../trenches/trenches { Trench }
 
@@ -37,6 +38,7 @@ live bookmark = storage.slot("bookmark", Bookmark {}, area: :tab)
 
 pub live trench = @bookmark.value.trench
 pub live bedrock = trenches.bedrock()
+pub live legend = legends.invented
 pub live stories = @saved.value.stories_of(@trench)
 pub live story = @saved.value.story(@trench, @bookmark.value.story)
 pub live own_finds = @saved.value.finds_of(@trench)

@@ -1,8 +1,9 @@
 // One clip's row of the timeline, where it's moved and stretched.
-import ./swatch { Swatch }
+import ./swatch { Swatch, color_of }
 import ../drawing/frame { percent_along }
 import ../rules/clips { Clip, Grip, Span }
 import ../rules/finds { Find }
+import ../state/desk
 import ../state/editor
 import ../state/evidence { Finding }
 import ../state/playhead
@@ -19,7 +20,7 @@ pub view ClipRow(index: Size, clip: Clip) {
   >
     <span class="name" role="presentation" on.click={editor.select(index)}>
       <Swatch work={clip.work}/>
-      <span class="title">{names.title(clip)}</span>
+      <span class="title">{names.title(clip, desk.legend)}</span>
       <Charges findings={@charges}/>
     </span>
     <div
@@ -63,8 +64,8 @@ view Bar(index: Size, clip: Clip) {
     <button
       class="plain clip"
       class.cut={clip.work.is_cut()}
-      style.background-color={clip.work.layer()?.color}
-      aria-label="{names.title(clip)}, {names.years(clip.span)}"
+      style.background-color={color_of(clip.work)}
+      aria-label="{names.title(clip, desk.legend)}, {names.years(clip.span)}"
       aria-pressed={editor.selected == index}
       on.click={editor.select(index)}
       on.keydown={nudge(event)}

@@ -47,7 +47,11 @@ pub view FindDialog(on.close) {
       <SpotPicker spot={edit @spot}/>
       <p class="spot" role="status">
         "{names.meters(@spot.x)} along and {names.meters(@spot.height)} up, "
-        if @layer is some(soil) { "in {names.soil(soil)}." } else { "where there’s no soil." }
+        if @layer is some(soil) {
+          "in {names.soil(soil, desk.legend)}."
+        } else {
+          "where there’s no soil."
+        }
         " Click the wall to move it."
       </p>
       <footer>
@@ -79,7 +83,7 @@ view SpotPicker(edit spot: Point) {
   >
     <svg viewBox="0 0 {frame.width} {frame.height}" aria-hidden="true">
       <Backdrop/>
-      <Ground wall={evidence.record.wall} strata={@strata}/>
+      <Ground wall={evidence.record.wall} strata={@strata} legend={desk.legend}/>
       <Finds finds={evidence.record.finds} year={last_year}/>
       <circle cx={picture.scale.x_of(@spot.x)} cy={frame.y_of(@spot.height)} r="13"/>
     </svg>

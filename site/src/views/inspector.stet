@@ -40,7 +40,7 @@ pub view Inspector(index: Size, clip: Clip) {
         id="clip-name"
         aria-label="Clip name"
         maxlength="60"
-        placeholder={names.plain_title(clip.work)}
+        placeholder={names.plain_title(clip.work, desk.legend)}
         value={clip.name}
         on.change={editor.replace_clip(index, Clip { ..clip, name: value.trim() })}
       />
@@ -48,7 +48,7 @@ pub view Inspector(index: Size, clip: Clip) {
         <Icon name={icons.x}/>
       </button>
     </header>
-    <p class="effect">{effects.effect_of(index, evidence.finished)}</p>
+    <p class="effect">{effects.effect_of(index, evidence.finished, desk.legend)}</p>
     <div class="fields">
       <YearField
         label="From"
@@ -91,11 +91,17 @@ pub view Inspector(index: Size, clip: Clip) {
 view LayerField(layer: Layer, on.choose: Layer) {
   live on_wall = desk.trench.layers()
 
+  fn choose(code: Str) {
+    for entry in desk.legend.entries {
+      if entry.layer.code() == code { return on.choose(entry.layer) }
+    }
+  }
+
   <label class="layer">
     "Layer"
-    <select value={layer} on.change={on.choose(value)}>
-      for choice in Layer.all if choice == layer or @on_wall.has(choice) {
-        <option value={choice.name}>{choice.label}</option>
+    <select value={layer.code()} on.change={choose(value)}>
+      for entry in desk.legend.entries if entry.layer == layer or @on_wall.has(entry.layer) {
+        <option value={entry.layer.code()}>{entry.name}</option>
       }
     </select>
   </label>

@@ -59,6 +59,11 @@ fn handle_at(end: Point, outward: F64) -> (F64, F64) {
 // The soil that a cut has destroyed so far, shown where it used to be.
 pub view Ghosts(cut: Size, section: Section) {
   for ghost in ghosts_of(cut, section) {
-    <path class="ghost-soil" data-layer={ghost.layer.name} d={ghost.area} fill={ghost.layer.color}/>
+    <path
+      class="ghost-soil"
+      data-layer={ghost.layer.code()}
+      d={ghost.area}
+      fill={desk.legend.entry(ghost.layer).color}
+    />
   }
 }

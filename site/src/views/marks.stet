@@ -28,7 +28,9 @@ pub view Flags() {
       <path class="halo" d={dotted(mark.wrong, picture.scale)}/>
       <path class="wanted" d={dotted(mark.wanted, picture.scale)}/>
     }
-    for mark in @marks { <path class="wrong" d={dotted(mark.wrong, picture.scale)}/> }
+    for mark in @marks {
+      <path class="wrong" d={dotted(mark.wrong, picture.scale)}/>
+    }
     for mark in @marks {
       <g class="pin" transform={placed_at(mark.flag)}>
         <path d="M0 0C-4-8-13-13-13-24a13 13 0 0 1 26 0C13-13 4-8 0 0Z"/>

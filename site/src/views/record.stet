@@ -16,7 +16,7 @@ pub view RecordTables() {
 view FindTable() {
   var is_adding = false
 
-  live rows = record.find_rows(evidence.record, evidence.finished)
+  live rows = record.find_rows(evidence.record, evidence.finished, desk.legend)
   live table = data_table.table(
     @rows,
     row => "{row.position}",
@@ -70,7 +70,7 @@ view FindName(position: Size) {
 }
 
 view ContactTable() {
-  live rows = record.contact_rows(evidence.record, evidence.finished)
+  live rows = record.contact_rows(evidence.record, evidence.finished, desk.legend)
   live table = data_table.table(@rows, row => "{row.upper} {row.lying} {row.lower}", [
     column("upper", "Layer above"), column("lying", "Contact"), column("lower", "Layer below"),
     column("verdict", "In this story"),

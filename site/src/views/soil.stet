@@ -1,17 +1,18 @@
 // Draws soil, in the colors and hatchings of a section drawing.
 import ../drawing/strata { Strata, bedrock_of }
 import ../rules/column { Column }
-import ../rules/layers { Texture }
+import ../rules/legends { Legend, Texture }
 
 // The rock, and every bed on it. This goes inside an <svg> that has the picture's frame.
-pub view Ground(wall: [Column], strata: Strata) {
+pub view Ground(wall: [Column], strata: Strata, legend: Legend) {
   live rock = bedrock_of(wall)
 
   <path class="rock" d={@rock}/>
   <path d={@rock} fill="url(#texture-rock)"/>
   for bed in strata.beds {
-    <path class="bed" data-layer={bed.layer.name} d={bed.area} fill={bed.layer.color}/>
-    <path d={bed.area} fill={hatching(bed.layer.texture)}/>
+    entry = legend.entry(bed.layer)
+    <path class="bed" data-layer={bed.layer.code()} d={bed.area} fill={entry.color}/>
+    <path d={bed.area} fill={hatching(entry.texture)}/>
   }
   <path class="laminae" d={strata.laminae}/>
   for bed in strata.beds { <path class="edges" d={bed.edges}/> }

@@ -2,6 +2,7 @@
 import ./wall { Wall }
 import ../drawing/frame
 import ../rules/measures { Point, last_year }
+import ../state/desk
 import ../state/editor
 import ../state/picture
 import ../state/playhead
@@ -94,7 +95,7 @@ view Caption() {
       if picture.look is :both and playhead.year == last_year {
         "White lines were found. Red hatching differs."
       } else {
-        {@running.map(names.title).join(" · ")}
+        {@running.map(clip => names.title(clip, desk.legend)).join(" · ")}
       }
     </span>
   </div>
@@ -103,14 +104,14 @@ view Caption() {
 // The recorded wall doesn't give away when its soil was laid.
 fn reading_at(place: Point) -> Reading? {
   if probe.find_near(place, picture.finds, picture.scale) is some(find) {
-    return probe.of_find(find)
+    return probe.of_find(find, desk.legend)
   }
 
   patch = try picture.patch_at(place)
   if picture.look is :found {
-    probe.of_place(place, patch.layer)
+    probe.of_place(place, patch.layer, desk.legend)
   } else {
-    probe.of_patch(patch, picture.section)
+    probe.of_patch(patch, picture.section, desk.legend)
   }
 }
 

@@ -1,10 +1,14 @@
 // Small marks that stand for a layer or a kind of work, wherever one is named.
+import colors { Color }
 import icons { Icon }
 import ../rules/clips { Kind, Work }
+import ../state/desk
 
 // A deposit has its layer's color.
+pub fn color_of(work: Work) -> Color? { desk.legend.entry(try work.layer()).color }
+
 pub view Swatch(work: Work) {
-  <span class="swatch" class.cut={work.is_cut()} style.background-color={work.layer()?.color}>
+  <span class="swatch" class.cut={work.is_cut()} style.background-color={color_of(work)}>
     <KindIcon kind={work.kind()}/>
   </span>
 }

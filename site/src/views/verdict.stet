@@ -49,18 +49,18 @@ view Card(finding: Finding) {
       on.click={picture.single_out(finding)}
     >
       <span class="flag" aria-hidden="true">"{finding.number}"</span>
-      <strong>{problems.headline(finding.problem)}</strong>
+      <strong>{problems.headline(finding.problem, desk.legend)}</strong>
     </button>
-    <p>{problems.explanation(finding.problem, evidence.finished)}</p>
+    <p>{problems.explanation(finding.problem, evidence.finished, desk.legend)}</p>
     <div class="culprits">
       for index in finding.culprits {
         clip = editor.clips.get(index) else continue
         <button
           class="plain culprit"
-          aria-label="Select {names.title(clip)}"
+          aria-label="Select {names.title(clip, desk.legend)}"
           on.click={editor.select(index)}
         >
-          <Swatch work={clip.work}/>{names.title(clip)}
+          <Swatch work={clip.work}/>{names.title(clip, desk.legend)}
         </button>
       }
     </div>

@@ -20,7 +20,7 @@ pub view Wall() {
 
   <svg id="wall" viewBox="0 0 {frame.width} {frame.height}" role="img" aria-label="The trench wall">
     <Backdrop/>
-    <Ground wall={picture.wall} strata={@strata}/>
+    <Ground wall={picture.wall} strata={@strata} legend={desk.legend}/>
     if picture.look is :found { <LayerNames/> } else { <ClipMarks strata={@strata}/> }
     if picture.look is :both { <Comparison/> }
     <Scales scale={picture.scale}/>
@@ -53,7 +53,7 @@ view LayerNames() {
       x={picture.scale.x_of(label.at.x)}
       y={frame.y_of(label.at.height) + 5.0}
     >
-      {label.layer.label}
+      {desk.legend.entry(label.layer).name}
     </text>
   }
 }

@@ -1,17 +1,19 @@
 // Says what a clip has done to the finished section.
 import ./names { soil }
+import ../rules/legends { Legend }
 import ../rules/section { Section }
 
-pub fn effect_of(clip: Size, story: Section) -> Text {
+pub fn effect_of(clip: Size, story: Section, legend: Legend) -> Text {
   if story.clips[clip].work.is_cut() {
-    effect_of_cut(clip, story)
+    effect_of_cut(clip, story, legend)
   } else {
     effect_of_deposit(clip, story)
   }
 }
 
-fn effect_of_cut(cut: Size, story: Section) -> Text {
-  parts = story.destroyed_by(cut).map((layer, area) => "{square_meters(area)} of {soil(layer)}")
+fn effect_of_cut(cut: Size, story: Section, legend: Legend) -> Text {
+  parts =
+    story.destroyed_by(cut).map((layer, area) => "{square_meters(area)} of {soil(layer, legend)}")
   if parts.is_empty() {
     return "It removes nothing, because no soil is above its line at the time."
   }

@@ -3,16 +3,17 @@ import ../rules/clips { Clip, Span, Work }
 import ../rules/column { Face }
 import ../rules/contacts { Contact }
 import ../rules/layers { Layer }
+import ../rules/legends { Legend }
 
 // A clip's own name, or else one that says what it does.
-pub fn title(clip: Clip) -> Text {
-  if clip.name.is_blank() { plain_title(clip.work) } else { clip.name }
+pub fn title(clip: Clip, legend: Legend) -> Text {
+  if clip.name.is_blank() { plain_title(clip.work, legend) } else { clip.name }
 }
 
-pub fn plain_title(work: Work) -> Text {
+pub fn plain_title(work: Work, legend: Legend) -> Text {
   match work {
-    :silt(layer) => "{layer.label} settles"
-    :bank(layer) => "{layer.label} is raised"
+    :silt(layer) => "{label(layer, legend)} settles"
+    :bank(layer) => "{label(layer, legend)} is raised"
     :channel | :wear => work.kind().label
   }
 }
@@ -22,13 +23,17 @@ pub fn years(span: Span) -> Text { "{span.start}–{span.end}" }
 pub fn meters(millimeters: Int) -> Text { "{(F64(millimeters) / 1000.0).to_fixed(1)} m" }
 
 // A layer's name. As in a contact, none is the bedrock.
-pub fn label(layer: Layer?) -> Str { layer?.label else "Bedrock" }
+pub fn label(layer: Layer?, legend: Legend) -> Text {
+  if layer is some(named) { legend.entry(named).name } else { "Bedrock" }
+}
 
 // The same, for the middle of a sentence.
-pub fn soil(layer: Layer?) -> Text { "the {label(layer).lower_ascii()}" }
+pub fn soil(layer: Layer?, legend: Legend) -> Text { "the {label(layer, legend).lower_ascii()}" }
 
 // Says how one layer lies on another, as in "the gray silt lies on the marsh clay".
-pub fn contact(met: Contact) -> Text { "{soil(met.upper)} {lying(met.face)} {soil(met.lower)}" }
+pub fn contact(met: Contact, legend: Legend) -> Text {
+  "{soil(met.upper, legend)} {lying(met.face)} {soil(met.lower, legend)}"
+}
 
 pub table lying(face: Face) -> Str {
   :intact => "lies on"

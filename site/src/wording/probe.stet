@@ -4,6 +4,7 @@ import ../drawing/frame { Scale }
 import ../rules/column { Patch }
 import ../rules/finds { Find }
 import ../rules/layers { Layer }
+import ../rules/legends { Legend }
 import ../rules/measures { Point }
 import ../rules/section { Section }
 
@@ -17,24 +18,24 @@ pub fn find_near(point: Point, finds: [Find], scale: Scale) -> Find? {
   )
 }
 
-pub fn of_find(find: Find) -> Reading {
+pub fn of_find(find: Find, legend: Legend) -> Reading {
   Reading {
     title: find.name,
-    detail: "Found in {names.soil(find.layer)}. Made in {find.made} or later.",
+    detail: "Found in {names.soil(find.layer, legend)}. Made in {find.made} or later.",
   }
 }
 
-pub fn of_patch(patch: Patch, section: Section) -> Reading {
+pub fn of_patch(patch: Patch, section: Section, legend: Legend) -> Reading {
   fate = if patch.sealed is some(seal) { "sealed in {seal.year}" } else { "is still open" }
   Reading {
-    title: names.title(section.clips[patch.laid.clip]),
+    title: names.title(section.clips[patch.laid.clip], legend),
     detail: "This soil was laid in {patch.laid.year}, and {fate}.",
   }
 }
 
-pub fn of_place(place: Point, layer: Layer) -> Reading {
+pub fn of_place(place: Point, layer: Layer, legend: Legend) -> Reading {
   Reading {
-    title: layer.label,
+    title: names.label(layer, legend),
     detail: "{names.meters(place.x)} along, and {names.meters(place.height)} up.",
   }
 }

@@ -3,6 +3,7 @@ import fields
 import ./names
 import ../rules/contacts { Contact, Fit }
 import ../rules/finds { Dating, Find }
+import ../rules/legends { Legend }
 import ../rules/section { Section }
 import ../rules/verdict { Record }
 
@@ -12,14 +13,14 @@ pub FindRow is fields.Fields
 pub data ContactRow { upper: Text, lying: Text, lower: Text, verdict: Text, agrees: Bool }
 pub ContactRow is fields.Fields
 
-pub fn find_rows(record: Record, story: Section) -> List<FindRow> {
+pub fn find_rows(record: Record, story: Section, legend: Legend) -> List<FindRow> {
   List.filled_by(record.finds.size, position => {
     find = record.finds[position]
-    find_row(position, find, find.dating(story, record.wall))
+    find_row(position, find, find.dating(story, record.wall), legend)
   })
 }
 
-fn find_row(position: Size, find: Find, dating: Dating) -> FindRow {
+fn find_row(position: Size, find: Find, dating: Dating, legend: Legend) -> FindRow {
   verdict: Text = match dating {
     :possible(host) => if host.sealed is some(seal) {
       "Sealed in {seal.year}"
@@ -34,19 +35,19 @@ fn find_row(position: Size, find: Find, dating: Dating) -> FindRow {
   FindRow {
     position,
     name: find.name,
-    layer: find.layer.label,
+    layer: names.label(find.layer, legend),
     made: find.made,
     verdict,
     agrees: dating is :possible(_),
   }
 }
 
-pub fn contact_rows(record: Record, story: Section) -> List<ContactRow> {
+pub fn contact_rows(record: Record, story: Section, legend: Legend) -> List<ContactRow> {
   touches = contacts.touches_in(story.columns)
-  record.contacts.map(contact => contact_row(contact, contact.fit(touches, record.touches)))
+  record.contacts.map(contact => contact_row(contact, contact.fit(touches, record.touches), legend))
 }
 
-fn contact_row(contact: Contact, fit: Fit) -> ContactRow {
+fn contact_row(contact: Contact, fit: Fit, legend: Legend) -> ContactRow {
   verdict: Text = match fit {
     :agrees => "Agrees"
     :reversed => "Wrong way up"
@@ -55,9 +56,9 @@ fn contact_row(contact: Contact, fit: Fit) -> ContactRow {
   }
 
   ContactRow {
-    upper: contact.upper.label,
+    upper: names.label(contact.upper, legend),
     lying: names.lying(contact.face),
-    lower: names.label(contact.lower),
+    lower: names.label(contact.lower, legend),
     verdict,
     agrees: fit is :agrees,
   }
