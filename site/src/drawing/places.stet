@@ -36,10 +36,13 @@ fn wanted_touches(problem: Problem, record: Record) -> List<Touch> {
   }
 }
 
-// A problem that has no contact to mark is about a find.
+// A problem that has no contact to mark is about a find, or the layer that should cover one.
 fn find_in(problem: Problem, record: Record) -> Find {
   if problem is :sealed_early(find, _, _) | :uncovered(find, _, _) | :adrift(find) { return find }
   record.finds.first_where(find => problem == :missing(find.layer))
+    else record.finds.first_where(
+      find => find.cover_on(record.wall) is some(cover) and problem == :missing(cover)
+    )
     else panic("the problem has no place")
 }
 

@@ -63,3 +63,12 @@ test "no place is marked as wrong where the wall has the very same contact" (
     expect wrong.count(touch => found.has((touch.column, touch.contact()))) == 0
   }
 }
+
+test "a missing cover whose contacts are all doubtful is flagged at the find that it leaves bare" {
+  find = Find { name: "Coin", layer: :marsh_clay, at: Point { x: 3000, height: 1400 }, made: 990 }
+  silt_on_clay = Contact { upper: :gray_silt, lower: :marsh_clay, face: :intact }
+  record = Record(built(pond()[..2]).columns, [find], doubted: [silt_on_clay])
+  story = built(pond()[..1])
+  expect verdict.problems_with(story, record) == [:missing(:gray_silt)]
+  expect places_of(:missing(:gray_silt), 1, story, record).flag == find.at
+}

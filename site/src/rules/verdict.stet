@@ -9,23 +9,29 @@ import ./section { Section }
 // The excavators could have missed a contact that's shorter than this.
 pub const least_noticed = 1000
 
-// What was found: the wall as it was drawn, the contacts in it, and the dated objects.
+// What was found: the wall as it was drawn, the contacts in it, and the dated objects. `touches`
+// and `contacts` leave out the doubtful ones, which a story needn't have.
 pub type Record {
   pub readonly wall: List<Column>,
   pub readonly touches: List<Touch>,
   pub readonly contacts: List<Contact>,
+  pub readonly doubtful: List<Contact>,
   pub readonly finds: List<Find>,
 }
-  // Every contact of the wall is listed, once, and no other is.
-  claim every contact: Contact { @contacts.has(contact) == contacts.shows(@wall, contact) }
-  claim lists.has_no_repeats(@contacts)
-  // Each one has a place on the wall, where it can be marked.
+  // Every contact of the wall is listed, once, as firm or as doubtful, and no other is.
+  claim every contact: Contact {
+    (@contacts.has(contact) or @doubtful.has(contact)) == contacts.shows(@wall, contact)
+  }
+  claim every contact in @doubtful { not @contacts.has(contact) }
+  claim lists.has_no_repeats(@contacts) and lists.has_no_repeats(@doubtful)
+  // Each firm one has a place on the wall, where it can be marked.
   claim every contact in @contacts {
     any touch in @touches { touch.contact() == contact }
   }
-  // The touches cover each contact's whole length.
+  // The touches cover each firm contact's whole length, and nothing else.
   claim every contact: Contact {
-    contacts.length_among(@touches, contact) == contacts.length_in(@wall, contact)
+    contacts.length_among(@touches, contact)
+      == if @doubtful.has(contact) { 0 } else { contacts.length_in(@wall, contact) }
   }
   // No find is past the wall's end.
   claim every find in @finds { find.at.column() < @wall.size }
@@ -42,17 +48,26 @@ pub type Problem =
   | unrecorded(Contact)
 
 // The contacts are listed from the top of the wall down, as they'd be met in digging.
-pub fn Record.new(take wall: List<Column>, take finds: List<Find>) -> Record {
+pub fn Record.new(
+  take wall: List<Column>,
+  take finds: List<Find>,
+  doubted: [Contact] = [],
+) -> Record {
   require finds.all(find => find.at.column() < wall.size)
   claim result.wall == wall and result.finds == finds
+  claim every contact: Contact {
+    result.doubtful.has(contact) == (doubted.has(contact) and contacts.shows(wall, contact))
+  }
 
   touches = contacts.touches_in(wall)
   newest_first =
     touches.sorted_by(touch => (-touch.upper.laid.year, -(touch.lower?.laid.year else 0)))
+  listed = newest_first.map(touch => touch.contact())
   Record {
     wall,
-    contacts: without_repeats(newest_first.map(touch => touch.contact())),
-    touches,
+    touches: touches.filter(touch => not doubted.has(touch.contact())),
+    contacts: without_repeats(listed.filter(contact => not doubted.has(contact))),
+    doubtful: without_repeats(listed.filter(contact => doubted.has(contact))),
     finds,
   }
 }
@@ -60,7 +75,7 @@ pub fn Record.new(take wall: List<Column>, take finds: List<Find>) -> Record {
 // The same record, with more finds after its own.
 pub fn Record.with_finds(self, more: [Find]) -> Record {
   require more.all(find => find.at.column() < @wall.size)
-  claim result.wall == @wall and result.finds == @finds + more
+  claim result.wall == @wall and result.doubtful == @doubtful and result.finds == @finds + more
 
   Record { ..self, finds: @finds + more }
 }
@@ -90,7 +105,7 @@ pub fn problems_with(story: Section, record: Record) -> List<Problem> {
     }
   }
 
-  // A story that passes has a place for every find, and has every contact the right way up.
+  // A story that passes has a place for every find, and has every firm contact the right way up.
   claim if result.is_empty() {
     every find in record.finds { find.dating(story, record.wall) is :possible(_) }
   }
@@ -101,10 +116,12 @@ pub fn problems_with(story: Section, record: Record) -> List<Problem> {
     }
   }
 
-  // So whatever the wall shows, a story that passes shows too.
+  // So whatever the wall shows, a story that passes shows too, unless that's in doubt.
   claim if result.is_empty() {
     every contact: Contact {
-      not contacts.shows(record.wall, contact) or contacts.shows(story.columns, contact)
+      not contacts.shows(record.wall, contact)
+        or record.doubtful.has(contact)
+        or contacts.shows(story.columns, contact)
     }
   }
 
@@ -141,6 +158,12 @@ pub fn problems_with(story: Section, record: Record) -> List<Problem> {
       or any face: Face {
         result.has(:other_face(Contact { ..contact, face }, contact.face))
       }
+  }
+
+  // No story is faulted for having a doubtful contact, however long, or for its face there.
+  claim every contact in record.doubtful {
+    not result.has(:unrecorded(contact))
+      and every face: Face { not result.has(:other_face(contact, face)) }
   }
 
   // Whatever is reported is so, and a story that fits has nothing reported.
@@ -228,7 +251,9 @@ spec fn fits(story: Section, record: Record) -> Bool {
   }
 
   are_contacts_right = every contact: Contact {
-    if contacts.shows(record.wall, contact) {
+    if record.doubtful.has(contact) {
+      true
+    } else if contacts.shows(record.wall, contact) {
       contacts.shows(story.columns, contact) and not contacts.shows_reversed(story.columns, contact)
     } else {
       contacts.length_in(story.columns, contact) < 1000
@@ -306,12 +331,12 @@ fn problems_with_contact(
 fn extras(touches: [Touch], record: Record, told: [Problem]) -> List<Problem> {
   claim every problem in result {
     problem is :unrecorded(contact)
-      and not record.contacts.has(contact)
+      and not contacts.shows(record.wall, contact)
       and contacts.length_among(touches, contact) >= least_noticed
   }
 
   claim every contact: Contact {
-    record.contacts.has(contact)
+    contacts.shows(record.wall, contact)
       or contacts.length_among(touches, contact) < least_noticed
       or result.has(:unrecorded(contact))
       or told.any(problem => problem.describes(contact))
@@ -319,7 +344,8 @@ fn extras(touches: [Touch], record: Record, told: [Problem]) -> List<Problem> {
 
   var problems = List<Problem>()
   for contact, length in contacts.lengths(touches) {
-    if length < least_noticed or record.contacts.has(contact) { continue }
+    if length < least_noticed { continue }
+    if record.contacts.has(contact) or record.doubtful.has(contact) { continue }
     if not told.any(problem => problem.describes(contact)) { problems.push(:unrecorded(contact)) }
   }
 

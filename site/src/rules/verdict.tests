@@ -125,3 +125,27 @@ test "a story contradicts its own wall only where two layers lie both ways up" (
   story = built(sketches.map(sketch => sketch.clip()))
   expect problems_with(story, Record(story.columns, [])).all(problem => problem is :reversed(_))
 }
+
+fn problems_doubting(doubted: [Contact], clips: [Clip]) -> List<Problem> {
+  problems_with(built(clips), Record(built(pond()).columns, [], doubted: doubted))
+}
+
+test "a story may have a doubtful contact at any length, or lack it" {
+  expect problems_doubting([silt_on_clay, clay_on_rock], pond()) == []
+  expect problems_doubting([sand_in_silt], pond()[..3]) == [:missing(:channel_sand)]
+  expect problems_doubting([sand_in_silt, sand_in_clay], pond()[..3]) == []
+}
+
+test "a doubtful contact with another face, or the other way up, is one that nobody found" {
+  var worn = pond()
+  worn[2].work = :wear
+  expect problems_doubting([sand_in_silt], worn)
+    == [:other_face(sand_in_clay, :worn), :unrecorded(Contact { ..sand_in_silt, face: :worn })]
+
+  // The last clip is a heap of clay on the silt, at the wall's end.
+  heaped = [0, 1000].map(right => pond() + [flat(:bank(:marsh_clay), 1400, 1410, 2560, 0, right)])
+  expect problems_doubting([], heaped[0]) == [:reversed(silt_on_clay.pair())]
+  expect problems_doubting([silt_on_clay], heaped[0]) == []
+  expect problems_doubting([silt_on_clay], heaped[1])
+    == [:unrecorded(Contact { upper: :marsh_clay, lower: :gray_silt, face: :intact })]
+}
