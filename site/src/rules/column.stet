@@ -117,8 +117,9 @@ pub fn Column.patch_at(self, height: Int) -> Patch? {
   @patches.first_where(patch => patch.has(height))
 }
 
-// Builds the ground up to `top`, and seals any open soil of another layer.
-pub fn Column.lay(edit self, layer: Layer, top: Height, act: Act) {
+// Builds the ground up to `top`, and seals any open soil of another layer. Only a measured wall
+// gives a face here, since it doesn't have the cut that made that.
+pub fn Column.lay(edit self, layer: Layer, top: Height, act: Act, face: Face = :intact) {
   proved require top > @surface()
   proved require every patch in @patches {
     patch.laid.year <= act.year and (patch.sealed is none or patch.was_sealed_by(act.year))
@@ -128,7 +129,7 @@ pub fn Column.lay(edit self, layer: Layer, top: Height, act: Act) {
 
   claim @surface() == top and @rock == old @rock and @losses == old @losses
   claim @patches.size == old @patches.size + 1
-  claim @patches.last() == Patch { layer, laid: act, bottom: old @surface(), top }
+  claim @patches.last() == Patch { layer, laid: act, bottom: old @surface(), top, face }
   claim every i, patch in old @patches {
     @patches[i]
       == if patch.sealed is none and patch.layer != layer {
@@ -140,7 +141,7 @@ pub fn Column.lay(edit self, layer: Layer, top: Height, act: Act) {
 
   bottom = @surface()
   seal_open_soil(edit @patches, layer, act)
-  @patches.push(Patch { layer, laid: act, bottom, top })
+  @patches.push(Patch { layer, laid: act, bottom, top, face })
 }
 
 // The soil that's still open is all at the top, and all of one layer.

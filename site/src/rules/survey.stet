@@ -1,0 +1,119 @@
+// A trench as its excavators measured it, and the wall and the contacts that follow from that.
+import colors { Color }
+import ./column { Act, Column, Patch }
+import ./contacts { Contact }
+import ./finds { Find }
+import ./layers { Layer }
+import ./legends { Entry, Legend, Texture }
+import ./measures { Along, column_spacing, first_year }
+import ./profiles { Profile, RockProfile, row_at }
+import ./verdict { Record }
+import ./walls
+
+pub const max_layers = 20
+
+// A layer that's thinner than this in a column is absent there.
+pub const least_depth = 20
+
+// An unmarked contact that's shorter than this in all is doubtful.
+pub const least_firm = 300
+
+pub data Stratum { id: Size, name: Text, color: Color, texture: Texture, top: Profile }
+
+// The excavators' own word on a contact, whatever its length.
+pub data Mark { contact: Contact, is_doubtful: Bool }
+
+// The strata go from the oldest to the newest. One that's still being typed may have flaws.
+pub data Survey { title: Text, bedrock: RockProfile, strata: List<Stratum>, marks: List<Mark> }
+  where strata.size <= max_layers
+
+pub fn Stratum.layer(self) -> Layer { :own(@id) }
+
+pub fn Survey.has_layer(self, layer: Layer) -> Bool {
+  @strata.any(stratum => stratum.layer() == layer)
+}
+
+pub fn Survey.legend(self) -> Legend {
+  Legend {
+    entries: @strata.map(stratum => Entry {
+      layer: stratum.layer(),
+      name: stratum.name,
+      texture: stratum.texture,
+      color: stratum.color,
+    }),
+  }
+}
+
+// The wall's last column is the last that the bedrock reaches.
+fn Survey.length(self) -> Along {
+  @bedrock[@bedrock.size - 1].x / column_spacing * column_spacing
+}
+
+pub fn Survey.wall(self) -> List<Column> {
+  claim (result.size - 1) * 100 <= @bedrock[@bedrock.size - 1].x < result.size * 100
+  claim every index, column in result { column == @column_at(index * column_spacing) }
+
+  List.filled_by(@length() / column_spacing + 1, index => @column_at(index * column_spacing))
+}
+
+// The ground at `x`, once the first `count` layers have filled up to their lines.
+spec fn Survey.ground_at(self, x: Along, count: Int) -> Int {
+  if not (0 < count <= @strata.size) { return row_at(x, @bedrock)?.height else 0 }
+  below = @ground_at(x, count - 1)
+  line = row_at(x, @strata[count - 1].top)?.height else below
+  if line - below < 20 { below } else { line }
+}
+
+// The patch is all the soil that the layer in this position has at `x`, and has its line's face.
+spec fn Survey.is_fill(self, patch: Patch, position: Int, x: Along) -> Bool {
+  0 <= position < @strata.size
+    and patch.layer == @strata[position].layer()
+    and patch.bottom == @ground_at(x, position)
+    and patch.top == @ground_at(x, position + 1)
+    and patch.face == row_at(x, @strata[position].top)?.face
+}
+
+// Nobody knows when a measured layer was laid. Its act only gives its place in the order.
+fn Survey.column_at(self, x: Along) -> Column {
+  require x <= @length()
+  claim result.rock == @ground_at(x, 0) and result.surface() == @ground_at(x, @strata.size)
+  claim every patch in result.patches { @is_fill(patch, patch.laid.clip, x) }
+
+  rock = row_at(x, @bedrock) else panic("the bedrock runs the whole length of the wall")
+  var column = Column(rock.height)
+  for position, stratum in @strata {
+    top = row_at(x, stratum.top) else continue
+    if top.height - column.surface() < least_depth { continue }
+    act = Act { clip: position, year: first_year + position }
+    column.lay(stratum.layer(), top.height, act, face: top.face)
+  }
+
+  column
+}
+
+// Whether a find lies in its own layer on this wall. It only builds the find's column.
+pub fn Survey.holds(self, find: Find) -> Bool {
+  claim result == (walls.soil_at(find.at, @wall())?.layer == find.layer)
+
+  find.at.x <= @length()
+    and @column_at(find.at.column() * column_spacing).patch_at(find.at.height)?.layer == find.layer
+}
+
+pub fn Survey.mark_on(self, contact: Contact) -> Bool? {
+  @marks.first_where(mark => mark.contact == contact)?.is_doubtful
+}
+
+// It has no finds, since the notebook keeps those.
+pub fn Survey.record(self) -> Record {
+  claim result.wall == @wall() and result.finds.is_empty()
+  claim every contact: Contact {
+    result.doubtful.has(contact)
+      == (contacts.shows(result.wall, contact)
+        and (@mark_on(contact) else (contacts.length_in(result.wall, contact) < 300)))
+  }
+
+  wall = @wall()
+  lengths = contacts.lengths(contacts.touches_in(wall))
+  doubted = lengths.keys().filter(contact => @mark_on(contact) else (lengths[contact] < least_firm))
+  Record(wall, [], doubted: doubted)
+}

@@ -1,0 +1,98 @@
+import ./column { Face }
+import ./measures { Point }
+import ./profiles { Row }
+import ./section { Section }
+import ./surveys { Plan, bell, clay, fill, level, north_cut, north_cut_story, stratum, topsoil }
+
+const clay_on_rock = Contact { upper: clay, lower: none, face: :intact }
+const fill_in_clay = Contact { upper: fill, lower: clay, face: :dug }
+const topsoil_on_fill = Contact { upper: topsoil, lower: fill, face: :intact }
+const topsoil_on_clay = Contact { upper: topsoil, lower: clay, face: :intact }
+const topsoil_in_clay = Contact { upper: topsoil, lower: clay, face: :dug }
+
+fn lengths_on(survey: Survey) -> Map<Contact, Int> {
+  contacts.lengths(contacts.touches_in(survey.wall()))
+}
+
+test "North cut has four firm contacts, and a doubtful one at the ditch's lip" {
+  record = north_cut().record()
+  lengths = lengths_on(north_cut())
+  expect record.contacts.map(contact => (contact, lengths[contact])) == [
+    (topsoil_on_fill, 3900),
+    (topsoil_on_clay, 8000),
+    (fill_in_clay, 3900),
+    (clay_on_rock, 12_000),
+  ]
+  expect record.doubtful == [topsoil_in_clay] and lengths[topsoil_in_clay] == 100
+}
+
+test "North cut's story fits it" {
+  record = north_cut().record().with_finds([bell()])
+  story = Section.finished(List.filled(121, 500), north_cut_story())
+  expect verdict.problems_with(story, record) == []
+}
+
+test "a layer is absent where it's under 2 cm deep, and the next fills from the ground" {
+  cases: [(Int, List<Layer>)] = [(1519, [clay, topsoil]), (1520, [clay, fill, topsoil])]
+  for (height, layers) in cases {
+    var survey = north_cut()
+    survey.strata[1].top = level(0, 12_000, height)
+    patches = survey.wall()[0].patches
+    expect patches.map(patch => patch.layer) == layers
+    expect patches.last()?.bottom == if layers.size == 2 { 1500 } else { 1520 }
+  }
+}
+
+test "an unmarked contact is firm from 0.3 m, and a mark outranks its length" {
+  cases: [(Int, Bool?, Bool)] = [
+    (200, none, true), (300, none, false), (200, false, false), (300, true, true),
+  ]
+  for (right, mark, is_doubtful) in cases {
+    var survey = north_cut()
+    survey.strata.push(stratum(3, "Ash", level(100, right, 2600)))
+    contact = Contact { upper: :own(3), lower: topsoil, face: :intact }
+    if mark is some(word) { survey.marks.push(Mark { contact, is_doubtful: word }) }
+    expect lengths_on(survey)[contact] == right
+    expect survey.record().doubtful.has(contact) == is_doubtful
+  }
+}
+
+test "the wall ends with its bedrock, and nothing past that is counted or holds a find" {
+  for (end, columns) in [(9000, 91), (9099, 91), (9100, 92)] {
+    survey = Survey { ..north_cut(), bedrock: level(0, end, 500) }
+    last = (columns - 1) * 100
+    expect survey.wall().size == columns and lengths_on(survey)[topsoil_on_clay] == last - 4000
+    for x in [last, last + 1, 24_000] {
+      find = Find { ..bell(), layer: clay, at: Point { x, height: 1000 } }
+      expect survey.holds(find) == (x == last)
+    }
+  }
+}
+
+// The ticket's words for one line, with nothing shared with the real one.
+fn height_and_face(rows: [Row], x: Int) -> (Int, Face)? {
+  before = try rows.last_where(row => row.x <= x)
+  after = try rows.first_where(row => row.x >= x)
+  rise = F64((after.height - before.height) * (x - before.x)) / F64(max(after.x - before.x, 1))
+  ((F64(before.height) + rise + 0.5).floor().to_int_clamped(0, 5000), before.face)
+}
+
+test "a wall agrees with one that's filled a millimeter at a time" (plan: Plan, at: u8) {
+  survey = plan.survey()
+  wall = survey.wall()
+  expect wall.size == plan.length / 100 + 1
+
+  index = at % wall.size
+  (rock, _) = height_and_face(survey.bedrock, index * 100) else panic("there's no rock")
+  var grains = List<(Layer, Face)>()
+  for layer in survey.strata {
+    (top, face) = height_and_face(layer.top, index * 100) else continue
+    depth = top - rock - grains.size
+    if depth >= 20 { grains.grow_by(depth, (layer.layer(), face)) }
+  }
+
+  expect (wall[index].rock, wall[index].surface()) == (rock, rock + grains.size)
+  for depth, grain in grains {
+    expect wall[index].patch_at(rock + depth).map(patch => (patch.layer, patch.face)) == grain
+  }
+}
