@@ -1,7 +1,7 @@
-import ../trenches/trenches { Trench }
+import ../trenches/invented { Invented }
 
 test "every layer of every trench has its name inside it" {
-  for trench in Trench.all {
+  for trench in Invented.all {
     record = trench.record()
     for layer in trench.layers() {
       Label { at, .. } = label_for(layer, record) else panic("there's no room for a name")

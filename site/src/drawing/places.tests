@@ -1,7 +1,7 @@
 import ../rules/contacts { Contact, Pair }
 import ../rules/sketches { Sketch, built, flat, pond }
 import ../rules/verdict
-import ../trenches/trenches { Trench }
+import ../trenches/invented { Invented }
 
 test "a reversed pair is marked where the story has it, and where the wall does" {
   record = Record(built(pond()[..2]).columns, [])
@@ -22,7 +22,7 @@ test "a missing layer that only a find names is flagged at that find" {
 }
 
 test "every problem has a place, and a clip to blame unless its layer was left out" (
-  trench: Trench,
+  trench: Invented,
   kept: u8,
   sketches: List<Sketch>,
 ) {
@@ -38,7 +38,7 @@ test "every problem has a place, and a clip to blame unless its layer was left o
 }
 
 test "an undisturbed face is marked as wrong only where the wall doesn't have it too" {
-  trench = Trench.east_bank
+  trench = Invented.east_bank
   record = trench.record()
   var clips = copy trench.dossier().true_clips
   clips.remove(6)
@@ -49,7 +49,7 @@ test "an undisturbed face is marked as wrong only where the wall doesn't have it
 }
 
 test "no place is marked as wrong where the wall has the very same contact" (
-  trench: Trench,
+  trench: Invented,
   dropped: u8,
   sketches: List<Sketch>,
 ) {

@@ -1,6 +1,6 @@
 import ./grains { Grain, LostGrain, Pile, pile_at }
 import ./sketches { Sketch, built, flat }
-import ../trenches/trenches { Trench, bedrock_at }
+import ../trenches/invented { Invented, bedrock_at }
 
 const middle = 120
 
@@ -101,7 +101,7 @@ test "a column agrees with one that's built a grain at a time" (
 
 test "each trench's stories build the same wall a grain at a time" {
   set_time_limit(120s)
-  for trench in Trench.all {
+  for trench in Invented.all {
     dossier = trench.dossier()
     for clips in [dossier.true_clips] + dossier.accounts.map(account => account.clips) {
       section = built(clips)

@@ -3,7 +3,7 @@ import ./clips { Clip, Line, Span, Work }
 import ./layers { Layer }
 import ./measures { Along, Height, Point, Year }
 import ./section { Section }
-import ../trenches/trenches { bedrock }
+import ../trenches/invented { bedrock }
 
 // A clip with a level line, which crosses the whole wall unless it's given ends.
 pub fn flat(

@@ -21,3 +21,9 @@ pub fn soil_at(point: Point, wall: [Column]) -> Patch? {
   if point.x > length_of(wall) { return none }
   wall[point.column()].patch_at(point.height)
 }
+
+pub fn bedrock_of(wall: [Column]) -> Bedrock {
+  claim result.size == wall.size and every index, column in wall { result[index] == column.rock }
+
+  wall.map(column => column.rock)
+}

@@ -6,13 +6,12 @@ import extra/undo
 import widgets/toasts
 import ./notebook { Notebook }
 import ../rules/finds { Find }
-import ../rules/legends
 import ../trenches/authoring { Account }
-import ../trenches/trenches { Trench }
+import ../trenches/trenches { Trench, TrenchId }
 
 const notebook_key = "notebook"
 
-data Bookmark { trench: Trench = :east_bank, story: Int = 0 }
+data Bookmark { trench: TrenchId = :east_bank, story: Int = 0 }
 Bookmark is Json
 
 // A version knows which story's change led to it. Undo and Redo open that story, so that they never
@@ -36,12 +35,12 @@ live saved = storage.slot(
 // Each tab has its own bookmark, so two stories can be open side by side.
 live bookmark = storage.slot("bookmark", Bookmark {}, area: :tab)
 
-pub live trench = @bookmark.value.trench
-pub live bedrock = trenches.bedrock()
-pub live legend = legends.invented
-pub live stories = @saved.value.stories_of(@trench)
-pub live story = @saved.value.story(@trench, @bookmark.value.story)
-pub live own_finds = @saved.value.finds_of(@trench)
+pub live trench_id = @bookmark.value.trench
+pub live trench: Trench = @saved.value.trench(@trench_id) else panic("the trench has gone")
+pub live legend = @trench.legend()
+pub live stories = @saved.value.stories_of(@trench_id)
+pub live story = @saved.value.story(@trench_id, @bookmark.value.story)
+pub live own_finds = @saved.value.finds_of(@trench_id)
 pub live is_unreadable = @saved.is_unreadable
 pub live can_undo = @history.can_undo()
 pub live can_redo = @history.can_redo()
@@ -51,11 +50,11 @@ pub fn download_saved_text() {
   Files.download(File([text], "Saved notebook.json"))
 }
 
-pub fn open_trench(wanted: Trench) {
-  if wanted != @trench { open(Bookmark { trench: wanted }) }
+pub fn open_trench(wanted: TrenchId) {
+  if wanted != @trench_id { open(Bookmark { trench: wanted }) }
 }
 
-pub fn open_story(id: Int) { open(Bookmark { trench: @trench, story: id }) }
+pub fn open_story(id: Int) { open(Bookmark { trench: @trench_id, story: id }) }
 
 fn open(wanted: Bookmark) {
   @bookmark.set(wanted)
@@ -72,7 +71,7 @@ pub fn rewrite(account: Account) -> ignorable Bool {
 }
 
 // Adds stories to a trench as one step, and opens the last of them.
-pub fn add_stories(to: Trench, accounts: [Account]) {
+pub fn add_stories(to: TrenchId, accounts: [Account]) {
   change(notebook => for account in accounts { notebook.add(to, account) })
   newest = @saved.value.stories_of(to).last() else panic("every trench has a story")
   @changed_in = Bookmark { trench: to, story: newest.id }
@@ -84,16 +83,16 @@ pub fn remove_story() {
   toasts.show("“{@story.account.title}” is deleted. Undo brings it back.")
   id = @story.id
   change(notebook => notebook.remove(id))
-  open(Bookmark { trench: @trench })
+  open(Bookmark { trench: @trench_id })
 }
 
 pub fn add_find(find: Find) {
-  to = @trench
+  to = @trench_id
   change(notebook => notebook.add_find(to, find))
 }
 
 pub fn remove_find(find: Find) {
-  from = @trench
+  from = @trench_id
   change(notebook => notebook.remove_find(from, find))
 }
 
@@ -101,7 +100,7 @@ pub fn remove_find(find: Find) {
 fn change(make_change: pure fn(edit Notebook)) {
   catch_up()
   before = version()
-  place = Bookmark { trench: @trench, story: @story.id }
+  place = Bookmark { trench: @trench_id, story: @story.id }
   @saved.change(notebook => make_change(edit notebook))
   if @saved.value == before.notebook { return }
   @history.record(before)

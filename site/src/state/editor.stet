@@ -5,6 +5,7 @@ import ./playhead
 import ../drawing/frame { Scale }
 import ../rules/clips { Clip, Grip, Kind }
 import ../rules/measures { first_year, last_year, step_years }
+import ../rules/walls { Bedrock }
 import ../trenches/authoring { Account, max_clips }
 
 // A line is dragged in steps of this many millimeters.
@@ -54,8 +55,8 @@ pub fn replace_clip(index: Size, clip: Clip) {
 }
 
 // The playhead moves on to the new clip's end, where its work can be seen.
-pub fn add_new(kind: Kind) {
-  clip = new_clip(kind, desk.trench, @clips, playhead.year)
+pub fn add_new(kind: Kind, rock: Bedrock) {
+  clip = new_clip(kind, desk.trench, rock, @clips, playhead.year)
   add_clip(clip)
   playhead.go_to(max(playhead.year, clip.span.end))
 }

@@ -8,6 +8,7 @@ import ../rules/layers { Layer }
 import ../rules/likeness
 import ../rules/section { Section }
 import ../rules/verdict { Problem, Record }
+import ../rules/walls
 
 // A problem, with the number that marks it on the wall and on the timeline. An edit can change
 // that number, so a finding is known by its kind and its topic.
@@ -28,8 +29,9 @@ pub type Kind =
 
 live excavated = desk.trench.record()
 
+pub live bedrock = walls.bedrock_of(@excavated.wall)
 pub live record = @excavated.with_finds(desk.own_finds)
-pub live finished = Section.finished(desk.bedrock, editor.clips)
+pub live finished = Section.finished(@bedrock, editor.clips)
 pub live percent_alike = likeness.percent_alike(@finished.columns, @record.wall)
 pub live findings = findings_in(@finished, @record)
 

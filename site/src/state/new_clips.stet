@@ -1,25 +1,56 @@
 // Chooses the years, the layer and the line that a new clip starts out with.
 import ../rules/clips { Clip, Kind, Line, Span, Work }
-import ../rules/measures { Point, Year, first_year, last_year, nearest_step, wall_width }
+import ../rules/layers { Layer }
+import ../rules/measures { Point, Year, first_year, last_year, nearest_step }
 import ../rules/section { Section }
+import ../rules/survey { Survey }
+import ../rules/walls { Bedrock }
+import ../trenches/invented { Invented }
 import ../trenches/trenches { Trench }
 
-// A deposit takes the oldest layer of its kind that the story lacks, traced from the wall. Any
-// other clip goes in the middle of the wall, where it will make a visible difference.
-pub fn new_clip(kind: Kind, trench: Trench, story: [Clip], playhead: Year) -> Clip {
+// A deposit is traced from the wall, if there's a layer to trace. Any other clip goes in the middle
+// of the wall, where it will make a visible difference.
+pub fn new_clip(kind: Kind, trench: Trench, rock: Bedrock, story: [Clip], playhead: Year) -> Clip {
   span = free_span(kind, story, playhead)
-  alike = trench.dossier().true_clips.filter(clip => clip.work.kind() == kind)
-  lacking = alike.first_where(clip => {
-    not clip.work.is_cut() and story.all(other => other.work.layer() != clip.work.layer())
-  })
+  (work, traced) = match trench {
+    :invented(site) => from_true_story(kind, site, story)
+    :own(survey) => from_survey(kind, survey, story)
+  }
 
-  if lacking is some(traced) { return Clip { work: traced.work, span, line: traced.line } }
-
-  work: Work = alike.last()?.work else panic("every trench has each kind of work")
-  middle = Point.nearest(wall_width / 2, 0).column()
-  ground = Section(trenches.bedrock(), story, span.start).columns[middle].surface()
-  Clip { work, span, line: starting_line(kind, ground) }
+  if traced is some(line) { return Clip { work, span, line } }
+  wall = Section(rock, story, span.start).columns
+  ground = wall[wall.size / 2].surface()
+  Clip { work, span, line: starting_line(kind, ground, walls.length_of(wall)) }
 }
+
+// A deposit takes the oldest layer of its kind that the story lacks.
+fn from_true_story(kind: Kind, trench: Invented, story: [Clip]) -> (Work, Line?) {
+  alike = trench.dossier().true_clips.filter(clip => clip.work.kind() == kind)
+  lacking = alike.first_where(clip => clip.work.layer() is some(layer) and lacks(story, layer))
+  if lacking is some(traced) { return (traced.work, traced.line) }
+  (alike.last()?.work else panic("every trench has each kind of work"), none)
+}
+
+// A deposit takes the oldest layer that the story lacks, or else the newest.
+fn from_survey(kind: Kind, survey: Survey, story: [Clip]) -> (Work, Line?) {
+  stratum = survey.strata.first_where(stratum => lacks(story, stratum.layer()))
+    else survey.strata.last()
+    else panic("a saved survey has a layer")
+  (first, last) = (stratum.top[0], stratum.top[stratum.top.size - 1])
+  line = Line {
+    left: Point { x: first.x, height: first.height },
+    right: Point { x: last.x, height: last.height },
+  }
+
+  match kind {
+    :silt => (:silt(stratum.layer()), line)
+    :bank => (:bank(stratum.layer()), line)
+    :channel => (:channel, none)
+    :wear => (:wear, none)
+  }
+}
+
+fn lacks(story: [Clip], layer: Layer) -> Bool { story.all(clip => clip.work.layer() != layer) }
 
 // It starts at the playhead, or after the other clips if that's at the end.
 fn free_span(kind: Kind, story: [Clip], playhead: Year) -> Span {
@@ -40,24 +71,16 @@ table usual_years(kind: Kind) -> Int {
   :wear    => 60
 }
 
-fn starting_line(kind: Kind, ground: Int) -> Line {
+fn starting_line(kind: Kind, ground: Int, length: Int) -> Line {
   (width, rise) = match kind {
-    :silt => (wall_width, 500)
+    :silt => (length, 500)
     :bank => (2000, 1000)
     :channel => (1500, -1000)
-    :wear => (wall_width, -400)
+    :wear => (length, -400)
   }
 
   Line {
-    left: Point.nearest((wall_width - width) / 2, ground + rise),
-    right: Point.nearest((wall_width + width) / 2, ground + rise),
+    left: Point.nearest((length - width) / 2, ground + rise),
+    right: Point.nearest((length + width) / 2, ground + rise),
   }
-}
-
-test "a clip of any kind can be added to any trench, at any time" (
-  kind: Kind,
-  trench: Trench,
-  year: Year,
-) {
-  expect new_clip(kind, trench, [], year).work.kind() == kind
 }

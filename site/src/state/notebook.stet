@@ -3,16 +3,17 @@ import json { Json }
 import ../rules/finds { Find }
 import ../rules/lists { without_repeats }
 import ../trenches/authoring { Account }
-import ../trenches/trenches { Trench }
+import ../trenches/invented { Invented }
+import ../trenches/trenches { Trench, TrenchId }
 
-pub data Story { key id: Int, trench: Trench, account: Account }
+pub data Story { key id: Int, trench: TrenchId, account: Account }
 
 // A find that the visitor has added to a trench's record.
-data OwnFind { trench: Trench, find: Find }
+data OwnFind { trench: TrenchId, find: Find }
 
 pub type Notebook { pub readonly stories: List<Story>, finds: List<OwnFind> = [], next_id: Int }
   // There's always a story to show, whichever trench is chosen.
-  claim every trench in Trench.all { @stories.any(story => story.trench == trench) }
+  claim every trench in Invented.all { @stories.any(story => story.trench == trench.id) }
 
 pub Notebook is Json
 
@@ -29,9 +30,9 @@ pub fn Notebook.new() -> Notebook {
   claim result.has_distinct_ids() and result.finds.is_empty()
 
   var stories = List<Story>()
-  for trench in Trench.all {
+  for trench in Invented.all {
     for account in trench.dossier().accounts {
-      stories.push(Story { id: stories.size, trench, account })
+      stories.push(Story { id: stories.size, trench: trench.id, account })
     }
   }
 
@@ -70,7 +71,7 @@ pub fn Notebook.restore(edit self, version: Notebook) {
 }
 
 // Returns the trench's story that has this id, or else its first.
-pub fn Notebook.story(self, trench: Trench, id: Int) -> Story {
+pub fn Notebook.story(self, trench: TrenchId, id: Int) -> Story {
   claim result.trench == trench and @stories.has(result)
   claim if @stories.any(story => story.trench == trench and story.id == id) { result.id == id }
 
@@ -78,7 +79,7 @@ pub fn Notebook.story(self, trench: Trench, id: Int) -> Story {
   stories.first_where(story => story.id == id) else stories[0]
 }
 
-pub fn Notebook.stories_of(self, trench: Trench) -> List<Story> {
+pub fn Notebook.stories_of(self, trench: TrenchId) -> List<Story> {
   @stories.filter(story => story.trench == trench)
 }
 
@@ -95,7 +96,7 @@ pub fn Notebook.rewrite(edit self, id: Int, account: Account) {
 }
 
 // If the trench already has a story with this title, the new one's gets a number.
-pub fn Notebook.add(edit self, trench: Trench, account: Account) {
+pub fn Notebook.add(edit self, trench: TrenchId, account: Account) {
   claim @stories.size == old @stories.size + 1 and @stories[..old @stories.size] == old @stories
   claim @stories.last() is some(added)
     and added.trench == trench
@@ -130,23 +131,23 @@ pub fn Notebook.remove(edit self, id: Int) {
   }
 
   kept = @stories.filter(story => story.id != id)
-  if Trench.all.all(trench => kept.any(story => story.trench == trench)) { @stories = kept }
+  if Invented.all.all(trench => kept.any(story => story.trench == trench.id)) { @stories = kept }
 }
 
-pub fn Notebook.finds_of(self, trench: Trench) -> List<Find> {
+pub fn Notebook.finds_of(self, trench: TrenchId) -> List<Find> {
   claim every find: Find { result.has(find) == @finds.has(OwnFind { trench, find }) }
 
   @finds.filter(own => own.trench == trench).map(own => own.find)
 }
 
-pub fn Notebook.add_find(edit self, trench: Trench, find: Find) {
+pub fn Notebook.add_find(edit self, trench: TrenchId, find: Find) {
   claim @finds == old @finds + [OwnFind { trench, find }]
   claim @stories == old @stories and @next_id == old @next_id
 
   @finds.push(OwnFind { trench, find })
 }
 
-pub fn Notebook.remove_find(edit self, trench: Trench, find: Find) {
+pub fn Notebook.remove_find(edit self, trench: TrenchId, find: Find) {
   // That find goes. Another of the same name stays, and so does its twin in another trench.
   claim not @finds.has(OwnFind { trench, find })
   claim every own: OwnFind {
@@ -156,4 +157,13 @@ pub fn Notebook.remove_find(edit self, trench: Trench, find: Find) {
   claim @stories == old @stories and @next_id == old @next_id
 
   @finds.retain(own => own != OwnFind { trench, find })
+}
+
+pub fn Notebook.trench(self, id: TrenchId) -> Trench? {
+  match id {
+    :east_bank => :invented(:east_bank)
+    :sluice => :invented(:sluice)
+    :breach => :invented(:breach)
+    :own(_) => none
+  }
 }

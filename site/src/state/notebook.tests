@@ -2,9 +2,9 @@ import json
 import ../rules/measures { Point }
 
 // With so few to choose from, steps often name the same find, or one that differs in a single way.
-data Pick { trench: Trench, is_ring: Bool, is_late: Bool }
+data Pick { trench: Invented, is_ring: Bool, is_late: Bool }
 
-type Step = add_find(Pick) | remove_find(Pick) | add(Trench) | remove(u8) | rewrite(u8) | reload
+type Step = add_find(Pick) | remove_find(Pick) | add(Invented) | remove(u8) | rewrite(u8) | reload
 
 fn Pick.find(self) -> Find {
   Find {
@@ -30,16 +30,16 @@ test "a notebook agrees with plain lists, and its titles stay apart" (steps: Lis
   for turn, step in steps {
     match step {
       :add_find(pick) => {
-        notebook.add_find(pick.trench, pick.find())
+        notebook.add_find(pick.trench.id, pick.find())
         picks.push(pick)
       }
       :remove_find(pick) => {
-        notebook.remove_find(pick.trench, pick.find())
+        notebook.remove_find(pick.trench.id, pick.find())
         picks.retain(other => other != pick)
       }
       :add(trench) => {
-        notebook.add(trench, Account { title: "Mine", argument: "{turn}", clips: [] })
-        stories.push((trench, "{turn}"))
+        notebook.add(trench.id, Account { title: "Mine", argument: "{turn}", clips: [] })
+        stories.push((trench.id, "{turn}"))
       }
       :remove(place) => {
         at = place % stories.size
@@ -55,10 +55,10 @@ test "a notebook agrees with plain lists, and its titles stay apart" (steps: Lis
     }
 
     expect notebook.stories.map(story => (story.trench, copy story.account.argument)) == stories
-    for trench in Trench.all {
-      expect notebook.finds_of(trench)
+    for trench in Invented.all {
+      expect notebook.finds_of(trench.id)
         == picks.filter(pick => pick.trench == trench).map(pick => pick.find())
-      titles = notebook.stories_of(trench).map(story => story.account.title)
+      titles = notebook.stories_of(trench.id).map(story => story.account.title)
       expect Set.of(titles).size == titles.size
     }
   }

@@ -1,5 +1,4 @@
 // What the main picture shows.
-import ./desk
 import ./editor
 import ./evidence
 import ./playhead
@@ -22,7 +21,7 @@ pub var look = Look.story
 pub live section = if playhead.year == last_year {
   evidence.finished
 } else {
-  Section(desk.bedrock, editor.clips, playhead.year)
+  Section(evidence.bedrock, editor.clips, playhead.year)
 }
 
 pub live wall = if @look is :found { evidence.record.wall } else { @section.columns }

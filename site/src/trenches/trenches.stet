@@ -1,47 +1,40 @@
-// The three trenches of the excavation. The site and its finds are invented.
-import ./authoring { Dossier }
-import ./breach
-import ./east_bank
-import ./sluice
+// A trench is one of the three invented ones, or one that a visitor has measured.
+import ./invented { Invented }
 import ../rules/layers { Layer }
-import ../rules/section { Section }
+import ../rules/legends { Legend }
+import ../rules/survey { Survey }
 import ../rules/verdict { Record }
-import ../rules/measures { Along, Height, column_count, column_spacing }
-import ../rules/walls { Bedrock }
 
-pub table Trench | title: Str      | question: Str {
-  east_bank      | "The east bank" | "When was the bank raised, and was it raised twice?"
-  sluice         | "The sluice"    | "Two channels cross here. Which was dug first?"
-  breach         | "The breach"    | "Did the bank burst, and how long did it lie open?"
-}
+pub type Trench = invented(Invented) | own(Survey)
 
-// All three are on the same rock.
-pub fn bedrock() -> Bedrock {
-  List.filled_by(column_count, index => bedrock_at(index * column_spacing))
-}
+// How a story, a find or a bookmark refers to its trench.
+pub type TrenchId = east_bank | sluice | breach | own(Int)
 
-pub fn bedrock_at(x: Along) -> Height {
-  swell = 110.0 * (F64(x) / 2900.0 + 3.4).sin() + 35.0 * (F64(x) / 610.0).sin()
-  (450.0 + swell).to_int_clamped(0, measures.wall_height)
-}
-
-pub fn Trench.dossier(self) -> Dossier {
+pub fn Trench.title(self) -> Text {
   match self {
-    :east_bank => east_bank.dossier()
-    :sluice => sluice.dossier()
-    :breach => breach.dossier()
+    :invented(trench) => trench.title
+    :own(survey) => survey.title
   }
 }
 
 pub fn Trench.record(self) -> Record {
-  claim result.finds == @dossier().finds
-  claim result.wall == Section.finished(bedrock(), @dossier().true_clips).columns
+  match self {
+    :invented(trench) => trench.record()
+    :own(survey) => survey.record()
+  }
+}
 
-  Dossier { true_clips, finds, .. } = @dossier()
-  Record(Section.finished(bedrock(), true_clips).columns, finds)
+pub fn Trench.legend(self) -> Legend {
+  match self {
+    :invented(_) => legends.invented
+    :own(survey) => survey.legend()
+  }
 }
 
 // The layers in this trench's wall, from the oldest to the newest.
 pub fn Trench.layers(self) -> List<Layer> {
-  @dossier().true_clips.filter_map(clip => clip.work.layer())
+  match self {
+    :invented(trench) => trench.layers()
+    :own(survey) => survey.strata.map(stratum => stratum.layer())
+  }
 }

@@ -8,17 +8,17 @@ import ../rules/verdict
 import ../state/commands
 import ../state/desk
 import ../state/evidence
-import ../trenches/trenches { Trench }
+import ../trenches/invented { Invented }
 
 pub view Masthead() {
   <header class="masthead">
     <hgroup>
       <h1>"How the Layers Formed"</h1>
-      <p>{desk.trench.question}</p>
+      if desk.trench is :invented(trench) { <p>{trench.question}</p> }
     </hgroup>
     <div class="segmented" role="group" aria-label="Trench">
-      for trench in Trench.all {
-        <button aria-pressed={trench == desk.trench} on.click={desk.open_trench(trench)}>
+      for trench in Invented.all {
+        <button aria-pressed={desk.trench_id == trench.id} on.click={desk.open_trench(trench.id)}>
           {trench.title}
         </button>
       }
@@ -58,7 +58,8 @@ pub view StoryTabs() {
 }
 
 view RivalScore(clips: List<Clip>) {
-  live count = verdict.problems_with(Section.finished(desk.bedrock, clips), evidence.record).size
+  live count =
+    verdict.problems_with(Section.finished(evidence.bedrock, clips), evidence.record).size
 
   <Score count={@count}/>
 }

@@ -6,19 +6,15 @@ import widgets/menus { Menu, MenuItem }
 import ../state/desk
 import ../state/story_files
 import ../trenches/authoring { Account }
+import ../trenches/invented { Invented }
 
-// The accounts that came with the trench, and have since been changed or deleted.
-live lost_originals = desk.trench.dossier().accounts.filter(original => {
-  desk.stories.all(story => story.account.clips != original.clips)
-})
+fn add(account: Account) { desk.add_stories(desk.trench_id, [account]) }
 
-fn add(account: Account) { desk.add_stories(desk.trench, [account]) }
-
-fn add_solution() {
+fn add_solution(trench: Invented) {
   add(Account {
     title: "A story that fits",
     argument: "This is one history that builds the wall exactly. The finds would allow later dates too.",
-    clips: desk.trench.dossier().true_clips,
+    clips: trench.dossier().true_clips,
   })
 }
 
@@ -39,16 +35,7 @@ pub view StoryMenu() {
     <MenuItem disabled={desk.stories.size == 1} on.click={desk.remove_story()}>
       <Icon name={icons.trash_2}/>"Delete"
     </MenuItem>
-    <hr/>
-    <MenuItem
-      disabled={@lost_originals.is_empty()}
-      on.click={desk.add_stories(desk.trench, @lost_originals)}
-    >
-      <Icon name={icons.history}/>"Bring back the originals"
-    </MenuItem>
-    <MenuItem on.click={add_solution()}>
-      <Icon name={icons.lightbulb}/>"Show a story that fits"
-    </MenuItem>
+    if desk.trench is :invented(trench) { <Answers trench={trench}/> }
   </Menu>
   <uploads.FileButton
     class="icon ghost"
@@ -60,6 +47,25 @@ pub view StoryMenu() {
     <Icon name={icons.folder_open}/>
   </uploads.FileButton>
   if @renaming == desk.story.id { <RenameDialog on.close={@renaming = none}/> }
+}
+
+// Only an invented trench comes with stories, and with one that's known to fit.
+view Answers(trench: Invented) {
+  // The accounts that came with the trench, and have since been changed or deleted.
+  live lost_originals = trench.dossier().accounts.filter(original => {
+    desk.stories.all(story => story.account.clips != original.clips)
+  })
+
+  <hr/>
+  <MenuItem
+    disabled={@lost_originals.is_empty()}
+    on.click={desk.add_stories(desk.trench_id, @lost_originals)}
+  >
+    <Icon name={icons.history}/>"Bring back the originals"
+  </MenuItem>
+  <MenuItem on.click={add_solution(trench)}>
+    <Icon name={icons.lightbulb}/>"Show a story that fits"
+  </MenuItem>
 }
 
 view RenameDialog(on.close) {

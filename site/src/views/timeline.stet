@@ -66,7 +66,7 @@ view AddMenu() {
       <Icon name={icons.plus}/>if editor.is_full { "The story is full" } else { "Add a clip" }
     }
     for kind in Kind.all {
-      <menus.MenuItem on.click={editor.add_new(kind)}>
+      <menus.MenuItem on.click={editor.add_new(kind, evidence.bedrock)}>
         <KindIcon kind={kind}/>{kind.label}
       </menus.MenuItem>
     }

@@ -6,14 +6,14 @@ import ../rules/sketches { built }
 import ../rules/verdict
 
 test "every trench has a story that fits it" {
-  for trench in Trench.all {
+  for trench in Invented.all {
     record = trench.record()
     expect verdict.problems_with(built(trench.dossier().true_clips), record) == []
   }
 }
 
 test "every find is drawn inside its own layer" {
-  for trench in Trench.all {
+  for trench in Invented.all {
     record = trench.record()
     for find in record.finds {
       expect record.wall[find.at.column()].patch_at(find.at.height)?.layer == find.layer
@@ -22,7 +22,7 @@ test "every find is drawn inside its own layer" {
 }
 
 test "no recorded contact is too short to see" {
-  for trench in Trench.all {
+  for trench in Invented.all {
     for contact, length in contacts.lengths(trench.record().touches) {
       expect (contact, max(length, 500)) == (contact, length)
     }
@@ -30,7 +30,7 @@ test "no recorded contact is too short to see" {
 }
 
 test "every account that comes with a trench has something to mend" {
-  for trench in Trench.all {
+  for trench in Invented.all {
     for account in trench.dossier().accounts {
       expect not verdict.problems_with(built(account.clips), trench.record()).is_empty()
     }
@@ -40,7 +40,7 @@ test "every account that comes with a trench has something to mend" {
 // On the wall, the brown silt lies on the second bank in two ways: on its undisturbed foot, and
 // further right on its worn crest.
 test "a crest that's dug in place of worn is reported as dug, and the digging is blamed" {
-  trench = Trench.east_bank
+  trench = Invented.east_bank
   record = trench.record()
   var clips = copy trench.dossier().true_clips
   clips[6].work = :channel
@@ -77,7 +77,7 @@ fn times_in_place(face: Face, recorded: Contact, story: Section, record: Record)
 
 test "one clip in the wrong years or of the wrong kind is blamed, and its faces are told truly" {
   set_time_limit(120s)
-  for trench in Trench.all {
+  for trench in Invented.all {
     record = trench.record()
     for index, clip in trench.dossier().true_clips {
       for slip in slips_of(clip) {
