@@ -1,7 +1,10 @@
 // Everything that a visitor can change, as one plain value that's saved and undone as a whole.
 import json { Json }
+import ./titles { untaken }
 import ../rules/finds { Find }
+import ../rules/flaws { Flaw, flaw_in, longest_name }
 import ../rules/lists { without_repeats }
+import ../rules/survey { Survey }
 import ../trenches/authoring { Account }
 import ../trenches/invented { Invented }
 import ../trenches/trenches { Trench, TrenchId }
@@ -11,11 +14,50 @@ pub data Story { key id: Int, trench: TrenchId, account: Account }
 // A find that the visitor has added to a trench's record.
 data OwnFind { trench: TrenchId, find: Find }
 
-pub type Notebook { pub readonly stories: List<Story>, finds: List<OwnFind> = [], next_id: Int }
+pub data OwnTrench { key id: Int, survey: Survey }
+
+// Why a trench can't be added, or an edit of it can't be saved.
+pub type Refusal = flawed(Flaw) | strands(Find) | lacks_layer_of(Account) | outdated
+
+pub type Notebook {
+  pub readonly stories: List<Story>,
+  finds: List<OwnFind> = [],
+  pub readonly trenches: List<OwnTrench> = [],
+  next_trench: Int = 0,
+  next_id: Int,
+}
   // There's always a story to show, whichever trench is chosen.
   claim every trench in Invented.all { @stories.any(story => story.trench == trench.id) }
+  // allow(slow-guard): a notebook has few trenches.
+  claim every own in @trenches { @stories.any(story => story.trench == :own(own.id)) }
+  // No two trenches share an id.
+  // allow(slow-guard): a notebook has few trenches.
+  claim every j, own in @trenches {
+    own.id < @next_trench and every i in 0..j { @trenches[i].id != own.id }
+  }
+  // Every story is in a trench, and lays only that trench's layers.
+  // allow(slow-guard): a notebook has few trenches.
+  claim every story in @stories { can_tell(story.account, story.trench, @trenches) }
+  // Every find in a measured trench lies in its own layer on that wall.
+  // allow(slow-guard): a notebook has few trenches.
+  claim every own in @finds { can_hold(own.find, own.trench, @trenches) }
 
-pub Notebook is Json
+pub Notebook is Json { omits_defaults = true }
+
+fn can_tell(account: Account, trench: TrenchId, trenches: [OwnTrench]) -> Bool {
+  :own(id) = trench else return account.clips.all(clip => clip.work.layer() is not some(:own(_)))
+  trenches.any(own => own.id == id and has_layers_of(account, own.survey))
+}
+
+fn has_layers_of(account: Account, survey: Survey) -> Bool {
+  account.clips.all(clip => clip.work.layer() is not some(layer) or survey.has_layer(layer))
+}
+
+// An invented wall never changes, so a find stays in the layer that it was picked from.
+fn can_hold(find: Find, trench: TrenchId, trenches: [OwnTrench]) -> Bool {
+  :own(id) = trench else return find.layer is not :own(_)
+  trenches.any(own => own.id == id and own.survey.holds(find))
+}
 
 // No two stories share an id, so a change to one never reaches another. As a claim on the type,
 // this would refuse a saved notebook that broke it, where `from_saved` mends it.
@@ -27,7 +69,7 @@ spec fn Notebook.has_distinct_ids(self) -> Bool {
 
 // A notebook with the accounts that come with each trench.
 pub fn Notebook.new() -> Notebook {
-  claim result.has_distinct_ids() and result.finds.is_empty()
+  claim result.has_distinct_ids() and result.finds.is_empty() and result.trenches.is_empty()
 
   var stories = List<Story>()
   for trench in Invented.all {
@@ -44,6 +86,7 @@ pub fn Notebook.from_saved(text: Str) -> Notebook? {
   claim if result is some(notebook) { notebook.has_distinct_ids() }
 
   var notebook = try json.try_decode<Notebook>(text)
+  if notebook.trenches.any(own => flaw_in(own.survey) is not none) { return none }
   notebook.mend_ids()
   notebook
 }
@@ -59,19 +102,24 @@ fn Notebook.mend_ids(edit self) {
   @next_id = @stories.size
 }
 
-// Takes on the stories and finds of another version, for Undo or Redo.
+// Takes on the stories, finds and trenches of another version, for Undo or Redo.
 pub fn Notebook.restore(edit self, version: Notebook) {
-  claim @stories == version.stories and @finds == version.finds
+  claim @stories == version.stories and @finds == version.finds and @trenches == version.trenches
   claim if version.has_distinct_ids() { @has_distinct_ids() }
 
   // An id that has been given out is never free again.
-  claim @next_id >= old @next_id
+  claim @next_id >= old @next_id and @next_trench >= old @next_trench
 
-  self = Notebook { ..version, next_id: max(@next_id, version.next_id) }
+  self = Notebook {
+    ..version,
+    next_id: max(@next_id, version.next_id),
+    next_trench: max(@next_trench, version.next_trench),
+  }
 }
 
 // Returns the trench's story that has this id, or else its first.
 pub fn Notebook.story(self, trench: TrenchId, id: Int) -> Story {
+  require @trench(trench) is not none
   claim result.trench == trench and @stories.has(result)
   claim if @stories.any(story => story.trench == trench and story.id == id) { result.id == id }
 
@@ -83,34 +131,39 @@ pub fn Notebook.stories_of(self, trench: TrenchId) -> List<Story> {
   @stories.filter(story => story.trench == trench)
 }
 
-// Does nothing if the story has gone, as it may have in another tab.
+// Does nothing if the story or one of its layers has gone, as it may have in another tab.
 pub fn Notebook.rewrite(edit self, id: Int, account: Account) {
-  claim @stories
-    == (old @stories).map(story => if story.id == id { Story { ..story, account } } else { story })
-  claim @finds == old @finds
+  claim @stories == (old @stories).map(story => {
+    is_rewritten = story.id == id and can_tell(account, story.trench, @trenches)
+    if is_rewritten { Story { ..story, account } } else { story }
+  })
+
+  claim @finds == old @finds and @trenches == old @trenches
   claim if (old self).has_distinct_ids() { @has_distinct_ids() }
 
   for edit story in @stories {
-    if story.id == id { story.account = account }
+    if story.id == id and can_tell(account, story.trench, @trenches) { story.account = account }
   }
 }
 
-// If the trench already has a story with this title, the new one's gets a number.
+// If the trench already has a story with this title, the new one's gets a number. Does nothing if
+// the trench has gone, or lacks one of the story's layers.
 pub fn Notebook.add(edit self, trench: TrenchId, account: Account) {
-  claim @stories.size == old @stories.size + 1 and @stories[..old @stories.size] == old @stories
-  claim @stories.last() is some(added)
-    and added.trench == trench
-    and added.account.clips == account.clips
-  claim @finds == old @finds
-  claim if (old self).has_distinct_ids() { @has_distinct_ids() }
-
-  titles = @stories_of(trench).map(story => story.account.title)
-  var title = account.title, number = 1
-  while titles.has(title) {
-    number += 1
-    title = "{account.title} {number}"
+  claim if can_tell(account, trench, @trenches) {
+    @stories.size == old @stories.size + 1
+      and @stories[..old @stories.size] == old @stories
+      and @stories.last() is some(added)
+      and added.trench == trench
+      and added.account.clips == account.clips
+  } else {
+    @stories == old @stories
   }
 
+  claim @finds == old @finds and @trenches == old @trenches
+  claim if (old self).has_distinct_ids() { @has_distinct_ids() }
+
+  if not can_tell(account, trench, @trenches) { return }
+  title = untaken(account.title, @stories_of(trench).map(story => story.account.title))
   @stories.push(Story { id: @next_id, trench, account: Account { ..account, title } })
   @next_id += 1
 }
@@ -118,7 +171,7 @@ pub fn Notebook.add(edit self, trench: TrenchId, account: Account) {
 // A trench's last story can't be removed.
 pub fn Notebook.remove(edit self, id: Int) {
   claim every story in old @stories { story.id == id or @stories.has(story) }
-  claim @finds == old @finds
+  claim @finds == old @finds and @trenches == old @trenches
   claim if (old self).has_distinct_ids() { @has_distinct_ids() }
 
   // Otherwise the story goes.
@@ -131,7 +184,7 @@ pub fn Notebook.remove(edit self, id: Int) {
   }
 
   kept = @stories.filter(story => story.id != id)
-  if Invented.all.all(trench => kept.any(story => story.trench == trench.id)) { @stories = kept }
+  if @stories.all(story => kept.any(other => other.trench == story.trench)) { @stories = kept }
 }
 
 pub fn Notebook.finds_of(self, trench: TrenchId) -> List<Find> {
@@ -140,11 +193,18 @@ pub fn Notebook.finds_of(self, trench: TrenchId) -> List<Find> {
   @finds.filter(own => own.trench == trench).map(own => own.find)
 }
 
+// Does nothing if the trench has gone, or doesn't have the find's layer there.
 pub fn Notebook.add_find(edit self, trench: TrenchId, find: Find) {
-  claim @finds == old @finds + [OwnFind { trench, find }]
-  claim @stories == old @stories and @next_id == old @next_id
+  claim @finds
+    == if can_hold(find, trench, @trenches) {
+      old @finds + [OwnFind { trench, find }]
+    } else {
+      old @finds
+    }
 
-  @finds.push(OwnFind { trench, find })
+  claim @stories == old @stories and @trenches == old @trenches and @next_id == old @next_id
+
+  if can_hold(find, trench, @trenches) { @finds.push(OwnFind { trench, find }) }
 }
 
 pub fn Notebook.remove_find(edit self, trench: TrenchId, find: Find) {
@@ -154,16 +214,121 @@ pub fn Notebook.remove_find(edit self, trench: TrenchId, find: Find) {
     (own.trench == trench and own.find == find) or @finds.has(own) == (old @finds).has(own)
   }
 
-  claim @stories == old @stories and @next_id == old @next_id
+  claim @stories == old @stories and @trenches == old @trenches and @next_id == old @next_id
 
   @finds.retain(own => own != OwnFind { trench, find })
 }
 
-pub fn Notebook.trench(self, id: TrenchId) -> Trench? {
-  match id {
+pub fn Notebook.trench(self, trench: TrenchId) -> Trench? {
+  match trench {
     :east_bank => :invented(:east_bank)
     :sluice => :invented(:sluice)
     :breach => :invented(:breach)
-    :own(_) => none
+    :own(id) => :own(try @trenches.first_where(own => own.id == id)?.survey)
+  }
+}
+
+// Adds a trench whole, with its finds and stories, or else refuses all of it.
+pub fn Notebook.add_trench(edit self, survey: Survey, finds: [Find], accounts: [Account]) -> Int {
+  require not accounts.is_empty()
+  claim succeeds == can_stand(survey, finds, accounts)
+  claim if fails { identical(self, old self) }
+  claim if succeeds {
+    @trenches.size == old @trenches.size + 1
+      and @trenches[..old @trenches.size] == old @trenches
+      and @trenches.last() is some(added)
+      and added == OwnTrench { id: result, survey: Survey { ..survey, title: added.survey.title } }
+      and @finds == old @finds + finds.map(find => OwnFind { trench: :own(result), find })
+      and @stories.size == old @stories.size + accounts.size
+      and @stories[..old @stories.size] == old @stories
+  }
+
+  claim if (old self).has_distinct_ids() { @has_distinct_ids() }
+
+  id = @next_trench
+  check_trench(survey, finds, accounts)
+  added = @retitled(survey, id)
+  var stories = copy @stories, titles = List<Text>()
+  for index, account in accounts {
+    title = untaken(account.title, titles)
+    titles.push(title)
+    stories.push(Story {
+      id: @next_id + index,
+      trench: :own(id),
+      account: Account { ..account, title },
+    })
+  }
+
+  self = Notebook {
+    stories,
+    finds: @finds + finds.map(find => OwnFind { trench: :own(id), find }),
+    trenches: @trenches + [OwnTrench { id, survey: added }],
+    next_trench: id + 1,
+    next_id: @next_id + accounts.size,
+  }
+
+  id
+}
+
+// Gives a trench another survey, if all its finds and stories still stand on that, and
+// it's still as it was when the edit began.
+pub fn Notebook.revise(edit self, before: OwnTrench, survey: Survey) {
+  spec edited = TrenchId.own(before.id)
+  claim succeeds
+    == ((old @trenches).has(before)
+      and can_stand(survey, (old self).finds_of(edited), (old self).accounts_of(edited)))
+  claim if fails { identical(self, old self) }
+  claim @stories == old @stories and @finds == old @finds and @next_id == old @next_id
+  claim @trenches.size == old @trenches.size and every i, own in @trenches {
+    own
+      == if succeeds and (old @trenches)[i] == before {
+        OwnTrench { ..before, survey: Survey { ..survey, title: own.survey.title } }
+      } else {
+        (old @trenches)[i]
+      }
+  }
+
+  at = @trenches.find(before) else fail Refusal.outdated
+  id = before.id
+  check_trench(survey, @finds_of(:own(id)), @accounts_of(:own(id)))
+  @trenches[at].survey = @retitled(survey, id)
+}
+
+// Its stories and finds go with it, and nothing else does.
+pub fn Notebook.remove_trench(edit self, id: Int) {
+  claim @trenches == (old @trenches).filter(own => own.id != id)
+  claim @stories == (old @stories).filter(story => story.trench != :own(id))
+  claim @finds == (old @finds).filter(own => own.trench != :own(id))
+  claim if (old self).has_distinct_ids() { @has_distinct_ids() }
+
+  @trenches.retain(own => own.id != id)
+  @stories.retain(story => story.trench != :own(id))
+  @finds.retain(own => own.trench != :own(id))
+}
+
+pub fn Notebook.accounts_of(self, trench: TrenchId) -> List<Account> {
+  @stories_of(trench).map(story => story.account)
+}
+
+// A title that any other trench has gets a number.
+fn Notebook.retitled(self, survey: Survey, id: Int) -> Survey {
+  others = @trenches.filter(own => own.id != id).map(own => own.survey.title)
+  taken = Invented.all.map(trench => "{trench.title}") + others
+  Survey { ..survey, title: untaken(survey.title, taken, longest: longest_name) }
+}
+
+spec fn can_stand(survey: Survey, finds: [Find], accounts: [Account]) -> Bool {
+  flaw_in(survey) is none
+    and (every find in finds { survey.holds(find) })
+    and every account in accounts { has_layers_of(account, survey) }
+}
+
+fn check_trench(survey: Survey, finds: [Find], accounts: [Account]) {
+  claim succeeds == can_stand(survey, finds, accounts)
+
+  if flaw_in(survey) is some(flaw) { fail Refusal.flawed(flaw) }
+  if finds.first_where(find => not survey.holds(find)) is some(find) { fail Refusal.strands(find) }
+  if accounts.first_where(account => not has_layers_of(account, survey)) is some(account) {
+    fail Refusal.lacks_layer_of(account)
   }
 }

@@ -1,5 +1,7 @@
 import json
 import ../rules/measures { Point }
+import ../rules/surveys { bell, level, north_cut, north_cut_story }
+import ../rules/walls
 
 // With so few to choose from, steps often name the same find, or one that differs in a single way.
 data Pick { trench: Invented, is_ring: Bool, is_late: Bool }
@@ -75,4 +77,116 @@ test "a notebook that was saved before finds could be older than the timeline lo
     `"at":{"x":12000,"height":2000},"made":700}}],"next_id":9}`,
   ].join("")
   expect Notebook.from_saved(saved).map(notebook => json.encode(notebook)) == saved
+}
+
+fn told() -> Account {
+  Account { title: "Mine", argument: "", clips: north_cut_story() }
+}
+
+fn with_north_cut() -> Notebook {
+  var notebook = Notebook()
+  _ = notebook.add_trench(north_cut(), [bell()], [told()])
+  notebook
+}
+
+test "a trench's title gets a number if another has it, and still fits the sheet" {
+  var notebook = Notebook()
+  long = "x".repeat(40)
+  for title in ["North cut", "North cut", "The sluice", long, long] {
+    _ = notebook.add_trench(Survey { ..north_cut(), title }, [], [told()])
+  }
+
+  // A trench doesn't take its own title from itself.
+  notebook.revise(copy notebook.trenches[0], north_cut())
+  notebook.revise(copy notebook.trenches[3], north_cut())
+  expect notebook.trenches.map(own => own.survey.title)
+    == ["North cut", "North cut 2", "The sluice 2", "North cut 3", "{"x".repeat(38)} 2"]
+}
+
+test "an edit that strands a find, or takes a layer from a story, changes nothing" {
+  saved = with_north_cut()
+  before = saved.trenches[0]
+  var notebook = copy saved
+  short = Survey { ..north_cut(), bedrock: level(0, 5000, 500) }
+  expect notebook.revise(before, short) fails Refusal.strands(Find { made: 1150, .. })
+  bare = Survey { ..north_cut(), strata: north_cut().strata[..2] }
+  expect notebook.revise(before, bare) fails Refusal.lacks_layer_of(Account { title: "Mine", .. })
+  expect notebook.revise(OwnTrench { ..before, survey: short }, north_cut()) fails Refusal.outdated
+  expect notebook == saved
+}
+
+test "a saved notebook can't be read if one of its trenches breaks a rule" {
+  notebook = with_north_cut()
+  text = json.encode(notebook)
+  expect Notebook.from_saved(text) == notebook
+  for (before, after) in [
+    (`"x":6000,"height":1200`, `"x":6000,"height":2000`),
+    (`"silt":{"own":2}`, `"silt":{"own":3}`),
+    (`"silt":{"own":2}`, `"silt":"marsh_clay"`),
+    (`"silt":"lotus_peat"`, `"silt":{"own":2}`),
+    (`"trench":{"own":0},"find"`, `"trench":"sluice","find"`),
+    (`"trench":{"own":0},"account"`, `"trench":{"own":1},"account"`),
+    ("Topsoil", "Blue clay"),
+    (`"next_trench":1`, `"next_trench":0`),
+  ] {
+    expect (before, text.contains(before), Notebook.from_saved(text.replace(before, after)) is none)
+      == (before, true, true)
+  }
+}
+
+// The trenches are few and alike, so that a step often names one that has changed or gone.
+type Few = Int where 0 <= it < 3
+type End = Int where 2 <= it <= 12
+type Meters = Int where 0 <= it <= 12
+
+type Change =
+  | enter
+  | reshape(Few, end: End, layers: Few)
+  | delete(Few)
+  | record(Few, meters: Meters, layer: Few)
+  | tell(Few, clips: Few)
+  | retell(Few)
+  | go_back(u8)
+
+test "whatever is done or undone, each find is in its layer, and each clip lays one of its trench's" (
+  changes: List<Change>,
+) {
+  var notebook = with_north_cut(), versions = List<Notebook>()
+  for change in changes {
+    versions.push(notebook)
+    match change {
+      :enter => _ = notebook.add_trench(north_cut(), [], [Account { ..told(), clips: [] }])
+      :reshape(id, end, layers) => {
+        strata = copy north_cut().strata[..=layers]
+        reshaped = Survey { ..north_cut(), bedrock: level(0, end * 1000, 500), strata }
+        before = copy notebook.trenches.first_where(own => own.id == id) else continue
+        notebook.revise(before, reshaped) catch _ { expect notebook == versions.last() }
+      }
+      :delete(id) => notebook.remove_trench(id)
+      :record(id, meters, layer) => notebook.add_find(:own(id), Find {
+        ..bell(),
+        layer: :own(layer),
+        at: Point { x: meters * 1000, height: 1200 },
+      })
+      :tell(id, clips) =>
+        notebook.add(:own(id), Account { ..told(), clips: told().clips[..=clips] })
+      :retell(id) => for story in notebook.stories_of(:own(id)) {
+        notebook.rewrite(story.id, told())
+      }
+      :go_back(place) => notebook.restore(versions[place % versions.size])
+    }
+
+    for own in notebook.finds {
+      wall = notebook.trench(own.trench)?.record().wall else panic("the find has no trench")
+      expect walls.soil_at(own.find.at, wall)?.layer == own.find.layer
+    }
+
+    for story in notebook.stories[9..] {
+      layers = notebook.trench(story.trench)?.layers() else panic("the story has no trench")
+      expect story.account.clips.filter_map(clip => clip.work.layer()).all(it => layers.has(it))
+    }
+  }
+
+  expect notebook.stories[..9] == Notebook().stories
+  expect Notebook.from_saved(json.encode(notebook)) == notebook
 }

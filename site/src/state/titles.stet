@@ -1,0 +1,31 @@
+// Returns this title, with a number after it if it's taken. The title gives way to its number, if
+// the two together would have more than `longest` characters.
+pub fn untaken(title: Str, taken: [Text], longest: Int = Int.max_value()) -> Text {
+  claim not taken.has(result)
+  claim taken.has("{title}") or result == title
+
+  var numbered = "{title}", number = 1
+  while taken.has(numbered) {
+    number += 1
+    ending = " {number}"
+    numbered = first_chars(title, longest - ending.size) + ending
+  }
+
+  numbered
+}
+
+fn first_chars(text: Str, count: Int) -> Text {
+  var start = "", room = count
+  for char in text.chars {
+    if room <= 0 { break }
+    start.push_char(char)
+    room -= 1
+  }
+
+  start
+}
+
+expect untaken("Pit", ["Pit 2"]) == "Pit"
+expect untaken("Pit", ["Pit", "Pit 2"]) == "Pit 3"
+expect untaken("Fossé", ["Fossé"], longest: 7) == "Fossé 2"
+expect untaken("Fossés", ["Fossés", "Fossé 2"], longest: 7) == "Fossé 3"
