@@ -78,3 +78,9 @@ test "a target is within the ripple of any line, and slopes away as its kind of 
     expect (short.target(past_end) - wanted_past_end).abs() <= 32
   }
 }
+
+test "a layer with a huge id still has its line" {
+  work = Work.bank(:own(1_429_714_167_419_197))
+  bank = Clip { work, span: Span { start: 900, end: 1000 }, line: line(0, 2000, 4000, 2000) }
+  expect (bank.target(1000) - 2000).abs() <= 31
+}

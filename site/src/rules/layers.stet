@@ -16,7 +16,8 @@ pub type Layer =
   // A layer of a visitor's own trench, which keeps its id when it's renamed or moved.
   | own(id: Size)
 
-// This sets the ripple of a layer's clips, so changing it could change a saved story's verdict.
+// This sets the ripple of a layer's clips, so changing it could change a saved story's verdict. It's
+// kept small, since a file may give any id, and a huge angle has no sine.
 pub table Layer.number(self) -> Int {
   :marsh_clay   => 0
   :first_bank   => 1
@@ -29,7 +30,7 @@ pub table Layer.number(self) -> Int {
   :lotus_peat   => 8
   :causeway     => 9
   :repair_clay  => 10
-  :own(id)      => id
+  :own(id)      => id % 100
 }
 
 // A word for the markup, which no other layer has.
