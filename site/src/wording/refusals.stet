@@ -1,0 +1,51 @@
+// Says why a trench wasn't saved.
+import ./names
+import ../rules/flaws { Flaw, longest_name }
+import ../rules/profiles { max_rows }
+import ../rules/rows { LineFault, RowFault }
+import ../rules/survey { Survey }
+import ../state/notebook { Refusal }
+
+pub fn of_line(owner: Str, fault: LineFault) -> Text {
+  match fault {
+    :too_few => "{owner} needs at least 2 rows."
+    :in_row(number, wrong) => "{owner}, row {number}: {of_row(wrong)}"
+  }
+}
+
+fn of_row(fault: RowFault) -> Text {
+  match fault {
+    :wrong_shape => "a row has meters along and a height, and a layer’s may add “dug” or “worn”."
+    :bad_distance => "meters along must be a number from 0 to 24."
+    :bad_height => "the height must be a number from 0 to 5."
+    :bad_word => "the face can only be “dug” or “worn”."
+    :not_rising => "it must be further along than the row before."
+    :one_too_many => "a line has {max_rows} rows at most."
+    :late_start => "it must start at 0 m along."
+    :early_end => "it must end at 2 m along or more."
+  }
+}
+
+pub fn of_trench(refusal: Refusal, survey: Survey) -> Text {
+  match refusal {
+    :flawed(flaw) => of_flaw(flaw, survey)
+    :strands(find) => "The find “{find.name}”, {names.meters(find.at.x)} along and {names.meters(find.at.height)} up, would be left outside its layer."
+    :lacks_layer_of(account) =>
+      "A clip in the story “{account.title}” lays a layer that the trench would no longer have."
+    :outdated => "Another tab has changed or deleted this trench since the sheet was opened. Copy what you need, and cancel."
+  }
+}
+
+fn of_flaw(flaw: Flaw, survey: Survey) -> Text {
+  match flaw {
+    :title(:blank) => "The trench needs a title."
+    :title(:too_long) => "The title is over {longest_name} characters."
+    :no_layers => "The trench needs a layer."
+    :name(at, :blank) => "Layer {at + 1} needs a name."
+    :name(at, :too_long) =>
+      "The name of layer {at + 1}, “{survey.strata[at].name}”, is over {longest_name} characters."
+    :repeated_name(at) => "Layer {at + 1}, “{survey.strata[at].name}”, repeats the name of another layer or of the bedrock."
+    :no_soil(at) => "{survey.strata[at].name} has no soil. Its line must be at least 2 cm above the ground somewhere on the wall."
+    :damaged => "Its layers or its marks are damaged."
+  }
+}
