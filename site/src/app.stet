@@ -1,3 +1,4 @@
+import widgets/dialog
 import widgets/tabs
 import widgets/toasts
 import widgets/tooltips
@@ -30,6 +31,7 @@ view Page() {
     </tabs.Panel>
     <RecordTables/>
     if commands.shows_help { <Help/> }
+    <dialog.ConfirmDialog/>
     <toasts.ToastList/>
     <tooltips.Tooltips/>
   </main>

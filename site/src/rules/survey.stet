@@ -103,6 +103,10 @@ pub fn Survey.mark_on(self, contact: Contact) -> Bool? {
   @marks.first_where(mark => mark.contact == contact)?.is_doubtful
 }
 
+pub fn Survey.doubts(self, contact: Contact, length: Int) -> Bool {
+  @mark_on(contact) else (length < least_firm)
+}
+
 // It has no finds, since the notebook keeps those.
 pub fn Survey.record(self) -> Record {
   claim result.wall == @wall() and result.finds.is_empty()
@@ -114,6 +118,6 @@ pub fn Survey.record(self) -> Record {
 
   wall = @wall()
   lengths = contacts.lengths(contacts.touches_in(wall))
-  doubted = lengths.keys().filter(contact => @mark_on(contact) else (lengths[contact] < least_firm))
+  doubted = lengths.keys().filter(contact => @doubts(contact, lengths[contact]))
   Record(wall, [], doubted: doubted)
 }

@@ -6,6 +6,7 @@ import extra/undo
 import widgets/toasts
 import ./notebook { Notebook }
 import ../rules/finds { Find }
+import ../rules/survey { Survey }
 import ../trenches/authoring { Account }
 import ../trenches/trenches { Trench, TrenchId }
 
@@ -35,9 +36,12 @@ live saved = storage.slot(
 // Each tab has its own bookmark, so two stories can be open side by side.
 live bookmark = storage.slot("bookmark", Bookmark {}, area: :tab)
 
-pub live trench_id = @bookmark.value.trench
+// A bookmark can outlast its trench, which may be deleted or undone in any tab.
+pub live trench_id: TrenchId =
+  if @saved.value.has_trench(@bookmark.value.trench) { @bookmark.value.trench } else { :east_bank }
 pub live trench: Trench = @saved.value.trench(@trench_id) else panic("the trench has gone")
 pub live legend = @trench.legend()
+pub live own_trenches = @saved.value.trenches
 pub live stories = @saved.value.stories_of(@trench_id)
 pub live story = @saved.value.story(@trench_id, @bookmark.value.story)
 pub live own_finds = @saved.value.finds_of(@trench_id)
@@ -73,6 +77,16 @@ pub fn rewrite(account: Account) -> ignorable Bool {
 // Adds stories to a trench as one step, and opens the last of them.
 pub fn add_stories(to: TrenchId, accounts: [Account]) {
   change(notebook => for account in accounts { notebook.add(to, account) })
+  open_newest(to)
+}
+
+// Adds a trench as one step, and opens its last story.
+pub fn add_trench(survey: Survey, finds: [Find], accounts: [Account]) {
+  change(notebook => _ = notebook.add_trench(survey, finds, accounts))
+  open_newest(:own(@own_trenches.last()?.id else panic("the trench has just been added")))
+}
+
+fn open_newest(to: TrenchId) {
   newest = @saved.value.stories_of(to).last() else panic("every trench has a story")
   @changed_in = Bookmark { trench: to, story: newest.id }
   open(@changed_in)
@@ -97,7 +111,7 @@ pub fn remove_find(find: Find) {
 }
 
 // Makes a change as one step that can be undone, unless it changes nothing.
-fn change(make_change: pure fn(edit Notebook)) {
+fn change<E>(make_change: pure fn(edit Notebook) fails E) fails E {
   catch_up()
   before = version()
   place = Bookmark { trench: @trench_id, story: @story.id }

@@ -119,7 +119,7 @@ pub fn Notebook.restore(edit self, version: Notebook) {
 
 // Returns the trench's story that has this id, or else its first.
 pub fn Notebook.story(self, trench: TrenchId, id: Int) -> Story {
-  require @trench(trench) is not none
+  require @has_trench(trench)
   claim result.trench == trench and @stories.has(result)
   claim if @stories.any(story => story.trench == trench and story.id == id) { result.id == id }
 
@@ -217,6 +217,12 @@ pub fn Notebook.remove_find(edit self, trench: TrenchId, find: Find) {
   claim @stories == old @stories and @trenches == old @trenches and @next_id == old @next_id
 
   @finds.retain(own => own != OwnFind { trench, find })
+}
+
+pub fn Notebook.has_trench(self, trench: TrenchId) -> Bool {
+  claim result == (@trench(trench) is not none)
+
+  trench is not :own(id) or @trenches.any(own => own.id == id)
 }
 
 pub fn Notebook.trench(self, trench: TrenchId) -> Trench? {

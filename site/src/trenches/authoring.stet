@@ -10,6 +10,8 @@ pub const max_clips = 40
 // One excavator's account of how the wall formed.
 pub data Account { title: Text, argument: Text, clips: List<Clip> } where clips.size <= max_clips
 
+pub fn empty_account() -> Account { Account { title: "My story", argument: "", clips: [] } }
+
 // The recorded wall is whatever `true_clips` build, so every trench has a story that fits.
 pub data Dossier { true_clips: List<Clip>, finds: List<Find>, accounts: List<Account> }
 

@@ -9,6 +9,9 @@ hgroup { display: flex; flex: 1 1 20rem; flex-wrap: wrap; align-items: baseline;
 h1 { font-size: 1.55rem; letter-spacing: -0.01em }
 hgroup p { margin: 0; color: var(--muted-foreground) }
 
+.segmented { flex-wrap: wrap; height: auto }
+.segmented button { flex: none; max-width: 100%; overflow-wrap: anywhere }
+
 .story-tabs { display: flex; align-items: center; gap: 0.5rem; margin-bottom: 0.7rem }
 .story-tabs :global([role="tablist"]) { flex: 1; min-width: 0; overflow-x: auto }
 .score { position: relative }
@@ -16,7 +19,8 @@ hgroup p { margin: 0; color: var(--muted-foreground) }
 
 @media (width < 40rem) {
   .masthead { column-gap: 0.2rem }
-  .segmented, .segmented button { flex: 1 }
+  .segmented { flex: 1 1 100%; order: 1 }
+  .segmented button { flex: 1 1 auto }
   .segmented button { padding-inline: 0.4rem }
   .story-tabs { gap: 0 }
 }

@@ -2,6 +2,7 @@
 import icons { Icon }
 import widgets/tabs
 import ./story_menu { StoryMenu }
+import ./trench_sheet { TrenchSheet }
 import ../rules/clips { Clip }
 import ../rules/section { Section }
 import ../rules/verdict
@@ -9,20 +10,20 @@ import ../state/commands
 import ../state/desk
 import ../state/evidence
 import ../trenches/invented { Invented }
+import ../trenches/trenches { TrenchId }
 
 pub view Masthead() {
+  var is_entering = false
+
   <header class="masthead">
     <hgroup>
       <h1>"How the Layers Formed"</h1>
       if desk.trench is :invented(trench) { <p>{trench.question}</p> }
     </hgroup>
-    <div class="segmented" role="group" aria-label="Trench">
-      for trench in Invented.all {
-        <button aria-pressed={desk.trench_id == trench.id} on.click={desk.open_trench(trench.id)}>
-          {trench.title}
-        </button>
-      }
-    </div>
+    <Chooser/>
+    <button class="ghost" on.click={@is_entering = true}>
+      <Icon name={icons.plus}/>"New trench"
+    </button>
     <button
       class="icon ghost"
       aria-label="How it works"
@@ -32,6 +33,18 @@ pub view Masthead() {
       <Icon name={icons.circle_question_mark}/>
     </button>
   </header>
+  if @is_entering { <TrenchSheet on.close={@is_entering = false}/> }
+}
+
+view Chooser() {
+  <div class="segmented" role="group" aria-label="Trench">
+    for trench in Invented.all { <Choice id={trench.id} title={trench.title}/> }
+    for own in desk.own_trenches { <Choice id={:own(own.id)} title={own.survey.title}/> }
+  </div>
+}
+
+view Choice(id: TrenchId, title: Str) {
+  <button aria-pressed={desk.trench_id == id} on.click={desk.open_trench(id)}>{title}</button>
 }
 
 pub view StoryTabs() {

@@ -5,7 +5,7 @@ import widgets/dialog
 import widgets/menus { Menu, MenuItem }
 import ../state/desk
 import ../state/story_files
-import ../trenches/authoring { Account }
+import ../trenches/authoring { Account, empty_account }
 import ../trenches/invented { Invented }
 
 fn add(account: Account) { desk.add_stories(desk.trench_id, [account]) }
@@ -24,7 +24,7 @@ pub view StoryMenu() {
 
   <Menu class="ghost">
     view label() { "Story" <Icon name={icons.chevron_down}/> }
-    <MenuItem on.click={add(Account { title: "My story", argument: "", clips: [] })}>
+    <MenuItem on.click={add(empty_account())}>
       <Icon name={icons.file_plus}/>"Start from bare rock"
     </MenuItem>
     <MenuItem on.click={add(desk.story.account)}>

@@ -22,6 +22,12 @@ pub fn years(span: Span) -> Text { "{span.start}–{span.end}" }
 
 pub fn meters(millimeters: Int) -> Text { "{(F64(millimeters) / 1000.0).to_fixed(1)} m" }
 
+// A contact may end in half a column, and rounding that could put it on the wrong side of a limit.
+pub fn length(millimeters: Int) -> Text {
+  if millimeters % 100 == 0 { return meters(millimeters) }
+  "{(F64(millimeters) / 1000.0).to_fixed(2)} m"
+}
+
 // A layer's name. As in a contact, none is the bedrock.
 pub fn label(layer: Layer?, legend: Legend) -> Text {
   if layer is some(named) { legend.entry(named).name } else { "Bedrock" }
@@ -46,3 +52,5 @@ pub table condition(face: Face) -> Str {
   :dug    => "dug"
   :worn   => "worn"
 }
+
+expect [250, 300, 12_000].map(length) == ["0.25 m", "0.3 m", "12.0 m"]

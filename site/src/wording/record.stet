@@ -5,6 +5,7 @@ import ../rules/contacts { Contact, Fit }
 import ../rules/finds { Dating, Find }
 import ../rules/legends { Legend }
 import ../rules/section { Section }
+import ../rules/survey { Survey }
 import ../rules/verdict { Record }
 
 pub data FindRow { position: Size, name: Text, layer: Text, made: Int, verdict: Text, agrees: Bool }
@@ -12,6 +13,10 @@ pub FindRow is fields.Fields
 
 pub data ContactRow { upper: Text, lying: Text, lower: Text, verdict: Text, agrees: Bool }
 pub ContactRow is fields.Fields
+
+// A contact on the sheet, where there's no story to judge.
+pub data MeasuredRow { position: Size, contact: Text, length: Int, standing: Text }
+pub MeasuredRow is fields.Fields
 
 pub fn find_rows(record: Record, story: Section, legend: Legend) -> List<FindRow> {
   List.filled_by(record.finds.size, position => {
@@ -62,4 +67,25 @@ fn contact_row(contact: Contact, fit: Fit, legend: Legend) -> ContactRow {
     verdict,
     agrees: fit is :agrees,
   }
+}
+
+// Each contact and its length, from the top down. A mark doesn't change the order.
+pub fn contacts_on(survey: Survey) -> List<(Contact, Int)> {
+  all_firm = Record(survey.wall(), [])
+  lengths = contacts.lengths(all_firm.touches)
+  all_firm.contacts.map(contact => (contact, lengths[contact]))
+}
+
+pub fn measured_rows(listed: [(Contact, Int)], survey: Survey) -> List<MeasuredRow> {
+  legend = survey.legend()
+  List.filled_by(listed.size, position => {
+    (met, length) = listed[position]
+    (upper, lower) = (names.label(met.upper, legend), names.label(met.lower, legend))
+    MeasuredRow {
+      position,
+      contact: "{upper} {names.lying(met.face)} {lower}",
+      length,
+      standing: if survey.doubts(met, length) { "Doubtful" } else { "Firm" },
+    }
+  })
 }

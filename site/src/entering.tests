@@ -1,0 +1,84 @@
+// Enters the ticket's trench, its story and its find, as a visitor would, for the page tests.
+import test_tabs { BrowserTab, css, open_tab }
+import ./reading { add_clip, enter, enter_line }
+
+// A semicolon stands for the end of a row.
+pub const clay_line = "0, 1.5; 4, 1.5, dug; 5, 0.9, dug; 7, 0.9, dug; 8, 1.5; 12, 1.5"
+
+pub fn type_line(tab: BrowserTab, field: Str, line: Str) { tab.type(field, line.replace("; ", "\n")) }
+
+pub fn type_layer(tab: BrowserTab, number: Int, name: Str, line: Str) {
+  if number > 1 { tab.click("Add a layer") }
+  tab.type("Name of layer {number}", name)
+  type_line(tab, "Top of layer {number}", line)
+}
+
+// Leaves the sheet open.
+pub fn type_north_cut(tab: BrowserTab, separator: Str = ", ") {
+  tab.click("New trench")
+  tab.type("Title", "North cut")
+  type_line(tab, "Bedrock’s line", "0, 0.5; 12, 0.5".replace(", ", separator))
+  type_layer(tab, 1, "Blue clay", clay_line.replace(", ", separator))
+  type_layer(tab, 2, "Ditch fill", "4, 1.5; 8, 1.5".replace(", ", separator))
+  type_layer(tab, 3, "Topsoil", "0, 2.5; 12, 2.5".replace(", ", separator))
+}
+
+pub fn with_north_cut() -> BrowserTab {
+  tab = open_tab("/")
+  type_north_cut(tab)
+  tab.click("Save")
+  tab
+}
+
+pub fn set_years(tab: BrowserTab, from: Int, until: Int) {
+  enter(tab, "From", "{from}")
+  enter(tab, "Until", "{until}")
+}
+
+pub fn with_story() -> BrowserTab {
+  tab = with_north_cut()
+  add_clip(tab, "Silt settles")
+  set_years(tab, 800, 900)
+  add_clip(tab, "A channel is dug")
+  set_years(tab, 950, 960)
+  enter_line(tab, [
+    ("Left end", "5"), ("Right end", "7"), ("Left level", "0.9"), ("Right level", "0.9"),
+  ])
+  for (from, until) in [(1000, 1100), (1200, 1400)] {
+    add_clip(tab, "Silt settles")
+    set_years(tab, from, until)
+  }
+
+  tab
+}
+
+// The spot starts in the middle of the wall, 2 m up. This leaves the dialog open.
+pub fn type_bell(tab: BrowserTab) {
+  tab.click("Record a find")
+  tab.type("What was found", "Bronze bell")
+  tab.type("Earliest year it was made", "1150")
+  tab.focus(css(".picker"))
+  for _ in 0..8 { tab.press("down") }
+  expect tab.has_text(css(".spot"), "6.0 m along and 1.2 m up, in the ditch fill.")
+}
+
+pub fn with_story_and_bell() -> BrowserTab {
+  tab = with_story()
+  type_bell(tab)
+  tab.click("Add to the record")
+  tab
+}
+
+// Each contact on the open sheet, with its length and whether it's firm.
+pub fn sheet_contacts(tab: BrowserTab) -> List<Text> {
+  cells = tab.texts(css("dialog tbody td:not(:has(select))"))
+  cells.chunks(3).map(row => row.join(" "))
+}
+
+pub fn complaint(tab: BrowserTab) -> Text { tab.texts(css("dialog [role=alert]")).join("") }
+
+pub fn trench_titles(tab: BrowserTab) -> List<Text> { tab.texts(css("[aria-label=Trench] button")) }
+
+pub fn open_trench_title(tab: BrowserTab) -> Text {
+  tab.texts(css("[aria-label=Trench] [aria-pressed=true]")).join("")
+}
