@@ -4,6 +4,7 @@ import extra/data_table { column }
 import ./find_dialog { FindDialog }
 import ../state/desk
 import ../state/evidence
+import ../wording/names
 import ../wording/record
 
 pub view RecordTables() {
@@ -35,7 +36,11 @@ view FindTable() {
       </hgroup>
       <button on.click={@is_adding = true}><Icon name={icons.plus}/>"Record a find"</button>
     </header>
-    <data_table.Table table={@table} label="Dated finds">
+    <data_table.Table
+      table={@table}
+      label="Dated finds"
+      empty="No finds have been recorded here yet."
+    >
       view cell(row, field) {
         match field {
           "name" => <FindName position={row.position}/>
@@ -71,8 +76,11 @@ view FindName(position: Size) {
 
 view ContactTable() {
   live rows = record.contact_rows(evidence.record, evidence.finished, desk.legend)
-  live table = data_table.table(@rows, row => "{row.upper} {row.lying} {row.lower}", [
-    column("upper", "Layer above"), column("lying", "Contact"), column("lower", "Layer below"),
+  live table = data_table.table(@rows, row => "{row.position}", [
+    column("upper", "Layer above"),
+    column("lying", "Contact"),
+    column("lower", "Layer below"),
+    column("length", "Length", hidden: desk.trench is :invented(_), numeric: true),
     column("verdict", "In this story"),
   ])
 
@@ -80,18 +88,23 @@ view ContactTable() {
     <header>
       <hgroup>
         <h2>"Recorded contacts"</h2>
-        <p>"The story has {@rows.count(row => row.agrees)} of these {@rows.size}."</p>
+        <p>
+          "The story has {@rows.count(row => row.agrees == true)} of these {evidence.record.contacts.size}."
+        </p>
       </hgroup>
     </header>
     <data_table.Table table={@table} label="Recorded contacts">
       view cell(row, field) {
-        if field == "verdict" {
-          <Outcome agrees={row.agrees} text={row.verdict}/>
+        if field == "verdict" and row.agrees is some(agrees) {
+          <Outcome agrees={agrees} text={row.verdict}/>
+        } else if field == "length" {
+          "{names.length(row.length)}"
         } else {
           "{@table.cell_text(row, field)}"
         }
       }
     </data_table.Table>
+    if @table.page_count > 1 { <data_table.Footer table={@table}/> }
   </section>
 }
 

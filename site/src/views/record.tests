@@ -1,4 +1,5 @@
 import test_tabs { css, open_tab }
+import ../entering { type_layer, type_line, with_story }
 import ../reading { open_story, use_story_menu }
 
 with test_tabs
@@ -52,4 +53,39 @@ test "each trench's own story has all its contacts, down to the clay on the bedr
   expect tab.has_text(css(".agreement"), "all {count} recorded contacts")
   listed = tab.texts(css("#contacts tbody tr"))
   expect listed.size == count and listed.last() == "Marsh clay lies on Bedrock Agrees"
+}
+
+test "a measured trench lists its lengths, and leaves a doubtful contact out of the totals" {
+  tab = with_story()
+  expect tab.texts(css("#contacts tbody tr")) == [
+    "Topsoil lies on Ditch fill 3.9 m Agrees",
+    "Topsoil lies on Blue clay 8.0 m Agrees",
+    "Ditch fill fills a cut in Blue clay 3.9 m Agrees",
+    "Blue clay lies on Bedrock 12.0 m Agrees",
+    "Topsoil fills a cut in Blue clay 0.1 m Doubtful",
+  ]
+  expect tab.texts(css("#contacts hgroup p")) == ["The story has 4 of these 4."]
+  expect tab.has_text(css(".agreement"), "all 4 recorded contacts, and there are no finds")
+  tab.click("The sluice")
+  expect tab.count(css("#contacts th")) == 4
+}
+
+test "every contact can be reached, however many a wall has" {
+  set_time_limit(120s)
+  tab = open_tab("/")
+  tab.click("New trench")
+  tab.type("Title", "Floors")
+  type_line(tab, "Bedrock’s line", "0 0; 3 0")
+  for number in 1..=10 {
+    top = F64(number) / 10.0
+    type_layer(tab, number, "Floor {number}", "0 {top}; 1 {top} dug; 2 {top} worn; 3 {top} worn")
+  }
+
+  expect tab.count(css("dialog tbody tr")) == 25
+  tab.click(css("dialog [aria-label='Next page']"))
+  expect tab.count(css("dialog tbody tr")) == 3
+  tab.click("Save")
+  tab.click("Next page")
+  expect tab.texts(css("#contacts tbody tr")).size == 3
+  expect tab.texts(css("#contacts hgroup p")) == ["The story has 0 of these 28."]
 }

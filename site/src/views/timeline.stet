@@ -21,7 +21,9 @@ pub view Timeline() {
     <div class="toolbar"><Transport/><Looks/><UndoButtons/><AddMenu/></div>
     <div class="tracks">
       <p class="hint">
-        if evidence.findings.is_empty() {
+        if evidence.findings.is_empty() and desk.trench is :own(_) {
+          "It fits. Other stories may too."
+        } else if evidence.findings.is_empty() {
           "It fits. Now mend one of its rivals."
         } else {
           "Drag the clips until the story fits."

@@ -7,6 +7,7 @@ import ../state/evidence { Finding }
 import ../state/picture
 import ../wording/names
 import ../wording/problems
+import ../wording/record
 
 pub view Verdict() {
   live count = evidence.findings.size
@@ -34,7 +35,7 @@ pub view Verdict() {
 
 view Agreement() {
   <p class="agreement">
-    "It has all {evidence.record.contacts.size} recorded contacts, and each of the {evidence.record.finds.size} finds had time to get into its layer. "
+    "{record.agreement(evidence.record)} "
     "That makes it possible, and other stories may be too."
   </p>
 }

@@ -5,7 +5,7 @@ import ./marks { Finds, Flags }
 import ./scenery { Backdrop, Scales }
 import ./soil { Ground }
 import ../drawing/frame
-import ../drawing/labels { label_for }
+import ../drawing/labels { labels_for }
 import ../drawing/ribbons { unlike_parts }
 import ../drawing/strata { Strata, strata_of }
 import ../rules/measures { last_year }
@@ -45,7 +45,7 @@ view ClipMarks(strata: Strata) {
 }
 
 view LayerNames() {
-  live labels = desk.trench.layers().filter_map(layer => label_for(layer, evidence.record))
+  live labels = labels_for(desk.trench.layers(), evidence.record, desk.legend)
 
   for label in @labels {
     <text

@@ -1,4 +1,5 @@
 import test_tabs { css, open_tab }
+import ../entering { with_story_and_bell }
 import ../reading { enter, has_bed, select, year }
 
 with test_tabs
@@ -44,4 +45,19 @@ test "Compare hatches the soil that a story has too much of" {
   tab.click("Its line, in meters")
   enter(tab, "Left level", "4")
   expect (tab.attribute(css(".unlike"), "d") else "").starts_with("M0 131.5m-2.5 0h5V195.5h-5Z")
+}
+
+test "a measured wall fills the picture, in each of the three looks" {
+  tab = with_story_and_bell()
+  expect tab.attribute(css("#wall .find"), "transform") == "translate(600 354)"
+  expect tab.texts(css("#wall .scales text"))[4..] == ["2 m", "4 m", "6 m", "8 m", "10 m"]
+  tab.click("Compare")
+  expect tab.attribute(css(".unlike"), "d") != ""
+  tab.click("As found")
+  expect tab.texts(css(".layer-name")) == ["Blue clay", "Ditch fill", "Topsoil"]
+
+  // The keys stop at the wall's end.
+  tab.focus(css(".stage"))
+  for _ in 0..8 { tab.press("shift+right") }
+  expect tab.texts(css(".probe *")) == ["Topsoil", "12.0 m along, and 2.0 m up."]
 }

@@ -11,7 +11,7 @@ import ../rules/verdict { Record }
 pub data FindRow { position: Size, name: Text, layer: Text, made: Int, verdict: Text, agrees: Bool }
 pub FindRow is fields.Fields
 
-pub data ContactRow { upper: Text, lying: Text, lower: Text, verdict: Text, agrees: Bool }
+pub data ContactRow { position: Size, upper: Text, lying: Text, lower: Text, length: Int, verdict: Text, agrees: Bool? }
 pub ContactRow is fields.Fields
 
 // A contact on the sheet, where there's no story to judge.
@@ -47,26 +47,50 @@ fn find_row(position: Size, find: Find, dating: Dating, legend: Legend) -> FindR
   }
 }
 
+// The doubtful contacts come last, and a story neither agrees with those nor contradicts them.
 pub fn contact_rows(record: Record, story: Section, legend: Legend) -> List<ContactRow> {
   touches = contacts.touches_in(story.columns)
-  record.contacts.map(contact => contact_row(contact, contact.fit(touches, record.touches), legend))
+  lengths = contacts.lengths(contacts.touches_in(record.wall))
+  listed = record.contacts + record.doubtful
+  List.filled_by(listed.size, position => {
+    contact = listed[position]
+    fit = if record.doubtful.has(contact) { none } else { some(contact.fit(touches, record.touches)) }
+    ContactRow {
+      position,
+      upper: names.label(contact.upper, legend),
+      lying: names.lying(contact.face),
+      lower: names.label(contact.lower, legend),
+      length: lengths[contact],
+      verdict: fit.map(verdict_on) else "Doubtful",
+      agrees: fit.map(it => it is :agrees),
+    }
+  })
 }
 
-fn contact_row(contact: Contact, fit: Fit, legend: Legend) -> ContactRow {
-  verdict: Text = match fit {
+fn verdict_on(fit: Fit) -> Text {
+  match fit {
     :agrees => "Agrees"
     :reversed => "Wrong way up"
     :other_face(face) => "Face is {names.condition(face)}"
     :apart => "Never meet"
   }
+}
 
-  ContactRow {
-    upper: names.label(contact.upper, legend),
-    lying: names.lying(contact.face),
-    lower: names.label(contact.lower, legend),
-    verdict,
-    agrees: fit is :agrees,
+// What a story that fits has got right.
+pub fn agreement(record: Record) -> Text {
+  of_contacts: Text = match record.contacts.size {
+    0 => "No contact is firmly recorded"
+    1 => "It has the 1 recorded contact"
+    else => "It has all {record.contacts.size} recorded contacts"
   }
+
+  of_finds: Text = match record.finds.size {
+    0 => "there are no finds to date it by"
+    1 => "the find had time to get into its layer"
+    else => "each of the {record.finds.size} finds had time to get into its layer"
+  }
+
+  "{of_contacts}, and {of_finds}."
 }
 
 // Each contact and its length, from the top down. A mark doesn't change the order.
