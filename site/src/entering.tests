@@ -82,3 +82,16 @@ pub fn trench_titles(tab: BrowserTab) -> List<Text> { tab.texts(css("[aria-label
 pub fn open_trench_title(tab: BrowserTab) -> Text {
   tab.texts(css("[aria-label=Trench] [aria-pressed=true]")).join("")
 }
+
+// Reopens the sheet, replaces what's in one field, and saves.
+pub fn edit_field(tab: BrowserTab, field: Str, text: Str) {
+  tab.click("Edit trench")
+  type_line(tab, field, text)
+  tab.click("Save")
+}
+
+pub fn mark(tab: BrowserTab, contacts: [Str], word: Str) {
+  tab.click("Edit trench")
+  for contact in contacts { tab.type("Mark {contact}", word) }
+  tab.click("Save")
+}

@@ -4,7 +4,7 @@ import json { Json }
 import storage
 import extra/undo
 import widgets/toasts
-import ./notebook { Notebook }
+import ./notebook { Notebook, OwnTrench }
 import ../rules/finds { Find }
 import ../rules/survey { Survey }
 import ../trenches/authoring { Account }
@@ -37,11 +37,16 @@ live saved = storage.slot(
 live bookmark = storage.slot("bookmark", Bookmark {}, area: :tab)
 
 // A bookmark can outlast its trench, which may be deleted or undone in any tab.
-pub live trench_id: TrenchId =
-  if @saved.value.has_trench(@bookmark.value.trench) { @bookmark.value.trench } else { :east_bank }
+pub live trench_id: TrenchId = if @saved.value.has_trench(@bookmark.value.trench) {
+  @bookmark.value.trench
+} else {
+  :east_bank
+}
+
 pub live trench: Trench = @saved.value.trench(@trench_id) else panic("the trench has gone")
 pub live legend = @trench.legend()
 pub live own_trenches = @saved.value.trenches
+pub live own_trench = @own_trenches.first_where(own => @trench_id == :own(own.id))
 pub live stories = @saved.value.stories_of(@trench_id)
 pub live story = @saved.value.story(@trench_id, @bookmark.value.story)
 pub live own_finds = @saved.value.finds_of(@trench_id)
@@ -76,6 +81,7 @@ pub fn rewrite(account: Account) -> ignorable Bool {
 
 // Adds stories to a trench as one step, and opens the last of them.
 pub fn add_stories(to: TrenchId, accounts: [Account]) {
+  if to is :own(_) and not is_trench_current() { return }
   change(notebook => for account in accounts { notebook.add(to, account) })
   open_newest(to)
 }
@@ -84,6 +90,21 @@ pub fn add_stories(to: TrenchId, accounts: [Account]) {
 pub fn add_trench(survey: Survey, finds: [Find], accounts: [Account]) {
   change(notebook => _ = notebook.add_trench(survey, finds, accounts))
   open_newest(:own(@own_trenches.last()?.id else panic("the trench has just been added")))
+}
+
+// `before` is the trench as it was when its sheet was opened.
+pub fn revise_trench(before: OwnTrench, survey: Survey) {
+  change(notebook => notebook.revise(before, survey))
+}
+
+pub fn remove_trench() {
+  :own(id) = @trench_id else return
+  shown = (copy @stories, copy @own_finds)
+  if not is_trench_current() { return }
+  if (@stories, @own_finds) != shown { return warn_of_change("trench") }
+  toasts.show("“{@trench.title()}” is deleted, with its stories and finds. Undo brings it back.")
+  change(notebook => notebook.remove_trench(id))
+  open(Bookmark {})
 }
 
 fn open_newest(to: TrenchId) {
@@ -100,9 +121,12 @@ pub fn remove_story() {
   open(Bookmark { trench: @trench_id })
 }
 
-pub fn add_find(find: Find) {
+// Returns false, and changes nothing, if the wall has been changed elsewhere since it was shown.
+pub fn add_find(find: Find) -> Bool {
+  if not is_trench_current() { return false }
   to = @trench_id
   change(notebook => notebook.add_find(to, find))
+  true
 }
 
 pub fn remove_find(find: Find) {
@@ -154,10 +178,20 @@ fn catch_up() {
 
 fn is_story_current() -> Bool {
   shown = copy @story
+  if not is_trench_current() { return false }
+  if @story != shown { warn_of_change("story") }
+  @story == shown
+}
+
+fn is_trench_current() -> Bool {
+  shown = copy @trench
   catch_up()
-  if @story == shown { return true }
-  toasts.show("Another tab has changed this story. Look it over, and try again.", kind: :warning)
-  false
+  if @trench != shown { warn_of_change("trench") }
+  @trench == shown
+}
+
+fn warn_of_change(what: Str) {
+  toasts.show("Another tab has changed this {what}. Look it over, and try again.", kind: :warning)
 }
 
 // Undoing past another tab's change would erase that tab's work.

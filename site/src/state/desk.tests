@@ -1,4 +1,7 @@
-import test_tabs { BrowserTab, open_tab, role }
+import test_tabs { BrowserTab, css, open_tab, role }
+import ../entering {
+  clay_line, complaint, edit_field, open_trench_title, type_bell, type_line, with_north_cut,
+}
 import ../reading { add_clip, in_clip, open_title, rows, select, story_titles, use_story_menu }
 
 with test_tabs
@@ -156,4 +159,69 @@ test "whatever is wrong with a saved notebook, its owner can download all of it"
   // Work goes on, and the browser keeps the old text aside.
   use_story_menu(tab, "Make a copy")
   expect tab.texts(role(:alert)) == [] and tab.stored(:local, "notebook.unread") == damaged
+}
+
+// Two tabs that both have North cut open.
+fn two_tabs() -> (BrowserTab, BrowserTab) {
+  (first, second) = (with_north_cut(), open_tab("/"))
+  second.click("North cut")
+  (first, second)
+}
+
+test "an open sheet can't strand a find that another tab records meanwhile" {
+  (first, second) = two_tabs()
+  first.click("Edit trench")
+  type_line(first, "Top of layer 1", clay_line.replace("0.9", "1.3"))
+  type_bell(second)
+  second.click("Add to the record")
+  first.click("Save")
+  expect complaint(first).starts_with("The find “Bronze bell”")
+}
+
+test "an open sheet doesn't save over what another tab has done to its trench" {
+  is_deleted = each(false, true)
+  (first, second) = two_tabs()
+  first.click("Edit trench")
+  first.type("Title", "Mine")
+  if is_deleted { second.click("Delete trench") } else { edit_field(second, "Title", "Theirs") }
+  first.click("Save")
+  expect complaint(first).starts_with("Another tab") and first.value("Title") == "Mine"
+  expect open_trench_title(first) == if is_deleted { "The east bank" } else { "Theirs" }
+}
+
+test "a find that's being recorded doesn't go to another trench when its own is deleted" {
+  (first, second) = two_tabs()
+  type_bell(first)
+  second.click("Delete trench")
+  expect not first.is_visible("Add to the record") and open_trench_title(first) == "The east bank"
+}
+
+test "a tab that was asleep doesn't record a find on a wall that has changed" {
+  tab = with_north_cut()
+  type_bell(tab)
+  replace_unheard(tab, `"height":900`, `"height":1300`)
+  tab.click("Add to the record")
+  expect tab.has_text(css(".spot"), "in the blue clay")
+  expect not (tab.stored(:local, "notebook") else "").contains("Bronze bell")
+}
+
+test "a tab that was asleep doesn't add to a trench that has changed, or delete unseen work" {
+  set_time_limit(120s)
+  (before, after, deed) = each(
+    (`"id":0,"name":"Blue clay"`, `"id":7,"name":"Blue clay"`, "clip"),
+    (`"id":0,"name":"Blue clay"`, `"id":7,"name":"Blue clay"`, "copy"),
+    ("My story", "Their story", "delete"),
+  )
+
+  tab = with_north_cut()
+  replace_unheard(tab, before, after)
+  theirs = tab.stored(:local, "notebook")
+  match deed {
+    "clip" => add_clip(tab, "Silt settles")
+    "copy" => use_story_menu(tab, "Make a copy")
+    else => tab.click("Delete trench")
+  }
+
+  expect tab.is_visible("Another tab has changed this trench. Look it over, and try again.")
+  expect tab.stored(:local, "notebook") == theirs and tab.is_disabled("Undo")
 }

@@ -31,8 +31,7 @@ pub view FindDialog(on.close) {
     soil = @layer else return complain("Choose a spot in the soil.")
     find = Find { name: @name.trim(), layer: soil, at: @spot, made: year }
     if evidence.record.finds.has(find) { return complain("That find is already in the record.") }
-    desk.add_find(find)
-    on.close()
+    if desk.add_find(find) { on.close() }
   }
 
   fn complain(message: Str) { @complaint = message }
@@ -84,7 +83,7 @@ view SpotPicker(edit spot: Point) {
     <svg viewBox="0 0 {frame.width} {frame.height}" aria-hidden="true">
       <Backdrop/>
       <Ground wall={evidence.record.wall} strata={@strata} legend={desk.legend}/>
-      <Finds finds={evidence.record.finds} year={last_year}/>
+      <Finds finds={evidence.record.finds} year={last_year} scale={picture.scale}/>
       <circle cx={picture.scale.x_of(@spot.x)} cy={frame.y_of(@spot.height)} r="13"/>
     </svg>
   </div>

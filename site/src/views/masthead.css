@@ -8,6 +8,7 @@
 hgroup { display: flex; flex: 1 1 20rem; flex-wrap: wrap; align-items: baseline; gap: 0 1rem }
 h1 { font-size: 1.55rem; letter-spacing: -0.01em }
 hgroup p { margin: 0; color: var(--muted-foreground) }
+.own-trench { display: flex; align-self: center; gap: 0.3rem }
 
 .segmented { flex-wrap: wrap; height: auto }
 .segmented button { flex: none; max-width: 100%; overflow-wrap: anywhere }

@@ -9,16 +9,28 @@ import ../rules/verdict
 import ../state/commands
 import ../state/desk
 import ../state/evidence
+import ../state/notebook { OwnTrench }
 import ../trenches/invented { Invented }
 import ../trenches/trenches { TrenchId }
 
 pub view Masthead() {
   var is_entering = false
+  var editing: OwnTrench? = none
 
   <header class="masthead">
     <hgroup>
       <h1>"How the Layers Formed"</h1>
       if desk.trench is :invented(trench) { <p>{trench.question}</p> }
+      if desk.own_trench is some(own) {
+        <p class="own-trench">
+          <button class="small" on.click={@editing = own}>
+            <Icon name={icons.pencil}/>"Edit trench"
+          </button>
+          <button class="small ghost danger" on.click={desk.remove_trench()}>
+            <Icon name={icons.trash_2}/>"Delete trench"
+          </button>
+        </p>
+      }
     </hgroup>
     <Chooser/>
     <button class="ghost" on.click={@is_entering = true}>
@@ -33,7 +45,12 @@ pub view Masthead() {
       <Icon name={icons.circle_question_mark}/>
     </button>
   </header>
-  if @is_entering { <TrenchSheet on.close={@is_entering = false}/> }
+  if @is_entering {
+    <TrenchSheet key="new" editing={none} on.close={@is_entering = false}/>
+  }
+  if @editing is some(own) {
+    <TrenchSheet key={own.id} editing={own} on.close={@editing = none}/>
+  }
 }
 
 view Chooser() {

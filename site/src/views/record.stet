@@ -4,6 +4,7 @@ import extra/data_table { column }
 import ./find_dialog { FindDialog }
 import ../state/desk
 import ../state/evidence
+import ../trenches/trenches { TrenchId }
 import ../wording/names
 import ../wording/record
 
@@ -15,7 +16,8 @@ pub view RecordTables() {
 }
 
 view FindTable() {
-  var is_adding = false
+  // The trench that a find is being recorded in. Another tab may delete it meanwhile.
+  var adding_to: TrenchId? = none
 
   live rows = record.find_rows(evidence.record, evidence.finished, desk.legend)
   live table = data_table.table(
@@ -34,7 +36,7 @@ view FindTable() {
         <h2>"Dated finds"</h2>
         <p>"A layer can’t have been sealed before something inside it was made."</p>
       </hgroup>
-      <button on.click={@is_adding = true}><Icon name={icons.plus}/>"Record a find"</button>
+      <button on.click={@adding_to = desk.trench_id}><Icon name={icons.plus}/>"Record a find"</button>
     </header>
     <data_table.Table
       table={@table}
@@ -51,7 +53,7 @@ view FindTable() {
       }
     </data_table.Table>
     if @table.page_count > 1 { <data_table.Footer table={@table}/> }
-    if @is_adding { <FindDialog on.close={@is_adding = false}/> }
+    if @adding_to == desk.trench_id { <FindDialog on.close={@adding_to = none}/> }
   </section>
 }
 

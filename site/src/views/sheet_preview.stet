@@ -1,11 +1,14 @@
 // The wall that a sheet describes so far, and its contacts, which can be marked.
 import extra/data_table
+import ./marks { Finds }
 import ./scenery { Backdrop, Scales }
 import ./soil { Ground }
 import ../drawing/frame
 import ../drawing/strata { strata_of }
 import ../rules/column { Column }
+import ../rules/finds { Find }
 import ../rules/legends { Legend }
+import ../rules/measures { last_year }
 import ../rules/survey { Survey }
 import ../state/sheets { Sheet }
 import ../wording/record { MeasuredRow }
@@ -13,12 +16,12 @@ import ../wording/names
 
 type Choice = unmarked | firm | doubtful
 
-pub view Preview(edit sheet: Sheet) {
+pub view Preview(edit sheet: Sheet, finds: [Find]) {
   live drawn = @sheet.preview()
 
   <section class="preview" aria-label="The wall so far">
     if @drawn is some(entered) {
-      <Drawing wall={entered.wall()} legend={entered.legend()}/>
+      <Drawing wall={entered.wall()} legend={entered.legend()} finds={finds}/>
       <Contacts entered={entered} sheet={edit @sheet}/>
     } else {
       <p class="empty">"The wall is drawn here, once the bedrock has its line."</p>
@@ -26,13 +29,15 @@ pub view Preview(edit sheet: Sheet) {
   </section>
 }
 
-view Drawing(wall: List<Column>, legend: Legend) {
+view Drawing(wall: List<Column>, legend: Legend, finds: [Find]) {
   live strata = strata_of(wall)
+  live scale = frame.scale_for(wall)
 
   <svg viewBox="0 0 {frame.width} {frame.height}" role="img" aria-label="The wall so far">
     <Backdrop/>
     <Ground wall={wall} strata={@strata} legend={legend}/>
-    <Scales scale={frame.scale_for(wall)}/>
+    <Scales scale={@scale}/>
+    <Finds finds={finds.filter(find => find.at.x <= @scale.length)} year={last_year} scale={@scale}/>
   </svg>
 }
 

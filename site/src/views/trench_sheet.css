@@ -10,10 +10,17 @@ h3 { font-size: 1.1rem }
 
 /* The entries and the wall scroll apart, so that the wall stays in sight. */
 .halves { display: grid; grid-template: minmax(0, 1fr) / minmax(0, 2fr) minmax(0, 3fr); gap: 1rem }
-.entries { display: flex; flex-direction: column; gap: 0.6rem; overflow-y: auto; padding: 3px 0.5rem 3px 3px }
-.entries > * { flex: none; margin: 0 }
+.entries {
+  display: grid;
+  grid-auto-rows: max-content;
+  grid-template-columns: minmax(0, 1fr);
+  gap: 0.6rem;
+  overflow-y: auto;
+  padding: 3px 0.5rem 3px 3px;
+}
+.entries > * { margin: 0 }
 .entries > p { font-size: 0.85rem }
-.entries > button { align-self: start }
+.entries > button { justify-self: start }
 
 .layer {
   display: grid;

@@ -5,24 +5,37 @@ import widgets/dialog
 import ./sheet_preview { Preview }
 import ../rules/legends { Texture }
 import ../rules/rows { Owner, read_line }
-import ../rules/survey { max_layers }
+import ../rules/survey { Survey, max_layers }
 import ../state/desk
-import ../state/sheets { Draft, Sheet }
+import ../state/notebook { OwnTrench }
+import ../state/sheets { Draft, Sheet, sheet_for }
 import ../trenches/authoring { empty_account }
 import ../wording/refusals
 
-pub view TrenchSheet(on.close) {
-  var sheet = Sheet.blank()
+// `editing` is the trench as it was when the sheet was opened, or none for a new one.
+pub view TrenchSheet(editing: OwnTrench?, on.close) {
+  var sheet = first_sheet(editing)
   var complaint = ""
+
+  live heading = if editing is none { "New trench" } else { "Edit trench" }
+  live finds = if editing is some(own) and desk.trench_id == :own(own.id) { desk.own_finds } else { [] }
 
   fn save() {
     entered = @sheet.survey() catch bad { return complain(refusals.of_line(bad.owner, bad.fault)) }
 
-    desk.add_trench(entered, [], [empty_account()]) catch refusal {
+    store(entered) catch refusal {
       return complain(refusals.of_trench(refusal, entered))
     }
 
     on.close()
+  }
+
+  fn store(entered: Survey) {
+    if editing is some(before) {
+      desk.revise_trench(before, entered)
+    } else {
+      desk.add_trench(entered, [], [empty_account()])
+    }
   }
 
   fn complain(message: Str) { @complaint = message }
@@ -31,7 +44,7 @@ pub view TrenchSheet(on.close) {
   action leave() {
     skip if running
 
-    if @sheet == Sheet.blank()
+    if @sheet == first_sheet(editing)
         or await dialog.confirm(
           "Discard what you’ve typed?",
           accept: "Discard",
@@ -42,9 +55,9 @@ pub view TrenchSheet(on.close) {
     }
   }
 
-  <dialog.AlertDialog class="trench-sheet" aria-label="New trench" on.close={leave()}>
+  <dialog.AlertDialog class="trench-sheet" aria-label={@heading} on.close={leave()}>
     <form on.submit={save()} on.input={@complaint = ""}>
-      <h2>"New trench"</h2>
+      <h2>{@heading}</h2>
       <div class="halves">
         <div class="entries">
           <label>"Title" <input value={edit @sheet.title}/></label>
@@ -60,7 +73,7 @@ pub view TrenchSheet(on.close) {
           </div>
           <Layers sheet={edit @sheet}/>
         </div>
-        <Preview sheet={edit @sheet}/>
+        <Preview sheet={edit @sheet} finds={@finds}/>
       </div>
       <footer>
         <p class="danger" role="alert">{@complaint}</p>
@@ -69,6 +82,10 @@ pub view TrenchSheet(on.close) {
       </footer>
     </form>
   </dialog.AlertDialog>
+}
+
+fn first_sheet(editing: OwnTrench?) -> Sheet {
+  if editing is some(own) { sheet_for(own.survey) } else { Sheet.blank() }
 }
 
 view Layers(edit sheet: Sheet) {

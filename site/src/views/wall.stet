@@ -24,7 +24,7 @@ pub view Wall() {
     if picture.look is :found { <LayerNames/> } else { <ClipMarks strata={@strata}/> }
     if picture.look is :both { <Comparison/> }
     <Scales scale={picture.scale}/>
-    <Finds finds={picture.finds} year={playhead.year}/>
+    <Finds finds={picture.finds} year={playhead.year} scale={picture.scale}/>
     if picture.look is :story and playhead.year == last_year { <Flags/> }
     if editor.selected is some(index) and editor.clips.get(index) is some(clip) {
       <LineHandles index={index} clip={clip}/>
