@@ -1,4 +1,5 @@
 // A line that was measured along a wall, as the top of a layer or of the bedrock.
+import json { Json }
 import ./column { Face }
 import ./measures { Along, Height }
 
@@ -8,6 +9,9 @@ pub const max_rows = 250
 pub const least_length = 2000
 
 pub data Row { x: Along, height: Height, face: Face = :intact }
+
+// A trench may have thousands, and the browser's storage is small.
+pub Row is Json { omits_defaults = true }
 
 pub type Profile = List<Row> where 2 <= it.size <= max_rows and is_rising(it)
 

@@ -45,7 +45,7 @@ pub type Notebook {
 pub Notebook is Json { omits_defaults = true }
 
 fn can_tell(account: Account, trench: TrenchId, trenches: [OwnTrench]) -> Bool {
-  :own(id) = trench else return account.clips.all(clip => clip.work.layer() is not some(:own(_)))
+  :own(id) = trench else return not account.lays_own_layers()
   trenches.any(own => own.id == id and has_layers_of(account, own.survey))
 }
 

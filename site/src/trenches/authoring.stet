@@ -10,6 +10,11 @@ pub const max_clips = 40
 // One excavator's account of how the wall formed.
 pub data Account { title: Text, argument: Text, clips: List<Clip> } where clips.size <= max_clips
 
+// An invented trench has none of those.
+pub fn Account.lays_own_layers(self) -> Bool {
+  @clips.any(clip => clip.work.layer() is some(:own(_)))
+}
+
 pub fn empty_account() -> Account { Account { title: "My story", argument: "", clips: [] } }
 
 // The recorded wall is whatever `true_clips` build, so every trench has a story that fits.

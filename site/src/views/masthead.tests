@@ -106,7 +106,7 @@ test "an edit that's refused names the find, the story or the row, and changes n
   set_time_limit(120s)
   tab = with_story_and_bell()
   saved = tab.stored(:local, "notebook")
-  stranded = "The find “Bronze bell”, 6.0 m along and 1.2 m up, would be left outside its layer."
+  stranded = "The find “Bronze bell”, 6.0 m along and 1.2 m up, would be outside its layer."
   third = "5, 0.9, dug"
   for (field, text, message) in [
     ("Top of layer 1", clay_line.replace("0.9", "1.3"), stranded),

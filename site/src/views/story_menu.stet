@@ -4,7 +4,7 @@ import uploads
 import widgets/dialog
 import widgets/menus { Menu, MenuItem }
 import ../state/desk
-import ../state/story_files
+import ../state/sharing
 import ../trenches/authoring { Account, empty_account }
 import ../trenches/invented { Invented }
 
@@ -31,7 +31,7 @@ pub view StoryMenu() {
       <Icon name={icons.copy_plus}/>"Make a copy"
     </MenuItem>
     <MenuItem on.click={@renaming = desk.story.id}><Icon name={icons.pencil}/>"Rename…"</MenuItem>
-    <MenuItem on.click={story_files.download()}><Icon name={icons.download}/>"Download"</MenuItem>
+    <MenuItem on.click={sharing.download()}><Icon name={icons.download}/>"Download"</MenuItem>
     <MenuItem disabled={desk.stories.size == 1} on.click={desk.remove_story()}>
       <Icon name={icons.trash_2}/>"Delete"
     </MenuItem>
@@ -39,10 +39,10 @@ pub view StoryMenu() {
   </Menu>
   <uploads.FileButton
     class="icon ghost"
-    aria-label="Open a story file"
-    data-tip="Open a story file"
+    aria-label="Open a story or trench file"
+    data-tip="Open a story or trench file"
     accept=".json,application/json"
-    on.files={for file in value { story_files.open(file) }}
+    on.files={for file in value { sharing.open(file) }}
   >
     <Icon name={icons.folder_open}/>
   </uploads.FileButton>

@@ -29,9 +29,9 @@ fn of_row(fault: RowFault) -> Text {
 pub fn of_trench(refusal: Refusal, survey: Survey) -> Text {
   match refusal {
     :flawed(flaw) => of_flaw(flaw, survey)
-    :strands(find) => "The find “{find.name}”, {names.meters(find.at.x)} along and {names.meters(find.at.height)} up, would be left outside its layer."
+    :strands(find) => "The find “{find.name}”, {names.meters(find.at.x)} along and {names.meters(find.at.height)} up, would be outside its layer."
     :lacks_layer_of(account) =>
-      "A clip in the story “{account.title}” lays a layer that the trench would no longer have."
+      "A clip in the story “{account.title}” lays a layer that the trench wouldn’t have."
     :outdated => "Another tab has changed or deleted this trench since the sheet was opened. Copy what you need, and cancel."
   }
 }
