@@ -16,6 +16,7 @@ text { font-weight: 700; text-anchor: middle; fill: #fff }
 .wanted { stroke: #fff; stroke-width: 3.2 }
 .halo { stroke: #fff; stroke-width: 10 }
 .wrong { stroke: #d92b1c; stroke-width: 7 }
+.thread { stroke: #d92b1c; stroke-width: 2.5; stroke-linecap: round; filter: drop-shadow(0 0 1px #fff) }
 .pin path { fill: #d92b1c; stroke: #fff; stroke-width: 2 }
 .pin text { font-size: 16px }
 

@@ -1,11 +1,12 @@
 // The drawing of the wall, in each of its looks.
 import ./at_work { AtWork }
 import ./line_handles { Ghosts, LineHandles }
-import ./marks { Finds, Flags }
+import ./marks { Finds, Pins, WrongContacts }
 import ./scenery { Backdrop, Scales }
 import ./soil { Ground }
 import ../drawing/frame
 import ../drawing/labels { labels_for }
+import ../drawing/places { places_of }
 import ../drawing/ribbons { unlike_parts }
 import ../drawing/strata { Strata, strata_of }
 import ../rules/measures { last_year }
@@ -17,6 +18,10 @@ import ../state/playhead
 
 pub view Wall() {
   live strata = strata_of(picture.wall)
+  live is_judged = picture.look is :story and playhead.year == last_year
+  live marks = evidence.marked.map(finding => {
+    places_of(finding.problem, finding.number, evidence.finished, evidence.record)
+  })
 
   <svg id="wall" viewBox="0 0 {frame.width} {frame.height}" role="img" aria-label="The trench wall">
     <Backdrop/>
@@ -24,8 +29,9 @@ pub view Wall() {
     if picture.look is :found { <LayerNames/> } else { <ClipMarks strata={@strata}/> }
     if picture.look is :both { <Comparison/> }
     <Scales scale={picture.scale}/>
+    if @is_judged { <WrongContacts marks={@marks}/> }
     <Finds finds={picture.finds} year={playhead.year} scale={picture.scale}/>
-    if picture.look is :story and playhead.year == last_year { <Flags/> }
+    if @is_judged { <Pins marks={@marks}/> }
     if editor.selected is some(index) and editor.clips.get(index) is some(clip) {
       <LineHandles index={index} clip={clip}/>
     }

@@ -1,0 +1,95 @@
+// Stands the contradictions' pins where none hides another, or a year. All this is in the picture's
+// own units.
+import ./frame { Scale }
+import ../rules/measures { Point }
+
+pub data Spot { x: Int, y: Int }
+
+// A pin's tip is on its place, unless it has had to stand aside.
+pub data Pin { key number: Int, place: Spot, tip: Spot }
+
+data Area { left: Int, top: Int, right: Int, bottom: Int }
+
+// How large the marks are drawn, as a percentage. marks.css enlarges them on a phone.
+pub table Zoom | percent: Int {
+  desktop      | 100
+  phone        | 190
+}
+
+const picture = Area { left: 0, top: 0, right: 1200, bottom: 450 }
+
+// The caption's year takes this much of the smallest picture.
+const caption = Area { left: 0, top: 0, right: 270, bottom: 95 }
+
+// Marks are kept a little inside the picture, so that none is cut off.
+pub fn spot_of(point: Point, scale: Scale) -> Spot {
+  Spot {
+    x: scale.x_of(point.x).round().to_int_clamped(14, picture.right - 14),
+    y: frame.y_of(point.height).round().to_int_clamped(0, picture.bottom),
+  }
+}
+
+// Takes each pin's number and place. If the picture fills up, the last pins are left out.
+pub fn arranged(places: [(Int, Spot)], finds: [Spot], zoom: Zoom) -> List<Pin> {
+  claim every j, pin in result {
+    every i in 0..j {
+      not pin_area(pin.tip, zoom).overlaps(pin_area(result[i].tip, zoom))
+    }
+  }
+
+  claim every pin in result {
+    not pin_area(pin.tip, zoom).overlaps(caption)
+      and every find in finds { not pin_area(pin.tip, zoom).overlaps(year_area(find, zoom)) }
+  }
+
+  var pins = List<Pin>()
+  var taken = finds.map(find => year_area(find, zoom)) + [caption]
+  for (number, place) in places {
+    tip = free_spot_near(place, taken, zoom) else continue
+    pins.push(Pin { number, place, tip })
+    taken.push(pin_area(tip, zoom))
+  }
+
+  pins
+}
+
+fn free_spot_near(place: Spot, taken: [Area], zoom: Zoom) -> Spot? {
+  claim if result is some(tip) { is_free(pin_area(tip, zoom), taken) }
+
+  if is_free(pin_area(place, zoom), taken) { return place }
+
+  // The spots are a pin's width apart, and half its height.
+  (across, down) = (30 * zoom.percent / 100, 20 * zoom.percent / 100)
+  var spots = List<Spot>()
+  for x in place.x % across..picture.right by across {
+    for y in place.y % down..=picture.bottom by down { spots.push(Spot { x, y }) }
+  }
+
+  spots.sort_by(spot => (spot.x - place.x).pow(2) + (spot.y - place.y).pow(2))
+  spots.first_where(spot => is_free(pin_area(spot, zoom), taken))
+}
+
+fn is_free(area: Area, taken: [Area]) -> Bool {
+  area.left >= picture.left
+    and area.right <= picture.right
+    and area.top >= picture.top
+    and taken.all(other => not area.overlaps(other))
+}
+
+fn Area.overlaps(self, other: Area) -> Bool {
+  @left < other.right and other.left < @right and @top < other.bottom and other.top < @bottom
+}
+
+fn pin_area(tip: Spot, zoom: Zoom) -> Area { area_at(tip, 14, -39, 0, zoom) }
+
+// A find's year is written under its mark.
+fn year_area(find: Spot, zoom: Zoom) -> Area { area_at(find, 19, 11, 27, zoom) }
+
+fn area_at(spot: Spot, reach: Int, top: Int, bottom: Int, zoom: Zoom) -> Area {
+  Area {
+    left: spot.x - reach * zoom.percent / 100,
+    top: spot.y + top * zoom.percent / 100,
+    right: spot.x + reach * zoom.percent / 100,
+    bottom: spot.y + bottom * zoom.percent / 100,
+  }
+}
