@@ -31,3 +31,8 @@ details { margin: 0; padding: 0; border: 0 }
 summary { min-height: 0; padding: 0.1rem 0; font-size: 0.78rem; color: var(--muted-foreground) }
 footer { display: flex; gap: 0.35rem }
 footer .danger { margin-left: auto }
+
+/* Beside a bench that's taller than the window, it stays in sight. */
+@media (width >= 62rem) {
+  .inspector { position: sticky; bottom: 0.5rem }
+}

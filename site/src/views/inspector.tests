@@ -213,3 +213,15 @@ test "Watch plays just the clip's own years" {
   wait(2s)
   expect year(tab) == "1010 CE" and tab.is_visible("Play")
 }
+
+test "the selected clip's buttons are in sight at 1280 by 800, even in the breach" {
+  tab = open_tab("/")
+  tab.resize(1280, 800)
+  tab.click("The breach")
+  select(tab, "First bank is raised")
+  for is_unfolded in [false, true] {
+    if is_unfolded { tab.click("Its line, in meters") }
+    panel = tab.bounding_box(css(".inspector"))
+    expect tab.bounding_box(css("h1")).y > 0.0 and panel.y + panel.height <= 800.0
+  }
+}
