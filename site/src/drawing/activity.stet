@@ -1,4 +1,5 @@
 // Where to draw the water, the laborers and the rain that show a clip at work.
+import unicode
 import ../rules/clips { Clip }
 import ../rules/likeness { Band }
 import ../rules/measures { Point, column_spacing }
@@ -6,6 +7,24 @@ import ../rules/section { Section }
 
 // Water stands this far above the line that its silt will reach.
 const freeboard = 180
+
+// A flood runs up to this deep over the ground that it's tearing away.
+const flood_depth = 450
+
+// A saved clip doesn't say who cut its channel, so only its name can tell that nobody did.
+pub fn is_flood(clip: Clip) -> Bool {
+  words = unicode.split_where(clip.name, char => not unicode.is_letter(char))
+  clip.work is :channel and words.any(word => word.lower_ascii() is "flood" | "floods")
+}
+
+// A flood pours over all the ground that's still above its line, and thins out at the edges.
+pub fn floodwater(flood: Clip, section: Section) -> List<Band?> {
+  List.filled_by(section.columns.size, index => {
+    ground = section.columns[index].surface()
+    depth = min(ground - flood.target(index * column_spacing), flood_depth)
+    if depth > 0 { some(Band { bottom: ground, top: ground + depth }) } else { none }
+  })
+}
 
 // The water that a silt clip settles out of. It covers the clip's line, and spreads each way until
 // it meets higher ground.

@@ -15,3 +15,13 @@ test "laborers stand where there's soil left to dig, and stay away if there's no
   expect places.size == 3 and places.all(place => 3000 < place.x < 7000 and place.height > 1450)
   expect work_places(channel, built([channel], until: 900), 3).is_empty()
 }
+
+test "only a channel that's called a flood is one, and its water stays over its cut" {
+  channel = flat(:channel, 900, 950, 1000, 4000, 6000)
+  names = ["Flood tears the bank", "The great flood, at last", "Floodgate is dug", ""]
+  expect names.map(name => is_flood(Clip { ..channel, name })) == [true, true, false, false]
+  expect not is_flood(Clip { ..channel, work: :wear, name: "Flood" })
+
+  water = floodwater(channel, built([flat(:silt(:gray_silt), 800, 850, 1500), channel], until: 925))
+  expect water[50] is not none and water[..25].all(band => band is none)
+}

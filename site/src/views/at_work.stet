@@ -1,10 +1,11 @@
-// Shows a clip while it runs: water over settling silt, laborers on a bank or in a channel, and
+// Shows a clip while it runs: water over settling silt or in a flood, laborers on a bank or in a channel, and
 // rain on a surface that's wearing away.
-import ../drawing/activity { water_for, work_places }
+import ../drawing/activity { floodwater, is_flood, water_for, work_places }
 import ../drawing/frame
 import ../drawing/ribbons { ribbon }
 import ../drawing/strata { skyline }
 import ../rules/clips { Clip }
+import ../rules/likeness { Band }
 import ../rules/measures { Point }
 import ../rules/section { Section }
 import ../state/picture
@@ -13,10 +14,11 @@ import ../state/playhead
 pub view AtWork(clip: Clip, section: Section) {
   <g class="at-work" class.moving={playhead.is_playing}>
     match clip.work {
-      :silt(_) => <Water silt={clip} section={section}/>
+      :silt(_) => <Water bands={water_for(clip, section)}/>
       :bank(_) => for turn, place in work_places(clip, section, 5) key turn {
         <Laborer place={place} is_digging={false}/>
       }
+      :channel if is_flood(clip) => <Water bands={floodwater(clip, section)}/>
       :channel => for turn, place in work_places(clip, section, 3) key turn {
         <Laborer place={place} is_digging={true}/>
       }
@@ -29,11 +31,9 @@ pub view AtWork(clip: Clip, section: Section) {
   </g>
 }
 
-view Water(silt: Clip, section: Section) {
-  live bands = water_for(silt, section)
-
-  <path class="water" d={ribbon(@bands, picture.scale)}/>
-  <path class="ripple" d={skyline(@bands.map(band => band?.top), picture.scale)}/>
+view Water(bands: List<Band?>) {
+  <path class="water" d={ribbon(bands, picture.scale)}/>
+  <path class="ripple" d={skyline(bands.map(band => band?.top), picture.scale)}/>
 }
 
 // A digger swings a hoe, and a builder carries a basket of earth.

@@ -19,7 +19,7 @@ pub view ClipRow(index: Size, clip: Clip) {
     class.selected={editor.selected == index}
   >
     <span class="name" role="presentation" on.click={editor.select(index)}>
-      <Swatch work={clip.work}/>
+      <Swatch clip={clip}/>
       <span class="title">{names.title(clip, desk.legend)}</span>
       <Charges findings={@charges}/>
     </span>

@@ -35,7 +35,7 @@ pub view Inspector(index: Size, clip: Clip) {
   >
     if @has_entry { <HoldFocus/> }
     <header>
-      <Swatch work={clip.work}/>
+      <Swatch clip={clip}/>
       <input
         id="clip-name"
         aria-label="Clip name"

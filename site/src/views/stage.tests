@@ -124,3 +124,16 @@ test "the picture shows and names whatever is happening in its year" {
     expect (tab.count(css(".water")), tab.count(css(".laborer")), tab.count(css(".rain"))) == shown
   }
 }
+
+test "a flood is shown as water, and the ditch that farmers cut still has its laborers" {
+  tab = open_tab("/")
+  tab.click("The breach")
+  for (year, happening, shown) in [
+    ("1105", "Flood tears the bank", (1, 0)),
+    ("1575", "Farmers cut a ditch", (0, 3)),
+  ] {
+    tab.type("Year", year)
+    expect tab.texts(css(".happening")) == [happening]
+    expect (tab.count(css(".water")), tab.count(css(".laborer"))) == shown
+  }
+}

@@ -61,7 +61,7 @@ view Card(finding: Finding) {
           aria-label="Select {names.title(clip, desk.legend)}"
           on.click={editor.select(index)}
         >
-          <Swatch work={clip.work}/>{names.title(clip, desk.legend)}
+          <Swatch clip={clip}/>{names.title(clip, desk.legend)}
         </button>
       }
     </div>
