@@ -24,29 +24,34 @@ const find_radius = 120
 
 pub data Label { key layer: Layer, at: Point, reach: Int }
 
-// A layer that has no room for its name goes without. Pointing at it still gives that.
+// A name may stick out of a layer that's too narrow or too steep for it. If even that would hide
+// another name, the layer goes without, and pointing at it still tells.
 pub fn labels_for(layers: [Layer], record: Record, legend: Legend) -> List<Label> {
   scale = frame.scale_for(record.wall)
   var labels = List<Label>()
   for layer in layers {
     units = max(least_reach, F64(legend.entry(layer).name.char_count()) * reach_per_char)
     reach = scale.along(units).ceil_div(column_spacing)
-    if label_for(layer, reach, record, labels) is some(label) { labels.push(label) }
+    label = label_for(layer, reach, reach, record, labels)
+      else label_for(layer, reach, 0, record, labels)
+      else continue
+    labels.push(label)
   }
 
   labels
 }
 
 // Takes the roomiest place, and of those that have enough room, the one that's nearest the layer's
-// finds without covering any. `reach` is in columns.
-fn label_for(layer: Layer, reach: Int, record: Record, others: [Label]) -> Label? {
+// finds without covering any. The name reaches so many columns each way, and `inside` of those have
+// to be in the layer.
+fn label_for(layer: Layer, reach: Int, inside: Int, record: Record, others: [Label]) -> Label? {
   bands = record.wall.map(column => band_of(layer, column))
   finds = record.finds.filter(find => find.layer == layer)
   var best: Label? = none, best_score = (0, 0)
 
   // The ranging rod stands at the left.
   for middle in reach + min(reach, bands.size / 20)..bands.size - reach {
-    var room = shared_band(bands[middle - reach..=middle + reach]) else continue
+    var room = shared_band(bands[middle - inside..=middle + inside]) else continue
     for find in finds {
       if distance(find, middle) < reach * 3 / 2 {
         room.bottom = max(room.bottom, find.at.height + find_radius)

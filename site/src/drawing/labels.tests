@@ -20,3 +20,10 @@ test "the names of thin layers go side by side, even on the shortest wall" {
   labels = labels_for(trench.layers(), trench.record(), trench.legend())
   expect labels.map(label => label.at.x) == [200, 400, 600]
 }
+
+test "a layer that's narrower than its name still has it" {
+  var survey = north_cut()
+  survey.strata.push(stratum(3, "Stump of a post", level(9000, 9200, 3000)))
+  labels = labels_for([:own(3)], survey.record(), survey.legend())
+  expect labels.map(label => label.at) == [Point { x: 9000, height: 2750 }]
+}
