@@ -100,7 +100,7 @@ test "a trench's title gets a number if another has it, and still fits the sheet
   notebook.revise(copy notebook.trenches[0], north_cut())
   notebook.revise(copy notebook.trenches[3], north_cut())
   expect notebook.trenches.map(own => own.survey.title)
-    == ["North cut", "North cut 2", "The sluice 2", "North cut 3", "{"x".repeat(38)} 2"]
+    == ["North cut", "North cut 2", "The sluice 2", "North cut 3", "{"x".repeat(37)}… 2"]
 }
 
 test "an edit that strands a find, or takes a layer from a story, changes nothing" {

@@ -149,3 +149,20 @@ test "the largest trench opens, though it's larger than any story file" {
   open_file(tab, "tell.json", text)
   expect text.size > max_story_bytes and headlines(tab).size == 20 and downloaded(tab) == text
 }
+
+test "the chooser stays usable with ten trenches of long titles" {
+  set_time_limit(120s)
+  tab = open_tab("/")
+  text = spoiled(file => file.survey.title = "The north face of the old spillway, 2026")
+  for _ in 0..10 { open_file(tab, "cut.json", text) }
+  titles = trench_titles(tab)
+  expect titles.size == 13 and titles[12] == "The north face of the old spillway, … 10"
+  for width in [1280, 360] {
+    tab.resize(width, 800)
+    expect not tab.overflows_horizontally(css("html"))
+    for title in titles {
+      tab.click(title)
+      expect open_trench_title(tab) == title
+    }
+  }
+}

@@ -8,24 +8,25 @@ pub fn untaken(title: Str, taken: [Text], longest: Int = Int.max_value()) -> Tex
   while taken.has(numbered) {
     number += 1
     ending = " {number}"
-    numbered = first_chars(title, longest - ending.size) + ending
+    numbered = shortened(title, longest - ending.size) + ending
   }
 
   numbered
 }
 
-fn first_chars(text: Str, count: Int) -> Text {
-  var start = "", room = count
+fn shortened(text: Str, count: Int) -> Text {
+  if text.char_count() <= count { return text }
+  var start = "", room = count - 1
   for char in text.chars {
     if room <= 0 { break }
     start.push_char(char)
     room -= 1
   }
 
-  start
+  start + "…"
 }
 
 expect untaken("Pit", ["Pit 2"]) == "Pit"
 expect untaken("Pit", ["Pit", "Pit 2"]) == "Pit 3"
 expect untaken("Fossé", ["Fossé"], longest: 7) == "Fossé 2"
-expect untaken("Fossés", ["Fossés", "Fossé 2"], longest: 7) == "Fossé 3"
+expect untaken("Fossés", ["Fossés", "Foss… 2"], longest: 7) == "Foss… 3"

@@ -32,18 +32,20 @@ pub view Masthead() {
         </p>
       }
     </hgroup>
-    <Chooser/>
-    <button class="ghost" on.click={@is_entering = true}>
-      <Icon name={icons.plus}/>"New trench"
-    </button>
-    <button
-      class="icon ghost"
-      aria-label="How it works"
-      data-tip="How it works"
-      on.click={commands.run(:help)}
-    >
-      <Icon name={icons.circle_question_mark}/>
-    </button>
+    <div class="choosing">
+      <Chooser/>
+      <button class="ghost" on.click={@is_entering = true}>
+        <Icon name={icons.plus}/>"New trench"
+      </button>
+      <button
+        class="icon ghost"
+        aria-label="How it works"
+        data-tip="How it works"
+        on.click={commands.run(:help)}
+      >
+        <Icon name={icons.circle_question_mark}/>
+      </button>
+    </div>
   </header>
   if @is_entering {
     <TrenchSheet key="new" editing={none} on.close={@is_entering = false}/>
