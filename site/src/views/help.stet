@@ -19,6 +19,10 @@ pub view Help() {
       <Clips/>
       <Evidence/>
     </div>
+    <h3>"A trench of your own"</h3>
+    <p>
+      "New trench takes the lines that you measured, and reads the contacts from them. Mark one as doubtful, and a story may have it or not. In your own trench, Download saves all of it for a friend."
+    </p>
     <h3>"Keys"</h3>
     <p>"On a clip, ← and → move it, and with Shift they move its end."</p>
     <p>
@@ -26,7 +30,7 @@ pub view Help() {
     </p>
     <shortcuts.Sheet commands={commands.commands}/>
     <p class="muted">
-      "The site and its finds are invented. Your stories are saved in this browser only."
+      "The first three trenches and their finds are invented. Your work is saved in this browser only."
     </p>
   </dialog.Dialog>
 }
