@@ -5,7 +5,9 @@ import ./reading { add_clip, enter, enter_line }
 // A semicolon stands for the end of a row.
 pub const clay_line = "0, 1.5; 4, 1.5, dug; 5, 0.9, dug; 7, 0.9, dug; 8, 1.5; 12, 1.5"
 
-pub fn type_line(tab: BrowserTab, field: Str, line: Str) { tab.type(field, line.replace("; ", "\n")) }
+pub fn type_line(tab: BrowserTab, field: Str, line: Str) {
+  tab.type(field, line.replace("; ", "\n"))
+}
 
 pub fn type_layer(tab: BrowserTab, number: Int, name: Str, line: Str) {
   if number > 1 { tab.click("Add a layer") }

@@ -13,8 +13,9 @@ const flood_depth = 450
 
 // A saved clip doesn't say who cut its channel, so only its name can tell that nobody did.
 pub fn is_flood(clip: Clip) -> Bool {
-  words = unicode.split_where(clip.name, char => not unicode.is_letter(char))
-  clip.work is :channel and words.any(word => word.lower_ascii() is "flood" | "floods")
+  name = clip.name.lower_ascii()
+  words = unicode.split_where(name, char => char is not 'a'..='z')
+  clip.work is :channel and words.any(word => word is "flood" | "floods")
 }
 
 // A flood pours over all the ground that's still above its line, and thins out at the edges.

@@ -16,8 +16,8 @@ pub type Layer =
   // A layer of a visitor's own trench, which keeps its id when it's renamed or moved.
   | own(id: Size)
 
-// This sets the ripple of a layer's clips, so changing it could change a saved story's verdict. It's
-// kept small, since a file may give any id, and a huge angle has no sine.
+// This sets the ripple of a layer's clips, so changing it could change a saved story's verdict.
+// It's kept small, since a file may give any id, and a huge angle has no sine.
 pub table Layer.number(self) -> Int {
   :marsh_clay   => 0
   :first_bank   => 1

@@ -3,6 +3,7 @@ import ./editor
 import ./evidence
 import ./playhead
 import ../drawing/frame
+import ../drawing/strata { strata_of }
 import ../rules/column { Patch }
 import ../rules/finds { Find }
 import ../rules/measures { Point, last_year }
@@ -24,7 +25,7 @@ pub live section = if playhead.year == last_year {
   Section(evidence.bedrock, editor.clips, playhead.year)
 }
 
-pub live wall = if @look is :found { evidence.record.wall } else { @section.columns }
+pub live strata = strata_of(if @look is :found { evidence.record.wall } else { @section.columns })
 pub live scale = frame.scale_for(evidence.record.wall)
 pub live finds = evidence.record.finds.filter(find => is_reached(find))
 
@@ -33,7 +34,9 @@ fn is_reached(find: Find) -> Bool {
   playhead.year == last_year or patch_at(find.at)?.layer == find.layer
 }
 
-pub fn patch_at(point: Point) -> Patch? { walls.soil_at(point, @wall) }
+pub fn patch_at(point: Point) -> Patch? {
+  walls.soil_at(point, if @look is :found { evidence.record.wall } else { @section.columns })
+}
 
 // The wall as it was found belongs to the end of the timeline.
 pub fn show(wanted: Look) {

@@ -1,5 +1,5 @@
-// Shows a clip while it runs: water over settling silt or in a flood, laborers on a bank or in a channel, and
-// rain on a surface that's wearing away.
+// Shows a clip while it runs: water over settling silt or in a flood, laborers on a bank or in a
+// channel, and rain on a surface that's wearing away.
 import ../drawing/activity { floodwater, is_flood, water_for, work_places }
 import ../drawing/frame
 import ../drawing/ribbons { ribbon }

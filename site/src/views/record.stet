@@ -2,6 +2,7 @@
 import icons { Icon }
 import extra/data_table { column }
 import ./find_dialog { FindDialog }
+import ../rules/contacts
 import ../state/desk
 import ../state/evidence
 import ../trenches/trenches { TrenchId }
@@ -36,7 +37,9 @@ view FindTable() {
         <h2>"Dated finds"</h2>
         <p>"A layer can’t have been sealed before something inside it was made."</p>
       </hgroup>
-      <button on.click={@adding_to = desk.trench_id}><Icon name={icons.plus}/>"Record a find"</button>
+      <button on.click={@adding_to = desk.trench_id}>
+        <Icon name={icons.plus}/>"Record a find"
+      </button>
     </header>
     <data_table.Table
       table={@table}
@@ -77,7 +80,8 @@ view FindName(position: Size) {
 }
 
 view ContactTable() {
-  live rows = record.contact_rows(evidence.record, evidence.finished, desk.legend)
+  live lengths = contacts.lengths(contacts.touches_in(evidence.record.wall))
+  live rows = record.contact_rows(evidence.record, @lengths, evidence.finished, desk.legend)
   live table = data_table.table(@rows, row => "{row.position}", [
     column("upper", "Layer above"),
     column("lying", "Contact"),

@@ -37,7 +37,11 @@ view Drawing(wall: List<Column>, legend: Legend, finds: [Find]) {
     <Backdrop/>
     <Ground wall={wall} strata={@strata} legend={legend}/>
     <Scales scale={@scale}/>
-    <Finds finds={finds.filter(find => find.at.x <= @scale.length)} year={last_year} scale={@scale}/>
+    <Finds
+      finds={finds.filter(find => find.at.x <= @scale.length)}
+      year={last_year}
+      scale={@scale}
+    />
   </svg>
 }
 
@@ -45,8 +49,10 @@ view Contacts(entered: Survey, edit sheet: Sheet) {
   live listed = record.contacts_on(entered)
   live rows = record.measured_rows(@listed, entered)
   live table = data_table.table(@rows, row => "{row.position}", [
-    data_table.column("contact", "Contact"), data_table.column("length", "Length", numeric: true),
-    data_table.column("standing", "Counts as"), data_table.column("mark", "Mark", has_data: false),
+    data_table.column("contact", "Contact"),
+    data_table.column("length", "Length", numeric: true),
+    data_table.column("standing", "Counts as"),
+    data_table.column("mark", "Mark", has_data: false),
   ])
 
   fn choice_at(row: MeasuredRow) -> Choice {

@@ -18,14 +18,16 @@ pub view TrenchSheet(editing: OwnTrench?, on.close) {
   var complaint = ""
 
   live heading = if editing is none { "New trench" } else { "Edit trench" }
-  live finds = if editing is some(own) and desk.trench_id == :own(own.id) { desk.own_finds } else { [] }
+  live finds = if editing is some(own) and desk.trench_id == :own(own.id) {
+    desk.own_finds
+  } else {
+    []
+  }
 
   fn save() {
     entered = @sheet.survey() catch bad { return complain(refusals.of_line(bad.owner, bad.fault)) }
 
-    store(entered) catch refusal {
-      return complain(refusals.of_trench(refusal, entered))
-    }
+    store(entered) catch refusal { return complain(refusals.of_trench(refusal, entered)) }
 
     on.close()
   }

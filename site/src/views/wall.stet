@@ -17,7 +17,6 @@ import ../state/picture
 import ../state/playhead
 
 pub view Wall() {
-  live strata = strata_of(picture.wall)
   live is_judged = picture.look is :story and playhead.year == last_year
   live marks = evidence.marked.map(finding => {
     places_of(finding.problem, finding.number, evidence.finished, evidence.record)
@@ -25,8 +24,8 @@ pub view Wall() {
 
   <svg id="wall" viewBox="0 0 {frame.width} {frame.height}" role="img" aria-label="The trench wall">
     <Backdrop/>
-    <Ground wall={picture.wall} strata={@strata} legend={desk.legend}/>
-    if picture.look is :found { <LayerNames/> } else { <ClipMarks strata={@strata}/> }
+    <Ground wall={evidence.record.wall} strata={picture.strata} legend={desk.legend}/>
+    if picture.look is :found { <LayerNames/> } else { <ClipMarks strata={picture.strata}/> }
     if picture.look is :both { <Comparison/> }
     <Scales scale={picture.scale}/>
     if @is_judged { <WrongContacts marks={@marks}/> }

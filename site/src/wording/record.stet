@@ -11,7 +11,16 @@ import ../rules/verdict { Record }
 pub data FindRow { position: Size, name: Text, layer: Text, made: Int, verdict: Text, agrees: Bool }
 pub FindRow is fields.Fields
 
-pub data ContactRow { position: Size, upper: Text, lying: Text, lower: Text, length: Int, verdict: Text, agrees: Bool? }
+pub data ContactRow {
+  position: Size,
+  upper: Text,
+  lying: Text,
+  lower: Text,
+  length: Int,
+  verdict: Text,
+  agrees: Bool?,
+}
+
 pub ContactRow is fields.Fields
 
 // A contact on the sheet, where there's no story to judge.
@@ -48,13 +57,22 @@ fn find_row(position: Size, find: Find, dating: Dating, legend: Legend) -> FindR
 }
 
 // The doubtful contacts come last, and a story neither agrees with those nor contradicts them.
-pub fn contact_rows(record: Record, story: Section, legend: Legend) -> List<ContactRow> {
+pub fn contact_rows(
+  record: Record,
+  lengths: Map<Contact, Int>,
+  story: Section,
+  legend: Legend,
+) -> List<ContactRow> {
   touches = contacts.touches_in(story.columns)
-  lengths = contacts.lengths(contacts.touches_in(record.wall))
   listed = record.contacts + record.doubtful
   List.filled_by(listed.size, position => {
     contact = listed[position]
-    fit = if record.doubtful.has(contact) { none } else { some(contact.fit(touches, record.touches)) }
+    fit = if record.doubtful.has(contact) {
+      none
+    } else {
+      some(contact.fit(touches, record.touches))
+    }
+
     ContactRow {
       position,
       upper: names.label(contact.upper, legend),
