@@ -127,12 +127,22 @@ pub fn touches_in(wall: [Column]) -> List<Touch> {
       length_among(touches, contact) == length_in_first(index, wall, contact)
     }
 
+    invariant every done in 0..index {
+      are_listed(wall[done].patches.size, wall[done].patches, touches)
+    }
+
     for i, upper in column.patches {
       invariant every contact: Contact {
         length_among(touches, contact)
           == length_in_first(index, wall, contact)
             + length_up_to(i, column.patches, column_width(index, wall), contact)
       }
+
+      invariant every done in 0..index {
+        are_listed(wall[done].patches.size, wall[done].patches, touches)
+      }
+
+      invariant are_listed(i, column.patches, touches)
 
       lower = if i > 0 { some(column.patches[i - 1]) } else { none }
       if upper.layer != lower?.layer {
@@ -144,6 +154,14 @@ pub fn touches_in(wall: [Column]) -> List<Touch> {
   touches
 }
 
+// Each contact that the first `count` patches lie on has a touch.
+spec fn are_listed(count: Int, patches: [Patch], touches: [Touch]) -> Bool {
+  every i in 0..min(count, patches.size) {
+    spec contact = footing(patches, i)
+    contact.upper == contact.lower or any touch in touches { touch.contact() == contact }
+  }
+}
+
 // The length of each contact, with all its stretches added up.
 pub fn lengths(touches: [Touch]) -> Map<Contact, Int> {
   claim every contact: Contact {
@@ -153,6 +171,8 @@ pub fn lengths(touches: [Touch]) -> Map<Contact, Int> {
   claim every contact, _ in result {
     any touch in touches { touch.contact() == contact }
   }
+
+  claim every touch in touches { result.has(touch.contact()) }
 
   var found = Map<Contact, Int>()
   for at, touch in touches {

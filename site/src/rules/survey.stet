@@ -119,5 +119,8 @@ pub fn Survey.record(self) -> Record {
   wall = @wall()
   lengths = contacts.lengths(contacts.touches_in(wall))
   doubted = lengths.keys().filter(contact => @doubts(contact, lengths[contact]))
+  prove every contact: Contact { not contacts.shows(wall, contact) or lengths.has(contact) }
+  prove every contact in lengths.keys() { lengths[contact] == contacts.length_in(wall, contact) }
+
   Record(wall, [], doubted: doubted)
 }

@@ -63,6 +63,9 @@ pub fn Record.new(
   newest_first =
     touches.sorted_by(touch => (-touch.upper.laid.year, -(touch.lower?.laid.year else 0)))
   listed = newest_first.map(touch => touch.contact())
+  prove every contact in listed { contacts.shows(wall, contact) }
+  prove every contact: Contact { not contacts.shows(wall, contact) or listed.has(contact) }
+
   Record {
     wall,
     touches: touches.filter(touch => not doubted.has(touch.contact())),

@@ -18,6 +18,12 @@ pub fn column_width(index: Int, wall: [Column]) -> Int {
 
 // Returns the soil at this point, or none in the rock, in the air or past the wall's end.
 pub fn soil_at(point: Point, wall: [Column]) -> Patch? {
+  claim if result is some(patch) {
+    point.x <= (wall.size - 1) * 100
+      and wall[point.column()].patches.has(patch)
+      and patch.bottom <= point.height < patch.top
+  }
+
   if point.x > length_of(wall) { return none }
   wall[point.column()].patch_at(point.height)
 }

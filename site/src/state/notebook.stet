@@ -1,10 +1,13 @@
 // Everything that a visitor can change, as one plain value that's saved and undone as a whole.
 import json { Json }
 import ./titles { untaken }
+import ../rules/clips { Clip }
 import ../rules/finds { Find }
 import ../rules/flaws { Flaw, flaw_in, longest_name }
+import ../rules/layers { Layer }
 import ../rules/lists { without_repeats }
 import ../rules/survey { Survey }
+import ../rules/walls
 import ../trenches/authoring { Account }
 import ../trenches/invented { Invented }
 import ../trenches/trenches { Trench, TrenchId }
@@ -57,6 +60,22 @@ fn has_layers_of(account: Account, survey: Survey) -> Bool {
 fn can_hold(find: Find, trench: TrenchId, trenches: [OwnTrench]) -> Bool {
   :own(id) = trench else return find.layer is not :own(_)
   trenches.any(own => own.id == id and own.survey.holds(find))
+}
+
+// Whatever made this notebook, each find that it gives a measured trench is in its own layer on the
+// wall that it gives that trench.
+pub proof fn finds_are_in_place(notebook: Notebook, id: Int, find: Find) {
+  require notebook.finds_of(:own(id)).has(find)
+  claim notebook.trench(:own(id)) is some(:own(survey))
+    and walls.soil_at(find.at, survey.wall())?.layer == find.layer
+}
+
+// And each layer that one of its stories lays is on that trench's sheet.
+pub proof fn layers_are_known(notebook: Notebook, id: Int, story: Story, clip: Clip, layer: Layer) {
+  require notebook.stories_of(:own(id)).has(story) and story.account.clips.has(clip)
+  require clip.work == :silt(layer) or clip.work == :bank(layer)
+  claim notebook.trench(:own(id)) is some(:own(survey))
+    and any stratum in survey.strata { layer == :own(stratum.id) }
 }
 
 // No two stories share an id, so a change to one never reaches another. As a claim on the type,

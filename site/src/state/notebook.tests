@@ -1,7 +1,6 @@
 import json
 import ../rules/measures { Point }
 import ../rules/surveys { bell, level, north_cut, north_cut_story }
-import ../rules/walls
 
 // With so few to choose from, steps often name the same find, or one that differs in a single way.
 data Pick { trench: Invented, is_ring: Bool, is_late: Bool }
