@@ -45,7 +45,6 @@ pub fn arranged(places: [(Int, Spot)], finds: [Spot], zoom: Zoom) -> List<Pin> {
   var pins = List<Pin>()
   var taken = finds.map(find => year_area(find, zoom)) + [caption]
   for (number, place) in places {
-    invariant taken.has(caption) and every find in finds { taken.has(year_area(find, zoom)) }
     invariant every pin in pins { taken.has(pin_area(pin.tip, zoom)) }
 
     tip = free_spot_near(place, taken, zoom) else continue

@@ -123,6 +123,7 @@ pub fn touches_in(wall: [Column]) -> List<Touch> {
 
   var touches = List<Touch>()
   for index, column in wall {
+    // The touches so far have the length, and each contact, of the columns and patches so far.
     invariant every contact: Contact {
       length_among(touches, contact) == length_in_first(index, wall, contact)
     }
