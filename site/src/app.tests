@@ -1,4 +1,5 @@
 import test_tabs { css, open_tab, role, wait }
+import ./entering
 import ./reading { has_bed, open_story, rows, select, year }
 
 with test_tabs
@@ -78,6 +79,14 @@ test "editing goes on when the browser's storage is full" {
 test "random use never breaks the page" {
   set_time_limit(120s)
   open_tab("/").run_random_steps(80)
+}
+
+test "random use never breaks a measured trench, or its sheet" {
+  set_time_limit(120s)
+  is_editing = each(false, true)
+  tab = entering.with_story_and_bell()
+  if is_editing { tab.click("Edit trench") }
+  tab.run_random_steps(40)
 }
 
 test "a clip and the playhead are drawn at their years, and soil in its layer's color" {

@@ -1,7 +1,10 @@
+import ../rules/clips { Clip }
 import ../rules/contacts { Contact, Pair }
 import ../rules/sketches { Sketch, built, flat, pond }
+import ../rules/surveys { Plan }
 import ../rules/verdict
 import ../trenches/invented { Invented }
+import ../rules/walls
 
 test "a reversed pair is marked where the story has it, and where the wall does" {
   record = Record(built(pond()[..2]).columns, [])
@@ -71,4 +74,34 @@ test "a missing cover whose contacts are all doubtful is flagged at the find tha
   story = built(pond()[..1])
   expect verdict.problems_with(story, record) == [:missing(:gray_silt)]
   expect places_of(:missing(:gray_silt), 1, story, record).flag == find.at
+}
+
+test "every problem has a place on a measured wall, whatever is doubted" (
+  plan: Plan,
+  sketches: List<Sketch>,
+  doubts: List<Bool>,
+) {
+  wall = plan.survey().wall()
+  listed = Record(wall, []).contacts
+  doubted = listed.filter(contact => doubts.get(listed.find(contact) else 0) == true)
+  finds = wall[wall.size / 2].patches.map(patch => Find {
+    name: "Coin",
+    layer: patch.layer,
+    at: Point.nearest(wall.size / 2 * 100, patch.bottom),
+    made: 900,
+  })
+
+  record = Record(wall, finds, doubted: doubted)
+  clips = sketches.map(sketch => Clip {
+    ..sketch.clip(),
+    work: sketch.clip().work.laying(:own(sketch.layer)),
+  })
+
+  story = Section.finished(walls.bedrock_of(wall), clips)
+  for problem in verdict.problems_with(story, record) {
+    places = places_of(problem, 1, story, record)
+    expect places.flag.x <= plan.length
+    expect places.wanted.all(touch => not doubted.has(touch.contact()))
+    expect blame.culprits(problem, story, record).all(clip => clip < clips.size)
+  }
 }
