@@ -19,7 +19,7 @@ pub type Flaw =
   | damaged
 
 pub fn flaw_in_name(name: Str) -> NameFlaw? {
-  if unicode.trim(name).is_empty() { return :blank }
+  if name.is_blank() { return :blank }
   if name.char_count() > longest_name { :too_long } else { none }
 }
 

@@ -12,6 +12,7 @@ test "a name or a title has 1 to 40 characters, however many bytes those take" {
   cases: [(Text, NameFlaw?)] = [
     ("", :blank),
     (" \u{a0}", :blank),
+    ("\u{200b}", :blank),
     ("A", none),
     ("é".repeat(40), none),
     ("e".repeat(41), :too_long),

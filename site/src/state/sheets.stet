@@ -62,7 +62,7 @@ pub fn Sheet.set_mark(edit self, contact: Contact, is_doubtful: Bool?) {
 // A layer that has no name yet goes by its number.
 pub fn Sheet.name_at(self, position: Size) -> Text {
   name = unicode.trim(@layers[position].name)
-  if name.is_empty() { "Layer {position + 1}" } else { "{name}" }
+  if name.is_blank() { "Layer {position + 1}" } else { "{name}" }
 }
 
 // As much as can be drawn so far, which is nothing until there's a bedrock. Bad rows are left out.
