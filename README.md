@@ -12,9 +12,10 @@ against the recorded contacts and dated finds, and points to the clips that cont
   wall, and *Compare* hatches what differs.
 - **The Story menu** starts a story from bare rock, downloads one for a friend, or shows one that
   fits. *Record a find* adds evidence of your own. The `?` key opens the help.
+- **New trench** takes a wall that you measured yourself, to argue about in the same way.
 
-There are three trenches, each with three rival stories. The site and its finds are invented. Your
-work is saved in the browser, and there's no server.
+The page comes with three trenches, each with three rival stories. Those and their finds are
+invented, and can't be changed. Your work is saved in the browser, and there's no server.
 
 The page is written in Stet, whose pages are experimental. It has only been tried in Chromium.
 
@@ -71,11 +72,13 @@ layer has a name, a color, a texture and the line of its top.
   or if another tab has changed the trench since the sheet was opened. A renamed or reordered layer
   keeps its clips, finds and marks. Creating, editing and deleting are each one Undo.
 - **Download saves the whole trench,** with its marks, finds and stories. Opening that file adds a
-  new trench. A file that breaks any of these rules is refused whole.
+  new trench. A file that breaks any of these rules is refused whole, and so is one with no story,
+  an untitled story, a find that's listed twice, or a mark on a contact that its wall lacks.
 
 ## The rules, and what's proved
 
-The proofs hold for any clips and any year. They are about the model, and not what is drawn from it.
+The proofs hold for any clips, any year and any bedrock, so in every trench. They are about the
+model, and not what is drawn from it.
 
 1. **A cut removes only material that already existed.** Proved: all the soil that's lost was laid
    in an earlier year than the cut that took it, and that cut was a channel or wear clip which was
@@ -97,31 +100,45 @@ The proofs hold for any clips and any year. They are about the model, and not wh
   past its line.
 - **Faces.** A face is dug or worn just if a cut came down to it. The latest such cut was a channel
   if it's dug, and wear if it's worn.
-- **The record** lists each contact of its wall once, and no other.
+- **A measured wall** has a column for each 10 cm of its bedrock. Each line's height there is
+  straight between its rows, to the nearest millimeter, with the face of the last row at or before
+  it. Each layer fills from the ground up to its line, unless that's under 2 cm, and there's no
+  other soil.
+- **The record** lists each contact of its wall once, as firm or doubtful, and no other. On a
+  measured wall, a contact is doubtful just if it's marked so, or is unmarked and under 0.3 m.
 - **The bedrock.** No story passes with a meter of a layer on the rock, unless the wall has that
   layer on the rock too.
 - **The verdict.** A story passes just when every find had time to get into its layer, every buried
-  find is covered, the story has every contact of the wall and none the other way up, and any other
-  contact is under a meter long. Every contradiction that's reported is true of the story, and a
-  longer unrecorded contact is always reported: by itself, as a wrong face, or as a pair that's
-  upside down.
+  find is covered, the story has every firm contact of the wall and none of those the other way up,
+  and any contact that the wall lacks is under a meter long. Every contradiction that's reported is
+  true of the story, and a longer unrecorded contact is always reported: by itself, as a wrong face,
+  or as a pair that's upside down. A doubtful contact is never reported as unrecorded.
 - **Uncovered finds.** A buried find that had time to get in, and is left bare, is always reported:
   with the wall's next layer above it, or as that layer being missing. It points to the clip that
   laid its soil, every clip that lays that next layer, any cut that took a cover off that soil, and
   no other clip.
 - **Blame.** A missing layer, a find with no soil, and two layers that never meet all point to every
   clip that lays those layers. The last also points to any clip that parts the two along a quarter
-  of their recorded contact, by lying between them, by cutting one away, or by lying against one
+  of their firm contact, by lying between them, by cutting one away, or by lying against one
   where the other was never laid. The same goes for a layer that never meets the bedrock.
 - **A typed year** becomes that end of its clip, to the nearest step that the timeline allows.
 - **The notebook.** Each trench keeps at least one story. Adding or removing a find changes no other
   find and no story. No two stories have the same id, even in a notebook that was saved that way,
   and Undo frees no id. Changing or deleting one story leaves the rest alone.
+- **Your own trenches.** In every notebook, however it was edited, undone or read, each find of a
+  measured trench lies in its own layer on that wall, and each deposit lays one of that trench's
+  layers. A new or edited trench is accepted just if no flaw is found in its survey, and all its
+  finds and stories stand on it. A refusal changes nothing. An edit changes no story, find or other
+  trench, and is refused if its trench has changed meanwhile. Deleting a trench takes its stories
+  and finds, and no others.
+- **Pins.** The boxes that are set aside for the pins don't overlap each other, or those for the
+  years. That the drawing keeps inside them, and that each pin finds room, are only tested.
 
-**Where the proofs stop.** They take the height of a clip's line in each column, and of the bedrock,
-as given. They're about calls that return, so they don't rule out a panic, though indexes and ranges
-that aren't proved safe are checked at run time. So is whatever is read from a story file or the
-browser's storage: its years, places and number of clips, and that each trench has a story.
+**Where the proofs stop.** They take the height of a clip's line in each column, and of the invented
+bedrock, as given. They're about calls that return, so they don't rule out a panic, though indexes
+and ranges that aren't proved safe are checked at run time. So is whatever is read from a file or
+the browser's storage: its years, places, rows and number of clips, that each trench has a story,
+and that a measured trench's finds are in their layers.
 
 **These are only tested:**
 
@@ -134,25 +151,35 @@ browser's storage: its years, places and number of clips, and that each trench h
 - The rest of the blame, such as the cuts that could have made a face or that reached the rock, and
   that no other clip is blamed. In each trench, one clip that's moved in time or is the wrong kind
   of cut gets blamed.
-- That each trench's own story passes, and the areas and the percentage.
+- That each invented trench's own story passes, and the areas and the percentage.
+- Reading a line from typed rows, and finding a survey's flaws: its names, a layer with no soil, and
+  stray marks. That a mark goes with its contact, and that a renamed or moved layer keeps its id.
+- That a find in an invented trench lies in its layer. The dialog takes the layer from the wall, and
+  a notebook that was edited by hand isn't checked for that.
 - That the page gives the rules the open story, its finished wall and all of its trench's finds.
 - All that the page draws and says, and dragging, Undo, saving and reading back, two tabs at once
-  and story files.
+  and story and trench files.
 
 ## Other things that you'd notice
 
-- Time runs from 700 to 1700 in steps of five years. The wall is 24 m long, in columns that are
-  10 cm apart, and its heights are drawn 1.6 times too large.
+- Time runs from 700 to 1700 in steps of five years. A wall is in columns that are 10 cm apart, and
+  is stretched to fill the picture. So heights are drawn 1.6 times too large on the invented walls,
+  which are 24 m long, and too small on a wall of under 15 m.
+- A handle whose end of the line is past the wall's end waits at the picture's edge.
+- A pin that would hide another, or a year, stands aside on a thread. If the picture is full, the
+  last pins only show when their contradiction is singled out.
+- A channel whose name has the word "flood" is shown as water, with no laborers. It cuts like any
+  other.
 - A deposit builds up to its line, and a cut goes down to its line. If the ground is already past
   the line, the clip does nothing. Bedrock isn't soil, and can't be cut.
 - Clips can overlap. Within a step the cuts go first, and then the deposits, in the order in which
   they were added. So two deposits that run together are interleaved.
 - A contact also records whether the lower layer's face was undisturbed, dug or worn.
 - The percentage of the wall that a story matches is for interest, and isn't part of the verdict.
-- A story holds up to 40 clips. Its file doesn't carry your own finds, and those can rule out even
-  the trench's own story.
+- A story holds up to 40 clips. In an invented trench, its file doesn't carry your own finds, and
+  those can rule out even the trench's own story.
 - A change in another tab clears this tab's Undo. A tab that slept through one catches up at its
-  next edit, and refuses that edit if the same story was changed.
+  next edit, and refuses that edit if the same story, or its trench, was changed.
 - A field is saved on Enter or when it's left, and a clip's name when the page closes too. A click
   that leaves a field saves it, and then acts on what was pressed. If the entry removes the
   contradiction that was pressed, none is singled out.
@@ -166,16 +193,19 @@ browser's storage: its years, places and number of clips, and that each trench h
 
 | In site/src | |
 |-|-|
-| rules/ | The model and its claims. Start at clips, and go on to column, section, finds and verdict. For its tests, sketches generates clips, and grains is the slow model. |
-| trenches/ | The three trenches, with their finds and stories. |
+| rules/ | The model and its claims. Start at clips, and go on to column, section, finds and verdict. A measured trench is in survey, profiles, rows and flaws. For the tests, sketches generates clips, surveys generates trenches, and grains is the slow model. |
+| trenches/ | The three invented trenches, with their finds and stories, and what any trench gives the page. |
 | drawing/, wording/ | Plain functions from a section to SVG paths and to sentences. |
-| state/ | The saved notebook, the selection and its drag, the playhead and the shortcuts. |
+| state/ | The saved notebook, the sheet, files, the selection and its drag, the playhead and the shortcuts. |
 | views/ | The markup, with a style sheet beside each file that needs one. |
 
 The page uses Stet's look, icons, tabs, menus, dialogs, toasts, tooltips, shortcuts, file button,
-data table and undo. It leaves these parts:
+data table, sortable list and undo. It leaves these parts:
 
-- **extra/sortable** puts rows in order, but a clip has a year and a length, and can overlap another.
+- **extra/sortable** orders the sheet's layers, but not the clips, which have a year and a length,
+  and can overlap.
+- **extra/data_table/grid** edits cells in rows that are already there. A line is typed or pasted as
+  text, with any of three separators, and a refused one has to stay as it was typed.
 - **widgets/range_slider** has two thumbs, but no way to move the whole range, or to cancel a drag.
 - **extra/zoomable** takes drags and the arrow keys for panning, and the wall needs its drags for
   the clips' lines.
