@@ -11,7 +11,14 @@ test "a pin stands on its place, or else in the nearest spot that's free" {
   expect tips([Spot { x: 60, y: 60 }]) == [(60, 140)]
 }
 
-test "eighty pins on one place all find room, even on a phone" (at: Point, zoom: Zoom) {
+// On a phone, at least 162 spots are clear of the caption, and a pin rules out three at most.
+test "54 pins on one place all find room, even on a phone" (at: Point, zoom: Zoom) {
   place = spot_of(at, Scale { length: 24_000 })
-  expect arranged(List.filled_by(80, number => (number, place)), [], zoom).size == 80
+  expect arranged(List.filled_by(54, number => (number, place)), [], zoom).size == 54
+}
+
+test "when a phone's picture is full, it's the last pins that are left out" {
+  place = spot_of(Point { x: 0, height: 907 }, Scale { length: 24_000 })
+  standing = arranged(List.filled_by(80, number => (number, place)), [], :phone)
+  expect standing.map(pin => pin.number) == List.filled_by(76, number => number)
 }
