@@ -11,7 +11,8 @@ against the recorded contacts and dated finds, and points to the clips that cont
 - **Click a contradiction** to single out its place and its clips. *As found* shows the recorded
   wall, and *Compare* hatches what differs.
 - **The Story menu** starts a story from bare rock, downloads one for a friend, or shows one that
-  fits. *Record a find* adds evidence of your own. The `?` key opens the help.
+  fits. The `?` key opens the help.
+- **Record a find** adds evidence of your own, and *Paste finds* adds it from a spreadsheet.
 - **New trench** takes a wall that you measured yourself, to argue about in the same way.
 
 The page comes with three trenches, each with three rival stories. Those and their finds are
@@ -74,6 +75,27 @@ layer has a name, a color, a texture and the line of its top.
 - **Download saves the whole trench,** with its marks, finds and stories. Opening that file adds a
   new trench. A file that breaks any of these rules is refused whole, and so is one with no story,
   an untitled story, a find that's listed twice, or a mark on a contact that its wall lacks.
+
+## Pasting finds
+
+*Paste finds* takes 1 to 250 rows of a register, in any trench. A paste adds all of its new finds or
+none, and is one Undo. It changes no wall, story or find that was already there.
+
+- **A row has five cells:** what was found (1 to 40 characters), the earliest year it was made (1 to
+  1700), its layer, meters along and height. The layer is one of this trench's, by name, ignoring
+  case. Meters are read as on the sheet, to the millimeter.
+- **A row with a tab is split at tabs,** and any other at commas. Spaces around a cell are dropped,
+  and quotes mean nothing special. A row with nothing in any cell is blank. It's skipped, and isn't
+  one of the 250, but counts when a message numbers the rows.
+- **The place has to be in the row's layer,** on the recorded wall. The ticket doesn't say so, but
+  no find may lie outside its layer, and the page won't guess which of the two is wrong. The nearest
+  10 cm column is judged, and a height on a boundary belongs to what's above it.
+- **A find that's already recorded is skipped,** and so is one that an earlier row gave. Both count
+  as "already recorded", and toward the 250. Two finds are the same if they have the same name,
+  letter for letter, and the same year, layer and place. So a row that's been corrected is a new
+  find, and the old one stays until it's removed. A paste that adds nothing makes no step to undo.
+- **If any row can't be recorded, nothing is added.** The box keeps its text, and the message names
+  the first such row and says why.
 
 ## The rules, and what's proved
 
@@ -166,6 +188,10 @@ and that a measured trench's finds are in their layers.
   is stretched to fill the picture. So heights are drawn 1.6 times too large on the invented walls,
   which are 24 m long, and too small on a wall of under 15 m.
 - A handle whose end of the line is past the wall's end waits at the picture's edge.
+- Going from the latest find to the earliest, a year that would overlap one already shown is left
+  out. Every find keeps its marker.
+- In a sentence, a layer's name is in lower case, unless it has a capital after its first character,
+  as "SU 104" and "104B" do.
 - A pin that would hide another, or a year, stands aside on a thread. If the picture is full, the
   last pins only show when their contradiction is singled out.
 - A channel whose name has the word "flood" is shown as water, with no laborers. It cuts like any
