@@ -65,7 +65,7 @@ fn next_row(cells: [Str], before: [Row], owner: Owner) -> Row {
 }
 
 // A spreadsheet may give any number of decimals.
-fn millimeters(meters: Str, most: Int) -> Int? {
+pub fn millimeters(meters: Str, most: Int) -> Int? {
   length = (try meters.to_float()) * 1000.0
   if 0.0 <= length <= F64(most) { length.round().to_int() } else { none }
 }
