@@ -1,7 +1,7 @@
 // A trench is one of the three invented ones, or one that a visitor has measured.
 import ./invented { Invented }
 import ../rules/layers { Layer }
-import ../rules/legends { Legend }
+import ../rules/legends { Entry, Legend }
 import ../rules/survey { Survey }
 import ../rules/verdict { Record }
 
@@ -29,6 +29,12 @@ pub fn Trench.legend(self) -> Legend {
     :invented(_) => legends.invented
     :own(survey) => survey.legend()
   }
+}
+
+// The invented trenches share a legend, which names layers that this one may lack.
+pub fn Trench.entries(self) -> List<Entry> {
+  present = @layers()
+  @legend().entries.filter(entry => present.has(entry.layer))
 }
 
 // The layers in this trench's wall, from the oldest to the newest.
