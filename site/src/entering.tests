@@ -71,6 +71,12 @@ pub fn with_story_and_bell() -> BrowserTab {
   tab
 }
 
+pub fn paste_rows(tab: BrowserTab, rows: [Str]) {
+  tab.click("Paste finds")
+  tab.type("Rows from your register", rows.join("\n"))
+  tab.click("Add to the record")
+}
+
 // Each contact on the open sheet, with its length and whether it's firm.
 pub fn sheet_contacts(tab: BrowserTab) -> List<Text> {
   cells = tab.texts(css("dialog tbody td:not(:has(select))"))

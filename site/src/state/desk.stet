@@ -4,7 +4,7 @@ import json { Json }
 import storage
 import extra/undo
 import widgets/toasts
-import ./notebook { Notebook, OwnTrench }
+import ./notebook { Notebook, OwnTrench, Tally }
 import ../rules/finds { Find }
 import ../rules/survey { Survey }
 import ../trenches/authoring { Account }
@@ -129,20 +129,28 @@ pub fn add_find(find: Find) -> Bool {
   true
 }
 
+// Returns none, and changes nothing, if the wall has been changed elsewhere since it was shown.
+pub fn paste_finds(register: Str) -> Tally? {
+  if not is_trench_current() { return none }
+  to = @trench_id
+  change(notebook => notebook.paste(to, register))
+}
+
 pub fn remove_find(find: Find) {
   from = @trench_id
   change(notebook => notebook.remove_find(from, find))
 }
 
 // Makes a change as one step that can be undone, unless it changes nothing.
-fn change<E>(make_change: pure fn(edit Notebook) fails E) fails E {
+fn change<R: Owned, E>(make_change: pure fn(edit Notebook) -> R fails E) -> R fails E {
   catch_up()
   before = version()
   place = Bookmark { trench: @trench_id, story: @story.id }
-  @saved.change(notebook => make_change(edit notebook))
-  if @saved.value == before.notebook { return }
+  outcome = @saved.change(notebook => make_change(edit notebook))
+  if @saved.value == before.notebook { return outcome }
   @history.record(before)
   @changed_in = place
+  outcome
 }
 
 fn version() -> Version { Version { notebook: @saved.value, changed_in: @changed_in } }

@@ -1,6 +1,7 @@
 import test_tabs { BrowserTab, css, open_tab, role }
 import ../entering {
-  clay_line, complaint, edit_field, open_trench_title, type_bell, type_line, with_north_cut,
+  clay_line, complaint, edit_field, open_trench_title, paste_rows, type_bell, type_line,
+  with_north_cut,
 }
 import ../reading { add_clip, in_clip, open_title, rows, select, story_titles, use_story_menu }
 
@@ -59,7 +60,17 @@ test "edits that couldn't be saved aren't taken for a tab that's out of date" {
 }
 
 // Each way in which the page writes to the notebook.
-type Deed = nudge | new_clip | rename | duplicate | delete | record | forget | go_back | go_forward
+type Deed =
+  | nudge
+  | new_clip
+  | rename
+  | duplicate
+  | delete
+  | record
+  | paste
+  | forget
+  | go_back
+  | go_forward
 
 fn record_find(tab: BrowserTab, name: Str) {
   tab.click("Record a find")
@@ -81,6 +92,7 @@ fn Deed.carry_out(self, tab: BrowserTab) {
     :duplicate => use_story_menu(tab, "Make a copy")
     :delete => use_story_menu(tab, "Delete")
     :record => record_find(tab, "Button")
+    :paste => paste_rows(tab, ["Iron key, 1250, Gray silt, 2, 1.8"])
     :forget => tab.click("Remove Ring")
     :go_back => tab.click("Undo")
     :go_forward => tab.click("Redo")
@@ -224,4 +236,46 @@ test "a tab that was asleep doesn't add to a trench that has changed, or delete 
 
   expect tab.is_visible("Another tab has changed this trench. Look it over, and try again.")
   expect tab.stored(:local, "notebook") == theirs and tab.is_disabled("Undo")
+}
+
+const bell_row = "Bronze bell, 1150, Ditch fill, 6, 1.2"
+
+test "two tabs that paste from one register record each find once" {
+  (first, second) = two_tabs()
+  first.click("Paste finds")
+  first.type("Rows from your register", "{bell_row}\nPipe, 1620, Topsoil, 10, 2.2")
+  paste_rows(second, [bell_row, "Bead, 850, Blue clay, 2, 1"])
+  first.click("Add to the record")
+  expect first.is_visible("1 find added, 1 already recorded")
+  expect second.texts(css(".find-name")) == ["Pipe", "Bronze bell", "Bead"]
+  first.click("Undo")
+  expect second.texts(css(".find-name")) == ["Bronze bell", "Bead"] and first.is_disabled("Undo")
+}
+
+test "a tab that was asleep skips the finds that were recorded meanwhile" {
+  tab = with_north_cut()
+  paste_rows(tab, [bell_row.replace("Bronze", "Iron")])
+  replace_unheard(tab, "Iron bell", "Bronze bell")
+  paste_rows(tab, [bell_row])
+  expect tab.is_visible("0 finds added, 1 already recorded")
+  expect tab.texts(css(".find-name")) == ["Bronze bell"]
+}
+
+test "a tab that was asleep doesn't paste onto a wall that has changed, and keeps the rows" {
+  tab = with_north_cut()
+  replace_unheard(tab, `"height":900`, `"height":1300`)
+  theirs = tab.stored(:local, "notebook")
+  paste_rows(tab, [bell_row])
+  expect tab.is_visible("Another tab has changed this trench. Look it over, and try again.")
+  tab.click("Add to the record")
+  expect complaint(tab).ends_with("The wall has the blue clay there.")
+  expect tab.stored(:local, "notebook") == theirs
+}
+
+test "rows that are being pasted don't go to another trench when their own is deleted" {
+  (first, second) = two_tabs()
+  first.click("Paste finds")
+  expect first.is_visible("Add to the record")
+  second.click("Delete trench")
+  expect not first.is_visible("Add to the record") and open_trench_title(first) == "The east bank"
 }

@@ -58,6 +58,7 @@ view Evidence() {
       <li>
         "A ◆ is a find, with the earliest year in which it could have been made. Its soil must not have been sealed by another layer before then. If the wall has it buried, the story has to end with it covered."
       </li>
+      <li>"Add your own with Record a find, or from a spreadsheet with Paste finds."</li>
       <li>
         "A contact is where one layer lies directly on another, or on the bedrock. The story needs every recorded one, the right way up, and no others of {names.meters(least_noticed)} or more."
       </li>

@@ -15,7 +15,8 @@ section {
   border-radius: 0.7rem;
   background: var(--card);
 }
-header { display: flex; align-items: center; justify-content: space-between; gap: 1rem }
+header { display: flex; flex-wrap: wrap; align-items: center; gap: 0.5rem 1rem }
+hgroup { flex: 1 1 14rem }
 h2 { font-family: var(--font-heading); font-size: 1.25rem }
 hgroup p { margin: 0; font-size: 0.87rem; color: var(--muted-foreground) }
 
@@ -29,7 +30,7 @@ hgroup p { margin: 0; font-size: 0.87rem; color: var(--muted-foreground) }
 }
 .against { color: var(--wrong); font-weight: 600 }
 .find-name { display: flex; align-items: center; gap: 0.3rem }
-header button { flex: none }
+.adding { display: flex; flex-wrap: wrap; gap: 0.5rem }
 
 @media (width >= 48rem) {
   section :global(td) { height: 2.2rem; padding-block: 0.25rem; font-size: 0.9rem }

@@ -2,6 +2,7 @@
 import icons { Icon }
 import extra/data_table { column }
 import ./find_dialog { FindDialog }
+import ./paste_dialog { PasteDialog }
 import ../rules/contacts
 import ../state/desk
 import ../state/evidence
@@ -17,8 +18,9 @@ pub view RecordTables() {
 }
 
 view FindTable() {
-  // The trench that a find is being recorded in. Another tab may delete it meanwhile.
+  // The trench that finds are being recorded in. Another tab may delete it meanwhile.
   var adding_to: TrenchId? = none
+  var pasting_into: TrenchId? = none
 
   live rows = record.find_rows(evidence.record, evidence.finished, desk.legend)
   live table = data_table.table(
@@ -37,9 +39,14 @@ view FindTable() {
         <h2>"Dated finds"</h2>
         <p>"A layer can’t have been sealed before something inside it was made."</p>
       </hgroup>
-      <button on.click={@adding_to = desk.trench_id}>
-        <Icon name={icons.plus}/>"Record a find"
-      </button>
+      <div class="adding">
+        <button on.click={@adding_to = desk.trench_id}>
+          <Icon name={icons.plus}/>"Record a find"
+        </button>
+        <button on.click={@pasting_into = desk.trench_id}>
+          <Icon name={icons.clipboard_paste}/>"Paste finds"
+        </button>
+      </div>
     </header>
     <data_table.Table
       table={@table}
@@ -57,6 +64,7 @@ view FindTable() {
     </data_table.Table>
     if @table.page_count > 1 { <data_table.Footer table={@table}/> }
     if @adding_to == desk.trench_id { <FindDialog on.close={@adding_to = none}/> }
+    if @pasting_into == desk.trench_id { <PasteDialog on.close={@pasting_into = none}/> }
   </section>
 }
 

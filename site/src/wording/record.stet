@@ -7,6 +7,7 @@ import ../rules/legends { Legend }
 import ../rules/section { Section }
 import ../rules/survey { Survey }
 import ../rules/verdict { Record }
+import ../state/notebook { Tally }
 
 pub data FindRow { position: Size, name: Text, layer: Text, made: Int, verdict: Text, agrees: Bool }
 pub FindRow is fields.Fields
@@ -92,6 +93,11 @@ fn verdict_on(fit: Fit) -> Text {
     :other_face(face) => "Face is {names.condition(face)}"
     :apart => "Never meet"
   }
+}
+
+pub fn pasted(tally: Tally) -> Text {
+  added = "{tally.added.with_noun("find", "finds")} added"
+  if tally.skipped == 0 { added } else { "{added}, {tally.skipped} already recorded" }
 }
 
 // What a story that fits has got right.

@@ -1,7 +1,11 @@
-// Says why a trench wasn't saved.
+// Says why a trench wasn't saved, or a register's finds weren't added.
 import ./names
+import ../rules/finds { first_find_year }
 import ../rules/flaws { Flaw, longest_name }
+import ../rules/legends { Legend }
+import ../rules/measures { last_year }
 import ../rules/profiles { max_rows }
+import ../rules/register { RegisterFault }
 import ../rules/rows { LineFault, RowFault }
 import ../rules/survey { Survey }
 import ../state/notebook { Refusal }
@@ -23,6 +27,30 @@ fn of_row(fault: RowFault) -> Text {
     :one_too_many => "a line has {max_rows} rows at most."
     :late_start => "it must start at 0 m along."
     :early_end => "it must end at 2 m along or more."
+  }
+}
+
+pub fn of_register(fault: RegisterFault, legend: Legend) -> Text {
+  match fault {
+    :empty => "Paste at least one row."
+    :in_row(number, wrong) => "Row {number}: {of_register_row(wrong, legend)}"
+  }
+}
+
+fn of_register_row(fault: register.RowFault, legend: Legend) -> Text {
+  match fault {
+    :wrong_shape => "a row has five cells: what was found, its year, its layer, meters along and height."
+    :bad_name(:blank) => "say what was found."
+    :bad_name(:too_long) => "the find’s name is over {longest_name} characters."
+    :bad_year => "give a year from {first_find_year} to {last_year}."
+    :unknown_layer => "this trench has no layer of that name."
+    :bad_distance => of_row(:bad_distance)
+    :bad_height => of_row(:bad_height)
+    :misplaced(named, there) => {
+      found: Text = if there is none { "no soil" } else { names.soil(there, legend) }
+      "that place isn’t in {names.soil(named, legend)}. The wall has {found} there."
+    }
+    :one_too_many => "a paste has {register.max_rows} rows at most."
   }
 }
 

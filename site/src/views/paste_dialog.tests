@@ -1,0 +1,142 @@
+import test_tabs { BrowserTab, css, open_tab }
+import ../entering { complaint, paste_rows, with_north_cut, with_story }
+import ../reading { culprits, headlines, use_story_menu }
+
+with test_tabs
+
+const three_rows = """
+  Bronze bell, 1150, Ditch fill, 6, 1.2
+  Glass bead, 850, blue clay, 2.35, 1.04
+  Clay pipe, 1620, TOPSOIL, 10, 2.2
+  """
+
+const listed: List<Text> = [
+  "Clay pipe Topsoil 1620 Never sealed",
+  "Bronze bell Ditch fill 1150 Sealed in 1200",
+  "Glass bead Blue clay 850 Sealed in 1200",
+]
+
+fn finds(tab: BrowserTab) -> List<Text> { tab.texts(css("#finds tbody tr:has(.find-name)")) }
+
+fn fits(tab: BrowserTab) -> Bool { tab.is_visible("This story fits the evidence") }
+
+test "a register's finds are added and judged, as one Undo" {
+  set_time_limit(120s)
+  tab = with_story()
+  paste_rows(tab, [three_rows])
+  expect tab.is_visible("3 finds added") and not tab.is_visible("Add to the record")
+  expect finds(tab) == listed and fits(tab)
+  tab.click("Undo")
+  expect finds(tab) == [] and fits(tab)
+  tab.click("Redo")
+  expect finds(tab) == listed
+}
+
+test "pasting a register again adds only what's new in it, once" {
+  set_time_limit(120s)
+  tab = with_story()
+  paste_rows(tab, [three_rows])
+  nail = "Iron nail, 1040, Blue clay, 6, 0.7"
+  paste_rows(tab, [three_rows, nail, nail])
+  expect tab.is_visible("1 find added, 4 already recorded")
+  expect headlines(tab) == ["Blue clay is sealed 40 years too soon"]
+  expect culprits(tab) == ["Blue clay settles", "Ditch fill settles"]
+  tab.click("Remove Iron nail")
+  expect finds(tab) == listed and fits(tab)
+}
+
+test "a find is the same to the millimeter, here and in a friend's copy of the trench" {
+  set_time_limit(120s)
+  jar = "Jar, rim sherd\t1100\tDitch fill\t5.5\t1.3"
+  mine = with_story()
+  paste_rows(mine, ["{jar}004"])
+  expect mine.is_visible("1 find added")
+  expect finds(mine) == ["Jar, rim sherd Ditch fill 1100 Sealed in 1200"]
+  paste_rows(mine, [jar])
+  expect mine.is_visible("0 finds added, 1 already recorded")
+  mine.click("Undo")
+  expect finds(mine) == []
+  mine.click("Redo")
+
+  use_story_menu(mine, "Download")
+  theirs = open_tab("/", browser: "friend")
+  theirs.add_file("cut.json", "application/json", mine.downloads()[0].text().bytes)
+  theirs.type(css("input[type=file]"), "cut.json")
+  expect finds(theirs) == finds(mine)
+  paste_rows(theirs, [jar])
+  expect theirs.is_visible("0 finds added, 1 already recorded") and finds(theirs) == finds(mine)
+}
+
+test "one bad row keeps them all out, and stays in the box to be mended" {
+  set_time_limit(120s)
+  tab = with_story()
+  saved = tab.stored(:local, "notebook")
+  paste_rows(tab, [])
+  expect complaint(tab) == "Paste at least one row."
+  for (row, why) in [
+    (
+      "Coin, 900, Blue clay, 2",
+      "a row has five cells: what was found, its year, its layer, meters along and height.",
+    ),
+    (", 900, Blue clay, 2, 1", "say what was found."),
+    ("{"x".repeat(41)}, 900, Blue clay, 2, 1", "the find’s name is over 40 characters."),
+    ("Coin, 1701, Blue clay, 2, 1", "give a year from 1 to 1700."),
+    ("Coin, 900, Granite, 2, 1", "this trench has no layer of that name."),
+    ("Coin, 900, Blue clay, two, 1", "meters along must be a number from 0 to 24."),
+    ("Coin, 900, Blue clay, 2, 6", "the height must be a number from 0 to 5."),
+    (
+      "Coin, 900, Blue clay, 2, 2",
+      "that place isn’t in the blue clay. The wall has the topsoil there.",
+    ),
+    (
+      "Coin, 900, Blue clay, 13, 1",
+      "that place isn’t in the blue clay. The wall has no soil there.",
+    ),
+  ] {
+    text = "{three_rows}\n\n{row}"
+    tab.type("Rows from your register", text)
+    expect complaint(tab) == ""
+    tab.click("Add to the record")
+    expect complaint(tab) == "Row 5: {why}" and tab.value("Rows from your register") == text
+    expect finds(tab) == [] and tab.stored(:local, "notebook") == saved
+  }
+
+  tab.type("Rows from your register", three_rows)
+  tab.click("Add to the record")
+  expect finds(tab) == listed
+}
+
+test "an invented trench takes pasted finds beside its own, and keeps them" {
+  set_time_limit(120s)
+  tab = open_tab("/")
+  tab.click("The sluice")
+  in_sluice = finds(tab)
+  tab.click("The east bank")
+  use_story_menu(tab, "Show a story that fits")
+  paste_rows(tab, [
+    "Iron key, 1250, Gray silt, 2, 1.8",
+    "Celadon dish, 1220, Channel sand, 6.2, 1.7",
+    "Shell bangle, 900, Marsh clay, 12, 0.9",
+  ])
+  expect tab.is_visible("2 finds added, 1 already recorded")
+  for _ in 0..2 {
+    expect headlines(tab) == ["Gray silt is sealed 60 years too soon"]
+    expect finds(tab).size == 8 and finds(tab).has("Shell bangle Marsh clay 900 Sealed in 910")
+    expect tab.is_visible("Remove Iron key") and not tab.is_visible("Remove Celadon dish")
+    tab.reload()
+  }
+
+  tab.click("The sluice")
+  expect finds(tab) == in_sluice
+}
+
+test "the box names the trench's own layers, and fits a phone" {
+  tab = open_tab("/")
+  tab.resize(320, 640)
+  expect not tab.overflows_horizontally(css("html"))
+  tab.click("Paste finds")
+  expect not tab.overflows_horizontally(css("dialog"))
+  expect tab.is_visible(
+    "This trench’s layers: Marsh clay, First bank, Gray silt, Channel sand, Second bank, Brown silt."
+  )
+}
