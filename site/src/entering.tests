@@ -71,9 +71,9 @@ pub fn with_story_and_bell() -> BrowserTab {
   tab
 }
 
-pub fn paste_rows(tab: BrowserTab, rows: [Str]) {
+pub fn paste_rows(tab: BrowserTab, rows: List<Text>) {
   tab.click("Paste finds")
-  tab.type("Rows from your register", rows.join("\n"))
+  tab.paste("Rows from your register", rows.join("\n"))
   tab.click("Add to the record")
 }
 

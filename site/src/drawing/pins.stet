@@ -1,12 +1,16 @@
-// Stands the contradictions' pins where none hides another, or a year. All this is in the picture's
-// own units.
+// Leaves out the finds' years that would overlap, and stands the contradictions' pins where none
+// hides another, or a year. All this is in the picture's own units.
 import ./frame { Scale }
+import ../rules/finds { Find, FindYear }
 import ../rules/measures { Point }
 
 pub data Spot { x: Int, y: Int }
 
 // A pin's tip is on its place, unless it has had to stand aside.
 pub data Pin { key number: Int, place: Spot, tip: Spot }
+
+// A find's mark, and the year that may be written under it. `find` is its position among the finds.
+pub data Marker { find: Size, spot: Spot, made: FindYear }
 
 data Area { left: Int, top: Int, right: Int, bottom: Int }
 
@@ -29,7 +33,53 @@ pub fn spot_of(point: Point, scale: Scale) -> Spot {
   }
 }
 
-// Takes each pin's number and place. If the picture fills up, the last pins are left out.
+pub fn markers_for(finds: [Find], scale: Scale) -> List<Marker> {
+  List.filled_by(finds.size, at => Marker {
+    find: at,
+    spot: spot_of(finds[at].at, scale),
+    made: finds[at].made,
+  })
+}
+
+// Returns the markers whose years are shown. Of two from one year, the first has the first chance.
+pub fn dated(markers: [Marker], zoom: Zoom) -> List<Marker> {
+  claim every j, shown in result {
+    markers.has(shown) and every i in 0..j { not shown.clashes_with(result[i], zoom) }
+  }
+
+  // A year only gives way to one that's shown, and is no earlier.
+  claim every marker in markers {
+    result.has(marker) or any shown in result {
+      shown.made >= marker.made and marker.clashes_with(shown, zoom)
+    }
+  }
+
+  var kept = List<Marker>()
+  for marker in markers.sorted_by(it => -it.made) {
+    if not kept.any(shown => marker.clashes_with(shown, zoom)) { kept.push(marker) }
+  }
+
+  kept
+}
+
+fn Marker.clashes_with(self, other: Marker, zoom: Zoom) -> Bool {
+  @digits_area(zoom).overlaps(other.digits_area(zoom))
+}
+
+// A short year takes less room, and so leaves more for its neighbors.
+fn Marker.digits_area(self, zoom: Zoom) -> Area {
+  reach = match @made {
+    1..=9 => 7
+    10..=99 => 11
+    100..=999 => 15
+    else => 19
+  }
+
+  area_at(@spot, reach, 10, 28, zoom)
+}
+
+// Takes each pin's number and place, and the spots of the finds whose years are shown. If the
+// picture fills up, the last pins are left out.
 pub fn arranged(places: [(Int, Spot)], finds: [Spot], zoom: Zoom) -> List<Pin> {
   claim every j, pin in result {
     every i in 0..j {

@@ -22,3 +22,27 @@ test "when a phone's picture is full, it's the last pins that are left out" {
   standing = arranged(List.filled_by(80, number => (number, place)), [], :phone)
   expect standing.map(pin => pin.number) == List.filled_by(76, number => number)
 }
+
+// Takes each find's x, y and year, and returns the positions of those whose years are shown.
+fn shown(places: [(Int, Int, FindYear)], zoom: Zoom = :desktop) -> List<Size> {
+  markers = List.filled_by(places.size, find => {
+    (x, y, made) = places[find]
+    Marker { find, spot: Spot { x, y }, made }
+  })
+
+  dated(markers, zoom).map(marker => marker.find)
+}
+
+test "a year gives way to a later one that's shown, but not to one that's left out" {
+  expect shown([]) == []
+  expect shown([(100, 50, 1000), (160, 50, 1200), (130, 50, 1100)]) == [1, 0]
+  expect shown([(100, 50, 1000), (160, 50, 1100), (130, 50, 1200)]) == [2]
+  expect shown([(100, 50, 1000), (110, 50, 1000)]) == [0]
+}
+
+test "years may just touch, and take more room if they're long, or on a phone" {
+  expect shown([(100, 50, 1200), (138, 50, 1100), (100, 68, 1000)]) == [0, 1, 2]
+  expect shown([(100, 50, 1200), (137, 50, 1100), (100, 67, 1000)]) == [0]
+  expect shown([(100, 50, 999), (130, 50, 900)]) == [0, 1]
+  expect shown([(100, 50, 1200), (171, 50, 1100), (172, 50, 1000)], zoom: :phone) == [0, 2]
+}

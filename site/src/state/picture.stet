@@ -3,6 +3,7 @@ import ./editor
 import ./evidence
 import ./playhead
 import ../drawing/frame
+import ../drawing/pins { Zoom }
 import ../drawing/strata { strata_of }
 import ../rules/column { Patch }
 import ../rules/finds { Find }
@@ -17,6 +18,14 @@ pub table Look | label: Str {
 }
 
 pub var look = Look.story
+pub var zoom = Zoom.desktop
+
+task follow_width {
+  loop {
+    @zoom = if Window.matches_media("(width < 40rem)") { :phone } else { :desktop }
+    await Window.wait_for(["resize"])
+  }
+}
 
 // The story's section, in the playhead's year.
 pub live section = if playhead.year == last_year {

@@ -1,16 +1,20 @@
 // The evidence, marked on the wall: its finds, and the places where the story contradicts it.
 import ../drawing/frame { Scale }
-import ../drawing/pins { Spot, Zoom, spot_of }
+import ../drawing/pins { Spot, markers_for, spot_of }
 import ../drawing/places { Places, dotted }
 import ../rules/finds { Find }
 import ../state/picture
 
 // A find is hollow until it could have been made.
 pub view Finds(finds: [Find], year: Int, scale: Scale) {
-  for index, find in finds key index {
-    <g class="find" class.unmade={year < find.made} transform={placed_at(spot_of(find.at, scale))}>
+  live markers = markers_for(finds, scale)
+  live dated = Set.of(pins.dated(@markers, picture.zoom).map(marker => marker.find))
+
+  // A year is under its marker, so drawing from the bottom up keeps other markers from hiding it.
+  for marker in @markers.sorted_by(it => -it.spot.y) key marker.find {
+    <g class="find" class.unmade={year < marker.made} transform={placed_at(marker.spot)}>
       <path d="M0-9L9 0L0 9L-9 0Z"/>
-      <text y="24">"{find.made}"</text>
+      if @dated.has(marker.find) { <text y="24">"{marker.made}"</text> }
     </g>
   }
 }
@@ -30,20 +34,12 @@ pub view WrongContacts(marks: [Places]) {
 
 // A pin that stands aside has a thread to its place.
 pub view Pins(marks: [Places]) {
-  var zoom = Zoom.desktop
-
+  live dated = pins.dated(markers_for(picture.finds, picture.scale), picture.zoom)
   live standing = pins.arranged(
     marks.map(mark => (mark.number, spot_of(mark.flag, picture.scale))),
-    picture.finds.map(find => spot_of(find.at, picture.scale)),
-    @zoom,
+    @dated.map(marker => marker.spot),
+    picture.zoom,
   )
-
-  task follow_width {
-    loop {
-      @zoom = if Window.matches_media("(width < 40rem)") { :phone } else { :desktop }
-      await Window.wait_for(["resize"])
-    }
-  }
 
   <g class="problems">
     for pin in @standing if pin.tip != pin.place {
