@@ -1,6 +1,6 @@
 import test_tabs { BrowserTab, css, open_tab }
-import ../entering { complaint, paste_rows, with_north_cut, with_story }
-import ../reading { culprits, headlines, use_story_menu }
+import ../entering { complaint, edit_field, paste_rows, set_years, with_story }
+import ../reading { add_clip, culprits, enter_line, headlines, use_story_menu }
 
 with test_tabs
 
@@ -128,6 +128,22 @@ test "an invented trench takes pasted finds beside its own, and keeps them" {
 
   tab.click("The sluice")
   expect finds(tab) == in_sluice
+}
+
+test "a name with a capital inside it is kept in sentences, and is still matched in any case" {
+  set_time_limit(120s)
+  tab = with_story()
+  add_clip(tab, "Silt settles")
+  tab.type("Layer", "Ditch fill")
+  set_years(tab, 1500, 1550)
+  enter_line(tab, [
+    ("Left end", "11"), ("Right end", "12"), ("Left level", "2.8"), ("Right level", "2.8"),
+  ])
+  expect headlines(tab) == ["Topsoil is under the ditch fill"]
+  edit_field(tab, "Name of layer 2", "SU 104")
+  expect headlines(tab) == ["Topsoil is under the SU 104"]
+  paste_rows(tab, ["Bronze bell, 1150, su 104, 6, 1.2"])
+  expect finds(tab) == ["Bronze bell SU 104 1150 Sealed in 1200"]
 }
 
 test "the box names the trench's own layers, and fits a phone" {

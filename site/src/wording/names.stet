@@ -1,4 +1,5 @@
 // What the page calls clips, layers and measurements.
+import unicode
 import ../rules/clips { Clip, Span, Work }
 import ../rules/column { Face }
 import ../rules/contacts { Contact }
@@ -34,7 +35,16 @@ pub fn label(layer: Layer?, legend: Legend) -> Text {
 }
 
 // The same, for the middle of a sentence.
-pub fn soil(layer: Layer?, legend: Legend) -> Text { "the {label(layer, legend).lower_ascii()}" }
+pub fn soil(layer: Layer?, legend: Legend) -> Text { "the {in_sentence(label(layer, legend))}" }
+
+// A capital further in shows that the name is a code or a proper name, as "SU 104" is.
+fn in_sentence(name: Str) -> Text {
+  for (offset, char) in unicode.char_indices(name) {
+    if offset > 0 and unicode.is_upper(char) { return name }
+  }
+
+  name.lower_ascii()
+}
 
 // Says how one layer lies on another, as in "the gray silt lies on the marsh clay".
 pub fn contact(met: Contact, legend: Legend) -> Text {
@@ -53,4 +63,6 @@ pub table condition(face: Face) -> Str {
   :worn   => "worn"
 }
 
+expect ["Ditch fill", "Fossé", "A", "104"].map(in_sentence) == ["ditch fill", "fossé", "a", "104"]
+expect ["SU 104", "Pit B", "104B", "Pit Ö", "pH 4"].all(name => in_sentence(name) == name)
 expect [250, 300, 12_000].map(length) == ["0.25 m", "0.3 m", "12.0 m"]
