@@ -55,7 +55,14 @@ pub fn dated(markers: [Marker], zoom: Zoom) -> List<Marker> {
   }
 
   var kept = List<Marker>()
-  for marker in markers.sorted_by(it => -it.made) {
+  latest_first = markers.sorted_by(it => -it.made)
+  for at, marker in latest_first {
+    invariant every shown in kept { latest_first[..at].has(shown) }
+    invariant every done in latest_first[..at] {
+      kept.has(done)
+        or any shown in kept { shown.made >= done.made and done.clashes_with(shown, zoom) }
+    }
+
     if not kept.any(shown => marker.clashes_with(shown, zoom)) { kept.push(marker) }
   }
 

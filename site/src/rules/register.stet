@@ -29,23 +29,39 @@ pub type RegisterFault = empty | in_row(number: Int, RowFault)
 // Returns a find for each row that isn't blank, or fails at the first that can't be recorded.
 // `layers` are the trench's, and `wall` is its recorded one.
 pub fn read_register(text: Str, layers: [Entry], wall: [Column]) -> List<Find> {
-  claim if succeeds { 1 <= result.size <= 250 }
+  spec lines = text.lines()
+  spec filled = lines.filter(row => not is_blank(row))
+  claim succeeds
+    == (1 <= filled.size <= 250 and every row in filled { read_find(row, layers, wall) succeeds })
+  claim if succeeds {
+    result.size == filled.size and every i, row in filled {
+      read_find(row, layers, wall) returns find and result[i] == find
+    }
+  }
+
+  claim if fails RegisterFault.in_row(number, fault) {
+    1 <= number <= lines.size
+      and not is_blank(lines[number - 1])
+      and (fault is :one_too_many or read_find(lines[number - 1], layers, wall) fails _)
+      and every row in lines[..number - 1] {
+        is_blank(row) or read_find(row, layers, wall) succeeds
+      }
+  }
 
   // No paste brings in a find that would keep its trench's file from being opened again.
   claim if succeeds {
     every find in result {
-      flaw_in_name(find.name) is none and walls.soil_at(find.at, wall)?.layer == find.layer
+      flaw_in_name(find.name) is none
+        and layers.any(entry => entry.layer == find.layer)
+        and walls.soil_at(find.at, wall)?.layer == find.layer
     }
   }
 
   var found = List<Find>()
   for index, row in text.lines() {
-    cells = cells_of(row)
-    if cells.all(cell => cell.is_blank()) { continue }
+    if is_blank(row) { continue }
     if found.size == max_rows { fail RegisterFault.in_row(index + 1, :one_too_many) }
-    find = read_find(cells, layers, wall) catch fault {
-      fail RegisterFault.in_row(index + 1, fault)
-    }
+    find = read_find(row, layers, wall) catch fault { fail RegisterFault.in_row(index + 1, fault) }
 
     found.push(find)
   }
@@ -58,7 +74,11 @@ fn cells_of(row: Str) -> List<Str> {
   row.split(if row.has('\t') { '\t' } else { ',' }).list().map(cell => unicode.trim(cell))
 }
 
-fn read_find(cells: [Str], layers: [Entry], wall: [Column]) -> Find {
+// A spreadsheet gives its separators even for an empty row.
+fn is_blank(row: Str) -> Bool { cells_of(row).all(cell => cell.is_blank()) }
+
+fn read_find(row: Str, layers: [Entry], wall: [Column]) -> Find {
+  cells = cells_of(row)
   [name, year, layer_name, along, up] = cells else fail RowFault.wrong_shape
   if flaw_in_name(name) is some(flaw) { fail RowFault.bad_name(flaw) }
   made = year_in(year) else fail RowFault.bad_year

@@ -262,6 +262,9 @@ pub fn Notebook.paste(edit self, id: TrenchId, register: Str) -> Tally {
 // Reads a register against one trench's layers and wall.
 fn Notebook.finds_in(self, register: Str, id: TrenchId) -> List<Find> {
   require @has_trench(id)
+  claim if succeeds {
+    every find in result { can_hold(find, id, @trenches) }
+  }
 
   trench = @trench(id) else panic("the trench has gone")
   read_register(register, trench.entries(), trench.record().wall)

@@ -39,7 +39,8 @@ pub fn of_register(fault: RegisterFault, legend: Legend) -> Text {
 
 fn of_register_row(fault: register.RowFault, legend: Legend) -> Text {
   match fault {
-    :wrong_shape => "a row has five cells: what was found, its year, its layer, meters along and height."
+    :wrong_shape =>
+      "a row has five cells: what was found, its year, its layer, meters along and height."
     :bad_name(:blank) => "say what was found."
     :bad_name(:too_long) => "the find’s name is over {longest_name} characters."
     :bad_year => "give a year from {first_find_year} to {last_year}."
