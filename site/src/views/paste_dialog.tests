@@ -130,6 +130,18 @@ test "an invented trench takes pasted finds beside its own, and keeps them" {
   expect finds(tab) == in_sluice
 }
 
+test "a long register is listed a page at a time, and undoing it leaves no empty page" {
+  set_time_limit(120s)
+  tab = open_tab("/")
+  paste_rows(tab, List.filled_by(25, at => "Bead {at}, {700 + at}, Marsh clay, 12, 0.9"))
+  tab.click("Next page")
+  expect finds(tab).size == 6 and finds(tab)[5] == "Bead 0 Marsh clay 700 Sealed in 860"
+  tab.click("Remove Bead 3")
+  expect finds(tab).size == 5 and not tab.is_visible("Remove Bead 3")
+  for _ in 0..2 { tab.click("Undo") }
+  expect finds(tab).size == 6 and finds(tab)[0].starts_with("Clay tobacco pipe")
+}
+
 test "a name with a capital inside it is kept in sentences, and is still matched in any case" {
   set_time_limit(120s)
   tab = with_story()
