@@ -87,8 +87,8 @@ none, and is one Undo. It changes no wall, story or find that was already there.
 - **A row with a tab is split at tabs,** and any other at commas. Spaces around a cell are dropped,
   and quotes mean nothing special. A row with nothing in any cell is blank. It's skipped, and isn't
   one of the 250, but counts when a message numbers the rows.
-- **The place has to be in the row's layer,** on the recorded wall. The ticket doesn't say so, but
-  no find may lie outside its layer, and the page won't guess which of the two is wrong. The nearest
+- **The place has to be in the row's layer,** on the recorded wall. No find may lie outside its
+  layer, and the page won't guess which of the two is wrong, so such a row is refused. The nearest
   10 cm column is judged, and a height on a boundary belongs to what's above it.
 - **A find that's already recorded is skipped,** and so is one that an earlier row gave. Both count
   as "already recorded", and toward the 250. Two finds are the same if they have the same name,
@@ -153,8 +153,15 @@ model, and not what is drawn from it.
   finds and stories stand on it. A refusal changes nothing. An edit changes no story, find or other
   trench, and is refused if its trench has changed meanwhile. Deleting a trench takes its stories
   and finds, and no others.
-- **Pins.** The boxes that are set aside for the pins don't overlap each other, or those for the
-  years. That the drawing keeps inside them, and that each pin finds room, are only tested.
+- **A paste** is taken just if it has 1 to 250 rows that aren't blank, and each of those reads as a
+  find. Each such find lies in its own layer, on the wall that it's read against. Afterward they're
+  all in the record. Only those that weren't there are added, once each, and the two counts are
+  right. A refusal changes nothing, and no unreadable row comes before the one that it names. No
+  paste changes a wall, a story or a find that was there. Reading one row's cells is only tested.
+- **Years and pins.** The boxes that are set aside for the years that are shown don't overlap. A year
+  is only left out if its box overlaps that of one that's shown and is no earlier. The boxes for
+  the pins don't overlap each other, or those for the years. That the drawing keeps inside the
+  boxes, that every find has its marker and that each pin finds room are only tested.
 
 **Where the proofs stop.** They take the height of a clip's line in each column, and of the invented
 bedrock, as given. They're about calls that return, so they don't rule out a panic, though indexes
@@ -176,8 +183,10 @@ and that a measured trench's finds are in their layers.
 - That each invented trench's own story passes, and the areas and the percentage.
 - Reading a line from typed rows, and finding a survey's flaws: its names, a layer with no soil, and
   stray marks. That a mark goes with its contact, and that a renamed or moved layer keeps its id.
-- That a find in an invented trench lies in its layer. The dialog takes the layer from the wall, and
-  a notebook that was edited by hand isn't checked for that.
+- Splitting a pasted row, telling whether it's blank, reading its year, layer and meters, and the
+  reason that's given for refusing it. That a paste is one Undo.
+- That a find in an invented trench lies in its layer. *Record a find* takes the layer from the wall,
+  and a paste is read against that wall, but a notebook that was edited by hand isn't checked.
 - That the page gives the rules the open story, its finished wall and all of its trench's finds.
 - All that the page draws and says, and dragging, Undo, saving and reading back, two tabs at once
   and story and trench files.
@@ -189,7 +198,7 @@ and that a measured trench's finds are in their layers.
   which are 24 m long, and too small on a wall of under 15 m.
 - A handle whose end of the line is past the wall's end waits at the picture's edge.
 - Going from the latest find to the earliest, a year that would overlap one already shown is left
-  out. Every find keeps its marker.
+  out. Of two from one year, the one recorded first goes first. Every find keeps its marker.
 - In a sentence, a layer's name is in lower case, unless it has a capital after its first character,
   as "SU 104" and "104B" do.
 - A pin that would hide another, or a year, stands aside on a thread. If the picture is full, the
@@ -213,13 +222,15 @@ and that a measured trench's finds are in their layers.
 - If the saved notebook can't be read, the page says so, shows the original stories, and offers the
   saved text as a download until the next change. It can't open that file again.
 - A browser that's killed can lose the last minute of changes.
+- A trench has no limit on its finds. Each one that contradicts a story has its own card and pin, so
+  a few hundred of those fill the picture, and slow an edit to about a tenth of a second.
 - Long deposits that run together are slow to redraw, at up to a second for each edit.
 
 ## The code
 
 | In site/src | |
 |-|-|
-| rules/ | The model and its claims. Start at clips, and go on to column, section, finds and verdict. A measured trench is in survey, profiles, rows and flaws. For the tests, sketches generates clips, surveys generates trenches, and grains is the slow model. |
+| rules/ | The model and its claims. Start at clips, and go on to column, section, finds and verdict. A measured trench is in survey, profiles, rows and flaws, and pasted finds are read in register. For the tests, sketches generates clips, surveys generates trenches, and grains is the slow model. |
 | trenches/ | The three invented trenches, with their finds and stories, and what any trench gives the page. |
 | drawing/, wording/ | Plain functions from a section to SVG paths and to sentences. |
 | state/ | The saved notebook, the sheet, files, the selection and its drag, the playhead and the shortcuts. |
@@ -230,8 +241,8 @@ data table, sortable list and undo. It leaves these parts:
 
 - **extra/sortable** orders the sheet's layers, but not the clips, which have a year and a length,
   and can overlap.
-- **extra/data_table/grid** edits cells in rows that are already there. A line is typed or pasted as
-  text, with any of three separators, and a refused one has to stay as it was typed.
+- **extra/data_table/grid** edits cells in rows that are already there. A line or a register is typed
+  or pasted as text, with separators of its own, and a refused one has to stay as it was typed.
 - **widgets/range_slider** has two thumbs, but no way to move the whole range, or to cancel a drag.
 - **extra/zoomable** takes drags and the arrow keys for panning, and the wall needs its drags for
   the clips' lines.
