@@ -69,6 +69,15 @@ pub fn dated(markers: [Marker], zoom: Zoom) -> List<Marker> {
   kept
 }
 
+// The markers that lie on a year are drawn first, so that they don't hide it. A year is under its
+// own marker, so those go from the bottom up. The rest keep their order.
+pub fn in_drawing_order(markers: [Marker], shown: [Marker], zoom: Zoom) -> List<Marker> {
+  markers.sorted_by(marker => {
+    diamond = area_at(marker.spot, 10, -10, 10, zoom)
+    if shown.any(other => diamond.overlaps(other.digits_area(zoom))) { -marker.spot.y } else { 1 }
+  })
+}
+
 fn Marker.clashes_with(self, other: Marker, zoom: Zoom) -> Bool {
   @digits_area(zoom).overlaps(other.digits_area(zoom))
 }

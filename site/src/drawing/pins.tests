@@ -46,3 +46,12 @@ test "years may just touch, and take more room if they're long, or on a phone" {
   expect shown([(100, 50, 999), (130, 50, 900)]) == [0, 1]
   expect shown([(100, 50, 1200), (171, 50, 1100), (172, 50, 1000)], zoom: :phone) == [0, 2]
 }
+
+test "a marker that lies on a year is drawn before it, and the others keep their order" {
+  markers = List.filled_by(5, find => {
+    Marker { find, spot: Spot { x: 100, y: [300, 50, 74, 98, 400][find] }, made: 1000 }
+  })
+
+  drawn = in_drawing_order(markers, dated(markers, :desktop), :desktop)
+  expect drawn.map(marker => marker.find) == [3, 2, 0, 1, 4]
+}

@@ -85,7 +85,7 @@ test "just the years from 1 to 1700 are taken, and each is kept and shown as it 
 
   tab.reload()
   expect rings(tab).size == 1 and rings(tab)[0].starts_with("Ring Gray silt {made} ")
-  expect tab.texts(css("#wall .find[transform='translate(600 290)']")) == ["{made}"]
+  expect tab.texts(css("#wall .find")).last() == "{made}"
 
   // The chronicle covers this soil in 1180.
   expect headlines(tab).size == if made > 1180 { 4 } else { 3 }

@@ -8,13 +8,12 @@ import ../state/picture
 // A find is hollow until it could have been made.
 pub view Finds(finds: [Find], year: Int, scale: Scale) {
   live markers = markers_for(finds, scale)
-  live dated = Set.of(pins.dated(@markers, picture.zoom).map(marker => marker.find))
+  live dated = pins.dated(@markers, picture.zoom)
 
-  // A year is under its marker, so drawing from the bottom up keeps other markers from hiding it.
-  for marker in @markers.sorted_by(it => -it.spot.y) key marker.find {
+  for marker in pins.in_drawing_order(@markers, @dated, picture.zoom) key marker.find {
     <g class="find" class.unmade={year < marker.made} transform={placed_at(marker.spot)}>
       <path d="M0-9L9 0L0 9L-9 0Z"/>
-      if @dated.has(marker.find) { <text y="24">"{marker.made}"</text> }
+      if @dated.has(marker) { <text y="24">"{marker.made}"</text> }
     </g>
   }
 }
