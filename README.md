@@ -117,11 +117,11 @@ model, and not what is drawn from it.
 
 **These are proved too:**
 
-- **Clips do their work.** In every year, the ground is as high as the running clips' even shares
-  make it. By its last step, each clip has reached its line, or a cut the bedrock. None lays or cuts
-  past its line.
-- **Faces.** A face is dug or worn just if a cut came down to it. The latest such cut was a channel
-  if it's dug, and wear if it's worn.
+- **Clips do their work.** A running clip spreads the work that it has left evenly over the years
+  that it has left. By its last step it has reached its line, unless the bedrock stops a cut. No clip
+  lays or cuts past its line.
+- **Faces.** In a story, a face is dug if the last cut to come down to it was a channel, worn if
+  that was wear, and undisturbed if no cut did.
 - **A measured wall** has a column for each 10 cm of its bedrock. Each line's height there is
   straight between its rows, to the nearest millimeter, with the face of the last row at or before
   it. Each layer fills from the ground up to its line, unless that's under 2 cm, and there's no
@@ -130,11 +130,13 @@ model, and not what is drawn from it.
   measured wall, a contact is doubtful just if it's marked so, or is unmarked and under 0.3 m.
 - **The bedrock.** No story passes with a meter of a layer on the rock, unless the wall has that
   layer on the rock too.
-- **The verdict.** A story passes just when every find had time to get into its layer, every buried
-  find is covered, the story has every firm contact of the wall and none of those the other way up,
-  and any contact that the wall lacks is under a meter long. Every contradiction that's reported is
-  true of the story, and a longer unrecorded contact is always reported: by itself, as a wrong face,
-  or as a pair that's upside down. A doubtful contact is never reported as unrecorded.
+- **The verdict.** A story passes just when all of these hold:
+  - Every find had time to get into its layer, and every buried find is covered.
+  - The story has every firm contact of the wall, and none of those the other way up.
+  - Any contact that the wall lacks is under a meter long.
+- **Contradictions.** Each one that's reported is true of the story. A contact that the wall lacks is
+  always reported once it's a meter long: by itself, as a wrong face, or as a pair that's upside
+  down. A doubtful contact is never reported as unrecorded.
 - **Uncovered finds.** A buried find that had time to get in, and is left bare, is always reported:
   with the wall's next layer above it, or as that layer being missing. It points to the clip that
   laid its soil, every clip that lays that next layer, any cut that took a cover off that soil, and
@@ -144,24 +146,22 @@ model, and not what is drawn from it.
   of their firm contact, by lying between them, by cutting one away, or by lying against one
   where the other was never laid. The same goes for a layer that never meets the bedrock.
 - **A typed year** becomes that end of its clip, to the nearest step that the timeline allows.
-- **The notebook.** Each trench keeps at least one story. Adding or removing a find changes no other
-  find and no story. No two stories have the same id, even in a notebook that was saved that way,
-  and Undo frees no id. Changing or deleting one story leaves the rest alone.
-- **Your own trenches.** In every notebook, however it was edited, undone or read, each find of a
-  measured trench lies in its own layer on that wall, and each deposit lays one of that trench's
-  layers. A new or edited trench is accepted just if no flaw is found in its survey, and all its
-  finds and stories stand on it. A refusal changes nothing. An edit changes no story, find or other
-  trench, and is refused if its trench has changed meanwhile. Deleting a trench takes its stories
-  and finds, and no others.
-- **A paste** is taken just if it has 1 to 250 rows that aren't blank, and each of those reads as a
-  find. Each such find lies in its own layer, on the wall that it's read against. Afterward they're
-  all in the record. Only those that weren't there are added, once each, and the two counts are
-  right. A refusal changes nothing, and no unreadable row comes before the one that it names. No
-  paste changes a wall, a story or a find that was there. Reading one row's cells is only tested.
-- **Years and pins.** The boxes that are set aside for the years that are shown don't overlap. A year
-  is only left out if its box overlaps that of one that's shown and is no earlier. The boxes for
-  the pins don't overlap each other, or those for the years. That the drawing keeps inside the
-  boxes, that every find has its marker and that each pin finds room are only tested.
+- **Your saved work.** Each trench keeps at least one story. Adding or removing a find changes no
+  other find and no story. Changing or deleting one story leaves the rest alone.
+- **Your own trenches.** Each find always lies in its own layer on the wall, and each deposit lays
+  one of the trench's layers. A new or edited trench is accepted just if that holds and no flaw is
+  found on its sheet. A refusal changes nothing. An edit changes no story, find or other trench, and
+  is refused if its trench has changed meanwhile. Deleting a trench takes its stories and finds, and
+  no others.
+- **A paste adds all of its new finds or none.** Proved: it changes no wall, story or find that was
+  there, and a refusal changes nothing. It adds no find twice, and the number that it gives as added
+  is right. Which finds count as new is only tested.
+- **A register** can be read just if it has 1 to 250 rows that aren't blank, and each of those can
+  be read. Each then gives one find, which lies in its layer. No bad row comes before the one that a
+  refusal names. That all these finds go on to the record is only tested.
+- **Years and pins keep clear of each other.** Proved: each one that's shown has been checked against
+  the others, and a year only gives way to one that's shown and is no earlier. The check for overlap
+  is itself only tested. A year at the picture's edge counts as shown, even if it's cut off.
 
 **Where the proofs stop.** They take the height of a clip's line in each column, and of the invented
 bedrock, as given. They're about calls that return, so they don't rule out a panic, though indexes
@@ -183,8 +183,9 @@ and that a measured trench's finds are in their layers.
 - That each invented trench's own story passes, and the areas and the percentage.
 - Reading a line from typed rows, and finding a survey's flaws: its names, a layer with no soil, and
   stray marks. That a mark goes with its contact, and that a renamed or moved layer keeps its id.
-- Splitting a pasted row, telling whether it's blank, reading its year, layer and meters, and the
-  reason that's given for refusing it. That a paste is one Undo.
+- Splitting a pasted row, telling whether it's blank, reading its cells, and the reason that's given
+  for refusing it. That a paste is one Undo.
+- That every find has its marker, and that each pin finds room.
 - That a find in an invented trench lies in its layer. *Record a find* takes the layer from the wall,
   and a paste is read against that wall, but a notebook that was edited by hand isn't checked.
 - That the page gives the rules the open story, its finished wall and all of its trench's finds.
