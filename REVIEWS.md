@@ -64,3 +64,73 @@ The README allows each of these, but they could hurt.
   contradiction. Its download has no key, and in a fresh browser it fits. Neither side is told.
 - **One stray edit destroys a notebook that can't be read.** The page warns, and offers the text.
   But nudging a clip then overwrites it, own trenches and all, and Undo doesn't bring it back.
+
+## 2027-01-09, a second review, at 2f0fa72
+
+Three bugs. Two give a wrong verdict in a measured trench, and the third is a wrong message. The
+first review kept mostly to North cut and to pasting, so this one took other walls, the sheet and the
+clips' fields. The code hasn't changed since then. A semicolon here is the end of a row.
+
+**Tried,** on the built page in Chromium:
+
+- Thin layers, steep pits, a floor with sharp ends and a narrow stake, each with its true story.
+- 200 random measured trenches with marks, each with a random story, against a separate model that
+  shapes the clips as the code does. The contacts' lengths and the contradictions' headlines agreed.
+  Saving 50 of those sheets untouched changed nothing.
+- 2,700 random clicks, drags, keys and entries, in six runs. Nothing threw an error, and each run
+  had the same clips and contradictions after a reload.
+- Odd titles and layer names through a reload, a download and a friend's browser. Several good and
+  bad files at once, double clicks, repeated Escapes, dragging a layer, and odd numbers in the fields.
+- 30 of the largest trenches in a notebook of 4 MB, where an edit takes 0.4 s, and 30 stories in
+  one. With 20 deposits that all run from 700 to 1700, an edit takes 2.5 s. The README says up to 1 s.
+
+### Bugs, worst first
+
+1. **With a thin layer, an early sealing goes unflagged, or a true story fails.**
+   - Input: the bedrock `0, 0.5; 6, 0.5`, Clay `0, 1; 6, 1`, Ash `0, 1.035; 6, 1.035` and Topsoil
+     `0, 2; 6, 2`. Add "Silt settles" three times, and leave the clips as the page traces them, so
+     the ash settles in 800–900 along the whole wall. Paste `Coin, 890, Clay, 2, 0.8`.
+   - Right: "Clay is sealed 90 years too soon", by the spec's third rule. The ash's line is 3.5 cm
+     above the clay's all along, and the README says that a deposit builds up to its line. The sheet
+     takes layers from 2 cm. The same coin at 4 m along does get that contradiction.
+   - Seen: "This story fits the evidence", and the coin's row reads "Sealed in 900".
+   - The other way: make all four lines 12 m long, with the ash at 1.03 m and no coin. The three
+     traced clips are the true story, and get "Topsoil has a contact that nobody found".
+   - That verdict also depends on how the sheet was typed. Add a blank layer and remove it, twice,
+     between the clay and the ash. The same lines with the same three clips then fit.
+2. **The true story of a steep-sided pit is refused, for a contact that the wall has.**
+   - Input: the bedrock `0, 0.5; 12, 0.5`, and these layers:
+     - Clay: `0, 1.2; 4.9, 1.2, dug; 5, 1, dug; 6, 1, dug; 6.1, 1.2; 12, 1.2`
+     - Sand: `0, 2; 4.9, 2, dug; 5, 1, dug; 6, 1, dug; 6.1, 2; 12, 2`
+     - Pit fill: `4.9, 2; 6.1, 2`
+     - Topsoil: `0, 2.5; 12, 2.5`
+
+     Add silt twice, then a channel from 5 to 6 m with both levels at 1 m, then silt twice more.
+   - Right: it fits. The pit was measured as dug through the sand, and *As found* draws its fill
+     against the sand on both sides.
+   - Seen: "Pit fill has a contact that nobody found. In this story, the pit fill fills a cut in the
+     sand. The wall shows that nowhere." That contact isn't listed, so it can't be marked doubtful.
+     Narrowing the channel to a point gives the same contradiction.
+3. **A narrow layer is refused for a reason that's false.**
+   - Input: the bedrock `0, 0.5; 12, 0.5`, Clay `0, 1; 12, 1` and Stake `4.02, 2; 4.08, 2`. Save.
+   - Right: if it's refused, the message says that it's too narrow for the wall's 10 cm columns.
+   - Seen: "Stake has no soil. Its line must be at least 2 cm above the ground somewhere on the
+     wall." Its line is a meter above the ground, so the message gives no way to mend it.
+
+### For the owner to decide
+
+The README allows each of these, but they could hurt.
+
+- **A deposit seals finds well past the end of its line.** On the bedrock `0, 0.5; 12, 0.5`, enter
+  Clay `0, 1; 12, 1`, Floor `4, 1.3; 8, 1.3` and Topsoil `0, 2; 12, 2`, and add silt three times.
+  `Coin, 890, Clay, 3, 0.8` is a meter outside the floor, but gives "Clay is sealed 90 years too
+  soon", and the floor is blamed. The README only names "slopes and ripple" among what's tested, and
+  the help has neither. Should a clip in a measured trench keep to the line that it's given?
+- **An unsaved sheet is easy to lose.** Escape asks first, but Cancel and a reload drop all of it
+  without asking, and a removed layer's rows can't be brought back on the sheet. A click outside
+  *Paste finds* or *Rename…* closes that too, with its text.
+- **A clip's line doesn't always take a measurement.** The sheet reads millimeters, but a level of
+  `0.875` is dropped without a word. With a channel from 5 to 7 m, typing 9 for its left end and
+  then 10 for its right gives 7 to 10 m. A year that's typed past the other end moves the clip.
+- **A contact of 0.2 m can count as firm.** A layer `4, 2; 4.2, 2` on level clay is listed as 0.3 m
+  long and "Firm", above the note that one under 0.3 m is doubtful.
