@@ -32,6 +32,18 @@ pub fn with_north_cut() -> BrowserTab {
   tab
 }
 
+// Each layer is a name and a line. This leaves the sheet open.
+pub fn type_trench(tab: BrowserTab, layers: [(Str, Str)], bedrock: Str = "0, 0.5; 12, 0.5") {
+  tab.click("New trench")
+  tab.type("Title", "Test pit")
+  type_line(tab, "Bedrock’s line", bedrock)
+  for at, (name, line) in layers { type_layer(tab, at + 1, name, line) }
+}
+
+pub fn add_silt(tab: BrowserTab, times: Int) {
+  for _ in 0..times { add_clip(tab, "Silt settles") }
+}
+
 pub fn set_years(tab: BrowserTab, from: Int, until: Int) {
   enter(tab, "From", "{from}")
   enter(tab, "Until", "{until}")
