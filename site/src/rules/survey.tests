@@ -1,8 +1,12 @@
+import ./clips { Clip, Line, Span }
 import ./column { Face }
 import ./measures { Point }
 import ./profiles { Row }
 import ./section { Section }
-import ./surveys { Plan, bell, clay, fill, level, north_cut, north_cut_story, stratum, topsoil }
+import ./sketches { Sketch, flat }
+import ./surveys {
+  Plan, bell, clay, fill, level, north_cut, north_cut_story, own_clip, stratum, told_in, topsoil,
+}
 
 const clay_on_rock = Contact { upper: clay, lower: none, face: :intact }
 const fill_in_clay = Contact { upper: fill, lower: clay, face: :dug }
@@ -28,7 +32,7 @@ test "North cut has four firm contacts, and a doubtful one at the ditch's lip" {
 
 test "North cut's story fits it" {
   record = north_cut().record().with_finds([bell()])
-  story = Section.finished(List.filled(121, 500), north_cut_story())
+  story = told_in(north_cut(), north_cut_story())
   expect verdict.problems_with(story, record) == []
 }
 
@@ -95,4 +99,44 @@ test "a wall agrees with one that's filled a millimeter at a time" (plan: Plan, 
   for depth, grain in grains {
     expect wall[index].patch_at(rock + depth).map(patch => (patch.layer, patch.face)) == grain
   }
+}
+
+test "between its ends, any clip leaves the ground where a measured line with those ends is" (
+  sketch: Sketch,
+  id: u8,
+  one: Point,
+  other: Point,
+) {
+  (left, right) = if one.x <= other.x { (one, other) } else { (other, one) }
+  work = own_clip(sketch, first_id: id).work
+  clip = Clip { work, span: Span { start: 900, end: 1000 }, line: Line { left, right } }
+  soil = if work.is_cut() { [flat(:silt(clay), 700, 705, 5000)] } else { List<Clip>() }
+  story = told_in(Survey { ..north_cut(), bedrock: level(0, 24_000, 0) }, soil + [clip])
+  ends = [left, right].map(end => Row { x: end.x, height: end.height })
+  for index, built in story.columns {
+    (height, _) = height_and_face(ends, index * 100) else continue
+    expect built.surface() == height
+  }
+}
+
+// All that a verdict goes by, with each layer known only by the clip that laid it.
+fn history(story: Section) -> List<List<(Int, Int, Int, Int?)>> {
+  story.columns.map(built => built.patches.map(patch => {
+    (
+      Int(patch.top),
+      Int(patch.laid.clip),
+      Int(patch.laid.year),
+      patch.sealed.map(it => Int(it.year)),
+    )
+  }))
+}
+
+// A layer's id is all that's saved of how its sheet was typed.
+test "a story builds the same section, whichever ids its layers were given" (
+  sketches: List<Sketch>,
+  first_id: u8,
+) {
+  renumbered = sketches.map(sketch => own_clip(sketch, first_id: first_id))
+  expect history(told_in(north_cut(), renumbered))
+    == history(told_in(north_cut(), sketches.map(sketch => own_clip(sketch))))
 }

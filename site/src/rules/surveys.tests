@@ -5,9 +5,11 @@ import ./finds { Find }
 import ./layers { Layer }
 import ./measures { Along, Height, Point }
 import ./profiles { Profile, Row }
-import ./sketches { flat }
+import ./section { Section }
+import ./sketches { Sketch, flat }
 import ./survey { Stratum, Survey }
 import ./column
+import ./walls
 
 pub const clay = Layer.own(0)
 pub const fill = Layer.own(1)
@@ -50,6 +52,16 @@ pub fn north_cut_story() -> List<Clip> {
     flat(:silt(fill), 1000, 1100, 1500, 4000, 8000),
     flat(:silt(topsoil), 1200, 1400, 2500, 0, 12_000),
   ]
+}
+
+// What these clips build in a measured trench.
+pub fn told_in(survey: Survey, clips: [Clip]) -> Section {
+  Section.finished(walls.bedrock_of(survey.wall()), clips)
+}
+
+// A sketch's clip, with a measured trench's layer. Its ids start at `first_id`.
+pub fn own_clip(sketch: Sketch, first_id: Size = 0) -> Clip {
+  Clip { ..sketch.clip(), work: sketch.clip().work.laying(:own(first_id + sketch.layer)) }
 }
 
 pub fn bell() -> Find {
