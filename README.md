@@ -67,6 +67,9 @@ layer has a name, a color, a texture and the line of its top.
 - **Saving is refused** for a bad row, a layer with no soil, a name or title that's blank or over 40
   characters, or a layer's name that repeats another's or "Bedrock", ignoring case. A title that's
   taken gets a number, and is shortened if the number needs the room.
+- **A clip works exactly to its line** between its ends, to the millimeter, in saved stories too.
+  Only the invented trenches' clips have a ripple, of up to 3 cm. So a verdict depends on the lines,
+  marks, finds and clips, and never on how the sheet was typed.
 - **A new deposit** takes the oldest layer that no clip lays, or else the newest. Its line joins
   that layer's first and last rows.
 - **An edit is refused** if it leaves a find outside its layer, or removes a layer that a clip lays,
@@ -120,6 +123,8 @@ model, and not what is drawn from it.
 - **Clips do their work.** A running clip spreads the work that it has left evenly over the years
   that it has left. By its last step it has reached its line, unless the bedrock stops a cut. No clip
   lays or cuts past its line.
+- **A clip with no ripple** works, between its ends, to the very millimeter of a measured line that
+  has the same two ends.
 - **Faces.** In a story, a face is dug if the last cut to come down to it was a channel, worn if
   that was wear, and undisturbed if no cut did.
 - **A measured wall** has a column for each 10 cm of its bedrock. Each line's height there is
@@ -163,15 +168,16 @@ model, and not what is drawn from it.
   the others, and a year only gives way to one that's shown and is no earlier. The check for overlap
   is itself only tested. A year at the picture's edge counts as shown, even if it's cut off.
 
-**Where the proofs stop.** They take the height of a clip's line in each column, and of the invented
-bedrock, as given. They're about calls that return, so they don't rule out a panic, though indexes
+**Where the proofs stop.** They take as given the height of the invented bedrock, and of a clip's
+line past its ends or in an invented trench. They're about calls that return, so they don't rule out a panic, though indexes
 and ranges that aren't proved safe are checked at run time. So is whatever is read from a file or
 the browser's storage: its years, places, rows and number of clips, that each trench has a story,
 and that a measured trench's finds are in their layers.
 
 **These are only tested:**
 
-- The shape of a clip's line, with its slopes and ripple.
+- A clip's slopes and ripple, that the page leaves the ripple out in a measured trench, and that a
+  story builds the same section however its sheet was typed.
 - Which of several overlapping clips lays or cuts each millimeter. Columns, seals, faces and finds
   are compared with a model that works a millimeter at a time, over the whole timeline.
 - That a story which fails gets all its contradictions listed, apart from early sealings, uncovered
@@ -208,6 +214,17 @@ and that a measured trench's finds are in their layers.
   other.
 - A deposit builds up to its line, and a cut goes down to its line. If the ground is already past
   the line, the clip does nothing. Bedrock isn't soil, and can't be cut.
+- **A clip goes on past its ends,** in every trench, until it meets the ground. A deposit falls away
+  there, and a cut's sides rise, gently at first. So a floor 30 cm thick, laid as silt, seals finds
+  for 1.3 m past each of its ends.
+
+  | Past its end | 0.5 m | 1 m | 2 m | Each further meter, at most |
+  |-|-|-|-|-|
+  | Silt is lower by | 6 cm | 20 cm | 52 cm | 35 cm |
+  | A bank is lower by | 10 cm | 31 cm | 82 cm | 55 cm |
+  | A channel is higher by | 16 cm | 51 cm | 134 cm | 90 cm |
+  | Wear is higher by | 4 cm | 12 cm | 33 cm | 22 cm |
+
 - Clips can overlap. Within a step the cuts go first, and then the deposits, in the order in which
   they were added. So two deposits that run together are interleaved.
 - A contact also records whether the lower layer's face was undisturbed, dug or worn.

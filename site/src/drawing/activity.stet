@@ -22,7 +22,7 @@ pub fn is_flood(clip: Clip) -> Bool {
 pub fn floodwater(flood: Clip, section: Section) -> List<Band?> {
   List.filled_by(section.columns.size, index => {
     ground = section.columns[index].surface()
-    depth = min(ground - flood.target(index * column_spacing), flood_depth)
+    depth = min(ground - flood.target(index * column_spacing, section.finish), flood_depth)
     if depth > 0 { some(Band { bottom: ground, top: ground + depth }) } else { none }
   })
 }
@@ -51,7 +51,7 @@ pub fn work_places(clip: Clip, section: Section, count: Int) -> List<Point> {
   var places = List<Point>()
   for index, column in section.columns {
     place = Point.nearest(index * column_spacing, column.surface())
-    target = max(clip.target(place.x), column.rock)
+    target = max(clip.target(place.x, section.finish), column.rock)
     has_work = if clip.work.is_cut() { place.height > target } else { place.height < target }
     if has_work { places.push(place) }
   }

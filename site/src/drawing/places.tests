@@ -1,10 +1,8 @@
-import ../rules/clips { Clip }
 import ../rules/contacts { Contact, Pair }
 import ../rules/sketches { Sketch, built, flat, pond }
-import ../rules/surveys { Plan }
+import ../rules/surveys { Plan, own_clip, told_in }
 import ../rules/verdict
 import ../trenches/invented { Invented }
-import ../rules/walls
 
 test "a reversed pair is marked where the story has it, and where the wall does" {
   record = Record(built(pond()[..2]).columns, [])
@@ -92,12 +90,8 @@ test "every problem has a place on a measured wall, whatever is doubted" (
   })
 
   record = Record(wall, finds, doubted: doubted)
-  clips = sketches.map(sketch => Clip {
-    ..sketch.clip(),
-    work: sketch.clip().work.laying(:own(sketch.layer)),
-  })
-
-  story = Section.finished(walls.bedrock_of(wall), clips)
+  clips = sketches.map(sketch => own_clip(sketch))
+  story = told_in(plan.survey(), clips)
   for problem in verdict.problems_with(story, record) {
     places = places_of(problem, 1, story, record)
     expect places.flag.x <= plan.length

@@ -282,7 +282,8 @@ fn likely_cuts(contact: Contact, story: Section, record: Record) -> List<Size> {
   for index, clip in story.clips {
     if (clip.work, contact.face) is not (:channel, :dug) | (:wear, :worn) { continue }
     if places.any(
-      touch => (clip.target(touch.column * column_spacing) - touch.height()).abs() <= near_miss
+      touch => (clip.target(touch.column * column_spacing, story.finish) - touch.height()).abs()
+        <= near_miss
     ) {
       clips.push(index)
     }

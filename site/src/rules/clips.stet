@@ -1,6 +1,7 @@
 // A clip is one event in a story: what was done to the ground, where, and in which years.
 import ./layers { Layer }
 import ./measures { Along, Height, Point, Year, first_year, last_year, nearest_step, step_years }
+import ./profiles { Profile, row_at }
 
 // Silt and banks deposit a layer. Channels and wear are cuts, which take soil away.
 pub type Work = silt(Layer) | bank(Layer) | channel | wear
@@ -21,6 +22,10 @@ pub data Span { start: Year, end: Year }
 pub data Line { left: Point, right: Point } where left.x <= right.x
 
 pub data Clip { work: Work, span: Span, line: Line, name: Text = "" }
+
+// How closely a trench's clips keep to their lines. An invented wall has a ripple, which would be
+// deeper than a measured wall's thinnest layers.
+pub type Finish = rippled | exact
 
 // Which part of a span or a line is being moved.
 pub type Grip = whole | start | end
@@ -110,13 +115,36 @@ fn shifted(point: Point, right: Int, up: Int) -> Point {
 
 // The height that this clip works toward at `x`. Past the ends of its line, a deposit falls away
 // and the sides of a cut rise.
-pub fn Clip.target(self, x: Along) -> Height {
+pub fn Clip.target(self, x: Along, finish: Finish) -> Height {
   Line { left, right } = @line
   nearest = x.clamp(left.x, right.x)
-  tilt = (right.height - left.height) * (nearest - left.x) / max(right.x - left.x, 1)
   flank = side_slope(@work) * rounded_off(F64((x - nearest).abs()))
-  height = F64(left.height + tilt) + flank + roughness(@work, F64(x))
+  height = match finish {
+    :exact if x == nearest => return @line.height_at(x)
+    :exact => F64(@line.height_at(nearest)) + flank
+    :rippled => {
+      tilt = (right.height - left.height) * (nearest - left.x) / max(right.x - left.x, 1)
+      F64(left.height + tilt) + flank + roughness(@work, F64(x))
+    }
+  }
+
   height.round().to_int_clamped(0, measures.wall_height)
+}
+
+// An exact clip that traces a measured line works to the very millimeter that the wall has.
+pub proof fn tracing_is_exact(clip: Clip, measured: Profile, x: Along) {
+  require measured.map(row => Point { x: row.x, height: row.height })
+    == [clip.line.left, clip.line.right]
+  claim if row_at(x, measured) is some(row) { clip.target(x, :exact) == row.height }
+}
+
+// The line's height between its ends, to the nearest millimeter.
+fn Line.height_at(self, x: Along) -> Height {
+  require @left.x <= x <= @right.x
+
+  if x == @left.x { return @left.height }
+  run = @right.x - @left.x
+  (@left.height * (@right.x - x) + @right.height * (x - @left.x) + run / 2) / run
 }
 
 table side_slope(work: Work) -> F64 {

@@ -28,13 +28,13 @@ test "a target follows the line, and then falls for a deposit and rises for a cu
   channel = Clip { ..bank, work: :channel }
 
   // The ripple is at most 31 mm.
-  expect (bank.target(11_000) - 2250).abs() <= 31
-  expect (channel.target(13_000) - 2750).abs() <= 31
+  expect (bank.target(11_000, :rippled) - 2250).abs() <= 31
+  expect (channel.target(13_000, :rippled) - 2750).abs() <= 31
 
   // 800 mm past the end is eased to 400 mm.
-  expect (bank.target(9200) - 1780).abs() <= 31
-  expect (channel.target(14_800) - 3360).abs() <= 31
-  expect bank.target(0) == 0 and channel.target(0) == 5000
+  expect (bank.target(9200, :rippled) - 1780).abs() <= 31
+  expect (channel.target(14_800, :rippled) - 3360).abs() <= 31
+  expect bank.target(0, :rippled) == 0 and channel.target(0, :rippled) == 5000
 }
 
 test "an end that's typed onto the other end moves the whole span" {
@@ -61,7 +61,7 @@ test "a target is within the ripple of any line, and slopes away as its kind of 
   if left.x < x < right.x {
     part = F64(x - left.x) / F64(right.x - left.x)
     wanted = F64(left.height) * (1.0 - part) + F64(right.height) * part
-    expect (F64(clip.target(x)) - wanted).abs() <= 32.5
+    expect (F64(clip.target(x, :rippled)) - wanted).abs() <= 32.5
   }
 
   // 3,550 mm past the end is eased to 3,000 mm.
@@ -75,12 +75,26 @@ test "a target is within the ripple of any line, and slopes away as its kind of 
   }
 
   for past_end in [6450, 15_550] {
-    expect (short.target(past_end) - wanted_past_end).abs() <= 32
+    expect (short.target(past_end, :rippled) - wanted_past_end).abs() <= 32
   }
 }
 
 test "a layer with a huge id still has its line" {
   work = Work.bank(:own(1_429_714_167_419_197))
   bank = Clip { work, span: Span { start: 900, end: 1000 }, line: line(0, 2000, 4000, 2000) }
-  expect (bank.target(1000) - 2000).abs() <= 31
+  expect bank.target(1000, :exact) == 2000
+}
+
+test "in a measured trench, a clip slopes past its ends as it does elsewhere, but has no ripple" {
+  cases: [(Work, List<Int>)] = [
+    (:silt(:own(1)), [0, -63, -198, -521]),
+    (:bank(:own(2)), [0, -100, -311, -818]),
+    (:channel, [0, 163, 510, 1339]),
+    (:wear, [0, 40, 125, 327]),
+  ]
+  for (work, rises) in cases {
+    clip = Clip { work, span: Span { start: 900, end: 1000 }, line: line(4000, 2000, 8000, 3000) }
+    expect [0, 500, 1000, 2000].map(past => clip.target(4000 - past, :exact) - 2000) == rises
+    expect [0, 500, 1000, 2000].map(past => clip.target(8000 + past, :exact) - 3000) == rises
+  }
 }

@@ -57,6 +57,6 @@ test "a wrong face is the one that's in the recorded place, or else the story's 
 }
 
 test "a contact is no longer than a short wall" {
-  wall = Section.finished(List.filled(21, 500), [clay()]).columns
+  wall = Section.finished(List.filled(21, 500), :exact, [clay()]).columns
   expect lengths(touches_in(wall))[clay_on_rock] == 2000
 }

@@ -65,7 +65,8 @@ test "a find that's midway between two beds of its layer is judged in the lower 
     flat(:silt(:gray_silt), 900, 950, 3000),
     flat(:silt(:marsh_clay), 1000, 1100, 4000),
   ]
-  (highest_below, lowest_above) = (clips[0].target(5000) - 1, clips[1].target(5000))
+  (highest_below, lowest_above) =
+    (clips[0].target(5000, :rippled) - 1, clips[1].target(5000, :rippled))
   middle = (highest_below + lowest_above) / 2
   expect middle - highest_below == lowest_above - middle
   expect early_seal(coin(1200, height: middle), clips) == (1, 900)

@@ -1,6 +1,6 @@
 // A slow model of one column, which keeps the history of each millimeter of soil. It shares nothing
 // with the real one but the height of a clip's line.
-import ./clips { Clip }
+import ./clips { Clip, Finish }
 import ./column { Act, Face }
 import ./layers { Layer }
 import ./measures { Along }
@@ -13,7 +13,7 @@ pub data LostGrain { height: Int, layer: Layer, laid: Act, cut: Act }
 // The grains go from the rock upward.
 pub data Pile { rock: Int, grains: List<Grain> = [], lost: List<LostGrain> = [] }
 
-pub fn pile_at(clips: [Clip], rock: Int, x: Along, until: Int) -> Pile {
+pub fn pile_at(clips: [Clip], rock: Int, x: Along, until: Int, finish: Finish = :rippled) -> Pile {
   var pile = Pile { rock }
   for year in 700..until by 5 {
     for is_cutting_turn in [true, false] {
@@ -21,7 +21,7 @@ pub fn pile_at(clips: [Clip], rock: Int, x: Along, until: Int) -> Pile {
         if year < clip.span.start or year >= clip.span.end { continue }
         if (clip.work is :channel | :wear) != is_cutting_turn { continue }
         steps_left = (clip.span.end - year) / 5
-        gap = max(clip.target(x) - rock, 0) - pile.grains.size
+        gap = max(clip.target(x, finish) - rock, 0) - pile.grains.size
         count = (gap.abs() + steps_left - 1) / steps_left
         act = Act { clip: index, year }
         match clip.work {

@@ -17,7 +17,7 @@ pub type Layer =
   | own(id: Size)
 
 // This sets the ripple of a layer's clips, so changing it could change a saved story's verdict.
-// It's kept small, since a file may give any id, and a huge angle has no sine.
+// A measured layer's clips have no ripple.
 pub table Layer.number(self) -> Int {
   :marsh_clay   => 0
   :first_bank   => 1
@@ -30,7 +30,7 @@ pub table Layer.number(self) -> Int {
   :lotus_peat   => 8
   :causeway     => 9
   :repair_clay  => 10
-  :own(id)      => id % 100
+  :own(_)       => 0
 }
 
 // A word for the markup, which no other layer has.

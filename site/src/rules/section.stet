@@ -1,5 +1,5 @@
 // Plays a story's clips through time, to build the cross section as it stood in any year.
-import ./clips { Clip }
+import ./clips { Clip, Finish }
 import ./column { Act, Column, Face, Loss, Patch }
 import ./layers { Layer }
 import ./measures { Along, Height, Year, column_count, column_spacing, first_year, step_years }
@@ -9,18 +9,19 @@ import ./walls { Bedrock, column_width }
 // The wall that these clips have built by the start of `year`.
 pub type Section {
   pub readonly clips: List<Clip>,
+  pub readonly finish: Finish,
   pub readonly year: Year,
   pub readonly columns: List<Column>,
 }
   claim 2 <= @columns.size <= column_count
   claim every column in @columns { is_work_of(column, @clips, @year) }
   claim every index, column in @columns {
-    is_up_to_date(column, @clips, index * column_spacing, @year)
+    is_up_to_date(column, @clips, @finish, index * column_spacing, @year)
   }
 
 // Every clip has done its work at `x` in each step before `year`, and no more.
-spec fn is_up_to_date(column: Column, clips: [Clip], x: Along, year: Int) -> Bool {
-  lines = clips.map(clip => clip.target(x))
+spec fn is_up_to_date(column: Column, clips: [Clip], finish: Finish, x: Along, year: Int) -> Bool {
+  lines = clips.map(clip => clip.target(x, finish))
   column.surface() == ground_by(year, column.rock, clips, lines)
     and keeps_to_lines(column, lines)
     and every index, clip in clips {
@@ -89,33 +90,34 @@ pub proof fn later_soil_is_safe(section: Section, column: Column, loss: Loss) {
   claim section.clips[loss.laid.clip].span.start < section.clips[loss.cut.clip].span.end
 }
 
-pub fn Section.new(rock: Bedrock, clips: [Clip], year: Year) -> Section {
-  claim result.clips == clips and result.year == year and result.columns.size == rock.size
+pub fn Section.new(rock: Bedrock, finish: Finish, clips: [Clip], year: Year) -> Section {
+  claim result.clips == clips and result.finish == finish and result.year == year
+  claim result.columns.size == rock.size
   claim every index, column in result.columns { column.rock == rock[index] }
 
   var columns = List<Column>()
   for index, height in rock {
-    columns.push(build_column(clips, height, index * column_spacing, year))
+    columns.push(build_column(clips, finish, height, index * column_spacing, year))
   }
 
-  Section { clips: copy clips, year, columns }
+  Section { clips: copy clips, finish, year, columns }
 }
 
 // The section that the excavators would find, if the story were true.
-pub fn Section.finished(rock: Bedrock, clips: [Clip]) -> Section {
-  claim result.clips == clips and result.year == measures.last_year
+pub fn Section.finished(rock: Bedrock, finish: Finish, clips: [Clip]) -> Section {
+  claim result.clips == clips and result.finish == finish and result.year == measures.last_year
   claim result.columns.size == rock.size
   claim every index, column in result.columns { column.rock == rock[index] }
 
-  Section(rock, clips, measures.last_year)
+  Section(rock, finish, clips, measures.last_year)
 }
 
 // Within a step, the cuts go first. So none of them can reach soil that's laid in the same years.
-fn build_column(clips: [Clip], rock: Height, x: Along, until: Year) -> Column {
-  claim is_work_of(result, clips, until) and is_up_to_date(result, clips, x, until)
+fn build_column(clips: [Clip], finish: Finish, rock: Height, x: Along, until: Year) -> Column {
+  claim is_work_of(result, clips, until) and is_up_to_date(result, clips, finish, x, until)
   claim result.rock == rock
 
-  targets = clips.map(clip => clip.target(x))
+  targets = clips.map(clip => clip.target(x, finish))
   var column = Column(rock)
   for year in first_year..until by step_years {
     invariant column.surface() == ground_by(year, rock, clips, targets)

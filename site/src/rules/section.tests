@@ -19,7 +19,7 @@ fn depositors(section: Section) -> List<Size> {
 
 test "a deposit builds steadily, and reaches its line in its last step" {
   clay = flat(:silt(:marsh_clay), 800, 900, 2000)
-  (rock, target) = (bedrock_at(12_000), clay.target(12_000))
+  (rock, target) = (bedrock_at(12_000), clay.target(12_000, :rippled))
   expect built([clay], until: 800).columns[middle].surface() == rock
   expect (built([clay], until: 850).columns[middle].surface() - (rock + target) / 2).abs() <= 10
   expect built([clay], until: 895).columns[middle].surface() < target
@@ -63,10 +63,10 @@ test "a clip of one step does all its work, in the first step of the timeline or
   cover = flat(:bank(:first_bank), 1695, 1700, 3000)
   covered = built([clay, cover]).columns[middle]
   expect covered.patches.map(patch => (patch.laid.year, patch.top, patch.sealed?.year))
-    == [(700, clay.target(12_000), 1695), (1695, cover.target(12_000), none)]
+    == [(700, clay.target(12_000, :rippled), 1695), (1695, cover.target(12_000, :rippled), none)]
 
   wear = flat(:wear, 1695, 1700, 1000)
-  expect built([clay, wear]).columns[middle].surface() == wear.target(12_000)
+  expect built([clay, wear]).columns[middle].surface() == wear.target(12_000, :rippled)
 }
 
 fn as_pile(column: Column) -> Pile {
@@ -88,14 +88,15 @@ fn as_pile(column: Column) -> Pile {
 
 test "a column agrees with one that's built a grain at a time" (
   sketches: List<Sketch>,
+  finish: Finish,
   x: Along,
   steps: Steps,
 ) {
   set_time_limit(120s)
   clips = sketches.map(sketch => sketch.clip())
   for year in [700 + steps * 5, 1700] {
-    expect as_pile(build_column(clips, bedrock_at(x), x, year))
-      == pile_at(clips, bedrock_at(x), x, year)
+    expect as_pile(build_column(clips, finish, bedrock_at(x), x, year))
+      == pile_at(clips, bedrock_at(x), x, year, finish: finish)
   }
 }
 
@@ -130,7 +131,7 @@ test "the areas agree with the soil in each column, and with each other" (sketch
 }
 
 test "a story is built on the rock that it's given, and ends where that does" {
-  section = Section.finished([100, 900, 2100], [flat(:silt(:marsh_clay), 800, 900, 2000)])
+  section = Section.finished([100, 900, 2100], :exact, [flat(:silt(:marsh_clay), 800, 900, 2000)])
   expect section.columns.map(column => (column.rock, column.patches.first()?.bottom))
     == [(100, 100), (900, 900), (2100, none)]
 

@@ -19,7 +19,9 @@ pub fn flat(
 }
 
 // What these clips build on the invented trenches' rock.
-pub fn built(clips: [Clip], until: Year = 1700) -> Section { Section(bedrock(), clips, until) }
+pub fn built(clips: [Clip], until: Year = 1700) -> Section {
+  Section(bedrock(), :rippled, clips, until)
+}
 
 // Clay, and then silt, with a channel through both that's filled with sand.
 pub fn pond() -> List<Clip> {

@@ -112,7 +112,13 @@ test "between its ends, any clip leaves the ground where a measured line with th
   clip = Clip { work, span: Span { start: 900, end: 1000 }, line: Line { left, right } }
   soil = if work.is_cut() { [flat(:silt(clay), 700, 705, 5000)] } else { List<Clip>() }
   story = told_in(Survey { ..north_cut(), bedrock: level(0, 24_000, 0) }, soil + [clip])
-  ends = [left, right].map(end => Row { x: end.x, height: end.height })
+
+  // A clip with no length is at its left end's level.
+  ends = [left, if left.x == right.x { left } else { right }].map(end => Row {
+    x: end.x,
+    height: end.height,
+  })
+
   for index, built in story.columns {
     (height, _) = height_and_face(ends, index * 100) else continue
     expect built.surface() == height

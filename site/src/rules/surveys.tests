@@ -10,6 +10,7 @@ import ./sketches { Sketch, flat }
 import ./survey { Stratum, Survey }
 import ./column
 import ./walls
+import ../trenches/trenches { Trench }
 
 pub const clay = Layer.own(0)
 pub const fill = Layer.own(1)
@@ -56,7 +57,7 @@ pub fn north_cut_story() -> List<Clip> {
 
 // What these clips build in a measured trench.
 pub fn told_in(survey: Survey, clips: [Clip]) -> Section {
-  Section.finished(walls.bedrock_of(survey.wall()), clips)
+  Section.finished(walls.bedrock_of(survey.wall()), Trench.own(survey).finish(), clips)
 }
 
 // A sketch's clip, with a measured trench's layer. Its ids start at `first_id`.

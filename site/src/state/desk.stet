@@ -45,6 +45,7 @@ pub live trench_id: TrenchId = if @saved.value.has_trench(@bookmark.value.trench
 
 pub live trench: Trench = @saved.value.trench(@trench_id) else panic("the trench has gone")
 pub live legend = @trench.legend()
+pub live finish = @trench.finish()
 pub live own_trenches = @saved.value.trenches
 pub live own_trench = @own_trenches.first_where(own => @trench_id == :own(own.id))
 pub live stories = @saved.value.stories_of(@trench_id)

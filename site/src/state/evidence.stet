@@ -31,7 +31,7 @@ live excavated = desk.trench.record()
 
 pub live bedrock = walls.bedrock_of(@excavated.wall)
 pub live record = @excavated.with_finds(desk.own_finds)
-pub live finished = Section.finished(@bedrock, editor.clips)
+pub live finished = Section.finished(@bedrock, desk.finish, editor.clips)
 pub live percent_alike = likeness.percent_alike(@finished.columns, @record.wall)
 pub live findings = findings_in(@finished, @record)
 

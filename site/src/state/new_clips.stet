@@ -18,7 +18,7 @@ pub fn new_clip(kind: Kind, trench: Trench, rock: Bedrock, story: [Clip], playhe
   }
 
   if traced is some(line) { return Clip { work, span, line } }
-  wall = Section(rock, story, span.start).columns
+  wall = Section(rock, trench.finish(), story, span.start).columns
   ground = wall[wall.size / 2].surface()
   Clip { work, span, line: starting_line(kind, ground, walls.length_of(wall)) }
 }

@@ -30,5 +30,5 @@ test "a cut starts out on a short wall, in its middle" {
   (channel, wear) = (added_to(north_cut_story(), :channel), added_to(north_cut_story(), :wear))
   expect (channel.line.left.x, channel.line.right.x) == (5250, 6750)
   expect (wear.line.left.x, wear.line.right.x) == (0, 12_000)
-  expect (wear.line.left.height - 2100).abs() <= 31
+  expect wear.line.left.height == 2100
 }

@@ -1,4 +1,5 @@
 // What the main picture shows.
+import ./desk
 import ./editor
 import ./evidence
 import ./playhead
@@ -31,7 +32,7 @@ task follow_width {
 pub live section = if playhead.year == last_year {
   evidence.finished
 } else {
-  Section(evidence.bedrock, editor.clips, playhead.year)
+  Section(evidence.bedrock, desk.finish, editor.clips, playhead.year)
 }
 
 pub live strata = strata_of(if @look is :found { evidence.record.wall } else { @section.columns })

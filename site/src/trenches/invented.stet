@@ -36,10 +36,10 @@ pub fn Invented.dossier(self) -> Dossier {
 
 pub fn Invented.record(self) -> Record {
   claim result.finds == @dossier().finds
-  claim result.wall == Section.finished(bedrock(), @dossier().true_clips).columns
+  claim result.wall == Section.finished(bedrock(), :rippled, @dossier().true_clips).columns
 
   Dossier { true_clips, finds, .. } = @dossier()
-  Record(Section.finished(bedrock(), true_clips).columns, finds)
+  Record(Section.finished(bedrock(), :rippled, true_clips).columns, finds)
 }
 
 // The layers in this trench's wall, from the oldest to the newest.

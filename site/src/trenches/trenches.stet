@@ -1,5 +1,6 @@
 // A trench is one of the three invented ones, or one that a visitor has measured.
 import ./invented { Invented }
+import ../rules/clips { Finish }
 import ../rules/layers { Layer }
 import ../rules/legends { Entry, Legend }
 import ../rules/survey { Survey }
@@ -22,6 +23,11 @@ pub fn Trench.record(self) -> Record {
     :invented(trench) => trench.record()
     :own(survey) => survey.record()
   }
+}
+
+pub table Trench.finish(self) -> Finish {
+  :invented(_) => :rippled
+  :own(_)      => :exact
 }
 
 pub fn Trench.legend(self) -> Legend {

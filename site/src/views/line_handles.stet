@@ -13,8 +13,10 @@ import ../state/picture
 const handle_radius = 9.0
 
 pub view LineHandles(index: Size, clip: Clip) {
-  live targets =
-    List.filled_by(evidence.bedrock.size, column => on_wall(clip.target(column * column_spacing)))
+  live targets = List.filled_by(
+    evidence.bedrock.size,
+    column => on_wall(clip.target(column * column_spacing, desk.finish)),
+  )
   live left = handle_at(clip.line.left, -1.0)
   live right = handle_at(clip.line.right, 1.0)
   live bar = "M{@left.0} {@left.1}L{@right.0} {@right.1}"

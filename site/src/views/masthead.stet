@@ -90,8 +90,10 @@ pub view StoryTabs() {
 }
 
 view RivalScore(clips: List<Clip>) {
-  live count =
-    verdict.problems_with(Section.finished(evidence.bedrock, clips), evidence.record).size
+  live count = verdict.problems_with(
+    Section.finished(evidence.bedrock, desk.finish, clips),
+    evidence.record,
+  ).size
 
   <Score count={@count}/>
 }
