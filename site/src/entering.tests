@@ -91,8 +91,8 @@ pub fn paste_rows(tab: BrowserTab, rows: List<Text>) {
 
 // Each contact on the open sheet, with its length and whether it's firm.
 pub fn sheet_contacts(tab: BrowserTab) -> List<Text> {
-  cells = tab.texts(css("dialog tbody td:not(:has(select))"))
-  cells.chunks(3).map(row => row.join(" "))
+  cells = tab.texts(css("dialog tbody td:not(:last-child)"))
+  cells.chunks(3).map(row => row.filter(cell => not cell.is_empty()).join(" "))
 }
 
 pub fn complaint(tab: BrowserTab) -> Text { tab.texts(css("dialog [role=alert]")).join("") }

@@ -1,7 +1,7 @@
 // The verdicts on measured trenches whose layers are thin, or whose sides are steep.
 import test_tabs { BrowserTab, css, open_tab }
-import ./entering { add_silt, paste_rows, type_layer, type_trench }
-import ./reading { culprits, headlines }
+import ./entering { add_silt, paste_rows, set_years, sheet_contacts, type_layer, type_trench }
+import ./reading { add_clip, culprits, enter_line, headlines, select }
 
 with test_tabs
 
@@ -47,4 +47,80 @@ test "the true story of a thin layer fits, whatever was added to the sheet and r
   add_silt(tab, 3)
   expect headlines(tab) == [] and fits(tab)
   expect tab.texts(css(".likeness")) == ["Its finished section matches 100% of the wall."]
+}
+
+fn recorded_contacts(tab: BrowserTab) -> List<Text> { tab.texts(css("#contacts tbody tr")) }
+
+test "the true story of a steep pit fits, and the pit's sides are a doubtful contact" {
+  set_time_limit(120s)
+  tab = open_tab("/")
+  type_trench(tab, [
+    ("Clay", "0, 1.2; 4.9, 1.2, dug; 5, 1, dug; 6, 1, dug; 6.1, 1.2; 12, 1.2"),
+    ("Sand", "0, 2; 4.9, 2, dug; 5, 1, dug; 6, 1, dug; 6.1, 2; 12, 2"),
+    ("Pit fill", "4.9, 2; 6.1, 2"),
+    ("Topsoil", "0, 2.5; 12, 2.5"),
+  ])
+  on_sheet = sheet_contacts(tab)
+  can_mark = ["Clay", "Sand"].map(lower => tab.is_visible("Mark Pit fill fills a cut in {lower}"))
+  tab.click("Save")
+  add_silt(tab, 2)
+  add_clip(tab, "A channel is dug")
+  enter_line(tab, [
+    ("Left end", "5"), ("Right end", "6"), ("Left level", "1"), ("Right level", "1"),
+  ])
+  add_silt(tab, 2)
+  expect headlines(tab) == [] and fits(tab)
+  expect on_sheet == [
+    "Topsoil lies on Pit fill 1.1 m Firm",
+    "Topsoil lies on Sand 10.8 m Firm",
+    "Topsoil fills a cut in Sand 0.1 m Doubtful",
+    "Pit fill fills a cut in Clay 1.1 m Firm",
+    "Sand lies on Clay 10.8 m Firm",
+    "Sand fills a cut in Clay 0.1 m Doubtful",
+    "Clay lies on Bedrock 12.0 m Firm",
+    "Pit fill fills a cut in Sand Doubtful",
+  ]
+  expect can_mark == [true, false]
+  expect recorded_contacts(tab)[5..] == [
+    "Topsoil fills a cut in Sand 0.1 m Doubtful",
+    "Sand fills a cut in Clay 0.1 m Doubtful",
+    "Pit fill fills a cut in Sand Doubtful",
+  ]
+}
+
+test "silt may lie against an upright wall, but the wall may not stand on the silt" {
+  set_time_limit(120s)
+  tab = open_tab("/")
+  type_trench(tab, [
+    ("Clay", "0, 1; 12, 1"),
+    ("Wall", "4, 2; 5, 2"),
+    ("Silt", "0, 1.5; 12, 1.5"),
+    ("Topsoil", "0, 2.5; 12, 2.5"),
+  ])
+  tab.click("Save")
+  add_silt(tab, 1)
+  add_clip(tab, "A bank is raised")
+  add_silt(tab, 2)
+  expect headlines(tab) == [] and fits(tab)
+  expect recorded_contacts(tab).last() == "Silt lies on Wall Doubtful"
+
+  select(tab, "Topsoil settles")
+  set_years(tab, 1100, 1200)
+  select(tab, "Wall is raised")
+  set_years(tab, 1000, 1030)
+  expect headlines(tab) == ["Wall never meets the clay", "Wall has a contact that nobody found"]
+}
+
+test "a thin layer on a slope keeps the layers on each side of it apart" {
+  tab = open_tab("/")
+  type_trench(tab, [
+    ("Clay", "0, 1; 4, 1; 5, 2; 12, 2"),
+    ("Ash", "0, 1.03; 4, 1.03; 5, 2.03; 12, 2.03"),
+    ("Topsoil", "0, 2.5; 12, 2.5"),
+  ])
+  expect sheet_contacts(tab) == [
+    "Topsoil lies on Ash 12.0 m Firm",
+    "Ash lies on Clay 12.0 m Firm",
+    "Clay lies on Bedrock 12.0 m Firm",
+  ]
 }
