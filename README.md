@@ -61,9 +61,15 @@ layer has a name, a color, a texture and the line of its top.
 - **A layer fills from the ground up to its line,** in each column that the line reaches, unless
   that's less than 2 cm. A line runs straight between its rows, and a column takes the face of the
   last row at or before it.
+- **Two layers that touch on the measured lines** have a contact too, if that's for at least 10 cm
+  of height in all, even between columns or at a line's upright end. The lines are read at every
+  place as they are in a column, so a layer is absent where it's under 2 cm. The later layer lies on
+  the earlier, with the face that the earlier one's line has there. If no column has that contact,
+  it's listed last and without a length, is always doubtful, and takes no mark. The bedrock isn't a
+  layer, so its contacts come only from the columns.
 - **A contact is doubtful** if it's marked so, or is unmarked and under 0.3 m in all. A story may
   have it at any length, and is otherwise judged as if it weren't recorded. A find under it is still
-  buried. A mark is dropped when the sheet is saved without its contact.
+  buried. A mark is dropped when the sheet is saved with no column that has its contact.
 - **Saving is refused** for a bad row, a layer with no soil, a name or title that's blank or over 40
   characters, or a layer's name that repeats another's or "Bedrock", ignoring case. A title that's
   taken gets a number, and is shortened if the number needs the room.
@@ -77,7 +83,7 @@ layer has a name, a color, a texture and the line of its top.
   keeps its clips, finds and marks. Creating, editing and deleting are each one Undo.
 - **Download saves the whole trench,** with its marks, finds and stories. Opening that file adds a
   new trench. A file that breaks any of these rules is refused whole, and so is one with no story,
-  an untitled story, a find that's listed twice, or a mark on a contact that its wall lacks.
+  an untitled story, a find that's listed twice, or a mark on a contact that no column has.
 
 ## Pasting finds
 
@@ -131,15 +137,17 @@ model, and not what is drawn from it.
   straight between its rows, to the nearest millimeter, with the face of the last row at or before
   it. Each layer fills from the ground up to its line, unless that's under 2 cm, and there's no
   other soil.
-- **The record** lists each contact of its wall once, as firm or doubtful, and no other. On a
-  measured wall, a contact is doubtful just if it's marked so, or is unmarked and under 0.3 m.
+- **The record** lists each contact of its wall's columns once, as firm or doubtful. On a measured
+  wall, one is doubtful just if it's marked so, or is unmarked and under 0.3 m. The only others are
+  those that were found on the measured lines, which are listed once, and are never firm. Finding
+  those is only tested.
 - **The bedrock.** No story passes with a meter of a layer on the rock, unless the wall has that
   layer on the rock too.
 - **The verdict.** A story passes just when all of these hold:
   - Every find had time to get into its layer, and every buried find is covered.
   - The story has every firm contact of the wall, and none of those the other way up.
-  - Any contact that the wall lacks is under a meter long.
-- **Contradictions.** Each one that's reported is true of the story. A contact that the wall lacks is
+  - Any contact that the record lacks is under a meter long.
+- **Contradictions.** Each one that's reported is true of the story. A contact that the record lacks is
   always reported once it's a meter long: by itself, as a wrong face, or as a pair that's upside
   down. A doubtful contact is never reported as unrecorded.
 - **Uncovered finds.** A buried find that had time to get in, and is left bare, is always reported:
@@ -187,6 +195,8 @@ and that a measured trench's finds are in their layers.
   that no other clip is blamed. In each trench, one clip that's moved in time or is the wrong kind
   of cut gets blamed.
 - That each invented trench's own story passes, and the areas and the percentage.
+- Which layers touch on the measured lines. That's compared with a model that cuts the wall into
+  slivers of 0.1 mm, to within a centimeter of height, and the limit of 10 cm has exact cases.
 - Reading a line from typed rows, and finding a survey's flaws: its names, a layer with no soil, and
   stray marks. That a mark goes with its contact, and that a renamed or moved layer keeps its id.
 - Splitting a pasted row, telling whether it's blank, reading its cells, and the reason that's given
@@ -248,7 +258,7 @@ and that a measured trench's finds are in their layers.
 
 | In site/src | |
 |-|-|
-| rules/ | The model and its claims. Start at clips, and go on to column, section, finds and verdict. A measured trench is in survey, profiles, rows and flaws, and pasted finds are read in register. For the tests, sketches generates clips, surveys generates trenches, and grains is the slow model. |
+| rules/ | The model and its claims. Start at clips, and go on to column, section, finds and verdict. A measured trench is in survey, profiles, sides, rows and flaws, and pasted finds are read in register. For the tests, sketches generates clips, surveys generates trenches, and grains is the slow model. |
 | trenches/ | The three invented trenches, with their finds and stories, and what any trench gives the page. |
 | drawing/, wording/ | Plain functions from a section to SVG paths and to sentences. |
 | state/ | The saved notebook, the sheet, files, the selection and its drag, the playhead and the shortcuts. |

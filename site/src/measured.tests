@@ -1,6 +1,8 @@
 // The verdicts on measured trenches whose layers are thin, or whose sides are steep.
 import test_tabs { BrowserTab, css, open_tab }
-import ./entering { add_silt, paste_rows, set_years, sheet_contacts, type_layer, type_trench }
+import ./entering {
+  add_silt, paste_rows, set_years, sheet_contacts, type_layer, type_line, type_trench,
+}
 import ./reading { add_clip, culprits, enter_line, headlines, select }
 
 with test_tabs
@@ -123,4 +125,17 @@ test "a thin layer on a slope keeps the layers on each side of it apart" {
     "Ash lies on Clay 12.0 m Firm",
     "Clay lies on Bedrock 12.0 m Firm",
   ]
+}
+
+test "a contact that was marked firm loses its mark when its columns no longer have it" {
+  set_time_limit(120s)
+  tab = open_tab("/")
+  type_trench(tab, [("Wall", "3, 1; 4, 2; 5, 2"), ("Silt", "0, 1.5; 12, 1.5")])
+  tab.type("Mark Silt lies on Wall", "firm")
+  type_line(tab, "Top of layer 1", "4, 2; 5, 2")
+  expect sheet_contacts(tab).last() == "Silt lies on Wall Doubtful"
+  tab.click("Save")
+  tab.reload()
+  tab.click(css("#contacts th button", text: "Length"))
+  expect recorded_contacts(tab).has("Silt lies on Wall Doubtful")
 }

@@ -1,8 +1,75 @@
-import ./column { Face }
-import ./contacts { Contact }
-import ./profiles { Profile, Row }
-import ./survey { Survey }
-import ./surveys { north_cut, stratum }
+import ./profiles { Row }
+import ./surveys { level, north_cut, stratum }
+import ./survey { Mark }
+
+fn wall_of(lines: [Profile]) -> Survey {
+  Survey {
+    ..north_cut(),
+    strata: List.filled_by(lines.size, id => stratum(id, "Layer {id}", lines[id])),
+  }
+}
+
+fn on(upper: Size, lower: Size, face: Face = :intact) -> Contact {
+  Contact { upper: :own(upper), lower: :own(lower), face }
+}
+
+test "two layers touch from 10 cm of height, with all their stretches added up" {
+  cases: [(Along, Along, Int, Bool)] = [
+    (4000, 5000, 50, true), (4000, 5000, 49, false), (4030, 5070, 50, true),
+    (0, 5000, 100, true), (0, 5000, 99, false), (4000, 12_000, 99, false),
+    (12_000, 13_000, 100, true),
+  ]
+  for (left, right, depth, do_touch) in cases {
+    survey = wall_of([level(left, right, 2000), level(0, 12_000, 500 + depth)])
+    expect (left, depth, survey.record().sides)
+      == (left, depth, if do_touch { [on(1, 0)] } else { List<Contact>() })
+  }
+}
+
+test "an upright end has the face of its own row, and bares every layer that ends there" {
+  footing: Profile = [
+    Row { x: 4000, height: 1000, face: :dug },
+    Row { x: 5000, height: 1000, face: :worn },
+  ]
+  survey = wall_of([footing, level(4000, 5000, 2000), level(0, 12_000, 1500)])
+  expect survey.record().sides == [on(2, 1), on(2, 0, face: :dug), on(2, 0, face: :worn)]
+}
+
+// It drops by a meter in the millimeter after 5.03 m.
+fn cliff(top: Int) -> Profile {
+  [(0, top), (5030, top), (5031, top - 1000), (12_000, top - 1000)].map(((x, height)) => Row {
+    x,
+    height,
+  })
+}
+
+test "a layer of 2 cm parts two others on the steepest slope, and a thinner one is absent" {
+  expect wall_of([cliff(2000), cliff(2020), level(0, 12_000, 3000)]).contacts_by_height()
+    == [on(2, 1), on(1, 0)]
+  expect wall_of([cliff(2000), cliff(2019), level(0, 12_000, 3000)]).contacts_by_height()
+    == [on(2, 0)]
+}
+
+test "two fills both meet a side that's only a millimeter wide" {
+  survey = wall_of([cliff(2000), level(0, 12_000, 1500), level(0, 12_000, 1800)])
+  expect survey.record().sides == [on(2, 0)]
+}
+
+test "nothing touches past the wall's end, and the bedrock isn't a layer" {
+  expect wall_of([level(12_001, 13_000, 2000), level(0, 24_000, 1500)]).record().sides == []
+  in_rock = Survey {
+    ..wall_of([level(0, 12_000, 1500), level(0, 12_000, 1800)]),
+    bedrock: cliff(2000),
+  }
+
+  expect in_rock.record().sides == []
+}
+
+test "no mark makes a side firm" {
+  var survey = wall_of([level(4000, 5000, 2000), level(0, 12_000, 1500)])
+  survey.marks.push(Mark { contact: on(1, 0), is_doubtful: false })
+  expect survey.record().sides == [on(1, 0)] and not survey.record().contacts.has(on(1, 0))
+}
 
 // A row to generate. The rows crowd into the wall's first half meter, so their lines are steep, and
 // often end or cross between two columns.
@@ -87,7 +154,7 @@ test "a record has the contacts of its columns, and just those others that touch
   set_time_limit(120s)
   survey = crowded(lines)
   record = survey.record()
-  listed = record.contacts + record.doubtful
+  listed = record.listed()
   in_columns = contacts.lengths(contacts.touches_in(record.wall))
   heights = heights_by_slivers(survey)
   for contact, height in heights { expect height < 110.0 or listed.has(contact) }

@@ -7,6 +7,7 @@ import ./layers { Layer }
 import ./legends { Entry, Legend, Texture }
 import ./measures { Along, column_spacing, first_year }
 import ./profiles { Profile, RockProfile, row_at }
+import ./sides
 import ./verdict { Record }
 import ./walls
 
@@ -107,6 +108,9 @@ pub fn Survey.doubts(self, contact: Contact, length: Int) -> Bool {
   @mark_on(contact) else (length < least_firm)
 }
 
+// The contacts that have enough height, from the newest layers down. The columns may have them too.
+pub fn Survey.contacts_by_height(self) -> List<Contact> { sides.contacts_up_to(@length(), self) }
+
 // It has no finds, since the notebook keeps those.
 pub fn Survey.record(self) -> Record {
   claim result.wall == @wall() and result.finds.is_empty()
@@ -116,11 +120,16 @@ pub fn Survey.record(self) -> Record {
         and (@mark_on(contact) else (contacts.length_in(result.wall, contact) < 300)))
   }
 
+  claim every contact: Contact {
+    result.sides.has(contact)
+      == (@contacts_by_height().has(contact) and not contacts.shows(result.wall, contact))
+  }
+
   wall = @wall()
   lengths = contacts.lengths(contacts.touches_in(wall))
   doubted = lengths.keys().filter(contact => @doubts(contact, lengths[contact]))
   prove every contact: Contact { not contacts.shows(wall, contact) or lengths.has(contact) }
   prove every contact in lengths.keys() { lengths[contact] == contacts.length_in(wall, contact) }
 
-  Record(wall, [], doubted: doubted)
+  Record(wall, [], doubted: doubted, measured: @contacts_by_height())
 }

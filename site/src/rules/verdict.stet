@@ -10,12 +10,14 @@ import ./section { Section }
 pub const least_noticed = 1000
 
 // What was found: the wall as it was drawn, the contacts in it, and the dated objects. `touches`
-// and `contacts` leave out the doubtful ones, which a story needn't have.
+// and `contacts` leave out the doubtful ones, which a story needn't have. `sides` are the contacts
+// that were measured, but that no column has. Those are doubtful too, and have no length.
 pub type Record {
   pub readonly wall: List<Column>,
   pub readonly touches: List<Touch>,
   pub readonly contacts: List<Contact>,
   pub readonly doubtful: List<Contact>,
+  pub readonly sides: List<Contact>,
   pub readonly finds: List<Find>,
 }
   // Every contact of the wall is listed, once, as firm or as doubtful, and no other is.
@@ -24,6 +26,11 @@ pub type Record {
   }
   claim every contact in @doubtful { not @contacts.has(contact) }
   claim lists.has_no_repeats(@contacts) and lists.has_no_repeats(@doubtful)
+  // A side is between two layers, and isn't listed already.
+  claim every contact in @sides {
+    contact.lower is not none and not contacts.shows(@wall, contact)
+  }
+  claim lists.has_no_repeats(@sides)
   // Each firm one has a place on the wall, where it can be marked.
   claim every contact in @contacts {
     any touch in @touches { touch.contact() == contact }
@@ -52,11 +59,17 @@ pub fn Record.new(
   take wall: List<Column>,
   take finds: List<Find>,
   doubted: [Contact] = [],
+  measured: [Contact] = [],
 ) -> Record {
   require finds.all(find => find.at.column() < wall.size)
+  require measured.all(contact => contact.lower is not none)
   claim result.wall == wall and result.finds == finds
   claim every contact: Contact {
     result.doubtful.has(contact) == (doubted.has(contact) and contacts.shows(wall, contact))
+  }
+
+  claim every contact: Contact {
+    result.sides.has(contact) == (measured.has(contact) and not contacts.shows(wall, contact))
   }
 
   touches = contacts.touches_in(wall)
@@ -66,11 +79,13 @@ pub fn Record.new(
   prove every contact in listed { contacts.shows(wall, contact) }
   prove every contact: Contact { not contacts.shows(wall, contact) or listed.has(contact) }
 
+  in_columns = without_repeats(listed)
   Record {
     wall,
     touches: touches.filter(touch => not doubted.has(touch.contact())),
-    contacts: without_repeats(listed.filter(contact => not doubted.has(contact))),
-    doubtful: without_repeats(listed.filter(contact => doubted.has(contact))),
+    contacts: in_columns.filter(contact => not doubted.has(contact)),
+    doubtful: in_columns.filter(contact => doubted.has(contact)),
+    sides: without_repeats(measured.filter(contact => not in_columns.has(contact))),
     finds,
   }
 }
@@ -78,9 +93,18 @@ pub fn Record.new(
 // The same record, with more finds after its own.
 pub fn Record.with_finds(self, more: [Find]) -> Record {
   require more.all(find => find.at.column() < @wall.size)
-  claim result.wall == @wall and result.doubtful == @doubtful and result.finds == @finds + more
+  claim result.wall == @wall and result.doubtful == @doubtful and result.sides == @sides
+  claim result.finds == @finds + more
 
   Record { ..self, finds: @finds + more }
+}
+
+// Every contact, with the firm ones first.
+pub fn Record.listed(self) -> List<Contact> { @contacts + @doubtful + @sides }
+
+// The excavators found this contact, in a column or between two.
+spec fn Record.has(self, contact: Contact) -> Bool {
+  contacts.shows(@wall, contact) or @sides.has(contact)
 }
 
 pub fn Record.touches_of(self, contact: Contact) -> List<Touch> {
@@ -138,7 +162,7 @@ pub fn problems_with(story: Section, record: Record) -> List<Problem> {
   // A contact that the wall lacks counts against a story once it's a meter long.
   claim if result.is_empty() {
     every contact: Contact {
-      contacts.shows(record.wall, contact) or contacts.length_in(story.columns, contact) < 1000
+      record.has(contact) or contacts.length_in(story.columns, contact) < 1000
     }
   }
 
@@ -152,7 +176,7 @@ pub fn problems_with(story: Section, record: Record) -> List<Problem> {
 
   // No other problem hides such a contact, unless it names that face or has the pair upside down.
   claim every contact: Contact {
-    contacts.shows(record.wall, contact)
+    record.has(contact)
       or contacts.length_in(story.columns, contact) < 1000
       or result.has(:unrecorded(contact))
       or result.has(:reversed(contact.pair()))
@@ -164,7 +188,7 @@ pub fn problems_with(story: Section, record: Record) -> List<Problem> {
   }
 
   // No story is faulted for having a doubtful contact, however long, or for its face there.
-  claim every contact in record.doubtful {
+  claim every contact in record.doubtful + record.sides {
     not result.has(:unrecorded(contact))
       and every face: Face { not result.has(:other_face(contact, face)) }
   }
@@ -237,8 +261,8 @@ spec fn Problem.is_true_of(self, story: Section, record: Record) -> Bool {
         not contacts.shows(story.columns, Contact { ..contact, face })
       }
     }
-    :unrecorded(contact) => not contacts.shows(record.wall, contact)
-      and contacts.length_in(story.columns, contact) >= 1000
+    :unrecorded(contact) =>
+      not record.has(contact) and contacts.length_in(story.columns, contact) >= 1000
   }
 }
 
@@ -254,7 +278,7 @@ spec fn fits(story: Section, record: Record) -> Bool {
   }
 
   are_contacts_right = every contact: Contact {
-    if record.doubtful.has(contact) {
+    if record.doubtful.has(contact) or record.sides.has(contact) {
       true
     } else if contacts.shows(record.wall, contact) {
       contacts.shows(story.columns, contact) and not contacts.shows_reversed(story.columns, contact)
@@ -334,21 +358,22 @@ fn problems_with_contact(
 fn extras(touches: [Touch], record: Record, told: [Problem]) -> List<Problem> {
   claim every problem in result {
     problem is :unrecorded(contact)
-      and not contacts.shows(record.wall, contact)
+      and not record.has(contact)
       and contacts.length_among(touches, contact) >= least_noticed
   }
 
   claim every contact: Contact {
-    contacts.shows(record.wall, contact)
+    record.has(contact)
       or contacts.length_among(touches, contact) < least_noticed
       or result.has(:unrecorded(contact))
       or told.any(problem => problem.describes(contact))
   }
 
+  recorded = record.listed()
   var problems = List<Problem>()
   for contact, length in contacts.lengths(touches) {
     if length < least_noticed { continue }
-    if record.contacts.has(contact) or record.doubtful.has(contact) { continue }
+    if recorded.has(contact) { continue }
     if not told.any(problem => problem.describes(contact)) { problems.push(:unrecorded(contact)) }
   }
 

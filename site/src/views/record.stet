@@ -112,7 +112,7 @@ view ContactTable() {
         if field == "verdict" and row.agrees is some(agrees) {
           <Outcome agrees={agrees} text={row.verdict}/>
         } else if field == "length" {
-          "{names.length(row.length)}"
+          if row.length is some(length) { "{names.length(length)}" }
         } else {
           "{@table.cell_text(row, field)}"
         }

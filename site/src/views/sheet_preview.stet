@@ -70,7 +70,8 @@ view Contacts(entered: Survey, edit sheet: Sheet) {
     <data_table.Table table={@table} label="Contacts" empty="No layer has any soil yet.">
       view cell(row, field) {
         match field {
-          "length" => "{names.length(row.length)}"
+          "length" => if row.length is some(length) { "{names.length(length)}" }
+          "mark" if row.length is none => {}
           "mark" => <select
             aria-label="Mark {row.contact}"
             value={choice_at(row)}
@@ -84,7 +85,8 @@ view Contacts(entered: Survey, edit sheet: Sheet) {
     </data_table.Table>
     if @table.page_count > 1 { <data_table.Footer table={@table}/> }
     <p class="muted">
-      "A story needn’t have a doubtful contact. One that’s unmarked is doubtful if it’s under 0.3 m."
+      "A story needn’t have a doubtful contact. One that’s unmarked is doubtful if it’s under 0.3 m. "
+      "One with no length is too steep for the wall’s columns to show, and is always doubtful."
     </p>
   </div>
 }

@@ -17,7 +17,7 @@ pub data ContactRow {
   upper: Text,
   lying: Text,
   lower: Text,
-  length: Int,
+  length: Int?,
   verdict: Text,
   agrees: Bool?,
 }
@@ -25,7 +25,7 @@ pub data ContactRow {
 pub ContactRow is fields.Fields
 
 // A contact on the sheet, where there's no story to judge.
-pub data MeasuredRow { position: Size, contact: Text, length: Int, standing: Text }
+pub data MeasuredRow { position: Size, contact: Text, length: Int?, standing: Text }
 pub MeasuredRow is fields.Fields
 
 pub fn find_rows(record: Record, story: Section, legend: Legend) -> List<FindRow> {
@@ -65,13 +65,13 @@ pub fn contact_rows(
   legend: Legend,
 ) -> List<ContactRow> {
   touches = contacts.touches_in(story.columns)
-  listed = record.contacts + record.doubtful
+  listed = record.listed()
   List.filled_by(listed.size, position => {
     contact = listed[position]
-    fit = if record.doubtful.has(contact) {
-      none
-    } else {
+    fit = if record.contacts.has(contact) {
       some(contact.fit(touches, record.touches))
+    } else {
+      none
     }
 
     ContactRow {
@@ -79,7 +79,7 @@ pub fn contact_rows(
       upper: names.label(contact.upper, legend),
       lying: names.lying(contact.face),
       lower: names.label(contact.lower, legend),
-      length: lengths[contact],
+      length: lengths.get(contact),
       verdict: fit.map(verdict_on) else "Doubtful",
       agrees: fit.map(it => it is :agrees),
     }
@@ -117,14 +117,15 @@ pub fn agreement(record: Record) -> Text {
   "{of_contacts}, and {of_finds}."
 }
 
-// Each contact and its length, from the top down. A mark doesn't change the order.
-pub fn contacts_on(survey: Survey) -> List<(Contact, Int)> {
-  all_firm = Record(survey.wall(), [])
-  lengths = contacts.lengths(all_firm.touches)
-  all_firm.contacts.map(contact => (contact, lengths[contact]))
+// Each contact and its length, from the top down, and then those that no column has. A mark doesn't
+// change the order.
+pub fn contacts_on(survey: Survey) -> List<(Contact, Int?)> {
+  unmarked = Record(survey.wall(), [], measured: survey.contacts_by_height())
+  lengths = contacts.lengths(unmarked.touches)
+  unmarked.listed().map(contact => (contact, lengths.get(contact)))
 }
 
-pub fn measured_rows(listed: [(Contact, Int)], survey: Survey) -> List<MeasuredRow> {
+pub fn measured_rows(listed: [(Contact, Int?)], survey: Survey) -> List<MeasuredRow> {
   legend = survey.legend()
   List.filled_by(listed.size, position => {
     (met, length) = listed[position]
@@ -133,7 +134,11 @@ pub fn measured_rows(listed: [(Contact, Int)], survey: Survey) -> List<MeasuredR
       position,
       contact: "{upper} {names.lying(met.face)} {lower}",
       length,
-      standing: if survey.doubts(met, length) { "Doubtful" } else { "Firm" },
+      standing: if length is some(total) and not survey.doubts(met, total) {
+        "Firm"
+      } else {
+        "Doubtful"
+      },
     }
   })
 }
