@@ -1,5 +1,5 @@
 import test_tabs { BrowserTab, css, open_tab }
-import ../entering { complaint, edit_field, paste_rows, set_years, with_story }
+import ../entering { complaint, edit_field, open_trench_title, paste_rows, set_years, with_story }
 import ../reading { add_clip, culprits, enter_line, headlines, use_story_menu }
 
 with test_tabs
@@ -167,4 +167,42 @@ test "the box names the trench's own layers, and fits a phone" {
   expect tab.is_visible(
     "This trench’s layers: Marsh clay, First bank, Gray silt, Channel sand, Second bank, Brown silt."
   )
+}
+
+test "a find that's just inside a sloping side is added, judged, kept and shared" {
+  set_time_limit(120s)
+  judged: List<Text> = ["Pin Ditch fill 1150 Sealed in 1200", "Coin Ditch fill 900 Sealed in 1200"]
+  tab = with_story()
+  paste_rows(tab, ["Pin, 1150, Ditch fill, 4.349, 1.3", "Coin, 900, Ditch fill, 4.54, 1.19"])
+  expect complaint(tab) == "" and tab.is_visible("2 finds added")
+  expect finds(tab) == judged and fits(tab)
+  tab.reload()
+  expect finds(tab) == judged and fits(tab)
+  edit_field(tab, "Title", "South cut")
+  expect open_trench_title(tab) == "South cut" and finds(tab) == judged and fits(tab)
+
+  use_story_menu(tab, "Download")
+  theirs = open_tab("/", browser: "friend")
+  theirs.add_file("cut.json", "application/json", tab.downloads()[0].text().bytes)
+  theirs.type(css("input[type=file]"), "cut.json")
+  expect finds(theirs) == judged and fits(theirs)
+}
+
+test "a place near a side is taken as its column or its lines have it, but not at a layer's very end" {
+  set_time_limit(120s)
+  tab = with_story()
+  paste_rows(tab, ["Bead, 900, Blue clay, 4.349, 1.3"])
+  expect tab.is_visible("1 find added")
+  for (row, why) in [
+    ("Ditch fill, 4.349, 1.28", "isn’t in the ditch fill. The wall has the blue clay there."),
+    ("Topsoil, 3, 2.5", "isn’t in the topsoil. The wall has no soil there."),
+    (
+      "Ditch fill, 4.045, 1.49",
+      "is too near the layer’s end. The nearest 10 cm column has none of the ditch fill.",
+    ),
+  ] {
+    paste_rows(tab, ["Nail, 900, {row}"])
+    expect complaint(tab) == "Row 1: that place {why}"
+    tab.click("Cancel")
+  }
 }
