@@ -146,3 +146,45 @@ test "a story builds the same section, whichever ids its layers were given" (
   expect history(told_in(north_cut(), renumbered))
     == history(told_in(north_cut(), sketches.map(sketch => own_clip(sketch))))
 }
+
+// The layer of each millimeter at `x`, by its height, from the lines alone.
+fn soil_by_lines(survey: Survey, x: Int) -> List<Layer?> {
+  (rock, _) = height_and_face(survey.bedrock, x) else panic("there's no rock")
+  var grains = List<Layer?>()
+  grains.grow_by(rock, none)
+  for layer in survey.strata {
+    (top, _) = height_and_face(layer.top, x) else continue
+    if top - grains.size >= 20 { grains.grow_by(top - grains.size, layer.layer()) }
+  }
+
+  grains.grow_by(5001 - grains.size, none)
+  grains
+}
+
+// A find for each layer, on each side of each boundary that's at `x` or in its nearest column.
+fn finds_on_boundaries(survey: Survey, x: Along) -> List<Find> {
+  tops = [x, (x + 50) / 100 * 100].flat_map(along => {
+    lines = survey.strata.map(layer => copy layer.top) + [survey.bedrock]
+    lines.filter_map(line => height_and_face(line, along)?.0)
+  })
+
+  places = tops.flat_map(top => [Point.nearest(x, top - 1), Point.nearest(x, top)])
+  survey.strata.flat_map(layer => places.map(at => Find { ..bell(), layer: layer.layer(), at }))
+}
+
+type FirstMeters = Int where 0 <= it <= 2000
+
+test "a find is in its layer if its column has it there, or its lines do and its column has some" (
+  plan: Plan,
+  x: FirstMeters,
+) {
+  set_time_limit(120s)
+  survey = plan.survey()
+  (own, nearest) = (soil_by_lines(survey, x), soil_by_lines(survey, (x + 50) / 100 * 100))
+  present = Set.of(nearest)
+  for find in finds_on_boundaries(survey, x) {
+    is_inside = nearest[find.at.height] == find.layer
+      or (own[find.at.height] == find.layer and present.has(find.layer))
+    expect (find, survey.holds(find)) == (find, is_inside)
+  }
+}
