@@ -33,7 +33,7 @@ The page is written in Stet, whose pages are experimental. It has only been trie
 - **The nearest soil of a find's layer is judged,** in the find's column. If there's none, that's a
   contradiction too. Of two beds that are equally near, the lower is judged.
 - **A buried find has to end up covered.** A find, even a visitor's own, is buried if the recorded
-  wall has another layer above it in its column. The finished story then needs some other layer,
+  wall has another layer above its own layer's soil, in its column. The finished story then needs some other layer,
   whichever it is, above the soil that's judged. Otherwise the find is "left uncovered", even if its
   cover was cut away. A find that's sealed too soon, or has no soil, gets only that report. If the
   story has none of the wall's next layer anywhere, "is missing" stands for both.
@@ -96,9 +96,14 @@ none, and is one Undo. It changes no wall, story or find that was already there.
 - **A row with a tab is split at tabs,** and any other at commas. Spaces around a cell are dropped,
   and quotes mean nothing special. A row with nothing in any cell is blank. It's skipped, and isn't
   one of the 250, but counts when a message numbers the rows.
-- **The place has to be in the row's layer,** on the recorded wall. No find may lie outside its
-  layer, and the page won't guess which of the two is wrong, so such a row is refused. The nearest
-  10 cm column is judged, and a height on a boundary belongs to what's above it.
+- **The place has to be in the row's layer.** No find may lie outside its layer, and the page won't
+  guess which of the two is wrong, so such a row is refused. It's in its layer if the nearest 10 cm
+  column has that layer at its height. A height on a boundary belongs to what's above it, so a find
+  on the surface is refused.
+- **In a measured trench, the lines count too.** A find is also in its layer if they put it there at
+  its own place, and its nearest column has some of that layer. It's judged in that column. If the
+  column has none, it's refused as too near the layer's end. Here too, a layer is absent where it's
+  under 2 cm, and past the last column. Editing a trench and opening a file go by the same rule.
 - **A find that's already recorded is skipped,** and so is one that an earlier row gave. Both count
   as "already recorded", and toward the 250. Two finds are the same if they have the same name,
   letter for letter, and the same year, layer and place. So a row that's been corrected is a new
@@ -161,8 +166,8 @@ model, and not what is drawn from it.
 - **A typed year** becomes that end of its clip, to the nearest step that the timeline allows.
 - **Your saved work.** Each trench keeps at least one story. Adding or removing a find changes no
   other find and no story. Changing or deleting one story leaves the rest alone.
-- **Your own trenches.** Each find always lies in its own layer on the wall, and each deposit lays
-  one of the trench's layers. A new or edited trench is accepted just if that holds and no flaw is
+- **Your own trenches.** Each find always lies in its own layer, in its column or on the lines, and
+  its column has some of that layer. Each deposit lays one of the trench's layers. A new or edited trench is accepted just if that holds and no flaw is
   found on its sheet. A refusal changes nothing. An edit changes no story, find or other trench, and
   is refused if its trench has changed meanwhile. Deleting a trench takes its stories and finds, and
   no others.

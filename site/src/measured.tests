@@ -1,7 +1,8 @@
 // The verdicts on measured trenches whose layers are thin, or whose sides are steep.
 import test_tabs { BrowserTab, css, open_tab }
 import ./entering {
-  add_silt, paste_rows, set_years, sheet_contacts, type_layer, type_line, type_trench,
+  add_silt, complaint, edit_field, paste_rows, set_years, sheet_contacts, type_layer, type_line,
+  type_trench, with_north_cut,
 }
 import ./reading { add_clip, culprits, enter_line, headlines, select }
 
@@ -138,4 +139,40 @@ test "a contact that was marked firm loses its mark when its columns no longer h
   tab.reload()
   tab.click(css("#contacts th button", text: "Length"))
   expect recorded_contacts(tab).has("Silt lies on Wall Doubtful")
+}
+
+test "a find on a slope needs a cover just if its own layer has one, and shows when that's laid" {
+  set_time_limit(120s)
+  tab = open_tab("/")
+  type_trench(
+    tab,
+    [("Clay", "0, 1; 2, 3"), ("Ash", "0, 1.03; 2, 3.03"), ("Topsoil", "0, 4; 2, 4")],
+    bedrock: "0, 0.5; 2, 0.5",
+  )
+  tab.click("Save")
+  add_silt(tab, 3)
+
+  // In their column, the pipe is below the ash, and the coin is above it.
+  paste_rows(tab, ["Pipe, 900, Topsoil, 0.951, 1.99", "Coin, 750, Clay, 1.049, 2.04"])
+  expect tab.is_visible("2 finds added") and fits(tab)
+  for (year, shown) in [("750", 0), ("800", 1), ("950", 2)] {
+    tab.type("Year", year)
+    expect tab.count(css("#wall .find")) == shown
+  }
+
+  select(tab, "Topsoil settles")
+  tab.click("Remove")
+  expect headlines(tab) == ["Topsoil is missing"]
+  select(tab, "Ash settles")
+  tab.click("Remove")
+  expect tab.texts(css("#finds tbody tr"))[1] == "Coin Clay 750 Contradicted: Left uncovered"
+}
+
+test "an edit that would leave a find at its layer's very end says so" {
+  set_time_limit(120s)
+  tab = with_north_cut()
+  paste_rows(tab, ["Pin, 1150, Ditch fill, 4.349, 1.3"])
+  edit_field(tab, "Top of layer 2", "4.32, 1.5; 8, 1.5")
+  expect complaint(tab)
+    == "The find “Pin”, 4.3 m along and 1.3 m up, would be too near the layer’s end."
 }

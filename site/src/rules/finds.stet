@@ -43,10 +43,28 @@ pub spec fn Find.is_held_by(self, host: Patch, column: Column) -> Bool {
   }
 }
 
+// The wall has some of this find's layer, in its column.
+pub spec fn Find.has_soil_on(self, wall: [Column]) -> Bool {
+  @at.column() < wall.size and any patch in wall[@at.column()].patches { patch.layer == @layer }
+}
+
+// The height that stands for this find in its column of the recorded wall. That's its own, unless
+// it was measured on a slope, where the column may have its layer higher or lower.
+pub fn Find.height_on(self, wall: [Column]) -> Height {
+  require @at.column() < wall.size
+  claim every patch in wall[@at.column()].patches {
+    not @is_held_by(patch, wall[@at.column()])
+      or result == @at.height.clamp(patch.bottom, patch.top - 1)
+  }
+
+  host = @host_in(wall[@at.column()]) else return @at.height
+  @at.height.clamp(host.bottom, host.top - 1)
+}
+
 // The recorded wall has another layer above this find, in its column.
 pub spec fn Find.is_buried_in(self, wall: [Column]) -> Bool {
   @at.column() < wall.size and any patch in wall[@at.column()].patches {
-    patch.layer != @layer and patch.bottom > @at.height
+    patch.layer != @layer and patch.bottom > @height_on(wall)
   }
 }
 
@@ -57,14 +75,20 @@ pub fn Find.cover_on(self, wall: [Column]) -> Layer? {
   claim (result is not none) == @is_buried_in(wall)
   claim if result is some(layer) {
     layer != @layer and any next in patches {
-      next.layer == layer and next.bottom > @at.height and every other in patches {
-        other.layer == @layer or other.bottom <= @at.height or other.bottom >= next.bottom
+      next.layer == layer and next.bottom > @height_on(wall) and every other in patches {
+        other.layer == @layer or other.bottom <= @height_on(wall) or other.bottom >= next.bottom
       }
     }
   }
 
-  column = wall[@at.column()]
-  column.patches.first_where(patch => patch.bottom > @at.height and patch.layer != @layer)?.layer
+  // No story is asked for a cover that the wall's own soil lacks, or let off one that it has.
+  claim every host in patches {
+    not @is_held_by(host, wall[@at.column()])
+      or (result is not none) == any cover in patches { host.is_under(cover) }
+  }
+
+  (column, height) = (wall[@at.column()], @height_on(wall))
+  column.patches.first_where(patch => patch.bottom > height and patch.layer != @layer)?.layer
 }
 
 // The story has another layer, whichever it is, above the soil that holds this find.

@@ -3,7 +3,7 @@ import ./surveys { bell, clay, fill, north_cut, topsoil }
 const bell_row = "Bronze bell, 1150, Ditch fill, 6, 1.2"
 
 fn in_north_cut(text: Str) -> List<Find> {
-  read_register(text, north_cut().legend().entries, north_cut().wall())
+  read_register(text, north_cut().legend().entries, north_cut().wall(), north_cut())
 }
 
 fn fault_in(text: Str) -> RegisterFault? {
@@ -24,7 +24,7 @@ test "case is ignored in any alphabet" {
   var survey = north_cut()
   survey.strata[1].name = "Fossé"
   row = "Bronze bell, 1150, FOSSÉ, 6, 1.2"
-  expect read_register(row, survey.legend().entries, survey.wall()) == [bell()]
+  expect read_register(row, survey.legend().entries, survey.wall(), survey) == [bell()]
 }
 
 test "a row with a tab is split at tabs alone, whatever the other rows have" {
@@ -49,6 +49,7 @@ test "a name, a year and a place may each be on its limit" {
     "X, 1700, Topsoil, 12, 2.499",
     "X, 900, Topsoil, 2, 1.4996",
     "X, 900, Blue clay, 4.049, 1.499",
+    "X, 900, Ditch fill, 4.349, 1.291",
   ] {
     expect (row, fault_in(row) is none) == (row, true)
   }
@@ -76,6 +77,9 @@ test "the first bad row is reported, by its place in what was pasted" {
     ("Coin\t900\tBlue clay\t2\t", :bad_height),
     ("Coin, 900, Blue clay, 2, 1.5", :misplaced(clay, topsoil)),
     ("Coin, 900, Blue clay, 4.05, 1.499", :misplaced(clay, fill)),
+    ("Coin, 900, Ditch fill, 4.349, 1.29", :misplaced(fill, clay)),
+    ("Coin, 900, Ditch fill, 4.045, 1.49", :near_end(fill)),
+    ("Coin, 900, Ditch fill, 4.02, 1.495", :misplaced(fill, clay)),
     ("Coin, 900, Blue clay, 2, 0.499", :misplaced(clay, none)),
     ("Coin, 900, Topsoil, 2, 2.5", :misplaced(topsoil, none)),
     ("Coin, 900, Topsoil, 12.001, 2", :misplaced(topsoil, none)),
@@ -93,7 +97,7 @@ test "there may be 250 rows, counting those that repeat but not the blank ones" 
   expect fault_in("Coin\n" + full) == :in_row(1, :wrong_shape)
 }
 
-test "any place is taken for the one layer that's there, and for no other" (at: Point) {
+test "any place is taken for a layer that holds it, and for no other" (at: Point) {
   survey = north_cut()
   for stratum in survey.strata {
     find = Find { ..bell(), layer: stratum.layer(), at }
@@ -101,7 +105,14 @@ test "any place is taken for the one layer that's there, and for no other" (at: 
     if survey.holds(find) {
       expect in_north_cut(row) == [find]
     } else {
-      expect fault_in(row) is some(:in_row(1, :misplaced(_, _)))
+      there = walls.soil_at(at, survey.wall())?.layer
+      why: RowFault = if survey.lines_hold(find) {
+        :near_end(find.layer)
+      } else {
+        :misplaced(find.layer, there)
+      }
+
+      expect fault_in(row) == :in_row(1, why)
     }
   }
 }

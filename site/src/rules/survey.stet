@@ -79,6 +79,10 @@ fn Survey.column_at(self, x: Along) -> Column {
   require x <= @length()
   claim result.rock == @ground_at(x, 0) and result.surface() == @ground_at(x, @strata.size)
   claim every patch in result.patches { @is_fill(patch, patch.laid.clip, x) }
+  claim every position in 0..@strata.size {
+    @ground_at(x, position) == @ground_at(x, position + 1)
+      or any patch in result.patches { @is_fill(patch, position, x) }
+  }
 
   rock = row_at(x, @bedrock) else panic("the bedrock runs the whole length of the wall")
   var column = Column(rock.height)
@@ -92,12 +96,29 @@ fn Survey.column_at(self, x: Along) -> Column {
   column
 }
 
-// Whether a find lies in its own layer on this wall. It only builds the find's column.
+// Whether a find lies in its own layer. Either its nearest column has that layer at its height, or
+// the lines do at its own place, and the column has some of the layer to judge it by.
 pub fn Survey.holds(self, find: Find) -> Bool {
-  claim result == (walls.soil_at(find.at, @wall())?.layer == find.layer)
+  claim result
+    == (walls.soil_at(find.at, @wall())?.layer == find.layer
+      or (@lines_hold(find) and find.has_soil_on(@wall())))
 
-  find.at.x <= @length()
-    and @column_at(find.at.column() * column_spacing).patch_at(find.at.height)?.layer == find.layer
+  if find.at.x > @length() { return false }
+  nearest = @column_at(find.at.column() * column_spacing)
+  nearest.patch_at(find.at.height)?.layer == find.layer
+    or (nearest.patches.any(patch => patch.layer == find.layer) and @lines_hold(find))
+}
+
+// Whether the measured lines put a find in its layer, at its own place.
+pub fn Survey.lines_hold(self, find: Find) -> Bool {
+  spec x = find.at.x
+  claim result
+    == (x <= @length() and any position, stratum in @strata {
+      stratum.layer() == find.layer
+        and @ground_at(x, position) <= find.at.height < @ground_at(x, position + 1)
+    })
+
+  find.at.x <= @length() and @column_at(find.at.x).patch_at(find.at.height)?.layer == find.layer
 }
 
 pub fn Survey.mark_on(self, contact: Contact) -> Bool? {

@@ -188,3 +188,18 @@ test "a find is in its layer if its column has it there, or its lines do and its
     expect (find, survey.holds(find)) == (find, is_inside)
   }
 }
+
+test "a find's cover is the next layer above its own, wherever in that layer it was measured" (
+  plan: Plan,
+  x: FirstMeters,
+) {
+  set_time_limit(120s)
+  survey = plan.survey()
+  wall = survey.wall()
+  upward = wall[(x + 50) / 100].patches.map(patch => patch.layer)
+  for find in finds_on_boundaries(survey, x) {
+    if not survey.holds(find) { continue }
+    own = upward.find(find.layer) else panic("the find has no soil")
+    expect find.cover_on(wall) == upward.get(own + 1)
+  }
+}

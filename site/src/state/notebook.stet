@@ -66,12 +66,14 @@ fn can_hold(find: Find, trench: TrenchId, trenches: [OwnTrench]) -> Bool {
   trenches.any(own => own.id == id and own.survey.holds(find))
 }
 
-// Whatever made this notebook, each find that it gives a measured trench is in its own layer on the
-// wall that it gives that trench.
+// Whatever made this notebook, each find that it gives a measured trench is in its own layer, on
+// the wall that it gives that trench or on its lines. Either way, its column has soil to judge it
+// by.
 pub proof fn finds_are_in_place(notebook: Notebook, id: Int, find: Find) {
   require notebook.finds_of(:own(id)).has(find)
   claim notebook.trench(:own(id)) is some(:own(survey))
-    and walls.soil_at(find.at, survey.wall())?.layer == find.layer
+    and (walls.soil_at(find.at, survey.wall())?.layer == find.layer or survey.lines_hold(find))
+    and find.has_soil_on(survey.wall())
 }
 
 // And each layer that one of its stories lays is on that trench's sheet.
@@ -267,7 +269,7 @@ fn Notebook.finds_in(self, register: Str, id: TrenchId) -> List<Find> {
   }
 
   trench = @trench(id) else panic("the trench has gone")
-  read_register(register, trench.entries(), trench.record().wall)
+  read_register(register, trench.entries(), trench.record().wall, trench.survey())
 }
 
 // Whether a find came with a trench, or has been added to it.

@@ -41,7 +41,11 @@ pub live finds = evidence.record.finds.filter(find => is_reached(find))
 
 // A find shows once its own layer has reached it. At the end they all show, even in thin air.
 fn is_reached(find: Find) -> Bool {
-  playhead.year == last_year or patch_at(find.at)?.layer == find.layer
+  if playhead.year == last_year or patch_at(find.at)?.layer == find.layer { return true }
+
+  // On a slope, the find's column may have its layer a little higher or lower.
+  in_column = Point { ..find.at, height: find.height_on(evidence.record.wall) }
+  patch_at(in_column)?.layer == find.layer
 }
 
 pub fn patch_at(point: Point) -> Patch? {

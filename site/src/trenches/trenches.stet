@@ -18,6 +18,10 @@ pub fn Trench.title(self) -> Text {
   }
 }
 
+pub fn Trench.survey(self) -> read Survey? {
+  if self is :own(survey) { survey } else { none }
+}
+
 pub fn Trench.record(self) -> Record {
   match self {
     :invented(trench) => trench.record()

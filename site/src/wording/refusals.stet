@@ -51,6 +51,7 @@ fn of_register_row(fault: register.RowFault, legend: Legend) -> Text {
       found: Text = if there is none { "no soil" } else { names.soil(there, legend) }
       "that place isn’t in {names.soil(named, legend)}. The wall has {found} there."
     }
+    :near_end(named) => "that place is too near the layer’s end. The nearest 10 cm column has none of {names.soil(named, legend)}."
     :one_too_many => "a paste has {register.max_rows} rows at most."
   }
 }
@@ -58,7 +59,15 @@ fn of_register_row(fault: register.RowFault, legend: Legend) -> Text {
 pub fn of_trench(refusal: Refusal, survey: Survey) -> Text {
   match refusal {
     :flawed(flaw) => of_flaw(flaw, survey)
-    :strands(find) => "The find “{find.name}”, {names.meters(find.at.x)} along and {names.meters(find.at.height)} up, would be outside its layer."
+    :strands(find) => {
+      place: Text = if survey.lines_hold(find) {
+        "too near the layer’s end"
+      } else {
+        "outside its layer"
+      }
+
+      "The find “{find.name}”, {names.meters(find.at.x)} along and {names.meters(find.at.height)} up, would be {place}."
+    }
     :lacks_layer_of(account) =>
       "A clip in the story “{account.title}” lays a layer that the trench wouldn’t have."
     :outdated => "Another tab has changed or deleted this trench since the sheet was opened. Copy what you need, and cancel."
