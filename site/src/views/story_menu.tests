@@ -1,4 +1,5 @@
-import test_tabs { css, open_blank_tab, open_tab, role }
+import test_tabs { BrowserTab, css, open_blank_tab, open_tab, role }
+import ../entering { complaint }
 import ../reading {
   add_clip, enter, headlines, open_title, rows, select, story_titles, use_story_menu,
 }
@@ -38,6 +39,48 @@ test "a story needs a title, and Cancel keeps the old one" {
   tab.type("Its argument", "It was slow.")
   tab.click("Save")
   expect open_title(tab) == "Mine" and tab.texts(css("blockquote")) == ["It was slow."]
+}
+
+fn heading(tab: BrowserTab) -> (Text, Text) {
+  (open_title(tab), tab.texts(css("blockquote")).join(""))
+}
+
+test "a rename is refused if another tab has changed the argument since its box was opened" {
+  set_time_limit(120s)
+  (first, second) = (open_tab("/"), open_tab("/"))
+  for tab in [first, second] { use_story_menu(tab, "Rename…") }
+  second.type("Its argument", "New argument")
+  second.click("Save")
+  first.type("Title", "Mine")
+  first.click("Save")
+  for tab in [first, second] {
+    expect heading(tab) == ("The temple chronicle", "New argument")
+  }
+
+  expect complaint(first)
+    == "Another tab has changed this story’s title or argument since the box was opened. Copy what you need, and cancel."
+  expect first.value("Title") == "Mine"
+
+  // Pressing again doesn't force it through.
+  first.click("Save")
+  expect heading(second) == ("The temple chronicle", "New argument")
+  first.click("Cancel")
+  use_story_menu(first, "Rename…")
+  first.type("Title", "Mine")
+  first.click("Save")
+  for tab in [first, second] { expect heading(tab) == ("Mine", "New argument") }
+}
+
+test "a rename keeps a clip that another tab has moved meanwhile" {
+  (first, second) = (open_tab("/"), open_tab("/"))
+  use_story_menu(first, "Rename…")
+  select(second, "Brown silt settles")
+  enter(second, "From", "1300")
+  first.type("Title", "Mine")
+  first.click("Save")
+  for tab in [first, second] {
+    expect open_title(tab) == "Mine" and rows(tab)[7] == "Brown silt settles 1300–1500"
+  }
 }
 
 test "a deleted story comes back with Undo, and the last one can't be deleted" {
