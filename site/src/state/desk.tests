@@ -1,9 +1,10 @@
-import test_tabs { BrowserTab, css, open_tab, role }
+import test_tabs { BrowserTab, css, open_blank_tab, open_tab, role }
 import ../entering {
   clay_line, complaint, edit_field, open_trench_title, paste_rows, type_bell, type_line,
   with_north_cut,
 }
 import ../reading { add_clip, in_clip, open_title, rows, select, story_titles, use_story_menu }
+import ../rules/surveys { north_cut, north_cut_story }
 
 with test_tabs
 
@@ -236,6 +237,67 @@ test "a tab that was asleep doesn't add to a trench that has changed, or delete 
 
   expect tab.is_visible("Another tab has changed this trench. Look it over, and try again.")
   expect tab.stored(:local, "notebook") == theirs and tab.is_disabled("Undo")
+}
+
+// Each place where something is typed, and only saved later.
+type Form = renaming | clip_name | clip_year | sheet | one_find | register
+
+fn Form.fill_in(self, tab: BrowserTab) {
+  if self is :clip_name | :clip_year { select(tab, "Blue clay settles") }
+  match self {
+    :renaming => {
+      use_story_menu(tab, "Rename…")
+      tab.type("Title", "Mine")
+    }
+    :clip_name => tab.type("Clip name", "Mine")
+    :clip_year => tab.type("From", "750")
+    :sheet => {
+      tab.click("Edit trench")
+      tab.type("Name of layer 3", "Mine")
+    }
+    :one_find => type_bell(tab)
+    :register => {
+      tab.click("Paste finds")
+      tab.type("Rows from your register", bell_row)
+    }
+  }
+}
+
+fn Form.submit(self, tab: BrowserTab) {
+  match self {
+    :renaming | :sheet => tab.click("Save")
+    :one_find | :register => tab.click("Add to the record")
+    :clip_name | :clip_year => tab.press("enter")
+  }
+}
+
+// North cut, whose story has an argument and a clip.
+fn saved_notebook() -> Text {
+  var notebook = Notebook()
+  account = Account { title: "Our story", argument: "Our reasons", clips: north_cut_story()[..1] }
+  _ = notebook.add_trench(north_cut(), [], [account])
+  json.encode(notebook)
+}
+
+test "nothing that was typed before another tab's change erases it, heard or not" {
+  set_time_limit(120s)
+  (form, is_heard) = (each(Form.all), each(true, false))
+  (before, after) = each(
+    ("Our story", "Their story"),
+    ("Our reasons", "Their reasons"),
+    (`"start":800,"end":900`, `"start":805,"end":905`),
+    ("Ditch fill", "Their fill"),
+  )
+
+  tab = open_blank_tab()
+  tab.store(:local, "notebook", saved_notebook())
+  tab.visit("/")
+  tab.click("North cut")
+  form.fill_in(tab)
+  expect saved_notebook().contains(before) and not saved_notebook().contains(after)
+  tab.store(:local, "notebook", saved_notebook().replace(before, after), is_heard: is_heard)
+  form.submit(tab)
+  expect (tab.stored(:local, "notebook") else "").contains(after)
 }
 
 const bell_row = "Bronze bell, 1150, Ditch fill, 6, 1.2"
