@@ -166,6 +166,8 @@ model, and not what is drawn from it.
 - **A typed year** becomes that end of its clip, to the nearest step that the timeline allows.
 - **Your saved work.** Each trench keeps at least one story. Adding or removing a find changes no
   other find and no story. Changing or deleting one story leaves the rest alone.
+- **Renaming a story** changes just its title and argument. It's refused, and changes nothing, just
+  if those aren't the ones that it began with. That the box remembers them is only tested.
 - **Your own trenches.** Each find always lies in its own layer, in its column or on the lines, and
   its column has some of that layer. Each deposit lays one of the trench's layers. A new or edited trench is accepted just if that holds and no flaw is
   found on its sheet. A refusal changes nothing. An edit changes no story, find or other trench, and
@@ -248,6 +250,9 @@ and that a measured trench's finds are in their layers.
   those can rule out even the trench's own story.
 - A change in another tab clears this tab's Undo. A tab that slept through one catches up at its
   next edit, and refuses that edit if the same story, or its trench, was changed.
+- *Rename…* is refused if another tab has changed the story's title or argument since the box was
+  opened, and the box keeps its text. A change to the clips doesn't stop it, and is kept, even in a
+  tab that slept through that change.
 - A field is saved on Enter or when it's left, and a clip's name when the page closes too. A click
   that leaves a field saves it, and then acts on what was pressed. If the entry removes the
   contradiction that was pressed, none is singled out.

@@ -5,9 +5,10 @@ import storage
 import extra/undo
 import widgets/toasts
 import ./notebook { Notebook, OwnTrench, Tally }
+import ../rules/clips { Clip }
 import ../rules/finds { Find }
 import ../rules/survey { Survey }
-import ../trenches/authoring { Account }
+import ../trenches/authoring { Account, Heading }
 import ../trenches/trenches { Trench, TrenchId }
 
 const notebook_key = "notebook"
@@ -72,11 +73,26 @@ fn open(wanted: Bookmark) {
 }
 
 // Returns false, and changes nothing, if the story has been changed elsewhere since it was shown.
-pub fn rewrite(account: Account) -> ignorable Bool {
+pub fn set_clips(clips: [Clip]) -> ignorable Bool {
+  account = Account { ..@story.account, clips: copy clips }
   if account == @story.account { return true }
   if not is_story_current() { return false }
   id = @story.id
   change(notebook => notebook.rewrite(id, account))
+  true
+}
+
+// `before` is the story's heading as it was when its box was opened. Returns false, and changes
+// nothing, if the story has gone or its trench has changed since it was shown.
+pub fn rename_story(before: Heading, after: Heading) -> Bool {
+  id = @story.id
+  if not is_trench_current() { return false }
+  if @story.id != id {
+    warn_of_change("story")
+    return false
+  }
+
+  change(notebook => notebook.rename(id, before, after))
   true
 }
 

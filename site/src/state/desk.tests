@@ -300,6 +300,37 @@ test "nothing that was typed before another tab's change erases it, heard or not
   expect (tab.stored(:local, "notebook") else "").contains(after)
 }
 
+test "a tab that was asleep renames a story whose clips have moved, but not one that's reworded" {
+  set_time_limit(120s)
+  (before, after, is_saved) = each(
+    (`"start":1180,"end":1500`, `"start":1185,"end":1500`, true),
+    ("The monks wrote", "The nuns wrote", false),
+    ("The temple chronicle", "Theirs", false),
+  )
+
+  tab = open_tab("/")
+  record_find(tab, "Ring")
+  use_story_menu(tab, "Rename…")
+  tab.type("Title", "Mine")
+  replace_unheard(tab, before, after)
+  theirs = tab.stored(:local, "notebook") else ""
+  tab.click("Save")
+  expect tab.stored(:local, "notebook")
+    == if is_saved { theirs.replace("The temple chronicle", "Mine") } else { theirs }
+  expect complaint(tab).starts_with("Another tab has changed") == not is_saved
+}
+
+test "a tab that was asleep doesn't rename another story in place of one that's been deleted" {
+  tab = open_tab("/")
+  use_story_menu(tab, "Make a copy")
+  use_story_menu(tab, "Rename…")
+  tab.type("Title", "Mine")
+  tab.store(:local, "notebook", json.encode(Notebook()), is_heard: false)
+  tab.click("Save")
+  expect tab.is_visible("Another tab has changed this story. Look it over, and try again.")
+  expect tab.stored(:local, "notebook") == json.encode(Notebook())
+}
+
 const bell_row = "Bronze bell, 1150, Ditch fill, 6, 1.2"
 
 test "two tabs that paste from one register record each find once" {

@@ -6,7 +6,7 @@ import ../drawing/frame { Scale }
 import ../rules/clips { Clip, Grip, Kind }
 import ../rules/measures { first_year, last_year, step_years }
 import ../rules/walls { Bedrock }
-import ../trenches/authoring { Account, max_clips }
+import ../trenches/authoring { max_clips }
 
 // A line is dragged in steps of this many millimeters.
 const line_step = 50
@@ -51,7 +51,7 @@ pub fn deselect() { (@selection, @drag) = (none, none) }
 pub fn replace_clip(index: Size, clip: Clip) {
   var changed = copy desk.story.account.clips
   changed[index] = clip
-  save(changed)
+  desk.set_clips(changed)
 }
 
 // The playhead moves on to the new clip's end, where its work can be seen.
@@ -63,7 +63,7 @@ pub fn add_new(kind: Kind, rock: Bedrock) {
 
 pub fn add_clip(clip: Clip) {
   if @is_full { return }
-  if save(desk.story.account.clips + [clip]) { select(desk.story.account.clips.size - 1) }
+  if desk.set_clips(desk.story.account.clips + [clip]) { select(desk.story.account.clips.size - 1) }
 }
 
 pub fn remove_selected() {
@@ -71,11 +71,7 @@ pub fn remove_selected() {
   deselect()
   var changed = copy desk.story.account.clips
   changed.remove(index)
-  save(changed)
-}
-
-fn save(changed: List<Clip>) -> ignorable Bool {
-  desk.rewrite(Account { ..desk.story.account, clips: changed })
+  desk.set_clips(changed)
 }
 
 // Only the main button drags, and a second finger doesn't take over from the first. The clip isn't
@@ -110,7 +106,7 @@ pub fn release(lift: PointerEvent) {
   if drag_by(lift) is none { return }
   dropped = copy @clips
   @drag = none
-  save(dropped)
+  desk.set_clips(dropped)
 }
 
 pub fn cancel_drag() { @drag = none }

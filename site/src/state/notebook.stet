@@ -9,7 +9,7 @@ import ../rules/lists { without_repeats }
 import ../rules/register { read_register }
 import ../rules/survey { Survey }
 import ../rules/walls
-import ../trenches/authoring { Account }
+import ../trenches/authoring { Account, Heading }
 import ../trenches/invented { Invented }
 import ../trenches/trenches { Trench, TrenchId }
 
@@ -22,6 +22,9 @@ pub data OwnTrench { key id: Int, survey: Survey }
 
 // Why a trench can't be added, or an edit of it can't be saved.
 pub type Refusal = flawed(Flaw) | strands(Find) | lacks_layer_of(Account) | outdated
+
+// A story's title or argument has changed since its renaming began.
+pub data Reworded {}
 
 // How many rows of a paste gave a new find, and how many gave one that was already recorded.
 pub data Tally { added: Int, skipped: Int }
@@ -168,6 +171,36 @@ pub fn Notebook.rewrite(edit self, id: Int, account: Account) {
 
   for edit story in @stories {
     if story.id == id and can_tell(account, story.trench, @trenches) { story.account = account }
+  }
+}
+
+// Gives a story another heading, if it still has the one that it had when the renaming began.
+pub fn Notebook.rename(edit self, id: Int, before: Heading, after: Heading) {
+  claim succeeds
+    == every story in old @stories { story.id != id or story.account.heading() == before }
+  claim if fails { identical(self, old self) }
+  claim @finds == old @finds and @trenches == old @trenches and @next_id == old @next_id
+
+  // No clips are lost, and no words but those that the visitor has seen.
+  claim @stories.size == old @stories.size and every i, was in old @stories {
+    @stories[i]
+      == if succeeds and was.id == id {
+        Story {
+          ..was,
+          account: Account { ..was.account, title: after.title, argument: after.argument },
+        }
+      } else {
+        was
+      }
+  }
+
+  if @stories.any(story => story.id == id and story.account.heading() != before) {
+    fail Reworded {}
+  }
+
+  for edit story in @stories {
+    if story.id != id { continue }
+    story.account = Account { ..story.account, title: after.title, argument: after.argument }
   }
 }
 

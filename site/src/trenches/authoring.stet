@@ -10,6 +10,11 @@ pub const max_clips = 40
 // One excavator's account of how the wall formed.
 pub data Account { title: Text, argument: Text, clips: List<Clip> } where clips.size <= max_clips
 
+// The part of an account that's in words.
+pub data Heading { title: Text, argument: Text }
+
+pub fn Account.heading(self) -> Heading { Heading { title: @title, argument: @argument } }
+
 // An invented trench has none of those.
 pub fn Account.lays_own_layers(self) -> Bool {
   @clips.any(clip => clip.work.layer() is some(:own(_)))

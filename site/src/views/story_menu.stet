@@ -5,8 +5,9 @@ import widgets/dialog
 import widgets/menus { Menu, MenuItem }
 import ../state/desk
 import ../state/sharing
-import ../trenches/authoring { Account, empty_account }
+import ../trenches/authoring { Account, Heading, empty_account }
 import ../trenches/invented { Invented }
+import ../wording/refusals
 
 fn add(account: Account) { desk.add_stories(desk.trench_id, [account]) }
 
@@ -69,12 +70,19 @@ view Answers(trench: Invented) {
 }
 
 view RenameDialog(on.close) {
+  var opened_on = desk.story.account.heading()
   var title = desk.story.account.title
   var argument = desk.story.account.argument
+  var complaint = ""
 
   fn save() {
-    renamed = Account { ..desk.story.account, title: @title.trim(), argument: @argument.trim() }
-    if desk.rewrite(renamed) { on.close() }
+    typed = Heading { title: @title.trim(), argument: @argument.trim() }
+    is_saved = desk.rename_story(@opened_on, typed) catch _ {
+      @complaint = refusals.of_renaming
+      return
+    }
+
+    if is_saved { on.close() }
   }
 
   <dialog.Dialog aria-label="Rename the story" on.close={on.close()}>
@@ -82,6 +90,7 @@ view RenameDialog(on.close) {
       <h2>"Rename the story"</h2>
       <label>"Title" <input maxlength="60" value={edit @title}/></label>
       <label>"Its argument" <textarea maxlength="240" value={edit @argument}></textarea></label>
+      <p class="danger" role="alert">{@complaint}</p>
       <footer>
         <button type="button" on.click={on.close()}>"Cancel"</button>
         <button class="primary" disabled={@title.is_blank()}>"Save"</button>

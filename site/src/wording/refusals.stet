@@ -1,4 +1,4 @@
-// Says why a trench wasn't saved, or a register's finds weren't added.
+// Says why a trench or a story's new name wasn't saved, or a register's finds weren't added.
 import ./names
 import ../rules/finds { first_find_year }
 import ../rules/flaws { Flaw, longest_name }
@@ -73,6 +73,8 @@ pub fn of_trench(refusal: Refusal, survey: Survey) -> Text {
     :outdated => "Another tab has changed or deleted this trench since the sheet was opened. Copy what you need, and cancel."
   }
 }
+
+pub const of_renaming = "Another tab has changed this story’s title or argument since the box was opened. Copy what you need, and cancel."
 
 fn of_flaw(flaw: Flaw, survey: Survey) -> Text {
   match flaw {
