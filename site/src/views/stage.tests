@@ -1,4 +1,5 @@
 import test_tabs { BrowserTab, css, open_tab }
+import ../entering { paste_rows, with_north_cut }
 import ../reading { headlines, select }
 
 with test_tabs
@@ -37,6 +38,30 @@ test "pointing at soil says which clip laid it, and when" {
     == ["Changsha bowl", "Found in the first bank. Made in 830 or later."]
   tab.point_at(drawing, 300.0, 100.0)
   expect tab.count(css(".probe")) == 0
+}
+
+test "the middle of a find's marker names that find, by the pointer or by the keys" {
+  set_time_limit(120s)
+  (bell, pipe) = ("Bell, 1150, Ditch fill, 6, 1.4", "Pipe, 1620, Topsoil, 6.1, 1.55")
+  rows = each("{bell}\n{pipe}", "{pipe}\n{bell}")
+  tab = with_north_cut()
+  paste_rows(tab, [rows])
+  tab.focus(css(".stage"))
+  for _ in 0..3 { tab.press("shift+down") }
+  by_keys = tab.texts(css(".probe *"))
+  tab.point_at(drawing, 600.0, 338.0)
+  expect tab.texts(css(".probe *")) == ["Bell", "Found in the ditch fill. Made in 1150 or later."]
+  expect by_keys == tab.texts(css(".probe *"))
+  tab.point_at(drawing, 610.0, 326.0)
+  expect tab.texts(css(".probe strong")) == ["Pipe"]
+}
+
+test "pointing into a row of 250 beads names the nearest" {
+  set_time_limit(120s)
+  tab = with_north_cut()
+  paste_rows(tab, List.filled_by(250, at => "Bead {at + 1}, 900, Topsoil, {(at + 1) * 4}e-2, 2"))
+  tab.point_at(drawing, 400.0, 290.0)
+  expect tab.texts(css(".probe strong")) == ["Bead 100"]
 }
 
 test "the keys can point at soil too, and select its clip" {
