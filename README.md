@@ -179,6 +179,8 @@ model, and not what is drawn from it.
 - **A register** can be read just if it has 1 to 250 rows that aren't blank, and each of those can
   be read. Each then gives one find, which lies in its layer. No bad row comes before the one that a
   refusal names. That all these finds go on to the record is only tested.
+- **Pointing** names a find just if one is within reach, and no other in reach is nearer. The reach,
+  the distance and the choice between two that are equally near are only tested.
 - **Years and pins keep clear of each other.** Proved: each one that's shown has been checked against
   the others, and a year only gives way to one that's shown and is no earlier. The check for overlap
   is itself only tested. A year at the picture's edge counts as shown, even if it's cut off.
@@ -223,6 +225,9 @@ and that a measured trench's finds are in their layers.
 - A handle whose end of the line is past the wall's end waits at the picture's edge.
 - Going from the latest find to the earliest, a year that would overlap one already shown is left
   out. Of two from one year, the one recorded first goes first. Every find keeps its marker.
+- Of the finds within reach of the pointer or the arrow keys, the one whose marker's middle is
+  nearest on the picture is named. Of two that are equally near, it's the one recorded last. At the
+  wall's very ends a marker is drawn a little inside, and is reached from there too.
 - In a sentence, a layer's name is in lower case, unless it has a capital after its first character,
   as "SU 104" and "104B" do.
 - A pin that would hide another, or a year, stands aside on a thread. If the picture is full, the

@@ -25,10 +25,12 @@ const picture = Area { left: 0, top: 0, right: 1200, bottom: 450 }
 // The caption's year takes this much of the smallest picture.
 const caption = Area { left: 0, top: 0, right: 270, bottom: 95 }
 
-// Marks are kept a little inside the picture, so that none is cut off.
+// Marks are kept this far inside the picture, so that none is cut off.
+pub const margin = 14
+
 pub fn spot_of(point: Point, scale: Scale) -> Spot {
   Spot {
-    x: scale.x_of(point.x).round().to_int_clamped(14, picture.right - 14),
+    x: scale.x_of(point.x).round().to_int_clamped(margin, picture.right - margin),
     y: frame.y_of(point.height).round().to_int_clamped(0, picture.bottom),
   }
 }

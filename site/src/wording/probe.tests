@@ -55,3 +55,15 @@ test "any place names the find in reach whose marker is nearest, or the last of 
     expect find_near(pointed, finds, scale) == nearest
   }
 }
+
+test "a find is in reach from 12.5 units to each side, and from 16 cm above or below" {
+  scale = Scale { length: 12_000 }
+  cases: [(Int, Int, Int, Bool)] = [
+    (6000, 125, 160, true), (6000, -125, -160, true), (6000, 126, 0, false), (6000, 0, -161, false),
+    (0, 0, 0, true), (0, 265, 0, true), (0, 266, 0, false), (12_000, -265, 0, true),
+  ]
+  for (x, right, up, is_named) in cases {
+    find = Find { ..bell(), at: Point.nearest(x, 2000) }
+    expect (find_near(Point.nearest(x + right, 2000 + up), [find], scale) == find) == is_named
+  }
+}
