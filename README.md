@@ -33,10 +33,11 @@ The page is written in Stet, whose pages are experimental. It has only been trie
 - **The nearest soil of a find's layer is judged,** in the find's column. If there's none, that's a
   contradiction too. Of two beds that are equally near, the lower is judged.
 - **A buried find has to end up covered.** A find, even a visitor's own, is buried if the recorded
-  wall has another layer above its own layer's soil, in its column. The finished story then needs some other layer,
-  whichever it is, above the soil that's judged. Otherwise the find is "left uncovered", even if its
-  cover was cut away. A find that's sealed too soon, or has no soil, gets only that report. If the
-  story has none of the wall's next layer anywhere, "is missing" stands for both.
+  wall has another layer above the find's soil, in its column. The finished story then needs some
+  other layer, whichever it is, above the soil that's judged. Otherwise the find is "left
+  uncovered", even if its cover was cut away. A find that's sealed too soon, or has no soil, gets
+  only that report. If the story has none of the wall's next layer anywhere, "is missing" stands for
+  both.
 - **A contact that nobody recorded counts from a meter.** All its stretches are added up, even where
   interleaved layers put one above another. A recorded contact may be anywhere.
 - **Lying directly on the bedrock is a contact,** with just one kind of face. Bare rock isn't one.
@@ -152,8 +153,8 @@ model, and not what is drawn from it.
   - Every find had time to get into its layer, and every buried find is covered.
   - The story has every firm contact of the wall, and none of those the other way up.
   - Any contact that the record lacks is under a meter long.
-- **Contradictions.** Each one that's reported is true of the story. A contact that the record lacks is
-  always reported once it's a meter long: by itself, as a wrong face, or as a pair that's upside
+- **Contradictions.** Each one that's reported is true of the story. A contact that the record lacks
+  is always reported once it's a meter long: by itself, as a wrong face, or as a pair that's upside
   down. A doubtful contact is never reported as unrecorded.
 - **Uncovered finds.** A buried find that had time to get in, and is left bare, is always reported:
   with the wall's next layer above it, or as that layer being missing. It points to the clip that
@@ -169,10 +170,10 @@ model, and not what is drawn from it.
 - **Renaming a story** changes just its title and argument. It's refused, and changes nothing, just
   if those aren't the ones that it began with. That the box remembers them is only tested.
 - **Your own trenches.** Each find always lies in its own layer, in its column or on the lines, and
-  its column has some of that layer. Each deposit lays one of the trench's layers. A new or edited trench is accepted just if that holds and no flaw is
-  found on its sheet. A refusal changes nothing. An edit changes no story, find or other trench, and
-  is refused if its trench has changed meanwhile. Deleting a trench takes its stories and finds, and
-  no others.
+  its column has some of that layer. Each deposit lays one of the trench's layers. A new or edited
+  trench is accepted just if all that holds and no flaw is found on its sheet. A refusal changes
+  nothing. An edit changes no story, find or other trench, and is refused if its trench has changed
+  meanwhile. Deleting a trench takes its stories and finds, and no others.
 - **A paste adds all of its new finds or none.** Proved: it changes no wall, story or find that was
   there, and a refusal changes nothing. It adds no find twice, and the number that it gives as added
   is right. Which finds count as new is only tested.
@@ -186,10 +187,10 @@ model, and not what is drawn from it.
   is itself only tested. A year at the picture's edge counts as shown, even if it's cut off.
 
 **Where the proofs stop.** They take as given the height of the invented bedrock, and of a clip's
-line past its ends or in an invented trench. They're about calls that return, so they don't rule out a panic, though indexes
-and ranges that aren't proved safe are checked at run time. So is whatever is read from a file or
-the browser's storage: its years, places, rows and number of clips, that each trench has a story,
-and that a measured trench's finds are in their layers.
+line past its ends or in an invented trench. They're about calls that return, so they don't rule out
+a panic, though indexes and ranges that aren't proved safe are checked at run time. So is whatever
+is read from a file or the browser's storage: its years, places, rows and number of clips, that each
+trench has a story, and that a measured trench's finds are in their layers.
 
 **These are only tested:**
 
@@ -237,8 +238,7 @@ and that a measured trench's finds are in their layers.
 - A deposit builds up to its line, and a cut goes down to its line. If the ground is already past
   the line, the clip does nothing. Bedrock isn't soil, and can't be cut.
 - **A clip goes on past its ends,** in every trench, until it meets the ground. A deposit falls away
-  there, and a cut's sides rise, gently at first. So a floor 30 cm thick, laid as silt, seals finds
-  for 1.3 m past each of its ends.
+  there, and a cut's sides rise, gently at first.
 
   | Past its end | 0.5 m | 1 m | 2 m | Each further meter, at most |
   |-|-|-|-|-|
@@ -251,8 +251,8 @@ and that a measured trench's finds are in their layers.
   they were added. So two deposits that run together are interleaved.
 - A contact also records whether the lower layer's face was undisturbed, dug or worn.
 - The percentage of the wall that a story matches is for interest, and isn't part of the verdict.
-- A story holds up to 40 clips. In an invented trench, its file doesn't carry your own finds, and
-  those can rule out even the trench's own story.
+- A story holds up to 40 clips. In an invented trench, your own finds can rule out even the trench's
+  own story.
 - A change in another tab clears this tab's Undo. A tab that slept through one catches up at its
   next edit, and refuses that edit if the same story, or its trench, was changed.
 - *Rename…* is refused if another tab has changed the story's title or argument since the box was
@@ -262,12 +262,37 @@ and that a measured trench's finds are in their layers.
   that leaves a field saves it, and then acts on what was pressed. If the entry removes the
   contradiction that was pressed, none is singled out.
 - A year or a length that can't be read changes nothing, and its field shows the clip's own again.
-- If the saved notebook can't be read, the page says so, shows the original stories, and offers the
-  saved text as a download until the next change. It can't open that file again.
-- A browser that's killed can lose the last minute of changes.
-- A trench has no limit on its finds. Each one that contradicts a story has its own card and pin, so
-  a few hundred of those fill the picture, and slow an edit to about a tenth of a second.
-- Long deposits that run together are slow to redraw, at up to a second for each edit.
+
+## Limits
+
+- **A deposit seals finds past the end of its line,** since it slopes away as the table above shows.
+  A floor 30 cm thick, laid as silt, reaches 1.3 m past each end, and is blamed for what it seals.
+- **A layer that lies wholly between two columns is refused,** with a message that it "has no soil"
+  and must be 2 cm above the ground. The real reason is that it's too narrow.
+- **A contact's length is counted in whole columns.** So a layer from 4 to 4.2 m along is listed as
+  0.3 m long, and counts as firm.
+- **A find that's exactly on the surface is refused,** and stops its whole paste.
+- **A corrected row leaves its mistake in the record,** with no warning. After a reload, wrong finds
+  can only be removed one at a time.
+- **In an invented trench, a story's file doesn't carry your own finds.** So a friend may get another
+  verdict from it, and neither of you is told.
+- **An unsaved sheet is easy to lose.** Escape asks first, but Cancel and a reload don't, and a
+  removed layer's rows can't be brought back on the sheet. A click outside *Paste finds* or
+  *Rename…* closes that box, with its text.
+- **A clip's fields take centimeters.** A level of 0.875 is dropped without a word. An end that's
+  typed past the other stops at it, and a year that's typed past the other end moves the clip.
+- **A notebook that can't be read is overwritten by the next change,** own trenches and all, and Undo
+  doesn't bring it back. Until then the page says so, shows the original stories, and offers the
+  saved text as a download. It can't open that file again.
+- **A browser that's killed** can lose the last minute of changes.
+- **A low find's year is cut off** by the picture's edge, in part at 0.2 m up and wholly at 0.1 m, or
+  from about 0.3 m on a phone. It can still crowd out another year.
+- **Only A to Z are put in lower case** in a sentence, so "Épandage" and "Глина" keep their capitals.
+- **Many contradictions are slow.** A trench has no limit on its finds, and each that contradicts a
+  story has its own card and pin. A few hundred fill the picture, and slow an edit to about a tenth
+  of a second. With 3,000, a paste takes 4 s and an edit up to 3 s.
+- **Long deposits that run together are slow,** at 2.5 s for an edit if 20 run from 700 to 1700. In a
+  notebook with 30 of the largest trenches, any edit takes 0.4 s.
 
 ## The code
 
