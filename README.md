@@ -206,7 +206,7 @@ trench has a story, and that a measured trench's finds are in their layers.
   of cut gets blamed.
 - That each invented trench's own story passes, and the areas and the percentage.
 - Which layers touch on the measured lines. That's compared with a model that cuts the wall into
-  slivers of 0.1 mm, to within a centimeter of height, and the limit of 10 cm has exact cases.
+  slivers of 0.1 mm, to within a millimeter of height, and the limit of 10 cm has exact cases.
 - Reading a line from typed rows, and finding a survey's flaws: its names, a layer with no soil, and
   stray marks. That a mark goes with its contact, and that a renamed or moved layer keeps its id.
 - Splitting a pasted row, telling whether it's blank, reading its cells, and the reason that's given

@@ -65,6 +65,18 @@ test "nothing touches past the wall's end, and the bedrock isn't a layer" {
   expect in_rock.record().sides == []
 }
 
+test "a layer touches nothing where it's 2 cm deep at only a single point" {
+  lines: List<Profile> = [
+    [Row { x: 25, height: 719 }, Row { x: 50, height: 600 }],
+    [Row { x: 25, height: 739 }, Row { x: 75, height: 500 }],
+    level(0, 75, 800),
+  ]
+
+  // The last two touch for 19.5 mm upright at 50 mm along, and then for 119.5 mm down to the rock.
+  height = heights_up_to(12_000, wall_of(lines))[Meeting { later: 2, earlier: 1, face: :intact }]
+  expect height.to_fixed(3) == "139.000"
+}
+
 test "no mark makes a side firm" {
   var survey = wall_of([level(4000, 5000, 2000), level(0, 12_000, 1500)])
   survey.marks.push(Mark { contact: on(1, 0), is_doubtful: false })
@@ -104,50 +116,72 @@ fn crowded(lines: Zigzags) -> Survey {
 
 // The rest is a slow model, from the ticket's words. It cuts the wall into slivers that are a tenth
 // of a millimeter wide, and sees what each has beside the last.
-data Piece { position: Size, bottom: F64, top: F64, face: Face }
+data Piece { position: Size, bottom: F64, top: F64 }
+data Sliver { x: F64, pieces: List<Piece> }
 
-fn line_at(rows: [Row], tenths: Int) -> (F64, Face)? {
-  before = try rows.last_where(row => row.x * 10 <= tenths)
-  after = try rows.first_where(row => row.x * 10 >= tenths)
-  part = F64(tenths - before.x * 10) / F64(max(after.x - before.x, 1) * 10)
+// A power of two, so that a row is exactly midway between the slivers on each side of it.
+const hair = 1.0 / 8192.0
+
+fn line_at(rows: [Row], x: F64) -> (F64, Face)? {
+  before = try rows.last_where(row => F64(row.x) <= x)
+  after = try rows.first_where(row => F64(row.x) >= x)
+  part = (x - F64(before.x)) / F64(max(after.x - before.x, 1))
   (F64(before.height) + F64(after.height - before.height) * part, before.face)
 }
 
-fn sliver_at(survey: Survey, tenths: Int) -> List<Piece> {
-  var ground = line_at(survey.bedrock, tenths)?.0 else panic("there's no rock")
+fn sliver_at(survey: Survey, x: F64) -> Sliver {
+  var ground = line_at(survey.bedrock, x)?.0 else return Sliver { x, pieces: [] }
   var pieces = List<Piece>()
   for position, layer in survey.strata {
-    (top, face) = line_at(layer.top, tenths) else continue
-    if top - ground < 19.9999 { continue }
-    pieces.push(Piece { position, bottom: ground, top, face })
+    (top, _) = line_at(layer.top, x) else continue
+    if top - ground < 19.999999999 { continue }
+    pieces.push(Piece { position, bottom: ground, top })
     ground = top
   }
 
-  pieces
+  Sliver { x, pieces }
 }
 
 fn heights_by_slivers(survey: Survey) -> Map<Contact, F64> {
-  var heights = Map<Contact, F64>(), last = List<Piece>()
+  var heights = Map<Contact, F64>(), last = Sliver { x: 0.0, pieces: [] }
   for tenths in 0..5000 {
-    sliver = sliver_at(survey, tenths)
-    for one in last {
-      for other in sliver {
-        shared = min(one.top, other.top) - max(one.bottom, other.bottom)
-        if one.position == other.position or shared <= 0.0 { continue }
-        (earlier, later) = if one.position < other.position { (one, other) } else { (other, one) }
-        (upper, lower) = (survey.strata[later.position], survey.strata[earlier.position])
-        contact = Contact { upper: upper.layer(), lower: lower.layer(), face: earlier.face }
-        heights.get_or_insert(contact, 0.0) += shared
-      }
+    // Where there may be a row, it looks at each side of that, since the place itself has no width.
+    x = F64(tenths) / 10.0
+    places: List<F64> = if tenths % 250 == 0 { [x - hair, x + hair] } else { [x] }
+    for place in places {
+      sliver = sliver_at(survey, place)
+      add_meetings(edit heights, last, sliver, survey)
+      last = sliver
     }
-
-    last = sliver
   }
 
   heights
 }
 
-// A line moves up to 4 mm from one sliver to the next, so the model can be out by a centimeter.
+fn add_meetings(edit heights: Map<Contact, F64>, left: Sliver, right: Sliver, survey: Survey) {
+  // Wherever the layers change, it looks closer, since a wedge may be narrower than a sliver.
+  middle = (left.x + right.x) / 2.0
+  if right.x - left.x > hair * 3.0
+      and left.pieces.map(it => it.position) != right.pieces.map(it => it.position) {
+    between = sliver_at(survey, middle)
+    add_meetings(edit heights, left, between, survey)
+    return add_meetings(edit heights, between, right, survey)
+  }
+
+  for one in left.pieces {
+    for other in right.pieces {
+      shared = min(one.top, other.top) - max(one.bottom, other.bottom)
+      if one.position == other.position or shared <= 0.0 { continue }
+      earlier = survey.strata[min(one.position, other.position)]
+      later = survey.strata[max(one.position, other.position)]
+      (_, face) = line_at(earlier.top, middle) else panic("the earlier line isn't there")
+      contact = Contact { upper: later.layer(), lower: earlier.layer(), face }
+      heights.get_or_insert(contact, 0.0) += shared
+    }
+  }
+}
+
+// The model can be out by a small part of a millimeter.
 test "a record has the contacts of its columns, and just those others that touch for 10 cm of height" (
   lines: Zigzags,
 ) {
@@ -157,9 +191,9 @@ test "a record has the contacts of its columns, and just those others that touch
   listed = record.listed()
   in_columns = contacts.lengths(contacts.touches_in(record.wall))
   heights = heights_by_slivers(survey)
-  for contact, height in heights { expect height < 110.0 or listed.has(contact) }
+  for contact, height in heights { expect height < 100.5 or listed.has(contact) }
 
   for contact in listed {
-    expect in_columns.has(contact) or (heights.get(contact) else 0.0) > 90.0
+    expect in_columns.has(contact) or (heights.get(contact) else 0.0) > 99.5
   }
 }
