@@ -422,6 +422,12 @@ pub fn Notebook.accounts_of(self, trench: TrenchId) -> List<Account> {
 
 // A title that any other trench has gets a number.
 fn Notebook.retitled(self, survey: Survey, id: Int) -> Survey {
+  claim result == Survey { ..survey, title: result.title }
+  claim every find: Find { result.holds(find) == survey.holds(find) }
+  claim every account: Account {
+    has_layers_of(account, result) == has_layers_of(account, survey)
+  }
+
   others = @trenches.filter(own => own.id != id).map(own => own.survey.title)
   taken = Invented.all.map(trench => "{trench.title}") + others
   Survey { ..survey, title: untaken(survey.title, taken, longest: longest_name) }
