@@ -1,6 +1,7 @@
 import test_tabs { css, open_tab, role, wait }
-import ./entering
-import ./reading { has_bed, open_story, rows, select, year }
+import ./acting { open_story, select }
+import ./entering { with_story_and_bell }
+import ./reading { has_bed, in_clip, rows, year }
 
 with test_tabs
 
@@ -84,7 +85,7 @@ test "random use never breaks the page" {
 test "random use never breaks a measured trench, or its sheet" {
   set_time_limit(120s)
   is_editing = each(false, true)
-  tab = entering.with_story_and_bell()
+  tab = with_story_and_bell()
   if is_editing { tab.click("Edit trench") }
   tab.run_random_steps(40)
 }
@@ -93,7 +94,7 @@ test "a clip and the playhead are drawn at their years, and soil in its layer's 
   tab = open_tab("/")
   tab.type("Year", "950")
   expect tab.attribute(css(".playhead"), "style") == "left: 25%;"
-  expect tab.attribute(reading.in_clip("Brown silt settles", ".extent"), "style")
+  expect tab.attribute(in_clip("Brown silt settles", ".extent"), "style")
     == "left: 48%; right: 20%;"
   expect tab.attribute(css("#wall .bed[data-layer=gray_silt]"), "fill") == "#a3a596ff"
 }

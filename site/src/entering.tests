@@ -1,6 +1,7 @@
-// Enters the ticket's trench, its story and its find, as a visitor would, for the page tests.
+// Enters trenches and finds as a visitor would, for the page tests. Most of those use North cut: a
+// ditch in clay, which is filled and then covered.
 import test_tabs { BrowserTab, css, open_tab }
-import ./reading { add_clip, enter, enter_line }
+import ./acting { add_clip, enter_line, set_years }
 
 // A semicolon stands for the end of a row.
 pub const clay_line = "0, 1.5; 4, 1.5, dug; 5, 0.9, dug; 7, 0.9, dug; 8, 1.5; 12, 1.5"
@@ -38,15 +39,6 @@ pub fn type_trench(tab: BrowserTab, layers: [(Str, Str)], bedrock: Str = "0, 0.5
   tab.type("Title", "Test pit")
   type_line(tab, "Bedrock’s line", bedrock)
   for at, (name, line) in layers { type_layer(tab, at + 1, name, line) }
-}
-
-pub fn add_silt(tab: BrowserTab, times: Int) {
-  for _ in 0..times { add_clip(tab, "Silt settles") }
-}
-
-pub fn set_years(tab: BrowserTab, from: Int, until: Int) {
-  enter(tab, "From", "{from}")
-  enter(tab, "Until", "{until}")
 }
 
 pub fn with_story() -> BrowserTab {
@@ -87,20 +79,6 @@ pub fn paste_rows(tab: BrowserTab, rows: List<Text>) {
   tab.click("Paste finds")
   tab.paste("Rows from your register", rows.join("\n"))
   tab.click("Add to the record")
-}
-
-// Each contact on the open sheet, with its length and whether it's firm.
-pub fn sheet_contacts(tab: BrowserTab) -> List<Text> {
-  cells = tab.texts(css("dialog tbody td:not(:last-child)"))
-  cells.chunks(3).map(row => row.filter(cell => not cell.is_empty()).join(" "))
-}
-
-pub fn complaint(tab: BrowserTab) -> Text { tab.texts(css("dialog [role=alert]")).join("") }
-
-pub fn trench_titles(tab: BrowserTab) -> List<Text> { tab.texts(css("[aria-label=Trench] button")) }
-
-pub fn open_trench_title(tab: BrowserTab) -> Text {
-  tab.texts(css("[aria-label=Trench] [aria-pressed=true]")).join("")
 }
 
 // Reopens the sheet, replaces what's in one field, and saves.

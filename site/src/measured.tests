@@ -1,10 +1,8 @@
 // The verdicts on measured trenches whose layers are thin, or whose sides are steep.
 import test_tabs { BrowserTab, css, open_tab }
-import ./entering {
-  add_silt, complaint, edit_field, paste_rows, set_years, sheet_contacts, type_layer, type_line,
-  type_trench, with_north_cut,
-}
-import ./reading { add_clip, culprits, enter_line, headlines, select }
+import ./acting { add_clip, add_silt, enter_line, select, set_years }
+import ./entering { edit_field, paste_rows, type_layer, type_line, type_trench, with_north_cut }
+import ./reading { complaint, culprits, headlines, sheet_contacts }
 
 with test_tabs
 

@@ -1,5 +1,6 @@
 import test_tabs { css, open_tab, role, wait }
-import ../reading { pull, rows, select, year }
+import ../acting { pull, select }
+import ../reading { rows, year }
 
 with test_tabs
 

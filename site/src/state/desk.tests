@@ -1,9 +1,7 @@
 import test_tabs { BrowserTab, css, open_blank_tab, open_tab, role }
-import ../entering {
-  clay_line, complaint, edit_field, open_trench_title, paste_rows, type_bell, type_line,
-  with_north_cut,
-}
-import ../reading { add_clip, in_clip, open_title, rows, select, story_titles, use_story_menu }
+import ../acting { add_clip, select, use_story_menu }
+import ../entering { clay_line, edit_field, paste_rows, type_bell, type_line, with_north_cut }
+import ../reading { complaint, in_clip, open_title, open_trench_title, rows, story_titles }
 import ../rules/surveys { north_cut, north_cut_story }
 
 with test_tabs
@@ -56,7 +54,7 @@ test "edits that couldn't be saved aren't taken for a tab that's out of date" {
   tab.set_storage_full(false)
   tab.press("right")
   tab.reload()
-  reading.open_story(tab, "The temple chronicle 2")
+  acting.open_story(tab, "The temple chronicle 2")
   expect rows(tab)[7] == "{silt} 1195–1515"
 }
 
@@ -123,7 +121,7 @@ test "nothing that's done or undone in a tab that was asleep erases another tab'
 test "a new story doesn't take the place of one that was undone, in a tab that had that open" {
   (first, second) = (open_tab("/"), open_tab("/"))
   use_story_menu(first, "Make a copy")
-  reading.open_story(second, "The temple chronicle 2")
+  acting.open_story(second, "The temple chronicle 2")
   first.click("Undo")
   expect open_title(second) == "The temple chronicle"
   use_story_menu(first, "Start from bare rock")

@@ -1,6 +1,7 @@
-import test_tabs { BrowserTab, css, open_tab, role }
-import ../entering { edit_field, mark, open_trench_title, trench_titles, with_story_and_bell }
-import ../reading { headlines, rows, story_titles, use_story_menu }
+import test_tabs { BrowserTab, css, open_tab }
+import ../acting { use_story_menu }
+import ../entering { edit_field, mark, with_story_and_bell }
+import ../reading { headlines, open_trench_title, rows, story_titles, trench_titles }
 import ../rules/profiles { Row }
 import ../rules/surveys { bell, north_cut, north_cut_story, stratum }
 import ../rules/column

@@ -1,7 +1,6 @@
 import test_tabs { BrowserTab, css, open_tab, role }
-import ../reading {
-  drag, headlines, in_clip, open_story, open_title, press_and_release, rows, select,
-}
+import ../acting { drag, open_story, press_and_release, select }
+import ../reading { headlines, in_clip, open_title, rows }
 
 with test_tabs
 

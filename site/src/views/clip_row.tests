@@ -1,5 +1,6 @@
 import test_tabs { css, open_tab }
-import ../reading { drag, headlines, in_clip, open_story, pull, rows }
+import ../acting { drag, open_story, pull }
+import ../reading { headlines, in_clip, rows }
 
 with test_tabs
 

@@ -1,5 +1,6 @@
-import test_tabs { BrowserTab, css, open_tab, role }
-import ../reading { enter, enter_line, headlines, open_story, select, use_story_menu }
+import test_tabs { BrowserTab, css, open_tab }
+import ../acting { enter, enter_line, open_story, select, use_story_menu }
+import ../reading { headlines }
 
 with test_tabs
 

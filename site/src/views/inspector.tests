@@ -1,7 +1,6 @@
 import test_tabs { css, open_tab, wait }
-import ../reading {
-  add_clip, enter, has_bed, headlines, in_clip, press_and_release, pull, rows, select, year,
-}
+import ../acting { add_clip, enter, press_and_release, pull, select }
+import ../reading { has_bed, headlines, in_clip, rows, year }
 
 with test_tabs
 

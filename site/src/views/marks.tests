@@ -1,6 +1,7 @@
 import test_tabs { BoundingBox, BrowserTab, css, open_tab }
-import ../entering { complaint, paste_rows, type_layer, type_line, with_story }
-import ../reading { headlines, open_story, story_titles }
+import ../acting { open_story }
+import ../entering { paste_rows, type_layer, type_line, with_story }
+import ../reading { complaint, headlines, story_titles }
 
 with test_tabs
 

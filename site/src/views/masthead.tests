@@ -1,10 +1,10 @@
 // Changing and deleting a visitor's own trench, and choosing among many.
-import test_tabs { BrowserTab, css, open_tab, role }
+import test_tabs { BrowserTab, css }
+import ../acting { add_clip, enter, enter_line, select, set_years }
 import ../entering {
-  clay_line, complaint, edit_field, mark, open_trench_title, set_years, sheet_contacts,
-  trench_titles, type_layer, type_line, with_north_cut, with_story, with_story_and_bell,
+  clay_line, edit_field, mark, type_layer, with_north_cut, with_story, with_story_and_bell,
 }
-import ../reading { add_clip, enter, enter_line, headlines, rows, select, story_titles }
+import ../reading { complaint, headlines, open_trench_title, rows, sheet_contacts, trench_titles }
 
 with test_tabs
 

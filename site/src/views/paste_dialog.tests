@@ -1,6 +1,7 @@
 import test_tabs { BrowserTab, css, open_tab }
-import ../entering { complaint, edit_field, open_trench_title, paste_rows, set_years, with_story }
-import ../reading { add_clip, culprits, enter_line, headlines, use_story_menu }
+import ../acting { add_clip, enter_line, set_years, use_story_menu }
+import ../entering { edit_field, paste_rows, with_story }
+import ../reading { complaint, culprits, headlines, open_trench_title }
 
 with test_tabs
 

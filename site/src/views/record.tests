@@ -1,6 +1,6 @@
 import test_tabs { css, open_tab }
+import ../acting { open_story, use_story_menu }
 import ../entering { type_layer, type_line, with_story }
-import ../reading { open_story, use_story_menu }
 
 with test_tabs
 

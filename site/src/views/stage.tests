@@ -1,6 +1,7 @@
 import test_tabs { BrowserTab, css, open_tab }
+import ../acting { select }
 import ../entering { paste_rows, with_north_cut }
-import ../reading { headlines, select }
+import ../reading { headlines }
 
 with test_tabs
 

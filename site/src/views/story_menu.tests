@@ -1,8 +1,6 @@
-import test_tabs { BrowserTab, css, open_blank_tab, open_tab, role }
-import ../entering { complaint }
-import ../reading {
-  add_clip, enter, headlines, open_title, rows, select, story_titles, use_story_menu,
-}
+import test_tabs { BrowserTab, css, open_blank_tab, open_tab }
+import ../acting { add_clip, enter, select, use_story_menu }
+import ../reading { complaint, headlines, open_title, rows, story_titles }
 
 with test_tabs
 

@@ -1,9 +1,10 @@
 import test_tabs { css, open_tab, role }
-import ../entering {
-  clay_line, complaint, open_trench_title, sheet_contacts, trench_titles, type_layer, type_line,
-  type_north_cut, with_north_cut, with_story_and_bell,
+import ../acting { add_clip, enter, select }
+import ../entering { type_line, type_north_cut, with_north_cut, with_story_and_bell }
+import ../reading {
+  complaint, culprits, headlines, open_trench_title, rows, sheet_contacts, story_titles,
+  trench_titles,
 }
-import ../reading { add_clip, culprits, enter, headlines, rows, select, story_titles }
 
 with test_tabs
 

@@ -1,7 +1,6 @@
 import test_tabs { BrowserTab, css, open_tab }
-import ../reading {
-  add_clip, culprits, enter, enter_line, headlines, open_story, rows, select, use_story_menu, year,
-}
+import ../acting { add_clip, enter, enter_line, open_story, select, use_story_menu }
+import ../reading { culprits, headlines, rows, year }
 
 with test_tabs
 

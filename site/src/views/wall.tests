@@ -1,6 +1,7 @@
 import test_tabs { css, open_tab }
+import ../acting { enter, select }
 import ../entering { with_story_and_bell }
-import ../reading { enter, has_bed, select, year }
+import ../reading { has_bed, year }
 
 with test_tabs
 
