@@ -63,3 +63,14 @@ pub fn press_and_release(tab: BrowserTab, target: Str) {
   wait(100ms)
   tab.pointer_up()
 }
+
+pub fn open_file(tab: BrowserTab, name: Str, text: Str) {
+  tab.add_file(name, "application/json", text.bytes)
+  tab.type(css("input[type=file]"), name)
+}
+
+// Downloads the open story, or its measured trench, and returns the text of the file.
+pub fn downloaded(tab: BrowserTab) -> Text {
+  use_story_menu(tab, "Download")
+  tab.downloads().last()?.text() else panic("nothing was downloaded")
+}

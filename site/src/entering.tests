@@ -16,14 +16,27 @@ pub fn type_layer(tab: BrowserTab, number: Int, name: Str, line: Str) {
   type_line(tab, "Top of layer {number}", line)
 }
 
-// Leaves the sheet open.
-pub fn type_north_cut(tab: BrowserTab, separator: Str = ", ") {
+// Each layer is a name and a line. This leaves the sheet open.
+pub fn type_trench(
+  tab: BrowserTab,
+  layers: [(Str, Str)],
+  title: Str = "Test pit",
+  bedrock: Str = "0, 0.5; 12, 0.5",
+  separator: Str = ", ",
+) {
   tab.click("New trench")
-  tab.type("Title", "North cut")
-  type_line(tab, "Bedrock’s line", "0, 0.5; 12, 0.5".replace(", ", separator))
-  type_layer(tab, 1, "Blue clay", clay_line.replace(", ", separator))
-  type_layer(tab, 2, "Ditch fill", "4, 1.5; 8, 1.5".replace(", ", separator))
-  type_layer(tab, 3, "Topsoil", "0, 2.5; 12, 2.5".replace(", ", separator))
+  tab.type("Title", title)
+  type_line(tab, "Bedrock’s line", bedrock.replace(", ", separator))
+  for at, (name, line) in layers { type_layer(tab, at + 1, name, line.replace(", ", separator)) }
+}
+
+pub fn type_north_cut(tab: BrowserTab, separator: Str = ", ") {
+  type_trench(
+    tab,
+    [("Blue clay", clay_line), ("Ditch fill", "4, 1.5; 8, 1.5"), ("Topsoil", "0, 2.5; 12, 2.5")],
+    title: "North cut",
+    separator: separator,
+  )
 }
 
 pub fn with_north_cut() -> BrowserTab {
@@ -31,14 +44,6 @@ pub fn with_north_cut() -> BrowserTab {
   type_north_cut(tab)
   tab.click("Save")
   tab
-}
-
-// Each layer is a name and a line. This leaves the sheet open.
-pub fn type_trench(tab: BrowserTab, layers: [(Str, Str)], bedrock: Str = "0, 0.5; 12, 0.5") {
-  tab.click("New trench")
-  tab.type("Title", "Test pit")
-  type_line(tab, "Bedrock’s line", bedrock)
-  for at, (name, line) in layers { type_layer(tab, at + 1, name, line) }
 }
 
 pub fn with_story() -> BrowserTab {
@@ -58,11 +63,16 @@ pub fn with_story() -> BrowserTab {
   tab
 }
 
+// Opens the dialog, and fills in all but the spot.
+pub fn describe_find(tab: BrowserTab, name: Str, made: Str) {
+  tab.click("Record a find")
+  tab.type("What was found", name)
+  tab.type("Earliest year it was made", made)
+}
+
 // The spot starts in the middle of the wall, 2 m up. This leaves the dialog open.
 pub fn type_bell(tab: BrowserTab) {
-  tab.click("Record a find")
-  tab.type("What was found", "Bronze bell")
-  tab.type("Earliest year it was made", "1150")
+  describe_find(tab, "Bronze bell", "1150")
   tab.focus(css(".picker"))
   for _ in 0..8 { tab.press("down") }
   expect tab.has_text(css(".spot"), "6.0 m along and 1.2 m up, in the ditch fill.")
@@ -73,6 +83,13 @@ pub fn with_story_and_bell() -> BrowserTab {
   type_bell(tab)
   tab.click("Add to the record")
   tab
+}
+
+// The spot stays where it starts. In the east bank that's in the gray silt, which the true story
+// covers there in 1500.
+pub fn record_find(tab: BrowserTab, name: Str, made: Str) {
+  describe_find(tab, name, made)
+  tab.click("Add to the record")
 }
 
 pub fn paste_rows(tab: BrowserTab, rows: List<Text>) {

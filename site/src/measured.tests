@@ -1,12 +1,10 @@
 // The verdicts on measured trenches whose layers are thin, or whose sides are steep.
-import test_tabs { BrowserTab, css, open_tab }
+import test_tabs { css, open_tab }
 import ./acting { add_clip, add_silt, enter_line, select, set_years }
 import ./entering { edit_field, paste_rows, type_layer, type_line, type_trench, with_north_cut }
-import ./reading { complaint, culprits, headlines, sheet_contacts }
+import ./reading { complaint, contact_rows, culprits, find_rows, fits, headlines, sheet_contacts }
 
 with test_tabs
-
-fn fits(tab: BrowserTab) -> Bool { tab.is_visible("This story fits the evidence") }
 
 test "a thin layer seals what's under it from its first year, all along the wall" {
   set_time_limit(120s)
@@ -50,8 +48,6 @@ test "the true story of a thin layer fits, whatever was added to the sheet and r
   expect tab.texts(css(".likeness")) == ["Its finished section matches 100% of the wall."]
 }
 
-fn recorded_contacts(tab: BrowserTab) -> List<Text> { tab.texts(css("#contacts tbody tr")) }
-
 test "the true story of a steep pit fits, and the pit's sides are a doubtful contact" {
   set_time_limit(120s)
   tab = open_tab("/")
@@ -82,7 +78,7 @@ test "the true story of a steep pit fits, and the pit's sides are a doubtful con
     "Pit fill fills a cut in Sand Doubtful",
   ]
   expect can_mark == [true, false]
-  expect recorded_contacts(tab)[5..] == [
+  expect contact_rows(tab)[5..] == [
     "Topsoil fills a cut in Sand 0.1 m Doubtful",
     "Sand fills a cut in Clay 0.1 m Doubtful",
     "Pit fill fills a cut in Sand Doubtful",
@@ -103,7 +99,7 @@ test "silt may lie against an upright wall, but the wall may not stand on the si
   add_clip(tab, "A bank is raised")
   add_silt(tab, 2)
   expect headlines(tab) == [] and fits(tab)
-  expect recorded_contacts(tab).last() == "Silt lies on Wall Doubtful"
+  expect contact_rows(tab).last() == "Silt lies on Wall Doubtful"
 
   select(tab, "Topsoil settles")
   set_years(tab, 1100, 1200)
@@ -136,7 +132,7 @@ test "a contact that was marked firm loses its mark when its columns no longer h
   tab.click("Save")
   tab.reload()
   tab.click(css("#contacts th button", text: "Length"))
-  expect recorded_contacts(tab).has("Silt lies on Wall Doubtful")
+  expect contact_rows(tab).has("Silt lies on Wall Doubtful")
 }
 
 test "a find on a slope needs a cover just if its own layer has one, and shows when that's laid" {
@@ -163,7 +159,7 @@ test "a find on a slope needs a cover just if its own layer has one, and shows w
   expect headlines(tab) == ["Topsoil is missing"]
   select(tab, "Ash settles")
   tab.click("Remove")
-  expect tab.texts(css("#finds tbody tr"))[1] == "Coin Clay 750 Contradicted: Left uncovered"
+  expect find_rows(tab)[1] == "Coin Clay 750 Contradicted: Left uncovered"
 }
 
 test "an edit that would leave a find at its layer's very end says so" {

@@ -43,3 +43,12 @@ pub fn sheet_contacts(tab: BrowserTab) -> List<Text> {
 }
 
 pub fn complaint(tab: BrowserTab) -> Text { tab.texts(css("dialog [role=alert]")).join("") }
+
+pub fn fits(tab: BrowserTab) -> Bool { tab.is_visible("This story fits the evidence") }
+
+// The rows of the record's two tables.
+pub fn find_rows(tab: BrowserTab) -> List<Text> {
+  tab.texts(css("#finds tbody tr:has(.find-name)"))
+}
+
+pub fn contact_rows(tab: BrowserTab) -> List<Text> { tab.texts(css("#contacts tbody tr")) }

@@ -1,6 +1,4 @@
-import ./surveys { bell, clay, fill, north_cut, topsoil }
-
-const bell_row = "Bronze bell, 1150, Ditch fill, 6, 1.2"
+import ./surveys { bell, bell_row, clay, fill, north_cut, topsoil }
 
 fn in_north_cut(text: Str) -> List<Find> {
   read_register(text, north_cut().legend().entries, north_cut().wall(), north_cut())

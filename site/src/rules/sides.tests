@@ -114,8 +114,8 @@ fn crowded(lines: Zigzags) -> Survey {
   }
 }
 
-// The rest is a slow model, from the ticket's words. It cuts the wall into slivers that are a tenth
-// of a millimeter wide, and sees what each has beside the last.
+// The rest is a slow model, which shares nothing with the sweep. It cuts the wall into slivers that
+// are a tenth of a millimeter wide, and sees what each has beside the last.
 data Piece { position: Size, bottom: F64, top: F64 }
 data Sliver { x: F64, pieces: List<Piece> }
 

@@ -73,7 +73,8 @@ test "the wall ends with its bedrock, and nothing past that is counted or holds 
   }
 }
 
-// The ticket's words for one line, with nothing shared with the real one.
+// A plain model of a measured line, with nothing shared with the real one. It's straight between
+// its rows, and has the face of the last row at or before `x`.
 fn height_and_face(rows: [Row], x: Int) -> (Int, Face)? {
   before = try rows.last_where(row => row.x <= x)
   after = try rows.first_where(row => row.x >= x)

@@ -69,6 +69,9 @@ pub fn bell() -> Find {
   Find { name: "Bronze bell", layer: fill, at: Point { x: 6000, height: 1200 }, made: 1150 }
 }
 
+// The same find, as a row of a register.
+pub const bell_row = "Bronze bell, 1150, Ditch fill, 6, 1.2"
+
 // A row to generate. Its places are few, so that lines often cross, touch or nearly do.
 pub data Stride {
   run: Int where 1 <= it <= 30,

@@ -1,8 +1,10 @@
 import test_tabs { BrowserTab, css, open_blank_tab, open_tab, role }
 import ../acting { add_clip, select, use_story_menu }
-import ../entering { clay_line, edit_field, paste_rows, type_bell, type_line, with_north_cut }
+import ../entering {
+  clay_line, edit_field, paste_rows, record_find, type_bell, type_line, with_north_cut,
+}
 import ../reading { complaint, in_clip, open_title, open_trench_title, rows, story_titles }
-import ../rules/surveys { north_cut, north_cut_story }
+import ../rules/surveys { bell_row, north_cut, north_cut_story }
 
 with test_tabs
 
@@ -71,13 +73,6 @@ type Deed =
   | go_back
   | go_forward
 
-fn record_find(tab: BrowserTab, name: Str) {
-  tab.click("Record a find")
-  tab.type("What was found", name)
-  tab.type("Earliest year it was made", "900")
-  tab.click("Add to the record")
-}
-
 fn Deed.carry_out(self, tab: BrowserTab) {
   match self {
     :nudge => tab.press_in(in_clip(silt, ".clip"), "right")
@@ -90,7 +85,7 @@ fn Deed.carry_out(self, tab: BrowserTab) {
     }
     :duplicate => use_story_menu(tab, "Make a copy")
     :delete => use_story_menu(tab, "Delete")
-    :record => record_find(tab, "Button")
+    :record => record_find(tab, "Button", "900")
     :paste => paste_rows(tab, ["Iron key, 1250, Gray silt, 2, 1.8"])
     :forget => tab.click("Remove Ring")
     :go_back => tab.click("Undo")
@@ -106,7 +101,7 @@ test "nothing that's done or undone in a tab that was asleep erases another tab'
   words = each("The monks wrote", "in a single reign")
 
   tab = open_tab("/")
-  record_find(tab, "Ring")
+  record_find(tab, "Ring", "900")
   select(tab, silt)
   for key in ["right", "ctrl+z"] { tab.press(key) }
   replace_unheard(tab, words, "News from elsewhere")
@@ -307,7 +302,7 @@ test "a tab that was asleep renames a story whose clips have moved, but not one 
   )
 
   tab = open_tab("/")
-  record_find(tab, "Ring")
+  record_find(tab, "Ring", "900")
   use_story_menu(tab, "Rename…")
   tab.type("Title", "Mine")
   replace_unheard(tab, before, after)
@@ -328,8 +323,6 @@ test "a tab that was asleep doesn't rename another story in place of one that's 
   expect tab.is_visible("Another tab has changed this story. Look it over, and try again.")
   expect tab.stored(:local, "notebook") == json.encode(Notebook())
 }
-
-const bell_row = "Bronze bell, 1150, Ditch fill, 6, 1.2"
 
 test "two tabs that paste from one register record each find once" {
   (first, second) = two_tabs()

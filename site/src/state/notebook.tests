@@ -1,7 +1,7 @@
 import json
 import ../rules/measures { Point }
 import ../rules/register { RegisterFault }
-import ../rules/surveys { bell, level, north_cut, north_cut_story }
+import ../rules/surveys { bell, bell_row, level, north_cut, north_cut_story }
 import ../rules/legends
 
 // With so few to choose from, steps often name the same find, or one that differs in a single way.
@@ -134,8 +134,6 @@ test "a saved notebook can't be read if one of its trenches breaks a rule" {
       == (before, true, true)
   }
 }
-
-const bell_row = "Bronze bell, 1150, Ditch fill, 6, 1.2"
 
 test "a row that differs from a find in any one way is a new find" {
   var notebook = with_north_cut()

@@ -1,5 +1,5 @@
-import test_tabs { BrowserTab, css, open_tab }
-import ../acting { use_story_menu }
+import test_tabs { css, open_tab }
+import ../acting { downloaded, open_file, use_story_menu }
 import ../entering { edit_field, mark, with_story_and_bell }
 import ../reading { headlines, open_trench_title, rows, story_titles, trench_titles }
 import ../rules/profiles { Row }
@@ -7,16 +7,6 @@ import ../rules/surveys { bell, north_cut, north_cut_story, stratum }
 import ../rules/column
 
 with test_tabs
-
-fn open_file(tab: BrowserTab, name: Str, text: Str) {
-  tab.add_file(name, "application/json", text.bytes)
-  tab.type(css("input[type=file]"), name)
-}
-
-fn downloaded(tab: BrowserTab) -> Text {
-  use_story_menu(tab, "Download")
-  tab.downloads().last()?.text() else panic("nothing was downloaded")
-}
 
 fn north_cut_file() -> TrenchFile {
   account = Account { title: "Mine", argument: "", clips: north_cut_story() }

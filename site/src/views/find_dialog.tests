@@ -1,27 +1,18 @@
 import test_tabs { BrowserTab, css, open_tab }
 import ../acting { enter, enter_line, open_story, select, use_story_menu }
-import ../reading { headlines }
+import ../entering { describe_find, record_find }
+import ../reading { find_rows, headlines }
 
 with test_tabs
 
-// The spot starts in the gray silt, which the true story covers there in 1500.
-fn record(tab: BrowserTab, name: Str, made: Str) {
-  tab.click("Record a find")
-  tab.type("What was found", name)
-  tab.type("Earliest year it was made", made)
-  tab.click("Add to the record")
-}
-
-fn rings(tab: BrowserTab) -> List<Text> {
-  tab.texts(css("#finds tbody tr")).filter(row => row.starts_with("Ring"))
-}
+fn rings(tab: BrowserTab) -> List<Text> { find_rows(tab).filter(row => row.starts_with("Ring")) }
 
 test "a new find can rule out a story that fitted, until it's removed" {
   tab = open_tab("/")
   use_story_menu(tab, "Show a story that fits")
-  record(tab, "Ring", "1500")
+  record_find(tab, "Ring", "1500")
   expect headlines(tab) == []
-  record(tab, "Button", "1501")
+  record_find(tab, "Button", "1501")
   expect headlines(tab) == ["Gray silt is sealed 1 year too soon"]
   expect tab.texts(css(".score"))[0] == "5 against"
 
@@ -39,7 +30,7 @@ test "a cover in the timeline's last step counts, in the verdict and in the stor
   enter(tab, "Until", "1700")
   enter(tab, "From", "1695")
   expect headlines(tab) == []
-  record(tab, "Button", "1700")
+  record_find(tab, "Button", "1700")
   expect headlines(tab) == ["Gray silt is sealed 5 years too soon"]
   expect tab.texts(css(".finding .culprit")) == ["Gray silt settles", "Brown silt settles"]
   open_story(tab, "One great king")
@@ -53,7 +44,7 @@ test "a cover in the timeline's last step counts, in the verdict and in the stor
 test "a visitor's own find has to be covered too, if the wall has it buried" {
   tab = open_tab("/")
   use_story_menu(tab, "Show a story that fits")
-  record(tab, "Ring", "900")
+  record_find(tab, "Ring", "900")
   select(tab, "Brown silt settles")
   enter_line(tab, [("Left end", "16")])
   expect headlines(tab).has("Ring is left uncovered")
@@ -63,9 +54,9 @@ test "a visitor's own find has to be covered too, if the wall has it buried" {
 test "a find may be older than the timeline" {
   tab = open_tab("/")
   use_story_menu(tab, "Show a story that fits")
-  record(tab, "Roman coin", "350")
+  record_find(tab, "Roman coin", "350")
   for _ in 0..2 {
-    expect tab.texts(css("#finds tbody tr")).last() == "Roman coin Gray silt 350 Sealed in 1500"
+    expect find_rows(tab).last() == "Roman coin Gray silt 350 Sealed in 1500"
     expect tab.texts(css(".verdict h2")) == ["This story fits the evidence"]
     tab.reload()
   }
@@ -77,7 +68,7 @@ test "just the years from 1 to 1700 are taken, and each is kept and shown as it 
   set_time_limit(120s)
   made = each(-350, 0, 1, 2, 99, 699, 700, 1699, 1700, 1701)
   tab = open_tab("/")
-  record(tab, "Ring", "{made}")
+  record_find(tab, "Ring", "{made}")
   if not (1 <= made <= 1700) {
     expect tab.texts(css("dialog [role=alert]")) == ["Give a year from 1 to 1700."]
     expect rings(tab) == []
@@ -95,20 +86,20 @@ test "just the years from 1 to 1700 are taken, and each is kept and shown as it 
 test "a find's layer comes from the wall, whatever the open story has there" {
   tab = open_tab("/")
   use_story_menu(tab, "Start from bare rock")
-  record(tab, "Ring", "900")
+  record_find(tab, "Ring", "900")
   expect rings(tab) == ["Ring Gray silt 900 Contradicted: No such soil there"]
 }
 
 test "every contradiction is listed, however many there are" {
   set_time_limit(120s)
   tab = open_tab("/")
-  for number in 1..=9 { record(tab, "Button {number}", "1600") }
+  for number in 1..=9 { record_find(tab, "Button {number}", "1600") }
   expect tab.texts(css(".verdict h2")) == ["12 contradictions"] and headlines(tab).size == 12
 }
 
 test "a find belongs to its own trench" {
   tab = open_tab("/")
-  record(tab, "Ring", "1500")
+  record_find(tab, "Ring", "1500")
   tab.click("The sluice")
   expect tab.count(css("#finds tbody tr")) == 7
 }
@@ -117,10 +108,10 @@ test "removing a find leaves another of the same name, in its own trench or any 
   tab = open_tab("/")
   for trench in ["The sluice", "The east bank"] {
     tab.click(trench)
-    record(tab, "Ring", "900")
+    record_find(tab, "Ring", "900")
   }
 
-  record(tab, "Ring", "950")
+  record_find(tab, "Ring", "950")
   tab.click(css("#finds tbody tr:nth-child(5) button"))
   expect rings(tab) == ["Ring Gray silt 900 Sealed in 1180"]
   tab.click("Remove Ring")
@@ -131,14 +122,14 @@ test "removing a find leaves another of the same name, in its own trench or any 
 
 test "a find needs a name and a year, and isn't recorded twice" {
   tab = open_tab("/")
-  record(tab, "Ring", "900")
+  record_find(tab, "Ring", "900")
   for (name, made, complaint) in [
     (" ", "900", "Say what was found."),
     ("Ring", "", "Give a year from 1 to 1700."),
     ("Ring", "1701", "Give a year from 1 to 1700."),
     ("Ring", "900", "That find is already in the record."),
   ] {
-    record(tab, name, made)
+    record_find(tab, name, made)
     expect tab.texts(css("dialog [role=alert]")) == [complaint]
     tab.click("Cancel")
   }
@@ -148,9 +139,7 @@ test "a find needs a name and a year, and isn't recorded twice" {
 
 test "the spot is moved by a click or the keys, and has to be in soil" {
   tab = open_tab("/")
-  tab.click("Record a find")
-  tab.type("What was found", "Ring")
-  tab.type("Earliest year it was made", "900")
+  describe_find(tab, "Ring", "900")
   tab.point_at(css("dialog svg"), 300.0, 186.0)
   tab.pointer_down()
   tab.pointer_up()
@@ -161,5 +150,5 @@ test "the spot is moved by a click or the keys, and has to be in soil" {
   for key in ["down", "down", "right"] { tab.press(key) }
   expect tab.has_text(css(".spot"), "6.1 m along and 3.1 m up, in the brown silt.")
   tab.click("Add to the record")
-  expect tab.texts(css("#finds tbody tr")).has("Ring Brown silt 900 Never sealed")
+  expect find_rows(tab).has("Ring Brown silt 900 Never sealed")
 }

@@ -1,7 +1,7 @@
 import test_tabs { BoundingBox, BrowserTab, css, open_tab }
 import ../acting { open_story }
 import ../entering { paste_rows, type_layer, type_line, with_story }
-import ../reading { complaint, headlines, story_titles }
+import ../reading { complaint, fits, headlines, story_titles }
 
 with test_tabs
 
@@ -74,7 +74,7 @@ test "250 finds all have their markers, and the latest years that don't overlap 
   expect complaint(tab) == "Row 251: a paste has 250 rows at most."
   tab.click("Cancel")
   paste_rows(tab, beads(250))
-  expect tab.is_visible("250 finds added") and tab.is_visible("This story fits the evidence")
+  expect tab.is_visible("250 finds added") and fits(tab)
 
   // The beads are 4 units apart, and a year takes 38, or 72 on a phone.
   for (width, every_nth, count) in [(1280, 10, 25), (360, 18, 14)] {

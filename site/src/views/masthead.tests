@@ -1,16 +1,17 @@
 // Changing and deleting a visitor's own trench, and choosing among many.
-import test_tabs { BrowserTab, css }
+import test_tabs { css }
 import ../acting { add_clip, enter, enter_line, select, set_years }
 import ../entering {
   clay_line, edit_field, mark, type_layer, with_north_cut, with_story, with_story_and_bell,
 }
-import ../reading { complaint, headlines, open_trench_title, rows, sheet_contacts, trench_titles }
+import ../reading {
+  complaint, contact_rows, find_rows, headlines, open_trench_title, rows, sheet_contacts,
+  trench_titles,
+}
 
 with test_tabs
 
 const lip = "Topsoil fills a cut in Blue clay"
-
-fn contact_rows(tab: BrowserTab) -> List<Text> { tab.texts(css("#contacts tbody tr")) }
 
 test "the invented trenches can't be changed" {
   tab = with_north_cut()
@@ -164,7 +165,7 @@ test "a deleted trench takes its story and its find, and one Undo brings them al
   expect not saved.contains("Bronze bell") and not saved.contains(`"own"`)
   tab.click("Undo")
   expect open_trench_title(tab) == "North cut" and rows(tab).size == 4 and headlines(tab) == []
-  expect tab.texts(css("#finds tbody tr")) == ["Bronze bell Ditch fill 1150 Sealed in 1200"]
+  expect find_rows(tab) == ["Bronze bell Ditch fill 1150 Sealed in 1200"]
   tab.click("Redo")
   expect trench_titles(tab).size == 3
 }

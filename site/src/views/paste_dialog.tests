@@ -1,7 +1,7 @@
-import test_tabs { BrowserTab, css, open_tab }
-import ../acting { add_clip, enter_line, set_years, use_story_menu }
+import test_tabs { css, open_tab }
+import ../acting { add_clip, downloaded, enter_line, open_file, set_years, use_story_menu }
 import ../entering { edit_field, paste_rows, with_story }
-import ../reading { complaint, culprits, headlines, open_trench_title }
+import ../reading { complaint, culprits, find_rows, fits, headlines, open_trench_title }
 
 with test_tabs
 
@@ -17,20 +17,16 @@ const listed: List<Text> = [
   "Glass bead Blue clay 850 Sealed in 1200",
 ]
 
-fn finds(tab: BrowserTab) -> List<Text> { tab.texts(css("#finds tbody tr:has(.find-name)")) }
-
-fn fits(tab: BrowserTab) -> Bool { tab.is_visible("This story fits the evidence") }
-
 test "a register's finds are added and judged, as one Undo" {
   set_time_limit(120s)
   tab = with_story()
   paste_rows(tab, [three_rows])
   expect tab.is_visible("3 finds added") and not tab.is_visible("Add to the record")
-  expect finds(tab) == listed and fits(tab)
+  expect find_rows(tab) == listed and fits(tab)
   tab.click("Undo")
-  expect finds(tab) == [] and fits(tab)
+  expect find_rows(tab) == [] and fits(tab)
   tab.click("Redo")
-  expect finds(tab) == listed
+  expect find_rows(tab) == listed
 }
 
 test "pasting a register again adds only what's new in it, once" {
@@ -43,7 +39,7 @@ test "pasting a register again adds only what's new in it, once" {
   expect headlines(tab) == ["Blue clay is sealed 40 years too soon"]
   expect culprits(tab) == ["Blue clay settles", "Ditch fill settles"]
   tab.click("Remove Iron nail")
-  expect finds(tab) == listed and fits(tab)
+  expect find_rows(tab) == listed and fits(tab)
 }
 
 test "a find is the same to the millimeter, here and in a friend's copy of the trench" {
@@ -52,20 +48,19 @@ test "a find is the same to the millimeter, here and in a friend's copy of the t
   mine = with_story()
   paste_rows(mine, ["{jar}004"])
   expect mine.is_visible("1 find added")
-  expect finds(mine) == ["Jar, rim sherd Ditch fill 1100 Sealed in 1200"]
+  expect find_rows(mine) == ["Jar, rim sherd Ditch fill 1100 Sealed in 1200"]
   paste_rows(mine, [jar])
   expect mine.is_visible("0 finds added, 1 already recorded")
   mine.click("Undo")
-  expect finds(mine) == []
+  expect find_rows(mine) == []
   mine.click("Redo")
 
-  use_story_menu(mine, "Download")
   theirs = open_tab("/", browser: "friend")
-  theirs.add_file("cut.json", "application/json", mine.downloads()[0].text().bytes)
-  theirs.type(css("input[type=file]"), "cut.json")
-  expect finds(theirs) == finds(mine)
+  open_file(theirs, "cut.json", downloaded(mine))
+  expect find_rows(theirs) == find_rows(mine)
   paste_rows(theirs, [jar])
-  expect theirs.is_visible("0 finds added, 1 already recorded") and finds(theirs) == finds(mine)
+  expect theirs.is_visible("0 finds added, 1 already recorded")
+    and find_rows(theirs) == find_rows(mine)
 }
 
 test "one bad row keeps them all out, and stays in the box to be mended" {
@@ -99,19 +94,19 @@ test "one bad row keeps them all out, and stays in the box to be mended" {
     expect complaint(tab) == ""
     tab.click("Add to the record")
     expect complaint(tab) == "Row 5: {why}" and tab.value("Rows from your register") == text
-    expect finds(tab) == [] and tab.stored(:local, "notebook") == saved
+    expect find_rows(tab) == [] and tab.stored(:local, "notebook") == saved
   }
 
   tab.type("Rows from your register", three_rows)
   tab.click("Add to the record")
-  expect finds(tab) == listed
+  expect find_rows(tab) == listed
 }
 
 test "an invented trench takes pasted finds beside its own, and keeps them" {
   set_time_limit(120s)
   tab = open_tab("/")
   tab.click("The sluice")
-  in_sluice = finds(tab)
+  in_sluice = find_rows(tab)
   tab.click("The east bank")
   use_story_menu(tab, "Show a story that fits")
   paste_rows(tab, [
@@ -122,13 +117,14 @@ test "an invented trench takes pasted finds beside its own, and keeps them" {
   expect tab.is_visible("2 finds added, 1 already recorded")
   for _ in 0..2 {
     expect headlines(tab) == ["Gray silt is sealed 60 years too soon"]
-    expect finds(tab).size == 8 and finds(tab).has("Shell bangle Marsh clay 900 Sealed in 910")
+    expect find_rows(tab).size == 8
+      and find_rows(tab).has("Shell bangle Marsh clay 900 Sealed in 910")
     expect tab.is_visible("Remove Iron key") and not tab.is_visible("Remove Celadon dish")
     tab.reload()
   }
 
   tab.click("The sluice")
-  expect finds(tab) == in_sluice
+  expect find_rows(tab) == in_sluice
 }
 
 test "a long register is listed a page at a time, and undoing it leaves no empty page" {
@@ -136,11 +132,11 @@ test "a long register is listed a page at a time, and undoing it leaves no empty
   tab = open_tab("/")
   paste_rows(tab, List.filled_by(25, at => "Bead {at}, {700 + at}, Marsh clay, 12, 0.9"))
   tab.click("Next page")
-  expect finds(tab).size == 6 and finds(tab)[5] == "Bead 0 Marsh clay 700 Sealed in 860"
+  expect find_rows(tab).size == 6 and find_rows(tab)[5] == "Bead 0 Marsh clay 700 Sealed in 860"
   tab.click("Remove Bead 3")
-  expect finds(tab).size == 5 and not tab.is_visible("Remove Bead 3")
+  expect find_rows(tab).size == 5 and not tab.is_visible("Remove Bead 3")
   for _ in 0..2 { tab.click("Undo") }
-  expect finds(tab).size == 6 and finds(tab)[0].starts_with("Clay tobacco pipe")
+  expect find_rows(tab).size == 6 and find_rows(tab)[0].starts_with("Clay tobacco pipe")
 }
 
 test "a name with a capital inside it is kept in sentences, and is still matched in any case" {
@@ -156,7 +152,7 @@ test "a name with a capital inside it is kept in sentences, and is still matched
   edit_field(tab, "Name of layer 2", "SU 104")
   expect headlines(tab) == ["Topsoil is under the SU 104"]
   paste_rows(tab, ["Bronze bell, 1150, su 104, 6, 1.2"])
-  expect finds(tab) == ["Bronze bell SU 104 1150 Sealed in 1200"]
+  expect find_rows(tab) == ["Bronze bell SU 104 1150 Sealed in 1200"]
 }
 
 test "the box names the trench's own layers, and fits a phone" {
@@ -176,17 +172,15 @@ test "a find that's just inside a sloping side is added, judged, kept and shared
   tab = with_story()
   paste_rows(tab, ["Pin, 1150, Ditch fill, 4.349, 1.3", "Coin, 900, Ditch fill, 4.54, 1.19"])
   expect complaint(tab) == "" and tab.is_visible("2 finds added")
-  expect finds(tab) == judged and fits(tab)
+  expect find_rows(tab) == judged and fits(tab)
   tab.reload()
-  expect finds(tab) == judged and fits(tab)
+  expect find_rows(tab) == judged and fits(tab)
   edit_field(tab, "Title", "South cut")
-  expect open_trench_title(tab) == "South cut" and finds(tab) == judged and fits(tab)
+  expect open_trench_title(tab) == "South cut" and find_rows(tab) == judged and fits(tab)
 
-  use_story_menu(tab, "Download")
   theirs = open_tab("/", browser: "friend")
-  theirs.add_file("cut.json", "application/json", tab.downloads()[0].text().bytes)
-  theirs.type(css("input[type=file]"), "cut.json")
-  expect finds(theirs) == judged and fits(theirs)
+  open_file(theirs, "cut.json", downloaded(tab))
+  expect find_rows(theirs) == judged and fits(theirs)
 }
 
 test "a place near a side is taken as its column or its lines have it, but not at a layer's very end" {

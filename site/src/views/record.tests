@@ -1,12 +1,13 @@
 import test_tabs { css, open_tab }
 import ../acting { open_story, use_story_menu }
 import ../entering { type_layer, type_line, with_story }
+import ../reading { contact_rows, find_rows }
 
 with test_tabs
 
 test "each find is listed with the year in which the story seals it" {
   tab = open_tab("/")
-  expect tab.texts(css("#finds tbody tr")) == [
+  expect find_rows(tab) == [
     "Clay tobacco pipe Brown silt 1610 Never sealed",
     "Dambadeniya coin Second bank 1270 Contradicted: Sealed in 1180",
     "Celadon dish Channel sand 1220 Contradicted: Sealed in 1180",
@@ -19,7 +20,7 @@ test "each find is listed with the year in which the story seals it" {
 test "each recorded contact is listed with what the story makes of it" {
   tab = open_tab("/")
   open_story(tab, "One great king")
-  expect tab.texts(css("#contacts tbody tr")).map(row => row.replace(" Agrees", "")).sorted() == [
+  expect contact_rows(tab).map(row => row.replace(" Agrees", "")).sorted() == [
     "Brown silt lies on Channel sand",
     "Brown silt lies on Gray silt",
     "Brown silt lies on Second bank",
@@ -51,13 +52,13 @@ test "each trench's own story has all its contacts, down to the clay on the bedr
   tab.click(trench)
   use_story_menu(tab, "Show a story that fits")
   expect tab.has_text(css(".agreement"), "all {count} recorded contacts")
-  listed = tab.texts(css("#contacts tbody tr"))
+  listed = contact_rows(tab)
   expect listed.size == count and listed.last() == "Marsh clay lies on Bedrock Agrees"
 }
 
 test "a measured trench lists its lengths, and leaves a doubtful contact out of the totals" {
   tab = with_story()
-  expect tab.texts(css("#contacts tbody tr")) == [
+  expect contact_rows(tab) == [
     "Topsoil lies on Ditch fill 3.9 m Agrees",
     "Topsoil lies on Blue clay 8.0 m Agrees",
     "Ditch fill fills a cut in Blue clay 3.9 m Agrees",
@@ -86,6 +87,6 @@ test "every contact can be reached, however many a wall has" {
   expect tab.count(css("dialog tbody tr")) == 3
   tab.click("Save")
   tab.click("Next page")
-  expect tab.texts(css("#contacts tbody tr")).size == 3
+  expect contact_rows(tab).size == 3
   expect tab.texts(css("#contacts hgroup p")) == ["The story has 0 of these 28."]
 }

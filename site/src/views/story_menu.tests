@@ -1,5 +1,5 @@
 import test_tabs { BrowserTab, css, open_blank_tab, open_tab }
-import ../acting { add_clip, enter, select, use_story_menu }
+import ../acting { add_clip, downloaded, enter, open_file, select, use_story_menu }
 import ../reading { complaint, headlines, open_title, rows, story_titles }
 
 with test_tabs
@@ -116,22 +116,18 @@ test "a downloaded story opens in a friend's browser, in its own trench" {
   mine.click("The breach")
   select(mine, "Brown silt settles")
   enter(mine, "From", "1650")
-  use_story_menu(mine, "Download")
-  file = mine.downloads()[0]
+  text = downloaded(mine)
 
   theirs = open_tab("/", browser: "friend")
-  theirs.add_file(file.name, "application/json", file.body)
-  theirs.type(css("input[type=file]"), file.name)
+  open_file(theirs, mine.downloads()[0].name, text)
   expect open_title(theirs) == "Mended at once 2" and rows(theirs) == rows(mine)
 }
 
 test "a file that isn't a story, or has a clip that ends before it starts, is refused" {
   tab = open_tab("/")
-  use_story_menu(tab, "Download")
-  backward = tab.downloads()[0].text().replace(`"end":820`, `"end":700`)
+  backward = downloaded(tab).replace(`"end":820`, `"end":700`)
   for (name, text) in [("notes.json", "\{}"), ("backward.json", backward)] {
-    tab.add_file(name, "application/json", text.bytes)
-    tab.type(css("input[type=file]"), name)
+    open_file(tab, name, text)
     expect tab.is_visible("{name} isn’t a story that this page can read.")
   }
 
@@ -140,8 +136,7 @@ test "a file that isn't a story, or has a clip that ends before it starts, is re
 
 test "a file is refused if its story has no title or over forty clips, or it's too large" {
   tab = open_tab("/")
-  use_story_menu(tab, "Download")
-  good = tab.downloads()[0].text()
+  good = downloaded(tab)
   (before, after) = good.cut_text(`"clips":[`)
   clips = (after else "").strip_suffix("]}}") else panic("the file doesn't end with its clips")
   six_times = List.filled(6, clips).join(",")
@@ -150,19 +145,13 @@ test "a file is refused if its story has no title or over forty clips, or it's t
     ("crowded.json", "{before}\"clips\":[{six_times}]}}"),
     ("large.json", good.pad_end(100_001)),
   ] {
-    tab.add_file(name, "application/json", text.bytes)
-    tab.type(css("input[type=file]"), name)
+    open_file(tab, name, text)
     expect tab.is_visible("{name} isn’t a story that this page can read.")
   }
 
   expect story_titles(tab).size == 3
   five_times = List.filled(5, clips).join(",")
-  tab.add_file(
-    "full.json",
-    "application/json",
-    "{before}\"clips\":[{five_times}]}}".pad_end(100_000).bytes,
-  )
-  tab.type(css("input[type=file]"), "full.json")
+  open_file(tab, "full.json", "{before}\"clips\":[{five_times}]}}".pad_end(100_000))
   expect story_titles(tab).size == 4 and rows(tab).size == 40
 }
 

@@ -2,7 +2,7 @@ import test_tabs { css, open_tab, role }
 import ../acting { add_clip, enter, select }
 import ../entering { type_line, type_north_cut, with_north_cut, with_story_and_bell }
 import ../reading {
-  complaint, culprits, headlines, open_trench_title, rows, sheet_contacts, story_titles,
+  complaint, culprits, find_rows, headlines, open_trench_title, rows, sheet_contacts, story_titles,
   trench_titles,
 }
 
@@ -55,7 +55,7 @@ test "a new trench has one empty story, and adding silt traces its layers in ord
 test "the story fits North cut and its bell, until the topsoil comes too soon" {
   tab = with_story_and_bell()
   expect tab.has_text(css(".agreement"), "all 4 recorded contacts")
-  expect tab.texts(css("#finds tbody tr")) == ["Bronze bell Ditch fill 1150 Sealed in 1200"]
+  expect find_rows(tab) == ["Bronze bell Ditch fill 1150 Sealed in 1200"]
   select(tab, "Topsoil settles")
   enter(tab, "From", "1120")
   expect headlines(tab) == ["Ditch fill is sealed 30 years too soon"]

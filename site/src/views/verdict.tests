@@ -1,6 +1,6 @@
 import test_tabs { BrowserTab, css, open_tab }
 import ../acting { add_clip, enter, enter_line, open_story, select, use_story_menu }
-import ../reading { culprits, headlines, rows, year }
+import ../reading { contact_rows, culprits, find_rows, headlines, rows, year }
 
 with test_tabs
 
@@ -176,8 +176,7 @@ test "a missing layer stands for the finds that it leaves uncovered" {
   select(tab, "Brown silt settles")
   tab.click("Remove")
   expect headlines(tab) == ["Brown silt is missing"]
-  expect tab.texts(css("#finds tbody tr"))
-    .has("Celadon dish Channel sand 1220 Contradicted: Left uncovered")
+  expect find_rows(tab).has("Celadon dish Channel sand 1220 Contradicted: Left uncovered")
 }
 
 test "a find that the wall doesn't bury needs no cover" {
@@ -185,8 +184,7 @@ test "a find that the wall doesn't bury needs no cover" {
   tab.click("The sluice")
   use_story_menu(tab, "Show a story that fits")
   expect headlines(tab) == []
-  expect tab.texts(css("#finds tbody tr"))
-    .has("Queen Lilavati coin Brick causeway 1197 Never sealed")
+  expect find_rows(tab).has("Queen Lilavati coin Brick causeway 1197 Never sealed")
 }
 
 test "the long decline leaves the repair clay's coin uncovered" {
@@ -276,6 +274,5 @@ test "a story that keeps the clay off the bedrock is told so" {
   expect headlines(tab)[0] == "Marsh clay never meets the bedrock"
   expect tab.texts(css(".finding p"))[0]
     == "On the wall, it lies directly on the bedrock. In this story they don’t touch."
-  expect tab.texts(css("#contacts tbody tr")).last()
-    == "Marsh clay lies on Bedrock Contradicted: Never meet"
+  expect contact_rows(tab).last() == "Marsh clay lies on Bedrock Contradicted: Never meet"
 }
