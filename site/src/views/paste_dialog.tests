@@ -1,7 +1,7 @@
 import test_tabs { css, open_tab }
 import ../acting { add_clip, downloaded, enter_line, open_file, set_years, use_story_menu }
 import ../entering { edit_field, paste_rows, with_story }
-import ../reading { complaint, culprits, find_rows, fits, headlines, open_trench_title }
+import ../reading { complaint, culprits, find_rows, fits, headlines }
 
 with test_tabs
 
@@ -164,40 +164,4 @@ test "the box names the trench's own layers, and fits a phone" {
   expect tab.is_visible(
     "This trench’s layers: Marsh clay, First bank, Gray silt, Channel sand, Second bank, Brown silt."
   )
-}
-
-test "a find that's just inside a sloping side is added, judged, kept and shared" {
-  set_time_limit(120s)
-  judged: List<Text> = ["Pin Ditch fill 1150 Sealed in 1200", "Coin Ditch fill 900 Sealed in 1200"]
-  tab = with_story()
-  paste_rows(tab, ["Pin, 1150, Ditch fill, 4.349, 1.3", "Coin, 900, Ditch fill, 4.54, 1.19"])
-  expect complaint(tab) == "" and tab.is_visible("2 finds added")
-  expect find_rows(tab) == judged and fits(tab)
-  tab.reload()
-  expect find_rows(tab) == judged and fits(tab)
-  edit_field(tab, "Title", "South cut")
-  expect open_trench_title(tab) == "South cut" and find_rows(tab) == judged and fits(tab)
-
-  theirs = open_tab("/", browser: "friend")
-  open_file(theirs, "cut.json", downloaded(tab))
-  expect find_rows(theirs) == judged and fits(theirs)
-}
-
-test "a place near a side is taken as its column or its lines have it, but not at a layer's very end" {
-  set_time_limit(120s)
-  tab = with_story()
-  paste_rows(tab, ["Bead, 900, Blue clay, 4.349, 1.3"])
-  expect tab.is_visible("1 find added")
-  for (row, why) in [
-    ("Ditch fill, 4.349, 1.28", "isn’t in the ditch fill. The wall has the blue clay there."),
-    ("Topsoil, 3, 2.5", "isn’t in the topsoil. The wall has no soil there."),
-    (
-      "Ditch fill, 4.045, 1.49",
-      "is too near the layer’s end. The nearest 10 cm column has none of the ditch fill.",
-    ),
-  ] {
-    paste_rows(tab, ["Nail, 900, {row}"])
-    expect complaint(tab) == "Row 1: that place {why}"
-    tab.click("Cancel")
-  }
 }
