@@ -46,6 +46,13 @@ pub fn with_north_cut() -> BrowserTab {
   tab
 }
 
+// Two tabs that both have North cut open.
+pub fn two_tabs() -> (BrowserTab, BrowserTab) {
+  (first, second) = (with_north_cut(), open_tab("/"))
+  second.click("North cut")
+  (first, second)
+}
+
 pub fn with_story() -> BrowserTab {
   tab = with_north_cut()
   add_clip(tab, "Silt settles")

@@ -2,7 +2,7 @@
 import test_tabs { css, open_tab }
 import ../acting { add_silt, downloaded, open_file, select }
 import ../entering { edit_field, paste_rows, type_trench, with_north_cut, with_story }
-import ../reading { complaint, find_rows, fits, headlines, open_trench_title }
+import ../reading { complaint, find_rows, fits, headlines, open_trench_title, trench_titles }
 
 with test_tabs
 
@@ -76,4 +76,18 @@ test "an edit that would leave a find at its layer's very end says so" {
   edit_field(tab, "Top of layer 2", "4.32, 1.5; 8, 1.5")
   expect complaint(tab)
     == "The find “Pin”, 4.3 m along and 1.3 m up, would be too near the layer’s end."
+}
+
+test "a file is refused for a find that's too near its layer's end, or outside it, and says which" {
+  set_time_limit(120s)
+  (moved, why) = each(
+    (`"x":4045,"height":1490`, "4.0 m along and 1.5 m up, would be too near the layer’s end."),
+    (`"x":4349,"height":1280`, "4.3 m along and 1.3 m up, would be outside its layer."),
+  )
+
+  tab = with_north_cut()
+  paste_rows(tab, ["Pin, 1150, Ditch fill, 4.349, 1.3"])
+  open_file(tab, "cut.json", downloaded(tab).replace(`"x":4349,"height":1300`, moved))
+  expect tab.is_visible("cut.json wasn’t opened. The find “Pin”, {why}")
+  expect trench_titles(tab)[3..] == ["North cut"]
 }

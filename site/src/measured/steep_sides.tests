@@ -1,8 +1,8 @@
-// The contacts and verdicts of a measured trench whose layers touch between two columns.
+// The contacts and verdicts of a measured trench whose layers have steep or upright sides.
 import test_tabs { css, open_tab }
 import ../acting { add_clip, add_silt, enter_line, select, set_years }
-import ../entering { type_line, type_trench }
-import ../reading { contact_rows, fits, headlines, sheet_contacts }
+import ../entering { paste_rows, type_line, type_trench }
+import ../reading { contact_rows, culprits, find_rows, fits, headlines, sheet_contacts }
 
 with test_tabs
 
@@ -77,4 +77,50 @@ test "a contact that was marked firm loses its mark when its columns no longer h
   tab.reload()
   tab.click(css("#contacts th button", text: "Length"))
   expect contact_rows(tab).has("Silt lies on Wall Doubtful")
+}
+
+test "contacts that have no length come last, and the record puts the firm ones first" {
+  set_time_limit(120s)
+  sides: List<Text> = [
+    "Silt lies on Wall Doubtful",
+    "Silt fills a cut in Footing Doubtful",
+    "Silt lies on a worn face of Footing Doubtful",
+  ]
+  tab = open_tab("/")
+  type_trench(tab, [
+    ("Footing", "4, 1, dug; 5, 1, worn"),
+    ("Wall", "4, 2; 5, 2"),
+    ("Silt", "0, 1.5; 12, 1.5"),
+  ])
+  expect sheet_contacts(tab)[..4] == [
+    "Silt lies on Bedrock 10.9 m Firm",
+    "Wall fills a cut in Footing 1.0 m Firm",
+    "Wall lies on a worn face of Footing 0.1 m Doubtful",
+    "Footing lies on Bedrock 1.1 m Firm",
+  ]
+  expect sheet_contacts(tab)[4..] == sides
+  tab.click("Save")
+  expect contact_rows(tab)[..4] == [
+    "Silt lies on Bedrock 10.9 m Contradicted: Never meet",
+    "Wall fills a cut in Footing 1.0 m Contradicted: Never meet",
+    "Footing lies on Bedrock 1.1 m Contradicted: Never meet",
+    "Wall lies on a worn face of Footing 0.1 m Doubtful",
+  ]
+  expect contact_rows(tab)[4..] == sides
+  expect tab.texts(css("#contacts hgroup p")) == ["The story has 0 of these 3."]
+}
+
+test "a floor's clip slopes on past its upright end, and seals the finds that it reaches" {
+  set_time_limit(120s)
+  tab = open_tab("/")
+  type_trench(tab, [
+    ("Clay", "0, 1; 12, 1"), ("Floor", "4, 1.3; 8, 1.3"), ("Topsoil", "0, 2; 12, 2"),
+  ])
+  tab.click("Save")
+  add_silt(tab, 3)
+  paste_rows(tab, ["Coin, 890, Clay, 2.7, 0.8", "Bead, 890, Clay, 2.6, 0.8"])
+  expect find_rows(tab)
+    == ["Coin Clay 890 Contradicted: Sealed in 800", "Bead Clay 890 Sealed in 900"]
+  expect headlines(tab) == ["Clay is sealed 90 years too soon"]
+  expect culprits(tab) == ["Clay settles", "Floor settles"]
 }

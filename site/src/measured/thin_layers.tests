@@ -1,6 +1,6 @@
 // The contacts and verdicts of a measured trench that has a layer of only a few centimeters.
 import test_tabs { css, open_tab }
-import ../acting { add_silt }
+import ../acting { add_silt, use_story_menu }
 import ../entering { paste_rows, type_layer, type_trench }
 import ../reading { culprits, fits, headlines, sheet_contacts }
 
@@ -60,4 +60,14 @@ test "a thin layer on a slope keeps the layers on each side of it apart" {
     "Ash lies on Clay 12.0 m Firm",
     "Clay lies on Bedrock 12.0 m Firm",
   ]
+}
+
+test "the true story of a layer of 2 cm fits in its tab, whether or not that's open" {
+  set_time_limit(120s)
+  tab = open_tab("/")
+  type_trench(tab, [("Ash", "0, 0.52; 12, 0.52"), ("Topsoil", "0, 2; 12, 2")])
+  tab.click("Save")
+  add_silt(tab, 2)
+  use_story_menu(tab, "Make a copy")
+  expect tab.texts(css(".score")) == ["fits", "fits"]
 }

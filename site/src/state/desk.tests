@@ -1,7 +1,7 @@
 import test_tabs { BrowserTab, css, open_blank_tab, open_tab, role }
 import ../acting { add_clip, select, use_story_menu }
 import ../entering {
-  clay_line, edit_field, paste_rows, record_find, type_bell, type_line, with_north_cut,
+  clay_line, edit_field, paste_rows, record_find, two_tabs, type_bell, type_line, with_north_cut,
 }
 import ../reading { complaint, in_clip, open_title, open_trench_title, rows, story_titles }
 import ../rules/surveys { bell_row, north_cut, north_cut_story }
@@ -165,13 +165,6 @@ test "whatever is wrong with a saved notebook, its owner can download all of it"
   // Work goes on, and the browser keeps the old text aside.
   use_story_menu(tab, "Make a copy")
   expect tab.texts(role(:alert)) == [] and tab.stored(:local, "notebook.unread") == damaged
-}
-
-// Two tabs that both have North cut open.
-fn two_tabs() -> (BrowserTab, BrowserTab) {
-  (first, second) = (with_north_cut(), open_tab("/"))
-  second.click("North cut")
-  (first, second)
 }
 
 test "an open sheet can't strand a find that another tab records meanwhile" {

@@ -1,7 +1,8 @@
 import test_tabs { css, open_tab }
 import ../acting { add_clip, downloaded, enter_line, open_file, set_years, use_story_menu }
-import ../entering { edit_field, paste_rows, with_story }
+import ../entering { edit_field, paste_rows, two_tabs, type_bell, with_north_cut, with_story }
 import ../reading { complaint, culprits, find_rows, fits, headlines }
+import ../rules/surveys { bell_row }
 
 with test_tabs
 
@@ -164,4 +165,37 @@ test "the box names the trench's own layers, and fits a phone" {
   expect tab.is_visible(
     "This trench’s layers: Marsh clay, First bank, Gray silt, Channel sand, Second bank, Brown silt."
   )
+}
+
+test "a find that's recorded by hand isn't pasted again" {
+  tab = with_north_cut()
+  type_bell(tab)
+  tab.click("Add to the record")
+  paste_rows(tab, [bell_row])
+  expect tab.is_visible("0 finds added, 1 already recorded")
+  expect tab.texts(css(".find-name")) == ["Bronze bell"]
+}
+
+test "a find that's pasted isn't recorded again by hand" {
+  tab = with_north_cut()
+  paste_rows(tab, [bell_row])
+  type_bell(tab)
+  tab.click("Add to the record")
+  expect complaint(tab) == "That find is already in the record."
+  tab.click("Cancel")
+  expect tab.texts(css(".find-name")) == ["Bronze bell"]
+}
+
+test "an open box goes by the name that another tab has just given a layer" {
+  set_time_limit(120s)
+  (first, second) = two_tabs()
+  first.click("Paste finds")
+  first.type("Rows from your register", bell_row)
+  edit_field(second, "Name of layer 2", "SU 104")
+  expect first.is_visible("This trench’s layers: Blue clay, SU 104, Topsoil.")
+  first.click("Add to the record")
+  expect complaint(first) == "Row 1: this trench has no layer of that name."
+  first.type("Rows from your register", bell_row.replace("Ditch fill", "SU 104"))
+  first.click("Add to the record")
+  expect first.is_visible("1 find added") and second.texts(css(".find-name")) == ["Bronze bell"]
 }

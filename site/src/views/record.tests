@@ -1,7 +1,7 @@
 import test_tabs { css, open_tab }
 import ../acting { open_story, use_story_menu }
 import ../entering { type_layer, type_line, with_story }
-import ../reading { contact_rows, find_rows }
+import ../reading { contact_rows, find_rows, headlines, sheet_contacts }
 
 with test_tabs
 
@@ -89,4 +89,29 @@ test "every contact can be reached, however many a wall has" {
   tab.click("Next page")
   expect contact_rows(tab).size == 3
   expect tab.texts(css("#contacts hgroup p")) == ["The story has 0 of these 28."]
+}
+
+test "a mark changes how a contact counts and where the record lists it, but not the sheet's order" {
+  set_time_limit(120s)
+  tab = with_story()
+  tab.click("Edit trench")
+  tab.type("Mark Topsoil lies on Ditch fill", "doubtful")
+  tab.type("Mark Topsoil fills a cut in Blue clay", "firm")
+  expect sheet_contacts(tab) == [
+    "Topsoil lies on Ditch fill 3.9 m Doubtful",
+    "Topsoil lies on Blue clay 8.0 m Firm",
+    "Topsoil fills a cut in Blue clay 0.1 m Firm",
+    "Ditch fill fills a cut in Blue clay 3.9 m Firm",
+    "Blue clay lies on Bedrock 12.0 m Firm",
+  ]
+  tab.click("Save")
+  expect headlines(tab) == ["Topsoil lies on the wrong kind of face"]
+  expect tab.texts(css("#contacts hgroup p")) == ["The story has 3 of these 4."]
+  expect contact_rows(tab) == [
+    "Topsoil lies on Blue clay 8.0 m Agrees",
+    "Topsoil fills a cut in Blue clay 0.1 m Contradicted: Face is undisturbed",
+    "Ditch fill fills a cut in Blue clay 3.9 m Agrees",
+    "Blue clay lies on Bedrock 12.0 m Agrees",
+    "Topsoil lies on Ditch fill 3.9 m Doubtful",
+  ]
 }

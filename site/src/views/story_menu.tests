@@ -81,6 +81,30 @@ test "a rename keeps a clip that another tab has moved meanwhile" {
   }
 }
 
+test "a rename is one Undo, or none if it changes nothing, and its box closes if the story goes" {
+  set_time_limit(120s)
+  tab = open_tab("/")
+  original = heading(tab)
+  use_story_menu(tab, "Rename…")
+  tab.click("Save")
+  expect tab.count(css("dialog")) == 0 and tab.is_disabled("Undo")
+
+  use_story_menu(tab, "Rename…")
+  tab.type("Title", "Mine")
+  tab.type("Its argument", "It was slow.")
+  tab.click("Save")
+  expect heading(tab) == ("Mine", "It was slow.")
+  tab.click("Undo")
+  expect heading(tab) == original and tab.is_disabled("Undo")
+
+  use_story_menu(tab, "Rename…")
+  tab.type("Title", "Mine")
+  expect tab.count(css("dialog")) == 1
+  use_story_menu(open_tab("/"), "Delete")
+  expect tab.count(css("dialog")) == 0
+  expect story_titles(tab) == ["One great king", "The builders’ drain"]
+}
+
 test "a deleted story comes back with Undo, and the last one can't be deleted" {
   tab = open_tab("/")
   use_story_menu(tab, "Delete")
