@@ -88,6 +88,6 @@ pub fn skyline(heights: [Int?], scale: Scale) -> Text {
   path
 }
 
-pub fn bedrock_of(wall: [Column]) -> Text {
+pub fn bedrock_path(wall: [Column]) -> Text {
   "{skyline(wall.map(column => some(Int(column.rock))), frame.scale_for(wall))}V{frame.height}H0Z"
 }

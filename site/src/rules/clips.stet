@@ -7,11 +7,11 @@ import ./profiles { Profile, row_at }
 pub type Work = silt(Layer) | bank(Layer) | channel | wear
 
 // The kinds of work, without their layers.
-pub table Kind | label: Str {
-  silt         | "Silt settles"
-  bank         | "A bank is raised"
-  channel      | "A channel is dug"
-  wear         | "The surface wears away"
+pub table WorkKind | label: Str {
+  silt             | "Silt settles"
+  bank             | "A bank is raised"
+  channel          | "A channel is dug"
+  wear             | "The surface wears away"
 }
 
 // The years from `start` up to `end`, which are a whole number of steps.
@@ -38,7 +38,7 @@ pub fn Work.layer(self) -> Layer? {
   }
 }
 
-pub table Work.kind(self) -> Kind {
+pub table Work.kind(self) -> WorkKind {
   :silt(_) => :silt
   :bank(_) => :bank
   :channel => :channel

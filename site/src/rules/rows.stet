@@ -20,31 +20,31 @@ pub type RowFault =
 pub type LineFault = too_few | in_row(number: Int, RowFault)
 
 // `rows` has the good ones, so that a line can be drawn while its next row is half typed.
-pub data Reading { rows: List<Row> = [], fault: LineFault? = none }
+pub data TypedLine { rows: List<Row> = [], fault: LineFault? = none }
 
-pub fn read_line(text: Str, owner: Owner) -> Reading {
-  var reading = Reading {}, last_number = 0
+pub fn read_line(text: Str, owner: Owner) -> TypedLine {
+  var line = TypedLine {}, last_number = 0
   for index, typed in text.lines() {
     spaced = typed.replace(",", " ")
     cells = unicode.words(spaced)
     if cells.is_empty() { continue }
     last_number = index + 1
-    row = next_row(cells, reading.rows, owner) catch fault {
-      reading.fault = reading.fault else :in_row(last_number, fault)
+    row = next_row(cells, line.rows, owner) catch fault {
+      line.fault = line.fault else :in_row(last_number, fault)
       continue
     }
 
-    reading.rows.push(row)
+    line.rows.push(row)
   }
 
-  if reading.fault is not none { return reading }
-  if reading.rows.size < 2 {
-    reading.fault = :too_few
-  } else if owner is :rock and reading.rows[reading.rows.size - 1].x < least_length {
-    reading.fault = :in_row(last_number, :early_end)
+  if line.fault is not none { return line }
+  if line.rows.size < 2 {
+    line.fault = :too_few
+  } else if owner is :rock and line.rows[line.rows.size - 1].x < least_length {
+    line.fault = :in_row(last_number, :early_end)
   }
 
-  reading
+  line
 }
 
 fn next_row(cells: [Str], before: [Row], owner: Owner) -> Row {

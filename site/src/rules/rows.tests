@@ -4,7 +4,7 @@ import ./surveys { Outline, north_cut }
 const ditch = "0, 1.5\n4, 1.5, dug\n5, 0.9, dug\n7, 0.9, dug\n8, 1.5\n12, 1.5"
 
 test "commas, tabs or spaces separate a row's parts, and blank rows are skipped" {
-  wanted = Reading { rows: north_cut().strata[0].top }
+  wanted = TypedLine { rows: north_cut().strata[0].top }
   for separator in [", ", ",", "\t", " ", " \t ", "\u{a0}"] {
     expect read_line(ditch.replace(", ", separator), :layer) == wanted
   }
@@ -15,7 +15,7 @@ test "commas, tabs or spaces separate a row's parts, and blank rows are skipped"
 }
 
 test "a number may be on its limit, and is rounded to the millimeter" {
-  expect read_line("0 0\n.30000000000000004 1.2346 worn\n24 5", :layer) == Reading {
+  expect read_line("0 0\n.30000000000000004 1.2346 worn\n24 5", :layer) == TypedLine {
     rows: [
       Row { x: 0, height: 0 },
       Row { x: 300, height: 1235, face: :worn },
@@ -60,7 +60,7 @@ test "the bedrock starts at 0, ends at 2 m or more, and has no word" {
 }
 
 test "a line reads back as it was written" (outline: Outline) {
-  expect read_line(write_line(outline.profile()), :layer) == Reading { rows: outline.profile() }
+  expect read_line(write_line(outline.profile()), :layer) == TypedLine { rows: outline.profile() }
 }
 
 test "every millimeter reads back" {

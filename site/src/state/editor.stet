@@ -3,7 +3,7 @@ import ./desk
 import ./new_clips { new_clip }
 import ./playhead
 import ../drawing/frame { Scale }
-import ../rules/clips { Clip, Grip, Kind }
+import ../rules/clips { Clip, Grip, WorkKind }
 import ../rules/measures { first_year, last_year, step_years }
 import ../rules/walls { Bedrock }
 import ../trenches/authoring { max_clips }
@@ -55,7 +55,7 @@ pub fn replace_clip(index: Size, clip: Clip) {
 }
 
 // The playhead moves on to the new clip's end, where its work can be seen.
-pub fn add_new(kind: Kind, rock: Bedrock) {
+pub fn add_new(kind: WorkKind, rock: Bedrock) {
   clip = new_clip(kind, desk.trench, rock, @clips, playhead.year)
   add_clip(clip)
   playhead.go_to(max(playhead.year, clip.span.end))

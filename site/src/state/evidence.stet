@@ -12,12 +12,17 @@ import ../rules/walls
 
 // A problem, with the number that marks it on the wall and on the timeline. An edit can change
 // that number, so a finding is known by its kind and its topic.
-pub data Finding { key id: (Kind, Topic), number: Int, problem: Problem, culprits: List<Size> }
+pub data Finding {
+  key id: (ProblemKind, Topic),
+  number: Int,
+  problem: Problem,
+  culprits: List<Size>,
+}
 
 // What a problem is about. This stays the same while an edit changes the problem's details.
 pub type Topic = find(Find) | layer(Layer) | pair(Pair) | contact(Contact)
 
-pub type Kind =
+pub type ProblemKind =
   | sealed_early
   | uncovered
   | adrift
@@ -68,7 +73,7 @@ pub fn topic_of(problem: Problem) -> Topic {
   }
 }
 
-table kind_of(problem: Problem) -> Kind {
+table kind_of(problem: Problem) -> ProblemKind {
   :sealed_early(_, _, _) => :sealed_early
   :uncovered(_, _, _)    => :uncovered
   :adrift(_)             => :adrift

@@ -1,5 +1,5 @@
 // Chooses the years, the layer and the line that a new clip starts out with.
-import ../rules/clips { Clip, Kind, Line, Span, Work }
+import ../rules/clips { Clip, WorkKind, Line, Span, Work }
 import ../rules/layers { Layer }
 import ../rules/measures { Point, Year, first_year, last_year, nearest_step }
 import ../rules/section { Section }
@@ -10,7 +10,13 @@ import ../trenches/trenches { Trench }
 
 // A deposit is traced from the wall, if there's a layer to trace. Any other clip goes in the middle
 // of the wall, where it will make a visible difference.
-pub fn new_clip(kind: Kind, trench: Trench, rock: Bedrock, story: [Clip], playhead: Year) -> Clip {
+pub fn new_clip(
+  kind: WorkKind,
+  trench: Trench,
+  rock: Bedrock,
+  story: [Clip],
+  playhead: Year,
+) -> Clip {
   span = free_span(kind, story, playhead)
   (work, traced) = match trench {
     :invented(site) => from_true_story(kind, site, story)
@@ -24,7 +30,7 @@ pub fn new_clip(kind: Kind, trench: Trench, rock: Bedrock, story: [Clip], playhe
 }
 
 // A deposit takes the oldest layer of its kind that the story lacks.
-fn from_true_story(kind: Kind, trench: Invented, story: [Clip]) -> (Work, Line?) {
+fn from_true_story(kind: WorkKind, trench: Invented, story: [Clip]) -> (Work, Line?) {
   alike = trench.dossier().true_clips.filter(clip => clip.work.kind() == kind)
   lacking = alike.first_where(clip => clip.work.layer() is some(layer) and lacks(story, layer))
   if lacking is some(traced) { return (traced.work, traced.line) }
@@ -32,7 +38,7 @@ fn from_true_story(kind: Kind, trench: Invented, story: [Clip]) -> (Work, Line?)
 }
 
 // A deposit takes the oldest layer that the story lacks, or else the newest.
-fn from_survey(kind: Kind, survey: Survey, story: [Clip]) -> (Work, Line?) {
+fn from_survey(kind: WorkKind, survey: Survey, story: [Clip]) -> (Work, Line?) {
   stratum = survey.strata.first_where(stratum => lacks(story, stratum.layer()))
     else survey.strata.last()
     else panic("a saved survey has a layer")
@@ -53,7 +59,7 @@ fn from_survey(kind: Kind, survey: Survey, story: [Clip]) -> (Work, Line?) {
 fn lacks(story: [Clip], layer: Layer) -> Bool { story.all(clip => clip.work.layer() != layer) }
 
 // It starts at the playhead, or after the other clips if that's at the end.
-fn free_span(kind: Kind, story: [Clip], playhead: Year) -> Span {
+fn free_span(kind: WorkKind, story: [Clip], playhead: Year) -> Span {
   wanted = if playhead < last_year {
     playhead
   } else {
@@ -64,14 +70,14 @@ fn free_span(kind: Kind, story: [Clip], playhead: Year) -> Span {
   Span { start, end: start + usual_years(kind) }
 }
 
-table usual_years(kind: Kind) -> Int {
+table usual_years(kind: WorkKind) -> Int {
   :silt    => 100
   :bank    => 30
   :channel => 20
   :wear    => 60
 }
 
-fn starting_line(kind: Kind, ground: Int, length: Int) -> Line {
+fn starting_line(kind: WorkKind, ground: Int, length: Int) -> Line {
   (width, rise) = match kind {
     :silt => (length, 500)
     :bank => (2000, 1000)

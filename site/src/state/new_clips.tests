@@ -1,14 +1,14 @@
 import ../rules/surveys { clay, fill, north_cut, north_cut_story, topsoil }
 
 test "a clip of any kind can be added to any trench, at any time" (
-  kind: Kind,
+  kind: WorkKind,
   trench: Invented,
   year: Year,
 ) {
   expect new_clip(kind, :invented(trench), invented.bedrock(), [], year).work.kind() == kind
 }
 
-fn added_to(story: [Clip], kind: Kind) -> Clip {
+fn added_to(story: [Clip], kind: WorkKind) -> Clip {
   new_clip(kind, :own(north_cut()), List.filled(121, 500), story, 1700)
 }
 

@@ -95,9 +95,9 @@ pub fn Sheet.survey(self) -> Survey {
 const unreported = "rows that have no fault make a line"
 
 fn good_rows(text: Str, kind: rows.Owner, owner: Str) -> List<profiles.Row> {
-  reading = read_line(text, kind)
-  if reading.fault is some(fault) { fail BadLine { owner, fault } }
-  reading.rows
+  line = read_line(text, kind)
+  if line.fault is some(fault) { fail BadLine { owner, fault } }
+  line.rows
 }
 
 fn Draft.stratum(self, name: Str, top: Profile) -> Stratum {

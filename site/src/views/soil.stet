@@ -1,11 +1,11 @@
 // Draws soil, in the colors and hatchings of a section drawing.
-import ../drawing/strata { Strata, bedrock_of }
+import ../drawing/strata { Strata, bedrock_path }
 import ../rules/column { Column }
 import ../rules/legends { Legend, Texture }
 
 // The rock, and every bed on it. This goes inside an <svg> that has the picture's frame.
 pub view Ground(wall: [Column], strata: Strata, legend: Legend) {
-  live rock = bedrock_of(wall)
+  live rock = bedrock_path(wall)
 
   <path class="rock" d={@rock}/>
   <path d={@rock} fill="url(#texture-rock)"/>

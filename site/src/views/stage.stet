@@ -7,7 +7,7 @@ import ../state/editor
 import ../state/picture
 import ../state/playhead
 import ../wording/names
-import ../wording/probe { Reading }
+import ../wording/probe { Description }
 
 // How far each press of an arrow key goes along the wall and up it.
 const step_along = 100
@@ -102,7 +102,7 @@ view Caption() {
 }
 
 // The recorded wall doesn't give away when its soil was laid.
-fn reading_at(place: Point) -> Reading? {
+fn description_at(place: Point) -> Description? {
   if probe.find_near(place, picture.finds, picture.scale) is some(find) {
     return probe.of_find(find, desk.legend)
   }
@@ -126,7 +126,7 @@ view Sight(place: Point) {
 
 // A label beside the pointer.
 view Probe(place: Point) {
-  reading = reading_at(place) else return
+  description = description_at(place) else return
   across = picture.scale.x_of(place.x) / frame.width * 100.0
 
   <div
@@ -135,7 +135,7 @@ view Probe(place: Point) {
     style.top="{frame.y_of(place.height) / frame.height * 100.0}%"
     style.translate="{-across}% -100%"
   >
-    <strong>{reading.title}</strong>
-    <span>{reading.detail}</span>
+    <strong>{description.title}</strong>
+    <span>{description.detail}</span>
   </div>
 }

@@ -2,7 +2,7 @@
 import colors { Color }
 import icons { Icon }
 import ../drawing/activity { is_flood }
-import ../rules/clips { Clip, Kind, Work }
+import ../rules/clips { Clip, WorkKind, Work }
 import ../state/desk
 
 // A deposit has its layer's color.
@@ -16,7 +16,7 @@ pub view Swatch(clip: Clip) {
   </span>
 }
 
-pub view KindIcon(kind: Kind) {
+pub view KindIcon(kind: WorkKind) {
   match kind {
     :silt => <Icon name={icons.droplets}/>
     :bank => <Icon name={icons.mountain}/>

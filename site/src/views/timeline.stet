@@ -5,7 +5,7 @@ import ./clip_row { ClipRow }
 import ./swatch { KindIcon }
 import ./transport { Transport }
 import ../drawing/frame { percent_along }
-import ../rules/clips { Clip, Kind }
+import ../rules/clips { Clip, WorkKind }
 import ../rules/measures { first_year, last_year, step_years }
 import ../state/desk
 import ../state/editor
@@ -67,7 +67,7 @@ view AddMenu() {
     view label() {
       <Icon name={icons.plus}/>if editor.is_full { "The story is full" } else { "Add a clip" }
     }
-    for kind in Kind.all {
+    for kind in WorkKind.all {
       <menus.MenuItem on.click={editor.add_new(kind, evidence.bedrock)}>
         <KindIcon kind={kind}/>{kind.label}
       </menus.MenuItem>

@@ -9,7 +9,7 @@ import ../rules/legends { Legend }
 import ../rules/measures { Point }
 import ../rules/section { Section }
 
-pub data Reading { title: Text, detail: Text }
+pub data Description { title: Text, detail: Text }
 
 // Of the finds that are within reach of this point, returns the one whose marker is nearest. Of two
 // that are equally near, it's the later.
@@ -48,23 +48,23 @@ fn hundredths(units: F64) -> Int {
   (units * 100.0).round().to_int() else panic("a point of the wall is in the picture")
 }
 
-pub fn of_find(find: Find, legend: Legend) -> Reading {
-  Reading {
+pub fn of_find(find: Find, legend: Legend) -> Description {
+  Description {
     title: find.name,
     detail: "Found in {names.soil(find.layer, legend)}. Made in {find.made} or later.",
   }
 }
 
-pub fn of_patch(patch: Patch, section: Section, legend: Legend) -> Reading {
+pub fn of_patch(patch: Patch, section: Section, legend: Legend) -> Description {
   fate = if patch.sealed is some(seal) { "sealed in {seal.year}" } else { "is still open" }
-  Reading {
+  Description {
     title: names.title(section.clips[patch.laid.clip], legend),
     detail: "This soil was laid in {patch.laid.year}, and {fate}.",
   }
 }
 
-pub fn of_place(place: Point, layer: Layer, legend: Legend) -> Reading {
-  Reading {
+pub fn of_place(place: Point, layer: Layer, legend: Legend) -> Description {
+  Description {
     title: names.label(layer, legend),
     detail: "{names.meters(place.x)} along, and {names.meters(place.height)} up.",
   }
