@@ -1,8 +1,7 @@
 // Where to draw the water, the laborers and the rain that show a clip at work.
 import unicode
 import ../rules/clips { Clip }
-import ../rules/likeness { Band }
-import ../rules/measures { Point, column_spacing }
+import ../rules/measures { Band, Point, column_spacing }
 import ../rules/section { Section }
 
 // Water stands this far above the line that its silt will reach.

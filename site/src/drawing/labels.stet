@@ -4,8 +4,7 @@ import ../rules/column { Column }
 import ../rules/finds { Find }
 import ../rules/layers { Layer }
 import ../rules/legends { Legend }
-import ../rules/likeness { Band }
-import ../rules/measures { Point, column_spacing }
+import ../rules/measures { Band, Point, column_spacing }
 import ../rules/verdict { Record }
 
 // How far a name reaches to each side of its middle, in the picture's units: at least, and for each

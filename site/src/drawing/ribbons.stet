@@ -2,8 +2,8 @@
 import ./frame { Scale }
 import ../rules/column { Column }
 import ../rules/layers { Layer }
-import ../rules/likeness { Band }
-import ../rules/measures { column_spacing }
+import ../rules/likeness
+import ../rules/measures { Band, column_spacing }
 import ../rules/section { Section }
 
 // What a cut took from one layer.

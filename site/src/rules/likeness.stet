@@ -1,8 +1,6 @@
 // Compares a story's section with the recorded wall, soil for soil.
 import ./column { Column, Patch }
-
-// The heights from `bottom` up to `top`, in one column.
-pub data Band { bottom: Int, top: Int }
+import ./measures { Band }
 
 // Where two columns on the same rock have different layers, or only one has any soil.
 pub fn differences(ours: Column, theirs: Column) -> List<Band> {

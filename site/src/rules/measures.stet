@@ -24,6 +24,9 @@ pub type Height = Int where 0 <= it <= wall_height
 
 pub data Point { x: Along, height: Height }
 
+// The heights from `bottom` up to `top`, in one column.
+pub data Band { bottom: Int, top: Int }
+
 // Returns the point of the wall that's nearest to a place which may be outside it.
 pub fn Point.nearest(x: Int, height: Int) -> Point {
   Point { x: x.clamp(0, wall_width), height: height.clamp(0, wall_height) }

@@ -5,10 +5,10 @@ import storage
 import extra/undo
 import widgets/toasts
 import ./notebook { Notebook, OwnTrench, Tally }
+import ../rules/accounts { Account, Heading }
 import ../rules/clips { Clip }
 import ../rules/finds { Find }
 import ../rules/survey { Survey }
-import ../trenches/authoring { Account, Heading }
 import ../trenches/trenches { Trench, TrenchId }
 
 const notebook_key = "notebook"

@@ -3,10 +3,10 @@ import ./desk
 import ./new_clips { new_clip }
 import ./playhead
 import ../drawing/frame { Scale }
+import ../rules/accounts { max_clips }
 import ../rules/clips { Clip, Grip, WorkKind }
 import ../rules/measures { first_year, last_year, step_years }
 import ../rules/walls { Bedrock }
-import ../trenches/authoring { max_clips }
 
 // A line is dragged in steps of this many millimeters.
 const line_step = 50

@@ -1,6 +1,7 @@
 // Everything that a visitor can change, as one plain value that's saved and undone as a whole.
 import json { Json }
 import ./titles { untaken }
+import ../rules/accounts { Account, Heading }
 import ../rules/clips { Clip }
 import ../rules/finds { Find }
 import ../rules/flaws { Flaw, flaw_in, longest_name }
@@ -9,7 +10,6 @@ import ../rules/lists { without_repeats }
 import ../rules/register { read_register }
 import ../rules/survey { Survey }
 import ../rules/walls
-import ../trenches/authoring { Account, Heading }
 import ../trenches/invented { Invented }
 import ../trenches/trenches { Trench, TrenchId }
 

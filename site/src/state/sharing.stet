@@ -3,10 +3,10 @@ import browser
 import json { Json }
 import widgets/toasts
 import ./desk
+import ../rules/accounts { Account }
 import ../rules/finds { Find }
 import ../rules/flaws { flaw_in_name }
 import ../rules/survey { Survey }
-import ../trenches/authoring { Account }
 import ../trenches/invented { Invented }
 import ../wording/refusals
 

@@ -2,6 +2,7 @@ import test_tabs { css, open_tab }
 import ../acting { downloaded, open_file, use_story_menu }
 import ../entering { edit_field, mark, with_story_and_bell }
 import ../reading { headlines, open_trench_title, rows, story_titles, trench_titles }
+import ../rules/accounts { empty_account }
 import ../rules/profiles { Row }
 import ../rules/surveys { bell, north_cut, north_cut_story, stratum }
 import ../rules/column
@@ -130,7 +131,7 @@ pub fn largest_trench(title: Str) -> Text {
     marks: [],
   }
 
-  json.encode(TrenchFile { survey, finds: [], stories: [authoring.empty_account()] })
+  json.encode(TrenchFile { survey, finds: [], stories: [empty_account()] })
 }
 
 test "the largest trench opens, though it's larger than any story file" {

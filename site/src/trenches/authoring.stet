@@ -1,26 +1,9 @@
-// What a trench is made of, and short ways to write one down.
+// What an invented trench is made of, and short ways to write one down.
+import ../rules/accounts { Account }
 import ../rules/clips { Clip, Line, Span, Work }
 import ../rules/finds { Find, FindYear }
 import ../rules/layers { Layer }
 import ../rules/measures { Along, Height, Point, Year }
-
-// With more clips than this, a section would take too long to rebuild while one is dragged.
-pub const max_clips = 40
-
-// One excavator's account of how the wall formed.
-pub data Account { title: Text, argument: Text, clips: List<Clip> } where clips.size <= max_clips
-
-// The part of an account that's in words.
-pub data Heading { title: Text, argument: Text }
-
-pub fn Account.heading(self) -> Heading { Heading { title: @title, argument: @argument } }
-
-// An invented trench has none of those.
-pub fn Account.lays_own_layers(self) -> Bool {
-  @clips.any(clip => clip.work.layer() is some(:own(_)))
-}
-
-pub fn empty_account() -> Account { Account { title: "My story", argument: "", clips: [] } }
 
 // The recorded wall is whatever `true_clips` build, so every trench has a story that fits.
 pub data Dossier { true_clips: List<Clip>, finds: List<Find>, accounts: List<Account> }

@@ -1,5 +1,6 @@
 // A bank that burst and was patched, and then wore down while the reservoir went on silting.
-import ./authoring { Account, Dossier, clip, find, retimed }
+import ./authoring { Dossier, clip, find, retimed }
+import ../rules/accounts { Account }
 import ../rules/clips { Clip }
 
 pub fn dossier() -> Dossier {

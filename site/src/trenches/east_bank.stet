@@ -1,5 +1,6 @@
 // The gentlest trench: a bank that was raised twice, and one channel.
-import ./authoring { Account, Dossier, clip, find, retimed }
+import ./authoring { Dossier, clip, find, retimed }
+import ../rules/accounts { Account }
 import ../rules/clips { Clip }
 
 pub fn dossier() -> Dossier {

@@ -1,5 +1,6 @@
 // Two channels, of which one cuts the other, with a lost land surface between them.
-import ./authoring { Account, Dossier, clip, find, retimed }
+import ./authoring { Dossier, clip, find, retimed }
+import ../rules/accounts { Account }
 import ../rules/clips { Clip }
 
 pub fn dossier() -> Dossier {

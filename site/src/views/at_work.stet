@@ -5,8 +5,7 @@ import ../drawing/frame
 import ../drawing/ribbons { ribbon }
 import ../drawing/strata { skyline }
 import ../rules/clips { Clip }
-import ../rules/likeness { Band }
-import ../rules/measures { Point }
+import ../rules/measures { Band, Point }
 import ../rules/section { Section }
 import ../state/picture
 import ../state/playhead

@@ -1,6 +1,7 @@
 // The main picture, with its caption, and what pointing at it does.
 import ./wall { Wall }
 import ../drawing/frame
+import ../drawing/pointing
 import ../rules/measures { Point, last_year }
 import ../state/desk
 import ../state/editor
@@ -103,7 +104,7 @@ view Caption() {
 
 // The recorded wall doesn't give away when its soil was laid.
 fn description_at(place: Point) -> Description? {
-  if probe.find_near(place, picture.finds, picture.scale) is some(find) {
+  if pointing.find_near(place, picture.finds, picture.scale) is some(find) {
     return probe.of_find(find, desk.legend)
   }
 

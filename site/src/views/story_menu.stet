@@ -3,9 +3,9 @@ import icons { Icon }
 import uploads
 import widgets/dialog
 import widgets/menus { Menu, MenuItem }
+import ../rules/accounts { Account, Heading, empty_account }
 import ../state/desk
 import ../state/sharing
-import ../trenches/authoring { Account, Heading, empty_account }
 import ../trenches/invented { Invented }
 import ../wording/refusals
 

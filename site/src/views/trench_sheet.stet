@@ -3,13 +3,13 @@ import icons { Icon }
 import extra/sortable { Sortable }
 import widgets/dialog
 import ./sheet_preview { Preview }
+import ../rules/accounts { empty_account }
 import ../rules/legends { Texture }
 import ../rules/rows { Owner, read_line }
 import ../rules/survey { Survey, max_layers }
 import ../state/desk
 import ../state/notebook { OwnTrench }
 import ../state/sheets { Draft, Sheet, sheet_for }
-import ../trenches/authoring { empty_account }
 import ../wording/refusals
 
 // `editing` is the trench as it was when the sheet was opened, or none for a new one.

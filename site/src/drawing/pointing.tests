@@ -1,4 +1,3 @@
-import ../drawing/pins { spot_of }
 import ../rules/surveys { bell }
 
 // The finds crowd around one place, which may be at either end of the wall.
