@@ -116,16 +116,15 @@ fn shifted(point: Point, right: Int, up: Int) -> Point {
 // The height that this clip works toward at `x`. Past the ends of its line, a deposit falls away
 // and the sides of a cut rise.
 pub fn Clip.target(self, x: Along, finish: Finish) -> Height {
-  Line { left, right } = @line
-  nearest = x.clamp(left.x, right.x)
+  nearest = x.clamp(@line.left.x, @line.right.x)
+
+  // This case stays in whole numbers, so that `tracing_is_exact` can be proved.
+  if finish is :exact and x == nearest { return @line.height_at(x) }
+
   flank = side_slope(@work) * rounded_off(F64((x - nearest).abs()))
   height = match finish {
-    :exact if x == nearest => return @line.height_at(x)
     :exact => F64(@line.height_at(nearest)) + flank
-    :rippled => {
-      tilt = (right.height - left.height) * (nearest - left.x) / max(right.x - left.x, 1)
-      F64(left.height + tilt) + flank + roughness(@work, F64(x))
-    }
+    :rippled => F64(@line.rough_height_at(nearest)) + flank + roughness(@work, F64(x))
   }
 
   height.round().to_int_clamped(0, measures.wall_height)
@@ -138,13 +137,19 @@ pub proof fn tracing_is_exact(clip: Clip, measured: Profile, x: Along) {
   claim if row_at(x, measured) is some(row) { clip.target(x, :exact) == row.height }
 }
 
-// The line's height between its ends, to the nearest millimeter.
+// The line's height between its ends, to the nearest millimeter, as a measured line's is.
 fn Line.height_at(self, x: Along) -> Height {
   require @left.x <= x <= @right.x
 
   if x == @left.x { return @left.height }
   run = @right.x - @left.x
   (@left.height * (@right.x - x) + @right.height * (x - @left.x) + run / 2) / run
+}
+
+// The same, but rounded toward the left end's height. The invented walls were built this way, and
+// rounding to the nearest would move them and every saved story by a millimeter here and there.
+fn Line.rough_height_at(self, x: Along) -> Int {
+  @left.height + (@right.height - @left.height) * (x - @left.x) / max(@right.x - @left.x, 1)
 }
 
 table side_slope(work: Work) -> F64 {
@@ -160,11 +165,17 @@ fn rounded_off(distance: F64) -> F64 {
   (distance * distance + radius * radius).sqrt() - radius
 }
 
+// A layer's place here seeds its ripple, so another order could change a saved story's verdict.
+const rippled_layers = [
+  Layer.marsh_clay, :first_bank, :gray_silt, :channel_sand, :second_bank, :brown_silt, :green_silt,
+  :flood_gravel, :lotus_peat, :causeway, :repair_clay,
+]
+
 // No real surface is ruled straight. The ripple depends only on the work, so two stories that
-// draw the same line get the same surface.
+// draw the same line get the same surface. A measured layer has none.
 fn roughness(work: Work, x: F64) -> F64 {
   phase = match work {
-    :silt(layer) | :bank(layer) => F64(layer.number()) * 2.1
+    :silt(layer) | :bank(layer) => F64(rippled_layers.find(layer) else return 0.0) * 2.1
     :channel => 0.7
     :wear => 4.0
   }

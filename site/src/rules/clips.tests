@@ -1,3 +1,5 @@
+import ./legends
+
 fn line(left: Along, left_height: Height, right: Along, right_height: Height) -> Line {
   Line {
     left: Point { x: left, height: left_height },
@@ -97,4 +99,17 @@ test "in a measured trench, a clip slopes past its ends as it does elsewhere, bu
     expect [0, 500, 1000, 2000].map(past => clip.target(4000 - past, :exact) - 2000) == rises
     expect [0, 500, 1000, 2000].map(past => clip.target(8000 + past, :exact) - 3000) == rises
   }
+}
+
+// Saved stories were judged on these heights.
+test "each invented layer keeps its ripple, and a rippled line isn't rounded to the nearest" {
+  span = Span { start: 900, end: 1000 }
+  channel = Clip { work: :channel, span, line: line(0, 2000, 3000, 3000) }
+  expect legends.invented.entries.map(entry => entry.layer) == rippled_layers
+  silts = legends.invented.entries.map(entry => Clip { ..channel, work: :silt(entry.layer) })
+  expect silts.map(silt => silt.target(2000, :rippled))
+    == [2689, 2653, 2681, 2689, 2653, 2682, 2689, 2653, 2682, 2688, 2653]
+
+  // The line is at 2,666.7 mm here, and a channel's ripple is all but nothing.
+  expect (channel.target(2000, :rippled), channel.target(2000, :exact)) == (2666, 2667)
 }

@@ -16,23 +16,6 @@ pub type Layer =
   // A layer of a visitor's own trench, which keeps its id when it's renamed or moved.
   | own(id: Size)
 
-// This sets the ripple of a layer's clips, so changing it could change a saved story's verdict.
-// A measured layer's clips have no ripple.
-pub table Layer.number(self) -> Int {
-  :marsh_clay   => 0
-  :first_bank   => 1
-  :gray_silt    => 2
-  :channel_sand => 3
-  :second_bank  => 4
-  :brown_silt   => 5
-  :green_silt   => 6
-  :flood_gravel => 7
-  :lotus_peat   => 8
-  :causeway     => 9
-  :repair_clay  => 10
-  :own(_)       => 0
-}
-
 // A word for the markup, which no other layer has.
 pub fn Layer.code(self) -> Text {
   if self is :own(id) { "own_{id}" } else { "{@name}" }

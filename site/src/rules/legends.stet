@@ -35,6 +35,3 @@ fn entry(layer: Layer, name: Str, texture: Texture, color: Str) -> Entry {
 }
 
 expect invented.entry(:causeway).name == "Brick causeway"
-
-// Saved stories were judged with these ripples.
-expect invented.entries.map(entry => entry.layer.number()) == [0, 1, 2, 3, 4, 5, 6, 7, 8, 9, 10]
