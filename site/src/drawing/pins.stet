@@ -20,13 +20,21 @@ pub table Zoom | percent: Int {
   phone        | 190
 }
 
-const picture = Area { left: 0, top: 0, right: 1200, bottom: 450 }
+const picture = Area { left: 0, top: 0, right: whole(frame.width), bottom: whole(frame.height) }
+
+fn whole(units: F64) -> Int { units.to_int() else panic("the frame has a size") }
 
 // The caption's year takes this much of the smallest picture.
 const caption = Area { left: 0, top: 0, right: 270, bottom: 95 }
 
 // Marks are kept this far inside the picture, so that none is cut off.
 pub const margin = 14
+
+// A year is written under its marker, from this far below the middle down to this far. Four digits
+// reach this far to each side.
+const year_top = 10
+const year_bottom = 28
+const longest_year_reach = 19
 
 pub fn spot_of(point: Point, scale: Scale) -> Spot {
   Spot {
@@ -76,24 +84,24 @@ pub fn dated(markers: [Marker], zoom: Zoom) -> List<Marker> {
 pub fn in_drawing_order(markers: [Marker], shown: [Marker], zoom: Zoom) -> List<Marker> {
   markers.sorted_by(marker => {
     diamond = area_at(marker.spot, 10, -10, 10, zoom)
-    if shown.any(other => diamond.overlaps(other.digits_area(zoom))) { -marker.spot.y } else { 1 }
+    if shown.any(other => diamond.overlaps(other.year_area(zoom))) { -marker.spot.y } else { 1 }
   })
 }
 
 fn Marker.clashes_with(self, other: Marker, zoom: Zoom) -> Bool {
-  @digits_area(zoom).overlaps(other.digits_area(zoom))
+  @year_area(zoom).overlaps(other.year_area(zoom))
 }
 
 // A short year takes less room, and so leaves more for its neighbors.
-fn Marker.digits_area(self, zoom: Zoom) -> Area {
+fn Marker.year_area(self, zoom: Zoom) -> Area {
   reach = match @made {
     1..=9 => 7
     10..=99 => 11
     100..=999 => 15
-    else => 19
+    else => longest_year_reach
   }
 
-  area_at(@spot, reach, 10, 28, zoom)
+  area_at(@spot, reach, year_top, year_bottom, zoom)
 }
 
 // Takes each pin's number and place, and the spots of the finds whose years are shown. If the
@@ -106,12 +114,13 @@ pub fn arranged(places: [(Int, Spot)], finds: [Spot], zoom: Zoom) -> List<Pin> {
   }
 
   claim every pin in result {
-    not pin_area(pin.tip, zoom).overlaps(caption)
-      and every find in finds { not pin_area(pin.tip, zoom).overlaps(year_area(find, zoom)) }
+    not pin_area(pin.tip, zoom).overlaps(caption) and every find in finds {
+      not pin_area(pin.tip, zoom).overlaps(kept_from_pins(find, zoom))
+    }
   }
 
   var pins = List<Pin>()
-  var taken = finds.map(find => year_area(find, zoom)) + [caption]
+  var taken = finds.map(find => kept_from_pins(find, zoom)) + [caption]
   for (number, place) in places {
     invariant every pin in pins { taken.has(pin_area(pin.tip, zoom)) }
 
@@ -152,8 +161,12 @@ fn Area.overlaps(self, other: Area) -> Bool {
 
 fn pin_area(tip: Spot, zoom: Zoom) -> Area { area_at(tip, 14, -39, 0, zoom) }
 
-// A find's year is written under its mark.
-fn year_area(find: Spot, zoom: Zoom) -> Area { area_at(find, 19, 11, 27, zoom) }
+// A pin keeps clear of a year's area as if the year had four digits, and may come a unit closer
+// above and below. Using `year_area` here would move pins, and using this there would change which
+// years are shown.
+fn kept_from_pins(find: Spot, zoom: Zoom) -> Area {
+  area_at(find, longest_year_reach, year_top + 1, year_bottom - 1, zoom)
+}
 
 fn area_at(spot: Spot, reach: Int, top: Int, bottom: Int, zoom: Zoom) -> Area {
   Area {

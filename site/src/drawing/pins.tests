@@ -11,6 +11,13 @@ test "a pin stands on its place, or else in the nearest spot that's free" {
   expect tips([Spot { x: 60, y: 60 }]) == [(60, 140)]
 }
 
+test "a pin keeps clear of a year by one unit less than another year does" {
+  find = Spot { x: 600, y: 200 }
+  for (y, stays) in [(211, true), (212, false), (265, false), (266, true)] {
+    expect (y, tips([Spot { x: 600, y }], finds: [find]) == [(600, y)]) == (y, stays)
+  }
+}
+
 // On a phone, at least 162 spots are clear of the caption, and a pin rules out three at most.
 test "54 pins on one place all find room, even on a phone" (at: Point, zoom: Zoom) {
   place = spot_of(at, Scale { length: 24_000 })

@@ -4,6 +4,12 @@ import ./pins { spot_of }
 import ../rules/finds { Find }
 import ../rules/measures { Point }
 
+// A marker is 9 of the picture's units from its middle to its points, and is reached from a little
+// further. The reach along is in those units, since each wall is stretched to fill the picture.
+// Heights have one scale, so the reach up is in millimeters, and comes to 12.8 units.
+const reach_along = 12.5
+const reach_up = 160
+
 // Of the finds that are within reach of this point, returns the one whose marker is nearest. Of two
 // that are equally near, it's the later.
 pub fn find_near(point: Point, finds: [Find], scale: Scale) -> Find? {
@@ -24,8 +30,8 @@ pub fn find_near(point: Point, finds: [Find], scale: Scale) -> Find? {
 fn is_in_reach(find: Find, point: Point, scale: Scale) -> Bool {
   margin = scale.along(F64(pins.margin))
   drawn_at = find.at.x.clamp(margin, scale.length - margin)
-  min((find.at.x - point.x).abs(), (drawn_at - point.x).abs()) <= scale.along(12.5)
-    and (find.at.height - point.height).abs() <= 160
+  min((find.at.x - point.x).abs(), (drawn_at - point.x).abs()) <= scale.along(reach_along)
+    and (find.at.height - point.height).abs() <= reach_up
 }
 
 // The square of the distance on the picture from a point to the middle of a find's marker. It's in
