@@ -159,13 +159,6 @@ pub fn problems_with(story: Section, record: Record) -> List<Problem> {
     }
   }
 
-  // A contact that the wall lacks counts against a story once it's a meter long.
-  claim if result.is_empty() {
-    every contact: Contact {
-      record.has(contact) or contacts.length_in(story.columns, contact) < 1000
-    }
-  }
-
   // No story passes with a meter of a layer on the bedrock, unless the wall has that layer there.
   claim if result.is_empty() {
     every layer: Layer {
@@ -174,7 +167,8 @@ pub fn problems_with(story: Section, record: Record) -> List<Problem> {
     }
   }
 
-  // No other problem hides such a contact, unless it names that face or has the pair upside down.
+  // A contact that the wall lacks is reported once it's a meter long. No other problem hides such a
+  // contact, unless it names that face or has the pair upside down.
   claim every contact: Contact {
     record.has(contact)
       or contacts.length_in(story.columns, contact) < 1000
