@@ -5,7 +5,7 @@ import ../rules/finds { Find }
 import ../rules/layers { Layer }
 import ../rules/legends { Legend }
 import ../rules/measures { Band, Point, column_spacing }
-import ../rules/verdict { Record }
+import ../rules/records { Record }
 
 // How far a name reaches to each side of its middle, in the picture's units: at least, and for each
 // of its characters.

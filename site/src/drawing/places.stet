@@ -4,8 +4,9 @@ import ../rules/blame
 import ../rules/contacts { Touch }
 import ../rules/finds { Find }
 import ../rules/measures { Point, column_spacing }
+import ../rules/records { Record }
 import ../rules/section { Section }
-import ../rules/verdict { Problem, Record }
+import ../rules/verdict { Problem }
 
 // `wrong` is where the story has a contact that it shouldn't, and `wanted` is where the record has
 // one that the story lacks.
@@ -13,7 +14,7 @@ pub data Places { key number: Int, wrong: List<Touch>, wanted: List<Touch>, flag
 
 pub fn places_of(problem: Problem, number: Int, story: Section, record: Record) -> Places {
   // A face that's wrong in one place may be just what the wall has in another.
-  recorded = Set.of(record.touches.map(touch => (touch.column, touch.contact())))
+  recorded = Set.of(record.firm_touches.map(touch => (touch.column, touch.contact())))
   offending = blame.offending_touches(problem, story)
   wrong = offending.filter(touch => not recorded.has((touch.column, touch.contact())))
   wanted = wanted_touches(problem, record)
@@ -29,7 +30,7 @@ pub fn places_of(problem: Problem, number: Int, story: Section, record: Record) 
 fn wanted_touches(problem: Problem, record: Record) -> List<Touch> {
   match problem {
     :missing(layer) =>
-      record.touches.filter(touch => touch.upper.layer == layer or touch.lower?.layer == layer)
+      record.firm_touches.filter(touch => touch.upper.layer == layer or touch.lower?.layer == layer)
     :reversed(pair) | :apart(pair) => record.touches_between(pair)
     :other_face(contact, _) => record.touches_of(contact)
     :sealed_early(_, _, _) | :uncovered(_, _, _) | :adrift(_) | :unrecorded(_) => []

@@ -1,6 +1,6 @@
 import ../rules/contacts { Contact, Pair }
 import ../rules/sketches { Sketch, built, flat, pond }
-import ../rules/surveys { Plan, own_clip, told_in }
+import ../rules/surveys { Plan, doubting, own_clip, told_in }
 import ../rules/verdict
 import ../trenches/invented { Invented }
 
@@ -58,7 +58,7 @@ test "no place is marked as wrong where the wall has the very same contact" (
   var clips = copy trench.dossier().true_clips
   clips.remove(dropped % clips.size)
   story = built(clips + sketches.map(sketch => sketch.clip()))
-  found = Set.of(record.touches.map(touch => (touch.column, touch.contact())))
+  found = Set.of(record.firm_touches.map(touch => (touch.column, touch.contact())))
   for problem in verdict.problems_with(story, record) {
     wrong = places_of(problem, 1, story, record).wrong
     expect wrong.count(touch => found.has((touch.column, touch.contact()))) == 0
@@ -68,7 +68,7 @@ test "no place is marked as wrong where the wall has the very same contact" (
 test "a missing cover whose contacts are all doubtful is flagged at the find that it leaves bare" {
   find = Find { name: "Coin", layer: :marsh_clay, at: Point { x: 3000, height: 1400 }, made: 990 }
   silt_on_clay = Contact { upper: :gray_silt, lower: :marsh_clay, face: :intact }
-  record = Record(built(pond()[..2]).columns, [find], doubted: [silt_on_clay])
+  record = Record(built(pond()[..2]).columns, [find], marks: doubting([silt_on_clay]))
   story = built(pond()[..1])
   expect verdict.problems_with(story, record) == [:missing(:gray_silt)]
   expect places_of(:missing(:gray_silt), 1, story, record).flag == find.at
@@ -80,7 +80,7 @@ test "every problem has a place on a measured wall, whatever is doubted" (
   doubts: List<Bool>,
 ) {
   wall = plan.survey().wall()
-  listed = Record(wall, []).contacts
+  listed = Record(wall, []).firm_contacts()
   doubted = listed.filter(contact => doubts.get(listed.find(contact) else 0) == true)
   finds = wall[wall.size / 2].patches.map(patch => Find {
     name: "Coin",
@@ -89,7 +89,7 @@ test "every problem has a place on a measured wall, whatever is doubted" (
     made: 900,
   })
 
-  record = Record(wall, finds, doubted: doubted)
+  record = Record(wall, finds, marks: doubting(doubted))
   clips = sketches.map(sketch => own_clip(sketch))
   story = told_in(plan.survey(), clips)
   for problem in verdict.problems_with(story, record) {

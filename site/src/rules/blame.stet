@@ -5,8 +5,9 @@ import ./finds { Find }
 import ./layers { Layer }
 import ./lists { without_repeats }
 import ./measures { column_spacing }
+import ./records { Record }
 import ./section { Section }
-import ./verdict { Problem, Record }
+import ./verdict { Problem }
 
 // A cut that comes within this distance of a recorded face may have been meant to make it.
 const near_miss = 900
@@ -150,7 +151,7 @@ fn losers(layer: Layer, story: Section, record: Record) -> List<Size> {
   own = depositors(story, layer)
   destroyers = story.columns.flat_map(column => removers(column, layer))
   if own.is_empty() or not destroyers.is_empty() { return own + destroyers }
-  beds = record.contacts.filter(contact => contact.upper == layer)
+  beds = record.firm_contacts().filter(contact => contact.upper == layer)
   own + beds.flat_map(contact => likely_cuts(contact, story, record))
 }
 
@@ -189,7 +190,7 @@ fn parters(pair: Pair, story: Section, record: Record) -> List<Size> {
 }
 
 spec fn parts_a_quarter(clip: Size, pair: Pair, story: Section, record: Record) -> Bool {
-  places = record.touches.filter(touch => touch.contact().pair() == pair)
+  places = record.firm_touches.filter(touch => touch.contact().pair() == pair)
   times = times_parted(clip, pair, story, places)
   times > 0 and times * 4 >= places.size
 }
@@ -271,7 +272,7 @@ fn parters_in(column: Column, pair: Pair) -> List<Size> {
 
 // The cuts that should have come between the two layers.
 fn cuts_between(pair: Pair, story: Section, record: Record) -> List<Size> {
-  faces = record.contacts.filter(contact => contact.pair() == pair)
+  faces = record.firm_contacts().filter(contact => contact.pair() == pair)
   faces.flat_map(contact => likely_cuts(contact, story, record))
 }
 

@@ -2,7 +2,6 @@
 import unicode
 import ./lists { without_repeats }
 import ./survey { Survey }
-import ./contacts
 
 // In characters.
 pub const longest_name = 40
@@ -33,7 +32,7 @@ pub fn flaw_in(survey: Survey) -> Flaw? {
     if not taken.add(unicode.name_key(stratum.name)) { return :repeated_name(position) }
   }
 
-  found = contacts.lengths(contacts.touches_in(survey.wall())).keys()
+  found = survey.contacts_in_columns()
   for position, stratum in survey.strata {
     if found.all(contact => contact.upper != stratum.layer()) { return :no_soil(position) }
   }

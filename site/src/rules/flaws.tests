@@ -1,5 +1,6 @@
 import ./contacts { Contact }
-import ./survey { Mark }
+import ./records { Mark }
+import ./survey
 import ./surveys { Plan, clay, level, north_cut, stratum }
 
 fn flaw_after(change: fn(edit Survey)) -> Flaw? {

@@ -1,6 +1,7 @@
 import ./profiles { Row }
+import ./records { Mark }
 import ./surveys { level, north_cut, stratum }
-import ./survey { Mark }
+import ./survey
 
 fn wall_of(lines: [Profile]) -> Survey {
   Survey {
@@ -13,6 +14,11 @@ fn on(upper: Size, lower: Size, face: Face = :intact) -> Contact {
   Contact { upper: :own(upper), lower: :own(lower), face }
 }
 
+// The record's contacts that no column has.
+fn between_columns(survey: Survey) -> List<Contact> {
+  survey.record().contacts.filter(listed => listed.length is none).map(listed => listed.contact)
+}
+
 test "two layers touch from 10 cm of height, with all their stretches added up" {
   cases: [(Along, Along, Int, Bool)] = [
     (4000, 5000, 50, true), (4000, 5000, 49, false), (4030, 5070, 50, true),
@@ -21,7 +27,7 @@ test "two layers touch from 10 cm of height, with all their stretches added up" 
   ]
   for (left, right, depth, do_touch) in cases {
     survey = wall_of([level(left, right, 2000), level(0, 12_000, 500 + depth)])
-    expect (left, depth, survey.record().sides)
+    expect (left, depth, between_columns(survey))
       == (left, depth, if do_touch { [on(1, 0)] } else { List<Contact>() })
   }
 }
@@ -32,7 +38,7 @@ test "an upright end has the face of its own row, and bares every layer that end
     Row { x: 5000, height: 1000, face: :worn },
   ]
   survey = wall_of([footing, level(4000, 5000, 2000), level(0, 12_000, 1500)])
-  expect survey.record().sides == [on(2, 1), on(2, 0, face: :dug), on(2, 0, face: :worn)]
+  expect between_columns(survey) == [on(2, 1), on(2, 0, face: :dug), on(2, 0, face: :worn)]
 }
 
 // It drops by a meter in the millimeter after 5.03 m.
@@ -44,25 +50,23 @@ fn cliff(top: Int) -> Profile {
 }
 
 test "a layer of 2 cm parts two others on the steepest slope, and a thinner one is absent" {
-  expect wall_of([cliff(2000), cliff(2020), level(0, 12_000, 3000)]).contacts_by_height()
-    == [on(2, 1), on(1, 0)]
-  expect wall_of([cliff(2000), cliff(2019), level(0, 12_000, 3000)]).contacts_by_height()
-    == [on(2, 0)]
+  expect wall_of([cliff(2000), cliff(2020), level(0, 12_000, 3000)]).sides() == [on(2, 1), on(1, 0)]
+  expect wall_of([cliff(2000), cliff(2019), level(0, 12_000, 3000)]).sides() == [on(2, 0)]
 }
 
 test "two fills both meet a side that's only a millimeter wide" {
   survey = wall_of([cliff(2000), level(0, 12_000, 1500), level(0, 12_000, 1800)])
-  expect survey.record().sides == [on(2, 0)]
+  expect between_columns(survey) == [on(2, 0)]
 }
 
 test "nothing touches past the wall's end, and the bedrock isn't a layer" {
-  expect wall_of([level(12_001, 13_000, 2000), level(0, 24_000, 1500)]).record().sides == []
+  expect between_columns(wall_of([level(12_001, 13_000, 2000), level(0, 24_000, 1500)])) == []
   in_rock = Survey {
     ..wall_of([level(0, 12_000, 1500), level(0, 12_000, 1800)]),
     bedrock: cliff(2000),
   }
 
-  expect in_rock.record().sides == []
+  expect between_columns(in_rock) == []
 }
 
 test "a layer touches nothing where it's 2 cm deep at only a single point" {
@@ -80,7 +84,7 @@ test "a layer touches nothing where it's 2 cm deep at only a single point" {
 test "no mark makes a side firm" {
   var survey = wall_of([level(4000, 5000, 2000), level(0, 12_000, 1500)])
   survey.marks.push(Mark { contact: on(1, 0), is_doubtful: false })
-  expect survey.record().sides == [on(1, 0)] and not survey.record().contacts.has(on(1, 0))
+  expect between_columns(survey) == [on(1, 0)] and not survey.record().firm_contacts().has(on(1, 0))
 }
 
 // A row to generate. The rows crowd into the wall's first half meter, so their lines are steep, and
@@ -188,7 +192,7 @@ test "a record has the contacts of its columns, and just those others that touch
   set_time_limit(120s)
   survey = crowded(lines)
   record = survey.record()
-  listed = record.listed()
+  listed = record.contacts.map(it => it.contact)
   in_columns = contacts.lengths(contacts.touches_in(record.wall))
   heights = heights_by_slivers(survey)
   for contact, height in heights { expect height < 100.5 or listed.has(contact) }

@@ -7,8 +7,8 @@ import ./layers { Layer }
 import ./legends { Entry, Legend, Texture }
 import ./measures { Along, column_spacing, first_year }
 import ./profiles { Profile, RockProfile, row_at }
+import ./records { Mark, Record }
 import ./sides
-import ./verdict { Record }
 import ./walls
 
 pub const max_layers = 20
@@ -20,9 +20,6 @@ pub const least_depth = 20
 pub const least_firm = 300
 
 pub data Stratum { id: Size, name: Text, color: Color, texture: Texture, top: Profile }
-
-// The excavators' own word on a contact, whatever its length.
-pub data Mark { contact: Contact, is_doubtful: Bool }
 
 // The strata go from the oldest to the newest. One that's still being typed may have flaws.
 pub data Survey { title: Text, bedrock: RockProfile, strata: List<Stratum>, marks: List<Mark> }
@@ -121,36 +118,28 @@ pub fn Survey.lines_hold(self, find: Find) -> Bool {
   find.at.x <= @length() and @column_at(find.at.x).patch_at(find.at.height)?.layer == find.layer
 }
 
-pub fn Survey.mark_on(self, contact: Contact) -> Bool? {
-  @marks.first_where(mark => mark.contact == contact)?.is_doubtful
-}
+// The contacts that the lines have for enough height, from the newest layers down. The columns may
+// have them too.
+pub fn Survey.sides(self) -> List<Contact> { sides.contacts_up_to(@length(), self) }
 
-pub fn Survey.doubts(self, contact: Contact, length: Int) -> Bool {
-  @mark_on(contact) else (length < least_firm)
+// The contacts that some column has, which are the only ones that can be marked. This is much
+// quicker than a record, which has to find the sides.
+pub fn Survey.contacts_in_columns(self) -> Set<Contact> {
+  Set.of(contacts.touches_in(@wall()).map(touch => touch.contact()))
 }
-
-// The contacts that have enough height, from the newest layers down. The columns may have them too.
-pub fn Survey.contacts_by_height(self) -> List<Contact> { sides.contacts_up_to(@length(), self) }
 
 // It has no finds, since the notebook keeps those.
 pub fn Survey.record(self) -> Record {
   claim result.wall == @wall() and result.finds.is_empty()
   claim every contact: Contact {
-    result.doubtful.has(contact)
-      == (contacts.shows(result.wall, contact)
-        and (@mark_on(contact) else (contacts.length_in(result.wall, contact) < 300)))
+    result.has(contact) == (contacts.shows(result.wall, contact) or @sides().has(contact))
   }
 
   claim every contact: Contact {
-    result.sides.has(contact)
-      == (@contacts_by_height().has(contact) and not contacts.shows(result.wall, contact))
+    not contacts.shows(result.wall, contact)
+      or result.doubts(contact)
+        == (records.mark_on(contact, @marks) else (contacts.length_in(result.wall, contact) < 300))
   }
 
-  wall = @wall()
-  lengths = contacts.lengths(contacts.touches_in(wall))
-  doubted = lengths.keys().filter(contact => @doubts(contact, lengths[contact]))
-  prove every contact: Contact { not contacts.shows(wall, contact) or lengths.has(contact) }
-  prove every contact in lengths.keys() { lengths[contact] == contacts.length_in(wall, contact) }
-
-  Record(wall, [], doubted: doubted, measured: @contacts_by_height())
+  Record(@wall(), [], marks: @marks, firm_from: least_firm, sides: @sides())
 }

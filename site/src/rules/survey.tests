@@ -2,11 +2,13 @@ import ./clips { Clip, Line, Span }
 import ./column { Face }
 import ./measures { Point }
 import ./profiles { Row }
+import ./records { RecordedContact }
 import ./section { Section }
 import ./sketches { Sketch, flat }
 import ./surveys {
   Plan, bell, clay, fill, level, north_cut, north_cut_story, own_clip, stratum, told_in, topsoil,
 }
+import ./verdict
 
 const clay_on_rock = Contact { upper: clay, lower: none, face: :intact }
 const fill_in_clay = Contact { upper: fill, lower: clay, face: :dug }
@@ -14,20 +16,18 @@ const topsoil_on_fill = Contact { upper: topsoil, lower: fill, face: :intact }
 const topsoil_on_clay = Contact { upper: topsoil, lower: clay, face: :intact }
 const topsoil_in_clay = Contact { upper: topsoil, lower: clay, face: :dug }
 
-fn lengths_on(survey: Survey) -> Map<Contact, Int> {
-  contacts.lengths(contacts.touches_in(survey.wall()))
+fn entry_for(contact: Contact, survey: Survey) -> RecordedContact? {
+  survey.record().contacts.first_where(listed => listed.contact == contact)
 }
 
 test "North cut has four firm contacts, and a doubtful one at the ditch's lip" {
-  record = north_cut().record()
-  lengths = lengths_on(north_cut())
-  expect record.contacts.map(contact => (contact, lengths[contact])) == [
-    (topsoil_on_fill, 3900),
-    (topsoil_on_clay, 8000),
-    (fill_in_clay, 3900),
-    (clay_on_rock, 12_000),
+  expect north_cut().record().contacts == [
+    RecordedContact { contact: topsoil_on_fill, length: 3900, is_firm: true },
+    RecordedContact { contact: topsoil_on_clay, length: 8000, is_firm: true },
+    RecordedContact { contact: topsoil_in_clay, length: 100, is_firm: false },
+    RecordedContact { contact: fill_in_clay, length: 3900, is_firm: true },
+    RecordedContact { contact: clay_on_rock, length: 12_000, is_firm: true },
   ]
-  expect record.doubtful == [topsoil_in_clay] and lengths[topsoil_in_clay] == 100
 }
 
 test "North cut's story fits it" {
@@ -56,8 +56,8 @@ test "an unmarked contact is firm from 0.3 m, and a mark outranks its length" {
     survey.strata.push(stratum(3, "Ash", level(100, right, 2600)))
     contact = Contact { upper: :own(3), lower: topsoil, face: :intact }
     if mark is some(word) { survey.marks.push(Mark { contact, is_doubtful: word }) }
-    expect lengths_on(survey)[contact] == right
-    expect survey.record().doubtful.has(contact) == is_doubtful
+    expect entry_for(contact, survey)
+      == RecordedContact { contact, length: right, is_firm: not is_doubtful }
   }
 }
 
@@ -65,7 +65,8 @@ test "the wall ends with its bedrock, and nothing past that is counted or holds 
   for (end, columns) in [(9000, 91), (9099, 91), (9100, 92)] {
     survey = Survey { ..north_cut(), bedrock: level(0, end, 500) }
     last = (columns - 1) * 100
-    expect survey.wall().size == columns and lengths_on(survey)[topsoil_on_clay] == last - 4000
+    expect survey.wall().size == columns
+    expect entry_for(topsoil_on_clay, survey)?.length == last - 4000
     for x in [last, last + 1, 24_000] {
       find = Find { ..bell(), layer: clay, at: Point { x, height: 1000 } }
       expect survey.holds(find) == (x == last)

@@ -1,10 +1,12 @@
 // Short ways to write surveys, for the tests.
 import colors
 import ./clips { Clip }
+import ./contacts { Contact }
 import ./finds { Find }
 import ./layers { Layer }
 import ./measures { Along, Height, Point }
 import ./profiles { Profile, Row }
+import ./records { Mark }
 import ./section { Section }
 import ./sketches { Sketch, flat }
 import ./survey { Stratum, Survey }
@@ -71,6 +73,10 @@ pub fn bell() -> Find {
 
 // The same find, as a row of a register.
 pub const bell_row = "Bronze bell, 1150, Ditch fill, 6, 1.2"
+
+pub fn doubting(contacts: [Contact]) -> List<Mark> {
+  contacts.map(contact => Mark { contact, is_doubtful: true })
+}
 
 // A row to generate. Its places are few, so that lines often cross, touch or nearly do.
 pub data Stride {

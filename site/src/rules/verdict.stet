@@ -4,44 +4,11 @@ import ./column { Act, Column, Face, Patch }
 import ./finds { Find }
 import ./layers { Layer }
 import ./lists { without_repeats }
+import ./records { Record }
 import ./section { Section }
 
 // The excavators could have missed a contact that's shorter than this.
 pub const least_noticed = 1000
-
-// What was found: the wall as it was drawn, the contacts in it, and the dated objects. `touches`
-// and `contacts` leave out the doubtful ones, which a story needn't have. `sides` are the contacts
-// that were measured, but that no column has. Those are doubtful too, and have no length.
-pub type Record {
-  pub readonly wall: List<Column>,
-  pub readonly touches: List<Touch>,
-  pub readonly contacts: List<Contact>,
-  pub readonly doubtful: List<Contact>,
-  pub readonly sides: List<Contact>,
-  pub readonly finds: List<Find>,
-}
-  // Every contact of the wall is listed, once, as firm or as doubtful, and no other is.
-  claim every contact: Contact {
-    (@contacts.has(contact) or @doubtful.has(contact)) == contacts.shows(@wall, contact)
-  }
-  claim every contact in @doubtful { not @contacts.has(contact) }
-  claim lists.has_no_repeats(@contacts) and lists.has_no_repeats(@doubtful)
-  // A side is between two layers, and isn't listed already.
-  claim every contact in @sides {
-    contact.lower is not none and not contacts.shows(@wall, contact)
-  }
-  claim lists.has_no_repeats(@sides)
-  // Each firm one has a place on the wall, where it can be marked.
-  claim every contact in @contacts {
-    any touch in @touches { touch.contact() == contact }
-  }
-  // The touches cover each firm contact's whole length, and nothing else.
-  claim every contact: Contact {
-    contacts.length_among(@touches, contact)
-      == if @doubtful.has(contact) { 0 } else { contacts.length_in(@wall, contact) }
-  }
-  // No find is past the wall's end.
-  claim every find in @finds { find.at.column() < @wall.size }
 
 // A way in which a story contradicts the record.
 pub type Problem =
@@ -53,67 +20,6 @@ pub type Problem =
   | other_face(Contact, Face)
   | apart(Pair)
   | unrecorded(Contact)
-
-// The contacts are listed from the top of the wall down, as they'd be met in digging.
-pub fn Record.new(
-  take wall: List<Column>,
-  take finds: List<Find>,
-  doubted: [Contact] = [],
-  measured: [Contact] = [],
-) -> Record {
-  require finds.all(find => find.at.column() < wall.size)
-  require measured.all(contact => contact.lower is not none)
-  claim result.wall == wall and result.finds == finds
-  claim every contact: Contact {
-    result.doubtful.has(contact) == (doubted.has(contact) and contacts.shows(wall, contact))
-  }
-
-  claim every contact: Contact {
-    result.sides.has(contact) == (measured.has(contact) and not contacts.shows(wall, contact))
-  }
-
-  touches = contacts.touches_in(wall)
-  newest_first =
-    touches.sorted_by(touch => (-touch.upper.laid.year, -(touch.lower?.laid.year else 0)))
-  listed = newest_first.map(touch => touch.contact())
-  prove every contact in listed { contacts.shows(wall, contact) }
-  prove every contact: Contact { not contacts.shows(wall, contact) or listed.has(contact) }
-
-  in_columns = without_repeats(listed)
-  Record {
-    wall,
-    touches: touches.filter(touch => not doubted.has(touch.contact())),
-    contacts: in_columns.filter(contact => not doubted.has(contact)),
-    doubtful: in_columns.filter(contact => doubted.has(contact)),
-    sides: without_repeats(measured.filter(contact => not in_columns.has(contact))),
-    finds,
-  }
-}
-
-// The same record, with more finds after its own.
-pub fn Record.with_finds(self, more: [Find]) -> Record {
-  require more.all(find => find.at.column() < @wall.size)
-  claim result.wall == @wall and result.doubtful == @doubtful and result.sides == @sides
-  claim result.finds == @finds + more
-
-  Record { ..self, finds: @finds + more }
-}
-
-// Every contact, with the firm ones first.
-pub fn Record.listed(self) -> List<Contact> { @contacts + @doubtful + @sides }
-
-// The excavators found this contact, in a column or between two.
-spec fn Record.has(self, contact: Contact) -> Bool {
-  contacts.shows(@wall, contact) or @sides.has(contact)
-}
-
-pub fn Record.touches_of(self, contact: Contact) -> List<Touch> {
-  @touches.filter(touch => touch.contact() == contact)
-}
-
-pub fn Record.touches_between(self, pair: Pair) -> List<Touch> {
-  @touches.filter(touch => touch.contact().pair() == pair)
-}
 
 pub fn problems_with(story: Section, record: Record) -> List<Problem> {
   require story.columns.size == record.wall.size
@@ -138,7 +44,7 @@ pub fn problems_with(story: Section, record: Record) -> List<Problem> {
   }
 
   claim if result.is_empty() {
-    every contact in record.contacts {
+    every contact in record.firm_contacts() {
       contacts.shows(story.columns, contact) and not contacts.shows_reversed(story.columns, contact)
     }
   }
@@ -147,7 +53,7 @@ pub fn problems_with(story: Section, record: Record) -> List<Problem> {
   claim if result.is_empty() {
     every contact: Contact {
       not contacts.shows(record.wall, contact)
-        or record.doubtful.has(contact)
+        or record.doubts(contact)
         or contacts.shows(story.columns, contact)
     }
   }
@@ -182,9 +88,11 @@ pub fn problems_with(story: Section, record: Record) -> List<Problem> {
   }
 
   // No story is faulted for having a doubtful contact, however long, or for its face there.
-  claim every contact in record.doubtful + record.sides {
-    not result.has(:unrecorded(contact))
-      and every face: Face { not result.has(:other_face(contact, face)) }
+  claim every contact: Contact {
+    if record.doubts(contact) {
+      not result.has(:unrecorded(contact))
+        and every face: Face { not result.has(:other_face(contact, face)) }
+    }
   }
 
   // Whatever is reported is so, and a story that fits has nothing reported.
@@ -193,16 +101,17 @@ pub fn problems_with(story: Section, record: Record) -> List<Problem> {
 
   touches = contacts.touches_in(story.columns)
   of_finds = problems_with_finds(story, record)
-  of_contacts = record.contacts.flat_map(
-    contact => problems_with_contact(contact, story, touches, record.touches)
-  )
+  of_contacts = record.firm_contacts()
+    .flat_map(contact => problems_with_contact(contact, story, touches, record.firm_touches))
 
   of_extras = extras(touches, record, of_contacts)
 
   prove not fits(story, record) or of_extras.is_empty()
   prove not fits(story, record) or of_finds.is_empty()
-  prove not fits(story, record)
-    or every contact in record.contacts { contact.fit(touches, record.touches) is :agrees }
+  prove not fits(story, record) or every contact in record.firm_contacts() {
+    contact.fit(touches, record.firm_touches) is :agrees
+  }
+
   prove not fits(story, record) or of_contacts.is_empty()
 
   prove every find in record.finds {
@@ -212,8 +121,8 @@ pub fn problems_with(story: Section, record: Record) -> List<Problem> {
   }
 
   prove every problem in of_contacts { problem.is_true_of(story, record) }
-  prove every contact in record.contacts {
-    not of_contacts.is_empty() or contact.fit(touches, record.touches) is :agrees
+  prove every contact in record.firm_contacts() {
+    not of_contacts.is_empty() or contact.fit(touches, record.firm_touches) is :agrees
   }
 
   prove every layer: Layer {
@@ -243,14 +152,16 @@ spec fn Problem.is_true_of(self, story: Section, record: Record) -> Bool {
       and has_soil(story, find.layer)
     :missing(layer) => not has_soil(story, layer)
       and ((any find in record.finds { find.layer == layer or find.cover_on(record.wall) == layer })
-        or any contact in record.contacts { contact.upper == layer or contact.lower == layer })
-    :reversed(pair) => any contact in record.contacts {
+        or any contact in record.firm_contacts() {
+          contact.upper == layer or contact.lower == layer
+        })
+    :reversed(pair) => any contact in record.firm_contacts() {
       contact.pair() == pair and contacts.shows_reversed(story.columns, contact)
     }
-    :other_face(contact, face) => record.contacts.has(contact)
+    :other_face(contact, face) => record.firm_contacts().has(contact)
       and not contacts.shows(story.columns, contact)
       and contacts.shows(story.columns, Contact { ..contact, face })
-    :apart(pair) => any contact in record.contacts {
+    :apart(pair) => any contact in record.firm_contacts() {
       contact.pair() == pair and every face: Face {
         not contacts.shows(story.columns, Contact { ..contact, face })
       }
@@ -272,7 +183,7 @@ spec fn fits(story: Section, record: Record) -> Bool {
   }
 
   are_contacts_right = every contact: Contact {
-    if record.doubtful.has(contact) or record.sides.has(contact) {
+    if record.doubts(contact) {
       true
     } else if contacts.shows(record.wall, contact) {
       contacts.shows(story.columns, contact) and not contacts.shows_reversed(story.columns, contact)
@@ -363,11 +274,10 @@ fn extras(touches: [Touch], record: Record, told: [Problem]) -> List<Problem> {
       or told.any(problem => problem.describes(contact))
   }
 
-  recorded = record.listed()
   var problems = List<Problem>()
   for contact, length in contacts.lengths(touches) {
     if length < least_noticed { continue }
-    if recorded.has(contact) { continue }
+    if record.has(contact) { continue }
     if not told.any(problem => problem.describes(contact)) { problems.push(:unrecorded(contact)) }
   }
 

@@ -1,6 +1,7 @@
 import ./clips { Clip, Span }
 import ./measures { Along, Point }
 import ./sketches { Sketch, built, flat, pond }
+import ./surveys { doubting }
 
 const silt_on_clay = Contact { upper: :gray_silt, lower: :marsh_clay, face: :intact }
 const sand_in_silt = Contact { upper: :channel_sand, lower: :gray_silt, face: :dug }
@@ -20,7 +21,7 @@ fn problems_after(change: fn(edit List<Clip>)) -> List<Problem> {
 }
 
 test "the record lists its contacts from the top down" {
-  expect pond_record().contacts == [sand_in_silt, sand_in_clay, silt_on_clay, clay_on_rock]
+  expect pond_record().firm_contacts() == [sand_in_silt, sand_in_clay, silt_on_clay, clay_on_rock]
 }
 
 test "a story may differ from the true one in ways that the evidence can't tell" {
@@ -127,7 +128,7 @@ test "a story contradicts its own wall only where two layers lie both ways up" (
 }
 
 fn problems_doubting(doubted: [Contact], clips: [Clip]) -> List<Problem> {
-  problems_with(built(clips), Record(built(pond()).columns, [], doubted: doubted))
+  problems_with(built(clips), Record(built(pond()).columns, [], marks: doubting(doubted)))
 }
 
 test "a story may have a doubtful contact at any length, or lack it" {

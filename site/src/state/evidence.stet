@@ -6,8 +6,9 @@ import ../rules/contacts { Contact, Pair }
 import ../rules/finds { Find }
 import ../rules/layers { Layer }
 import ../rules/likeness
+import ../rules/records { Record }
 import ../rules/section { Section }
-import ../rules/verdict { Problem, Record }
+import ../rules/verdict { Problem }
 import ../rules/walls
 
 // A problem, with the number that marks it on the wall and on the timeline. An edit can change

@@ -4,8 +4,9 @@ import unicode
 import ../rules/contacts { Contact }
 import ../rules/legends { Texture }
 import ../rules/profiles { Profile, RockProfile }
+import ../rules/records { Mark }
 import ../rules/rows { LineFault, read_line, write_line }
-import ../rules/survey { Mark, Stratum, Survey, max_layers }
+import ../rules/survey { Stratum, Survey, max_layers }
 
 pub data Draft { key id: Size, name: Text, color: Color, texture: Texture, rows: Text }
 
@@ -87,7 +88,7 @@ pub fn Sheet.survey(self) -> Survey {
   }
 
   var survey = Survey { title: unicode.trim(@title), bedrock, strata, marks: [] }
-  found = contacts.lengths(contacts.touches_in(survey.wall()))
+  found = survey.contacts_in_columns()
   survey.marks = @marks.filter(mark => found.has(mark.contact))
   survey
 }

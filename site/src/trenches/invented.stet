@@ -5,8 +5,8 @@ import ./east_bank
 import ./sluice
 import ./trenches { TrenchId }
 import ../rules/layers { Layer }
+import ../rules/records { Record }
 import ../rules/section { Section }
-import ../rules/verdict { Record }
 import ../rules/measures { Along, Height, column_count, column_spacing }
 import ../rules/walls { Bedrock }
 

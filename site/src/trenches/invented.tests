@@ -23,7 +23,7 @@ test "every find is drawn inside its own layer" {
 
 test "no recorded contact is too short to see" {
   for trench in Invented.all {
-    for contact, length in contacts.lengths(trench.record().touches) {
+    for contact, length in contacts.lengths(trench.record().firm_touches) {
       expect (contact, max(length, 500)) == (contact, length)
     }
   }

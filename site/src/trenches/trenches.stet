@@ -3,8 +3,8 @@ import ./invented { Invented }
 import ../rules/clips { Finish }
 import ../rules/layers { Layer }
 import ../rules/legends { Entry, Legend }
+import ../rules/records { Record }
 import ../rules/survey { Survey }
-import ../rules/verdict { Record }
 
 pub type Trench = invented(Invented) | own(Survey)
 

@@ -3,7 +3,6 @@ import icons { Icon }
 import extra/data_table { column }
 import ./find_dialog { FindDialog }
 import ./paste_dialog { PasteDialog }
-import ../rules/contacts
 import ../state/desk
 import ../state/evidence
 import ../trenches/trenches { TrenchId }
@@ -88,8 +87,7 @@ view FindName(position: Size) {
 }
 
 view ContactTable() {
-  live lengths = contacts.lengths(contacts.touches_in(evidence.record.wall))
-  live rows = record.contact_rows(evidence.record, @lengths, evidence.finished, desk.legend)
+  live rows = record.contact_rows(evidence.record, evidence.finished, desk.legend)
   live table = data_table.table(@rows, row => "{row.position}", [
     column("upper", "Layer above"),
     column("lying", "Contact"),
@@ -103,7 +101,7 @@ view ContactTable() {
       <hgroup>
         <h2>"Recorded contacts"</h2>
         <p>
-          "The story has {@rows.count(row => row.agrees == true)} of these {evidence.record.contacts.size}."
+          "The story has {@rows.count(row => row.agrees == true)} of these {evidence.record.firm_contacts().size}."
         </p>
       </hgroup>
     </header>

@@ -9,6 +9,7 @@ import ../rules/column { Column }
 import ../rules/finds { Find }
 import ../rules/legends { Legend }
 import ../rules/measures { last_year }
+import ../rules/records
 import ../rules/survey { Survey }
 import ../state/sheets { Sheet }
 import ../wording/record { MeasuredRow }
@@ -46,8 +47,8 @@ view Drawing(wall: List<Column>, legend: Legend, finds: [Find]) {
 }
 
 view Contacts(entered: Survey, edit sheet: Sheet) {
-  live listed = record.contacts_on(entered)
-  live rows = record.measured_rows(@listed, entered)
+  live listed = entered.record().contacts
+  live rows = record.measured_rows(@listed, entered.legend())
   live table = data_table.table(@rows, row => "{row.position}", [
     data_table.column("contact", "Contact"),
     data_table.column("length", "Length", numeric: true),
@@ -56,14 +57,14 @@ view Contacts(entered: Survey, edit sheet: Sheet) {
   ])
 
   fn choice_at(row: MeasuredRow) -> Choice {
-    (contact, _) = @listed.get(row.position) else return :unmarked
-    is_doubtful = entered.mark_on(contact) else return :unmarked
+    contact = @listed.get(row.position)?.contact else return :unmarked
+    is_doubtful = records.mark_on(contact, entered.marks) else return :unmarked
     if is_doubtful { :doubtful } else { :firm }
   }
 
   fn mark(row: MeasuredRow, choice: Choice) {
     is_doubtful = if choice is :unmarked { none } else { some(choice is :doubtful) }
-    @sheet.set_mark(@listed[row.position].0, is_doubtful)
+    @sheet.set_mark(@listed[row.position].contact, is_doubtful)
   }
 
   <div class="contacts">

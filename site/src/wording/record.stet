@@ -1,12 +1,11 @@
 // The record's finds and contacts as rows of a table, with what a story makes of each.
 import fields
 import ./names
-import ../rules/contacts { Contact, Fit }
+import ../rules/contacts { Fit }
 import ../rules/finds { Dating, Find }
 import ../rules/legends { Legend }
+import ../rules/records { Record, RecordedContact }
 import ../rules/section { Section }
-import ../rules/survey { Survey }
-import ../rules/verdict { Record }
 import ../state/notebook { Tally }
 
 pub data FindRow { position: Size, name: Text, layer: Text, made: Int, verdict: Text, agrees: Bool }
@@ -58,28 +57,18 @@ fn find_row(position: Size, find: Find, dating: Dating, legend: Legend) -> FindR
 }
 
 // The doubtful contacts come last, and a story neither agrees with those nor contradicts them.
-pub fn contact_rows(
-  record: Record,
-  lengths: Map<Contact, Int>,
-  story: Section,
-  legend: Legend,
-) -> List<ContactRow> {
+pub fn contact_rows(record: Record, story: Section, legend: Legend) -> List<ContactRow> {
   touches = contacts.touches_in(story.columns)
-  listed = record.listed()
-  List.filled_by(listed.size, position => {
-    contact = listed[position]
-    fit = if record.contacts.has(contact) {
-      some(contact.fit(touches, record.touches))
-    } else {
-      none
-    }
-
+  firm_first = record.contacts.sorted_by(listed => not listed.is_firm)
+  List.filled_by(firm_first.size, position => {
+    RecordedContact { contact, length, is_firm } = firm_first[position]
+    fit = if is_firm { some(contact.fit(touches, record.firm_touches)) } else { none }
     ContactRow {
       position,
       upper: names.label(contact.upper, legend),
       lying: names.lying(contact.face),
       lower: names.label(contact.lower, legend),
-      length: lengths.get(contact),
+      length,
       verdict: fit.map(verdict_on) else "Doubtful",
       agrees: fit.map(it => it is :agrees),
     }
@@ -102,10 +91,11 @@ pub fn pasted(tally: Tally) -> Text {
 
 // What a story that fits has got right.
 pub fn agreement(record: Record) -> Text {
-  of_contacts: Text = match record.contacts.size {
+  firm = record.firm_contacts().size
+  of_contacts: Text = match firm {
     0 => "No contact is firmly recorded"
     1 => "It has the 1 recorded contact"
-    else => "It has all {record.contacts.size} recorded contacts"
+    else => "It has all {firm} recorded contacts"
   }
 
   of_finds: Text = match record.finds.size {
@@ -117,28 +107,16 @@ pub fn agreement(record: Record) -> Text {
   "{of_contacts}, and {of_finds}."
 }
 
-// Each contact and its length, from the top down, and then those that no column has. A mark doesn't
-// change the order.
-pub fn contacts_on(survey: Survey) -> List<(Contact, Int?)> {
-  unmarked = Record(survey.wall(), [], measured: survey.contacts_by_height())
-  lengths = contacts.lengths(unmarked.touches)
-  unmarked.listed().map(contact => (contact, lengths.get(contact)))
-}
-
-pub fn measured_rows(listed: [(Contact, Int?)], survey: Survey) -> List<MeasuredRow> {
-  legend = survey.legend()
+// These keep the record's order, so that marking a contact doesn't move its row.
+pub fn measured_rows(listed: [RecordedContact], legend: Legend) -> List<MeasuredRow> {
   List.filled_by(listed.size, position => {
-    (met, length) = listed[position]
-    (upper, lower) = (names.label(met.upper, legend), names.label(met.lower, legend))
+    RecordedContact { contact, length, is_firm } = listed[position]
+    (upper, lower) = (names.label(contact.upper, legend), names.label(contact.lower, legend))
     MeasuredRow {
       position,
-      contact: "{upper} {names.lying(met.face)} {lower}",
+      contact: "{upper} {names.lying(contact.face)} {lower}",
       length,
-      standing: if length is some(total) and not survey.doubts(met, total) {
-        "Firm"
-      } else {
-        "Doubtful"
-      },
+      standing: if is_firm { "Firm" } else { "Doubtful" },
     }
   })
 }
