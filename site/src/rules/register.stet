@@ -1,14 +1,12 @@
 // Reads finds from the rows of a register, as they were pasted from a spreadsheet.
 import unicode
-import ./column { Column }
 import ./finds { Find, FindYear }
 import ./flaws { NameFlaw, flaw_in_name }
 import ./layers { Layer }
 import ./legends { Entry }
 import ./measures { Point, wall_height, wall_width }
+import ./placing { Misplacement, Site }
 import ./rows { millimeters }
-import ./survey { Survey }
-import ./walls
 
 // Blank rows don't count toward this.
 pub const max_rows = 250
@@ -20,40 +18,30 @@ pub type RowFault =
   | unknown_layer
   | bad_distance
   | bad_height
-  // `there` is the layer that the wall has at the row's place, if it has soil there.
-  | misplaced(named: Layer, there: Layer?)
-  // The measured lines have the layer at the row's place, but its nearest column has none of it.
-  | near_end(named: Layer)
+  | misplaced(named: Layer, Misplacement)
   | one_too_many
 
 // Rows are numbered as they were pasted, so a blank one counts.
 pub type RegisterFault = empty | in_row(number: Int, RowFault)
 
 // Returns a find for each row that isn't blank, or fails at the first that can't be recorded.
-// `layers` are the trench's, and `wall` is its recorded one. Only a measured trench has a `survey`.
-pub fn read_register(
-  text: Str,
-  layers: [Entry],
-  wall: [Column],
-  survey: read Survey?,
-) -> List<Find> {
+pub fn read_register(text: Str, layers: [Entry], site: Site) -> List<Find> {
   spec lines = text.lines()
   spec filled = lines.filter(row => not is_blank(row))
   claim succeeds
-    == (1 <= filled.size <= 250
-      and every row in filled { read_find(row, layers, wall, survey) succeeds })
+    == (1 <= filled.size <= 250 and every row in filled { read_find(row, layers, site) succeeds })
   claim if succeeds {
     result.size == filled.size and every i, row in filled {
-      read_find(row, layers, wall, survey) returns find and result[i] == find
+      read_find(row, layers, site) returns find and result[i] == find
     }
   }
 
   claim if fails RegisterFault.in_row(number, fault) {
     1 <= number <= lines.size
       and not is_blank(lines[number - 1])
-      and (fault is :one_too_many or read_find(lines[number - 1], layers, wall, survey) fails _)
+      and (fault is :one_too_many or read_find(lines[number - 1], layers, site) fails _)
       and every row in lines[..number - 1] {
-        is_blank(row) or read_find(row, layers, wall, survey) succeeds
+        is_blank(row) or read_find(row, layers, site) succeeds
       }
   }
 
@@ -62,7 +50,7 @@ pub fn read_register(
     every find in result {
       flaw_in_name(find.name) is none
         and layers.any(entry => entry.layer == find.layer)
-        and (walls.soil_at(find.at, wall)?.layer == find.layer or survey?.holds(find) == true)
+        and site.misplacement(find) is none
     }
   }
 
@@ -70,9 +58,7 @@ pub fn read_register(
   for index, row in text.lines() {
     if is_blank(row) { continue }
     if found.size == max_rows { fail RegisterFault.in_row(index + 1, :one_too_many) }
-    find = read_find(row, layers, wall, survey) catch fault {
-      fail RegisterFault.in_row(index + 1, fault)
-    }
+    find = read_find(row, layers, site) catch fault { fail RegisterFault.in_row(index + 1, fault) }
 
     found.push(find)
   }
@@ -88,7 +74,7 @@ fn cells_of(row: Str) -> List<Str> {
 // A spreadsheet gives its separators even for an empty row.
 fn is_blank(row: Str) -> Bool { cells_of(row).all(cell => cell.is_blank()) }
 
-fn read_find(row: Str, layers: [Entry], wall: [Column], survey: read Survey?) -> Find {
+fn read_find(row: Str, layers: [Entry], site: Site) -> Find {
   cells = cells_of(row)
   [name, year, layer_name, along, up] = cells else fail RowFault.wrong_shape
   if flaw_in_name(name) is some(flaw) { fail RowFault.bad_name(flaw) }
@@ -98,10 +84,8 @@ fn read_find(row: Str, layers: [Entry], wall: [Column], survey: read Survey?) ->
   height = millimeters(up, wall_height) else fail RowFault.bad_height
 
   find = Find { name, layer, at: Point { x, height }, made }
-  there = walls.soil_at(find.at, wall)?.layer
-  if there == layer or survey?.holds(find) == true { return find }
-  if survey?.lines_hold(find) == true { fail RowFault.near_end(layer) }
-  fail RowFault.misplaced(layer, there)
+  if site.misplacement(find) is some(why) { fail RowFault.misplaced(layer, why) }
+  find
 }
 
 fn year_in(cell: Str) -> FindYear? { FindYear.of(try cell.to_int()) }

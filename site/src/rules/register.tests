@@ -1,7 +1,8 @@
 import ./surveys { bell, bell_row, clay, fill, north_cut, topsoil }
+import ./walls
 
 fn in_north_cut(text: Str) -> List<Find> {
-  read_register(text, north_cut().legend().entries, north_cut().wall(), north_cut())
+  read_register(text, north_cut().legend().entries, :measured(north_cut()))
 }
 
 fn fault_in(text: Str) -> RegisterFault? {
@@ -22,7 +23,7 @@ test "case is ignored in any alphabet" {
   var survey = north_cut()
   survey.strata[1].name = "Fossé"
   row = "Bronze bell, 1150, FOSSÉ, 6, 1.2"
-  expect read_register(row, survey.legend().entries, survey.wall(), survey) == [bell()]
+  expect read_register(row, survey.legend().entries, :measured(survey)) == [bell()]
 }
 
 test "a row with a tab is split at tabs alone, whatever the other rows have" {
@@ -73,15 +74,15 @@ test "the first bad row is reported, by its place in what was pasted" {
     ("Coin\t900\tBlue clay\t2,5\t1", :bad_distance),
     ("Coin, 900, Blue clay, 2, 5.001", :bad_height),
     ("Coin\t900\tBlue clay\t2\t", :bad_height),
-    ("Coin, 900, Blue clay, 2, 1.5", :misplaced(clay, topsoil)),
-    ("Coin, 900, Blue clay, 4.05, 1.499", :misplaced(clay, fill)),
-    ("Coin, 900, Ditch fill, 4.349, 1.29", :misplaced(fill, clay)),
-    ("Coin, 900, Ditch fill, 4.045, 1.49", :near_end(fill)),
-    ("Coin, 900, Ditch fill, 4.02, 1.495", :misplaced(fill, clay)),
-    ("Coin, 900, Blue clay, 2, 0.499", :misplaced(clay, none)),
-    ("Coin, 900, Topsoil, 2, 2.5", :misplaced(topsoil, none)),
-    ("Coin, 900, Topsoil, 12.001, 2", :misplaced(topsoil, none)),
-    ("Coin, 900, Topsoil, 24, 2", :misplaced(topsoil, none)),
+    ("Coin, 900, Blue clay, 2, 1.5", :misplaced(clay, :outside(topsoil))),
+    ("Coin, 900, Blue clay, 4.05, 1.499", :misplaced(clay, :outside(fill))),
+    ("Coin, 900, Ditch fill, 4.349, 1.29", :misplaced(fill, :outside(clay))),
+    ("Coin, 900, Ditch fill, 4.045, 1.49", :misplaced(fill, :near_end)),
+    ("Coin, 900, Ditch fill, 4.02, 1.495", :misplaced(fill, :outside(clay))),
+    ("Coin, 900, Blue clay, 2, 0.499", :misplaced(clay, :outside(none))),
+    ("Coin, 900, Topsoil, 2, 2.5", :misplaced(topsoil, :outside(none))),
+    ("Coin, 900, Topsoil, 12.001, 2", :misplaced(topsoil, :outside(none))),
+    ("Coin, 900, Topsoil, 24, 2", :misplaced(topsoil, :outside(none))),
   ] {
     expect (row, fault_in("{bell_row}\n\n{row}\nWorse"))
       == (row, some(RegisterFault.in_row(3, fault)))
@@ -105,9 +106,9 @@ test "any place is taken for a layer that holds it, and for no other" (at: Point
     } else {
       there = walls.soil_at(at, survey.wall())?.layer
       why: RowFault = if survey.lines_hold(find) {
-        :near_end(find.layer)
+        :misplaced(find.layer, :near_end)
       } else {
-        :misplaced(find.layer, there)
+        :misplaced(find.layer, :outside(there))
       }
 
       expect fault_in(row) == :in_row(1, why)

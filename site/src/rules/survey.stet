@@ -5,7 +5,8 @@ import ./contacts { Contact }
 import ./finds { Find }
 import ./layers { Layer }
 import ./legends { Entry, Legend, Texture }
-import ./measures { Along, column_spacing, first_year }
+import ./measures { Along, Point, column_spacing, first_year }
+import ./placing { Site }
 import ./profiles { Profile, RockProfile, row_at }
 import ./records { Mark, Record }
 import ./sides
@@ -93,17 +94,21 @@ fn Survey.column_at(self, x: Along) -> Column {
   column
 }
 
-// Whether a find lies in its own layer. Either its nearest column has that layer at its height, or
-// the lines do at its own place, and the column has some of the layer to judge it by.
+// The column of the wall that's nearest to a point, or none past the wall's end.
+pub fn Survey.column_near(self, point: Point) -> Column? {
+  claim result
+    == if point.x <= walls.length_of(@wall()) { @wall().get(point.column()) } else { none }
+
+  if point.x > @length() { none } else { @column_at(point.column() * column_spacing) }
+}
+
+// Whether a find lies in its own layer. Every saved notebook has been held to this.
 pub fn Survey.holds(self, find: Find) -> Bool {
   claim result
     == (walls.soil_at(find.at, @wall())?.layer == find.layer
       or (@lines_hold(find) and find.has_soil_on(@wall())))
 
-  if find.at.x > @length() { return false }
-  nearest = @column_at(find.at.column() * column_spacing)
-  nearest.patch_at(find.at.height)?.layer == find.layer
-    or (nearest.patches.any(patch => patch.layer == find.layer) and @lines_hold(find))
+  Site.measured(self).misplacement(find) is none
 }
 
 // Whether the measured lines put a find in its layer, at its own place.

@@ -7,6 +7,7 @@ import ../rules/finds { Find }
 import ../rules/flaws { Flaw, flaw_in, longest_name }
 import ../rules/layers { Layer }
 import ../rules/lists { without_repeats }
+import ../rules/placing { Misplacement, Site }
 import ../rules/register { read_register }
 import ../rules/survey { Survey }
 import ../rules/walls
@@ -21,7 +22,7 @@ data OwnFind { trench: TrenchId, find: Find }
 pub data OwnTrench { key id: Int, survey: Survey }
 
 // Why a trench can't be added, or an edit of it can't be saved.
-pub type Refusal = flawed(Flaw) | strands(Find) | lacks_layer_of(Account) | outdated
+pub type Refusal = flawed(Flaw) | strands(Find, Misplacement) | lacks_layer_of(Account) | outdated
 
 // A story's title or argument has changed since its renaming began.
 pub data Reworded {}
@@ -302,7 +303,7 @@ fn Notebook.finds_in(self, register: Str, id: TrenchId) -> List<Find> {
   }
 
   trench = @trench(id) else panic("the trench has gone")
-  read_register(register, trench.entries(), trench.record().wall, trench.survey())
+  read_register(register, trench.entries(), trench.site())
 }
 
 // Whether a find came with a trench, or has been added to it.
@@ -443,7 +444,10 @@ fn check_trench(survey: Survey, finds: [Find], accounts: [Account]) {
   claim succeeds == can_stand(survey, finds, accounts)
 
   if flaw_in(survey) is some(flaw) { fail Refusal.flawed(flaw) }
-  if finds.first_where(find => not survey.holds(find)) is some(find) { fail Refusal.strands(find) }
+  for find in finds {
+    if Site.measured(survey).misplacement(find) is some(why) { fail Refusal.strands(find, why) }
+  }
+
   if accounts.first_where(account => not has_layers_of(account, survey)) is some(account) {
     fail Refusal.lacks_layer_of(account)
   }

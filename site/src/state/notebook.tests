@@ -109,7 +109,10 @@ test "an edit that strands a find, or takes a layer from a story, changes nothin
   before = saved.trenches[0]
   var notebook = copy saved
   short = Survey { ..north_cut(), bedrock: level(0, 5000, 500) }
-  expect notebook.revise(before, short) fails Refusal.strands(Find { made: 1150, .. })
+  expect notebook.revise(before, short) fails Refusal.strands(
+    Find { made: 1150, .. },
+    :outside(none),
+  )
   bare = Survey { ..north_cut(), strata: north_cut().strata[..2] }
   expect notebook.revise(before, bare) fails Refusal.lacks_layer_of(Account { title: "Mine", .. })
   expect notebook.revise(OwnTrench { ..before, survey: short }, north_cut()) fails Refusal.outdated
@@ -172,7 +175,7 @@ test "an invented trench takes only its own layers, and only where its wall has 
   )
   expect notebook.paste(:east_bank, "Seed, 900, Marsh clay, 2, 1.8") fails RegisterFault.in_row(
     1,
-    :misplaced(:marsh_clay, some(:gray_silt)),
+    :misplaced(:marsh_clay, :outside(some(:gray_silt))),
   )
 }
 

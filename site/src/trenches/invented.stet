@@ -4,6 +4,7 @@ import ./breach
 import ./east_bank
 import ./sluice
 import ./trenches { TrenchId }
+import ../rules/column { Column }
 import ../rules/layers { Layer }
 import ../rules/records { Record }
 import ../rules/section { Section }
@@ -34,12 +35,15 @@ pub fn Invented.dossier(self) -> Dossier {
   }
 }
 
+pub fn Invented.wall(self) -> List<Column> {
+  Section.finished(bedrock(), :rippled, @dossier().true_clips).columns
+}
+
 pub fn Invented.record(self) -> Record {
   claim result.finds == @dossier().finds
   claim result.wall == Section.finished(bedrock(), :rippled, @dossier().true_clips).columns
 
-  Dossier { true_clips, finds, .. } = @dossier()
-  Record(Section.finished(bedrock(), :rippled, true_clips).columns, finds)
+  Record(@wall(), @dossier().finds)
 }
 
 // The layers in this trench's wall, from the oldest to the newest.

@@ -3,6 +3,7 @@ import ./invented { Invented }
 import ../rules/clips { Finish }
 import ../rules/layers { Layer }
 import ../rules/legends { Entry, Legend }
+import ../rules/placing { Site }
 import ../rules/records { Record }
 import ../rules/survey { Survey }
 
@@ -18,8 +19,11 @@ pub fn Trench.title(self) -> Text {
   }
 }
 
-pub fn Trench.survey(self) -> read Survey? {
-  if self is :own(survey) { survey } else { none }
+pub fn Trench.site(self) -> Site {
+  match self {
+    :invented(trench) => :invented(trench.wall())
+    :own(survey) => :measured(survey)
+  }
 }
 
 pub fn Trench.record(self) -> Record {

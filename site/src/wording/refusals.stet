@@ -47,11 +47,11 @@ fn of_register_row(fault: register.RowFault, legend: Legend) -> Text {
     :unknown_layer => "this trench has no layer of that name."
     :bad_distance => of_row(:bad_distance)
     :bad_height => of_row(:bad_height)
-    :misplaced(named, there) => {
+    :misplaced(named, :outside(there)) => {
       found: Text = if there is none { "no soil" } else { names.soil(there, legend) }
       "that place isn’t in {names.soil(named, legend)}. The wall has {found} there."
     }
-    :near_end(named) => "that place is too near the layer’s end. The nearest 10 cm column has none of {names.soil(named, legend)}."
+    :misplaced(named, :near_end) => "that place is too near the layer’s end. The nearest 10 cm column has none of {names.soil(named, legend)}."
     :one_too_many => "a paste has {register.max_rows} rows at most."
   }
 }
@@ -59,11 +59,10 @@ fn of_register_row(fault: register.RowFault, legend: Legend) -> Text {
 pub fn of_trench(refusal: Refusal, survey: Survey) -> Text {
   match refusal {
     :flawed(flaw) => of_flaw(flaw, survey)
-    :strands(find) => {
-      place: Text = if survey.lines_hold(find) {
-        "too near the layer’s end"
-      } else {
-        "outside its layer"
+    :strands(find, why) => {
+      place: Text = match why {
+        :outside(_) => "outside its layer"
+        :near_end => "too near the layer’s end"
       }
 
       "The find “{find.name}”, {names.meters(find.at.x)} along and {names.meters(find.at.height)} up, would be {place}."
