@@ -1,10 +1,10 @@
 import test_tabs { BrowserTab, css, open_blank_tab, open_tab, role }
-import ../acting { add_clip, select, use_story_menu }
+import ../acting { add_clip, downloaded, open_file, select, use_story_menu }
 import ../entering {
   clay_line, edit_field, paste_rows, record_find, two_tabs, type_bell, type_line, with_north_cut,
 }
 import ../reading { complaint, in_clip, open_title, open_trench_title, rows, story_titles }
-import ../rules/surveys { bell_row, north_cut, north_cut_story }
+import ../rules/surveys { bell, bell_row, north_cut, north_cut_story }
 
 with test_tabs
 
@@ -223,6 +223,84 @@ test "a tab that was asleep doesn't add to a trench that has changed, or delete 
 
   expect tab.is_visible("Another tab has changed this trench. Look it over, and try again.")
   expect tab.stored(:local, "notebook") == theirs and tab.is_disabled("Undo")
+}
+
+// Each change that can be made in a measured trench, apart from an edit of its sheet.
+type Request =
+  | move_clip
+  | rename_story
+  | copy_story
+  | delete_story
+  | delete_trench
+  | record_find
+  | paste_find
+  | remove_find
+  | open_story_file
+  | open_trench_file
+
+fn Request.make(self, tab: BrowserTab) {
+  match self {
+    :move_clip => tab.press_in(in_clip("Blue clay settles", ".clip"), "right")
+    :rename_story => {
+      use_story_menu(tab, "Rename…")
+      tab.type("Title", "Mine")
+      tab.click("Save")
+    }
+    :copy_story => use_story_menu(tab, "Make a copy")
+    :delete_story => use_story_menu(tab, "Delete")
+    :delete_trench => tab.click("Delete trench")
+    :record_find => record_find(tab, "Button", "900")
+    :paste_find => paste_rows(tab, ["Bead, 850, Blue clay, 2, 1"])
+    :remove_find => tab.click("Remove Bronze bell")
+    :open_story_file => open_file(
+      tab,
+      "story.json",
+      `{"trench":"sluice","account":{"title":"Mine","argument":"","clips":[]}}`,
+    )
+    :open_trench_file => open_file(tab, "trench.json", downloaded(tab))
+  }
+}
+
+// What another tab has changed, unheard.
+table News | before: Str             | after: Str {
+  layer    | "Ditch fill"            | "Their fill"
+  clip     | `"start":800,"end":900` | `"start":805,"end":905`
+  find     | "Ring"                  | "Their ring"
+}
+
+// What the tab says has changed, or none if it goes ahead.
+table warning_for(request: Request, news: News) -> Str? {
+  :remove_find or :open_story_file or :open_trench_file | _ => none
+  _                           | :layer                      => "trench"
+  :delete_trench              | _                           => "trench"
+  :move_clip or :delete_story | :clip                       => "story"
+  _                           | _                           => none
+}
+
+test "a tab that was asleep refuses just the changes that rest on what it hasn't seen" {
+  set_time_limit(120s)
+  (request, news) = (each(Request.all), each(News.all))
+  var notebook = Notebook()
+  account = Account { title: "Ours", argument: "", clips: north_cut_story()[..1] }
+  _ = notebook.add_trench(
+    north_cut(),
+    [bell(), Find { ..bell(), name: "Ring" }],
+    [account, account],
+  )
+  tab = open_blank_tab()
+  tab.store(:local, "notebook", json.encode(notebook))
+  tab.visit("/")
+  tab.click("North cut")
+  replace_unheard(tab, news.before, news.after)
+  theirs = tab.stored(:local, "notebook")
+  request.make(tab)
+
+  warning = warning_for(request, news)
+  expect (tab.stored(:local, "notebook") == theirs) == (warning is not none)
+  for what in ["trench", "story"] {
+    expect tab.is_visible("Another tab has changed this {what}. Look it over, and try again.")
+      == (warning == what)
+  }
 }
 
 // Each place where something is typed, and only saved later.
