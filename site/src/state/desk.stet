@@ -1,15 +1,20 @@
 // The saved notebook, which of its stories is open, and the changes that can be undone.
+//
+// A tab may be showing a notebook that another has since changed. So each change starts with
+// `check_current`, naming what it rests on, or else says why it needn't. If the tab is out of date,
+// the change fails with `Outdated` and saves nothing, and its caller tells the visitor.
 import browser
 import json { Json }
 import storage
 import extra/undo
 import widgets/toasts
-import ./notebook { Notebook, OwnTrench, Tally }
+import ./notebook { Notebook, Outdated, OwnTrench, Story, Tally }
 import ../rules/accounts { Account, Heading }
 import ../rules/clips { Clip }
 import ../rules/finds { Find }
 import ../rules/survey { Survey }
 import ../trenches/trenches { Trench, TrenchId }
+import ../wording/refusals
 
 const notebook_key = "notebook"
 
@@ -19,6 +24,9 @@ Bookmark is Json
 // A version knows which story's change led to it. Undo and Redo open that story, so that they never
 // change one that's out of sight.
 data Version { notebook: Notebook, changed_in: Bookmark }
+
+// What a change rests on, as this tab showed it. Each case includes the open trench.
+type Basis = trench | contents(List<Story>, List<Find>) | story(Story) | story_id(Int)
 
 var history = undo.History<Version>.new(max_steps: 200)
 var changed_in = Bookmark {}
@@ -72,90 +80,82 @@ fn open(wanted: Bookmark) {
   @sitting += 1
 }
 
-// Returns false, and changes nothing, if the story has been changed elsewhere since it was shown.
-pub fn set_clips(clips: [Clip]) -> ignorable Bool {
+pub fn set_clips(clips: [Clip]) {
   account = Account { ..@story.account, clips: copy clips }
-  if account == @story.account { return true }
-  if not is_story_current() { return false }
+  if account == @story.account { return }
+  check_current(:story(@story))
   id = @story.id
   change(notebook => notebook.rewrite(id, account))
-  true
 }
 
-// `before` is the story's heading as it was when its box was opened. Returns false, and changes
-// nothing, if the story has gone or its trench has changed since it was shown.
-pub fn rename_story(before: Heading, after: Heading) -> Bool {
+// A move of its clips doesn't matter here. The notebook checks `before`, which is the story's
+// heading as it was when its box was opened.
+pub fn rename_story(before: Heading, after: Heading) {
   id = @story.id
-  if not is_trench_current() { return false }
-  if @story.id != id {
-    warn_of_change("story")
-    return false
-  }
-
+  check_current(:story_id(id))
   change(notebook => notebook.rename(id, before, after))
-  true
 }
 
-// Adds stories to a trench as one step, and opens the last of them.
+// Adds stories to a trench as one step, and opens the last of them. An invented trench never
+// changes, and a file's story goes to one whichever trench is open, so that needs no check.
 pub fn add_stories(to: TrenchId, accounts: [Account]) {
-  if to is :own(_) and not is_trench_current() { return }
+  if to is :own(_) { check_current(:trench) }
   change(notebook => for account in accounts { notebook.add(to, account) })
   open_newest(to)
 }
 
-// Adds a trench as one step, and opens its last story.
-pub fn add_trench(survey: Survey, finds: [Find], accounts: [Account]) {
-  change(notebook => _ = notebook.add_trench(survey, finds, accounts))
-  open_newest(:own(@own_trenches.last()?.id else panic("the trench has just been added")))
-}
-
-// `before` is the trench as it was when its sheet was opened.
-pub fn revise_trench(before: OwnTrench, survey: Survey) {
-  change(notebook => notebook.revise(before, survey))
-}
-
-pub fn remove_trench() {
-  :own(id) = @trench_id else return
-  shown = (copy @stories, copy @own_finds)
-  if not is_trench_current() { return }
-  if (@stories, @own_finds) != shown { return warn_of_change("trench") }
-  toasts.show("“{@trench.title()}” is deleted, with its stories and finds. Undo brings it back.")
-  change(notebook => notebook.remove_trench(id))
-  open(Bookmark {})
-}
-
-fn open_newest(to: TrenchId) {
-  newest = @saved.value.stories_of(to).last() else panic("every trench has a story")
-  @changed_in = Bookmark { trench: to, story: newest.id }
-  open(@changed_in)
-}
-
 pub fn remove_story() {
-  if not is_story_current() { return }
+  check_current(:story(@story))
   toasts.show("“{@story.account.title}” is deleted. Undo brings it back.")
   id = @story.id
   change(notebook => notebook.remove(id))
   open(Bookmark { trench: @trench_id })
 }
 
-// Returns false, and changes nothing, if the wall has been changed elsewhere since it was shown.
-pub fn add_find(find: Find) -> Bool {
-  if not is_trench_current() { return false }
-  to = @trench_id
-  change(notebook => notebook.add_find(to, find))
-  true
+// Adds a trench as one step, and opens its last story. It rests on nothing that's in the notebook,
+// so there's nothing to check.
+pub fn add_trench(survey: Survey, finds: [Find], accounts: [Account]) {
+  change(notebook => _ = notebook.add_trench(survey, finds, accounts))
+  open_newest(:own(@own_trenches.last()?.id else panic("the trench has just been added")))
 }
 
-// Returns none, and changes nothing, if the wall has been changed elsewhere since it was shown.
-pub fn paste_finds(register: Str) -> Tally? {
-  if not is_trench_current() { return none }
+// The sheet stays open even if its trench goes, so the open trench isn't the one to check. The
+// notebook checks `before`, which is the trench as it was when its sheet was opened.
+pub fn revise_trench(before: OwnTrench, survey: Survey) {
+  change(notebook => notebook.revise(before, survey))
+}
+
+pub fn remove_trench() {
+  :own(id) = @trench_id else return
+  check_current(:contents(@stories, @own_finds))
+  toasts.show("“{@trench.title()}” is deleted, with its stories and finds. Undo brings it back.")
+  change(notebook => notebook.remove_trench(id))
+  open(Bookmark {})
+}
+
+pub fn add_find(find: Find) {
+  check_current(:trench)
+  to = @trench_id
+  change(notebook => notebook.add_find(to, find))
+}
+
+pub fn paste_finds(register: Str) -> Tally {
+  check_current(:trench)
   to = @trench_id
   change(notebook => notebook.paste(to, register))
 }
 
+// This needs no check. A find is never edited, so just the one that was shown can go, and nothing
+// happens if it has gone already.
 pub fn remove_find(find: Find) {
   from = @trench_id
   change(notebook => notebook.remove_find(from, find))
+}
+
+fn open_newest(to: TrenchId) {
+  newest = @saved.value.stories_of(to).last() else panic("every trench has a story")
+  @changed_in = Bookmark { trench: to, story: newest.id }
+  open(@changed_in)
 }
 
 // Makes a change as one step that can be undone, unless it changes nothing.
@@ -201,23 +201,23 @@ fn catch_up() {
   if @saved.value != known { forget_history() }
 }
 
-fn is_story_current() -> Bool {
-  shown = copy @story
-  if not is_trench_current() { return false }
-  if @story != shown { warn_of_change("story") }
-  @story == shown
-}
-
-fn is_trench_current() -> Bool {
-  shown = copy @trench
+// Catches up with the other tabs, and fails if that changes the open trench, or what else was
+// shown.
+fn check_current(take shown: Basis) {
+  shown_trench = copy @trench
   catch_up()
-  if @trench != shown { warn_of_change("trench") }
-  @trench == shown
+  if @trench != shown_trench { fail Outdated.trench }
+  match shown {
+    :trench => {}
+    :contents(stories, finds) => if @stories != stories or @own_finds != finds {
+      fail Outdated.trench
+    }
+    :story(story) => if @story != story { fail Outdated.story }
+    :story_id(id) => if @story.id != id { fail Outdated.story }
+  }
 }
 
-fn warn_of_change(what: Str) {
-  toasts.show("Another tab has changed this {what}. Look it over, and try again.", kind: :warning)
-}
+pub fn warn_of(outdated: Outdated) { toasts.show(refusals.of_outdated(outdated), kind: :warning) }
 
 // Undoing past another tab's change would erase that tab's work.
 fn forget_history() {

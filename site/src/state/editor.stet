@@ -48,10 +48,14 @@ pub fn select(index: Size) { @selection = Choice { index, sitting: desk.sitting 
 // Its handles go with the selection, so a drag of one would never hear that it had ended.
 pub fn deselect() { (@selection, @drag) = (none, none) }
 
+fn save(changed: [Clip]) {
+  desk.set_clips(changed) catch outdated { desk.warn_of(outdated) }
+}
+
 pub fn replace_clip(index: Size, clip: Clip) {
   var changed = copy desk.story.account.clips
   changed[index] = clip
-  desk.set_clips(changed)
+  save(changed)
 }
 
 // The playhead moves on to the new clip's end, where its work can be seen.
@@ -63,7 +67,8 @@ pub fn add_new(kind: WorkKind, rock: Bedrock) {
 
 pub fn add_clip(clip: Clip) {
   if @is_full { return }
-  if desk.set_clips(desk.story.account.clips + [clip]) { select(desk.story.account.clips.size - 1) }
+  desk.set_clips(desk.story.account.clips + [clip]) catch outdated { return desk.warn_of(outdated) }
+  select(desk.story.account.clips.size - 1)
 }
 
 pub fn remove_selected() {
@@ -71,7 +76,7 @@ pub fn remove_selected() {
   deselect()
   var changed = copy desk.story.account.clips
   changed.remove(index)
-  desk.set_clips(changed)
+  save(changed)
 }
 
 // Only the main button drags, and a second finger doesn't take over from the first. The clip isn't
@@ -106,7 +111,7 @@ pub fn release(lift: PointerEvent) {
   if drag_by(lift) is none { return }
   dropped = copy @clips
   @drag = none
-  desk.set_clips(dropped)
+  save(dropped)
 }
 
 pub fn cancel_drag() { @drag = none }

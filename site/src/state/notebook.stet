@@ -24,6 +24,10 @@ data OwnFind { trench: TrenchId, find: Find }
 
 pub data OwnTrench { key id: Int, survey: Survey }
 
+// What another tab has changed under an edit, which is then refused whole. The first two are since
+// this tab last drew them, and the last two since the box or the sheet was opened.
+pub type Outdated = trench | story | heading | sheet
+
 pub type Notebook {
   pub readonly stories: List<Story>,
   finds: List<OwnFind> = [],

@@ -57,7 +57,7 @@ pub action open(file: File) {
   if size <= max_story_bytes
       and json.try_decode<StoryFile>(text) is some(read)
       and read.is_in_order() {
-    desk.add_stories(read.trench.id, [read.account])
+    desk.add_stories(read.trench.id, [read.account]) catch outdated { desk.warn_of(outdated) }
   } else if json.try_decode<TrenchFile>(text) is some(read) and read.is_in_order() {
     desk.add_trench(read.survey, read.finds, read.stories) catch refusal {
       refuse("{name} wasn’t opened. {refusals.of_trench(refusal, read.survey)}")

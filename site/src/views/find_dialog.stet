@@ -31,7 +31,8 @@ pub view FindDialog(on.close) {
     soil = @layer else return complain("Choose a spot in the soil.")
     find = Find { name: @name.trim(), layer: soil, at: @spot, made: year }
     if evidence.record.finds.has(find) { return complain("That find is already in the record.") }
-    if desk.add_find(find) { on.close() }
+    desk.add_find(find) catch outdated { return desk.warn_of(outdated) }
+    on.close()
   }
 
   fn complain(message: Str) { @complaint = message }

@@ -13,6 +13,10 @@ import ../state/notebook { OwnTrench }
 import ../trenches/invented { Invented }
 import ../trenches/trenches { TrenchId }
 
+fn delete_trench() {
+  desk.remove_trench() catch outdated { desk.warn_of(outdated) }
+}
+
 pub view Masthead() {
   var is_entering = false
   var editing: OwnTrench? = none
@@ -26,7 +30,7 @@ pub view Masthead() {
           <button class="small" on.click={@editing = own}>
             <Icon name={icons.pencil}/>"Edit trench"
           </button>
-          <button class="small ghost danger" on.click={desk.remove_trench()}>
+          <button class="small ghost danger" on.click={delete_trench()}>
             <Icon name={icons.trash_2}/>"Delete trench"
           </button>
         </p>

@@ -1,8 +1,9 @@
 // Adds many finds to the record at once, from the rows of a spreadsheet.
 import widgets/dialog
 import widgets/toasts
-import ../rules/register { max_rows }
+import ../rules/register { RegisterFault, max_rows }
 import ../state/desk
+import ../state/notebook { Outdated }
 import ../wording/record
 import ../wording/refusals
 
@@ -13,12 +14,15 @@ pub view PasteDialog(on.close) {
   live layers = desk.trench.entries().map(entry => entry.name).join(", ")
 
   fn submit() {
-    pasted = desk.paste_finds(@rows) catch fault {
-      @complaint = refusals.of_register(fault, desk.legend)
+    tally = desk.paste_finds(@rows) catch failure {
+      match failure {
+        RegisterFault(fault) => @complaint = refusals.of_register(fault, desk.legend)
+        Outdated(outdated) => desk.warn_of(outdated)
+      }
+
       return
     }
 
-    tally = pasted else return
     toasts.show(record.pasted(tally))
     on.close()
   }

@@ -9,14 +9,22 @@ import ../state/sharing
 import ../trenches/invented { Invented }
 import ../wording/refusals
 
-fn add(account: Account) { desk.add_stories(desk.trench_id, [account]) }
+fn add(accounts: [Account]) {
+  desk.add_stories(desk.trench_id, accounts) catch outdated { desk.warn_of(outdated) }
+}
+
+fn delete() {
+  desk.remove_story() catch outdated { desk.warn_of(outdated) }
+}
 
 fn add_solution(trench: Invented) {
-  add(Account {
-    title: "A story that fits",
-    argument: "This is one history that builds the wall exactly. The finds would allow later dates too.",
-    clips: trench.dossier().true_clips,
-  })
+  add([
+    Account {
+      title: "A story that fits",
+      argument: "This is one history that builds the wall exactly. The finds would allow later dates too.",
+      clips: trench.dossier().true_clips,
+    },
+  ])
 }
 
 pub view StoryMenu() {
@@ -25,15 +33,15 @@ pub view StoryMenu() {
 
   <Menu class="ghost">
     view label() { "Story" <Icon name={icons.chevron_down}/> }
-    <MenuItem on.click={add(empty_account())}>
+    <MenuItem on.click={add([empty_account()])}>
       <Icon name={icons.file_plus}/>"Start from bare rock"
     </MenuItem>
-    <MenuItem on.click={add(desk.story.account)}>
+    <MenuItem on.click={add([desk.story.account])}>
       <Icon name={icons.copy_plus}/>"Make a copy"
     </MenuItem>
     <MenuItem on.click={@renaming = desk.story.id}><Icon name={icons.pencil}/>"Rename…"</MenuItem>
     <MenuItem on.click={sharing.download()}><Icon name={icons.download}/>"Download"</MenuItem>
-    <MenuItem disabled={desk.stories.size == 1} on.click={desk.remove_story()}>
+    <MenuItem disabled={desk.stories.size == 1} on.click={delete()}>
       <Icon name={icons.trash_2}/>"Delete"
     </MenuItem>
     if desk.trench is :invented(trench) { <Answers trench={trench}/> }
@@ -58,10 +66,7 @@ view Answers(trench: Invented) {
   })
 
   <hr/>
-  <MenuItem
-    disabled={@lost_originals.is_empty()}
-    on.click={desk.add_stories(desk.trench_id, @lost_originals)}
-  >
+  <MenuItem disabled={@lost_originals.is_empty()} on.click={add(@lost_originals)}>
     <Icon name={icons.history}/>"Bring back the originals"
   </MenuItem>
   <MenuItem on.click={add_solution(trench)}>
@@ -77,12 +82,14 @@ view RenameDialog(on.close) {
 
   fn save() {
     typed = Heading { title: @title.trim(), argument: @argument.trim() }
-    is_saved = desk.rename_story(@opened_on, typed) catch _ {
-      @complaint = refusals.of_renaming
+    desk.rename_story(@opened_on, typed) catch outdated {
+      // Trying again won't help with a heading, so that message stays in the box.
+      if outdated is not :heading { return desk.warn_of(outdated) }
+      @complaint = refusals.of_outdated(outdated)
       return
     }
 
-    if is_saved { on.close() }
+    on.close()
   }
 
   <dialog.Dialog aria-label="Rename the story" on.close={on.close()}>

@@ -8,7 +8,7 @@ import ../rules/legends { Texture }
 import ../rules/rows { Owner, read_line }
 import ../rules/survey { Survey, max_layers }
 import ../state/desk
-import ../state/notebook { OwnTrench }
+import ../state/notebook { Outdated, OwnTrench, Refusal }
 import ../state/sheets { Draft, Sheet, sheet_for }
 import ../wording/refusals
 
@@ -27,7 +27,12 @@ pub view TrenchSheet(editing: OwnTrench?, on.close) {
   fn save() {
     entered = @sheet.survey() catch bad { return complain(refusals.of_line(bad.owner, bad.fault)) }
 
-    store(entered) catch refusal { return complain(refusals.of_trench(refusal, entered)) }
+    store(entered) catch failure {
+      return match failure {
+        Refusal(refusal) => complain(refusals.of_trench(refusal, entered))
+        Outdated(outdated) => complain(refusals.of_outdated(outdated))
+      }
+    }
 
     on.close()
   }

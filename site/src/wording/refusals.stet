@@ -1,4 +1,4 @@
-// Says why a trench or a story's new name wasn't saved, or a register's finds weren't added.
+// Says why a line, a register, a trench or a change from an outdated tab was refused.
 import ./names
 import ../rules/finds { first_find_year }
 import ../rules/flaws { Flaw, longest_name }
@@ -8,7 +8,7 @@ import ../rules/profiles { max_rows }
 import ../rules/register { RegisterFault }
 import ../rules/rows { LineFault, RowFault }
 import ../rules/survey { Survey }
-import ../state/notebook { Refusal }
+import ../state/notebook { Outdated, Refusal }
 
 pub fn of_line(owner: Str, fault: LineFault) -> Text {
   match fault {
@@ -69,11 +69,15 @@ pub fn of_trench(refusal: Refusal, survey: Survey) -> Text {
     }
     :lacks_layer_of(account) =>
       "A clip in the story “{account.title}” lays a layer that the trench wouldn’t have."
-    :outdated => "Another tab has changed or deleted this trench since the sheet was opened. Copy what you need, and cancel."
   }
 }
 
-pub const of_renaming = "Another tab has changed this story’s title or argument since the box was opened. Copy what you need, and cancel."
+pub table of_outdated(outdated: Outdated) -> Str {
+  :trench  => "Another tab has changed this trench. Look it over, and try again."
+  :story   => "Another tab has changed this story. Look it over, and try again."
+  :heading => "Another tab has changed this story’s title or argument since the box was opened. Copy what you need, and cancel."
+  :sheet   => "Another tab has changed or deleted this trench since the sheet was opened. Copy what you need, and cancel."
+}
 
 fn of_flaw(flaw: Flaw, survey: Survey) -> Text {
   match flaw {

@@ -2,7 +2,7 @@
 part of notebook
 
 // Why a trench can't be added, or an edit of it can't be saved.
-pub type Refusal = flawed(Flaw) | strands(Find, Misplacement) | lacks_layer_of(Account) | outdated
+pub type Refusal = flawed(Flaw) | strands(Find, Misplacement) | lacks_layer_of(Account)
 
 pub fn Notebook.has_trench(self, trench: TrenchId) -> Bool {
   claim result == (@trench(trench) is not none)
@@ -79,7 +79,7 @@ pub fn Notebook.revise(edit self, before: OwnTrench, survey: Survey) {
       }
   }
 
-  at = @trenches.find(before) else fail Refusal.outdated
+  at = @trenches.find(before) else fail Outdated.sheet
   id = before.id
   check_trench(survey, @finds_of(:own(id)), @accounts_of(:own(id)))
   @trenches[at].survey = @retitled(survey, id)

@@ -25,6 +25,6 @@ test "an edit that strands a find, or takes a layer from a story, changes nothin
   )
   bare = Survey { ..north_cut(), strata: north_cut().strata[..2] }
   expect notebook.revise(before, bare) fails Refusal.lacks_layer_of(Account { title: "Mine", .. })
-  expect notebook.revise(OwnTrench { ..before, survey: short }, north_cut()) fails Refusal.outdated
+  expect notebook.revise(OwnTrench { ..before, survey: short }, north_cut()) fails Outdated.sheet
   expect notebook == saved
 }

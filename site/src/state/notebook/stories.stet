@@ -1,9 +1,6 @@
 // Reading and changing a notebook's stories.
 part of notebook
 
-// A story's title or argument has changed since its renaming began.
-pub data Reworded {}
-
 // Returns the trench's story that has this id, or else its first.
 pub fn Notebook.story(self, trench: TrenchId, id: Int) -> Story {
   require @has_trench(trench)
@@ -58,7 +55,7 @@ pub fn Notebook.rename(edit self, id: Int, before: Heading, after: Heading) {
   }
 
   if @stories.any(story => story.id == id and story.account.heading() != before) {
-    fail Reworded {}
+    fail Outdated.heading
   }
 
   for edit story in @stories {
