@@ -69,6 +69,7 @@ pub fn Record.new(
     }
   }
 
+  // A map keeps the order in which its keys came, so this has the newest contacts first.
   touches = contacts.touches_in(wall)
   lengths = contacts.lengths(
     touches.sorted_by(touch => (-touch.upper.laid.year, -(touch.lower?.laid.year else 0)))
@@ -85,6 +86,8 @@ pub fn Record.new(
   between_columns = without_repeats(sides.filter(contact => not lengths.has(contact)))
     .map(contact => RecordedContact { contact, length: none, is_firm: false })
   firm_touches = touches.filter(touch => not doubtful.has(touch.contact()))
+
+  // These steps lead from the lists above to the claims on a Record.
   prove every contact: Contact {
     contacts.length_among(firm_touches, contact)
       == if doubtful.has(contact) { 0 } else { contacts.length_in(wall, contact) }

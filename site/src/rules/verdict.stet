@@ -115,6 +115,12 @@ pub fn problems_with(story: Section, record: Record) -> List<Problem> {
   prove not fits(story, record) or of_contacts.is_empty()
 
   prove every find in record.finds {
+    if find.dating(story, record.wall) is :sealed_early(host, seal) {
+      of_finds.has(:sealed_early(find, host, seal))
+    }
+  }
+
+  prove every find in record.finds {
     if find.dating(story, record.wall) is :uncovered(host, cover) {
       of_finds.has(:uncovered(find, host, cover)) or of_finds.has(:missing(cover))
     }
@@ -133,9 +139,11 @@ pub fn problems_with(story: Section, record: Record) -> List<Problem> {
   }
 
   // A missing layer or a misplaced pair is reported once, however much evidence it spoils.
-  spec first = of_finds
+  spec (first, second, third) = (of_finds, of_contacts, of_extras)
   problems = without_repeats(of_finds + of_contacts + of_extras)
   prove every problem in first { problems.has(problem) }
+  prove every problem in second { problems.has(problem) }
+  prove every problem in third { problems.has(problem) }
 
   problems
 }
