@@ -1,7 +1,7 @@
 import test_tabs { css, open_tab, role, wait }
-import ./acting { open_story, select }
-import ./entering { with_story_and_bell }
-import ./reading { has_bed, in_clip, rows, year }
+import ./acting { add_silt, enter, open_story, select }
+import ./entering { paste_rows, type_trench, with_story_and_bell }
+import ./reading { culprits, fits, has_bed, headlines, in_clip, rows, sheet_contacts, year }
 
 with test_tabs
 
@@ -15,6 +15,30 @@ test "the page opens on a finished wall, with its clips in the order of their st
     "Second bank is raised 890–920",
     "Gray silt settles 930–1130",
   ]
+}
+
+test "the example in README.md runs as it's shown" {
+  set_time_limit(120s)
+  tab = open_tab("/")
+  type_trench(tab, [("Clay", "0, 1; 12, 1"), ("Topsoil", "0, 2; 12, 2")], title: "Pond")
+  expect sheet_contacts(tab)
+    == ["Topsoil lies on Clay 12.0 m Firm", "Clay lies on Bedrock 12.0 m Firm"]
+  tab.click("Save")
+  expect headlines(tab) == ["Clay is missing", "Topsoil is missing"]
+
+  add_silt(tab, 2)
+  expect rows(tab) == ["Clay settles 700–800", "Topsoil settles 800–900"] and fits(tab)
+
+  paste_rows(tab, ["Coin, 890, Clay, 6, 0.8"])
+  expect headlines(tab) == ["Clay is sealed 90 years too soon"]
+  expect tab.texts(css(".finding p")) == [
+    "Coin, found inside it, can’t have been made before 890. This story covers that soil in 800.",
+  ]
+  expect culprits(tab) == ["Clay settles", "Topsoil settles"]
+
+  select(tab, "Topsoil settles")
+  enter(tab, "From", "900")
+  expect rows(tab) == ["Clay settles 700–800", "Topsoil settles 900–1000"] and fits(tab)
 }
 
 test "scrubbing back takes away the layers that weren't yet laid" {
