@@ -126,8 +126,8 @@ pub fn Record.with_finds(self, more: [Find]) -> Record {
 }
 
 // The excavators found this contact, in a column or between two.
-pub fn Record.has(self, contact: Contact) -> Bool {
-  @contacts.any(listed => listed.contact == contact)
+pub spec fn Record.has(self, contact: Contact) -> Bool {
+  any listed in @contacts { listed.contact == contact }
 }
 
 pub spec fn Record.doubts(self, contact: Contact) -> Bool {

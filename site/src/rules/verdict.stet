@@ -285,7 +285,7 @@ fn extras(touches: [Touch], record: Record, told: [Problem]) -> List<Problem> {
   var problems = List<Problem>()
   for contact, length in contacts.lengths(touches) {
     if length < least_noticed { continue }
-    if record.has(contact) { continue }
+    if record.contacts.any(listed => listed.contact == contact) { continue }
     if not told.any(problem => problem.describes(contact)) { problems.push(:unrecorded(contact)) }
   }
 
