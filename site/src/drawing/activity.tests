@@ -1,3 +1,4 @@
+import ../rules/clips { Finish }
 import ../rules/sketches { built, flat }
 
 test "water spreads past its line until a bank holds it back" {
@@ -24,4 +25,17 @@ test "only a channel that's called a flood is one, and its water stays over its 
 
   water = floodwater(channel, built([flat(:silt(:gray_silt), 800, 850, 1500), channel], until: 925))
   expect water[50] is not none and water[..25].all(band => band is none)
+}
+
+test "a cut has laborers or water where a millimeter is left above its line, and none once it's done" {
+  finish = each(Finish.rippled, :exact)
+  channel = flat(:channel, 900, 950, 1500)
+  for (level, columns_left) in [(1501, 241), (1500, 0)] {
+    section = built(
+      [flat(:silt(:gray_silt), 800, 850, 2000), flat(:channel, 850, 855, level)],
+      finish: finish,
+    )
+    expect work_places(channel, section, 241).size == columns_left
+    expect floodwater(channel, section).count(band => band is not none) == columns_left
+  }
 }

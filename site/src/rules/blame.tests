@@ -1,4 +1,4 @@
-import ./clips { Clip, Span, Work }
+import ./clips { Clip, Finish, Span, Work }
 import ./column { Face }
 import ./finds { Find }
 import ./grains { pile_at }
@@ -123,8 +123,9 @@ fn cut_clay(cut: Work) -> List<Clip> {
 }
 
 test "a cut could have made a recorded face if it's of that kind, and comes within 900 mm of it" {
+  finish = each(Finish.rippled, :exact)
   for (work, other_work, face) in [(Work.channel, Work.wear, Face.dug), (:wear, :channel, :worn)] {
-    record = Record(built(cut_clay(work)).columns, [])
+    record = Record(built(cut_clay(work), finish: finish).columns, [])
     cuts = [
       flat(work, 700, 705, 2400, 4000, 6000),
       flat(work, 700, 705, 2401, 4000, 6000),
@@ -133,7 +134,7 @@ test "a cut could have made a recorded face if it's of that kind, and comes with
       flat(work, 700, 705, 2000, 22_000, 24_000),
     ]
     contact = Contact { upper: :gray_silt, lower: :marsh_clay, face }
-    expect likely_cuts(contact, built(cuts), record) == [0]
+    expect likely_cuts(contact, built(cuts, finish: finish), record) == [0]
   }
 }
 

@@ -1,5 +1,5 @@
 // Short ways to write clips, for the tests of the rules.
-import ./clips { Clip, Line, Span, Work }
+import ./clips { Clip, Finish, Line, Span, Work }
 import ./layers { Layer }
 import ./measures { Along, Height, Point, Year }
 import ./section { Section }
@@ -19,8 +19,8 @@ pub fn flat(
 }
 
 // What these clips build on the invented trenches' rock.
-pub fn built(clips: [Clip], until: Year = 1700) -> Section {
-  Section(bedrock(), :rippled, clips, until)
+pub fn built(clips: [Clip], until: Year = 1700, finish: Finish = :rippled) -> Section {
+  Section(bedrock(), finish, clips, until)
 }
 
 // Clay, and then silt, with a channel through both that's filled with sand.

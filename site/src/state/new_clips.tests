@@ -32,3 +32,8 @@ test "a cut starts out on a short wall, in its middle" {
   expect (wear.line.left.x, wear.line.right.x) == (0, 12_000)
   expect wear.line.left.height == 2100
 }
+
+test "a cut in a measured trench starts from the exact floor that an earlier cut left" {
+  // The ditch's floor is at 0.9 m, and new wear goes 0.4 m down.
+  expect added_to(north_cut_story()[..2], :wear).line.left.height == 500
+}
