@@ -263,6 +263,15 @@ test "less than a meter of sand on the bedrock could have been missed" {
   expect tab.texts(css(".verdict h2")) == ["This story fits the evidence"]
 }
 
+// With no ripple, this channel would leave a meter of sand on the bedrock.
+test "an invented trench's story keeps its ripple in a tab that isn't open" {
+  set_time_limit(120s)
+  tab = open_tab("/")
+  dig_the_feeder_down_to(tab, "0.35")
+  use_story_menu(tab, "Make a copy")
+  expect tab.texts(css(".score"))[3..] == ["fits", "fits"]
+}
+
 test "a story that keeps the clay off the bedrock is told so" {
   tab = open_tab("/")
   use_story_menu(tab, "Show a story that fits")

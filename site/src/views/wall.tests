@@ -1,5 +1,5 @@
 import test_tabs { css, open_tab }
-import ../acting { enter, select }
+import ../acting { enter, select, use_story_menu }
 import ../entering { with_story_and_bell }
 import ../reading { has_bed, year }
 
@@ -46,6 +46,16 @@ test "Compare hatches the soil that a story has too much of" {
   tab.click("Its line, in meters")
   enter(tab, "Left level", "4")
   expect (tab.attribute(css(".unlike"), "d") else "").starts_with("M0 131.5m-2.5 0h5V195.5h-5Z")
+}
+
+test "an invented trench's clay has its recorded ripple in an earlier year too" {
+  clay = css("#wall .bed[data-layer=marsh_clay]")
+  tab = open_tab("/")
+  use_story_menu(tab, "Show a story that fits")
+  tab.click("As found")
+  recorded = tab.attribute(clay, "d") else panic("the wall has no clay")
+  tab.type("Year", "1200")
+  expect year(tab) == "1200 CE" and tab.attribute(clay, "d") == recorded
 }
 
 test "a measured wall fills the picture, in each of the three looks" {
