@@ -149,8 +149,9 @@ line that has the same two ends. A face is dug if the last cut to come down to i
 worn if that was wear, and undisturbed if no cut did. A typed year becomes that end of its clip, to
 the nearest step that the timeline allows.
 
-**Only tested:** The slopes and the ripple, that the page leaves the ripple out in a measured trench,
-and that a story builds the same section however its sheet was typed. Which of several overlapping
+**Only tested:** The slopes and the ripple, and that a story builds the same section however its sheet
+was typed. That the page leaves the ripple out in a measured trench and keeps it in an invented one:
+in the verdict, in each story's tab and in the picture of any year. Which of several overlapping
 clips lays or cuts each millimeter: columns, seals, faces and finds are compared with a model that
 works a millimeter at a time, over the whole timeline.
 
@@ -409,6 +410,10 @@ rules/, sketches.tests generates clips, and surveys.tests generates trenches.
 The spec functions in rules/progress.stet, and the slow models in grains.tests, sides.tests and
 survey.tests, look like copies of the code that they check. Keep them separate from it, or one slip
 would change both.
+
+Code that builds a section or finds a clip's target has to pass on its trench's `Finish`, and no
+claim checks that the page does. Test it with a channel or wear, as measured/exact_cuts.tests does,
+since a measured layer's deposit has no ripple even where one is asked for.
 
 The page uses Stet's look, icons, tabs, menus, dialogs, toasts, tooltips, shortcuts, file button,
 data table, sortable list and undo. It leaves these parts:
